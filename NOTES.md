@@ -1,0 +1,27 @@
+# Notes
+
+## Open questions
+- **What does withdrawing a handoff do to the clock?** The brief says that the sender's clock runs "until the handoff is accepted or withdrawn". A sender who withdraws still holds the keys, and every hour has to be someone's, so here the handoff ends and their clock goes on. The same goes for keys that are sent back.
+- **Do nights and weekends count?** The brief says every hour, so they do. Allowances are in hours on the clock, and not in working hours.
+- **Can crews see the wall?** It shows rent, so it has a switch that hides the money. Where it hangs is up to the manager.
+
+## Rules that always hold
+1. Every minute from move-out to move-in belongs to exactly one crew or the office, so the shares add up to the whole vacancy. So do the shares of the lost rent.
+2. An apartment is never empty twice at the same time.
+3. The sender's clock runs until the receiver accepts. Offering the keys, sending them back and withdrawing them move no time.
+4. Only those who hold the keys can offer or withdraw them, and only the receiver can accept them or send them back. Sending them back takes a reason.
+5. Only the manager reassigns time, and who really held the keys can still be seen afterward.
+6. An apartment's history is only ever added to. Nobody writes in it for another crew, or with an earlier time.
+7. A crew contests only time that's charged to it, and each contest is ruled on once.
+8. Only the manager changes an allowance.
+9. Crews never see a rent, or a figure that's worked out from one.
+
+| Who | Sees | Does |
+|-|-|-|
+| A visitor | The sign-in form | Nothing. People join by invitation |
+| A crew member | Every apartment, history and score, but no money | Passes, accepts and sends back their crew's keys, and contests its time |
+| A wall display | The same, with the money | Nothing, so it can be left signed in |
+| The office | The same, and people's email addresses | Records move-outs, move-ins and rents, adds jobs, handles the office's keys, and invites crew members |
+| The manager | Everything | All that the office does. She also rules on time, and sets allowances, crews, seasons and roles |
+
+## Other rules
