@@ -21,8 +21,8 @@ test "only the office can tell what a member's email address is" with scenarios 
     _ = worlds.secretly_either(
       owner: manager,
       outsiders: [bo, anonymous()],
-      () => manager.post_call(Server.people.invite("Ann", "ann@example.com", :crew)),
-      () => manager.post_call(Server.people.invite("Ann", "amy@example.com", :crew)),
+      () => manager.post_call(Server.people.invite("Ann", "ann@example.com", :crew, none)),
+      () => manager.post_call(Server.people.invite("Ann", "amy@example.com", :crew, none)),
     )
   })
 }
@@ -34,6 +34,7 @@ const for_everyone = """
 
 const for_the_office = """
   /_calls/people/list /_calls/people/invite /_calls/people/withdraw /_calls/people/set_disabled
+  /_calls/people/set_crew
   """
 
 // This is called twice on one server.

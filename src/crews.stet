@@ -27,7 +27,7 @@ export mutation update(edit db: State, edit tx: Tx, id: Text, change: Edit<Profi
   profile
 }
 
-fn find(db: State, id: Str) -> Profile {
+pub fn find(db: State, id: Str) -> Profile {
   db.crews.get(id)?.profile else fail calls.not_found("There's no such crew.")
 }
 

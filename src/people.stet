@@ -4,12 +4,15 @@
 //
 // Nothing here sets a password or an address, since whoever can do that can sign in as anyone, and
 // read what's private to them. People choose their own passwords, by a link that's mailed to them.
+import calls
+import fields
 import server/backend { After, Staff, Tx }
 import server/members
 import server/password_reset
 import ./access
 import ./account { UserName }
 import ./account_mail
+import ./crews
 import ./roles { Role }
 import ./state { database, State }
 
@@ -30,10 +33,13 @@ pub data Person {
   name: Text,
   email: Text,
   role: Role,
+  crew_id: Text?,
   is_invited: Bool,
   is_disabled: Bool,
   may_change: Bool,
 }
+
+pub Person is fields.Fields
 
 export query list(staff: Staff) -> List<Person> {
   database.members().list().items.map(member => Person {
@@ -41,6 +47,7 @@ export query list(staff: Staff) -> List<Person> {
     name: account.name_of(database.state(), member.id),
     email: member.name,
     role: roles.with_rank(member.role),
+    crew_id: database.state().memberships.get(member.id),
     is_invited: member.invited,
     is_disabled: member.disabled,
     may_change: member.role < staff.role
@@ -51,12 +58,18 @@ export query list(staff: Staff) -> List<Person> {
 // Adds a member, and mails them a link. Until they've used it, inviting them again sends a new one.
 // Checking the mail settings needs a port, which a transaction can't use. So this returns `After`,
 // and Invitation's `save` is the transaction.
-export mutation invite(_: Staff, name: UserName, email: Text, role: Role) -> After<Invitation, ()> {
+export mutation invite(
+  _: Staff,
+  name: UserName,
+  email: Text,
+  role: Role,
+  crew_id: Text?,
+) -> After<Invitation, ()> {
   account_mail.check_can_send()
-  After(Invitation { name, email, role })
+  After(Invitation { name, email, role, crew_id })
 }
 
-data Invitation { name: UserName, email: Text, role: Role }
+data Invitation { name: UserName, email: Text, role: Role, crew_id: Text? }
 
 Invitation is backend.Change {
   fn save(self, staff: Staff, edit db: State, edit tx: Tx) {
@@ -64,6 +77,24 @@ Invitation is backend.Change {
     member = password_reset.invite(edit tx, @email, members.as_staff(staff), database)
     members.set_role(edit tx, member.id, @role.rank, members.as_staff(staff), database)
     db.names.put(member.id, @name)
+    place(edit db, member.id, if @role is :crew { @crew_id } else { none })
+  }
+}
+
+export mutation set_crew(_: Staff, edit db: State, id: Text, crew_id: Text?) {
+  if not db.names.has(id) {
+    fail calls.not_found("That person's account has been deleted.")
+  }
+
+  place(edit db, id, crew_id)
+}
+
+fn place(edit db: State, user_id: Str, crew_id: Text?) {
+  if crew_id is some(id) {
+    _ = crews.find(db, id)
+    db.memberships.put(user_id, id)
+  } else {
+    db.memberships.remove(user_id)
   }
 }
 
@@ -71,6 +102,7 @@ Invitation is backend.Change {
 export mutation withdraw(staff: Staff, edit db: State, edit tx: Tx, id: Text) {
   members.withdraw_invitation(edit tx, id, members.as_staff(staff), database)
   db.names.remove(id)
+  db.memberships.remove(id)
 }
 
 export mutation set_role(staff: Staff, edit _db: State, edit tx: Tx, id: Text, role: Role) {

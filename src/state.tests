@@ -30,3 +30,8 @@ test "only the manager changes a crew, and none is removed" {
   expect not is_allowed(:office, db => db.crews.put("painters", generous))
   expect not is_allowed(:manager, db => db.crews.remove("painters"))
 }
+
+test "only the office puts someone on a crew" {
+  expect is_allowed(:office, db => db.memberships.put("cleo", "painters"))
+  expect not is_allowed(:crew, db => db.memberships.put("cleo", "painters"))
+}
