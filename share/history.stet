@@ -1,0 +1,27 @@
+// All that's saved about a vacancy's clock is a list of what happened. ledger.stet works out the
+// rest from that, for now or for any earlier time.
+import ./crew { Holder, Hours, Work }
+import ./minutes { Minute }
+
+pub type Note = Text where it.char_count() <= 300, "Keep the note to 300 characters."
+
+pub type Reason = Text
+  where not it.is_blank() and it.char_count() <= 300, "Give a reason, in up to 300 characters."
+
+// A crew has at most one job in an apartment, however often it gets the keys.
+pub data Job { key crew_id: Text, work: Work, allowance: Hours }
+
+pub type Event =
+  | offered(to: Holder, note: Note)
+  | accepted
+  | sent_back(reason: Reason)
+  | withdrawn
+  | recalled(reason: Reason)  // The manager took the keys back to the office.
+
+// `by` is the person's name, and `side` is whom they acted for.
+pub data Entry { at: Minute, by: Text, side: Holder, event: Event }
+
+// `jobs` is the plan as it was first made.
+pub data History { moved_out: Minute, jobs: List<Job>, entries: List<Entry> = [] }
+
+pub fn History.latest(self) -> Minute { @entries.last()?.at else @moved_out }

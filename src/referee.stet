@@ -1,0 +1,56 @@
+// Decides what may be added to a vacancy's history, given where that vacancy stands. What takes a
+// certain role is in access.stet.
+import ../share/crew { Holder }
+import ../share/history { Entry }
+import ../share/ledger { Ledger }
+
+// Returns why the entry can't be added, or none if it can.
+pub fn refusal(ledger: Ledger, entry: Entry) -> Text? {
+  // The receiver can always answer a handoff, and the sender can always withdraw it. Nobody else
+  // can.
+  claim if entry.event is :accepted | :sent_back(_) {
+    (result is none) == (ledger.handoff?.to == entry.side)
+  }
+
+  claim if entry.event is :withdrawn {
+    (result is none) == (ledger.handoff is not none and ledger.holder() == entry.side)
+  }
+
+  claim if entry.event is :offered(..) and result is none {
+    ledger.holder() == entry.side and ledger.handoff is none
+  }
+
+  match entry.event {
+    :offered(to, _) => offer_refusal(ledger, entry.side, to)
+    :accepted | :sent_back(_) => answer_refusal(ledger, entry.side)
+    :withdrawn => withdrawal_refusal(ledger, entry.side)
+    :recalled(_) => if ledger.holder() is :office {
+      "The office already has these keys."
+    } else {
+      none
+    }
+  }
+}
+
+const no_job = "That crew has no job in this apartment."
+const no_offer = "These keys are no longer on offer."
+
+fn offer_refusal(ledger: Ledger, side: Holder, to: Holder) -> Text? {
+  if ledger.holder() != side { return "You don't have these keys." }
+  if ledger.handoff is not none { return "These keys are already on offer." }
+  if to == side { return "You already have these keys." }
+  if not ledger.parties().has(to) { return no_job }
+  none
+}
+
+fn answer_refusal(ledger: Ledger, side: Holder) -> Text? {
+  handoff = ledger.handoff else return no_offer
+  if handoff.to != side { return "These keys weren't offered to you." }
+  none
+}
+
+fn withdrawal_refusal(ledger: Ledger, side: Holder) -> Text? {
+  if ledger.handoff is none { return no_offer }
+  if ledger.holder() != side { return "Only those who offered the keys can withdraw them." }
+  none
+}
