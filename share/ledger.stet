@@ -1,7 +1,7 @@
 // Where a vacancy stands, once its history has been played through.
 import ./crew { Holder }
 import ./history { Entry, History, Job }
-import ./minutes { Minute }
+import ./minutes { Minute, Span, forever }
 import ./timeline { Stretch, Timeline, Turn }
 
 // Keys that are on offer. `number` is the offer's place in the history, which tells it from a later
@@ -27,7 +27,9 @@ pub fn Ledger.apply(edit self, entry: Entry) {
   // The sender's clock runs until the receiver accepts, and the receiver's starts at that minute.
   claim if entry.event is not :accepted | :recalled(_) { @timeline.turns == old @timeline.turns }
   claim if entry.event is :accepted and old @handoff is some(offer) {
-    @holder() == offer.to and every minute: Int { if minute >= entry.at { @timeline.held_at(minute) == offer.to } }
+    @holder() == offer.to and every minute: Int {
+      if minute >= entry.at { @timeline.held_at(minute) == offer.to }
+    }
   }
 
   // Nothing changes who held the keys in the past.
@@ -61,6 +63,9 @@ pub fn Ledger.parties(self) -> List<Holder> {
   parties.push(:office)
   parties
 }
+
+// All the time that the apartment has been empty, or may yet be.
+pub fn Ledger.span(self) -> Span? { Span.between(@moved_out, forever) }
 
 // A device's clock may be behind the server's, so `now` can be before the move-out.
 pub fn Ledger.end(self, now: Minute) -> Minute { max(@moved_out, now) }

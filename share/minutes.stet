@@ -9,6 +9,10 @@ pub type Minute = Int where 0 <= it <= forever
 // It includes the minute `from`, and stops just before `to`.
 pub data Span { from: Minute, to: Minute } where from < to
 
+pub fn Span.between(from: Minute, to: Minute) -> Span? {
+  if from < to { Span { from, to } } else { none }
+}
+
 pub fn Span.length(self) -> Int { @to - @from }
 pub fn Span.has(self, minute: Int) -> Bool { @from <= minute < @to }
 pub fn Span.overlaps(self, other: Span) -> Bool { @from < other.to and other.from < @to }

@@ -1,10 +1,13 @@
 // Who may see and do what. Queries and mutations ask here, and don't test the user themselves.
 import calls
 import server/backend { User }
+import server/private_rows
 import ../share/crew { Holder }
+import ../share/rent { Rent }
+import ../share/vacancy { Vacancy }
 import ./account
 import ./roles { Role }
-import ./state { State }
+import ./state { SavedVacancy, State }
 
 // What the page needs to know to offer someone just what the server would allow.
 pub data Viewer { name: Text, side: Holder?, is_office: Bool, is_manager: Bool }
@@ -20,4 +23,25 @@ pub fn viewer(db: State, user: User) -> Viewer {
 
 pub fn check_manager(rank: Int) {
   if rank < Role.manager.rank { fail calls.forbidden("Only the manager can do that.") }
+}
+
+// This is the only way to a rent, as main.stet claims.
+pub fn rent(db: State, rank: Int, vacancy_id: Str) -> Rent? {
+  claim if rank == Role.crew.rank { result is none }
+
+  if rank < Role.display.rank { return none }
+  stored = try db.rents.get(vacancy_id)
+  stored.read(private_rows.read_as(stored.owner))?.monthly
+}
+
+// Everyone who is signed in may see every history.
+pub fn saved_vacancy(db: State, id: Str) -> SavedVacancy {
+  db.vacancies.get(id) else fail calls.not_found("There's no such apartment on the clock.")
+}
+
+pub fn vacancy(db: State, user: User, id: Str) -> Vacancy {
+  claim if succeeds and user.role == Role.crew.rank { result.rent is none }
+
+  saved = saved_vacancy(db, id)
+  Vacancy { id, unit: saved.unit, history: saved.history, rent: rent(db, user.role, id) }
 }

@@ -1,9 +1,12 @@
+import calls { Edit }
 import server/access_test { Customer }
 import server/scenarios { anonymous }
 import server/two_worlds
 import ./account { signed_in }
+import ./helpers { new_property }
 import ./main { play }
 import ./people { invited }
+import ./vacancies { Details }
 
 // The scoreboard is shared, so this checks what each role is refused. It finds each export by
 // itself.
@@ -27,14 +30,35 @@ test "only the office can tell what a member's email address is" with scenarios 
   })
 }
 
+test "nothing that a crew reads or does tells it a rent" with scenarios {
+  set_time_limit(5m)
+  two_worlds.run(play, worlds => {
+    property = new_property()
+    (id, was) = (property.move_out("Maple 1", ago: 5h), Details { unit: "Maple 1", rent: 2_160 })
+    _ = worlds.secretly_either(
+      owner: property.olive,
+      outsiders: [property.pat, anonymous()],
+      () => property.olive.post_call(Server.vacancies.correct(id, Edit.of(was, Details {
+        ..was,
+        rent: 900,
+      }))),
+      () => property.olive.post_call(Server.vacancies.correct(id, Edit.of(was, Details {
+        ..was,
+        rent: 7_777,
+      }))),
+    )
+  })
+}
+
 // Each role is refused everything but what's listed, so a route that's added later is tested too.
 const for_everyone = """
   /_calls/account/* /_calls/reset/* /_calls/session /_calls/sign_out /_calls/crews/list
+  /_calls/vacancies/one
   """
 
 const for_the_office = """
   /_calls/people/list /_calls/people/invite /_calls/people/withdraw /_calls/people/set_disabled
-  /_calls/people/set_crew
+  /_calls/people/set_crew /_calls/vacancies/open /_calls/vacancies/correct
   """
 
 // This is called twice on one server.

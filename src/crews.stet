@@ -31,6 +31,11 @@ pub fn find(db: State, id: Str) -> Profile {
   db.crews.get(id)?.profile else fail calls.not_found("There's no such crew.")
 }
 
+pub fn check_takes_jobs(db: State, id: Str) {
+  profile = find(db, id)
+  if profile.is_retired { fail calls.invalid("The crew “{profile.name}” is retired.") }
+}
+
 fn check_name_is_free(db: State, id: Str, name: Str) {
   (other_id, _) = db.crews.find(it => it.name, unicode.name_key(name)) else return
   if other_id != id {

@@ -2,10 +2,15 @@
 // the reply is sent.
 import unicode
 import server/members
+import server/private_rows { Private }
 import server/saved_state
 import server/store
 import ../share/crew { Holder, Profile }
+import ../share/history { History }
+import ../share/rent { Rent }
+import ../share/vacancy { Unit }
 import ./roles { Role }
+import ./rules
 
 pub type UserName = Text
   where not it.is_blank() and it.char_count() <= 100, "Enter a name of up to 100 characters."
@@ -20,11 +25,25 @@ pub CrewIndexes is store.Indexes<Text, SavedCrew> {
   }
 }
 
+pub data SavedVacancy { unit: Unit, history: History }
+
+pub data VacancyIndexes { unit: store.Index<Text> }
+
+pub VacancyIndexes is store.Indexes<Text, SavedVacancy> {
+  fn add_keys(edit self, _id: Text, saved: SavedVacancy) { @unit.add(unicode.name_key(saved.unit)) }
+}
+
+pub data SavedRent { monthly: Rent }
+
 pub type State {
   // By user id. Others are shown these, and not email addresses.
   pub names: store.Table<Text, UserName> = store.Table(),
   pub crews: store.Table<Text, SavedCrew, store.InMemory, CrewIndexes> = store.Table(),
   pub memberships: store.Table<Text, Text> = store.Table(),  // a crew's id, by user id
+  pub vacancies: store.Table<Text, SavedVacancy, store.InMemory, VacancyIndexes> = store.Table(),
+
+  // By the vacancy's id. Only access.rent can look inside these.
+  pub rents: store.Table<Text, Private<SavedRent>> = store.Table(),
 }
 
 pub State is store.Tables
@@ -37,6 +56,10 @@ pub fn State.side_of(self, user_id: Str, rank: Int) -> Holder? {
   if rank >= Role.office.rank { return :office }
   if rank != Role.crew.rank { return none }
   :crew(try @memberships.get(user_id))
+}
+
+pub fn State.set_rent(edit self, vacancy_id: Str, monthly: Rent) {
+  @rents.put(vacancy_id, Private("office", SavedRent { monthly }))
 }
 
 pub const database = saved_state.Database<State>.new()
@@ -58,7 +81,7 @@ pub State is saved_state.Stored {
   // This runs after every change, whichever mutation or job made it. If a rule is broken, nothing
   // is saved. state.tests breaks each of them on purpose.
   fn rules(before: State, after: State, edit tx: saved_state.Tx) {
-    State { names, crews, memberships } = after
+    State { names, crews, memberships, vacancies, rents } = after
     is_office = tx.role >= Role.office.rank
     is_manager = tx.role >= Role.manager.rank
 
@@ -73,5 +96,27 @@ pub State is saved_state.Stored {
     kept_crews =
       tx.keeps_rule("only the manager changes a crew, and none is removed", manager_sets_crews)
     proved require kept_crews
+
+    tx.guard_rule(
+      "only the office sets a rent",
+      rents.all_changes(before.rents, (_, _, _) => is_office),
+    )
+
+    office_opens = vacancies.all_new_values(before.vacancies, saved => saved.unit, _ => is_office)
+    tx.guard_rule("only the office opens or renames a vacancy", office_opens)
+
+    only_grows =
+      vacancies.all_changes(before.vacancies, (_, was, now) => rules.only_grows(was, now))
+    kept_history = tx.keeps_rule("a history is only added to", only_grows)
+    proved require kept_history
+
+    tx.guard_rule(
+      "an apartment is never empty twice at the same time",
+      vacancies.all_changes(
+        before.vacancies,
+        (id, _, now) => not rules.overlaps_another(after, id, now),
+      ),
+      message: "That apartment is already on the clock for some of that time.",
+    )
   }
 }

@@ -1,11 +1,28 @@
 // These tests break each rule in `State.rules` on purpose. The mutations never do, so nothing else
 // would notice if a rule were weakened or removed.
+import ../share/history { Entry, Event, Job }
 
 const painters = Profile { name: "Painters", color: :pink, work: "Paint", allowance: 24 }
+
+// The office has offered the keys to the painters, who are Pat's crew.
+const on_offer = SavedVacancy {
+  unit: "Maple 1",
+  history: History {
+    moved_out: 10,
+    jobs: [Job { crew_id: "painters", work: "Paint", allowance: 24 }],
+    entries: [Entry { at: 20, by: "Olive", side: :office, event: :offered(:crew("painters"), "") }],
+  },
+}
+
+fn just_opened(unit: Unit) -> SavedVacancy {
+  SavedVacancy { unit, history: History { moved_out: 50, jobs: [] } }
+}
 
 fn starting_state() -> State {
   var db = State {}
   db.crews.insert("painters", SavedCrew { profile: painters })
+  db.memberships.insert("pat", "painters")
+  db.vacancies.insert("maple", on_offer)
   db
 }
 
@@ -34,4 +51,31 @@ test "only the manager changes a crew, and none is removed" {
 test "only the office puts someone on a crew" {
   expect is_allowed(:office, db => db.memberships.put("cleo", "painters"))
   expect not is_allowed(:crew, db => db.memberships.put("cleo", "painters"))
+}
+
+test "only the office sets a rent or opens a vacancy" {
+  role = each(Role.crew, Role.display, Role.office)
+  expect is_allowed(role, db => db.set_rent("maple", 900)) == (role is :office)
+  expect is_allowed(role, db => db.vacancies.put("oak", just_opened("Oak 2"))) == (role is :office)
+}
+
+test "an apartment is never empty twice at the same time" {
+  expect not is_allowed(:manager, db => db.vacancies.put("again", just_opened("MAPLE 1")))
+}
+
+test "not even the manager can rewrite a history" {
+  var rewritten = on_offer
+  match each(0..4) {
+    0 => rewritten.history.entries.clear()
+    1 => rewritten.history.entries[0].at = 15
+    2 => rewritten.history.moved_out = 5
+    else => rewritten.history.jobs[0].allowance = 1
+  }
+
+  expect not is_allowed(:manager, db => db.vacancies.put("maple", rewritten))
+  expect not is_allowed(:manager, db => db.vacancies.remove("maple"))
+  expect not is_allowed(:manager, db => db.vacancies.put("oak", SavedVacancy {
+    ..on_offer,
+    unit: "Oak 2",
+  }))
 }

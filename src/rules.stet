@@ -1,0 +1,27 @@
+// The tests behind `State.rules` that concern a vacancy. Each is given the row as it `was` before a
+// change and as it is `now`, which are none before it's added and after it's removed.
+import unicode
+import ../share/ledger { Ledger }
+import ./state { SavedVacancy, State }
+
+// A history starts with no entries, and a change may add one to its end.
+pub fn only_grows(was: SavedVacancy?, now: SavedVacancy?) -> Bool {
+  later = now?.history else return false
+  earlier = was?.history else return later.entries.is_empty()
+  kept = earlier.entries.size
+  later.moved_out == earlier.moved_out
+    and later.jobs == earlier.jobs
+    and kept <= later.entries.size <= kept + 1
+    and later.entries[..kept] == earlier.entries
+}
+
+pub fn overlaps_another(db: State, id: Str, now: SavedVacancy?) -> Bool {
+  vacancy = now else return false
+  span = Ledger.of(vacancy.history).span() else return false
+  for row in db.vacancies.all_with_key(it => it.unit, unicode.name_key(vacancy.unit)) {
+    other = Ledger.of(row.value().history).span() else continue
+    if row.key() != id and other.overlaps(span) { return true }
+  }
+
+  false
+}

@@ -1,0 +1,59 @@
+// Empty apartments, from move-out to move-in.
+import calls { Edit }
+import server/backend { Staff, Tx, User }
+import ../share/history { History, Job }
+import ../share/minutes { Minute, minute_of }
+import ../share/rent { Rent }
+import ../share/vacancy { Unit, Vacancy }
+import ./access
+import ./crews
+import ./state { SavedVacancy, State }
+
+// What can be corrected later without touching the clock.
+pub data Details { unit: Unit, rent: Rent }
+
+export query one(user: User, db: State, id: Text) -> Vacancy { access.vacancy(db, user, id) }
+
+// Starts the clock, with the keys in the office.
+export mutation open(
+  _: Staff,
+  edit db: State,
+  edit tx: Tx,
+  details: Details,
+  moved_out: Moment,
+  jobs: List<Job>,
+) -> Text {
+  for job in jobs { crews.check_takes_jobs(db, job.crew_id) }
+  if Set.of(jobs.map(job => job.crew_id)).size < jobs.size {
+    fail calls.invalid("A crew can have only one job in an apartment.")
+  }
+
+  id = tx.new_id()
+  history = History { moved_out: past_minute(moved_out, tx.now, "moved_out"), jobs }
+  db.vacancies.insert(id, SavedVacancy { unit: details.unit, history })
+  db.set_rent(id, details.rent)
+  id
+}
+
+export mutation correct(staff: Staff, edit db: State, id: Text, change: Edit<Details>) -> Details {
+  saved = access.saved_vacancy(db, id)
+  rent = access.rent(db, staff.role, id) else panic("the office sees every vacancy's rent")
+  details = change.over(Details { unit: saved.unit, rent })
+  db.vacancies.put(id, SavedVacancy { ..saved, unit: details.unit })
+  db.set_rent(id, details.rent)
+  details
+}
+
+const year_2000 = Moment.from_seconds(946_684_800)
+
+// A form offers the time on its device, which may be a little ahead of the server's.
+const clock_slack = 5m
+
+fn past_minute(moment: Moment, now: Moment, field: Str) -> Minute {
+  if moment > now + clock_slack {
+    fail calls.invalid("That's in the future. Record it once it has happened.", field: field)
+  }
+
+  if moment < year_2000 { fail calls.invalid("Check the year.", field: field) }
+  minute_of(min(moment, now))
+}

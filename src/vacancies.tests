@@ -1,0 +1,67 @@
+import tasks
+import server/scenarios { kill, start }
+import ./helpers { new_property }
+import ./main { play }
+import ./people { invited }
+
+with scenarios
+
+const maple = Details { unit: "Maple 1", rent: 2_160 }
+
+test "a crew sees a vacancy without its rent" {
+  play(() => {
+    property = new_property()
+    reading = Server.vacancies.one(property.move_out("Maple 1"))
+    expect property.pat.send(reading).unit == "Maple 1"
+    expect property.pat.send(reading).rent is none
+    expect property.olive.send(reading).rent == 2_160
+    expect invited("wall", :display).0.send(reading).rent == 2_160
+  })
+}
+
+test "a move-out needs a time that has passed, and one job each for crews that take them" {
+  play(() => {
+    property = new_property()
+    (olive, now, jobs) = (copy property.olive, Clock.now(), property.usual_jobs())
+    expect olive.send(Server.vacancies.open(maple, now + 1h, jobs)) fails e
+      and e.message.contains("in the future")
+    expect olive.send(Server.vacancies.open(maple, Moment.epoch(), jobs)) fails e
+      and e.message == "Check the year."
+    expect olive.send(Server.vacancies.open(maple, now, jobs + jobs)) fails e
+      and e.message.contains("only one job")
+
+    painters = copy olive.send(Server.crews.list())[0].profile
+    var retired = copy painters
+    retired.is_retired = true
+    _ = property.manager.send(Server.crews.update(property.painters, Edit.of(painters, retired)))
+    expect olive.send(Server.vacancies.open(maple, now, jobs)) fails e
+      and e.message.contains("is retired")
+  })
+}
+
+test "when two people record the same move-out at once, one is refused" {
+  play(() => {
+    property = new_property()
+    clerks = [copy property.olive, copy property.manager]
+    units = ["Maple 1", "maple 1 "]
+    replies = tasks.map_index(2, i => {
+      clerks[i].post_call(
+        Server.vacancies.open(Details { ..maple, unit: units[i] }, Clock.now(), [])
+      )
+    })
+
+    expect replies.count(reply => reply.status() == 200) == 1
+    expect replies.count(reply => reply.contains("already on the clock")) == 1
+  })
+}
+
+test "a move-out that's sent again after a crash is saved once" {
+  play(() => {
+    same_call = new_property().olive.with_header("idempotency-key", "k1")
+    opening = Server.vacancies.open(maple, Clock.now(), [])
+    id = same_call.send(opening)
+    kill()
+    start([])
+    expect same_call.send(opening) == id
+  })
+}
