@@ -25,3 +25,8 @@
 | The manager | Everything | All that the office does. She also rules on time, and sets allowances, crews, seasons and roles |
 
 ## Other rules
+- The clock counts whole minutes, and starts with the keys in the office.
+- A move-out can be recorded late, but not in advance.
+- Rents are in whole dollars. Lost rent takes a month as 30 days, and is rounded to a dollar.
+- Keys go only to the office, or to a crew that has a job in that apartment. A crew has one job there, however often it gets the keys.
+- The manager can take keys back to the office at any time, with a reason. That ends any offer of them.

@@ -18,6 +18,10 @@ pub type Event =
   | withdrawn
   | recalled(reason: Reason)  // The manager took the keys back to the office.
 
+pub fn Event.is_about_keys(self) -> Bool {
+  self is :offered(..) | :accepted | :sent_back(_) | :withdrawn | :recalled(_)
+}
+
 // `by` is the person's name, and `side` is whom they acted for.
 pub data Entry { at: Minute, by: Text, side: Holder, event: Event }
 

@@ -4,16 +4,18 @@ import ./history { Entry, History, Job }
 import ./minutes { Minute, Span, forever }
 import ./timeline { Stretch, Timeline, Turn }
 
-// Keys that are on offer. `number` is the offer's place in the history, which tells it from a later
-// offer to the same crew.
-pub data Handoff { number: Int, to: Holder, note: Text, at: Minute }
+// Keys that are on offer.
+pub data Handoff { to: Holder, note: Text, at: Minute }
+
+// All that a decision about the keys depends on. To accept them is to agree to the job's allowance.
+pub data Keys { key vacancy_id: Text, moves: Int, offered_job: Job? }
 
 pub data Ledger {
   moved_out: Minute,
   jobs: List<Job>,
   timeline: Timeline = Timeline {},
   handoff: Handoff? = none,
-  entry_count: Int = 0,
+  key_moves: Int = 0,  // This tells one offer from a later one to the same crew.
 }
 
 pub fn Ledger.of(history: History) -> Ledger {
@@ -36,13 +38,13 @@ pub fn Ledger.apply(edit self, entry: Entry) {
   claim every minute in 0..entry.at { @timeline.held_at(minute) == (old @timeline).held_at(minute) }
 
   match entry.event {
-    :offered(to, note) => @handoff = Handoff { number: @entry_count, to, note, at: entry.at }
+    :offered(to, note) => @handoff = Handoff { to, note, at: entry.at }
     :accepted => @pass_keys(@handoff?.to else panic("only an offer is accepted"), entry.at)
     :sent_back(_) | :withdrawn => @handoff = none
     :recalled(_) => @pass_keys(:office, entry.at)
   }
 
-  @entry_count += 1
+  if entry.event.is_about_keys() { @key_moves += 1 }
 }
 
 fn Ledger.pass_keys(edit self, take holder: Holder, since: Minute) {
@@ -52,6 +54,10 @@ fn Ledger.pass_keys(edit self, take holder: Holder, since: Minute) {
 
 pub fn Ledger.holder(self) -> Holder { @timeline.turns.last()?.holder else :office }
 pub fn Ledger.held_since(self) -> Minute { @timeline.turns.last()?.since else @moved_out }
+
+pub fn Ledger.keys(self, vacancy_id: Str) -> Keys {
+  Keys { vacancy_id, moves: @key_moves, offered_job: @job_of(@handoff?.to else :office) }
+}
 
 pub fn Ledger.job_of(self, holder: Holder) -> Job? {
   @jobs.first_where(job => holder == :crew(job.crew_id))

@@ -2,7 +2,9 @@
 import calls
 import server/backend { User }
 import server/private_rows
+import server/saved_state { Tx }
 import ../share/crew { Holder }
+import ../share/history { Event }
 import ../share/rent { Rent }
 import ../share/vacancy { Vacancy }
 import ./account
@@ -44,4 +46,11 @@ pub fn vacancy(db: State, user: User, id: Str) -> Vacancy {
 
   saved = saved_vacancy(db, id)
   Vacancy { id, unit: saved.unit, history: saved.history, rent: rent(db, user.role, id) }
+}
+
+// Returns whom the caller acts for, if their role lets them add this kind of event.
+pub fn acting_side(db: State, tx: Tx, event: Event) -> Holder {
+  if event is :recalled(_) { check_manager(tx.role) }
+  db.side_of(tx.user_id, tx.role)
+    else fail calls.forbidden("This account isn't on a crew, so it can only watch.")
 }

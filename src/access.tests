@@ -56,6 +56,10 @@ const for_everyone = """
   /_calls/vacancies/one
   """
 
+const for_key_holders = """
+  /_calls/keys/offer /_calls/keys/accept /_calls/keys/send_back /_calls/keys/withdraw
+  """
+
 const for_the_office = """
   /_calls/people/list /_calls/people/invite /_calls/people/withdraw /_calls/people/set_disabled
   /_calls/people/set_crew /_calls/vacancies/open /_calls/vacancies/correct
@@ -77,8 +81,8 @@ fn set_up_users(name: Str) -> Customer {
         "/_calls/* except /_calls/account/sign_in /_calls/reset/* /_calls/session /_calls/sign_out",
       ),
       (display, "/_calls/* except {for_everyone}"),
-      (worker, "/_calls/* except {for_everyone}"),
-      (clerk, "/_calls/* except {for_everyone} {for_the_office}"),
+      (worker, "/_calls/* except {for_everyone} {for_key_holders}"),
+      (clerk, "/_calls/* except {for_everyone} {for_key_holders} {for_the_office}"),
     ],
   }
 }

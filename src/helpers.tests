@@ -1,11 +1,14 @@
 // A small property for scenes to start from.
+import calls { Seen }
 import server/scenarios { TestClient, wait }
-import ../share/crew { Profile }
+import ../share/crew { Holder, Profile }
 import ../share/history { Job }
-import ../share/ledger { Ledger }
+import ../share/ledger { Keys, Ledger }
+import ../share/minutes { minute_of }
 import ../share/rent { Rent }
 import ./account { signed_in }
 import ./crews
+import ./keys
 import ./people { invited }
 import ./vacancies { Details }
 
@@ -57,4 +60,39 @@ pub fn Property.move_out(self, unit: Str, ago: Duration = 0s, rent: Rent = 2_160
 
 pub fn Property.ledger(self, id: Str) -> Ledger {
   Ledger.of(@manager.send(Server.vacancies.one(id)).history)
+}
+
+pub type Side = office | painters | cleaners
+
+pub fn Property.holder(self, side: Side) -> Holder {
+  match side {
+    :office => :office
+    :painters => :crew(@painters)
+    :cleaners => :crew(@cleaners)
+  }
+}
+
+fn Property.person(self, side: Side) -> TestClient {
+  match side {
+    :office => @olive
+    :painters => @pat
+    :cleaners => @cleo
+  }
+}
+
+// The minutes charged so far to the office, the painters and the cleaners.
+pub fn Property.shares(self, id: Str) -> List<Int> {
+  shares = @ledger(id).shares(minute_of(Clock.now()))
+  Side.all.map(side => shares.get(@holder(side)) else 0)
+}
+
+pub fn Property.keys(self, id: Str) -> Seen<Keys> { Seen.of(@ledger(id).keys(id)) }
+
+pub fn Property.offer(self, id: Str, from: Side, to: Side) {
+  @person(from).send(Server.keys.offer(@keys(id), @holder(to), ""))
+}
+
+pub fn Property.pass(self, id: Str, from: Side, to: Side) {
+  @offer(id, from, to)
+  @person(to).send(Server.keys.accept(@keys(id)))
 }

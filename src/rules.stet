@@ -1,7 +1,9 @@
 // The tests behind `State.rules` that concern a vacancy. Each is given the row as it `was` before a
 // change and as it is `now`, which are none before it's added and after it's removed.
 import unicode
+import ../share/history { Entry }
 import ../share/ledger { Ledger }
+import ./referee
 import ./state { SavedVacancy, State }
 
 // A history starts with no entries, and a change may add one to its end.
@@ -13,6 +15,17 @@ pub fn only_grows(was: SavedVacancy?, now: SavedVacancy?) -> Bool {
     and later.jobs == earlier.jobs
     and kept <= later.entries.size <= kept + 1
     and later.entries[..kept] == earlier.entries
+}
+
+// Returns the entry that the change added, if it added one.
+pub fn new_entry(was: SavedVacancy?, now: SavedVacancy?) -> Entry? {
+  (try now).history.entries.get((try was).history.entries.size)
+}
+
+pub fn passes_referee(was: SavedVacancy?, now: SavedVacancy?) -> Bool {
+  earlier = was else return true
+  entry = new_entry(was, now) else return true
+  referee.refusal(Ledger.of(earlier.history), entry) is none
 }
 
 pub fn overlaps_another(db: State, id: Str, now: SavedVacancy?) -> Bool {

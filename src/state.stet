@@ -7,6 +7,7 @@ import server/saved_state
 import server/store
 import ../share/crew { Holder, Profile }
 import ../share/history { History }
+import ../share/minutes { minute_of }
 import ../share/rent { Rent }
 import ../share/vacancy { Unit }
 import ./roles { Role }
@@ -109,6 +110,20 @@ pub State is saved_state.Stored {
       vacancies.all_changes(before.vacancies, (_, was, now) => rules.only_grows(was, now))
     kept_history = tx.keeps_rule("a history is only added to", only_grows)
     proved require kept_history
+
+    is_honest = vacancies.all_changes(before.vacancies, (_, was, now) => {
+      entry = rules.new_entry(was, now) else return true
+      entry.side == before.side_of(tx.user_id, tx.role) and entry.at >= minute_of(tx.now)
+    })
+
+    kept_honest =
+      tx.keeps_rule("nobody writes for another side, or with an earlier time", is_honest)
+    proved require kept_honest
+
+    is_fair =
+      vacancies.all_changes(before.vacancies, (_, was, now) => rules.passes_referee(was, now))
+    kept_fair = tx.keeps_rule("the referee allows every entry", is_fair)
+    proved require kept_fair
 
     tx.guard_rule(
       "an apartment is never empty twice at the same time",

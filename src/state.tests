@@ -79,3 +79,21 @@ test "not even the manager can rewrite a history" {
     unit: "Oak 2",
   }))
 }
+
+fn may_add(role: Role, side: Holder, event: Event, at: Int = 100) -> Bool {
+  var added = on_offer
+  added.history.entries.push(Entry { at, by: "Pat", side, event })
+  is_allowed(role, db => db.vacancies.put("maple", added))
+}
+
+test "nobody writes for another side, or with an earlier time" {
+  expect may_add(:crew, :crew("painters"), :accepted)
+  expect not may_add(:crew, :crew("painters"), :accepted, at: 99)
+  expect not may_add(each(Role.display, Role.manager), :crew("painters"), :accepted)
+  expect not may_add(:crew, :office, :withdrawn)
+}
+
+test "the referee allows every entry" {
+  expect may_add(:office, :office, :withdrawn)
+  expect not may_add(:office, :office, :accepted)
+}
