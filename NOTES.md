@@ -26,7 +26,9 @@
 
 ## Other rules
 - The clock counts whole minutes, and starts with the keys in the office.
-- A move-out can be recorded late, but not in advance.
+- A move-out or a move-in can be recorded late, but not in advance. Only the manager can date a move-in before the keys last changed hands.
+- A move-in stops the clock whoever has the keys, and ends any offer of them.
+- The manager can strike out a vacancy that was recorded by mistake. It then counts for nothing, and its history stays. She can also put a closed one back on the clock, with the keys where they were.
 - Rents are in whole dollars. Lost rent takes a month as 30 days, and is rounded to a dollar.
 - Keys go only to the office, or to a crew that has a job in that apartment. A crew has one job there, however often it gets the keys.
 - The manager can take keys back to the office at any time, with a reason. That ends any offer of them.

@@ -17,10 +17,9 @@ pub type Event =
   | sent_back(reason: Reason)
   | withdrawn
   | recalled(reason: Reason)  // The manager took the keys back to the office.
-
-pub fn Event.is_about_keys(self) -> Bool {
-  self is :offered(..) | :accepted | :sent_back(_) | :withdrawn | :recalled(_)
-}
+  | moved_in(at: Minute)
+  | voided(reason: Reason)    // It was recorded by mistake, and counts for nothing.
+  | reopened(reason: Reason)  // This undoes either of those two.
 
 // `by` is the person's name, and `side` is whom they acted for.
 pub data Entry { at: Minute, by: Text, side: Holder, event: Event }

@@ -10,9 +10,12 @@ pub data Handoff { to: Holder, note: Text, at: Minute }
 // All that a decision about the keys depends on. To accept them is to agree to the job's allowance.
 pub data Keys { key vacancy_id: Text, moves: Int, offered_job: Job? }
 
+pub type Status = empty | occupied(since: Minute) | void(since: Minute)
+
 pub data Ledger {
   moved_out: Minute,
   jobs: List<Job>,
+  status: Status = :empty,
   timeline: Timeline = Timeline {},
   handoff: Handoff? = none,
   key_moves: Int = 0,  // This tells one offer from a later one to the same crew.
@@ -42,14 +45,29 @@ pub fn Ledger.apply(edit self, entry: Entry) {
     :accepted => @pass_keys(@handoff?.to else panic("only an offer is accepted"), entry.at)
     :sent_back(_) | :withdrawn => @handoff = none
     :recalled(_) => @pass_keys(:office, entry.at)
+    :moved_in(at) => @close(:occupied(at))
+    :voided(_) => @close(:void(@ended() else entry.at))
+    :reopened(_) => @status = :empty
   }
 
-  if entry.event.is_about_keys() { @key_moves += 1 }
+  @key_moves += 1
 }
 
 fn Ledger.pass_keys(edit self, take holder: Holder, since: Minute) {
   @timeline.turns.push(Turn { since, holder })
   @handoff = none
+}
+
+fn Ledger.close(edit self, status: Status) {
+  @status = status
+  @handoff = none
+}
+
+pub fn Ledger.ended(self) -> Minute? {
+  match @status {
+    :empty => none
+    :occupied(since) | :void(since) => since
+  }
 }
 
 pub fn Ledger.holder(self) -> Holder { @timeline.turns.last()?.holder else :office }
@@ -71,10 +89,12 @@ pub fn Ledger.parties(self) -> List<Holder> {
 }
 
 // All the time that the apartment has been empty, or may yet be.
-pub fn Ledger.span(self) -> Span? { Span.between(@moved_out, forever) }
+pub fn Ledger.span(self) -> Span? {
+  if @status is :void(_) { none } else { Span.between(@moved_out, @ended() else forever) }
+}
 
 // A device's clock may be behind the server's, so `now` can be before the move-out.
-pub fn Ledger.end(self, now: Minute) -> Minute { max(@moved_out, now) }
+pub fn Ledger.end(self, now: Minute) -> Minute { max(@moved_out, @ended() else now) }
 pub fn Ledger.length(self, now: Minute) -> Int { @end(now) - @moved_out }
 
 pub fn Ledger.stretches(self, now: Minute) -> List<Stretch> {
@@ -82,7 +102,8 @@ pub fn Ledger.stretches(self, now: Minute) -> List<Stretch> {
 }
 
 pub fn Ledger.shares(self, now: Minute) -> Map<Holder, Int> {
-  claim result.values().sum() == max(0, now - @moved_out)
+  claim if @status is :empty { result.values().sum() == max(0, now - @moved_out) }
+  claim if @status is :occupied(moved_in) { result.values().sum() == max(0, moved_in - @moved_out) }
 
   timeline.shares(@stretches(now))
 }

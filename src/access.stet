@@ -5,6 +5,7 @@ import server/private_rows
 import server/saved_state { Tx }
 import ../share/crew { Holder }
 import ../share/history { Event }
+import ../share/ledger { Ledger }
 import ../share/rent { Rent }
 import ../share/vacancy { Vacancy }
 import ./account
@@ -21,6 +22,10 @@ pub fn viewer(db: State, user: User) -> Viewer {
     is_office: user.role >= Role.office.rank,
     is_manager: user.role >= Role.manager.rank,
   }
+}
+
+fn check_office(rank: Int) {
+  if rank < Role.office.rank { fail calls.forbidden("Only the office can do that.") }
 }
 
 pub fn check_manager(rank: Int) {
@@ -49,8 +54,21 @@ pub fn vacancy(db: State, user: User, id: Str) -> Vacancy {
 }
 
 // Returns whom the caller acts for, if their role lets them add this kind of event.
-pub fn acting_side(db: State, tx: Tx, event: Event) -> Holder {
-  if event is :recalled(_) { check_manager(tx.role) }
+pub fn acting_side(db: State, tx: Tx, ledger: Ledger, event: Event) -> Holder {
+  match event {
+    :offered(..) | :accepted | :sent_back(_) | :withdrawn => {}
+    :moved_in(at) => check_may_move_in(tx.role, ledger, at)
+    :recalled(_) | :voided(_) | :reopened(_) => check_manager(tx.role)
+  }
+
   db.side_of(tx.user_id, tx.role)
     else fail calls.forbidden("This account isn't on a crew, so it can only watch.")
+}
+
+// A move-in that's dated before the keys last changed hands takes a whole turn off the clock.
+fn check_may_move_in(rank: Int, ledger: Ledger, at: Int) {
+  check_office(rank)
+  if ledger.moved_out <= at < ledger.held_since() and rank < Role.manager.rank {
+    fail calls.forbidden("The keys changed hands after that, so only the manager can record it.")
+  }
 }

@@ -1,8 +1,8 @@
 // The one way that anything is added to a vacancy's history.
-import calls
+import calls { Seen }
 import server/saved_state { Tx }
 import ../share/history { Entry, Event }
-import ../share/ledger { Ledger }
+import ../share/ledger { Keys, Ledger }
 import ../share/minutes { minute_of }
 import ./access
 import ./account
@@ -11,14 +11,27 @@ import ./state { State }
 
 pub fn record(edit db: State, tx: Tx, id: Str, take event: Event) {
   var saved = access.saved_vacancy(db, id)
-  side = access.acting_side(db, tx, event)
+  ledger = Ledger.of(saved.history)
+  side = access.acting_side(db, tx, ledger, event)
 
   // Entries stay in order even if the server's clock is set back.
   at = max(minute_of(tx.now), saved.history.latest())
   entry = Entry { at, by: account.name_of(db, tx.user_id), side, event }
-  if referee.refusal(Ledger.of(saved.history), entry) is some(reason) { fail calls.invalid(reason) }
+  if referee.refusal(ledger, entry) is some(reason) { fail calls.invalid(reason) }
   saved.history.entries.push(entry)
   db.vacancies.put(id, saved)
 }
 
 pub fn ledger_of(db: State, id: Str) -> Ledger { Ledger.of(access.saved_vacancy(db, id).history) }
+
+// The referee's refusals say more, so they come first. If the keys aren't as the person saw them,
+// the failure takes the new entry out again.
+pub fn move_keys(edit db: State, tx: Tx, seen: Seen<Keys>, take event: Event) {
+  id = seen.value.vacancy_id
+  current = ledger_of(db, id).keys(id)
+  record(edit db, tx, id, event)
+  seen.check_unchanged(
+    current,
+    message: "Something about these keys has just changed. Look again first.",
+  )
+}

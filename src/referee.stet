@@ -3,17 +3,19 @@
 import ../share/crew { Holder }
 import ../share/history { Entry }
 import ../share/ledger { Ledger }
+import ../share/minutes { Minute }
 
 // Returns why the entry can't be added, or none if it can.
 pub fn refusal(ledger: Ledger, entry: Entry) -> Text? {
   // The receiver can always answer a handoff, and the sender can always withdraw it. Nobody else
   // can.
   claim if entry.event is :accepted | :sent_back(_) {
-    (result is none) == (ledger.handoff?.to == entry.side)
+    (result is none) == (ledger.status is :empty and ledger.handoff?.to == entry.side)
   }
 
   claim if entry.event is :withdrawn {
-    (result is none) == (ledger.handoff is not none and ledger.holder() == entry.side)
+    (result is none)
+      == (ledger.status is :empty and ledger.handoff is not none and ledger.holder() == entry.side)
   }
 
   claim if entry.event is :offered(..) and result is none {
@@ -21,6 +23,15 @@ pub fn refusal(ledger: Ledger, entry: Entry) -> Text? {
   }
 
   match entry.event {
+    :reopened(_) => if ledger.status is :empty {
+      "This apartment is already on the clock."
+    } else {
+      none
+    }
+    _ if ledger.status is :void(_) => "This vacancy was struck out as a mistake."
+    :voided(_) => none
+    _ if ledger.status is :occupied(_) => "The new tenant has already moved in."
+    :moved_in(at) => move_in_refusal(ledger, at, entry.at)
     :offered(to, _) => offer_refusal(ledger, entry.side, to)
     :accepted | :sent_back(_) => answer_refusal(ledger, entry.side)
     :withdrawn => withdrawal_refusal(ledger, entry.side)
@@ -52,5 +63,13 @@ fn answer_refusal(ledger: Ledger, side: Holder) -> Text? {
 fn withdrawal_refusal(ledger: Ledger, side: Holder) -> Text? {
   if ledger.handoff is none { return no_offer }
   if ledger.holder() != side { return "Only those who offered the keys can withdraw them." }
+  none
+}
+
+fn move_in_refusal(ledger: Ledger, at: Minute, now: Minute) -> Text? {
+  if not (ledger.moved_out <= at <= now) {
+    return "The move-in has to be between the move-out and now."
+  }
+
   none
 }

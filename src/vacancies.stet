@@ -1,12 +1,14 @@
 // Empty apartments, from move-out to move-in.
-import calls { Edit }
+import calls { Edit, Seen }
 import server/backend { Staff, Tx, User }
-import ../share/history { History, Job }
+import ../share/history { History, Job, Reason }
+import ../share/ledger { Keys }
 import ../share/minutes { Minute, minute_of }
 import ../share/rent { Rent }
 import ../share/vacancy { Unit, Vacancy }
 import ./access
 import ./crews
+import ./journal
 import ./state { SavedVacancy, State }
 
 // What can be corrected later without touching the clock.
@@ -42,6 +44,19 @@ export mutation correct(staff: Staff, edit db: State, id: Text, change: Edit<Det
   db.vacancies.put(id, SavedVacancy { ..saved, unit: details.unit })
   db.set_rent(id, details.rent)
   details
+}
+
+// Stops the clock, whoever has the keys.
+export mutation move_in(_: Staff, edit db: State, edit tx: Tx, seen: Seen<Keys>, at: Moment) {
+  journal.move_keys(edit db, tx, seen, :moved_in(past_minute(at, tx.now, "at")))
+}
+
+export mutation strike_out(edit db: State, edit tx: Tx, seen: Seen<Keys>, reason: Reason) {
+  journal.move_keys(edit db, tx, seen, :voided(reason))
+}
+
+export mutation reopen(edit db: State, edit tx: Tx, seen: Seen<Keys>, reason: Reason) {
+  journal.move_keys(edit db, tx, seen, :reopened(reason))
 }
 
 const year_2000 = Moment.from_seconds(946_684_800)

@@ -1,6 +1,7 @@
 import tasks
-import server/scenarios { kill, start }
+import server/scenarios { kill, start, wait }
 import ./helpers { new_property }
+import ./keys
 import ./main { play }
 import ./people { invited }
 
@@ -63,5 +64,59 @@ test "a move-out that's sent again after a crash is saved once" {
     kill()
     start([])
     expect same_call.send(opening) == id
+  })
+}
+
+test "a move-in stops every clock and ends an offer, until the manager reopens it" {
+  play(() => {
+    property = new_property()
+    id = property.move_out("Maple 1", ago: 1h)
+    property.pass(id, :office, :painters)
+    property.offer(id, :painters, :cleaners)
+    offered = property.keys(id)
+    wait(3h)
+    property.olive.send(Server.vacancies.move_in(offered, Clock.now() - 1h))
+    expect property.shares(id) == [60, 120, 0]
+    expect property.cleo.send(Server.keys.accept(offered)) fails e
+      and e.message == "The new tenant has already moved in."
+
+    reopening = Server.vacancies.reopen(property.keys(id), "Wrong apartment")
+    expect property.olive.send(reopening) fails e and e.kind is :forbidden
+    property.manager.send(reopening)
+    expect property.shares(id) == [60, 180, 0]
+  })
+}
+
+test "only the manager dates a move-in before a handoff, and nobody before the move-out" {
+  play(() => {
+    property = new_property()
+    id = property.move_out("Maple 1", ago: 5h)
+    property.pass(id, :office, :painters)
+    expect property.manager.send(
+      Server.vacancies.move_in(property.keys(id), Clock.now() - 6h)
+    ) fails e and e.message == "The move-in has to be between the move-out and now."
+
+    backdated = Server.vacancies.move_in(property.keys(id), Clock.now() - 2h)
+    expect property.olive.send(backdated) fails e and e.message.contains("only the manager")
+    property.manager.send(backdated)
+    expect property.shares(id) == [180, 0, 0]
+  })
+}
+
+test "an apartment's next vacancy can't overlap its last, unless that's struck out" {
+  play(() => {
+    property = new_property()
+    first = property.move_out("Maple 1", ago: 5h)
+    property.olive.send(Server.vacancies.move_in(property.keys(first), Clock.now() - 2h))
+    expect property.move_out("Maple 1", ago: 3h) fails e
+      and e.message.contains("already on the clock")
+    second = property.move_out("Maple 1", ago: 2h)
+
+    reopening = Server.vacancies.reopen(property.keys(first), "They never came")
+    expect property.manager.send(reopening) fails e and e.message.contains("already on the clock")
+    striking = Server.vacancies.strike_out(property.keys(second), "Entered twice")
+    expect property.olive.send(striking) fails e and e.kind is :forbidden
+    property.manager.send(striking)
+    property.manager.send(reopening)
   })
 }
