@@ -13,7 +13,7 @@
 5. Only the manager reassigns time, and who really held the keys can still be seen afterward.
 6. An apartment's history is only ever added to. Nobody writes in it for another crew, or with an earlier time.
 7. A crew contests only time that's charged to it, and each contest is ruled on once.
-8. Only the manager changes an allowance.
+8. A crew agrees to its allowance by accepting the keys. From then on, only the manager changes it.
 9. Crews never see a rent, or a figure that's worked out from one.
 
 | Who | Sees | Does |
@@ -32,3 +32,4 @@
 - Rents are in whole dollars. Lost rent takes a month as 30 days, and is rounded to a dollar.
 - Keys go only to the office, or to a crew that has a job in that apartment. A crew has one job there, however often it gets the keys.
 - The manager can take keys back to the office at any time, with a reason. That ends any offer of them.
+- The office can add a job while an apartment is empty, and drop one until its crew is offered the keys or charged time. The manager can change an allowance even after move-in, with a reason.

@@ -20,6 +20,17 @@ pub type Event =
   | moved_in(at: Minute)
   | voided(reason: Reason)    // It was recorded by mistake, and counts for nothing.
   | reopened(reason: Reason)  // This undoes either of those two.
+  | job_added(job: Job)
+  | job_dropped(crew_id: Text)
+  | allowance_changed(was: Job, hours: Hours, reason: Reason)
+
+pub fn Event.is_about_keys(self) -> Bool {
+  match self {
+    :offered(..) | :accepted | :sent_back(_) | :withdrawn | :recalled(_) => true
+    :moved_in(_) | :voided(_) | :reopened(_) => true
+    :job_added(_) | :job_dropped(_) | :allowance_changed(..) => false
+  }
+}
 
 // `by` is the person's name, and `side` is whom they acted for.
 pub data Entry { at: Minute, by: Text, side: Holder, event: Event }

@@ -48,9 +48,14 @@ pub fn Ledger.apply(edit self, entry: Entry) {
     :moved_in(at) => @close(:occupied(at))
     :voided(_) => @close(:void(@ended() else entry.at))
     :reopened(_) => @status = :empty
+    :job_added(job) => @jobs.push(job)
+    :job_dropped(crew_id) => @jobs.retain(job => job.crew_id != crew_id)
+    :allowance_changed(was, hours, _) => for edit job in @jobs {
+      if job.crew_id == was.crew_id { job.allowance = hours }
+    }
   }
 
-  @key_moves += 1
+  if entry.event.is_about_keys() { @key_moves += 1 }
 }
 
 fn Ledger.pass_keys(edit self, take holder: Holder, since: Minute) {
@@ -79,6 +84,12 @@ pub fn Ledger.keys(self, vacancy_id: Str) -> Keys {
 
 pub fn Ledger.job_of(self, holder: Holder) -> Job? {
   @jobs.first_where(job => holder == :crew(job.crew_id))
+}
+
+pub fn Ledger.is_involved(self, holder: Holder) -> Bool {
+  @handoff?.to == holder
+    or @timeline.turns.any(turn => turn.holder == holder)
+    or @timeline.reassignments.any(moved => moved.to == holder)
 }
 
 // Those who can be given this apartment's keys or its time, in the order of the plan.

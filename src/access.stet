@@ -58,7 +58,8 @@ pub fn acting_side(db: State, tx: Tx, ledger: Ledger, event: Event) -> Holder {
   match event {
     :offered(..) | :accepted | :sent_back(_) | :withdrawn => {}
     :moved_in(at) => check_may_move_in(tx.role, ledger, at)
-    :recalled(_) | :voided(_) | :reopened(_) => check_manager(tx.role)
+    :job_added(_) | :job_dropped(_) => check_office(tx.role)
+    :recalled(_) | :voided(_) | :reopened(_) | :allowance_changed(..) => check_manager(tx.role)
   }
 
   db.side_of(tx.user_id, tx.role)

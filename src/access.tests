@@ -63,7 +63,7 @@ const for_key_holders = """
 const for_the_office = """
   /_calls/people/list /_calls/people/invite /_calls/people/withdraw /_calls/people/set_disabled
   /_calls/people/set_crew /_calls/vacancies/open /_calls/vacancies/correct
-  /_calls/vacancies/move_in
+  /_calls/vacancies/move_in /_calls/plans/add_job /_calls/plans/drop_job
   """
 
 // This is called twice on one server.

@@ -1,7 +1,7 @@
 // Decides what may be added to a vacancy's history, given where that vacancy stands. What takes a
 // certain role is in access.stet.
 import ../share/crew { Holder }
-import ../share/history { Entry }
+import ../share/history { Entry, Job }
 import ../share/ledger { Ledger }
 import ../share/minutes { Minute }
 
@@ -30,8 +30,11 @@ pub fn refusal(ledger: Ledger, entry: Entry) -> Text? {
     }
     _ if ledger.status is :void(_) => "This vacancy was struck out as a mistake."
     :voided(_) => none
+    :allowance_changed(was, hours, _) => allowance_refusal(ledger, was, hours)
     _ if ledger.status is :occupied(_) => "The new tenant has already moved in."
     :moved_in(at) => move_in_refusal(ledger, at, entry.at)
+    :job_added(job) => new_job_refusal(ledger, job)
+    :job_dropped(crew_id) => dropped_job_refusal(ledger, :crew(crew_id))
     :offered(to, _) => offer_refusal(ledger, entry.side, to)
     :accepted | :sent_back(_) => answer_refusal(ledger, entry.side)
     :withdrawn => withdrawal_refusal(ledger, entry.side)
@@ -71,5 +74,25 @@ fn move_in_refusal(ledger: Ledger, at: Minute, now: Minute) -> Text? {
     return "The move-in has to be between the move-out and now."
   }
 
+  none
+}
+
+fn new_job_refusal(ledger: Ledger, job: Job) -> Text? {
+  if ledger.job_of(:crew(job.crew_id)) is none { return none }
+  "That crew already has a job in this apartment."
+}
+
+fn dropped_job_refusal(ledger: Ledger, owner: Holder) -> Text? {
+  if ledger.job_of(owner) is none { return no_job }
+  if ledger.is_involved(owner) {
+    return "That crew has been offered the keys or charged time, so its job has to stay."
+  }
+
+  none
+}
+
+fn allowance_refusal(ledger: Ledger, was: Job, hours: Int) -> Text? {
+  if not ledger.jobs.has(was) { return no_job }
+  if hours == was.allowance { return "The allowance is already {hours}h." }
   none
 }

@@ -6,6 +6,7 @@ import ./account_mail
 import ./crews
 import ./keys
 import ./people
+import ./plans
 import ./reset
 import ./state { database }
 import ./vacancies
@@ -23,6 +24,7 @@ pub fn add(edit router: backend.Router) {
   crews.add_routes(edit router)
   keys.add_routes(edit router)
   people.add_routes(edit router)
+  plans.add_routes(edit router)
   reset.add_routes(edit router)
   vacancies.add_routes(edit router)
   backend.add_sign_out(edit router, database)

@@ -28,6 +28,11 @@ pub fn passes_referee(was: SavedVacancy?, now: SavedVacancy?) -> Bool {
   referee.refusal(Ledger.of(earlier.history), entry) is none
 }
 
+pub fn overrules(was: SavedVacancy?, now: SavedVacancy?) -> Bool {
+  entry = new_entry(was, now) else return false
+  entry.event is :allowance_changed(..) | :recalled(_) | :voided(_) | :reopened(_)
+}
+
 pub fn overlaps_another(db: State, id: Str, now: SavedVacancy?) -> Bool {
   vacancy = now else return false
   span = Ledger.of(vacancy.history).span() else return false

@@ -125,6 +125,13 @@ pub State is saved_state.Stored {
     kept_fair = tx.keeps_rule("the referee allows every entry", is_fair)
     proved require kept_fair
 
+    manager_decides = vacancies.all_changes(
+      before.vacancies,
+      (_, was, now) => is_manager or not rules.overrules(was, now),
+    )
+    kept_authority = tx.keeps_rule("only the manager overrules the clock", manager_decides)
+    proved require kept_authority
+
     tx.guard_rule(
       "an apartment is never empty twice at the same time",
       vacancies.all_changes(

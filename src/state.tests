@@ -97,3 +97,9 @@ test "the referee allows every entry" {
   expect may_add(:office, :office, :withdrawn)
   expect not may_add(:office, :office, :accepted)
 }
+
+test "only the manager overrules the clock" {
+  event = each(Event.voided("Oops"), Event.allowance_changed(on_offer.history.jobs[0], 30, "Smoke"))
+  expect may_add(:manager, :office, event)
+  expect not may_add(:office, :office, event)
+}
