@@ -33,3 +33,5 @@
 - Keys go only to the office, or to a crew that has a job in that apartment. A crew has one job there, however often it gets the keys.
 - The manager can take keys back to the office at any time, with a reason. That ends any offer of them.
 - The office can add a job while an apartment is empty, and drop one until its crew is offered the keys or charged time. The manager can change an allowance even after move-in, with a reason.
+- A crew's score is its charged time over its allowances, as a percentage that's rounded up. The lowest ranks first, and equal scores share a rank.
+- A job counts once its crew has passed the keys on or the tenant has moved in. One that hasn't begun, is under way or was recalled counts only if it's over its allowance. The office isn't ranked.

@@ -18,6 +18,7 @@ pub data Ledger {
   status: Status = :empty,
   timeline: Timeline = Timeline {},
   handoff: Handoff? = none,
+  recalled_turns: List<Int> = [],  // by their places in the timeline
   key_moves: Int = 0,  // This tells one offer from a later one to the same crew.
 }
 
@@ -44,7 +45,10 @@ pub fn Ledger.apply(edit self, entry: Entry) {
     :offered(to, note) => @handoff = Handoff { to, note, at: entry.at }
     :accepted => @pass_keys(@handoff?.to else panic("only an offer is accepted"), entry.at)
     :sent_back(_) | :withdrawn => @handoff = none
-    :recalled(_) => @pass_keys(:office, entry.at)
+    :recalled(_) => {
+      @recalled_turns.push(@timeline.turns.size - 1)
+      @pass_keys(:office, entry.at)
+    }
     :moved_in(at) => @close(:occupied(at))
     :voided(_) => @close(:void(@ended() else entry.at))
     :reopened(_) => @status = :empty

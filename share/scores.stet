@@ -1,0 +1,87 @@
+// How each job and each crew is doing against its allowance.
+import ./crew { Holder }
+import ./history { Job }
+import ./ledger { Ledger }
+import ./minutes { Minute, Span }
+
+// A job is done once its crew has passed the keys on, and is under way again if they come back.
+pub type Stage = waiting | under_way | done(at: Minute) | recalled(at: Minute)
+
+// `used` is the minutes that are charged to the job's crew.
+pub data JobScore { job: Job, used: Int, stage: Stage }
+
+pub fn JobScore.allowed(self) -> Int { @job.allowance * 60 }
+pub fn JobScore.is_over(self) -> Bool { @used > @allowed() }
+
+// A job that has only just begun would flatter its crew, and one that drags on mustn't hide.
+pub fn JobScore.counts(self) -> Bool { @stage is :done(_) or @is_over() }
+
+pub fn of_jobs(ledger: Ledger, now: Minute) -> List<JobScore> {
+  shares = ledger.shares(now)
+  ledger.jobs.map(job => {
+    owner = Holder.crew(job.crew_id)
+    JobScore { job, used: shares.get(owner) else 0, stage: stage_of(ledger, owner) }
+  })
+}
+
+fn stage_of(ledger: Ledger, owner: Holder) -> Stage {
+  // A move-in that was recorded late may be dated before the last turns began.
+  ended = ledger.ended()
+  turns = ledger.timeline.turns.filter(turn => ended is not some(end) or turn.since <= end)
+  last = turns.find_last_where(turn => turn.holder == owner) else return :waiting
+  until = (turns.get(last + 1)?.since else ended) else return :under_way
+  if ledger.recalled_turns.has(last) { :recalled(until) } else { :done(until) }
+}
+
+// One crew's totals for the jobs that count.
+pub data Tally { jobs: Int = 0, on_time: Int = 0, used: Int = 0, allowed: Int = 0 }
+
+// Crews with the same `percent` share a rank.
+pub data Standing { key crew_id: Text, rank: Int, percent: Int, tally: Tally }
+
+// Ranks the crews, best first. One with no job that counts in this season is left out.
+pub fn standings(ledgers: [Ledger], season: Span, now: Minute) -> List<Standing> {
+  tallies = tally(ledgers, season, now)
+  tallies
+    .map((crew_id, own) => {
+      percent = percent_of(own.used, own.allowed)
+      ahead = tallies.count((_, other) => percent_of(other.used, other.allowed) < percent)
+      Standing { crew_id, rank: ahead + 1, percent, tally: own }
+    })
+    .sorted_by(it => (it.rank, -it.tally.jobs))
+}
+
+fn tally(ledgers: [Ledger], season: Span, now: Minute) -> Map<Text, Tally> {
+  var tallies = Map<Text, Tally>()
+  for ledger in ledgers {
+    if ledger.status is :void(_) { continue }
+    for score in of_jobs(ledger, now) {
+      scored_at = match score.stage {
+        :done(at) | :recalled(at) => at
+        :waiting | :under_way => ledger.end(now)
+      }
+
+      if score.counts() and season.has(scored_at) {
+        tallies.get_or_insert(score.job.crew_id, Tally {}).add(score)
+      }
+    }
+  }
+
+  tallies
+}
+
+fn Tally.add(edit self, score: JobScore) {
+  @jobs += 1
+  @used += score.used
+  @allowed += score.allowed()
+  if not score.is_over() { @on_time += 1 }
+}
+
+pub fn percent_of(used: Int, allowed: Int) -> Int {
+  require used >= 0 and allowed > 0
+
+  // It rounds up, so a crew that's a minute over never reads as 100%.
+  claim (result > 100) == (used > allowed)
+
+  (used * 100).ceil_div(allowed)
+}
