@@ -19,7 +19,7 @@ pub data Ledger {
   timeline: Timeline = Timeline {},
   handoff: Handoff? = none,
   recalled_turns: List<Int> = [],  // by their places in the timeline
-  key_moves: Int = 0,  // This tells one offer from a later one to the same crew.
+  key_moves: Int = 0,              // This tells one offer from a later one to the same crew.
 }
 
 pub fn Ledger.of(history: History) -> Ledger {

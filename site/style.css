@@ -27,6 +27,9 @@
   background: var(--holder);
 }
 
+.detail { display: block; font-weight: 400 }
+q { overflow-wrap: anywhere }
+
 .brand svg { color: var(--primary-text) }
 .account { text-decoration: none }
 

@@ -53,7 +53,7 @@ test "nothing that a crew reads or does tells it a rent" with scenarios {
 // Each role is refused everything but what's listed, so a route that's added later is tested too.
 const for_everyone = """
   /_calls/account/* /_calls/reset/* /_calls/session /_calls/sign_out /_calls/crews/list
-  /_calls/vacancies/one
+  /_calls/vacancies/one /_calls/clock/now
   """
 
 const for_key_holders = """

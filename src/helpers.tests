@@ -1,5 +1,6 @@
 // A small property for scenes to start from.
 import calls { Seen }
+import test_tabs { BrowserTab, css }
 import server/scenarios { TestClient, wait }
 import ../share/crew { Holder, Profile }
 import ../share/history { Job }
@@ -95,4 +96,13 @@ pub fn Property.offer(self, id: Str, from: Side, to: Side) {
 pub fn Property.pass(self, id: Str, from: Side, to: Side) {
   @offer(id, from, to)
   @person(to).send(Server.keys.accept(@keys(id)))
+}
+
+// Reads a table's rows, leaving out the empty cells.
+pub fn rows(tab: BrowserTab, table: Str) -> List<Text> {
+  List.filled_by(tab.count(css("{table} tbody tr")), i => {
+    tab.texts(css("{table} tbody tr:nth-child({i + 1}) > *"))
+      .filter(it => not it.is_blank())
+      .join(" | ")
+  })
 }

@@ -3,6 +3,7 @@
 import calls { CallError }
 import site
 import ./account_screen
+import ./apartment_screen
 import ./home_screen
 import ./layout { Doorstep }
 import ./people_screen

@@ -6,6 +6,7 @@ import widgets/dialog
 import widgets/toasts
 import widgets/tooltips
 import ../../src/account
+import ./now { Clockwork }
 import ./sign_in { SignInAgain }
 
 // Goes around every screen.
@@ -30,6 +31,7 @@ pub view Live(children: view()) in Layout {
   task live { await Server.follow_changes() }
 
   children()
+  <Clockwork/>
   <dialog.ConfirmDialog/>
   <toasts.ToastList/>
   <tooltips.Tooltips/>

@@ -1,0 +1,71 @@
+// One vacancy: who has had its time, and everything that has happened to it.
+import ../../share/ledger { Ledger }
+import ../../share/minutes { in_hours }
+import ../../src/crews
+import ../../src/vacancies
+import ./apartment { Apartment, dollars, in_days }
+import ./history_list { HistoryList }
+import ./holders { HolderName, Roster }
+import ./layout { Shell }
+import ./now
+import ./shares_table { SharesTable }
+import ./strip { Strip }
+
+view ApartmentScreen(id: Text) at "/apartments/{id}" in Shell {
+  live sent = await Server.vacancies.one(id)
+  live all_crews = await Server.crews.list()
+  live shown = Apartment.of(@sent)
+  live roster = Roster { crews: @all_crews }
+
+  <title>{@shown.unit}</title>
+  <header>
+    <hgroup><h1>{@shown.unit}</h1><p>{dates(@shown.ledger)}</p></hgroup>
+  </header>
+  <Figures shown={@shown} roster={@roster}/>
+  <Strip ledger={@shown.ledger} roster={@roster} at={now.minute}/>
+  <div class="columns">
+    <div class="wide stack">
+      <section>
+        <h2>"Whose time it was"</h2>
+        <SharesTable shown={@shown} roster={@roster}/>
+      </section>
+    </div>
+    <section>
+      <h2>"History"</h2>
+      <HistoryList past={@shown.history} roster={@roster}/>
+    </section>
+  </div>
+}
+
+fn dates(ledger: Ledger) -> Text {
+  moved_out = now.describe(ledger.moved_out)
+  match ledger.status {
+    :empty => "Empty since {moved_out}"
+    :occupied(since) => "Empty from {moved_out} to {now.describe(since)}"
+    :void(_) => "Struck out as a mistake, so none of this time counts"
+  }
+}
+
+view Figures(shown: Apartment, roster: Roster) {
+  live length = shown.ledger.length(now.minute)
+
+  <dl class="stats">
+    <div>
+      <dt>"Time empty"</dt>
+      <dd>{in_hours(@length)}</dd>
+      if @length >= 1_440 { <dd>{in_days(@length)}</dd> }
+    </div>
+    if shown.rent is some(monthly) and shown.rent_lost(now.minute) is some(lost) {
+      <div>
+        <dt>"Rent lost"</dt><dd>{dollars(lost)}</dd><dd>"at {dollars(monthly)} a month"</dd>
+      </div>
+    }
+    if shown.ledger.status is :empty {
+      <div>
+        <dt>"On the clock"</dt>
+        <dd><HolderName roster={roster} holder={shown.ledger.holder()}/></dd>
+        <dd>"since {now.describe(shown.ledger.held_since())}"</dd>
+      </div>
+    }
+  </dl>
+}

@@ -1,0 +1,49 @@
+// A vacancy's history in words, newest first.
+import ../../share/history { Entry, Event, History }
+import ./holders { Roster }
+import ./now
+
+pub view HistoryList(past: History, roster: Roster) {
+  <ol class="history">
+    for i, entry in past.entries.reversed() key past.entries.size - i {
+      <li class={roster.color(entry.side)}>
+        <p>{headline(entry, roster)}</p>
+        if not remark(entry.event).is_blank() { <q>{remark(entry.event)}</q> }
+        <small class="muted">"{now.describe(entry.at)} · {entry.by}"</small>
+      </li>
+    }
+    <li class="color-office">
+      <p>"The tenant moved out"</p>
+      <small class="muted">{now.describe(past.moved_out)}</small>
+    </li>
+  </ol>
+}
+
+pub fn headline(entry: Entry, roster: Roster) -> Text {
+  who = roster.name(entry.side)
+  match entry.event {
+    :offered(to, _) => "{who} offered the keys to {roster.name(to)}"
+    :accepted => "{who} accepted the keys"
+    :sent_back(_) => "{who} sent the keys back"
+    :withdrawn => "{who} withdrew the handoff"
+    :recalled(_) => "The manager recalled the keys"
+    :moved_in(at) => "The new tenant moved in on {now.describe(at)}"
+    :voided(_) => "The manager struck out this vacancy"
+    :reopened(_) => "The manager restarted the clock"
+    :job_added(job) => "{roster.name(:crew(job.crew_id))} got a job, with {job.allowance}h allowed"
+    :job_dropped(crew_id) => "The job for {roster.name(:crew(crew_id))} was dropped"
+    :allowance_changed(was, hours, _) =>
+      "The allowance for {roster.name(:crew(was.crew_id))} went from {was.allowance}h to {hours}h"
+  }
+}
+
+// Returns what the person wrote, which may be nothing.
+pub fn remark(event: Event) -> Text {
+  match event {
+    :offered(_, note) => note
+    :sent_back(reason) | :recalled(reason) | :voided(reason) | :reopened(reason) => reason
+    :allowance_changed(_, _, reason) => reason
+    :job_added(job) => job.work
+    :accepted | :withdrawn | :moved_in(_) | :job_dropped(_) => ""
+  }
+}

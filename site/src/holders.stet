@@ -1,0 +1,22 @@
+// How a crew or the office is named and colored.
+import ../../share/crew { Color, Crew, Holder, Profile }
+
+pub data Roster { crews: List<Crew> }
+
+fn Roster.profile(self, holder: Holder) -> Profile? {
+  @crews.first_where(it => holder == :crew(it.id))?.profile
+}
+
+pub fn Roster.name(self, holder: Holder) -> Text {
+  if holder is :office { "Office" } else { @profile(holder)?.name else "A new crew" }
+}
+
+// Returns the class that sets `--holder`, in style.css.
+pub fn Roster.color(self, holder: Holder) -> HtmlName {
+  profile = @profile(holder) else return "color-office"
+  "color-{profile.color.name}"
+}
+
+pub view HolderName(roster: Roster, holder: Holder) {
+  <span class="holder {roster.color(holder)}">{roster.name(holder)}</span>
+}

@@ -1,0 +1,36 @@
+// The time on the page's clocks, which is the server's.
+import locale
+import ../../share/minutes { Minute, Span, minute_of, moment_of }
+import ../../src/clock
+
+var device_time = Clock.now()
+var correction = 0s
+
+// Only a running clock's face reads `moment`, so the rest is drawn again just once a minute.
+pub live moment = @device_time + @correction
+pub live minute = minute_of(@moment)
+
+// The clocks run for as long as this is drawn.
+pub view Clockwork() {
+  task tick {
+    loop {
+      @device_time = Clock.now()
+      await sleep(@moment.round_down(1s) + 1s - @moment)
+    }
+  }
+
+  task correct {
+    loop {
+      // In an outage, the last correction will do.
+      if (some(await Server.clock.now()) catch _ { none }) is some(server_time) {
+        @device_time = Clock.now()
+        @correction = server_time - @device_time
+      }
+
+      await sleep(15m)
+    }
+  }
+}
+
+pub fn describe(at: Minute) -> Text { locale.date_time(moment_of(at), :month_and_day) }
+pub fn describe_span(span: Span) -> Text { "{describe(span.from)} to {describe(span.to)}" }

@@ -1,0 +1,69 @@
+// Each holder's share of one vacancy, beside their allowance.
+import fields
+import extra/data_table
+import ../../share/minutes { Minute, in_hours }
+import ../../share/rent
+import ../../share/scores { JobScore }
+import ./apartment { Apartment, dollars }
+import ./holders { HolderName, Roster }
+import ./now
+
+// `place` is the holder's position among the ledger's parties, and so among its jobs.
+data ShareRow { place: Int, minutes: Int, rent_lost: Int }
+
+ShareRow is fields.Fields
+
+fn rows_of(shown: Apartment, at: Minute) -> List<ShareRow> {
+  shares = shown.ledger.shares(at)
+  lengths = shown.ledger.parties().map(holder => shares.get(holder) else 0)
+  losses = rent.split(shown.rent else 0, lengths)
+  List.filled_by(lengths.size, place => ShareRow {
+    place,
+    minutes: lengths[place],
+    rent_lost: losses[place],
+  })
+}
+
+pub view SharesTable(shown: Apartment, roster: Roster) {
+  live rows = rows_of(shown, now.minute)
+  live parties = shown.ledger.parties()
+  live job_scores = scores.of_jobs(shown.ledger, now.minute)
+  live columns = [
+    data_table.column("place", "Holder", cell_class: "wrap"),
+    data_table.column("allowance", "Allowed", numeric: true, has_data: false),
+    data_table.column("minutes", "Charged"),
+    data_table.column("rent_lost", "Rent lost", hidden: shown.rent is none),
+    data_table.column("verdict", "Result", has_data: false),
+  ]
+  live table = data_table.table(@rows, row => "{row.place}", @columns)
+
+  <data_table.Table table={@table} label="Shares" class="shares">
+    view cell(row, field) {
+      score = @job_scores.get(row.place)
+      match field {
+        "place" => {
+          <HolderName roster={roster} holder={@parties.get(row.place) else :office}/>
+          <small class="muted detail">
+            {score?.job.work else "Between crews, and waiting for a tenant"}
+          </small>
+        }
+        "minutes" => "{in_hours(row.minutes)}"
+        "rent_lost" => "{dollars(row.rent_lost)}"
+        "allowance" => if score is some(it) { "{it.job.allowance}h" }
+        else => if score is some(it) { <Verdict score={it}/> }
+      }
+    }
+  </data_table.Table>
+}
+
+pub view Verdict(score: JobScore) {
+  live gap = in_hours((score.allowed() - score.used).abs())
+
+  match score.stage {
+    _ if score.is_over() => <span class="badge danger">"{@gap} over"</span>
+    :waiting => <span class="badge">"Not started"</span>
+    :under_way => <span class="badge primary">"{@gap} left"</span>
+    :recalled(_) => <span class="badge warning">"Keys recalled"</span>
+    :done(_) => <span class="badge success">"{@gap} to spare"</span>
+  }
+}

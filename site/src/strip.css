@@ -1,0 +1,54 @@
+.strip {
+  position: relative;
+  height: var(--strip-height, 1.9rem);
+  border-radius: 0.35em;
+  background:
+    linear-gradient(to left, var(--border) 1px, transparent 1px) 0 0 / var(--day) 100%,
+    color-mix(in srgb, var(--foreground) 5%, transparent);
+}
+
+.stretch {
+  position: absolute;
+  inset-block: 0;
+  container-type: inline-size;
+  display: grid;
+  align-items: center;
+  border-radius: 0.3em;
+  background: linear-gradient(color-mix(in srgb, var(--holder) 78%, white), var(--holder) 60%);
+  box-shadow:
+    inset -1px 0 rgb(0 0 0 / 0.35),
+    0 0 1em light-dark(transparent, color-mix(in srgb, var(--holder) 50%, transparent));
+  color: #0b0f19;
+}
+
+.stretch b {
+  overflow: hidden;
+  padding-inline: 0.6em;
+  font-size: 0.78em;
+  text-overflow: ellipsis;
+  white-space: nowrap;
+}
+
+@container (width < 4.2em) {
+  .stretch b { display: none }
+}
+
+/* The bright edge is the present. */
+.running::after {
+  content: "";
+  position: absolute;
+  inset-block: -0.15em;
+  inset-inline-end: -1px;
+  width: 3px;
+  border-radius: 2px;
+  background: var(--foreground);
+  box-shadow: 0 0 0.7em 0.15em var(--holder);
+}
+
+@media (prefers-reduced-motion: no-preference) {
+  .running::after { animation: pulse 2s ease-in-out infinite }
+}
+
+@keyframes pulse {
+  50% { opacity: 0.35 }
+}

@@ -1,0 +1,38 @@
+// The strip that divides a vacancy by holder.
+import ../../share/ledger { Ledger }
+import ../../share/minutes { Minute, Span, in_hours }
+import ../../share/timeline { Stretch }
+import ./holders { Roster }
+import ./now
+
+// `scale` is how many minutes the full width stands for. Without it, the vacancy fills the width.
+pub view Strip(ledger: Ledger, roster: Roster, at: Minute, scale: Int = 1) {
+  live stretches = ledger.stretches(at)
+  live width = max(scale, ledger.length(at))
+  live summary = ledger.shares(at).map((holder, share) => "{roster.name(holder)} {in_hours(share)}")
+
+  <div
+    class="strip"
+    role="img"
+    aria-label={@summary.join(", ")}
+    style.--day="{percent(1_440, @width)}%"
+  >
+    for stretch in @stretches key stretch.span.from {
+      <span
+        class="stretch {roster.color(stretch.charged_to)}"
+        class.running={ledger.status is :empty and stretch.span.to == at}
+        style.inset-inline-start="{percent(stretch.span.from - ledger.moved_out, @width)}%"
+        style.width="{percent(stretch.span.length(), @width)}%"
+        data-tip={tip(stretch, roster)}
+      >
+        <b>{roster.name(stretch.charged_to)}</b>
+      </span>
+    }
+  </div>
+}
+
+fn percent(minutes: Int, width: Int) -> F64 { F64(minutes * 10_000 / width) / 100.0 }
+
+fn tip(stretch: Stretch, roster: Roster) -> Text {
+  "{roster.name(stretch.charged_to)}, {in_hours(stretch.span.length())}: {now.describe_span(stretch.span)}"
+}
