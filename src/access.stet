@@ -13,12 +13,13 @@ import ./roles { Role }
 import ./state { SavedVacancy, State }
 
 // What the page needs to know to offer someone just what the server would allow.
-pub data Viewer { name: Text, side: Holder?, is_office: Bool, is_manager: Bool }
+pub data Viewer { name: Text, side: Holder?, sees_rents: Bool, is_office: Bool, is_manager: Bool }
 
 pub fn viewer(db: State, user: User) -> Viewer {
   Viewer {
     name: account.name_of(db, user.id),
     side: db.side_of(user.id, user.role),
+    sees_rents: user.role >= Role.display.rank,
     is_office: user.role >= Role.office.rank,
     is_manager: user.role >= Role.manager.rank,
   }

@@ -1,11 +1,13 @@
-import calls { Edit }
+import calls { Edit, Seen }
 import server/access_test { Customer }
 import server/scenarios { anonymous }
 import server/two_worlds
 import ./account { signed_in }
-import ./helpers { new_property }
+import ./helpers { Property, new_property, staffed_property }
+import ./keys
 import ./main { play }
 import ./people { invited }
+import ./plans
 import ./vacancies { Details }
 
 // The scoreboard is shared, so this checks what each role is refused. It finds each export by
@@ -53,7 +55,7 @@ test "nothing that a crew reads or does tells it a rent" with scenarios {
 // Each role is refused everything but what's listed, so a route that's added later is tested too.
 const for_everyone = """
   /_calls/account/* /_calls/reset/* /_calls/session /_calls/sign_out /_calls/crews/list
-  /_calls/vacancies/one /_calls/clock/now
+  /_calls/vacancies/one /_calls/vacancies/list /_calls/clock/now
   """
 
 const for_key_holders = """
@@ -68,12 +70,12 @@ const for_the_office = """
 
 // This is called twice on one server.
 fn set_up_users(name: Str) -> Customer {
-  manager = signed_in("manager")
-  (worker, _) = invited(name)
+  property = staffed_property("-{name}")
+  (manager, clerk, worker) = (copy property.manager, copy property.olive, copy property.pat)
   (display, _) = invited("wall-{name}", :display)
-  (clerk, _) = invited("clerk-{name}", :office)
   (leaver, leaver_id) = invited("left-{name}", :office)
   manager.send(Server.people.set_disabled(leaver_id, true))
+  turn_over(property, "Flat {name}")
   Customer {
     people: [manager, copy clerk, copy worker],
     refused: [
@@ -86,4 +88,19 @@ fn set_up_users(name: Str) -> Customer {
       (clerk, "/_calls/* except {for_everyone} {for_key_holders} {for_the_office}"),
     ],
   }
+}
+
+// The test can't guess these requests, so this sends one of each that works.
+fn turn_over(property: Property, unit: Str) {
+  (manager, id) = (copy property.manager, property.move_out(unit))
+  property.offer(id, :office, :painters)
+  manager.send(Server.keys.withdraw(property.keys(id)))
+  property.offer(id, :office, :painters)
+  property.pat.send(Server.keys.send_back(property.keys(id), "Not empty"))
+  property.pass(id, :office, :painters)
+  manager.send(Server.plans.set_allowance(id, Seen.of(property.usual_jobs()[0]), 12, "Smoke"))
+  manager.send(Server.keys.recall(property.keys(id), "A leak"))
+  manager.send(Server.vacancies.move_in(property.keys(id), Clock.now()))
+  manager.send(Server.vacancies.strike_out(property.keys(id), "A mistake"))
+  manager.send(Server.vacancies.reopen(property.keys(id), "No mistake"))
 }

@@ -25,25 +25,31 @@ pub data Property {
 
 // It returns at 10:00 UTC on Monday, March 1, 2027.
 pub fn new_property() -> Property {
+  property = staffed_property("")
+  wait(Clock.now().round_up(1h) - Clock.now())
+  property
+}
+
+// `suffix` goes after each name, so that one server can have two of these.
+pub fn staffed_property(suffix: Str) -> Property {
   manager = signed_in("manager")
   painters = manager.send(Server.crews.add(Profile {
-    name: "Painters",
+    name: "Painters{suffix}",
     color: :pink,
     work: "Paint",
     allowance: 10,
   }))
 
   cleaners = manager.send(Server.crews.add(Profile {
-    name: "Cleaners",
+    name: "Cleaners{suffix}",
     color: :cyan,
     work: "Clean",
     allowance: 4,
   }))
 
-  (olive, _) = invited("olive", :office)
-  (pat, _) = invited("pat", :crew, painters)
-  (cleo, _) = invited("cleo", :crew, cleaners)
-  wait(Clock.now().round_up(1h) - Clock.now())
+  (olive, _) = invited("olive{suffix}", :office)
+  (pat, _) = invited("pat{suffix}", :crew, painters)
+  (cleo, _) = invited("cleo{suffix}", :crew, cleaners)
   Property { manager, olive, pat, cleo, painters, cleaners }
 }
 

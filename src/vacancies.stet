@@ -2,7 +2,7 @@
 import calls { Edit, Seen }
 import server/backend { Staff, Tx, User }
 import ../share/history { History, Job, Reason }
-import ../share/ledger { Keys }
+import ../share/ledger { Keys, Ledger, Status }
 import ../share/minutes { Minute, minute_of }
 import ../share/rent { Rent }
 import ../share/vacancy { Unit, Vacancy }
@@ -13,6 +13,22 @@ import ./state { SavedVacancy, State }
 
 // What can be corrected later without touching the clock.
 pub data Details { unit: Unit, rent: Rent }
+
+pub data Summary { key id: Text, unit: Unit, moved_out: Minute, status: Status, rent: Rent? }
+
+export query list(user: User, db: State) -> List<Summary> {
+  db.vacancies.all().keys().map(id => {
+    found = access.vacancy(db, user, id)
+    ledger = Ledger.of(found.history)
+    Summary {
+      id,
+      unit: found.unit,
+      moved_out: ledger.moved_out,
+      status: ledger.status,
+      rent: found.rent,
+    }
+  })
+}
 
 export query one(user: User, db: State, id: Text) -> Vacancy { access.vacancy(db, user, id) }
 

@@ -1,6 +1,8 @@
 import tasks
+import test_tabs { css, open_blank_tab }
 import server/scenarios { kill, start, wait }
-import ./helpers { new_property }
+import ./account { sign_in_by_form }
+import ./helpers { new_property, rows }
 import ./keys
 import ./main { play }
 import ./people { invited }
@@ -118,5 +120,49 @@ test "an apartment's next vacancy can't overlap its last, unless that's struck o
     expect property.olive.send(striking) fails e and e.kind is :forbidden
     property.manager.send(striking)
     property.manager.send(reopening)
+  })
+}
+
+// ## Through the page
+
+test "the office records Saturday's move-out in its own time zone, with one job" with test_tabs {
+  play(() => {
+    (_, tab) = (new_property(), open_blank_tab())
+    tab.set_time_zone("America/New_York")
+    tab.visit("/apartments")
+    sign_in_by_form(tab, "olive", "a-password")
+    expect tab.is_visible("No move-out has been recorded yet.")
+    tab.click("Record a move-out")
+    tab.type("Apartment", "Maple 1")
+    tab.type("Monthly rent, in dollars", "1500")
+    tab.type("Moved out", "2027-03-02T05:00")
+    tab.click("Painters")
+    tab.type("Hours for Cleaners", "6")
+    tab.click("Start the clock")
+    expect tab.is_visible("That's in the future. Record it once it has happened.")
+
+    tab.type("Moved out", "2027-02-27T05:00")
+    tab.click("Start the clock")
+    expect rows(tab, ".shares") == [
+      "Cleaners Clean | 6h | 0m | $0 | Not started",
+      "Office Between crews, and waiting for a tenant | 48h | $100",
+    ]
+  })
+}
+
+test "the list has each vacancy's length, and its lost rent for all but a crew" with test_tabs {
+  play(() => {
+    property = new_property()
+    let_again = property.move_out("Oak 2", ago: 50h)
+    property.olive.send(Server.vacancies.move_in(property.keys(let_again), Clock.now() - 20h))
+    _ = property.move_out("Maple 1", ago: 5h)
+    expect rows(property.olive.open_tab("/apartments"), "table") == [
+      "Maple 1 | Empty | Mar 1, 2027 | 5h | $15",
+      "Oak 2 | Moved in | Feb 27, 2027 | 1d 6h | $90",
+    ]
+
+    phone = property.pat.open_tab("/apartments")
+    expect rows(phone, "table")[0] == "Maple 1 | Empty | Mar 1, 2027 | 5h"
+    expect not phone.is_visible("Record a move-out")
   })
 }

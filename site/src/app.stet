@@ -4,8 +4,10 @@ import calls { CallError }
 import site
 import ./account_screen
 import ./apartment_screen
+import ./apartments_screen
 import ./home_screen
 import ./layout { Doorstep }
+import ./move_out_screen
 import ./people_screen
 import ./reset_screens
 import ./settings_screen

@@ -44,6 +44,9 @@ pub view Shell(children: view()) in Live {
     <header>
       <a class="brand" href="/"><Icon name={icons.key_round}/>"Empty Apartment Clock"</a>
       <nav>
+        <NavLink section="apartments" href="/apartments">
+          <Icon name={icons.building}/>"Apartments"
+        </NavLink>
         if @me.is_office {
           <NavLink section="people" href="/people"><Icon name={icons.users}/>"People"</NavLink>
         }

@@ -17,7 +17,7 @@
   background: linear-gradient(color-mix(in srgb, var(--holder) 78%, white), var(--holder) 60%);
   box-shadow:
     inset -1px 0 rgb(0 0 0 / 0.35),
-    0 0 1em light-dark(transparent, color-mix(in srgb, var(--holder) 50%, transparent));
+    0 0 1em color-mix(in srgb, var(--holder) var(--glow, 15%), transparent);
   color: #0b0f19;
 }
 
