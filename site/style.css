@@ -27,6 +27,7 @@
   background: var(--holder);
 }
 
+.cards { display: grid; grid-template-columns: repeat(auto-fill, minmax(min(21rem, 100%), 1fr)); gap: 1rem }
 .detail { display: block; font-weight: 400 }
 q { overflow-wrap: anywhere }
 
@@ -38,6 +39,9 @@ form.short { max-width: 28rem }
 .swatches { display: flex; flex-flow: row wrap; gap: 0.6rem }
 .swatches input { appearance: none; width: 1.9rem; height: 1.9rem; border: 0; border-radius: 50%; background: var(--holder) }
 .swatches input:checked { box-shadow: 0 0 0 2px var(--popover), 0 0 0 4px var(--foreground) }
+.holder-picker { display: grid; grid-template-columns: repeat(auto-fill, minmax(8.5rem, 1fr)); gap: 0.5rem }
+.holder-picker label { align-items: center; width: auto; margin: 0; padding: 0.7rem; border: 1px solid var(--border); border-radius: var(--radius) }
+.holder-picker label:has(:checked) { border-color: var(--holder); background: color-mix(in srgb, var(--holder) 14%, transparent) }
 
 /* Signing in */
 .doorstep { padding-top: 12vh }

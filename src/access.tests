@@ -55,7 +55,7 @@ test "nothing that a crew reads or does tells it a rent" with scenarios {
 // Each role is refused everything but what's listed, so a route that's added later is tested too.
 const for_everyone = """
   /_calls/account/* /_calls/reset/* /_calls/session /_calls/sign_out /_calls/crews/list
-  /_calls/vacancies/one /_calls/vacancies/list /_calls/clock/now
+  /_calls/vacancies/one /_calls/vacancies/list /_calls/clock/now /_calls/vacancies/still_empty
   """
 
 const for_key_holders = """

@@ -7,7 +7,8 @@ import server/saved_state
 import server/store
 import ../share/crew { Holder, Profile }
 import ../share/history { History }
-import ../share/minutes { minute_of }
+import ../share/ledger { Ledger }
+import ../share/minutes { forever, minute_of }
 import ../share/rent { Rent }
 import ../share/vacancy { Unit }
 import ./roles { Role }
@@ -28,10 +29,14 @@ pub CrewIndexes is store.Indexes<Text, SavedCrew> {
 
 pub data SavedVacancy { unit: Unit, history: History }
 
-pub data VacancyIndexes { unit: store.Index<Text> }
+// `ended` is `forever` for an apartment that's still empty.
+pub data VacancyIndexes { unit: store.Index<Text>, ended: store.Index<Int> }
 
 pub VacancyIndexes is store.Indexes<Text, SavedVacancy> {
-  fn add_keys(edit self, _id: Text, saved: SavedVacancy) { @unit.add(unicode.name_key(saved.unit)) }
+  fn add_keys(edit self, _id: Text, saved: SavedVacancy) {
+    @unit.add(unicode.name_key(saved.unit))
+    @ended.add(Ledger.of(saved.history).ended() else forever)
+  }
 }
 
 pub data SavedRent { monthly: Rent }

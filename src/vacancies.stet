@@ -3,7 +3,7 @@ import calls { Edit, Seen }
 import server/backend { Staff, Tx, User }
 import ../share/history { History, Job, Reason }
 import ../share/ledger { Keys, Ledger, Status }
-import ../share/minutes { Minute, minute_of }
+import ../share/minutes { Minute, forever, minute_of }
 import ../share/rent { Rent }
 import ../share/vacancy { Unit, Vacancy }
 import ./access
@@ -28,6 +28,10 @@ export query list(user: User, db: State) -> List<Summary> {
       rent: found.rent,
     }
   })
+}
+
+export query still_empty(user: User, db: State) -> List<Vacancy> {
+  db.vacancies.all_with_key(it => it.ended, forever).keys().map(id => access.vacancy(db, user, id))
 }
 
 export query one(user: User, db: State, id: Text) -> Vacancy { access.vacancy(db, user, id) }

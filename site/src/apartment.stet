@@ -1,9 +1,11 @@
 // A vacancy with its history played through, which is what the screens draw.
 import locale
+import ../../share/crew { Holder }
 import ../../share/history { History }
 import ../../share/ledger { Keys, Ledger }
 import ../../share/minutes { Minute, in_hours }
 import ../../share/rent { Rent }
+import ../../share/scores { JobScore }
 import ../../share/vacancy { Vacancy }
 
 pub data Apartment { key id: Text, unit: Text, rent: Rent?, history: History, ledger: Ledger }
@@ -19,6 +21,16 @@ pub fn Apartment.of(sent: Vacancy) -> Apartment {
 }
 
 pub fn Apartment.keys(self) -> Keys { @ledger.keys(@id) }
+
+// Whether that side has the keys, or has been offered them.
+pub fn Apartment.concerns(self, side: Holder?) -> Bool {
+  holder = side else return false
+  @ledger.status is :empty and (@ledger.holder() == holder or @ledger.handoff?.to == holder)
+}
+
+pub fn Apartment.score_of(self, holder: Holder, now: Minute) -> JobScore? {
+  scores.of_jobs(@ledger, now).first_where(score => holder == :crew(score.job.crew_id))
+}
 
 pub fn Apartment.rent_lost(self, now: Minute) -> Int? { rent.lost(try @rent, @ledger.length(now)) }
 

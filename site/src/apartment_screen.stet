@@ -1,17 +1,20 @@
 // One vacancy: who has had its time, and everything that has happened to it.
 import ../../share/ledger { Ledger }
 import ../../share/minutes { in_hours }
+import ../../src/account
 import ../../src/crews
 import ../../src/vacancies
 import ./apartment { Apartment, dollars, in_days }
 import ./history_list { HistoryList }
 import ./holders { HolderName, Roster }
+import ./key_card { HandoffNote, KeyCard }
 import ./layout { Shell }
 import ./now
 import ./shares_table { SharesTable }
 import ./strip { Strip }
 
 view ApartmentScreen(id: Text) at "/apartments/{id}" in Shell {
+  live me = await Server.account.me()
   live sent = await Server.vacancies.one(id)
   live all_crews = await Server.crews.list()
   live shown = Apartment.of(@sent)
@@ -30,10 +33,17 @@ view ApartmentScreen(id: Text) at "/apartments/{id}" in Shell {
         <SharesTable shown={@shown} roster={@roster}/>
       </section>
     </div>
-    <section>
-      <h2>"History"</h2>
-      <HistoryList past={@shown.history} roster={@roster}/>
-    </section>
+    <div class="stack">
+      if @me.side is some(side) and @shown.concerns(side) {
+        <KeyCard shown={@shown} roster={@roster} side={side}/>
+      } else {
+        <HandoffNote shown={@shown} roster={@roster}/>
+      }
+      <section>
+        <h2>"History"</h2>
+        <HistoryList past={@shown.history} roster={@roster}/>
+      </section>
+    </div>
   </div>
 }
 

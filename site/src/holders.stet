@@ -20,3 +20,15 @@ pub fn Roster.color(self, holder: Holder) -> HtmlName {
 pub view HolderName(roster: Roster, holder: Holder) {
   <span class="holder {roster.color(holder)}">{roster.name(holder)}</span>
 }
+
+pub view HolderPicker(label: Str, roster: Roster, choices: List<Holder>, edit chosen: Holder) {
+  <fieldset class="holder-picker">
+    <legend>{label}</legend>
+    for i, choice in choices key i {
+      <label class={roster.color(choice)}>
+        <input type="radio" checked={choice == @chosen} on.change={@chosen = choice}/>
+        <HolderName roster={roster} holder={choice}/>
+      </label>
+    }
+  </fieldset>
+}

@@ -42,8 +42,9 @@ pub view Shell(children: view()) in Live {
 
   <div class="shell">
     <header>
-      <a class="brand" href="/"><Icon name={icons.key_round}/>"Empty Apartment Clock"</a>
+      <a class="brand" href="/"><Icon name={icons.timer}/>"Empty Apartment Clock"</a>
       <nav>
+        <NavLink section="" href="/"><Icon name={icons.key_round}/>"Keys"</NavLink>
         <NavLink section="apartments" href="/apartments">
           <Icon name={icons.building}/>"Apartments"
         </NavLink>

@@ -6,9 +6,9 @@ import ./holders { Roster }
 import ./now
 
 // `scale` is how many minutes the full width stands for. Without it, the vacancy fills the width.
-pub view Strip(ledger: Ledger, roster: Roster, at: Minute, scale: Int = 1) {
+pub view Strip(ledger: Ledger, roster: Roster, at: Minute, scale: Int = 0) {
   live stretches = ledger.stretches(at)
-  live width = max(scale, ledger.length(at))
+  live width = max(1, max(scale, ledger.length(at)))
   live summary = ledger.shares(at).map((holder, share) => "{roster.name(holder)} {in_hours(share)}")
 
   <div

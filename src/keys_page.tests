@@ -1,0 +1,82 @@
+// Crews passing keys on from their phones.
+import test_tabs { css }
+import server/scenarios { becomes_true, wait }
+import ./helpers { new_property }
+import ./main { play }
+
+with scenarios, test_tabs
+
+test "the painters pass the keys on, get them back with a reason, and pass them on again" {
+  play(() => {
+    property = new_property()
+    id = property.move_out("Maple 1")
+    property.pass(id, :office, :painters)
+    (pat, cleo) = (property.pat.open_tab("/"), property.cleo.open_tab("/"))
+    expect cleo.is_visible("You hold no keys, so your clock is stopped.")
+    pat.click("Pass on Maple 1")
+    pat.type("Note, if any", "In the lockbox")
+    pat.click("Offer the keys")
+    wait(2s)
+    expect cleo.has_text(css(".offered"), "In the lockbox") and cleo.title() == "(1) Keys"
+
+    cleo.click("Send back Maple 1")
+    cleo.type("Reason", " ")
+    cleo.click("Send them back")
+    expect cleo.is_visible("Give a reason, in up to 300 characters.")
+    cleo.type("Reason", "Wet paint")
+    cleo.click("Send them back")
+    wait(2s)
+    expect pat.has_text(css(".held"), "Cleaners sent the keys back") and pat.is_visible("Wet paint")
+
+    pat.click("Pass on Maple 1")
+    pat.click("Offer the keys")
+    wait(2s)
+    cleo.click("Accept Maple 1")
+    expect cleo.texts(css(".held h3")) == ["Maple 1"]
+    expect becomes_true(2s, () => pat.texts(css(".whose")) == ["Cleaners 4h left"])
+  })
+}
+
+test "a crew's clock counts down to its allowance, and then up" {
+  play(() => {
+    property = new_property()
+    id = property.move_out("Maple 1")
+    property.pass(id, :office, :cleaners)
+    property.offer(id, :cleaners, :painters)
+    wait(3h + 59m + 30s)
+    (cleo, pat) = (property.cleo.open_tab("/"), property.pat.open_tab("/"))
+    wait(Clock.now().round_up(10s) + 500ms - Clock.now())
+    expect cleo.texts(css(".face")) == ["0:00:20 left of 4h"]
+    wait(45s)
+    expect cleo.texts(css(".face")) == ["0:00:25 over your 4h"]
+    expect pat.texts(css(".face")) == ["10:00:00 left of 10h"]
+  })
+}
+
+test "a crew whose acceptance is overtaken by a withdrawal is told so" {
+  play(() => {
+    property = new_property()
+    id = property.move_out("Maple 1")
+    property.offer(id, :office, :painters)
+    (pat, olive) = (property.pat.open_tab("/"), property.olive.open_tab("/"))
+    pat.set_network(:late_request(2s))
+    pat.click("Accept Maple 1")
+    olive.click("Withdraw Maple 1")
+    expect becomes_true(5s, () => pat.is_visible("These keys are no longer on offer."))
+    expect property.ledger(id).holder() is :office
+  })
+}
+
+test "keys are accepted once, whatever the phone's signal does" {
+  play(() => {
+    property = new_property()
+    id = property.move_out("Maple 1")
+    property.offer(id, :office, :painters)
+    pat = property.pat.open_tab("/")
+    pat.set_network(each(:lost_request(1), :lost_reply(1), :repeat(5s)))
+    pat.click("Accept Maple 1")
+    wait(45s)
+    expect pat.texts(css(".held h3")) == ["Maple 1"] and not pat.screen().contains("no longer")
+    expect property.ledger(id).timeline.turns.size == 1
+  })
+}
