@@ -35,6 +35,7 @@ q { overflow-wrap: anywhere }
 .account { text-decoration: none }
 
 /* Forms */
+td dialog { text-align: start; white-space: normal }
 form.short { max-width: 28rem }
 .swatches { display: flex; flex-flow: row wrap; gap: 0.6rem }
 .swatches input { appearance: none; width: 1.9rem; height: 1.9rem; border: 0; border-radius: 50%; background: var(--holder) }

@@ -48,3 +48,64 @@ test "a crew's page has the hours, and is never sent the money" {
     expect not tab.screen().contains("$") and not tab.received_text().contains("987654")
   })
 }
+
+test "the office corrects a rent, changes the plan and records the move-in" {
+  play(() => {
+    property = new_property()
+    tab = property.olive.open_tab("/apartments/{property.move_out("Maple 1", ago: 24h)}")
+    tab.click("More")
+    expect not tab.is_visible("Strike out as a mistake")
+    tab.click("Correct the name or rent")
+    tab.type("Monthly rent, in dollars", "3000")
+    tab.click("Save")
+    expect tab.texts(css(".stats dd"))[2] == "$100"
+
+    tab.click("Change the job for Painters")
+    expect not tab.is_visible("Change the allowance")
+    tab.click("Drop this job")
+    tab.click("More")
+    tab.click("Add a job")
+    tab.type("Allowance, in hours", "3")
+    tab.click("Add job")
+    expect rows(tab, ".shares")[1] == "Painters Paint | 3h | 0m | $0 | Not started"
+
+    tab.click("Record the move-in")
+    tab.type("Moved in", "2027-03-01T04:00")
+    tab.click("Stop the clock")
+    expect tab.texts(css(".stats dd")) == ["18h", "$75", "at $3,000 a month"]
+  })
+}
+
+test "the manager raises an allowance, recalls the keys, and strikes out a vacancy and undoes that" {
+  play(() => {
+    property = new_property()
+    id = property.move_out("Maple 1")
+    property.pass(id, :office, :painters)
+    wait(12h)
+    tab = property.manager.open_tab("/apartments/{id}")
+    tab.click("Change the job for Painters")
+    tab.click("Change the allowance")
+    tab.type("Allowance, in hours", "16")
+    tab.type("Reason", "Smoke stains")
+    tab.click("Save")
+    expect rows(tab, ".shares")[0] == "Painters Paint | 16h | 12h | $36 | 4h left"
+
+    for (item, button) in [
+      ("Recall the keys", "Recall"),
+      ("Strike out as a mistake", "Strike out"),
+      ("Put back on the clock", "Restart the clock"),
+    ] {
+      tab.click("More")
+      tab.click(item)
+      tab.type("Reason", "A mix-up")
+      tab.click(button)
+    }
+
+    expect tab.texts(css(".history p"))[..4] == [
+      "The manager restarted the clock",
+      "The manager struck out this vacancy",
+      "The manager recalled the keys",
+      "The allowance for Painters went from 10h to 16h",
+    ]
+  })
+}

@@ -10,6 +10,7 @@ import ./holders { HolderName, Roster }
 import ./key_card { HandoffNote, KeyCard }
 import ./layout { Shell }
 import ./now
+import ./office_menu { OfficeMenu }
 import ./shares_table { SharesTable }
 import ./strip { Strip }
 
@@ -23,6 +24,9 @@ view ApartmentScreen(id: Text) at "/apartments/{id}" in Shell {
   <title>{@shown.unit}</title>
   <header>
     <hgroup><h1>{@shown.unit}</h1><p>{dates(@shown.ledger)}</p></hgroup>
+    if @me.is_office {
+      <OfficeMenu shown={@shown} roster={@roster} is_manager={@me.is_manager}/>
+    }
   </header>
   <Figures shown={@shown} roster={@roster}/>
   <Strip ledger={@shown.ledger} roster={@roster} at={now.minute}/>
@@ -30,7 +34,7 @@ view ApartmentScreen(id: Text) at "/apartments/{id}" in Shell {
     <div class="wide stack">
       <section>
         <h2>"Whose time it was"</h2>
-        <SharesTable shown={@shown} roster={@roster}/>
+        <SharesTable shown={@shown} roster={@roster} me={@me}/>
       </section>
     </div>
     <div class="stack">

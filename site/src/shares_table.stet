@@ -4,9 +4,11 @@ import extra/data_table
 import ../../share/minutes { Minute, in_hours }
 import ../../share/rent
 import ../../share/scores { JobScore }
+import ../../src/access { Viewer }
 import ./apartment { Apartment, dollars }
 import ./holders { HolderName, Roster }
 import ./now
+import ./plan_dialogs { JobMenu }
 
 // `place` is the holder's position among the ledger's parties, and so among its jobs.
 data ShareRow { place: Int, minutes: Int, rent_lost: Int }
@@ -24,7 +26,7 @@ fn rows_of(shown: Apartment, at: Minute) -> List<ShareRow> {
   })
 }
 
-pub view SharesTable(shown: Apartment, roster: Roster) {
+pub view SharesTable(shown: Apartment, roster: Roster, me: Viewer) {
   live rows = rows_of(shown, now.minute)
   live parties = shown.ledger.parties()
   live job_scores = scores.of_jobs(shown.ledger, now.minute)
@@ -34,6 +36,7 @@ pub view SharesTable(shown: Apartment, roster: Roster) {
     data_table.column("minutes", "Charged"),
     data_table.column("rent_lost", "Rent lost", hidden: shown.rent is none),
     data_table.column("verdict", "Result", has_data: false),
+    data_table.actions_column("Change"),
   ]
   live table = data_table.table(@rows, row => "{row.place}", @columns)
 
@@ -50,6 +53,15 @@ pub view SharesTable(shown: Apartment, roster: Roster) {
         "minutes" => "{in_hours(row.minutes)}"
         "rent_lost" => "{dollars(row.rent_lost)}"
         "allowance" => if score is some(it) { "{it.job.allowance}h" }
+        "actions" => if me.is_office and score is some(it) {
+          <JobMenu
+            shown={shown}
+            job={it.job}
+            key={it.job.crew_id}
+            roster={roster}
+            is_manager={me.is_manager}
+          />
+        }
         else => if score is some(it) { <Verdict score={it}/> }
       }
     }

@@ -10,9 +10,6 @@
 .stretch {
   position: absolute;
   inset-block: 0;
-  container-type: inline-size;
-  display: grid;
-  align-items: center;
   border-radius: 0.3em;
   background: linear-gradient(color-mix(in srgb, var(--holder) 78%, white), var(--holder) 60%);
   box-shadow:
@@ -21,17 +18,19 @@
   color: #0b0f19;
 }
 
+/* A name that doesn't fit wraps below the spacer, and so out of sight. */
 .stretch b {
+  display: flex;
+  flex-wrap: wrap;
+  align-items: center;
+  width: calc(100% - 0.3em);
+  height: 100%;
   overflow: hidden;
-  padding-inline: 0.6em;
-  font-size: 0.78em;
-  text-overflow: ellipsis;
+  font-size: 0.82em;
   white-space: nowrap;
 }
 
-@container (width < 4.2em) {
-  .stretch b { display: none }
-}
+.stretch b::before { content: ""; width: 0.6em; height: 100% }
 
 /* The bright edge is the present. */
 .running::after {
