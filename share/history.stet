@@ -1,7 +1,7 @@
 // All that's saved about a vacancy's clock is a list of what happened. ledger.stet works out the
 // rest from that, for now or for any earlier time.
 import ./crew { Holder, Hours, Work }
-import ./minutes { Minute }
+import ./minutes { Minute, Span }
 
 pub type Note = Text where it.char_count() <= 300, "Keep the note to 300 characters."
 
@@ -11,6 +11,10 @@ pub type Reason = Text
 // A crew has at most one job in an apartment, however often it gets the keys.
 pub data Job { key crew_id: Text, work: Work, allowance: Hours }
 
+// Someone's word on whose a span of time was.
+pub data Attribution { span: Span, whose: Holder, reason: Reason }
+
+// A vacancy's contests are numbered from 0, in the order that they were raised.
 pub type Event =
   | offered(to: Holder, note: Note)
   | accepted
@@ -23,12 +27,17 @@ pub type Event =
   | job_added(job: Job)
   | job_dropped(crew_id: Text)
   | allowance_changed(was: Job, hours: Hours, reason: Reason)
+  | contested(plea: Attribution)
+  | contest_dropped(number: Int)
+  | ruled(number: Int, ruling: Attribution)
+  | reassigned(ruling: Attribution)
 
 pub fn Event.is_about_keys(self) -> Bool {
   match self {
     :offered(..) | :accepted | :sent_back(_) | :withdrawn | :recalled(_) => true
     :moved_in(_) | :voided(_) | :reopened(_) => true
     :job_added(_) | :job_dropped(_) | :allowance_changed(..) => false
+    :contested(_) | :contest_dropped(_) | :ruled(..) | :reassigned(_) => false
   }
 }
 

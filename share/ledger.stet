@@ -1,14 +1,24 @@
 // Where a vacancy stands, once its history has been played through.
 import ./crew { Holder }
-import ./history { Entry, History, Job }
+import ./history { Attribution, Entry, History, Job }
 import ./minutes { Minute, Span, forever }
-import ./timeline { Stretch, Timeline, Turn }
+import ./timeline { Reassignment, Stretch, Timeline, Turn }
 
 // Keys that are on offer.
 pub data Handoff { to: Holder, note: Text, at: Minute }
 
 // All that a decision about the keys depends on. To accept them is to agree to the job's allowance.
 pub data Keys { key vacancy_id: Text, moves: Int, offered_job: Job? }
+
+pub type Outcome = open | dropped | ruled(ruling: Attribution)
+
+pub data Contest {
+  key number: Int,
+  by: Holder,
+  at: Minute,
+  plea: Attribution,
+  outcome: Outcome = :open,
+}
 
 pub type Status = empty | occupied(since: Minute) | void(since: Minute)
 
@@ -18,6 +28,7 @@ pub data Ledger {
   status: Status = :empty,
   timeline: Timeline = Timeline {},
   handoff: Handoff? = none,
+  contests: List<Contest> = [],
   recalled_turns: List<Int> = [],  // by their places in the timeline
   key_moves: Int = 0,              // This tells one offer from a later one to the same crew.
 }
@@ -41,6 +52,13 @@ pub fn Ledger.apply(edit self, entry: Entry) {
   // Nothing changes who held the keys in the past.
   claim every minute in 0..entry.at { @timeline.held_at(minute) == (old @timeline).held_at(minute) }
 
+  // Nothing but the manager's word changes who was charged for it.
+  claim if entry.event is not :ruled(..) | :reassigned(_) {
+    every minute in 0..entry.at {
+      @timeline.charged_at(minute) == (old @timeline).charged_at(minute)
+    }
+  }
+
   match entry.event {
     :offered(to, note) => @handoff = Handoff { to, note, at: entry.at }
     :accepted => @pass_keys(@handoff?.to else panic("only an offer is accepted"), entry.at)
@@ -52,6 +70,14 @@ pub fn Ledger.apply(edit self, entry: Entry) {
     :moved_in(at) => @close(:occupied(at))
     :voided(_) => @close(:void(@ended() else entry.at))
     :reopened(_) => @status = :empty
+    :contested(plea) =>
+      @contests.push(Contest { number: @contests.size, by: entry.side, at: entry.at, plea })
+    :contest_dropped(number) => @contests[number].outcome = :dropped
+    :ruled(number, ruling) => {
+      @contests[number].outcome = :ruled(ruling)
+      if ruling.whose != @contests[number].by { @timeline.reassign(ruling.span, ruling.whose) }
+    }
+    :reassigned(ruling) => @timeline.reassign(ruling.span, ruling.whose)
     :job_added(job) => @jobs.push(job)
     :job_dropped(crew_id) => @jobs.retain(job => job.crew_id != crew_id)
     :allowance_changed(was, hours, _) => for edit job in @jobs {
@@ -94,6 +120,17 @@ pub fn Ledger.is_involved(self, holder: Holder) -> Bool {
   @handoff?.to == holder
     or @timeline.turns.any(turn => turn.holder == holder)
     or @timeline.reassignments.any(moved => moved.to == holder)
+}
+
+pub fn Ledger.open_contests(self) -> List<Contest> { @contests.filter(it => it.outcome is :open) }
+
+pub fn Ledger.open_contest(self, number: Int) -> Contest? {
+  contest = try @contests.get(number)
+  if contest.outcome is :open { contest } else { none }
+}
+
+pub fn Ledger.is_contested(self, span: Span) -> Bool {
+  @open_contests().any(contest => contest.plea.span.overlaps(span))
 }
 
 // Those who can be given this apartment's keys or its time, in the order of the plan.

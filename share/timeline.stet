@@ -21,6 +21,15 @@ pub fn Timeline.charged_at(self, minute: Int) -> Holder {
   @reassignments.last_where(it => it.span.has(minute))?.to else @held_at(minute)
 }
 
+pub fn Timeline.reassign(edit self, span: Span, to: Holder) {
+  claim @turns == old @turns
+  claim every minute: Int {
+    @charged_at(minute) == if span.has(minute) { to } else { (old self).charged_at(minute) }
+  }
+
+  @reassignments.push(Reassignment { span, to })
+}
+
 // Cuts the time from `start` to `end` into stretches, in order.
 pub fn Timeline.stretches(self, start: Minute, end: Minute) -> List<Stretch> {
   require start <= end
@@ -46,6 +55,12 @@ pub fn Timeline.stretches(self, start: Minute, end: Minute) -> List<Stretch> {
   }
 
   found
+}
+
+pub fn Timeline.charges_all(self, span: Span, holder: Holder) -> Bool {
+  claim result == every minute in span.from..span.to { @charged_at(minute) == holder }
+
+  @stretches(span.from, span.to).all(stretch => stretch.charged_to == holder)
 }
 
 spec fn Timeline.agrees_with(self, stretch: Stretch) -> Bool {

@@ -58,8 +58,10 @@ pub fn vacancy(db: State, user: User, id: Str) -> Vacancy {
 pub fn acting_side(db: State, tx: Tx, ledger: Ledger, event: Event) -> Holder {
   match event {
     :offered(..) | :accepted | :sent_back(_) | :withdrawn => {}
+    :contested(_) | :contest_dropped(_) => {}
     :moved_in(at) => check_may_move_in(tx.role, ledger, at)
     :job_added(_) | :job_dropped(_) => check_office(tx.role)
+    :ruled(..) | :reassigned(_) => check_manager(tx.role)
     :recalled(_) | :voided(_) | :reopened(_) | :allowance_changed(..) => check_manager(tx.role)
   }
 

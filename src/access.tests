@@ -3,6 +3,7 @@ import server/access_test { Customer }
 import server/scenarios { anonymous }
 import server/two_worlds
 import ./account { signed_in }
+import ./contests { Statement }
 import ./helpers { Property, new_property, staffed_property }
 import ./keys
 import ./main { play }
@@ -56,10 +57,12 @@ test "nothing that a crew reads or does tells it a rent" with scenarios {
 const for_everyone = """
   /_calls/account/* /_calls/reset/* /_calls/session /_calls/sign_out /_calls/crews/list
   /_calls/vacancies/one /_calls/vacancies/list /_calls/clock/now /_calls/vacancies/still_empty
+  /_calls/contests/list /_calls/contests/count_open
   """
 
 const for_key_holders = """
   /_calls/keys/offer /_calls/keys/accept /_calls/keys/send_back /_calls/keys/withdraw
+  /_calls/contests/raise /_calls/contests/drop
   """
 
 const for_the_office = """
@@ -92,13 +95,29 @@ fn set_up_users(name: Str) -> Customer {
 
 // The test can't guess these requests, so this sends one of each that works.
 fn turn_over(property: Property, unit: Str) {
-  (manager, id) = (copy property.manager, property.move_out(unit))
+  (manager, id) = (copy property.manager, property.move_out(unit, ago: 3h))
   property.offer(id, :office, :painters)
   manager.send(Server.keys.withdraw(property.keys(id)))
   property.offer(id, :office, :painters)
   property.pat.send(Server.keys.send_back(property.keys(id), "Not empty"))
   property.pass(id, :office, :painters)
   manager.send(Server.plans.set_allowance(id, Seen.of(property.usual_jobs()[0]), 12, "Smoke"))
+  an_hour = Statement {
+    from: Clock.now() - 2h,
+    to: Clock.now() - 1h,
+    whose: :office,
+    reason: "A delay",
+  }
+
+  manager.send(Server.contests.reassign(id, Statement {
+    ..an_hour,
+    whose: property.holder(:painters),
+  }))
+
+  property.pat.send(Server.contests.raise(id, an_hour))
+  property.pat.send(Server.contests.drop(id, 0))
+  property.pat.send(Server.contests.raise(id, an_hour))
+  manager.send(Server.contests.rule(id, 1, an_hour))
   manager.send(Server.keys.recall(property.keys(id), "A leak"))
   manager.send(Server.vacancies.move_in(property.keys(id), Clock.now()))
   manager.send(Server.vacancies.strike_out(property.keys(id), "A mistake"))

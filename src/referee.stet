@@ -4,6 +4,7 @@ import ../share/crew { Holder }
 import ../share/history { Entry, Job }
 import ../share/ledger { Ledger }
 import ../share/minutes { Minute }
+import ./contest_referee { contest_refusal, drop_refusal, reassignment_refusal, ruling_refusal }
 
 // Returns why the entry can't be added, or none if it can.
 pub fn refusal(ledger: Ledger, entry: Entry) -> Text? {
@@ -31,6 +32,10 @@ pub fn refusal(ledger: Ledger, entry: Entry) -> Text? {
     _ if ledger.status is :void(_) => "This vacancy was struck out as a mistake."
     :voided(_) => none
     :allowance_changed(was, hours, _) => allowance_refusal(ledger, was, hours)
+    :contested(plea) => contest_refusal(ledger, entry.side, plea, entry.at)
+    :contest_dropped(number) => drop_refusal(ledger, entry.side, number)
+    :ruled(number, ruling) => ruling_refusal(ledger, number, ruling, entry.at)
+    :reassigned(ruling) => reassignment_refusal(ledger, ruling, entry.at)
     _ if ledger.status is :occupied(_) => "The new tenant has already moved in."
     :moved_in(at) => move_in_refusal(ledger, at, entry.at)
     :job_added(job) => new_job_refusal(ledger, job)
@@ -46,7 +51,7 @@ pub fn refusal(ledger: Ledger, entry: Entry) -> Text? {
   }
 }
 
-const no_job = "That crew has no job in this apartment."
+pub const no_job = "That crew has no job in this apartment."
 const no_offer = "These keys are no longer on offer."
 
 fn offer_refusal(ledger: Ledger, side: Holder, to: Holder) -> Text? {
@@ -72,6 +77,10 @@ fn withdrawal_refusal(ledger: Ledger, side: Holder) -> Text? {
 fn move_in_refusal(ledger: Ledger, at: Minute, now: Minute) -> Text? {
   if not (ledger.moved_out <= at <= now) {
     return "The move-in has to be between the move-out and now."
+  }
+
+  if ledger.open_contests().any(contest => contest.plea.span.to > at) {
+    return "Some of the time after that is contested. The manager has to rule on it first."
   }
 
   none

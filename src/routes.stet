@@ -4,6 +4,7 @@ import server/http
 import ./account
 import ./account_mail
 import ./clock
+import ./contests
 import ./crews
 import ./keys
 import ./people
@@ -23,6 +24,7 @@ pub fn config() -> http.Config {
 pub fn add(edit router: backend.Router) {
   account.add_routes(edit router)
   clock.add_routes(edit router)
+  contests.add_routes(edit router)
   crews.add_routes(edit router)
   keys.add_routes(edit router)
   people.add_routes(edit router)

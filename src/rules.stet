@@ -30,7 +30,12 @@ pub fn passes_referee(was: SavedVacancy?, now: SavedVacancy?) -> Bool {
 
 pub fn overrules(was: SavedVacancy?, now: SavedVacancy?) -> Bool {
   entry = new_entry(was, now) else return false
-  entry.event is :allowance_changed(..) | :recalled(_) | :voided(_) | :reopened(_)
+  entry.event is :ruled(..)
+    | :reassigned(_)
+    | :allowance_changed(..)
+    | :recalled(_)
+    | :voided(_)
+    | :reopened(_)
 }
 
 pub fn overlaps_another(db: State, id: Str, now: SavedVacancy?) -> Bool {

@@ -29,13 +29,22 @@ pub CrewIndexes is store.Indexes<Text, SavedCrew> {
 
 pub data SavedVacancy { unit: Unit, history: History }
 
-// `ended` is `forever` for an apartment that's still empty.
-pub data VacancyIndexes { unit: store.Index<Text>, ended: store.Index<Int> }
+// `ended` is `forever` for an apartment that's still empty. `contested` is when its latest contest
+// was raised, or `forever` while one is open.
+pub data VacancyIndexes {
+  unit: store.Index<Text>,
+  ended: store.Index<Int>,
+  contested: store.Index<Int>,
+}
 
 pub VacancyIndexes is store.Indexes<Text, SavedVacancy> {
   fn add_keys(edit self, _id: Text, saved: SavedVacancy) {
     @unit.add(unicode.name_key(saved.unit))
-    @ended.add(Ledger.of(saved.history).ended() else forever)
+    ledger = Ledger.of(saved.history)
+    if ledger.status is :void(_) { return }
+    @ended.add(ledger.ended() else forever)
+    latest = ledger.contests.last() else return
+    @contested.add(if ledger.open_contests().is_empty() { latest.at } else { forever })
   }
 }
 

@@ -1,6 +1,7 @@
 // These tests break each rule in `State.rules` on purpose. The mutations never do, so nothing else
 // would notice if a rule were weakened or removed.
-import ../share/history { Entry, Event, Job }
+import ../share/history { Attribution, Entry, Event, Job }
+import ../share/minutes { Span }
 
 const painters = Profile { name: "Painters", color: :pink, work: "Paint", allowance: 24 }
 
@@ -99,7 +100,15 @@ test "the referee allows every entry" {
 }
 
 test "only the manager overrules the clock" {
-  event = each(Event.voided("Oops"), Event.allowance_changed(on_offer.history.jobs[0], 30, "Smoke"))
+  event = each(
+    Event.reassigned(Attribution {
+      span: Span { from: 10, to: 20 },
+      whose: :crew("painters"),
+      reason: "Late",
+    }),
+    Event.voided("Oops"),
+    Event.allowance_changed(on_offer.history.jobs[0], 30, "Smoke"),
+  )
   expect may_add(:manager, :office, event)
   expect not may_add(:office, :office, event)
 }

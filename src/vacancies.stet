@@ -7,6 +7,7 @@ import ../share/minutes { Minute, forever, minute_of }
 import ../share/rent { Rent }
 import ../share/vacancy { Unit, Vacancy }
 import ./access
+import ./clock { past_minute }
 import ./crews
 import ./journal
 import ./state { SavedVacancy, State }
@@ -77,18 +78,4 @@ export mutation strike_out(edit db: State, edit tx: Tx, seen: Seen<Keys>, reason
 
 export mutation reopen(edit db: State, edit tx: Tx, seen: Seen<Keys>, reason: Reason) {
   journal.move_keys(edit db, tx, seen, :reopened(reason))
-}
-
-const year_2000 = Moment.from_seconds(946_684_800)
-
-// A form offers the time on its device, which may be a little ahead of the server's.
-const clock_slack = 5m
-
-fn past_minute(moment: Moment, now: Moment, field: Str) -> Minute {
-  if moment > now + clock_slack {
-    fail calls.invalid("That's in the future. Record it once it has happened.", field: field)
-  }
-
-  if moment < year_2000 { fail calls.invalid("Check the year.", field: field) }
-  minute_of(min(moment, now))
 }

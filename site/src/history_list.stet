@@ -1,5 +1,6 @@
 // A vacancy's history in words, newest first.
 import ../../share/history { Entry, Event, History }
+import ../../share/minutes { in_hours }
 import ./holders { Roster }
 import ./now
 
@@ -8,6 +9,9 @@ pub view HistoryList(past: History, roster: Roster) {
     for i, entry in past.entries.reversed() key past.entries.size - i {
       <li class={roster.color(entry.side)}>
         <p>{headline(entry, roster)}</p>
+        if entry.event is :contested(stated) | :ruled(_, stated) | :reassigned(stated) {
+          <small>{now.describe_span(stated.span)}</small>
+        }
         if not remark(entry.event).is_blank() { <q>{remark(entry.event)}</q> }
         <small class="muted">"{now.describe(entry.at)} · {entry.by}"</small>
       </li>
@@ -31,6 +35,11 @@ pub fn headline(entry: Entry, roster: Roster) -> Text {
     :voided(_) => "The manager struck out this vacancy"
     :reopened(_) => "The manager restarted the clock"
     :job_added(job) => "{roster.name(:crew(job.crew_id))} got a job, with {job.allowance}h allowed"
+    :contested(plea) => "{who} contested {in_hours(plea.span.length())}"
+    :contest_dropped(_) => "{who} dropped a contest"
+    :ruled(_, ruling) => "The manager ruled that {in_hours(ruling.span.length())} belongs to {roster.name(ruling.whose)}"
+    :reassigned(ruling) =>
+      "The manager reassigned {in_hours(ruling.span.length())} to {roster.name(ruling.whose)}"
     :job_dropped(crew_id) => "The job for {roster.name(:crew(crew_id))} was dropped"
     :allowance_changed(was, hours, _) =>
       "The allowance for {roster.name(:crew(was.crew_id))} went from {was.allowance}h to {hours}h"
@@ -43,7 +52,8 @@ pub fn remark(event: Event) -> Text {
     :offered(_, note) => note
     :sent_back(reason) | :recalled(reason) | :voided(reason) | :reopened(reason) => reason
     :allowance_changed(_, _, reason) => reason
+    :contested(stated) | :ruled(_, stated) | :reassigned(stated) => stated.reason
     :job_added(job) => job.work
-    :accepted | :withdrawn | :moved_in(_) | :job_dropped(_) => ""
+    :accepted | :withdrawn | :moved_in(_) | :job_dropped(_) | :contest_dropped(_) => ""
   }
 }
