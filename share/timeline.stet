@@ -40,7 +40,9 @@ pub fn Timeline.stretches(self, start: Minute, end: Minute) -> List<Stretch> {
   }
 
   claim result.sum(it => it.span.length()) == end - start
-  claim every stretch in result { @agrees_with(stretch) }
+  claim every stretch in result {
+    start <= stretch.span.from and stretch.span.to <= end and @agrees_with(stretch)
+  }
 
   var found = List<Stretch>(), from = start
   while from < end {
@@ -60,7 +62,9 @@ pub fn Timeline.stretches(self, start: Minute, end: Minute) -> List<Stretch> {
 pub fn Timeline.charges_all(self, span: Span, holder: Holder) -> Bool {
   claim result == every minute in span.from..span.to { @charged_at(minute) == holder }
 
-  @stretches(span.from, span.to).all(stretch => stretch.charged_to == holder)
+  found = @stretches(span.from, span.to)
+  prove every stretch in found { @charged_at(stretch.span.from) == stretch.charged_to }
+  found.all(stretch => stretch.charged_to == holder)
 }
 
 spec fn Timeline.agrees_with(self, stretch: Stretch) -> Bool {

@@ -13,12 +13,7 @@ pub view KeyActions(shown: Apartment, roster: Roster, side: Holder) {
 
   match shown.ledger.handoff {
     some(handoff) if handoff.to == side => <Answer shown={shown} roster={roster}/>
-    some(_) if @has_keys => <button
-      aria-label="Withdraw {shown.unit}"
-      on.click={await Server.keys.withdraw(Seen.of(shown.keys()))}
-    >
-      "Withdraw"
-    </button>
+    some(_) if @has_keys => <Withdrawal shown={shown}/>
     none if @has_keys => <HandOver shown={shown} roster={roster}/>
     else => {}
   }
@@ -52,6 +47,14 @@ view Answer(shown: Apartment, roster: Roster) {
   }
 }
 
+view Withdrawal(shown: Apartment) {
+  live decision = calls.deciding_on(shown.keys())
+
+  <button aria-label="Withdraw {shown.unit}" on.click={await Server.keys.withdraw(@decision.seen)}>
+    "Withdraw the offer"
+  </button>
+}
+
 view HandOver(shown: Apartment, roster: Roster) {
   var is_open = false
 
@@ -65,10 +68,11 @@ view HandOver(shown: Apartment, roster: Roster) {
 
 view OfferDialog(shown: Apartment, roster: Roster, on.close) {
   live others = shown.ledger.parties().filter(party => party != shown.ledger.holder())
+  live decision = calls.deciding_on(shown.keys())
   var receiver = next_in_plan(shown.ledger)
 
   <FormDialog title="Pass on the keys to {shown.unit}" on.close={on.close()}>
-    <form on.submit={await Server.keys.offer(Seen.of(shown.keys()), @receiver, form)}>
+    <form on.submit={await Server.keys.offer(@decision.seen, @receiver, form)}>
       <HolderPicker
         label="Who gets them?"
         roster={roster}

@@ -25,6 +25,7 @@ view MoveOutScreen() at "/apartments/new" in Shell {
 }
 
 view MoveOutForm(working: List<Crew>) {
+  // allow(unchecked-edit): The crews' usual jobs are only suggestions for a new vacancy.
   <form
     class="move-out"
     on.submit={

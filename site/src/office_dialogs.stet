@@ -12,6 +12,7 @@ pub view MoveInDialog(unit: Str, on.send: Moment, on.close) {
   }
 
   <FormDialog title="Move-in at {unit}" on.close={on.close()}>
+    // allow(unchecked-edit): The present time is only a suggestion.
     <form on.submit={await finish(form)}>
       <TimeField label="Moved in" name="at" start={now.minute}/>
       <FormButtons submit="Stop the clock" on.cancel={on.close()}/>

@@ -18,6 +18,7 @@ pub view NewJobDialog(shown: Apartment, roster: Roster, on.close) {
 
   <FormDialog title="New job in {shown.unit}" on.close={on.close()}>
     if @chosen is some(chosen) {
+      // allow(unchecked-edit): The crew's usual job is only a suggestion.
       <form
         on.submit={
           await Server.plans.add_job(shown.id, form)
