@@ -27,7 +27,8 @@
   background: var(--holder);
 }
 
-.cards { display: grid; grid-template-columns: repeat(auto-fill, minmax(min(21rem, 100%), 1fr)); gap: 1rem }
+.cards { display: grid; grid-template-columns: repeat(auto-fill, minmax(min(var(--card-width, 21rem), 100%), 1fr)); gap: 1rem }
+.cards.roomy { --card-width: 27rem }
 .detail { display: block; font-weight: 400 }
 q { overflow-wrap: anywhere }
 
@@ -36,6 +37,7 @@ q { overflow-wrap: anywhere }
 
 /* Forms */
 td dialog { text-align: start; white-space: normal }
+.pair { --column-width: 12.5rem; --gap: 0.75rem }
 form.short { max-width: 28rem }
 .swatches { display: flex; flex-flow: row wrap; gap: 0.6rem }
 .swatches input { appearance: none; width: 1.9rem; height: 1.9rem; border: 0; border-radius: 50%; background: var(--holder) }

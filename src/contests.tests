@@ -1,4 +1,5 @@
 import tasks
+import test_tabs { css }
 import server/scenarios { wait }
 import ./helpers { Property, Side, new_property }
 import ./main { play }
@@ -8,7 +9,7 @@ with scenarios
 
 // The office had the keys from 8:00, the painters from 10:00 and the cleaners from 22:00. It's now
 // 23:00.
-pub fn painted_slowly(property: Property) -> Text {
+fn painted_slowly(property: Property) -> Text {
   id = property.move_out("Maple 1", ago: 2h)
   property.pass(id, :office, :painters)
   wait(12h)
@@ -18,7 +19,7 @@ pub fn painted_slowly(property: Property) -> Text {
 }
 
 // Says that the time between those hours of today was that side's.
-pub fn hours(property: Property, from: Int, to: Int, side: Side) -> Statement {
+fn hours(property: Property, from: Int, to: Int, side: Side) -> Statement {
   midnight = Clock.now().round_down(24h)
   Statement {
     from: midnight + 1h * from,
@@ -120,5 +121,56 @@ test "of two rulings on one contest at once, just one is saved" {
     worked = tasks.map_index(2, i => property.manager.post_call(rulings[i]).status() == 200)
     expect worked[0] != worked[1]
     expect property.shares(id) == if worked[0] { [240, 600, 60] } else { [120, 600, 180] }
+  })
+}
+
+// ## Through the page
+
+test "the painters contest a wait, and the ruling leaves the original in sight" with test_tabs {
+  play(() => {
+    property = new_property()
+    address = "/apartments/{painted_slowly(property)}"
+    (pat, manager) = (property.pat.open_tab(address), property.manager.open_tab("/contests"))
+    expect manager.is_visible("Nothing is waiting for a ruling.")
+    pat.click("Contest time")
+    pat.type("From", "2027-03-01T17:00")
+    pat.type("Reason", "Waiting for the stove")
+    expect pat.is_visible("Whose were those 5h?")
+    pat.click("Ask for a ruling")
+    expect pat.attribute(css(".contested"), "style") == "inset-inline-start: 60%; width: 33.33%;"
+    expect pat.is_visible("Drop this contest") and not pat.is_visible("Rule on it")
+
+    wait(2s)
+    expect manager.is_visible("Contests (1)")
+    manager.click("Rule on it")
+    manager.type("Until", "2027-03-01T20:00")
+    manager.type("Reason", "It came at eight")
+    manager.click("Make the ruling")
+    expect manager.has_text(css(".outcome"), "The manager moved 3h to Office.")
+
+    wait(2s)
+    expect pat.name_of(css(".charged .strip")) == "Office 5h, Painters 9h, Cleaners 1h"
+    expect pat.name_of(css(".as-held .strip")) == "Office 2h, Painters 12h, Cleaners 1h"
+    expect pat.count(css(".charged .color-office > .original.color-pink")) == 1
+    expect pat.count(css(".contested")) == 0
+  })
+}
+
+test "the manager reassigns a stretch, which the office isn't offered" with test_tabs {
+  play(() => {
+    property = new_property()
+    address = "/apartments/{painted_slowly(property)}"
+    olive = property.olive.open_tab(address)
+    expect not olive.is_visible("Reassign time") and not olive.is_visible("Contest time")
+
+    tab = property.manager.open_tab(address)
+    tab.click("Reassign time")
+    tab.type("Stretch", "0")
+    tab.type("Reason", "They were due at eight")
+    tab.click("Reassign")
+    expect tab.is_visible("That time is already theirs.")
+    tab.click("Painters")
+    tab.click("Reassign")
+    expect tab.name_of(css(".charged .strip")) == "Painters 14h, Cleaners 1h"
   })
 }

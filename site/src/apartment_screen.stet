@@ -5,6 +5,7 @@ import ../../src/account
 import ../../src/crews
 import ../../src/vacancies
 import ./apartment { Apartment, dollars, in_days }
+import ./contest_card { ContestCard, DisputeButton }
 import ./history_list { HistoryList }
 import ./holders { HolderName, Roster }
 import ./key_card { HandoffNote, KeyCard }
@@ -29,13 +30,18 @@ view ApartmentScreen(id: Text) at "/apartments/{id}" in Shell {
     }
   </header>
   <Figures shown={@shown} roster={@roster}/>
-  <Strip ledger={@shown.ledger} roster={@roster} at={now.minute}/>
+  <Strips ledger={@shown.ledger} roster={@roster}/>
   <div class="columns">
     <div class="wide stack">
       <section>
-        <h2>"Whose time it was"</h2>
+        <header>
+          <h2>"Whose time it was"</h2><DisputeButton shown={@shown} roster={@roster} me={@me}/>
+        </header>
         <SharesTable shown={@shown} roster={@roster} me={@me}/>
       </section>
+      for contest in @shown.ledger.contests.reversed() {
+        <ContestCard shown={@shown} contest={contest} roster={@roster} me={@me}/>
+      }
     </div>
     <div class="stack">
       if @me.side is some(side) and @shown.concerns(side) {
@@ -82,4 +88,27 @@ view Figures(shown: Apartment, roster: Roster) {
       </div>
     }
   </dl>
+}
+
+// Once time has been reassigned, a second strip shows the vacancy as it was before.
+view Strips(ledger: Ledger, roster: Roster) {
+  <figure class="charged">
+    <figcaption class="muted">
+      "Who is charged"
+      if not ledger.open_contests().is_empty() { " (striped time is contested)" }
+    </figcaption>
+    <Strip ledger={ledger} roster={roster} at={now.minute}/>
+  </figure>
+  if not ledger.timeline.reassignments.is_empty() {
+    <figure class="as-held">
+      <figcaption class="muted">"Who held the keys, before any ruling"</figcaption>
+      <Strip ledger={before_rulings(ledger)} roster={roster} at={now.minute}/>
+    </figure>
+  }
+}
+
+fn before_rulings(take ledger: Ledger) -> Ledger {
+  ledger.timeline.reassignments.clear()
+  ledger.contests.clear()
+  ledger
 }

@@ -5,6 +5,7 @@ import site
 import ./account_screen
 import ./apartment_screen
 import ./apartments_screen
+import ./contests_screen
 import ./home_screen
 import ./layout { Doorstep }
 import ./move_out_screen

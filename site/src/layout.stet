@@ -6,6 +6,7 @@ import widgets/dialog
 import widgets/toasts
 import widgets/tooltips
 import ../../src/account
+import ../../src/contests
 import ./now { Clockwork }
 import ./sign_in { SignInAgain }
 
@@ -39,6 +40,7 @@ pub view Live(children: view()) in Layout {
 
 pub view Shell(children: view()) in Live {
   live me = await Server.account.me()
+  live open_contests = await Server.contests.count_open()
 
   <div class="shell">
     <header>
@@ -47,6 +49,10 @@ pub view Shell(children: view()) in Live {
         <NavLink section="" href="/"><Icon name={icons.key_round}/>"Keys"</NavLink>
         <NavLink section="apartments" href="/apartments">
           <Icon name={icons.building}/>"Apartments"
+        </NavLink>
+        <NavLink section="contests" href="/contests">
+          <Icon name={icons.scale}/>
+          if @open_contests > 0 { "Contests ({@open_contests})" } else { "Contests" }
         </NavLink>
         if @me.is_office {
           <NavLink section="people" href="/people"><Icon name={icons.users}/>"People"</NavLink>

@@ -32,6 +32,15 @@
 
 .stretch b::before { content: ""; width: 0.6em; height: 100% }
 
+/* Reassigned time is underlined in the color of whoever held the keys. */
+.original { position: absolute; inset: auto 1px -0.34em 0; height: 0.2em; border-radius: 0.1em; background: var(--holder) }
+
+.contested {
+  position: absolute;
+  inset-block: 0;
+  background: repeating-linear-gradient(135deg, rgb(255 255 255 / 0.6) 0 0.25em, transparent 0 0.55em);
+}
+
 /* The bright edge is the present. */
 .running::after {
   content: "";

@@ -26,7 +26,18 @@ pub view Strip(ledger: Ledger, roster: Roster, at: Minute, scale: Int = 0) {
         data-tip={tip(stretch, roster)}
       >
         <b>{roster.name(stretch.charged_to)}</b>
+        if stretch.held_by != stretch.charged_to {
+          <i class="original {roster.color(stretch.held_by)}"></i>
+        }
       </span>
+    }
+    for contest in ledger.open_contests() {
+      <span
+        class="contested"
+        style.inset-inline-start="{percent(contest.plea.span.from - ledger.moved_out, @width)}%"
+        style.width="{percent(contest.plea.span.length(), @width)}%"
+        data-tip="Contested: {contest.plea.reason}"
+      ></span>
     }
   </div>
 }
@@ -34,5 +45,7 @@ pub view Strip(ledger: Ledger, roster: Roster, at: Minute, scale: Int = 0) {
 fn percent(minutes: Int, width: Int) -> F64 { F64(minutes * 10_000 / width) / 100.0 }
 
 fn tip(stretch: Stretch, roster: Roster) -> Text {
-  "{roster.name(stretch.charged_to)}, {in_hours(stretch.span.length())}: {now.describe_span(stretch.span)}"
+  Stretch { span, held_by, charged_to } = stretch
+  origin = if held_by == charged_to { "" } else { ", moved from {roster.name(held_by)}" }
+  "{roster.name(charged_to)}, {in_hours(span.length())}{origin}: {now.describe_span(span)}"
 }

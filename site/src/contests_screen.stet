@@ -1,0 +1,53 @@
+// The contests that wait for a ruling, and the latest ones to have been settled.
+import ../../share/ledger { Contest }
+import ../../src/access { Viewer }
+import ../../src/account
+import ../../src/contests
+import ../../src/crews
+import ./apartment { Apartment }
+import ./contest_card { ContestCard }
+import ./holders { Roster }
+import ./layout { Shell }
+
+data Dispute { shown: Apartment, contest: Contest }
+
+view ContestsScreen() at "/contests" in Shell {
+  live me = await Server.account.me()
+  live all_crews = await Server.crews.list()
+  live sent = await Server.contests.list()
+  live roster = Roster { crews: @all_crews }
+  live disputes = @sent.flat_map(it => disputes_in(Apartment.of(it))).sorted_by(it => it.contest.at)
+  live open = @disputes.filter(it => it.contest.outcome is :open)
+  live settled = @disputes.filter(it => it.contest.outcome is not :open).reversed()
+
+  <title>"Contests"</title>
+  <hgroup>
+    <h1>"Contests"</h1>
+    <p>
+      "A crew contests time from the apartment's screen. It stays theirs until the manager rules."
+    </p>
+  </hgroup>
+  if @open.is_empty() {
+    <p class="empty">"Nothing is waiting for a ruling."</p>
+  } else {
+    <Disputes listed={@open} roster={@roster} me={@me}/>
+  }
+  if not @settled.is_empty() {
+    <section>
+      <h2>"Settled lately"</h2>
+      <Disputes listed={@settled} roster={@roster} me={@me}/>
+    </section>
+  }
+}
+
+fn disputes_in(shown: Apartment) -> List<Dispute> {
+  shown.ledger.contests.map(contest => Dispute { shown, contest })
+}
+
+view Disputes(listed: List<Dispute>, roster: Roster, me: Viewer) {
+  <div class="cards roomy">
+    for it in listed key "{it.shown.id} {it.contest.number}" {
+      <ContestCard shown={it.shown} contest={it.contest} roster={roster} me={me}/>
+    }
+  </div>
+}
