@@ -38,3 +38,4 @@
 - Contested time stays with the crew until the manager rules, and she can't move it any other way meanwhile. She can give all or part of it to the office or another crew, or leave it where it is.
 - A crew can drop its open contest. It can't contest the same time again once she has ruled.
 - Time can be contested and reassigned after move-in, with no deadline. The office can't contest time.
+- Everyone on the receiving side is mailed when keys are offered. A handoff is overdue after 2 hours, or whatever the manager had set when it was offered, and then they and the manager are mailed once. Being overdue moves no time.

@@ -16,7 +16,7 @@ pub data Attribution { span: Span, whose: Holder, reason: Reason }
 
 // A vacancy's contests are numbered from 0, in the order that they were raised.
 pub type Event =
-  | offered(to: Holder, note: Note)
+  | offered(to: Holder, note: Note, hours_to_answer: Hours)
   | accepted
   | sent_back(reason: Reason)
   | withdrawn

@@ -5,7 +5,9 @@ import ./minutes { Minute, Span, forever }
 import ./timeline { Reassignment, Stretch, Timeline, Turn }
 
 // Keys that are on offer.
-pub data Handoff { to: Holder, note: Text, at: Minute }
+pub data Handoff { to: Holder, note: Text, at: Minute, due: Minute }
+
+pub fn Handoff.is_overdue(self, now: Minute) -> Bool { now >= @due }
 
 // All that a decision about the keys depends on. To accept them is to agree to the job's allowance.
 pub data Keys { key vacancy_id: Text, moves: Int, offered_job: Job? }
@@ -60,7 +62,9 @@ pub fn Ledger.apply(edit self, entry: Entry) {
   }
 
   match entry.event {
-    :offered(to, note) => @handoff = Handoff { to, note, at: entry.at }
+    :offered(to, note, hours) => {
+      @handoff = Handoff { to, note, at: entry.at, due: entry.at + hours * 60 }
+    }
     :accepted => @pass_keys(@handoff?.to else panic("only an offer is accepted"), entry.at)
     :sent_back(_) | :withdrawn => @handoff = none
     :recalled(_) => {

@@ -57,7 +57,7 @@ test "nothing that a crew reads or does tells it a rent" with scenarios {
 const for_everyone = """
   /_calls/account/* /_calls/reset/* /_calls/session /_calls/sign_out /_calls/crews/list
   /_calls/vacancies/one /_calls/vacancies/list /_calls/clock/now /_calls/vacancies/still_empty
-  /_calls/contests/list /_calls/contests/count_open
+  /_calls/contests/list /_calls/contests/count_open /_calls/alerts/answer_hours
   """
 
 const for_key_holders = """

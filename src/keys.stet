@@ -4,11 +4,14 @@ import server/backend { Tx }
 import ../share/crew { Holder }
 import ../share/history { Event, Note, Reason }
 import ../share/ledger { Keys }
+import ./alerts
 import ./journal
 import ./state { State }
 
 export mutation offer(edit db: State, edit tx: Tx, seen: Seen<Keys>, to: Holder, note: Note) {
-  journal.move_keys(edit db, tx, seen, :offered(to, note))
+  hours = db.answer_hours
+  journal.move_keys(edit db, tx, seen, :offered(to, note, hours))
+  alerts.announce(db, edit tx, seen.value.vacancy_id, is_overdue: false)
 }
 
 export mutation accept(edit db: State, edit tx: Tx, seen: Seen<Keys>) {

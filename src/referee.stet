@@ -40,7 +40,7 @@ pub fn refusal(ledger: Ledger, entry: Entry) -> Text? {
     :moved_in(at) => move_in_refusal(ledger, at, entry.at)
     :job_added(job) => new_job_refusal(ledger, job)
     :job_dropped(crew_id) => dropped_job_refusal(ledger, :crew(crew_id))
-    :offered(to, _) => offer_refusal(ledger, entry.side, to)
+    :offered(to, _, _) => offer_refusal(ledger, entry.side, to)
     :accepted | :sent_back(_) => answer_refusal(ledger, entry.side)
     :withdrawn => withdrawal_refusal(ledger, entry.side)
     :recalled(_) => if ledger.holder() is :office {

@@ -22,7 +22,7 @@ fn attempt(edit ledger: Ledger, at: Minute, side: Holder, event: Event) -> Text 
   "ok"
 }
 
-fn offer(to: Holder) -> Event { :offered(to, "") }
+fn offer(to: Holder) -> Event { :offered(to, "", 2) }
 
 // The painters have had the keys since minute 10.
 fn being_painted() -> Ledger {

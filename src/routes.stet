@@ -3,6 +3,7 @@ import server/backend
 import server/http
 import ./account
 import ./account_mail
+import ./alerts
 import ./clock
 import ./contests
 import ./crews
@@ -23,6 +24,7 @@ pub fn config() -> http.Config {
 // A file's add_routes serves its queries and mutations.
 pub fn add(edit router: backend.Router) {
   account.add_routes(edit router)
+  alerts.add_routes(edit router)
   clock.add_routes(edit router)
   contests.add_routes(edit router)
   crews.add_routes(edit router)
@@ -32,6 +34,7 @@ pub fn add(edit router: backend.Router) {
   reset.add_routes(edit router)
   vacancies.add_routes(edit router)
   backend.add_sign_out(edit router, database)
+  alerts.add_jobs(edit router)
   router.background(() => account_mail.send_links(database))
 }
 

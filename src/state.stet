@@ -5,10 +5,10 @@ import server/members
 import server/private_rows { Private }
 import server/saved_state
 import server/store
-import ../share/crew { Holder, Profile }
+import ../share/crew { Holder, Hours, Profile }
 import ../share/history { History }
 import ../share/ledger { Ledger }
-import ../share/minutes { forever, minute_of }
+import ../share/minutes { forever, minute_of, moment_of }
 import ../share/rent { Rent }
 import ../share/vacancy { Unit }
 import ./roles { Role }
@@ -27,7 +27,8 @@ pub CrewIndexes is store.Indexes<Text, SavedCrew> {
   }
 }
 
-pub data SavedVacancy { unit: Unit, history: History }
+// `chased_move` is the ledger's `key_moves` at the last offer that was reported overdue.
+pub data SavedVacancy { unit: Unit, history: History, chased_move: Int = 0 }
 
 // `ended` is `forever` for an apartment that's still empty. `contested` is when its latest contest
 // was raised, or `forever` while one is open.
@@ -35,6 +36,7 @@ pub data VacancyIndexes {
   unit: store.Index<Text>,
   ended: store.Index<Int>,
   contested: store.Index<Int>,
+  overdue: store.Due,
 }
 
 pub VacancyIndexes is store.Indexes<Text, SavedVacancy> {
@@ -43,6 +45,10 @@ pub VacancyIndexes is store.Indexes<Text, SavedVacancy> {
     ledger = Ledger.of(saved.history)
     if ledger.status is :void(_) { return }
     @ended.add(ledger.ended() else forever)
+    if ledger.handoff is some(handoff) and saved.chased_move != ledger.key_moves {
+      @overdue.add(moment_of(handoff.due))
+    }
+
     latest = ledger.contests.last() else return
     @contested.add(if ledger.open_contests().is_empty() { latest.at } else { forever })
   }
@@ -59,6 +65,9 @@ pub type State {
 
   // By the vacancy's id. Only access.rent can look inside these.
   pub rents: store.Table<Text, Private<SavedRent>> = store.Table(),
+
+  // A handoff is overdue once it has waited this long.
+  pub answer_hours: Hours = 2,
 }
 
 pub State is store.Tables
@@ -96,7 +105,7 @@ pub State is saved_state.Stored {
   // This runs after every change, whichever mutation or job made it. If a rule is broken, nothing
   // is saved. state.tests breaks each of them on purpose.
   fn rules(before: State, after: State, edit tx: saved_state.Tx) {
-    State { names, crews, memberships, vacancies, rents } = after
+    State { names, crews, memberships, vacancies, rents, answer_hours } = after
     is_office = tx.role >= Role.office.rank
     is_manager = tx.role >= Role.manager.rank
 
@@ -111,6 +120,9 @@ pub State is saved_state.Stored {
     kept_crews =
       tx.keeps_rule("only the manager changes a crew, and none is removed", manager_sets_crews)
     proved require kept_crews
+
+    keeps_settings = answer_hours == before.answer_hours
+    tx.guard_rule("only the manager changes the settings", is_manager or keeps_settings)
 
     tx.guard_rule(
       "only the office sets a rent",

@@ -11,7 +11,9 @@ const on_offer = SavedVacancy {
   history: History {
     moved_out: 10,
     jobs: [Job { crew_id: "painters", work: "Paint", allowance: 24 }],
-    entries: [Entry { at: 20, by: "Olive", side: :office, event: :offered(:crew("painters"), "") }],
+    entries: [
+      Entry { at: 20, by: "Olive", side: :office, event: :offered(:crew("painters"), "", 2) },
+    ],
   },
 }
 
@@ -111,4 +113,9 @@ test "only the manager overrules the clock" {
   )
   expect may_add(:manager, :office, event)
   expect not may_add(:office, :office, event)
+}
+
+test "only the manager changes the settings" {
+  role = each(Role.office, Role.manager)
+  expect is_allowed(role, db => db.answer_hours = 9) == (role is :manager)
 }

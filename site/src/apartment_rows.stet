@@ -1,4 +1,5 @@
 // A list of empty apartments, with their strips on one scale.
+import ../../share/minutes { Minute }
 import ./apartment { Apartment, dollars, in_days }
 import ./holders { HolderName, Roster }
 import ./now
@@ -16,8 +17,6 @@ pub view ApartmentRows(listed: List<Apartment>, roster: Roster) {
 }
 
 view ApartmentRow(shown: Apartment, roster: Roster, scale: Int) {
-  live holder = shown.ledger.holder()
-
   <li>
     <div>
       <a href="/apartments/{shown.id}">{shown.unit}</a>
@@ -29,13 +28,24 @@ view ApartmentRow(shown: Apartment, roster: Roster, scale: Int) {
     <div class="time">
       <Strip ledger={shown.ledger} roster={roster} at={now.minute} scale={scale}/>
     </div>
-    <div class="row whose">
-      <HolderName roster={roster} holder={@holder}/>
-      if shown.ledger.handoff is some(handoff) {
-        <span class="badge">"→ {roster.name(handoff.to)}"</span>
-      } else if shown.score_of(@holder, now.minute) is some(score) {
-        <Verdict score={score}/>
-      }
-    </div>
+    <div class="row whose"><Whereabouts shown={shown} roster={roster} at={now.minute}/></div>
   </li>
+}
+
+// Says who has the keys, and either whom they're waiting for or how their allowance stands.
+pub view Whereabouts(shown: Apartment, roster: Roster, at: Minute) {
+  live holder = shown.ledger.holder()
+
+  <HolderName roster={roster} holder={@holder}/>
+  if shown.ledger.handoff is some(handoff) {
+    <span class="badge" class.danger={handoff.is_overdue(at)}>
+      if handoff.is_overdue(at) {
+        "→ {roster.name(handoff.to)}, overdue"
+      } else {
+        "→ {roster.name(handoff.to)}"
+      }
+    </span>
+  } else if shown.score_of(@holder, at) is some(score) {
+    <Verdict score={score}/>
+  }
 }

@@ -26,7 +26,7 @@ pub view HistoryList(past: History, roster: Roster) {
 pub fn headline(entry: Entry, roster: Roster) -> Text {
   who = roster.name(entry.side)
   match entry.event {
-    :offered(to, _) => "{who} offered the keys to {roster.name(to)}"
+    :offered(to, _, _) => "{who} offered the keys to {roster.name(to)}"
     :accepted => "{who} accepted the keys"
     :sent_back(_) => "{who} sent the keys back"
     :withdrawn => "{who} withdrew the handoff"
@@ -49,7 +49,7 @@ pub fn headline(entry: Entry, roster: Roster) -> Text {
 // Returns what the person wrote, which may be nothing.
 pub fn remark(event: Event) -> Text {
   match event {
-    :offered(_, note) => note
+    :offered(_, note, _) => note
     :sent_back(reason) | :recalled(reason) | :voided(reason) | :reopened(reason) => reason
     :allowance_changed(_, _, reason) => reason
     :contested(stated) | :ruled(_, stated) | :reassigned(stated) => stated.reason

@@ -64,7 +64,10 @@ pub view HandoffNote(shown: Apartment, roster: Roster) {
 }
 
 view Waiting(handoff: Handoff, sender: Holder, roster: Roster) {
-  <p class="handoff-note">
+  live is_overdue = handoff.is_overdue(now.minute)
+
+  <p class="handoff-note" class.urgent={@is_overdue}>
+    if @is_overdue { <b>"Overdue. "</b> }
     "{roster.name(sender)} → {roster.name(handoff.to)}, waiting {in_hours(max(0, now.minute - handoff.at))}. "
     if not handoff.note.is_blank() { <q>{handoff.note}</q> }
   </p>
