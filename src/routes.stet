@@ -11,6 +11,7 @@ import ./keys
 import ./people
 import ./plans
 import ./reset
+import ./seasons
 import ./state { database }
 import ./vacancies
 
@@ -32,6 +33,7 @@ pub fn add(edit router: backend.Router) {
   people.add_routes(edit router)
   plans.add_routes(edit router)
   reset.add_routes(edit router)
+  seasons.add_routes(edit router)
   vacancies.add_routes(edit router)
   backend.add_sign_out(edit router, database)
   alerts.add_jobs(edit router)

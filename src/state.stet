@@ -5,10 +5,10 @@ import server/members
 import server/private_rows { Private }
 import server/saved_state
 import server/store
-import ../share/crew { Holder, Hours, Profile }
+import ../share/crew { Holder, Hours, Name, Profile }
 import ../share/history { History }
 import ../share/ledger { Ledger }
-import ../share/minutes { forever, minute_of, moment_of }
+import ../share/minutes { Minute, forever, minute_of, moment_of }
 import ../share/rent { Rent }
 import ../share/vacancy { Unit }
 import ./roles { Role }
@@ -62,6 +62,7 @@ pub type State {
   pub crews: store.Table<Text, SavedCrew, store.InMemory, CrewIndexes> = store.Table(),
   pub memberships: store.Table<Text, Text> = store.Table(),  // a crew's id, by user id
   pub vacancies: store.Table<Text, SavedVacancy, store.InMemory, VacancyIndexes> = store.Table(),
+  pub seasons: store.Table<Int, Name> = store.Table(),  // by the minute at which each started
 
   // By the vacancy's id. Only access.rent can look inside these.
   pub rents: store.Table<Text, Private<SavedRent>> = store.Table(),
@@ -105,7 +106,7 @@ pub State is saved_state.Stored {
   // This runs after every change, whichever mutation or job made it. If a rule is broken, nothing
   // is saved. state.tests breaks each of them on purpose.
   fn rules(before: State, after: State, edit tx: saved_state.Tx) {
-    State { names, crews, memberships, vacancies, rents, answer_hours } = after
+    State { names, crews, memberships, vacancies, seasons, rents, answer_hours } = after
     is_office = tx.role >= Role.office.rank
     is_manager = tx.role >= Role.manager.rank
 
@@ -122,6 +123,7 @@ pub State is saved_state.Stored {
     proved require kept_crews
 
     keeps_settings = answer_hours == before.answer_hours
+      and seasons.all_changes(before.seasons, (_, _, _) => false)
     tx.guard_rule("only the manager changes the settings", is_manager or keeps_settings)
 
     tx.guard_rule(

@@ -118,4 +118,5 @@ test "only the manager overrules the clock" {
 test "only the manager changes the settings" {
   role = each(Role.office, Role.manager)
   expect is_allowed(role, db => db.answer_hours = 9) == (role is :manager)
+  expect is_allowed(role, db => db.seasons.put(90, "Spring")) == (role is :manager)
 }

@@ -5,19 +5,23 @@ import ../../share/crew { Hours }
 import ../../src/account
 import ../../src/alerts
 import ../../src/crews
+import ../../src/seasons
 import ./crew_settings { CrewSettings }
 import ./forms { Field }
 import ./layout { Shell }
+import ./season_settings { SeasonSettings }
 
 view SettingsScreen() at "/settings" in Shell {
   live me = await Server.account.me()
   live all_crews = await Server.crews.list()
+  live all_seasons = await Server.seasons.list()
   live answer_hours = await Server.alerts.answer_hours()
 
   <title>"Settings"</title>
   <h1>"Settings"</h1>
   if @me.is_manager {
     <CrewSettings all_crews={@all_crews}/>
+    <SeasonSettings all_seasons={@all_seasons}/>
     <AlertSettings hours={@answer_hours}/>
   } else {
     <p class="empty">"Only the manager can change the settings."</p>
