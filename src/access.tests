@@ -58,7 +58,7 @@ const for_everyone = """
   /_calls/account/* /_calls/reset/* /_calls/session /_calls/sign_out /_calls/crews/list
   /_calls/vacancies/one /_calls/vacancies/list /_calls/clock/now /_calls/vacancies/still_empty
   /_calls/contests/list /_calls/contests/count_open /_calls/alerts/answer_hours
-  /_calls/seasons/list /_calls/seasons/board
+  /_calls/seasons/list /_calls/seasons/board /_calls/sample/status
   """
 
 const for_key_holders = """

@@ -11,6 +11,7 @@ import ./keys
 import ./people
 import ./plans
 import ./reset
+import ./sample
 import ./seasons
 import ./state { database }
 import ./vacancies
@@ -33,6 +34,7 @@ pub fn add(edit router: backend.Router) {
   people.add_routes(edit router)
   plans.add_routes(edit router)
   reset.add_routes(edit router)
+  sample.add_routes(edit router)
   seasons.add_routes(edit router)
   vacancies.add_routes(edit router)
   backend.add_sign_out(edit router, database)

@@ -11,10 +11,18 @@ pub fn only_grows(was: SavedVacancy?, now: SavedVacancy?) -> Bool {
   later = now?.history else return false
   earlier = was?.history else return later.entries.is_empty()
   kept = earlier.entries.size
-  later.moved_out == earlier.moved_out
+  now?.is_sample == was?.is_sample
+    and later.moved_out == earlier.moved_out
     and later.jobs == earlier.jobs
     and kept <= later.entries.size <= kept + 1
     and later.entries[..kept] == earlier.entries
+}
+
+pub fn adds_or_clears_sample(was: SavedVacancy?, now: SavedVacancy?) -> Bool {
+  match (was, now) {
+    (none, some(vacancy)) | (some(vacancy), none) => vacancy.is_sample
+    else => false
+  }
 }
 
 // Returns the entry that the change added, if it added one.

@@ -28,7 +28,12 @@ pub CrewIndexes is store.Indexes<Text, SavedCrew> {
 }
 
 // `chased_move` is the ledger's `key_moves` at the last offer that was reported overdue.
-pub data SavedVacancy { unit: Unit, history: History, chased_move: Int = 0 }
+pub data SavedVacancy {
+  unit: Unit,
+  history: History,
+  chased_move: Int = 0,
+  is_sample: Bool = false,
+}
 
 // `ended` is `forever` for an apartment that's still empty. `contested` is when its latest contest
 // was raised, or `forever` while one is open.
@@ -134,8 +139,10 @@ pub State is saved_state.Stored {
     office_opens = vacancies.all_new_values(before.vacancies, saved => saved.unit, _ => is_office)
     tx.guard_rule("only the office opens or renames a vacancy", office_opens)
 
-    only_grows =
-      vacancies.all_changes(before.vacancies, (_, was, now) => rules.only_grows(was, now))
+    only_grows = vacancies.all_changes(before.vacancies, (_, was, now) => {
+      rules.only_grows(was, now) or (is_manager and rules.adds_or_clears_sample(was, now))
+    })
+
     kept_history = tx.keeps_rule("a history is only added to", only_grows)
     proved require kept_history
 

@@ -120,3 +120,10 @@ test "only the manager changes the settings" {
   expect is_allowed(role, db => db.answer_hours = 9) == (role is :manager)
   expect is_allowed(role, db => db.seasons.put(90, "Spring")) == (role is :manager)
 }
+
+test "only the manager loads a sample, and a real vacancy can't become one" {
+  made_up = SavedVacancy { ..on_offer, unit: "Oak 2", is_sample: true }
+  expect is_allowed(:manager, db => db.vacancies.put("oak", made_up))
+  expect not is_allowed(:office, db => db.vacancies.put("oak", made_up))
+  expect not is_allowed(:manager, db => db.vacancies.put("maple", made_up))
+}

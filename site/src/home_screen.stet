@@ -9,6 +9,7 @@ import ./apartment_rows { ApartmentRows }
 import ./holders { Roster }
 import ./key_card { KeyCard }
 import ./layout { Shell }
+import ./welcome { Welcome }
 
 view HomeScreen() at "/" in Shell {
   live me = await Server.account.me()
@@ -34,6 +35,7 @@ view HomeScreen() at "/" in Shell {
       <a class="button" href="/apartments/new">"Record a move-out"</a>
     }
   </header>
+  if @me.is_manager { <Welcome/> }
   if @empty.is_empty() {
     <p class="empty">"No apartment is empty, so nobody is on the clock."</p>
   } else if @me.side is some(side) {
