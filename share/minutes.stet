@@ -18,6 +18,10 @@ pub fn Span.has(self, minute: Int) -> Bool { @from <= minute < @to }
 pub fn Span.overlaps(self, other: Span) -> Bool { @from < other.to and other.from < @to }
 pub fn Span.contains(self, other: Span) -> Bool { @from <= other.from and other.to <= @to }
 
+pub fn Span.minutes_within(self, other: Span) -> Int {
+  max(0, min(@to, other.to) - max(@from, other.from))
+}
+
 pub fn minute_of(moment: Moment) -> Minute { (moment.seconds() / 60).clamp(0, forever) }
 pub fn moment_of(minute: Minute) -> Moment { Moment.from_seconds(minute * 60) }
 

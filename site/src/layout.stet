@@ -47,6 +47,7 @@ pub view Shell(children: view()) in Live {
       <a class="brand" href="/"><Icon name={icons.timer}/>"Empty Apartment Clock"</a>
       <nav>
         <NavLink section="" href="/"><Icon name={icons.key_round}/>"Keys"</NavLink>
+        <NavLink section="wall" href="/wall"><Icon name={icons.trophy}/>"Wall"</NavLink>
         <NavLink section="apartments" href="/apartments">
           <Icon name={icons.building}/>"Apartments"
         </NavLink>

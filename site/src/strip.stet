@@ -5,10 +5,13 @@ import ../../share/timeline { Stretch }
 import ./holders { Roster }
 import ./now
 
+// A vacancy that's longer than this is squeezed to fit, so that it doesn't shrink all the others.
+const widest_scale = 21 * 24 * 60
+
 // `scale` is how many minutes the full width stands for. Without it, the vacancy fills the width.
 pub view Strip(ledger: Ledger, roster: Roster, at: Minute, scale: Int = 0) {
   live stretches = ledger.stretches(at)
-  live width = max(1, max(scale, ledger.length(at)))
+  live width = max(1, max(min(scale, widest_scale), ledger.length(at)))
   live summary = ledger.shares(at).map((holder, share) => "{roster.name(holder)} {in_hours(share)}")
 
   <div

@@ -1,0 +1,29 @@
+/* Everything on the wall is sized in ems, so it grows with the screen. */
+.wall {
+  --glow: 55%;
+  --panel: rgb(255 255 255 / 0.035);
+  display: flex;
+  flex-direction: column;
+  gap: 1.1em;
+  max-width: none;
+  min-height: 100dvh;
+  padding: 1.5em 2em 0.8em;
+  background: radial-gradient(90% 60% at 50% 0, #131c33, transparent) #060810;
+  color: var(--foreground);
+  font-size: max(12.5px, min(1vw, 1.75vh));
+  font-variant-numeric: tabular-nums;
+  line-height: 1.25;
+}
+
+header { display: flex; flex-wrap: wrap; gap: 1em 2em; align-items: center; justify-content: space-between }
+h1 { font-size: 2.3em }
+hgroup p { font-size: 1.05em }
+
+.lamp { margin-inline-end: 0.4em; color: var(--success); font-weight: 700; letter-spacing: 0.1em; text-shadow: 0 0 0.8em; text-transform: uppercase }
+
+footer { display: flex; flex-wrap: wrap; gap: 0.6rem 1rem; align-items: center; margin-top: auto; font-size: 0.9rem }
+footer select { width: auto }
+
+@media (max-width: 48rem) {
+  .wall { padding: 1.2em 1em; font-size: 14px }
+}

@@ -1,0 +1,61 @@
+// The wall display. It's meant to be read across a room, and left on with nobody touching it.
+import icons { Icon }
+import router
+import ../../share/minutes { forever }
+import ../../src/account
+import ../../src/crews
+import ../../src/seasons { Season }
+import ./apartment { Apartment }
+import ./holders { Roster }
+import ./layout { Live }
+import ./now
+import ./wall_ranking { Ranking }
+import ./wall_strips { OverdueAlert, WallStrips }
+import ./wall_totals { Totals }
+
+view WallScreen(season: Int? = none, edit hide_rent: Bool = false) at "/wall" in Live {
+  live me = await Server.account.me()
+  live all_crews = await Server.crews.list()
+  live all_seasons = await Server.seasons.list()
+  live board = await Server.seasons.board(season)
+  live roster = Roster { crews: @all_crews }
+  live span = @board.season.span
+  live shows_rent = @me.sees_rents and not @hide_rent
+  live apartments = @board.vacancies.map(it => Apartment { ..Apartment.of(it), rent: if @shows_rent { it.rent } else { none } })
+
+  <title>"The wall"</title>
+  <main class="wall dark">
+    <header>
+      <hgroup>
+        <h1>{@board.season.name}</h1>
+        <p>
+          if @span.to == forever { <span class="lamp">"Live"</span>" {now.describe(now.minute)}" } else { "Final standings" }
+        </p>
+      </hgroup>
+      <Totals apartments={@apartments} season={@span} at={now.minute} shows_rent={@shows_rent}/>
+    </header>
+    <Ranking apartments={@apartments} roster={@roster} season={@span} at={now.minute}/>
+    if @span.has(now.minute) { <OverdueAlert apartments={@apartments} roster={@roster} at={now.minute}/> }
+    <WallStrips apartments={@apartments} roster={@roster} at={now.minute}/>
+    <footer>
+      <a class="button ghost" href="/"><Icon name={icons.arrow_left}/>"Keys"</a>
+      <SeasonPicker all_seasons={@all_seasons} shown={@board.season} hide_rent={@hide_rent}/>
+      if @me.sees_rents {
+        <label><input type="checkbox" role="switch" checked={edit @hide_rent}/>"Hide rent"</label>
+      }
+    </footer>
+  </main>
+}
+
+view SeasonPicker(all_seasons: List<Season>, shown: Season, hide_rent: Bool) {
+  // The current season isn't named in the address, so a wall that's left on it moves on to the next.
+  fn show(start: Int) {
+    if start == all_seasons.first()?.span.from { router.push("/wall?hide_rent={hide_rent}") } else { router.push("/wall?season={start}&hide_rent={hide_rent}") }
+  }
+
+  if all_seasons.size > 1 {
+    <select aria-label="Season" value={shown.span.from} on.change={show(value)}>
+      for choice in all_seasons key choice.span.from { <option value={choice.span.from}>{choice.name}</option> }
+    </select>
+  }
+}

@@ -1,0 +1,27 @@
+.strips { --strip-height: 2em; display: grid; gap: 1.35em; margin: 0.5em 0 0; padding: 0; list-style: none }
+
+li { display: grid; grid-auto-columns: 5.6em; grid-auto-flow: column; grid-template-columns: 7.5em 17.5em minmax(0, 1fr); gap: 1em; align-items: center; margin: 0 }
+li > a { color: inherit; font-size: 1.3em; font-weight: 700; overflow-wrap: anywhere; text-decoration: none }
+
+.whose { display: flex; flex-wrap: wrap; gap: 0.2em 0.6em; align-items: center }
+.whose :global(.badge) { height: auto; padding: 0.15em 0.55em; font-size: 0.9em }
+.length, .lost { font-size: 1.3em; font-weight: 700; text-align: end; white-space: nowrap }
+.lost { color: #ffd666 }
+
+.let { --glow: 0%; color: var(--muted-foreground) }
+.let .time { opacity: 0.62 }
+.let .lost { color: inherit }
+
+.key, .quiet { color: var(--muted-foreground) }
+.key { font-size: 0.85em }
+.quiet { margin: auto; font-size: 1.6em }
+
+.overdue { display: flex; gap: 0.6em; align-items: center; padding: 0.5em 1em; border-radius: 0.6em; background: rgb(255 70 90 / 0.16); color: #ffb3ba; font-size: 1.1em }
+.overdue b { flex: none }
+
+@media (max-width: 60rem) {
+  li { display: flex; flex-wrap: wrap; gap: 0.5em 1em }
+  li > a { flex: 1 }
+  .time, .whose { flex-basis: 100%; order: 1 }
+  .whose { order: 2 }
+}

@@ -1,0 +1,95 @@
+// The wall display, checked against figures that were worked out by hand.
+import test_tabs { css }
+import server/scenarios { wait }
+import ./helpers { Property, new_property }
+import ./main { play }
+import ./seasons
+import ./vacancies
+
+with scenarios, test_tabs
+
+// Oak 2, at $3 an hour: office 4h, painters 12h, cleaners 3h, and then a move-in.
+// Maple 1, at $2 an hour: office 5h, painters 3h and counting. Its keys have been on offer for 2h.
+// This returns at 7:00 on March 2.
+fn two_turnovers() -> Property {
+  property = new_property()
+  oak = property.move_out("Oak 2", ago: 4h)
+  property.pass(oak, :office, :painters)
+  wait(12h)
+  property.pass(oak, :painters, :cleaners)
+  wait(3h)
+  property.olive.send(Server.vacancies.move_in(property.keys(oak), Clock.now()))
+
+  wait(3h)
+  maple = property.move_out("Maple 1", ago: 5h, rent: 1_440)
+  property.pass(maple, :office, :painters)
+  wait(1h)
+  property.offer(maple, :painters, :cleaners)
+  wait(2h)
+  property
+}
+
+test "the wall ranks the crews, and shows each vacancy and what it has cost" {
+  play(() => {
+    wall = two_turnovers().manager.open_tab("/wall")
+    expect wall.texts(css(".totals dd")) == ["1", "1", "19h", "$48", "$73"]
+    expect wall.texts(css(".ranking li")) == [
+      "1 Cleaners 75% of allowance 3h of 4h 1 of 1 on time",
+      "2 Painters 120% of allowance 12h of 10h 0 of 1 on time",
+      "Office 33% of empty time 9h, and not ranked",
+    ]
+    expect wall.attribute(css(".leader .gauge i"), "style") == "width: 50%;"
+    expect wall.texts(css(".strips a, .length, .lost"))
+      == ["Maple 1", "8h", "$16", "Oak 2", "19h", "$57"]
+    expect wall.attribute(css(".running"), "style") == "inset-inline-start: 26.31%; width: 15.78%;"
+    expect wall.texts(css(".overdue span")) == ["Maple 1 has waited 2h for Cleaners"]
+
+    wall.click("Hide rent")
+    wall.reload()
+    expect not wall.screen().contains("$")
+  })
+}
+
+test "a crew sees the same ranking, with no money" {
+  play(() => {
+    wall = two_turnovers().pat.open_tab("/wall")
+    expect wall.texts(css(".ranking .figure b")) == ["75%", "120%", "33%"]
+    expect not wall.screen().contains("$") and not wall.is_visible("Hide rent")
+  })
+}
+
+test "a new season clears the ranking, and splits the lost rent with the old one" {
+  play(() => {
+    property = two_turnovers()
+    property.manager.send(Server.seasons.begin("Spring"))
+    wait(1h)
+    wall = property.manager.open_tab("/wall")
+    expect wall.texts(css("h1, .totals dd")) == ["Spring", "1", "0", "$48", "$2"]
+    expect wall.texts(css(".ranking .figure b")) == ["–", "–", "0%"]
+
+    wall.type("Season", "Opening season")
+    expect wall.texts(css(".totals dd")) == ["1", "19h", "$73"]
+    expect wall.texts(css(".ranking .figure b")) == ["75%", "120%", "33%"]
+    wall.click("Hide rent")
+    wall.type("Season", "Spring")
+    expect not wall.screen().contains("$")
+  })
+}
+
+test "the wall follows new move-outs, and turns its own pages" {
+  play(() => {
+    property = new_property()
+    wall = property.manager.open_tab("/wall")
+    expect wall.is_visible("No apartment has been empty this season.")
+    for number in 1..=9 {
+      _ = property.move_out("Elm {number}", ago: 1h * (10 - number))
+    }
+
+    wait(2s)
+    expect wall.count(css(".strips li")) == 8
+    wait(15s)
+    expect wall.texts(css(".strips a")) == ["Elm 9"]
+    wait(15s)
+    expect wall.count(css(".strips li")) == 8
+  })
+}
