@@ -41,3 +41,4 @@
 - Everyone on the receiving side is mailed when keys are offered. A handoff is overdue after 2 hours, or whatever the manager had set when it was offered, and then they and the manager are mailed once. Being overdue moves no time.
 - A season lasts until the manager starts the next. A job counts in the season in which its crew last gave up the keys, so a late ruling or a second turn can still change a past season.
 - Before the first move-out, the manager can load sample apartments. They're the one exception to rule 6: they come with a past, and she can delete them.
+- A replay shows each handoff, ruling and move-in at the time that it was recorded.

@@ -93,3 +93,19 @@ test "the wall follows new move-outs, and turns its own pages" {
     expect wall.count(css(".strips li")) == 8
   })
 }
+
+test "a replay shows the wall as it was, and ends at the present" {
+  play(() => {
+    wall = two_turnovers().manager.open_tab("/wall")
+    wall.type("Time", "900")
+    expect wall.texts(css("hgroup p"))
+      == ["Replay Mar 1, 9:00 PM Oak 2: Painters accepted the keys"]
+    expect wall.texts(css(".strips a, .length, .lost")) == ["Oak 2", "15h", "$45"]
+    expect wall.texts(css(".ranking .figure b")) == ["110%", "–", "27%"]
+
+    wall.click("Replay")
+    wait(15s)
+    expect wall.texts(css(".lamp")) == ["Live"] and wall.is_disabled("End replay")
+    expect wall.texts(css(".strips a")) == ["Maple 1", "Oak 2"]
+  })
+}

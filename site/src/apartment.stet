@@ -20,6 +20,14 @@ pub fn Apartment.of(sent: Vacancy) -> Apartment {
   }
 }
 
+// Returns none if it wasn't on the wall at that time.
+pub fn Apartment.as_of(self, minute: Minute) -> Apartment? {
+  earlier = @history.as_of(minute)
+  ledger = Ledger.of(earlier)
+  if minute < ledger.moved_out or ledger.status is :void(_) { return none }
+  Apartment { id: @id, unit: @unit, rent: @rent, history: earlier, ledger }
+}
+
 pub fn Apartment.keys(self) -> Keys { @ledger.keys(@id) }
 
 // Whether that side has the keys, or has been offered them.

@@ -17,9 +17,11 @@
 
 header { display: flex; flex-wrap: wrap; gap: 1em 2em; align-items: center; justify-content: space-between }
 h1 { font-size: 2.3em }
-hgroup p { font-size: 1.05em }
+hgroup { flex: 1 1 18em; min-width: 0 }
+hgroup p { max-width: 100%; min-width: 0; font-size: 1.05em; line-height: 1.4 }
 
 .lamp { margin-inline-end: 0.4em; color: var(--success); font-weight: 700; letter-spacing: 0.1em; text-shadow: 0 0 0.8em; text-transform: uppercase }
+.lamp.replaying { color: var(--warning) }
 
 footer { display: flex; flex-wrap: wrap; gap: 0.6rem 1rem; align-items: center; margin-top: auto; font-size: 0.9rem }
 footer select { width: auto }

@@ -1,7 +1,7 @@
 // The wall display. It's meant to be read across a room, and left on with nobody touching it.
 import icons { Icon }
 import router
-import ../../share/minutes { forever }
+import ../../share/minutes { Minute, Span, forever }
 import ../../src/account
 import ../../src/crews
 import ../../src/seasons { Season }
@@ -9,6 +9,7 @@ import ./apartment { Apartment }
 import ./holders { Roster }
 import ./layout { Live }
 import ./now
+import ./replay { LatestNews, ReplayBar }
 import ./wall_ranking { Ranking }
 import ./wall_strips { OverdueAlert, WallStrips }
 import ./wall_totals { Totals }
@@ -21,7 +22,17 @@ view WallScreen(season: Int? = none, edit hide_rent: Bool = false) at "/wall" in
   live roster = Roster { crews: @all_crews }
   live span = @board.season.span
   live shows_rent = @me.sees_rents and not @hide_rent
-  live apartments = @board.vacancies.map(it => Apartment { ..Apartment.of(it), rent: if @shows_rent { it.rent } else { none } })
+  live present = @board.vacancies.map(it => Apartment { ..Apartment.of(it), rent: if @shows_rent { it.rent } else { none } })
+
+  var position: Minute? = none
+  live minute = @position else now.minute
+  live apartments = if @position is some(past) { @present.filter_map(it => it.as_of(past)) } else { @present }
+
+  task end_replay {
+    restart on @span.from
+
+    @position = none
+  }
 
   <title>"The wall"</title>
   <main class="wall dark">
@@ -29,22 +40,31 @@ view WallScreen(season: Int? = none, edit hide_rent: Bool = false) at "/wall" in
       <hgroup>
         <h1>{@board.season.name}</h1>
         <p>
-          if @span.to == forever { <span class="lamp">"Live"</span>" {now.describe(now.minute)}" } else { "Final standings" }
+          if @position is some(past) {
+            <span class="lamp replaying">"Replay"</span>" {now.describe(past)}"
+          } else if @span.to == forever { <span class="lamp">"Live"</span>" {now.describe(now.minute)}" } else { "Final standings" }
+          <LatestNews apartments={@apartments} roster={@roster}/>
         </p>
       </hgroup>
-      <Totals apartments={@apartments} season={@span} at={now.minute} shows_rent={@shows_rent}/>
+      <Totals apartments={@apartments} season={@span} at={@minute} shows_rent={@shows_rent}/>
     </header>
-    <Ranking apartments={@apartments} roster={@roster} season={@span} at={now.minute}/>
-    if @span.has(now.minute) { <OverdueAlert apartments={@apartments} roster={@roster} at={now.minute}/> }
-    <WallStrips apartments={@apartments} roster={@roster} at={now.minute}/>
+    <Ranking apartments={@apartments} roster={@roster} season={@span} at={@minute}/>
+    if @span.has(@minute) { <OverdueAlert apartments={@apartments} roster={@roster} at={@minute}/> }
+    <WallStrips apartments={@apartments} roster={@roster} at={@minute}/>
     <footer>
       <a class="button ghost" href="/"><Icon name={icons.arrow_left}/>"Keys"</a>
       <SeasonPicker all_seasons={@all_seasons} shown={@board.season} hide_rent={@hide_rent}/>
+      if replay_range(@present, @span, now.minute) is some(range) { <ReplayBar key={@span.from} range={range} position={edit @position}/> }
       if @me.sees_rents {
         <label><input type="checkbox" role="switch" checked={edit @hide_rent}/>"Hide rent"</label>
       }
     </footer>
   </main>
+}
+
+fn replay_range(apartments: [Apartment], season: Span, at: Minute) -> Span? {
+  first_move_out = try apartments.map(it => it.ledger.moved_out).min()
+  Span.between(max(season.from, first_move_out), min(season.to, at))
 }
 
 view SeasonPicker(all_seasons: List<Season>, shown: Season, hide_rent: Bool) {
