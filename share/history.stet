@@ -51,5 +51,9 @@ pub fn History.latest(self) -> Minute { @entries.last()?.at else @moved_out }
 
 // What had been recorded by the end of that minute.
 pub fn History.as_of(self, minute: Minute) -> History {
-  History { moved_out: @moved_out, jobs: @jobs, entries: @entries.filter(entry => entry.at <= minute) }
+  History {
+    moved_out: @moved_out,
+    jobs: @jobs,
+    entries: @entries.filter(entry => entry.at <= minute),
+  }
 }

@@ -27,12 +27,11 @@
   background: var(--holder);
 }
 
-.cards { display: grid; grid-template-columns: repeat(auto-fill, minmax(min(var(--card-width, 21rem), 100%), 1fr)); gap: 1rem }
+.cards { display: grid; grid-template-columns: repeat(auto-fill, minmax(min(var(--card-width, 21rem), 100%), 1fr)); gap: 1rem; margin-top: 0.75rem }
 .cards.roomy { --card-width: 27rem }
 .detail { display: block; font-weight: 400 }
 q { overflow-wrap: anywhere }
 
-.brand svg { color: var(--primary-text) }
 .account { text-decoration: none }
 
 /* Forms */

@@ -1,4 +1,4 @@
-.apartments > li { display: grid; grid-template-columns: 10rem minmax(0, 1fr) 16rem; gap: 0.5rem 1rem }
+.apartments > li { display: grid; grid-template-columns: 10rem minmax(0, 1fr) 16rem; gap: 0.5rem 1rem; align-items: center }
 a { color: inherit; font-weight: 600; text-decoration-color: var(--border) }
 .whose { display: flex; flex-flow: row wrap; justify-content: end }
 

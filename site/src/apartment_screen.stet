@@ -31,8 +31,15 @@ view ApartmentScreen(id: Text) at "/apartments/{id}" in Shell {
   </header>
   <Figures shown={@shown} roster={@roster}/>
   <Strips ledger={@shown.ledger} roster={@roster}/>
-  <div class="columns">
-    <div class="wide stack">
+  <div class="details">
+    <div class="keys">
+      if @me.side is some(side) and @shown.concerns(side) {
+        <KeyCard shown={@shown} roster={@roster} side={side}/>
+      } else {
+        <HandoffNote shown={@shown} roster={@roster}/>
+      }
+    </div>
+    <div class="stack">
       <section>
         <header>
           <h2>"Whose time it was"</h2><DisputeButton shown={@shown} roster={@roster} me={@me}/>
@@ -43,17 +50,10 @@ view ApartmentScreen(id: Text) at "/apartments/{id}" in Shell {
         <ContestCard shown={@shown} contest={contest} roster={@roster} me={@me}/>
       }
     </div>
-    <div class="stack">
-      if @me.side is some(side) and @shown.concerns(side) {
-        <KeyCard shown={@shown} roster={@roster} side={side}/>
-      } else {
-        <HandoffNote shown={@shown} roster={@roster}/>
-      }
-      <section>
-        <h2>"History"</h2>
-        <HistoryList past={@shown.history} roster={@roster}/>
-      </section>
-    </div>
+    <section>
+      <h2>"History"</h2>
+      <HistoryList past={@shown.history} roster={@roster}/>
+    </section>
   </div>
 }
 

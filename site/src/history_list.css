@@ -24,3 +24,5 @@ li::before {
   background: var(--holder);
   box-shadow: 0 0 0 0.3rem var(--background);
 }
+
+p { margin: 0; font-weight: 500 }

@@ -58,7 +58,9 @@ view OwnKeys(empty: List<Apartment>, roster: Roster, side: Holder) {
     <section class="offered">
       <h2>"Waiting for you"</h2>
       <div class="cards">
-        for shown in @offered { <KeyCard shown={shown} roster={roster} side={side}/> }
+        for shown in @offered {
+          <KeyCard shown={shown} roster={roster} side={side} is_linked={true}/>
+        }
       </div>
     </section>
   }
@@ -68,7 +70,9 @@ view OwnKeys(empty: List<Apartment>, roster: Roster, side: Holder) {
       <p class="empty">"You hold no keys, so your clock is stopped."</p>
     } else {
       <div class="cards">
-        for shown in @held { <KeyCard shown={shown} roster={roster} side={side}/> }
+        for shown in @held {
+          <KeyCard shown={shown} roster={roster} side={side} is_linked={true}/>
+        }
       </div>
     }
   </section>

@@ -8,8 +8,8 @@
 }
 
 h3 { font-size: 1.3rem; overflow-wrap: anywhere }
-h3 a { color: inherit; text-decoration-color: var(--border) }
-.handoff-note, .actions { grid-column: 1 / -1 }
+.handoff-note, .actions, .more { grid-column: 1 / -1 }
+.more { color: var(--muted-foreground); text-align: center }
 
 /* These are pressed with a thumb, often in a glove. */
 .actions { display: flex; gap: 0.6rem }
@@ -21,5 +21,5 @@ h3 a { color: inherit; text-decoration-color: var(--border) }
 .face.stopped b { color: #dde3ee }
 .face.over b { color: #ff7a85 }
 
-.handoff-note { padding: 0.6rem 0.8rem; border-radius: 0.5rem; background: var(--secondary) }
+.handoff-note { max-width: none; margin: 0; padding: 0.6rem 0.8rem; border-radius: 0.5rem; background: var(--secondary) }
 .urgent { background: var(--destructive-soft); color: var(--destructive) }

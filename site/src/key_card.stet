@@ -8,12 +8,12 @@ import ./holders { Roster }
 import ./key_actions { KeyActions }
 import ./now
 
-pub view KeyCard(shown: Apartment, roster: Roster, side: Holder) {
+pub view KeyCard(shown: Apartment, roster: Roster, side: Holder, is_linked: Bool = false) {
   live score = shown.score_of(side, now.minute)
 
   <article class="card key-card {roster.color(side)}">
     <hgroup>
-      <h3><a href="/apartments/{shown.id}">{shown.unit}</a></h3>
+      <h3>{shown.unit}</h3>
       if @score is some(score) { <p>{score.job.work}</p> }
     </hgroup>
     if @score is some(score) {
@@ -26,6 +26,11 @@ pub view KeyCard(shown: Apartment, roster: Roster, side: Holder) {
     }
     <HandoffNote shown={shown} roster={roster}/>
     <div class="actions"><KeyActions shown={shown} roster={roster} side={side}/></div>
+    if is_linked {
+      <a class="more" href="/apartments/{shown.id}">
+        if side is :office { "See {shown.unit}" } else { "See {shown.unit}, or contest its time" }
+      </a>
+    }
   </article>
 }
 

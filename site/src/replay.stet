@@ -26,7 +26,11 @@ pub view ReplayBar(range: Span, edit position: Minute?) {
 
   <div class="replay">
     <button on.click={@is_playing = not @is_playing}>
-      if @is_playing { <Icon name={icons.pause}/>"Pause" } else { <Icon name={icons.play}/>"Replay" }
+      if @is_playing {
+        <Icon name={icons.pause}/>"Pause"
+      } else {
+        <Icon name={icons.play}/>"Replay"
+      }
     </button>
     <input
       type="range"
@@ -44,6 +48,8 @@ pub view ReplayBar(range: Span, edit position: Minute?) {
 // The last thing to have happened in any of these apartments.
 pub view LatestNews(apartments: List<Apartment>, roster: Roster) {
   shown = apartments.max_by(it => it.history.latest()) else return
-  news = shown.history.entries.last().map(entry => headline(entry, roster)) else "The tenant moved out"
+  news =
+    shown.history.entries.last().map(entry => headline(entry, roster)) else "The tenant moved out"
+
   <span class="news">"{shown.unit}: {news}"</span>
 }

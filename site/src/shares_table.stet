@@ -11,27 +11,29 @@ import ./now
 import ./plan_dialogs { JobMenu }
 
 // `place` is the holder's position among the ledger's parties, and so among its jobs.
-data ShareRow { place: Int, minutes: Int, rent_lost: Int }
+data ShareRow { place: Int, name: Text, minutes: Int, rent_lost: Int }
 
 ShareRow is fields.Fields
 
-fn rows_of(shown: Apartment, at: Minute) -> List<ShareRow> {
+fn rows_of(shown: Apartment, roster: Roster, at: Minute) -> List<ShareRow> {
   shares = shown.ledger.shares(at)
-  lengths = shown.ledger.parties().map(holder => shares.get(holder) else 0)
+  parties = shown.ledger.parties()
+  lengths = parties.map(holder => shares.get(holder) else 0)
   losses = rent.split(shown.rent else 0, lengths)
   List.filled_by(lengths.size, place => ShareRow {
     place,
+    name: roster.name(parties[place]),
     minutes: lengths[place],
     rent_lost: losses[place],
   })
 }
 
 pub view SharesTable(shown: Apartment, roster: Roster, me: Viewer) {
-  live rows = rows_of(shown, now.minute)
+  live rows = rows_of(shown, roster, now.minute)
   live parties = shown.ledger.parties()
   live job_scores = scores.of_jobs(shown.ledger, now.minute)
   live columns = [
-    data_table.column("place", "Holder", cell_class: "wrap"),
+    data_table.column("name", "Holder", cell_class: "wrap"),
     data_table.column("allowance", "Allowed", numeric: true, has_data: false),
     data_table.column("minutes", "Charged"),
     data_table.column("rent_lost", "Rent lost", hidden: shown.rent is none),
@@ -44,7 +46,7 @@ pub view SharesTable(shown: Apartment, roster: Roster, me: Viewer) {
     view cell(row, field) {
       score = @job_scores.get(row.place)
       match field {
-        "place" => {
+        "name" => {
           <HolderName roster={roster} holder={@parties.get(row.place) else :office}/>
           <small class="muted detail">
             {score?.job.work else "Between crews, and waiting for a tenant"}

@@ -7,7 +7,9 @@ import ./holders { Roster }
 
 pub view Ranking(apartments: List<Apartment>, roster: Roster, season: Span, at: Minute) {
   live standings = scores.standings(apartments.map(it => it.ledger), season, at)
-  live unranked = roster.crews.filter(it => not it.profile.is_retired and not @standings.any(ranked => ranked.crew_id == it.id))
+  live unranked = roster.crews.filter(
+    it => not it.profile.is_retired and not @standings.any(ranked => ranked.crew_id == it.id)
+  )
 
   <ol class="ranking" aria-label="Crews, by time against allowance">
     for standing in @standings { <CrewScore standing={standing} roster={roster}/> }
@@ -27,7 +29,11 @@ view CrewScore(standing: Standing, roster: Roster) {
   live holder = Holder.crew(standing.crew_id)
   live tally = standing.tally
 
-  <li class={roster.color(@holder)} class.leader={standing.rank == 1} class.over={standing.percent > 100}>
+  <li
+    class={roster.color(@holder)}
+    class.leader={standing.rank == 1}
+    class.over={standing.percent > 100}
+  >
     <h2><span class="rank">{standing.rank}</span>" {roster.name(@holder)}"</h2>
     <p class="figure"><b>"{standing.percent}%"</b>" of allowance"</p>
     <div class="gauge"><i style.width="{min(standing.percent, 150) * 2 / 3}%"></i></div>
@@ -42,7 +48,8 @@ view CrewScore(standing: Standing, roster: Roster) {
 view OfficeShare(apartments: List<Apartment>, season: Span, at: Minute) {
   live stretches = apartments.flat_map(it => it.ledger.stretches(at))
   live total = @stretches.sum(it => it.span.minutes_within(season))
-  live own = @stretches.filter(it => it.charged_to is :office).sum(it => it.span.minutes_within(season))
+  live own =
+    @stretches.filter(it => it.charged_to is :office).sum(it => it.span.minutes_within(season))
 
   if @total > 0 {
     <li class="unranked color-office">

@@ -22,11 +22,18 @@ view WallScreen(season: Int? = none, edit hide_rent: Bool = false) at "/wall" in
   live roster = Roster { crews: @all_crews }
   live span = @board.season.span
   live shows_rent = @me.sees_rents and not @hide_rent
-  live present = @board.vacancies.map(it => Apartment { ..Apartment.of(it), rent: if @shows_rent { it.rent } else { none } })
+  live present = @board.vacancies.map(it => Apartment {
+    ..Apartment.of(it),
+    rent: if @shows_rent { it.rent } else { none },
+  })
 
   var position: Minute? = none
   live minute = @position else now.minute
-  live apartments = if @position is some(past) { @present.filter_map(it => it.as_of(past)) } else { @present }
+  live apartments = if @position is some(past) {
+    @present.filter_map(it => it.as_of(past))
+  } else {
+    @present
+  }
 
   task end_replay {
     restart on @span.from
@@ -42,19 +49,27 @@ view WallScreen(season: Int? = none, edit hide_rent: Bool = false) at "/wall" in
         <p>
           if @position is some(past) {
             <span class="lamp replaying">"Replay"</span>" {now.describe(past)}"
-          } else if @span.to == forever { <span class="lamp">"Live"</span>" {now.describe(now.minute)}" } else { "Final standings" }
+          } else if @span.to == forever {
+            <span class="lamp">"Live"</span>" {now.describe(now.minute)}"
+          } else {
+            "Final standings"
+          }
           <LatestNews apartments={@apartments} roster={@roster}/>
         </p>
       </hgroup>
       <Totals apartments={@apartments} season={@span} at={@minute} shows_rent={@shows_rent}/>
     </header>
     <Ranking apartments={@apartments} roster={@roster} season={@span} at={@minute}/>
-    if @span.has(@minute) { <OverdueAlert apartments={@apartments} roster={@roster} at={@minute}/> }
+    if @span.has(@minute) {
+      <OverdueAlert apartments={@apartments} roster={@roster} at={@minute}/>
+    }
     <WallStrips apartments={@apartments} roster={@roster} at={@minute}/>
     <footer>
       <a class="button ghost" href="/"><Icon name={icons.arrow_left}/>"Keys"</a>
       <SeasonPicker all_seasons={@all_seasons} shown={@board.season} hide_rent={@hide_rent}/>
-      if replay_range(@present, @span, now.minute) is some(range) { <ReplayBar key={@span.from} range={range} position={edit @position}/> }
+      if replay_range(@present, @span, now.minute) is some(range) {
+        <ReplayBar key={@span.from} range={range} position={edit @position}/>
+      }
       if @me.sees_rents {
         <label><input type="checkbox" role="switch" checked={edit @hide_rent}/>"Hide rent"</label>
       }
@@ -68,14 +83,21 @@ fn replay_range(apartments: [Apartment], season: Span, at: Minute) -> Span? {
 }
 
 view SeasonPicker(all_seasons: List<Season>, shown: Season, hide_rent: Bool) {
-  // The current season isn't named in the address, so a wall that's left on it moves on to the next.
+  // The current season isn't named in the address, so a wall that's left on it moves on to the
+  // next.
   fn show(start: Int) {
-    if start == all_seasons.first()?.span.from { router.push("/wall?hide_rent={hide_rent}") } else { router.push("/wall?season={start}&hide_rent={hide_rent}") }
+    if start == all_seasons.first()?.span.from {
+      router.push("/wall?hide_rent={hide_rent}")
+    } else {
+      router.push("/wall?season={start}&hide_rent={hide_rent}")
+    }
   }
 
   if all_seasons.size > 1 {
     <select aria-label="Season" value={shown.span.from} on.change={show(value)}>
-      for choice in all_seasons key choice.span.from { <option value={choice.span.from}>{choice.name}</option> }
+      for choice in all_seasons key choice.span.from {
+        <option value={choice.span.from}>{choice.name}</option>
+      }
     </select>
   }
 }

@@ -33,7 +33,9 @@ pub view WallStrips(apartments: List<Apartment>, roster: Roster, at: Minute) {
     @wanted_page = if @page + 1 < @busy_pages { @page + 1 } else { 0 }
   }
 
-  if apartments.is_empty() { <p class="quiet">"No apartment has been empty this season."</p> }
+  if apartments.is_empty() {
+    <p class="quiet">"No apartment has been empty this season."</p>
+  }
   <ul class="strips">
     for i, shown in @ordered if i / rows_a_page == @page key shown.id {
       <WallRow shown={shown} roster={roster} at={at} scale={@longest}/>
@@ -41,9 +43,16 @@ pub view WallStrips(apartments: List<Apartment>, roster: Roster, at: Minute) {
   </ul>
   if not apartments.is_empty() {
     <div class="row key">
-      <p>"The marks are a day apart. Stripes are contested time, and an underline shows who held the keys before a ruling."</p>
+      <p>
+        "The marks are a day apart. Stripes are contested time, and an underline shows who held the keys before a ruling."
+      </p>
       if @page_count > 1 {
-        <pagination.Pagination class="end" page={@page + 1} page_count={@page_count} on.change={@wanted_page = value - 1}/>
+        <pagination.Pagination
+          class="end"
+          page={@page + 1}
+          page_count={@page_count}
+          on.change={@wanted_page = value - 1}
+        />
       }
     </div>
   }
@@ -53,7 +62,11 @@ view WallRow(shown: Apartment, roster: Roster, at: Minute, scale: Int) {
   <li class.let={shown.ledger.status is not :empty}>
     <a href="/apartments/{shown.id}">{shown.unit}</a>
     <div class="whose">
-      if shown.ledger.ended() is some(end) { "Moved in {now.describe(end)}" } else { <Whereabouts shown={shown} roster={roster} at={at}/> }
+      if shown.ledger.ended() is some(end) {
+        "Moved in {now.describe(end)}"
+      } else {
+        <Whereabouts shown={shown} roster={roster} at={at}/>
+      }
     </div>
     <div class="time"><Strip ledger={shown.ledger} roster={roster} at={at} scale={scale}/></div>
     <span class="length">{in_days(shown.ledger.length(at))}</span>
@@ -69,6 +82,8 @@ pub view OverdueAlert(apartments: List<Apartment>, roster: Roster, at: Minute) {
   })
 
   if not @overdue.is_empty() {
-    <p class="overdue"><Icon name={icons.alarm_clock}/><b>"Overdue"</b><span>{@overdue.join(" · ")}</span></p>
+    <p class="overdue">
+      <Icon name={icons.alarm_clock}/><b>"Overdue"</b><span>{@overdue.join(" · ")}</span>
+    </p>
   }
 }

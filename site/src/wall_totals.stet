@@ -11,13 +11,22 @@ pub view Totals(apartments: List<Apartment>, season: Span, at: Minute, shows_ren
     if at < season.to { <div><dt>"Empty"</dt><dd>{@empty.size}</dd></div> }
     <div><dt>"Moved in"</dt><dd>{@turned.size}</dd></div>
     if not @turned.is_empty() {
-      <div><dt>"Average vacancy"</dt><dd>{in_days(@turned.sum(it => it.ledger.length(at)) / @turned.size)}</dd></div>
+      <div>
+        <dt>"Average vacancy"</dt>
+        <dd>{in_days(@turned.sum(it => it.ledger.length(at)) / @turned.size)}</dd>
+      </div>
     }
     if shows_rent {
       if at < season.to {
-        <div class="money"><dt>"Losing each day"</dt><dd>{dollars(@empty.sum(it => rent.lost(it.rent else 0, 1_440)))}</dd></div>
+        <div class="money">
+          <dt>"Losing each day"</dt>
+          <dd>{dollars(@empty.sum(it => rent.lost(it.rent else 0, 1_440)))}</dd>
+        </div>
       }
-      <div class="money"><dt>"Rent lost this season"</dt><dd>{dollars(apartments.sum(it => lost_within(it, season, at)))}</dd></div>
+      <div class="money">
+        <dt>"Rent lost this season"</dt>
+        <dd>{dollars(apartments.sum(it => lost_within(it, season, at)))}</dd>
+      </div>
     }
   </dl>
 }
