@@ -80,3 +80,23 @@ test "keys are accepted once, whatever the phone's signal does" {
     expect property.ledger(id).timeline.turns.size == 1
   })
 }
+
+test "once every crew has had the keys, the office's card offers the move-in" {
+  play(() => {
+    property = new_property()
+    id = property.move_out("Maple 1")
+    _ = property.move_out("Oak 2", ago: 30h)
+    property.pass(id, :office, :painters)
+    property.pass(id, :painters, :cleaners)
+    wait(2h)
+    olive = property.olive.open_tab("/")
+    expect olive.texts(css(".apartments small")) == ["2h · $6 lost"]
+    property.pass(id, :cleaners, :office)
+    wait(2s)
+    expect olive.texts(css(".face b")).map(it => Text(it.cut_last(':').0)) == ["32:00", "0:00"]
+    expect not olive.is_visible("Move in to Oak 2")
+    olive.click("Move in to Maple 1")
+    olive.click("Stop the clock")
+    expect olive.texts(css(".held h3")) == ["Oak 2"]
+  })
+}

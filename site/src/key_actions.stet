@@ -4,9 +4,11 @@ import widgets/toasts
 import ../../share/crew { Holder }
 import ../../share/ledger { Handoff, Ledger }
 import ../../src/keys
+import ../../src/vacancies
 import ./apartment { Apartment }
 import ./forms { FormButtons, FormDialog, ReasonDialog }
 import ./holders { HolderPicker, Roster }
+import ./office_dialogs { MoveInDialog }
 
 pub view KeyActions(shown: Apartment, roster: Roster, side: Holder) {
   live has_keys = shown.ledger.status is :empty and shown.ledger.holder() == side
@@ -56,9 +58,11 @@ view Withdrawal(shown: Apartment) {
 }
 
 view HandOver(shown: Apartment, roster: Roster) {
+  live is_ready = shown.ledger.holder() is :office and next_crew(shown.ledger) is none
   var is_open = false
 
-  <button class="primary" aria-label="Pass on {shown.unit}" on.click={@is_open = true}>
+  if @is_ready { <MoveInButton shown={shown}/> }
+  <button class.primary={not @is_ready} aria-label="Pass on {shown.unit}" on.click={@is_open = true}>
     "Pass the keys on"
   </button>
   if @is_open {
@@ -66,10 +70,20 @@ view HandOver(shown: Apartment, roster: Roster) {
   }
 }
 
+view MoveInButton(shown: Apartment) {
+  live decision = calls.deciding_on(shown.keys())
+  var is_open = false
+
+  <button class="primary" aria-label="Move in to {shown.unit}" on.click={@is_open = true}>"Move in"</button>
+  if @is_open {
+    <MoveInDialog unit={shown.unit} on.send={await Server.vacancies.move_in(@decision.seen, value)} on.close={@is_open = false}/>
+  }
+}
+
 view OfferDialog(shown: Apartment, roster: Roster, on.close) {
   live others = shown.ledger.parties().filter(party => party != shown.ledger.holder())
   live decision = calls.deciding_on(shown.keys())
-  var receiver = next_in_plan(shown.ledger)
+  var receiver = (next_crew(shown.ledger) else @others.last()) else Holder.office
 
   <FormDialog title="Pass on the keys to {shown.unit}" on.close={on.close()}>
     <form on.submit={await Server.keys.offer(@decision.seen, @receiver, form)}>
@@ -90,9 +104,8 @@ view OfferDialog(shown: Apartment, roster: Roster, on.close) {
   </FormDialog>
 }
 
-// Suggests the first crew that hasn't had the keys, or else the office.
-fn next_in_plan(ledger: Ledger) -> Holder {
-  others = ledger.parties().filter(party => party != ledger.holder())
-  fresh = others.first_where(party => not ledger.timeline.turns.any(turn => turn.holder == party))
-  (fresh else others.last()) else :office
+// The first crew in the plan that hasn't had the keys yet.
+fn next_crew(ledger: Ledger) -> Holder? {
+  planned = ledger.jobs.map(job => Holder.crew(job.crew_id))
+  planned.first_where(it => not ledger.timeline.turns.any(turn => turn.holder == it))
 }
