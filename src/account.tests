@@ -39,3 +39,13 @@ test "signing in takes the right password, which its owner can change" with scen
     expect tab.is_visible("Your password has been changed.")
   })
 }
+
+test "the first manager puts in her own name" with scenarios, test_tabs {
+  play(() => {
+    manager = signed_in("manager")
+    tab = manager.open_tab("/account")
+    tab.type("Your name", "Marta")
+    tab.click("Save name")
+    expect manager.send(Server.account.me()).name == "Marta"
+  })
+}

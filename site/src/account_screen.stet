@@ -1,4 +1,5 @@
 // A user's own account.
+import editing { Draft }
 import ../../src/account
 import ./forms { Field }
 import ./layout { Shell }
@@ -12,6 +13,7 @@ view AccountScreen() at "/account" in Shell {
     <h1>{@me.name}</h1>
     <button on.click={Server.sign_out("/")}>"Sign out"</button>
   </header>
+  <NameForm name={@me.name}/>
   <form
     class="card short"
     on.submit={
@@ -39,5 +41,19 @@ view AccountScreen() at "/account" in Shell {
     <p role="status">
       if @is_changed { "Your password has been changed." }
     </p>
+  </form>
+}
+
+view NameForm(name: account.UserName) {
+  var draft = Draft.of(name)
+
+  <form
+    class="card short"
+    edits={edit @draft}
+    key={1}
+    on.submit={await Server.account.rename(form)}
+  >
+    <Field label="Your name" value={edit @draft} required autocomplete="name"/>
+    <button>"Save name"</button>
   </form>
 }

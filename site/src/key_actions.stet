@@ -62,7 +62,11 @@ view HandOver(shown: Apartment, roster: Roster) {
   var is_open = false
 
   if @is_ready { <MoveInButton shown={shown}/> }
-  <button class.primary={not @is_ready} aria-label="Pass on {shown.unit}" on.click={@is_open = true}>
+  <button
+    class.primary={not @is_ready}
+    aria-label="Pass on {shown.unit}"
+    on.click={@is_open = true}
+  >
     "Pass the keys on"
   </button>
   if @is_open {
@@ -74,9 +78,15 @@ view MoveInButton(shown: Apartment) {
   live decision = calls.deciding_on(shown.keys())
   var is_open = false
 
-  <button class="primary" aria-label="Move in to {shown.unit}" on.click={@is_open = true}>"Move in"</button>
+  <button class="primary" aria-label="Move in to {shown.unit}" on.click={@is_open = true}>
+    "Move in"
+  </button>
   if @is_open {
-    <MoveInDialog unit={shown.unit} on.send={await Server.vacancies.move_in(@decision.seen, value)} on.close={@is_open = false}/>
+    <MoveInDialog
+      unit={shown.unit}
+      on.send={await Server.vacancies.move_in(@decision.seen, value)}
+      on.close={@is_open = false}
+    />
   }
 }
 
