@@ -36,7 +36,6 @@ q { overflow-wrap: anywhere }
 
 /* Forms */
 td dialog { text-align: start; white-space: normal }
-.pair { --column-width: 12.5rem; --gap: 0.75rem }
 form.short { max-width: 28rem }
 .swatches { display: flex; flex-flow: row wrap; gap: 0.6rem }
 .swatches input { appearance: none; width: 1.9rem; height: 1.9rem; border: 0; border-radius: 50%; background: var(--holder) }

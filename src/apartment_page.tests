@@ -87,8 +87,9 @@ test "the manager raises an allowance, recalls the keys, and strikes out a vacan
     tab.click("Change the allowance")
     tab.type("Allowance, in hours", "16")
     tab.type("Reason", "Smoke stains")
+    wait(1m)  // The form stays open while the table under it ticks.
     tab.click("Save")
-    expect rows(tab, ".shares")[0] == "Painters Paint | 16h | 12h | $36 | 4h left"
+    expect rows(tab, ".shares")[0] == "Painters Paint | 16h | 12h 1m | $36 | 3h 59m left"
 
     for (item, button) in [
       ("Recall the keys", "Recall"),

@@ -38,7 +38,7 @@ view ApartmentsScreen() at "/apartments" in Shell {
   live rows = @summaries.map(summary => ListRow.of(summary, now.minute))
   live columns = [
     data_table.column("unit", "Apartment"),
-    data_table.column("status", "Status", filter: true),
+    data_table.column("status", "Status", filter: true, cell_class: "card-top"),
     data_table.column("moved_out", "Moved out", searchable: false),
     data_table.column("length", "Time empty", searchable: false),
     data_table.column("rent_lost", "Rent lost", searchable: false),

@@ -9,7 +9,13 @@ import ./holders { HolderName, Roster }
 import ./now
 import ./statement_dialog { StatementDialog }
 
-pub view ContestCard(shown: Apartment, contest: Contest, roster: Roster, me: Viewer) {
+pub view ContestCard(
+  shown: Apartment,
+  contest: Contest,
+  roster: Roster,
+  me: Viewer,
+  children: view(),
+) {
   live plea = contest.plea
 
   <article class="card stack contest">
@@ -23,6 +29,7 @@ pub view ContestCard(shown: Apartment, contest: Contest, roster: Roster, me: Vie
     <small class="muted">
       <a href="/apartments/{shown.id}">{shown.unit}</a>" · {now.describe_span(@plea.span)}"
     </small>
+    children()
     <p>"They say it belongs to {roster.name(@plea.whose)}: " <q>{@plea.reason}</q></p>
     match contest.outcome {
       :ruled(ruling) => <p class="outcome">
@@ -56,6 +63,7 @@ view RuleButton(shown: Apartment, contest: Contest, roster: Roster) {
   if @is_open {
     <StatementDialog
       title="Ruling on {shown.unit}"
+      detail="To turn it down, choose {roster.name(contest.by)}. To grant a part, narrow the times."
       submit="Make the ruling"
       stretches={[@disputed]}
       parties={shown.ledger.parties()}
@@ -80,6 +88,7 @@ pub view DisputeButton(shown: Apartment, roster: Roster, me: Viewer) {
   if @is_open {
     <StatementDialog
       title="{@title} in {shown.unit}"
+      detail="Narrow the times to just the part that belongs to someone else."
       submit={if me.is_manager { "Reassign" } else { "Ask for a ruling" }}
       stretches={@stretches}
       parties={shown.ledger.parties().filter(party => me.is_manager or party != me.side)}

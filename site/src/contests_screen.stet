@@ -8,6 +8,8 @@ import ./apartment { Apartment }
 import ./contest_card { ContestCard }
 import ./holders { Roster }
 import ./layout { Shell }
+import ./now
+import ./strip { Strip }
 
 data Dispute { shown: Apartment, contest: Contest }
 
@@ -47,7 +49,9 @@ fn disputes_in(shown: Apartment) -> List<Dispute> {
 view Disputes(listed: List<Dispute>, roster: Roster, me: Viewer) {
   <div class="cards roomy">
     for it in listed key "{it.shown.id} {it.contest.number}" {
-      <ContestCard shown={it.shown} contest={it.contest} roster={roster} me={me}/>
+      <ContestCard shown={it.shown} contest={it.contest} roster={roster} me={me}>
+        <Strip ledger={it.shown.ledger} roster={roster} at={now.minute}/>
+      </ContestCard>
     }
   </div>
 }

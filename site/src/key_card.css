@@ -7,6 +7,7 @@
   border-top: 4px solid var(--holder);
 }
 
+.key-card > * { margin: 0 }
 h3 { font-size: 1.3rem; overflow-wrap: anywhere }
 .handoff-note, .actions, .more { grid-column: 1 / -1 }
 .more { color: var(--muted-foreground); text-align: center }

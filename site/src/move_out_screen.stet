@@ -81,7 +81,7 @@ view JobFields(row: Int, offered: Crew) {
             value={@profile.allowance}
             required
           />
-          "hours"
+          <span>"hours"</span>
         </span>
       </div>
     }

@@ -33,10 +33,10 @@ pub view SharesTable(shown: Apartment, roster: Roster, me: Viewer) {
   live parties = shown.ledger.parties()
   live job_scores = scores.of_jobs(shown.ledger, now.minute)
   live columns = [
-    data_table.column("name", "Holder", cell_class: "wrap"),
+    data_table.column("name", "Holder", sortable: false, cell_class: "wrap"),
     data_table.column("allowance", "Allowed", numeric: true, has_data: false),
-    data_table.column("minutes", "Charged"),
-    data_table.column("rent_lost", "Rent lost", hidden: shown.rent is none),
+    data_table.column("minutes", "Charged", sortable: false, cell_class: "card-top"),
+    data_table.column("rent_lost", "Rent lost", sortable: false, hidden: shown.rent is none),
     data_table.column("verdict", "Result", has_data: false),
     data_table.actions_column("Change"),
   ]

@@ -12,6 +12,7 @@ import ./now
 // The person picks one of `stretches`, and may then narrow it.
 pub view StatementDialog(
   title: Str,
+  detail: Str,
   submit: Str,
   stretches: List<Stretch>,
   parties: List<Holder>,
@@ -23,6 +24,7 @@ pub view StatementDialog(
   var picked = stretches.size - 1
 
   <FormDialog title={title} on.close={on.close()}>
+    <p class="muted">{detail}</p>
     if stretches.size > 1 {
       <label>
         "Stretch"
@@ -72,10 +74,8 @@ view StatementForm(
   }
 
   <form on.submit={await send(form)}>
-    <div class="columns pair">
-      <Field label="From" type="datetime-local" value={edit @from} required/>
-      <Field label="Until" type="datetime-local" value={edit @to} required/>
-    </div>
+    <Field label="From" type="datetime-local" value={edit @from} required/>
+    <Field label="Until" type="datetime-local" value={edit @to} required/>
     <HolderPicker
       label="Whose were those {in_hours(@length)}?"
       roster={roster}
