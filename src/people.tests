@@ -38,6 +38,7 @@ test "the manager invites someone to the office, demotes them, and disables them
     wait(5s)
     tab.click("Change ann")
     tab.click(test_tabs.role(:menuitemradio, "Crew member"))
+    tab.click("Change role")
     expect ann.send(Server.people.list()) fails e and e.kind is :forbidden
     tab.click("Change ann")
     tab.click("Disable account")

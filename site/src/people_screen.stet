@@ -1,6 +1,7 @@
 // The office's list of accounts. For anyone else the query is refused, and they get the error page.
 import icons { Icon }
 import extra/data_table
+import widgets/dialog
 import widgets/menus
 import widgets/toasts
 import ../../share/crew { Crew }
@@ -65,6 +66,13 @@ view Position(person: Person, all_crews: List<Crew>) {
 }
 
 view PersonMenu(person: Person, all_crews: List<Crew>, is_manager: Bool) {
+  // A slip of the finger here could show a crew member the rents.
+  fn change_role(role: Role) {
+    if await dialog.confirm("Change {person.name}'s role to {role.label}?", detail: explain(role), accept: "Change role") {
+      await Server.people.set_role(person.id, role)
+    }
+  }
+
   <menus.Menu class="ghost icon" aria-label="Change {person.name}">
     view label() { <Icon name={icons.ellipsis}/> }
     if person.role is :crew and not all_crews.is_empty() {
@@ -82,7 +90,7 @@ view PersonMenu(person: Person, all_crews: List<Crew>, is_manager: Bool) {
       for role in Role.all {
         <menus.RadioItem
           checked={role == person.role}
-          on.click={await Server.people.set_role(person.id, role)}
+          on.click={await change_role(role)}
         >
           {role.label}
         </menus.RadioItem>
