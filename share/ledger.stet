@@ -61,6 +61,13 @@ pub fn Ledger.apply(edit self, entry: Entry) {
     }
   }
 
+  // Her word reaches no further than the time that she names.
+  claim if entry.event is :ruled(_, ruling) | :reassigned(ruling) {
+    every minute: Int {
+      ruling.span.has(minute) or @timeline.charged_at(minute) == (old @timeline).charged_at(minute)
+    }
+  }
+
   match entry.event {
     :offered(to, note, hours) => {
       @handoff = Handoff { to, note, at: entry.at, due: entry.at + hours * 60 }

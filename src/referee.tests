@@ -1,5 +1,6 @@
-import ../share/history { Event, Job }
-import ../share/minutes { Minute }
+import random
+import ../share/history { Attribution, Event, Job }
+import ../share/minutes { Minute, Span }
 
 const painters = Holder.crew("painters")
 const cleaners = Holder.crew("cleaners")
@@ -65,4 +66,61 @@ test "a recall ends an offer, and starts the office's clock" {
   expect ledger.handoff is none and ledger.shares(100).values() == [80, 20]
   expect attempt(edit ledger, 40, :office, :recalled("Leak"))
     == "The office already has these keys."
+}
+
+type Deed =
+  | offer
+  | accept
+  | send_back
+  | withdraw
+  | recall
+  | contest
+  | drop_contest
+  | rule
+  | reassign
+  | drop_job
+
+fn event_for(deed: Deed, other: Holder, span: Span, contest: Int) -> Event {
+  stated = Attribution { span, whose: other, reason: "Because" }
+  match deed {
+    :offer => offer(other)
+    :accept => :accepted
+    :send_back => :sent_back("Because")
+    :withdraw => :withdrawn
+    :recall => :recalled("Because")
+    :contest => :contested(stated)
+    :drop_contest => :contest_dropped(contest)
+    :rule => :ruled(contest, stated)
+    :reassign => :reassigned(stated)
+    :drop_job => :job_dropped("cleaners")
+  }
+}
+
+// The model writes down whose each minute is as it passes, as someone with a chess clock would.
+test "whatever anyone tries, the rows of the shares table match a chess clock" (seed: u32) {
+  sides = [Holder.office, painters, cleaners]
+  var dice = random.new(seed), ledger = new_ledger()
+  var holder = Holder.office, charged = List.filled(12, Holder.office)
+  for _ in 0..150 {
+    charged.grow_by(dice.below(2), holder)
+    from = charged.size - 1 - dice.below(10)
+    span = Span { from, to: from + 1 + dice.below(3) }
+    (side, other) = (copy sides[dice.below(3)], copy sides[dice.below(3)])
+    event = event_for(Deed.all[dice.below(Deed.all.size)], other, span, ledger.contests.size - 1)
+    if attempt(edit ledger, charged.size, side, event) != "ok" { continue }
+    match event {
+      :accepted => holder = side
+      :recalled(_) => holder = :office
+      :ruled(..) | :reassigned(_) => for minute in span.from..span.to { charged[minute] = other }
+      else => {}
+    }
+  }
+
+  shares = ledger.shares(charged.size)
+  rows = ledger.parties().map(party => shares.get(party) else 0)
+  expect rows == ledger.parties().map(party => Int(charged.count(it => it == party)))
+  expect rows.sum() == charged.size
+  for contest in ledger.open_contests() {
+    expect charged[contest.plea.span.from..contest.plea.span.to].all(it => it == contest.by)
+  }
 }
