@@ -68,7 +68,11 @@ view Position(person: Person, all_crews: List<Crew>) {
 view PersonMenu(person: Person, all_crews: List<Crew>, is_manager: Bool) {
   // A slip of the finger here could show a crew member the rents.
   fn change_role(role: Role) {
-    if await dialog.confirm("Change {person.name}'s role to {role.label}?", detail: explain(role), accept: "Change role") {
+    if await dialog.confirm(
+      "Change {person.name}'s role to {role.label}?",
+      detail: explain(role),
+      accept: "Change role",
+    ) {
       await Server.people.set_role(person.id, role)
     }
   }
@@ -88,10 +92,7 @@ view PersonMenu(person: Person, all_crews: List<Crew>, is_manager: Bool) {
     }
     if is_manager {
       for role in Role.all {
-        <menus.RadioItem
-          checked={role == person.role}
-          on.click={await change_role(role)}
-        >
+        <menus.RadioItem checked={role == person.role} on.click={await change_role(role)}>
           {role.label}
         </menus.RadioItem>
       }

@@ -73,6 +73,7 @@ view StatementForm(
     await on.send(Statement { from: @from, to: @to, whose: @whose, reason })
   }
 
+  // allow(unchecked-edit): This adds to the history, and the times are only suggestions.
   <form on.submit={await send(form)}>
     <Field label="From" type="datetime-local" value={edit @from} required/>
     <Field label="Until" type="datetime-local" value={edit @to} required/>
