@@ -50,6 +50,26 @@ test "nothing that a crew reads or does tells it a rent" with scenarios {
         rent: 7_777,
       }))),
     )
+
+    // The test makes up every other call by itself.
+    plea = Statement {
+      from: Clock.now() - 2h,
+      to: Clock.now() - 1h,
+      whose: :office,
+      reason: "Late",
+    }
+
+    property.manager.send(Server.contests.reassign(id, Statement {
+      ..plea,
+      whose: property.holder(:painters),
+    }))
+
+    property.pass(id, :office, :painters)
+    property.offer(id, :painters, :cleaners)
+    property.pat.send(Server.contests.raise(id, plea))
+    property.pat.send(Server.contests.drop(id, 0))
+    expect property.pat.send(Server.vacancies.move_in(property.keys(id), Clock.now())) fails e
+      and e.kind is :forbidden
   })
 }
 
