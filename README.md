@@ -42,6 +42,8 @@ About rents: only one function can read a saved rent, and it gives none for a cr
 - That an apartment is never empty twice at once. That's also checked on every save.
 - Every screen and its figures, and what happens with stale screens, races, lost replies and crashes.
 
+The page also corrects for a device whose clock is wrong, which is neither proved nor tested.
+
 ## Finding your way
 - share/ is the clock, which both the server and the page run. Read history, timeline, ledger and scores, in that order.
 - src/ is the server. state.stet has the data and its rules, access.stet and referee.stet say who may do what, and journal.stet adds to a history.

@@ -174,3 +174,19 @@ test "the manager reassigns a stretch, which the office isn't offered" with test
     expect tab.name_of(css(".charged .strip")) == "Painters 14h, Cleaners 1h"
   })
 }
+
+test "a contest that's turned down or dropped is listed as settled" with test_tabs {
+  play(() => {
+    property = new_property()
+    id = painted_slowly(property)
+    property.pat.send(Server.contests.raise(id, hours(property, 12, 14, :office)))
+    property.manager.send(Server.contests.rule(id, 0, hours(property, 12, 14, :painters)))
+    property.pat.send(Server.contests.raise(id, hours(property, 15, 16, :office)))
+
+    tab = property.pat.open_tab("/contests")
+    tab.click("Drop this contest")
+    outcomes = tab.texts(css(".outcome"))
+    expect outcomes.size == 2 and outcomes[0] == "The crew dropped this contest."
+    expect outcomes[1].starts_with("The manager left it with Painters.")
+  })
+}

@@ -100,3 +100,16 @@ test "once every crew has had the keys, the office's card offers the move-in" {
     expect olive.texts(css(".held h3")) == ["Oak 2"]
   })
 }
+
+test "the form suggests the next crew in the plan" {
+  play(() => {
+    property = new_property()
+    _ = property.move_out("Maple 1")
+    olive = property.olive.open_tab("/")
+    olive.click("Pass on Maple 1")
+    expect olive.is_checked("Painters") and not olive.is_checked("Cleaners")
+    olive.click("Cleaners")
+    olive.click("Offer the keys")
+    expect olive.texts(css(".handoff-note")) == ["Office → Cleaners, waiting 0m."]
+  })
+}
