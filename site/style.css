@@ -34,6 +34,11 @@ q { overflow-wrap: anywhere }
 
 .account { text-decoration: none }
 
+/* A tablet's bar has no room for both the name and the manager's links. */
+@media (min-width: 40rem) and (max-width: 62rem) {
+  .brand span { display: none }
+}
+
 /* Forms */
 td dialog { text-align: start; white-space: normal }
 form.short { max-width: 28rem }
@@ -45,7 +50,7 @@ form.short { max-width: 28rem }
 .holder-picker label:has(:checked) { border-color: var(--holder); background: color-mix(in srgb, var(--holder) 14%, transparent) }
 
 /* Signing in */
-.doorstep { padding-top: 12vh }
+.doorstep { max-width: 32rem; margin-inline: auto; padding: 12vh 1rem 2rem }
 .sign-in { width: 100%; max-width: 25rem; margin-inline: auto }
 .sign-in hgroup svg { width: 2.25rem; height: 2.25rem; margin-bottom: 0.5rem; color: var(--primary-text) }
 .signed-out { visibility: hidden }

@@ -7,7 +7,7 @@ import ./apartment_screen
 import ./apartments_screen
 import ./contests_screen
 import ./home_screen
-import ./layout { Doorstep }
+import ./layout { Layout }
 import ./move_out_screen
 import ./people_screen
 import ./reset_screens
@@ -20,12 +20,14 @@ const config = site.Config {}
 
 // This takes a screen's place if there's no such address, or if a query that the screen awaits is
 // refused.
-view ErrorPage(error: CallError) at else in Doorstep {
-  // If a session has just ended, the layout is already offering a sign-in.
-  if error.kind is :signed_out and not Server.session_ended {
-    <SignInForm/>
-  } else {
-    <h1>{error.message}</h1>
-    <a href="/">"Back to the start"</a>
-  }
+view ErrorPage(error: CallError) at else in Layout {
+  <div class="stack doorstep">
+    // If a session has just ended, the layout is already offering a sign-in.
+    if error.kind is :signed_out and not Server.session_ended {
+      <SignInForm/>
+    } else {
+      <h1>{error.message}</h1>
+      <a href="/">"Back to the start"</a>
+    }
+  </div>
 }

@@ -44,7 +44,9 @@ pub view Shell(children: view()) in Live {
 
   <div class="shell">
     <header>
-      <a class="brand" href="/"><Icon name={icons.timer}/>"Empty Apartment Clock"</a>
+      <a class="brand" href="/" aria-label="Empty Apartment Clock">
+        <Icon name={icons.timer}/><span>"Empty Apartment Clock"</span>
+      </a>
       <nav>
         <NavLink section="" href="/"><Icon name={icons.key_round}/>"Keys"</NavLink>
         <NavLink section="wall" href="/wall"><Icon name={icons.trophy}/>"Wall"</NavLink>

@@ -2,3 +2,7 @@
 .replay input { flex: 1; min-width: 0 }
 .replay button { min-width: 6rem }
 .news { display: block; overflow: hidden; text-overflow: ellipsis; white-space: nowrap }
+
+@media (max-width: 48rem) {
+  .replay { order: -1 }
+}

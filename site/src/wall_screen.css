@@ -7,10 +7,10 @@
   gap: 1.1em;
   max-width: none;
   min-height: 100dvh;
-  padding: 1.5em 2em 0.8em;
+  padding: 1.3em 2em 0;
   background: radial-gradient(90% 60% at 50% 0, #131c33, transparent) #060810;
   color: var(--foreground);
-  font-size: max(12.5px, min(1vw, 1.75vh));
+  font-size: max(12px, min(1vw, 1.7vh));
   font-variant-numeric: tabular-nums;
   line-height: 1.25;
 }
@@ -23,9 +23,21 @@ hgroup p { max-width: 100%; min-width: 0; font-size: 1.05em; line-height: 1.4 }
 .lamp { margin-inline-end: 0.4em; color: var(--success); font-weight: 700; letter-spacing: 0.1em; text-shadow: 0 0 0.8em; text-transform: uppercase }
 .lamp.replaying { color: var(--warning) }
 
-footer { display: flex; flex-wrap: wrap; gap: 0.6rem 1rem; align-items: center; margin-top: auto; font-size: 0.9rem }
+footer {
+  position: sticky;
+  bottom: 0;
+  display: flex;
+  flex-wrap: wrap;
+  gap: 0.4rem 1rem;
+  align-items: center;
+  margin-top: auto;
+  padding-block: 0.5rem;
+  background: #060810;
+  font-size: 0.9rem;
+}
+
 footer select { width: auto }
 
 @media (max-width: 48rem) {
-  .wall { padding: 1.2em 1em; font-size: 14px }
+  .wall { padding: 1.2em 1em 0; font-size: 14px }
 }

@@ -1,4 +1,4 @@
-.strips { --strip-height: 2em; display: grid; gap: 1.35em; margin: 0.5em 0 0; padding: 0; list-style: none }
+.strips { --strip-height: 2em; display: grid; gap: 1.2em; margin: 0.5em 0 0; padding: 0; list-style: none }
 
 li { display: grid; grid-auto-columns: 5.6em; grid-auto-flow: column; grid-template-columns: 7.5em 17.5em minmax(0, 1fr); gap: 1em; align-items: center; margin: 0 }
 li > a { color: inherit; font-size: 1.3em; font-weight: 700; overflow-wrap: anywhere; text-decoration: none }
