@@ -36,7 +36,7 @@ About rents: only one function can read a saved rent, and it gives none for a cr
 
 ## What's only tested
 - That every query asks for rents with the caller's own role. A test changes a rent, and compares everything that a crew member is sent.
-- Playing a whole history into the rows of the shares table, which is compared with a plain chess clock on random histories.
+- Playing a history's entries through in order, and laying the result out as the shares table. The proofs above rely on that to know who holds the keys. Random histories are compared with a plain chess clock.
 - Which jobs count toward a score, the ranking, seasons, replay and mail.
 - That the office can't get round an agreed allowance by dropping the job and adding it again.
 - That an apartment is never empty twice at once. That's also checked on every save.
