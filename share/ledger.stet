@@ -30,6 +30,7 @@ pub data Ledger {
   status: Status = :empty,
   timeline: Timeline = Timeline {},
   handoff: Handoff? = none,
+  offered_to: List<Holder> = [],  // the receiver of each offer so far, however it ended
   contests: List<Contest> = [],
   recalled_turns: List<Int> = [],  // by their places in the timeline
   key_moves: Int = 0,              // This tells one offer from a later one to the same crew.
@@ -68,9 +69,14 @@ pub fn Ledger.apply(edit self, entry: Entry) {
     }
   }
 
+  // Whoever is offered the keys is involved from then on.
+  claim if entry.event is :offered(to, _, _) { @offered_to.has(to) }
+  claim every receiver in old @offered_to { @offered_to.has(receiver) }
+
   match entry.event {
     :offered(to, note, hours) => {
       @handoff = Handoff { to, note, at: entry.at, due: entry.at + hours * 60 }
+      @offered_to.push(to)
     }
     :accepted => @pass_keys(@handoff?.to else panic("only an offer is accepted"), entry.at)
     :sent_back(_) | :withdrawn => @handoff = none
@@ -127,8 +133,10 @@ pub fn Ledger.job_of(self, holder: Holder) -> Job? {
   @jobs.first_where(job => holder == :crew(job.crew_id))
 }
 
+// Whether they've ever been offered the keys, held them or been given time.
 pub fn Ledger.is_involved(self, holder: Holder) -> Bool {
   @handoff?.to == holder
+    or @offered_to.has(holder)
     or @timeline.turns.any(turn => turn.holder == holder)
     or @timeline.reassignments.any(moved => moved.to == holder)
 }

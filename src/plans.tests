@@ -1,7 +1,9 @@
+import test_tabs
 import server/scenarios
 import ./helpers { new_property }
 import ./keys
 import ./main { play }
+import ./vacancies
 
 with scenarios
 
@@ -24,6 +26,32 @@ test "the office drops a job and adds it again, until its crew has been offered 
     property.pat.send(Server.keys.accept(property.keys(id)))
     property.pass(id, :painters, :office)
     expect olive.send(dropping) fails e and e.message.contains("has to stay")
+  })
+}
+
+test "a job stays once its crew was offered the keys, however that offer ended" with test_tabs {
+  play(() => {
+    property = new_property()
+    (manager, id) = (copy property.manager, property.move_out("Maple 1"))
+    property.pass(id, :office, :painters)
+    tab = property.olive.open_tab("/apartments/{id}")
+    expect tab.is_visible("Change the job for Cleaners")
+
+    property.offer(id, :painters, :cleaners)
+    match each(0..4) {
+      0 => property.cleo.send(Server.keys.send_back(property.keys(id), "Wet paint"))
+      1 => property.pat.send(Server.keys.withdraw(property.keys(id)))
+      2 => manager.send(Server.keys.recall(property.keys(id), "A leak"))
+      else => {
+        manager.send(Server.vacancies.move_in(property.keys(id), Clock.now()))
+        manager.send(Server.vacancies.reopen(property.keys(id), "Wrong apartment"))
+      }
+    }
+
+    expect property.olive.send(Server.plans.drop_job(id, property.cleaners)) fails e
+      and e.message.contains("has to stay")
+    tab.reload()
+    expect not tab.is_visible("Change the job for Cleaners")
   })
 }
 

@@ -23,6 +23,11 @@ pub fn refusal(ledger: Ledger, entry: Entry) -> Text? {
     ledger.holder() == entry.side and ledger.handoff is none
   }
 
+  // A job can't be dropped once its crew has been offered the keys.
+  claim if entry.event is :job_dropped(crew_id) and result is none {
+    not ledger.offered_to.has(:crew(crew_id))
+  }
+
   match entry.event {
     :reopened(_) => if ledger.status is :empty {
       "This apartment is already on the clock."
