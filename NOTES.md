@@ -2,6 +2,7 @@
 
 ## Open questions
 - **What does withdrawing a handoff do to the clock?** The brief says that the sender's clock runs "until the handoff is accepted or withdrawn". A sender who withdraws still holds the keys, and every hour has to be someone's, so here the handoff ends and their clock goes on. The same goes for keys that are sent back.
+- **How much may the office's late move-in take from a crew?** The brief lets only the manager reassign time, and doesn't mention late move-ins. Here the office gets an hour, so that a clerk can show a tenant in before recording it.
 - **Do nights and weekends count?** The brief says every hour, so they do. Allowances are in hours on the clock, and not in working hours.
 - **Can crews see the wall?** It shows rent, so it has a switch that hides the money. Where it hangs is up to the manager.
 
@@ -10,7 +11,7 @@
 2. An apartment is never empty twice at the same time.
 3. The sender's clock runs until the receiver accepts. Offering the keys, sending them back and withdrawing them move no time.
 4. Only those who hold the keys can offer or withdraw them, and only the receiver can accept them or send them back. Sending them back takes a reason.
-5. Only the manager reassigns time, and who really held the keys can still be seen afterward.
+5. Only the manager reassigns time, and who really held the keys can still be seen afterward. A move-in that the office records late takes away nothing that she has ruled on, and at most the last hour of a crew's time.
 6. An apartment's history is only ever added to. Nobody writes in it for another crew, or with an earlier time.
 7. A crew contests only time that's charged to it, and each contest is ruled on once.
 8. A crew agrees to its allowance by accepting the keys. From then on, only the manager changes it.
@@ -26,7 +27,7 @@
 
 ## Other rules
 - The clock counts whole minutes, and starts with the keys in the office.
-- A move-out or a move-in can be recorded late, but not in advance. Only the manager can date a move-in before the keys last changed hands.
+- A move-out or a move-in can be recorded late, but not in advance. Only the manager can date a move-in before the keys last changed hands, before the end of any time that she has ruled on, or over an hour back while a crew has the keys.
 - A move-in stops the clock whoever has the keys, and ends any offer of them.
 - The manager can strike out a vacancy that was recorded by mistake. It then counts for nothing, and its history stays. She can also put a closed one back on the clock, with the keys where they were.
 - Rents are in whole dollars. Lost rent takes a month as 30 days, and is rounded to a dollar.

@@ -6,9 +6,11 @@ import server/saved_state { Tx }
 import ../share/crew { Holder }
 import ../share/history { Event }
 import ../share/ledger { Ledger }
+import ../share/minutes { Minute }
 import ../share/rent { Rent }
 import ../share/vacancy { Vacancy }
 import ./account
+import ./late_move_in
 import ./roles { Role }
 import ./state { SavedVacancy, State }
 
@@ -55,11 +57,11 @@ pub fn vacancy(db: State, user: User, id: Str) -> Vacancy {
 }
 
 // Returns whom the caller acts for, if their role lets them add this kind of event.
-pub fn acting_side(db: State, tx: Tx, ledger: Ledger, event: Event) -> Holder {
+pub fn acting_side(db: State, tx: Tx, ledger: Ledger, event: Event, now: Minute) -> Holder {
   match event {
     :offered(..) | :accepted | :sent_back(_) | :withdrawn => {}
     :contested(_) | :contest_dropped(_) => {}
-    :moved_in(at) => check_may_move_in(tx.role, ledger, at)
+    :moved_in(at) => check_may_move_in(tx.role, ledger, at, now)
     :job_added(_) | :job_dropped(_) => check_office(tx.role)
     :ruled(..) | :reassigned(_) => check_manager(tx.role)
     :recalled(_) | :voided(_) | :reopened(_) | :allowance_changed(..) => check_manager(tx.role)
@@ -69,10 +71,10 @@ pub fn acting_side(db: State, tx: Tx, ledger: Ledger, event: Event) -> Holder {
     else fail calls.forbidden("This account isn't on a crew, so it can only watch.")
 }
 
-// A move-in that's dated before the keys last changed hands takes a whole turn off the clock.
-fn check_may_move_in(rank: Int, ledger: Ledger, at: Int) {
+fn check_may_move_in(rank: Int, ledger: Ledger, at: Minute, now: Minute) {
   check_office(rank)
-  if ledger.moved_out <= at < ledger.held_since() and rank < Role.manager.rank {
-    fail calls.forbidden("The keys changed hands after that, so only the manager can record it.")
-  }
+
+  // The referee has better words for a move-in that's dated before the move-out.
+  if rank >= Role.manager.rank or at < ledger.moved_out { return }
+  if late_move_in.needs_manager(ledger, at, now) is some(reason) { fail calls.forbidden(reason) }
 }

@@ -12,10 +12,10 @@ import ./state { State }
 pub fn record(edit db: State, tx: Tx, id: Str, take event: Event) {
   var saved = access.saved_vacancy(db, id)
   ledger = Ledger.of(saved.history)
-  side = access.acting_side(db, tx, ledger, event)
 
   // Entries stay in order even if the server's clock is set back.
   at = max(minute_of(tx.now), saved.history.latest())
+  side = access.acting_side(db, tx, ledger, event, at)
   entry = Entry { at, by: account.name_of(db, tx.user_id), side, event }
   if referee.refusal(ledger, entry) is some(reason) { fail calls.invalid(reason) }
   saved.history.entries.push(entry)

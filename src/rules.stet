@@ -3,6 +3,7 @@
 import unicode
 import ../share/history { Entry }
 import ../share/ledger { Ledger }
+import ./late_move_in
 import ./referee
 import ./state { SavedVacancy, State }
 
@@ -37,7 +38,12 @@ pub fn passes_referee(was: SavedVacancy?, now: SavedVacancy?) -> Bool {
 }
 
 pub fn overrules(was: SavedVacancy?, now: SavedVacancy?) -> Bool {
+  earlier = was else return false
   entry = new_entry(was, now) else return false
+  if entry.event is :moved_in(at) {
+    return late_move_in.needs_manager(Ledger.of(earlier.history), at, entry.at) is not none
+  }
+
   entry.event is :ruled(..)
     | :reassigned(_)
     | :allowance_changed(..)

@@ -31,7 +31,10 @@ fn starting_state() -> State {
 
 // Returns whether the rules let Pat, in this role, make the edit.
 fn is_allowed(role: Role, make_edit: fn(edit State)) -> Bool {
-  before = starting_state()
+  is_allowed_from(starting_state(), role, make_edit)
+}
+
+fn is_allowed_from(before: State, role: Role, make_edit: fn(edit State)) -> Bool {
   var after = copy before, tx = saved_state.fake_tx("pat", Moment.epoch() + 100m, role.rank)
   make_edit(edit after)
   saved_state.run_rules(before, after, edit tx)
@@ -113,6 +116,17 @@ test "only the manager overrules the clock" {
   )
   expect may_add(:manager, :office, event)
   expect not may_add(:office, :office, event)
+}
+
+test "only the manager's move-in takes over an hour from a crew" {
+  var before = starting_state(), saved = on_offer
+  saved.history.entries.push(Entry { at: 30, by: "Pat", side: :crew("painters"), event: :accepted })
+  before.vacancies.put("maple", saved)
+
+  (role, date) = (each(Role.office, Role.manager), each(39, 40))
+  saved.history.entries.push(Entry { at: 100, by: "Pat", side: :office, event: :moved_in(date) })
+  expect is_allowed_from(before, role, db => db.vacancies.put("maple", saved))
+    == (role is :manager or date == 40)
 }
 
 test "only the manager changes the settings" {
