@@ -25,9 +25,9 @@ pub fn of_jobs(ledger: Ledger, now: Minute) -> List<JobScore> {
 }
 
 fn stage_of(ledger: Ledger, owner: Holder) -> Stage {
-  // A move-in that was recorded late may be dated before the last turns began.
+  // A move-in that was recorded late may leave the last turns with no time in the vacancy.
   ended = ledger.ended()
-  turns = ledger.timeline.turns.filter(turn => ended is not some(end) or turn.since <= end)
+  turns = ledger.timeline.turns.filter(turn => ended is not some(end) or turn.since < end)
   last = turns.find_last_where(turn => turn.holder == owner) else return :waiting
   until = (turns.get(last + 1)?.since else ended) else return :under_way
   if ledger.recalled_turns.has(last) { :recalled(until) } else { :done(until) }

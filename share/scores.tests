@@ -77,6 +77,12 @@ test "a move-in finishes a job, and a turn that began after it earns nothing" {
   expect ranking([ledger], 900).is_empty()
 }
 
+test "a crew that got the keys at the very minute of the move-in isn't ranked first at 0%" {
+  var ledger = turnover([(0, "painters"), (300, "cleaners")])
+  ledger.status = :occupied(300)
+  expect ranking([ledger], 900) == ["1 painters 50% 1/1"]
+}
+
 test "a crew gets no credit for a job whose keys were recalled" {
   var ledger = turnover([(0, "painters")])
   ledger.apply(Entry { at: 60, by: "Manager", side: :office, event: :recalled("Never came") })
