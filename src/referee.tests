@@ -1,5 +1,5 @@
 import random
-import ../share/history { Attribution, Event, Job }
+import ../share/history { Attribution, Event, History, Job }
 import ../share/minutes { Minute, Span }
 
 const painters = Holder.crew("painters")
@@ -68,59 +68,130 @@ test "a recall ends an offer, and starts the office's clock" {
     == "The office already has these keys."
 }
 
-type Deed =
-  | offer
-  | accept
-  | send_back
-  | withdraw
-  | recall
-  | contest
-  | drop_contest
-  | rule
-  | reassign
-  | drop_job
+// ## Random histories
 
-fn event_for(deed: Deed, other: Holder, span: Span, contest: Int) -> Event {
+// Returns an event of each kind, about the last few minutes before `now`.
+fn possible_events(edit dice: random.Rng, ledger: Ledger, now: Minute) -> List<Event> {
+  from = now - 1 - dice.below(10)
+  other = copy sides[dice.below(sides.size)]
+  span = Span { from, to: from + 1 + dice.below(3) }
   stated = Attribution { span, whose: other, reason: "Because" }
-  match deed {
-    :offer => offer(other)
-    :accept => :accepted
-    :send_back => :sent_back("Because")
-    :withdraw => :withdrawn
-    :recall => :recalled("Because")
-    :contest => :contested(stated)
-    :drop_contest => :contest_dropped(contest)
-    :rule => :ruled(contest, stated)
-    :reassign => :reassigned(stated)
-    :drop_job => :job_dropped("cleaners")
+  number = ledger.contests.size - 1 - dice.below(2)
+  contested = ledger.contests.get(number)?.plea.span else span
+  ruled_on = Span.between(contested.from + dice.below(2), contested.to) else span
+  crew_id = crew_ids[dice.below(crew_ids.size)]
+  job = Job { crew_id, work: "Mend", allowance: 1 + dice.below(9) }
+  [
+    offer(other),
+    :accepted,
+    :sent_back("Because"),
+    :withdrawn,
+    :recalled("Because"),
+    :moved_in(span.to),
+    :voided("Because"),
+    :reopened("Because"),
+    :job_added(job),
+    :job_dropped(crew_id),
+    :allowance_changed(ledger.job_of(:crew(crew_id)) else job, job.allowance, "Because"),
+    :contested(stated),
+    :contest_dropped(number),
+    :ruled(number, Attribution { ..stated, span: ruled_on }),
+    :reassigned(stated),
+  ]
+}
+
+const kinds_of_event = 15
+const crew_ids: List<Text> = ["painters", "cleaners", "roofers"]
+const sides: List<Holder> = [:office, painters, cleaners, :crew("roofers")]
+
+// The model writes down whose each minute is as it passes, as someone with a chess clock would. It
+// keeps writing after it's stopped, in case the vacancy is reopened.
+type ChessClock {
+  holder: Holder = :office,
+  held: List<Holder> = [],
+  charged: List<Holder> = [],
+  stopped_at: Int? = none,
+  allowances: Map<Text, Int> = Map(),
+  ever_offered: Set<Holder> = Set(),
+}
+
+fn ChessClock.tick(edit self, count: Int) {
+  @held.grow_by(count, @holder)
+  @charged.grow_by(count, @holder)
+}
+
+fn ChessClock.note(edit self, side: Holder, event: Event) {
+  match event {
+    :offered(to, _, _) => _ = @ever_offered.add(to)
+    :accepted => @holder = side
+    :recalled(_) => @holder = :office
+    :moved_in(at) => @stopped_at = at
+    :voided(_) => @stopped_at = @stopped_at else @charged.size
+    :reopened(_) => @stopped_at = none
+    :job_added(job) => @allowances[job.crew_id] = job.allowance
+    :job_dropped(crew_id) => _ = @allowances.swap_remove(crew_id)
+    :allowance_changed(job, hours, _) => @allowances[job.crew_id] = hours
+    :ruled(_, ruling) | :reassigned(ruling) => for minute in ruling.span.from..ruling.span.to {
+      @charged[minute] = ruling.whose
+    }
+    :sent_back(_) | :withdrawn | :contested(_) | :contest_dropped(_) => {}
   }
 }
 
-// The model writes down whose each minute is as it passes, as someone with a chess clock would.
-test "whatever anyone tries, the rows of the shares table match a chess clock" (seed: u32) {
-  sides = [Holder.office, painters, cleaners]
-  var dice = random.new(seed), ledger = new_ledger()
-  var holder = Holder.office, charged = List.filled(12, Holder.office)
-  for _ in 0..150 {
-    charged.grow_by(dice.below(2), holder)
-    from = charged.size - 1 - dice.below(10)
-    span = Span { from, to: from + 1 + dice.below(3) }
-    (side, other) = (copy sides[dice.below(3)], copy sides[dice.below(3)])
-    event = event_for(Deed.all[dice.below(Deed.all.size)], other, span, ledger.contests.size - 1)
-    if attempt(edit ledger, charged.size, side, event) != "ok" { continue }
-    match event {
-      :accepted => holder = side
-      :recalled(_) => holder = :office
-      :ruled(..) | :reassigned(_) => for minute in span.from..span.to { charged[minute] = other }
-      else => {}
-    }
+fn ChessClock.expect_to_match(self, ledger: Ledger) {
+  now = @charged.size
+  end = @stopped_at else now
+  stretches = ledger.stretches(now)
+  expect stretches.flat_map(it => List.filled(it.span.length(), it.held_by)) == @held[..end]
+  expect stretches.flat_map(it => List.filled(it.span.length(), it.charged_to)) == @charged[..end]
+
+  shares = ledger.shares(now)
+  rows = ledger.parties().map(party => shares.get(party) else 0)
+  expect rows == ledger.parties().map(party => Int(@charged[..end].count(it => it == party)))
+  expect rows.sum() == end
+
+  expect ledger.holder() == @holder
+  expect Map.of(ledger.jobs, job => (job.crew_id, Int(job.allowance))) == @allowances
+  for receiver in @ever_offered { expect ledger.parties().has(receiver) }
+  for contest in ledger.open_contests() {
+    span = contest.plea.span
+    expect span.to <= end and @charged[span.from..span.to].all(it => it == contest.by)
+  }
+}
+
+// Has anyone try anything, and checks each entry that the referee lets in. Returns their kinds.
+fn play_random_history(seed: u32) -> Set<Int> {
+  var dice = random.new(seed), ledger = new_ledger(), model = ChessClock {}, kinds = Set<Int>()
+  var past = History { moved_out: 0, jobs: ledger.jobs }
+  for job in past.jobs { model.allowances[job.crew_id] = job.allowance }
+  model.tick(12)
+  for _ in 0..1_000 {
+    if dice.below(5) == 0 { model.tick(1) }
+    (now, kind) = (model.charged.size, dice.below(kinds_of_event))
+    event = copy possible_events(edit dice, ledger, now)[kind]
+
+    // These are nearly always allowed, and would crowd out the rest.
+    if event is :moved_in(_) | :voided(_) | :recalled(_) and dice.below(8) > 0 { continue }
+    likely = copy if event is :accepted { ledger.handoff?.to else :office } else { model.holder }
+    side = copy if dice.below(2) == 0 { likely } else { sides[dice.below(sides.size)] }
+    entry = Entry { at: now, by: "Someone", side, event }
+    if refusal(ledger, entry) is not none { continue }
+
+    past.entries.push(entry)
+    ledger = Ledger.of(past)
+    model.note(entry.side, event)
+    model.expect_to_match(ledger)
+    _ = kinds.add(kind)
   }
 
-  shares = ledger.shares(charged.size)
-  rows = ledger.parties().map(party => shares.get(party) else 0)
-  expect rows == ledger.parties().map(party => Int(charged.count(it => it == party)))
-  expect rows.sum() == charged.size
-  for contest in ledger.open_contests() {
-    expect charged[contest.plea.span.from..contest.plea.span.to].all(it => it == contest.by)
-  }
+  kinds
+}
+
+test "whatever anyone tries, the strip and the shares table match a chess clock" (seed: u32) {
+  _ = play_random_history(seed)
+}
+
+test "every kind of event comes up in most random histories" {
+  played = List.filled_by(20, seed => play_random_history(u32(seed)))
+  for kind in 0..kinds_of_event { expect played.count(kinds => kinds.has(kind)) > 10 }
 }
