@@ -154,9 +154,28 @@ pub fn Ledger.is_contested(self, span: Span) -> Bool {
 
 // Those who can be given this apartment's keys or its time, in the order of the plan.
 pub fn Ledger.parties(self) -> List<Holder> {
+  claim every holder: Holder { result.has(holder) == @is_party(holder) }
+  claim if @has_a_row_for_everyone() {
+    every holder: Holder { result.count_of(holder) <= 1 }
+  }
+
   var parties = @jobs.map(job => Holder.crew(job.crew_id))
   parties.push(:office)
   parties
+}
+
+// Everyone who can be charged time has exactly one row in the shares table.
+pub fn Ledger.has_a_row_for_everyone(self) -> Bool {
+  (every i, job in @jobs {
+    every j in 0..i { @jobs[j].crew_id != job.crew_id }
+  })
+    and @is_party(@handoff?.to else :office)
+    and @timeline.turns.all(turn => @is_party(turn.holder))
+    and @timeline.reassignments.all(moved => @is_party(moved.to))
+}
+
+pub fn Ledger.is_party(self, holder: Holder) -> Bool {
+  holder is not :crew(id) or @jobs.any(job => job.crew_id == id)
 }
 
 // All the time that the apartment has been empty, or may yet be.
@@ -177,4 +196,21 @@ pub fn Ledger.shares(self, now: Minute) -> Map<Holder, Int> {
   claim if @status is :occupied(moved_in) { result.values().sum() == max(0, moved_in - @moved_out) }
 
   timeline.shares(@stretches(now))
+}
+
+// The shares table: the minutes that are charged to each of `parties`.
+pub fn Ledger.share_rows(self, now: Minute) -> List<Int> {
+  claim result.size == @parties().size
+  claim every place, party in @parties() {
+    result[place] == @timeline.minutes_of(party, @moved_out, @end(now))
+  }
+
+  claim if @has_a_row_for_everyone() { result.sum() == @length(now) }
+
+  (stretches, parties) = (@stretches(now), @parties())
+  prove every stretch in stretches {
+    stretch.charged_to == @timeline.charged_at(stretch.span.from)
+  }
+
+  timeline.share_rows(stretches, parties)
 }

@@ -21,6 +21,12 @@ pub fn Timeline.charged_at(self, minute: Int) -> Holder {
   @reassignments.last_where(it => it.span.has(minute))?.to else @held_at(minute)
 }
 
+// A holder's share, counted a minute at a time.
+pub spec fn Timeline.minutes_of(self, holder: Holder, start: Minute, end: Minute) -> Int {
+  if end <= start { return 0 }
+  @minutes_of(holder, start, end - 1) + if @charged_at(end - 1) == holder { 1 } else { 0 }
+}
+
 pub fn Timeline.reassign(edit self, span: Span, to: Holder) {
   claim @turns == old @turns
   claim every minute: Int {
@@ -44,9 +50,22 @@ pub fn Timeline.stretches(self, start: Minute, end: Minute) -> List<Stretch> {
     start <= stretch.span.from and stretch.span.to <= end and @agrees_with(stretch)
   }
 
+  claim every holder: Holder { time_of(holder, result) == @minutes_of(holder, start, end) }
+
   var found = List<Stretch>(), from = start
   while from < end {
+    invariant every holder: Holder { time_of(holder, found) == @minutes_of(holder, start, from) }
+
     to = @next_change(from, end)
+    prove every minute in from..to { @charged_at(minute) == @charged_at(from) }
+    prove every holder: Holder {
+      @minutes_of(holder, start, to)
+        == @minutes_of(holder, start, from)
+          + if @charged_at(from) == holder { to - from } else { 0 }
+    } by {
+      counts_a_stretch(self, holder, start, from, to)
+    }
+
     found.push(Stretch {
       span: Span { from, to },
       held_by: @held_at(from),
@@ -98,10 +117,7 @@ fn Timeline.next_change(self, from: Minute, end: Minute) -> Minute {
 // Returns the minutes that each holder is charged, in the order that they were first charged.
 pub fn shares(stretches: [Stretch]) -> Map<Holder, Int> {
   claim result.values().sum() == stretches.sum(it => it.span.length())
-  claim every holder: Holder {
-    (result.get(holder) else 0)
-      == stretches.sum(it => if it.charged_to == holder { it.span.length() } else { 0 })
-  }
+  claim every holder: Holder { (result.get(holder) else 0) == time_of(holder, stretches) }
 
   var totals = Map<Holder, Int>()
   for stretch in stretches {
@@ -109,4 +125,65 @@ pub fn shares(stretches: [Stretch]) -> Map<Holder, Int> {
   }
 
   totals
+}
+
+pub spec fn time_of(holder: Holder, stretches: [Stretch]) -> Int {
+  stretches.sum(it => if it.charged_to == holder { it.span.length() } else { 0 })
+}
+
+// Lays the shares out as a table, with a row for each of `holders`.
+pub fn share_rows(stretches: [Stretch], holders: [Holder]) -> List<Int> {
+  claim result.size == holders.size
+  claim every place, holder in holders { result[place] == time_of(holder, stretches) }
+  claim if every stretch in stretches { holders.count_of(stretch.charged_to) == 1 } {
+    result.sum() == stretches.sum(it => it.span.length())
+  }
+
+  totals = shares(stretches)
+  rows = holders.map(holder => totals.get(holder) else 0)
+  prove rows == holders.map(holder => time_of(holder, stretches))
+  proof rows_add_up(stretches, holders)
+  rows
+}
+
+// ## Lemmas
+
+proof fn counts_a_stretch(
+  timeline: Timeline,
+  holder: Holder,
+  start: Minute,
+  from: Minute,
+  to: Minute,
+) {
+  require start <= from <= to
+  require every minute in from..to { timeline.charged_at(minute) == timeline.charged_at(from) }
+  claim timeline.minutes_of(holder, start, to)
+    == timeline.minutes_of(holder, start, from)
+      + if timeline.charged_at(from) == holder { to - from } else { 0 }
+
+  if from < to { counts_a_stretch(timeline, holder, start, from, to - 1) }
+}
+
+proof fn rows_add_up(stretches: [Stretch], holders: [Holder]) {
+  claim if every stretch in stretches { holders.count_of(stretch.charged_to) == 1 } {
+    holders.sum(holder => time_of(holder, stretches)) == stretches.sum(it => it.span.length())
+  }
+
+  if stretches.size > 0 {
+    rows_add_up(stretches[..stretches.size - 1], holders)
+    last_stretch_adds_to_its_rows(stretches, holders)
+  }
+}
+
+proof fn last_stretch_adds_to_its_rows(stretches: [Stretch], holders: [Holder]) {
+  require stretches.size > 0
+
+  spec last = stretches[stretches.size - 1]
+  claim holders.sum(holder => time_of(holder, stretches))
+    == holders.sum(holder => time_of(holder, stretches[..stretches.size - 1]))
+      + holders.count_of(last.charged_to) * last.span.length()
+
+  if holders.size > 0 {
+    last_stretch_adds_to_its_rows(stretches, holders[..holders.size - 1])
+  }
 }

@@ -145,8 +145,7 @@ fn ChessClock.expect_to_match(self, ledger: Ledger) {
   expect stretches.flat_map(it => List.filled(it.span.length(), it.held_by)) == @held[..end]
   expect stretches.flat_map(it => List.filled(it.span.length(), it.charged_to)) == @charged[..end]
 
-  shares = ledger.shares(now)
-  rows = ledger.parties().map(party => shares.get(party) else 0)
+  rows = ledger.share_rows(now)
   expect rows == ledger.parties().map(party => Int(@charged[..end].count(it => it == party)))
   expect rows.sum() == end
 

@@ -16,9 +16,14 @@ data ShareRow { place: Int, name: Text, minutes: Int, rent_lost: Int }
 ShareRow is fields.Fields
 
 fn rows_of(shown: Apartment, roster: Roster, at: Minute) -> List<ShareRow> {
-  shares = shown.ledger.shares(at)
+  // The columns add up to the figures at the top of the screen.
+  claim if shown.ledger.has_a_row_for_everyone() {
+    result.sum(row => row.minutes) == shown.ledger.length(at)
+      and result.sum(row => row.rent_lost) == (shown.rent_lost(at) else 0)
+  }
+
   parties = shown.ledger.parties()
-  lengths = parties.map(holder => shares.get(holder) else 0)
+  lengths = shown.ledger.share_rows(at)
   losses = rent.split(shown.rent else 0, lengths)
   List.filled_by(lengths.size, place => ShareRow {
     place,
