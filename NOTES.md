@@ -12,7 +12,7 @@
 3. The sender's clock runs until the receiver accepts. Offering the keys, sending them back and withdrawing them move no time.
 4. Only those who hold the keys can offer or withdraw them, and only the receiver can accept them or send them back. Sending them back takes a reason.
 5. Only the manager reassigns time, and who really held the keys can still be seen afterward. A move-in that the office records late takes away nothing that she has ruled on, and at most the last hour of a crew's time.
-6. An apartment's history is only ever added to. Nobody writes in it for another crew, or with an earlier time.
+6. An apartment's history is only ever added to, in order. Nobody writes in it for another crew, or with a false time.
 7. A crew contests only time that's charged to it, and each contest is ruled on once.
 8. A crew agrees to its allowance by accepting the keys. From then on, only the manager changes it.
 9. Crews never see a rent, or a figure that's worked out from one.

@@ -11,6 +11,12 @@ pub type Reason = Text
 // A crew has at most one job in an apartment, however often it gets the keys.
 pub data Job { key crew_id: Text, work: Work, allowance: Hours }
 
+pub fn is_one_job_each(jobs: [Job]) -> Bool {
+  every i, job in jobs {
+    every j in 0..i { jobs[j].crew_id != job.crew_id }
+  }
+}
+
 // Someone's word on whose a span of time was.
 pub data Attribution { span: Span, whose: Holder, reason: Reason }
 

@@ -37,9 +37,32 @@ pub data Ledger {
 }
 
 pub fn Ledger.of(history: History) -> Ledger {
+  claim identical(played(history, history.entries.size), some(result))
+
   var ledger = Ledger { moved_out: history.moved_out, jobs: history.jobs }
-  for entry in history.entries { ledger.apply(entry) }
+  for done, entry in history.entries {
+    invariant identical(played(history, done), some(ledger))
+
+    ledger.apply(entry)
+  }
+
   ledger
+}
+
+// Where a vacancy stood after the first `count` entries of its history.
+pub spec fn played(history: History, count: Int) -> Ledger? {
+  if count <= 0 {
+    return Ledger { moved_out: history.moved_out, jobs: history.jobs }
+  }
+
+  (try played(history, count - 1)).after(try history.entries.get(count - 1))
+}
+
+// This is `apply` for claims, which can't edit. To a proof, it's none if that panics.
+pub fn Ledger.after(self, entry: Entry) -> Ledger? {
+  var next = copy self
+  next.apply(entry)
+  next
 }
 
 // The entry has to be one that src/referee.stet let in.
@@ -97,8 +120,9 @@ pub fn Ledger.apply(edit self, entry: Entry) {
     :reassigned(ruling) => @timeline.reassign(ruling.span, ruling.whose)
     :job_added(job) => @jobs.push(job)
     :job_dropped(crew_id) => @jobs.retain(job => job.crew_id != crew_id)
-    :allowance_changed(was, hours, _) => for edit job in @jobs {
-      if job.crew_id == was.crew_id { job.allowance = hours }
+    :allowance_changed(was, hours, _) => if @jobs.find_where(job => job.crew_id == was.crew_id)
+        is some(place) {
+      @jobs[place].allowance = hours
     }
   }
 
@@ -166,9 +190,7 @@ pub fn Ledger.parties(self) -> List<Holder> {
 
 // Everyone who can be charged time has exactly one row in the shares table.
 pub fn Ledger.has_a_row_for_everyone(self) -> Bool {
-  (every i, job in @jobs {
-    every j in 0..i { @jobs[j].crew_id != job.crew_id }
-  })
+  history.is_one_job_each(@jobs)
     and @is_party(@handoff?.to else :office)
     and @timeline.turns.all(turn => @is_party(turn.holder))
     and @timeline.reassignments.all(moved => @is_party(moved.to))

@@ -7,6 +7,7 @@ import ../share/minutes { minute_of }
 import ./access
 import ./account
 import ./referee
+import ./soundness
 import ./state { State }
 
 pub fn record(edit db: State, tx: Tx, id: Str, take event: Event) {
@@ -18,7 +19,9 @@ pub fn record(edit db: State, tx: Tx, id: Str, take event: Event) {
   side = access.acting_side(db, tx, ledger, event, at)
   entry = Entry { at, by: account.name_of(db, tx.user_id), side, event }
   if referee.refusal(ledger, entry) is some(reason) { fail calls.invalid(reason) }
+  spec (earlier, added) = (saved.history, entry)
   saved.history.entries.push(entry)
+  proof soundness.stays_sound(earlier, added, saved.history)
   db.vacancies.put(id, saved)
 }
 

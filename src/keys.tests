@@ -1,5 +1,5 @@
 import tasks
-import server/scenarios { wait }
+import server/scenarios { move_clock, wait }
 import ./helpers { new_property }
 import ./main { play }
 import ./people { invited }
@@ -17,6 +17,19 @@ test "each holder is charged until the next one accepts" {
     property.cleo.send(Server.keys.accept(property.keys(id)))
     wait(1h)
     expect property.shares(id) == [120, 210, 60]
+  })
+}
+
+test "a history stays in order when the server's clock is set back" {
+  play(() => {
+    property = new_property()
+    id = property.move_out("Maple 1", ago: 2h)
+    property.pass(id, :office, :painters)
+    move_clock(-1h)
+    property.pass(id, :painters, :cleaners)
+    move_clock(1h)
+    wait(30m)
+    expect property.shares(id) == [120, 0, 30]
   })
 }
 

@@ -3,8 +3,10 @@
 import unicode
 import ../share/history { Entry }
 import ../share/ledger { Ledger }
+import ../share/minutes { Minute }
 import ./late_move_in
 import ./referee
+import ./soundness { is_sound }
 import ./state { SavedVacancy, State }
 
 // A history starts with no entries, and a change may add one to its end.
@@ -29,6 +31,21 @@ pub fn adds_or_clears_sample(was: SavedVacancy?, now: SavedVacancy?) -> Bool {
 // Returns the entry that the change added, if it added one.
 pub fn new_entry(was: SavedVacancy?, now: SavedVacancy?) -> Entry? {
   (try now).history.entries.get((try was).history.entries.size)
+}
+
+// An entry has the time at which it's saved, or the last entry's if the clock has been set back.
+pub fn is_dated(was: SavedVacancy?, now: SavedVacancy?, minute: Minute) -> Bool {
+  earlier = was else return true
+  entry = new_entry(was, now) else return true
+  entry.at == max(minute, earlier.history.latest())
+}
+
+// `State.invariants` checks the sample's histories, which aren't written an entry at a time.
+pub fn stays_sound(was: SavedVacancy?, now: SavedVacancy?) -> Bool {
+  later = now else return true
+  if later.is_sample { return true }
+  earlier = was else return is_sound(later.history)
+  is_sound(later.history) or not is_sound(earlier.history)
 }
 
 pub fn passes_referee(was: SavedVacancy?, now: SavedVacancy?) -> Bool {

@@ -25,6 +25,8 @@ export mutation load(edit db: State, edit tx: Tx) {
   var crew_ids = List<Text>()
   for profile in profiles { crew_ids.push(find_or_add_crew(edit db, edit tx, profile)) }
   for story in stories {
+    invariant every key: Text { db.vacancies.row(key)?.is_sample != false }
+
     (id, history) = (tx.new_id(), story.history(crew_ids, minute_of(tx.now)))
     chased_move = Ledger.of(history).key_moves  // Nobody is mailed about a made-up handoff.
     db.vacancies.insert(id, SavedVacancy {

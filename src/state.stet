@@ -13,6 +13,7 @@ import ../share/rent { Rent }
 import ../share/vacancy { Unit }
 import ./roles { Role }
 import ./rules
+import ./soundness
 
 pub type UserName = Text
   where not it.is_blank() and it.char_count() <= 100, "Enter a name of up to 100 characters."
@@ -108,6 +109,15 @@ pub State is saved_state.Stored {
   keeps_jobs = true
   staff_role = Role.office.rank
 
+  // This is checked after every change too, and at the first start on rows from another release.
+  fn invariants(before: State, after: State, edit checks: saved_state.Checks) {
+    all_sound = after.vacancies.all_changes(
+      before.vacancies,
+      (_, _, now) => now is not some(saved) or soundness.is_sound(saved.history),
+    )
+    checks.guard_rule("every history is sound", all_sound)
+  }
+
   // This runs after every change, whichever mutation or job made it. If a rule is broken, nothing
   // is saved. state.tests breaks each of them on purpose.
   fn rules(before: State, after: State, edit tx: saved_state.Tx) {
@@ -148,17 +158,22 @@ pub State is saved_state.Stored {
 
     is_honest = vacancies.all_changes(before.vacancies, (_, was, now) => {
       entry = rules.new_entry(was, now) else return true
-      entry.side == before.side_of(tx.user_id, tx.role) and entry.at >= minute_of(tx.now)
+      entry.side == before.side_of(tx.user_id, tx.role)
+        and rules.is_dated(was, now, minute_of(tx.now))
     })
 
-    kept_honest =
-      tx.keeps_rule("nobody writes for another side, or with an earlier time", is_honest)
+    kept_honest = tx.keeps_rule("nobody writes for another side, or with a false time", is_honest)
     proved require kept_honest
 
     is_fair =
       vacancies.all_changes(before.vacancies, (_, was, now) => rules.passes_referee(was, now))
     kept_fair = tx.keeps_rule("the referee allows every entry", is_fair)
     proved require kept_fair
+
+    stays_sound =
+      vacancies.all_changes(before.vacancies, (_, was, now) => rules.stays_sound(was, now))
+    kept_sound = tx.keeps_rule("a history starts out sound, and stays so", stays_sound)
+    proved require kept_sound
 
     manager_decides = vacancies.all_changes(
       before.vacancies,

@@ -92,9 +92,9 @@ fn may_add(role: Role, side: Holder, event: Event, at: Int = 100) -> Bool {
   is_allowed(role, db => db.vacancies.put("maple", added))
 }
 
-test "nobody writes for another side, or with an earlier time" {
+test "nobody writes for another side, or with a false time" {
   expect may_add(:crew, :crew("painters"), :accepted)
-  expect not may_add(:crew, :crew("painters"), :accepted, at: 99)
+  expect not may_add(:crew, :crew("painters"), :accepted, at: each(99, 101))
   expect not may_add(each(Role.display, Role.manager), :crew("painters"), :accepted)
   expect not may_add(:crew, :office, :withdrawn)
 }
@@ -140,4 +140,31 @@ test "only the manager loads a sample, and a real vacancy can't become one" {
   expect is_allowed(:manager, db => db.vacancies.put("oak", made_up))
   expect not is_allowed(:office, db => db.vacancies.put("oak", made_up))
   expect not is_allowed(:manager, db => db.vacancies.put("maple", made_up))
+}
+
+test "not even a sample's history can be unsound" {
+  (painted, roofed) = (Holder.crew("painters"), Holder.crew("roofers"))
+  early = Attribution { span: Span { from: 10, to: 20 }, whose: painted, reason: "Late" }
+  var made_up = SavedVacancy { ..on_offer, unit: "Oak 2", is_sample: true }
+  made_up.history.entries.push(entry_by(:office, :reassigned(early)))
+  made_up.history.entries.push(entry_by(painted, :contested(early)))
+  expect is_allowed(:manager, db => db.vacancies.put("oak", made_up))
+
+  made_up.history.entries.push(
+    each(
+      entry_by(:office, :withdrawn, at: 29),
+      entry_by(:office, :moved_in(31)),
+      entry_by(:office, :offered(roofed, "", 2)),
+      entry_by(:office, :job_dropped("painters")),
+      entry_by(:office, :job_added(on_offer.history.jobs[0])),
+      entry_by(:office, :reassigned(Attribution { ..early, whose: :office })),
+      entry_by(:office, :reassigned(Attribution { ..early, span: Span { from: 20, to: 31 } })),
+      entry_by(painted, :contested(early)),
+    )
+  )
+  expect not is_allowed(:manager, db => db.vacancies.put("oak", made_up))
+}
+
+fn entry_by(side: Holder, event: Event, at: Minute = 30) -> Entry {
+  Entry { at, by: "Someone", side, event }
 }

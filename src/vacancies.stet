@@ -1,7 +1,7 @@
 // Empty apartments, from move-out to move-in.
 import calls { Edit, Seen }
 import server/backend { Staff, Tx, User }
-import ../share/history { History, Job, Reason }
+import ../share/history { History, Job, Reason, is_one_job_each }
 import ../share/ledger { Keys, Ledger, Status }
 import ../share/minutes { Minute, forever, minute_of }
 import ../share/rent { Rent }
@@ -47,7 +47,7 @@ export mutation open(
   jobs: List<Job>,
 ) -> Text {
   for job in jobs { crews.check_takes_jobs(db, job.crew_id) }
-  if Set.of(jobs.map(job => job.crew_id)).size < jobs.size {
+  if not is_one_job_each(jobs) {
     fail calls.invalid("A crew can have only one job in an apartment.")
   }
 
