@@ -57,8 +57,12 @@ pub fn passes_referee(was: SavedVacancy?, now: SavedVacancy?) -> Bool {
 pub fn overrules(was: SavedVacancy?, now: SavedVacancy?) -> Bool {
   earlier = was else return false
   entry = new_entry(was, now) else return false
+  takes_the_manager(Ledger.of(earlier.history), entry)
+}
+
+pub fn takes_the_manager(ledger: Ledger, entry: Entry) -> Bool {
   if entry.event is :moved_in(at) {
-    return late_move_in.needs_manager(Ledger.of(earlier.history), at, entry.at) is not none
+    return late_move_in.needs_manager(ledger, at, entry.at) is not none
   }
 
   entry.event is :ruled(..)

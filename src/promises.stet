@@ -1,0 +1,99 @@
+// What the crews and the manager can count on, each time that an entry is saved. Nothing calls
+// this file, and main.stet imports it so that it's proved.
+import ../share/crew { Holder }
+import ../share/history { Entry }
+import ../share/ledger { Ledger }
+import ../share/minutes { Minute }
+import ./referee
+import ./rules
+import ./soundness { is_sound_at, leads_to }
+
+// In each of these, `entry` takes a vacancy from `ledger` to `next`. `State.rules` and
+// soundness.stet prove that every saved entry meets their requirements.
+
+pub proof fn each_minute_goes_where_it_should(
+  ledger: Ledger,
+  latest: Minute,
+  entry: Entry,
+  next: Ledger,
+) {
+  require is_sound_at(ledger, latest) and latest <= entry.at
+  require referee.refusal(ledger, entry) is none and leads_to(ledger, entry, next)
+
+  // The minutes that the manager names go to whom she names, even if that's the contesting crew.
+  claim if entry.event is :ruled(_, ruling) | :reassigned(ruling) {
+    every minute in ruling.span.from..ruling.span.to {
+      next.timeline.charged_at(minute) == ruling.whose and is_on_the_clock(next, minute, entry.at)
+    }
+  }
+
+  // The keys go to those who accept them, or back to the office, and otherwise stay put.
+  claim next.holder() == match entry.event {
+    :accepted => entry.side
+    :recalled(_) => Holder.office
+    else => ledger.holder()
+  }
+
+  // Until the next entry, the clock runs for whoever has them.
+  claim every minute: Int {
+    if minute >= entry.at { next.timeline.charged_at(minute) == next.holder() }
+  }
+}
+
+pub proof fn only_the_manager_takes_time_away(ledger: Ledger, entry: Entry, next: Ledger) {
+  require referee.refusal(ledger, entry) is none and leads_to(ledger, entry, next)
+  require not rules.takes_the_manager(ledger, entry)
+
+  // No minute changes hands, and none is added.
+  claim every minute in 0..entry.at {
+    next.timeline.charged_at(minute) == ledger.timeline.charged_at(minute)
+      and (is_on_the_clock(ledger, minute, entry.at) or not is_on_the_clock(next, minute, entry.at))
+  }
+
+  // One that goes was never ruled on, and was the office's own unless it's from the last hour.
+  claim every minute in 0..entry.at {
+    if is_on_the_clock(ledger, minute, entry.at) and not is_on_the_clock(next, minute, entry.at) {
+      entry.event is :moved_in(at)
+        and minute >= at
+        and not was_ruled_on(ledger, minute)
+        and (ledger.timeline.charged_at(minute) is :office or minute >= entry.at - 60)
+    }
+  }
+}
+
+// This holds for the manager's move-in too.
+pub proof fn a_move_in_takes_only_what_comes_after(ledger: Ledger, entry: Entry, next: Ledger) {
+  require referee.refusal(ledger, entry) is none and leads_to(ledger, entry, next)
+  claim if entry.event is :moved_in(at) {
+    every minute in 0..entry.at {
+      is_on_the_clock(next, minute, entry.at) == (ledger.moved_out <= minute < at)
+    }
+  }
+}
+
+pub proof fn what_is_settled_stays_so(ledger: Ledger, latest: Minute, entry: Entry, next: Ledger) {
+  require is_sound_at(ledger, latest)
+  require referee.refusal(ledger, entry) is none and leads_to(ledger, entry, next)
+
+  // Once a crew has been offered the keys, its job stays, and only the manager changes it.
+  claim every job in ledger.jobs {
+    if ledger.offered_to.has(:crew(job.crew_id)) {
+      next.is_party(:crew(job.crew_id))
+        and (next.jobs.has(job) or rules.takes_the_manager(ledger, entry))
+    }
+  }
+
+  // A contest is ruled on once.
+  claim every number, contest in ledger.contests {
+    contest.outcome is :open or next.contests.get(number) == contest
+  }
+}
+
+spec fn is_on_the_clock(ledger: Ledger, minute: Int, now: Minute) -> Bool {
+  ledger.status is not :void(_) and ledger.moved_out <= minute < ledger.end(now)
+}
+
+spec fn was_ruled_on(ledger: Ledger, minute: Minute) -> Bool {
+  ledger.timeline.reassignments.any(moved => moved.span.has(minute))
+    or ledger.contests.any(it => it.outcome is :ruled(_) and it.plea.span.has(minute))
+}
