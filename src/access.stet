@@ -35,11 +35,12 @@ pub fn check_manager(rank: Int) {
   if rank < Role.manager.rank { fail calls.forbidden("Only the manager can do that.") }
 }
 
-// This is the only way to a rent, as main.stet claims.
-pub fn rent(db: State, rank: Int, vacancy_id: Str) -> Rent? {
-  claim if rank == Role.crew.rank { result is none }
+// This is the only way to a rent, as main.stet claims. Only the server's sign-in check can make a
+// User, so a route can't ask with anyone's role but its caller's.
+pub fn rent(db: State, user: User, vacancy_id: Str) -> Rent? {
+  claim if user.role == Role.crew.rank { result is none }
 
-  if rank < Role.display.rank { return none }
+  if user.role < Role.display.rank { return none }
   stored = try db.rents.get(vacancy_id)
   stored.read(private_rows.read_as(stored.owner))?.monthly
 }
@@ -53,7 +54,7 @@ pub fn vacancy(db: State, user: User, id: Str) -> Vacancy {
   claim if succeeds and user.role == Role.crew.rank { result.rent is none }
 
   saved = saved_vacancy(db, id)
-  Vacancy { id, unit: saved.unit, history: saved.history, rent: rent(db, user.role, id) }
+  Vacancy { id, unit: saved.unit, history: saved.history, rent: rent(db, user, id) }
 }
 
 // Returns whom the caller acts for, if their role lets them add this kind of event.

@@ -2,6 +2,8 @@ import calls { Edit, Seen }
 import server/access_test { Customer }
 import server/scenarios { anonymous }
 import server/two_worlds
+import ../share/history { Job }
+import ../share/ledger { Keys }
 import ./account { signed_in }
 import ./contests { Statement }
 import ./helpers { Property, new_property, staffed_property }
@@ -30,6 +32,12 @@ test "only the office can tell what a member's email address is" with scenarios 
       () => manager.post_call(Server.people.invite("Ann", "ann@example.com", :crew, none)),
       () => manager.post_call(Server.people.invite("Ann", "amy@example.com", :crew, none)),
     )
+
+    // The test makes up every other call by itself.
+    job = Job { crew_id: "painters", work: "Paint", allowance: 10 }
+    seen = Seen.of(Keys { vacancy_id: "maple", moves: 0, offered_job: none })
+    expect bo.send(Server.plans.add_job("maple", job)) fails e and e.kind is :forbidden
+    expect bo.send(Server.vacancies.move_in(seen, Clock.now())) fails e and e.kind is :forbidden
   })
 }
 

@@ -60,7 +60,8 @@ export mutation open(
 
 export mutation correct(staff: Staff, edit db: State, id: Text, change: Edit<Details>) -> Details {
   saved = access.saved_vacancy(db, id)
-  rent = access.rent(db, staff.role, id) else panic("the office sees every vacancy's rent")
+  rent =
+    access.rent(db, User.of_staff(staff), id) else panic("the office sees every vacancy's rent")
   details = change.over(Details { unit: saved.unit, rent })
   db.vacancies.put(id, SavedVacancy { ..saved, unit: details.unit })
   db.set_rent(id, details.rent)
