@@ -9,11 +9,14 @@ import ./contests_screen
 import ./home_screen
 import ./layout { Layout }
 import ./move_out_screen
+import ./now { BrowserClock, DeviceClock }
 import ./people_screen
 import ./reset_screens
 import ./settings_screen
 import ./sign_in { SignInForm }
 import ./wall_screen
+
+with DeviceClock = BrowserClock {}
 
 // The page's settings, which an ordinary app leaves as they are.
 const config = site.Config {}

@@ -3,7 +3,18 @@ import locale
 import ../../share/minutes { Minute, Span, minute_of, moment_of }
 import ../../src/clock
 
-var device_time = Clock.now()
+// This is a port so that a test can set it wrong.
+pub port DeviceClock {
+  now() -> Moment
+}
+
+pub data BrowserClock {}
+
+pub BrowserClock is DeviceClock {
+  fn now(self) -> Moment { Clock.now() }
+}
+
+var device_time = DeviceClock.now()
 var correction = 0s
 
 // Only a running clock's face reads `moment`, so the rest is drawn again just once a minute.
@@ -14,7 +25,7 @@ pub live minute = minute_of(@moment)
 pub view Clockwork() {
   task tick {
     loop {
-      @device_time = Clock.now()
+      @device_time = DeviceClock.now()
       await sleep(@moment.round_down(1s) + 1s - @moment)
     }
   }
@@ -23,7 +34,7 @@ pub view Clockwork() {
     loop {
       // In an outage, the last correction will do.
       if (some(await Server.clock.now()) catch _ { none }) is some(server_time) {
-        @device_time = Clock.now()
+        @device_time = DeviceClock.now()
         @correction = server_time - @device_time
       }
 
