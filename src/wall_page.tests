@@ -109,3 +109,57 @@ test "a replay shows the wall as it was, and ends at the present" {
     expect wall.texts(css(".strips a")) == ["Maple 1", "Oak 2"]
   })
 }
+
+// 260 apartments went to the office for 4h, the painters for 12h and the cleaners for 3h, and have
+// been let. 40 more were in the office for 1h and have been with the painters for 15h. Their keys
+// have been on offer for 3h, and Elm 40's for 15h.
+fn busy_season() -> Property {
+  property = new_property()
+  let_again = List.filled_by(260, i => property.move_out("Oak {i + 1}", ago: 4h))
+  stuck = List.filled_by(40, i => property.move_out("Elm {i + 1}", ago: 1h))
+  for id in let_again + stuck { property.pass(id, :office, :painters) }
+  property.offer(stuck[39], :painters, :cleaners)
+  wait(12h)
+  for id in let_again { property.pass(id, :painters, :cleaners) }
+  for id in stuck[..39] { property.offer(id, :painters, :cleaners) }
+  wait(3h)
+  for id in let_again {
+    property.olive.send(Server.vacancies.move_in(property.keys(id), Clock.now()))
+  }
+
+  property
+}
+
+test "a wall of 300 vacancies adds up, shows each empty one in turn, and replays" {
+  set_time_limit(5m)
+  play(() => {
+    wall = busy_season().manager.open_tab("/wall")
+    expect wall.texts(css(".totals dd")) == ["40", "260", "19h", "$2,880", "$16,740"]
+    expect wall.texts(css(".ranking li")) == [
+      "1 Cleaners 75% of allowance 780h of 1,040h 260 of 260 on time",
+      "2 Painters 124% of allowance 3,720h of 3,000h 0 of 300 on time",
+      "Office 19% of empty time 1,080h, and not ranked",
+    ]
+
+    expect wall.texts(css(".overdue span")) == [
+      "Elm 40 has waited 15h for Cleaners · Elm 1 has waited 3h for Cleaners · Elm 2 has waited 3h for Cleaners · and 37 more",
+    ]
+
+    // Nobody scrolls a wall, so all eight strips have to fit on a small TV.
+    wall.resize(1_280, 720)
+    last_strip = wall.bounding_box(css(".strips li:last-child"))
+    expect last_strip.y + last_strip.height <= wall.bounding_box(css(".wall > footer")).y
+
+    var shown = List<Text>()
+    for _ in 0..6 {
+      shown.append(wall.texts(css(".strips a")))
+      wait(15s + 100ms)
+    }
+
+    expect shown == List.filled_by(48, i => "Elm {i % 40 + 1}")
+
+    wall.type("Time", "900")
+    expect wall.texts(css(".totals dd")) == ["300", "0", "$21,600", "$13,140"]
+    expect wall.texts(css(".ranking .figure b")) == ["110%", "–", "25%"]
+  })
+}

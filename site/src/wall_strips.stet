@@ -74,8 +74,12 @@ view WallRow(shown: Apartment, roster: Roster, at: Minute, scale: Int) {
   </li>
 }
 
+// A longer list would push strips off the screen, and each strip flags its own handoff anyway.
+const overdue_named = 3
+
 pub view OverdueAlert(apartments: List<Apartment>, roster: Roster, at: Minute) {
-  live overdue = apartments.filter_map(it => {
+  live longest_first = apartments.sorted_by(it => it.ledger.handoff?.at else at)
+  live overdue = @longest_first.filter_map(it => {
     handoff = try it.ledger.handoff
     if not handoff.is_overdue(at) { return none }
     some("{it.unit} has waited {in_hours(at - handoff.at)} for {roster.name(handoff.to)}")
@@ -83,7 +87,11 @@ pub view OverdueAlert(apartments: List<Apartment>, roster: Roster, at: Minute) {
 
   if not @overdue.is_empty() {
     <p class="overdue">
-      <Icon name={icons.alarm_clock}/><b>"Overdue"</b><span>{@overdue.join(" · ")}</span>
+      <Icon name={icons.alarm_clock}/><b>"Overdue"</b>
+      <span>
+        {@overdue[..min(overdue_named, @overdue.size)].join(" · ")}
+        if @overdue.size > overdue_named { " · and {@overdue.size - overdue_named} more" }
+      </span>
     </p>
   }
 }
