@@ -34,6 +34,13 @@ pub proof fn each_minute_goes_where_it_should(
     else => ledger.holder()
   }
 
+  // An offer is to whom it names, and lasts until it's answered or called off.
+  claim next.handoff?.to == match entry.event {
+    :offered(to, _, _) => some(to)
+    :accepted | :sent_back(_) | :withdrawn | :recalled(_) | :moved_in(_) | :voided(_) => none
+    else => ledger.handoff?.to
+  }
+
   // Until the next entry, the clock runs for whoever has them.
   claim every minute: Int {
     if minute >= entry.at { next.timeline.charged_at(minute) == next.holder() }
