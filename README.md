@@ -17,36 +17,56 @@ It's written in Stet, and needs Node 22.15 or later to run this way.
 Open http://127.0.0.1:8081, sign in as that manager, and choose "Load a sample month" to look around. Everyone else joins by invitation, and `stet run` prints the mail that it would send. For the screen on the wall, invite an account with the role "Wall display", and leave it on /wall.
 
     stet prove --thorough
-    stet test --thorough --scripts    # the scripts need Chromium and Python 3
+    stet test --thorough --scripts    # this needs Chromium and Python 3
 
 ## What's proved
-About the clock, in share/:
-- A vacancy's stretches cover each minute from move-out to move-in exactly once, and the holders' shares add up to the whole. Splitting its lost rent never gains or loses a dollar.
-- The keys change hands only by an acceptance or a recall, and the receiver's turn starts at the minute that they accept.
-- No entry in a history changes who held the keys before it. Only a ruling or a reassignment changes whose an earlier minute is, and only within the time that it names. A move-in that's recorded late does shorten the vacancy.
+About the figures, in share/ and site/src/shares_table.stet:
+- A vacancy's stretches cover each minute from move-out to move-in exactly once.
+- Each row of the shares table has just the minutes that are charged to its holder. If the history is *sound*, the rows add up to the whole vacancy, and their dollars to its lost rent.
 - A score reads as over 100% exactly when its time is over its allowance.
 
-About every change that the server can make, apart from loading and clearing the sample:
-- A history is only added to, and nobody writes in it for another side or with an earlier time.
+About every change that the server can make, apart from loading and clearing the sample, in src/state.stet and src/soundness.stet:
+- A history is only added to, and nobody writes in it for another side or with a false time. Its entries are played through in order, each of them once.
+- A real vacancy's history starts out sound and stays so. That means that its entries are in order, everyone who is charged time has exactly one row in the shares table, and an open contest's time is still charged to its crew.
 - Only the holder offers or withdraws the keys, and only the receiver accepts them or sends them back.
 - A crew contests only time that's charged to it, and only an open contest is ruled on.
 - Only the manager rules, reassigns time, recalls keys, strikes out or reopens a vacancy, edits a job's allowance or edits a crew.
 
-About rents: only one function can read a saved rent, and it gives none for a crew member's role.
+About what each of those entries does, in src/promises.stet and share/ledger.stet:
+- The keys change hands only by an acceptance or a recall, and the clock runs for whoever has them. No entry changes who held them before it.
+- The minutes that a ruling or a reassignment names go to whom the manager named, and no others move. Nothing else changes whose an earlier minute is.
+- A move-in takes away just the minutes from its date on. Nobody but the manager can take away a minute that she has ruled on, or one of a crew's that's over an hour old.
+- Once a crew has been offered the keys, its job can't be dropped, and only the manager can change it.
+- A contest that's settled never changes.
+
+About rents, in src/access.stet and src/privacy.stet:
+- Only one function can read a saved rent. It takes the signed-in user, whom a route can't make up, and gives none for a crew member.
+- Changing a rent makes no difference to what a crew member gets from any of the five queries that send rents, even in a refusal.
+
+### Where the proofs stop
+- They take the store's word for its rows, and the sign-in's for who is calling. They say nothing of a call that panics.
+- They're mostly about what can't happen. The referee is proved to let in the receiver's answer and the sender's withdrawal, but that a fair request succeeds is otherwise only tested.
+- The promises are about one entry, and assume the rules in src/state.stet. If one of those were removed, a test would notice, but the promises' proofs wouldn't.
+- They start from the entry that's saved, and end at the figures. Making that entry from a form, and drawing the figures, are only tested.
+- The proof about replies leaves out other queries, mutations, mail and timing.
+
+## What's checked at run time
+Every save is checked against the rules above, and against these, which aren't proved:
+- An apartment is never empty twice at once.
+- Only the office or the manager opens or renames a vacancy, sets a rent or someone else's name, or puts someone on a crew. Only the manager changes the seasons or the time to answer.
+- The sample's histories are sound. So are those that another release saved, or the server doesn't start.
 
 ## What's only tested
-- That every query asks for rents with the caller's own role. A test changes a rent, and compares everything that a crew member is sent.
-- Playing a history's entries through in order, and laying the result out as the shares table. The proofs above rely on that to know who holds the keys. Random histories are compared with a plain chess clock.
+- That a whole history comes out as on a plain chess clock. The random histories have every kind of entry.
+- Which routes each role may call, and that no other route tells a crew member a rent or an email address.
 - Which jobs count toward a score, the ranking, seasons, replay and mail.
-- That the office can't get round an agreed allowance by dropping the job and adding it again.
-- That an apartment is never empty twice at once. That's also checked on every save.
 - Every screen and its figures, and what happens with stale screens, races, lost replies and crashes.
-
-The page also corrects for a device whose clock is wrong, which is neither proved nor tested.
+- The correction for a device whose clock is ahead, is behind or jumps. A jump can take 15 minutes to put right.
+- Size. The wall is tried in Chromium with 300 vacancies, 40 of them empty and overdue, and the built server with 1,000.
 
 ## Finding your way
 - share/ is the clock, which both the server and the page run. Read history, timeline, ledger and scores, in that order.
-- src/ is the server. state.stet has the data and its rules, access.stet and referee.stet say who may do what, and journal.stet adds to a history.
+- src/ is the server. state.stet has the data and its rules, access.stet, late_move_in.stet and referee.stet say who may do what, and journal.stet adds to a history. promises.stet and privacy.stet hold only proofs.
 - site/ is the page, which starts in site/src/app.stet.
 
 The page uses Stet's look, data table, pagination, dialogs, menus, toasts, tooltips and icons. The wall's ranking and the lists of strips don't use extra/data_table, since they're drawings in a fixed order, with nothing to sort or select. Waits don't use widgets/relative_time, since they have to agree with the clock to the minute.
