@@ -51,6 +51,7 @@ const five_past_ten = time.parse("2027-03-01T10:05:00Z") else panic("it's a vali
 
 test "a wall whose clock jumps is put right within 15 minutes, and stays right through an outage"
     with DeviceClock = WrongClock { error: 3h, from: five_past_ten } {
+  set_time_limit(3m)
   play(() => {
     property = new_property()
     _ = property.move_out("Maple 1", ago: 1h)

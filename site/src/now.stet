@@ -14,7 +14,8 @@ pub BrowserClock is DeviceClock {
   fn now(self) -> Moment { Clock.now() }
 }
 
-var device_time = DeviceClock.now()
+// The server draws a screen first, and has no DeviceClock.
+var device_time = Clock.now()
 var correction = 0s
 
 // Only a running clock's face reads `moment`, so the rest is drawn again just once a minute.
