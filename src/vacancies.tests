@@ -123,6 +123,22 @@ test "an apartment's next vacancy can't overlap its last, unless that's struck o
   })
 }
 
+test "a finished vacancy that's struck out comes back as it was, even if there's a later one" {
+  play(() => {
+    property = new_property()
+    id = property.move_out("Maple 1", ago: 1h)
+    property.pass(id, :office, :painters)
+    wait(5h)
+    property.olive.send(Server.vacancies.move_in(property.keys(id), Clock.now()))
+    wait(100h)
+    if each(false, true) { _ = property.move_out("Maple 1") }
+
+    property.manager.send(Server.vacancies.strike_out(property.keys(id), "Entered twice"))
+    property.manager.send(Server.vacancies.reopen(property.keys(id), "It was the other one"))
+    expect property.shares(id) == [60, 300, 0]
+  })
+}
+
 // ## Through the page
 
 test "the office records Saturday's move-out in its own time zone, with one job" with test_tabs {
