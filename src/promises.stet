@@ -96,6 +96,23 @@ pub proof fn what_is_settled_stays_so(ledger: Ledger, latest: Minute, entry: Ent
   }
 }
 
+// While a vacancy is struck out, the referee lets in nothing but what undoes that.
+pub proof fn a_strike_out_loses_nothing(
+  ledger: Ledger,
+  strike: Entry,
+  struck: Ledger,
+  entry: Entry,
+  next: Ledger,
+) {
+  require strike.event is :voided(_)
+  require referee.refusal(ledger, strike) is none and leads_to(ledger, strike, struck)
+  require referee.refusal(struck, entry) is none and leads_to(struck, entry, next)
+
+  claim next.status == ledger.status
+  claim next.timeline == ledger.timeline and next.recalled_turns == ledger.recalled_turns
+  claim next.jobs == ledger.jobs and next.contests == ledger.contests
+}
+
 spec fn is_on_the_clock(ledger: Ledger, minute: Int, now: Minute) -> Bool {
   ledger.status is not :void(_) and ledger.moved_out <= minute < ledger.end(now)
 }
