@@ -29,7 +29,8 @@
 - The clock counts whole minutes, and starts with the keys in the office.
 - A move-out or a move-in can be recorded late, but not in advance. Only the manager can date a move-in before the keys last changed hands, before the end of any time that she has ruled on, or over an hour back while a crew has the keys.
 - A move-in stops the clock whoever has the keys, and ends any offer of them.
-- The manager can strike out a vacancy that was recorded by mistake. It then counts for nothing, and its history stays. She can also put a closed one back on the clock, with the keys where they were.
+- The manager can strike out a vacancy that was recorded by mistake. It then counts for nothing, and its history stays. If she puts it back, it has the move-in that it had, or else its clock runs on as if it had never stopped.
+- She can also undo a move-in, which puts the vacancy back on the clock with the keys where they were.
 - Rents are in whole dollars. Lost rent takes a month as 30 days, and is rounded to a dollar.
 - Keys go only to the office, or to a crew that has a job in that apartment. A crew has one job there, however often it gets the keys.
 - The manager can take keys back to the office at any time, with a reason. That ends any offer of them.

@@ -29,7 +29,7 @@ pub type Event =
   | recalled(reason: Reason)  // The manager took the keys back to the office.
   | moved_in(at: Minute)
   | voided(reason: Reason)    // It was recorded by mistake, and counts for nothing.
-  | reopened(reason: Reason)  // This undoes either of those two.
+  | reopened(reason: Reason)  // The clock runs again. Older histories have this after `voided` too.
   | job_added(job: Job)
   | job_dropped(crew_id: Text)
   | allowance_changed(was: Job, hours: Hours, reason: Reason)
@@ -37,11 +37,12 @@ pub type Event =
   | contest_dropped(number: Int)
   | ruled(number: Int, ruling: Attribution)
   | reassigned(ruling: Attribution)
+  | restored(reason: Reason)  // This undoes `voided`, and keeps any move-in.
 
 pub fn Event.is_about_keys(self) -> Bool {
   match self {
     :offered(..) | :accepted | :sent_back(_) | :withdrawn | :recalled(_) => true
-    :moved_in(_) | :voided(_) | :reopened(_) => true
+    :moved_in(_) | :voided(_) | :reopened(_) | :restored(_) => true
     :job_added(_) | :job_dropped(_) | :allowance_changed(..) => false
     :contested(_) | :contest_dropped(_) | :ruled(..) | :reassigned(_) => false
   }

@@ -22,7 +22,8 @@ pub data Contest {
   outcome: Outcome = :open,
 }
 
-pub type Status = empty | occupied(since: Minute) | void(since: Minute)
+// If a vacancy `was_let` before it was struck out, `since` is still the time of its move-in.
+pub type Status = empty | occupied(since: Minute) | void(since: Minute, was_let: Bool)
 
 pub data Ledger {
   moved_out: Minute,
@@ -108,7 +109,8 @@ pub fn Ledger.apply(edit self, entry: Entry) {
       @pass_keys(:office, entry.at)
     }
     :moved_in(at) => @close(:occupied(at))
-    :voided(_) => @close(:void(@ended() else entry.at))
+    :voided(_) => @close(:void(@ended() else entry.at, @status is :occupied(_)))
+    :restored(_) => @status = if @status is :void(since, true) { :occupied(since) } else { :empty }
     :reopened(_) => @status = :empty
     :contested(plea) =>
       @contests.push(Contest { number: @contests.size, by: entry.side, at: entry.at, plea })
@@ -142,7 +144,7 @@ fn Ledger.close(edit self, status: Status) {
 pub fn Ledger.ended(self) -> Minute? {
   match @status {
     :empty => none
-    :occupied(since) | :void(since) => since
+    :occupied(since) | :void(since, _) => since
   }
 }
 
@@ -202,7 +204,7 @@ pub fn Ledger.is_party(self, holder: Holder) -> Bool {
 
 // All the time that the apartment has been empty, or may yet be.
 pub fn Ledger.span(self) -> Span? {
-  if @status is :void(_) { none } else { Span.between(@moved_out, @ended() else forever) }
+  if @status is :void(..) { none } else { Span.between(@moved_out, @ended() else forever) }
 }
 
 // A device's clock may be behind the server's, so `now` can be before the move-out.

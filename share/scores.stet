@@ -54,7 +54,7 @@ pub fn standings(ledgers: [Ledger], season: Span, now: Minute) -> List<Standing>
 fn tally(ledgers: [Ledger], season: Span, now: Minute) -> Map<Text, Tally> {
   var tallies = Map<Text, Tally>()
   for ledger in ledgers {
-    if ledger.status is :void(_) { continue }
+    if ledger.status is :void(..) { continue }
     for score in of_jobs(ledger, now) {
       scored_at = match score.stage {
         :done(at) | :recalled(at) => at

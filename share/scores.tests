@@ -73,7 +73,7 @@ test "a move-in finishes a job, and a turn that began after it earns nothing" {
   var ledger = turnover([(0, "painters"), (500, "cleaners")])
   ledger.status = :occupied(300)
   expect ranking([ledger], 900) == ["1 painters 50% 1/1"]
-  ledger.status = :void(300)
+  ledger.status = :void(300, true)
   expect ranking([ledger], 900).is_empty()
 }
 

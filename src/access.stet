@@ -64,8 +64,8 @@ pub fn acting_side(db: State, tx: Tx, ledger: Ledger, event: Event, now: Minute)
     :contested(_) | :contest_dropped(_) => {}
     :moved_in(at) => check_may_move_in(tx.role, ledger, at, now)
     :job_added(_) | :job_dropped(_) => check_office(tx.role)
-    :ruled(..) | :reassigned(_) => check_manager(tx.role)
-    :recalled(_) | :voided(_) | :reopened(_) | :allowance_changed(..) => check_manager(tx.role)
+    :ruled(..) | :reassigned(_) | :allowance_changed(..) => check_manager(tx.role)
+    :recalled(_) | :voided(_) | :reopened(_) | :restored(_) => check_manager(tx.role)
   }
 
   db.side_of(tx.user_id, tx.role)

@@ -3,6 +3,7 @@ import test_tabs { css }
 import server/scenarios { wait }
 import ./helpers { new_property, rows }
 import ./main { play }
+import ./vacancies
 
 with scenarios, test_tabs
 
@@ -103,10 +104,30 @@ test "the manager raises an allowance, recalls the keys, and strikes out a vacan
     }
 
     expect tab.texts(css(".history p"))[..4] == [
-      "The manager restarted the clock",
+      "The manager put this vacancy back",
       "The manager struck out this vacancy",
       "The manager recalled the keys",
       "The allowance for Painters went from 10h to 16h",
     ]
+  })
+}
+
+test "the manager puts a finished vacancy back in the scores, and then back on the clock" {
+  play(() => {
+    property = new_property()
+    id = property.move_out("Maple 1", ago: 9h)
+    property.olive.send(Server.vacancies.move_in(property.keys(id), Clock.now() - 2h))
+    property.manager.send(Server.vacancies.strike_out(property.keys(id), "Entered twice"))
+    tab = property.manager.open_tab("/apartments/{id}")
+    for (item, button, news, length) in [
+      ("Put back in the scores", "Put it back", "The manager put this vacancy back", "7h"),
+      ("Put back on the clock", "Restart the clock", "The manager restarted the clock", "9h"),
+    ] {
+      tab.click("More")
+      tab.click(item)
+      tab.type("Reason", "A mix-up")
+      tab.click(button)
+      expect tab.texts(css(".history p"))[0] == news and tab.texts(css(".stats dd"))[0] == length
+    }
   })
 }

@@ -114,7 +114,7 @@ pub proof fn a_strike_out_loses_nothing(
 }
 
 spec fn is_on_the_clock(ledger: Ledger, minute: Int, now: Minute) -> Bool {
-  ledger.status is not :void(_) and ledger.moved_out <= minute < ledger.end(now)
+  ledger.status is not :void(..) and ledger.moved_out <= minute < ledger.end(now)
 }
 
 spec fn was_ruled_on(ledger: Ledger, minute: Minute) -> Bool {

@@ -28,13 +28,16 @@ pub fn refusal(ledger: Ledger, entry: Entry) -> Text? {
     not ledger.offered_to.has(:crew(crew_id))
   }
 
+  claim if entry.event is :restored(_) { (result is none) == (ledger.status is :void(..)) }
+
   match entry.event {
+    :restored(_) => if ledger.status is :void(..) { none } else { "This vacancy isn't struck out." }
+    _ if ledger.status is :void(..) => "This vacancy was struck out as a mistake."
     :reopened(_) => if ledger.status is :empty {
       "This apartment is already on the clock."
     } else {
       none
     }
-    _ if ledger.status is :void(_) => "This vacancy was struck out as a mistake."
     :voided(_) => none
     :allowance_changed(was, hours, _) => allowance_refusal(ledger, was, hours)
     :contested(plea) => contest_refusal(ledger, entry.side, plea, entry.at)

@@ -68,6 +68,15 @@ test "a recall ends an offer, and starts the office's clock" {
     == "The office already has these keys."
 }
 
+test "an older history, which reopened a struck-out vacancy, still has its clock running" {
+  var ledger = being_painted()
+  for event in [Event.moved_in(20), Event.voided("Oops"), Event.reopened("No mistake")] {
+    ledger.apply(Entry { at: 30, by: "Manager", side: :office, event })
+  }
+
+  expect ledger.status is :empty and ledger.shares(100).values() == [10, 90]
+}
+
 // ## Random histories
 
 // Returns an event of each kind, about the last few minutes before `now`.
@@ -97,10 +106,11 @@ fn possible_events(edit dice: random.Rng, ledger: Ledger, now: Minute) -> List<E
     :contest_dropped(number),
     :ruled(number, Attribution { ..stated, span: ruled_on }),
     :reassigned(stated),
+    :restored("Because"),
   ]
 }
 
-const kinds_of_event = 15
+const kinds_of_event = 16
 const crew_ids: List<Text> = ["painters", "cleaners", "roofers"]
 const sides: List<Holder> = [:office, painters, cleaners, :crew("roofers")]
 
@@ -110,7 +120,8 @@ type ChessClock {
   holder: Holder = :office,
   held: List<Holder> = [],
   charged: List<Holder> = [],
-  stopped_at: Int? = none,
+  moved_in: Int? = none,
+  struck_out: Int? = none,
   allowances: Map<Text, Int> = Map(),
   ever_offered: Set<Holder> = Set(),
 }
@@ -125,9 +136,10 @@ fn ChessClock.note(edit self, side: Holder, event: Event) {
     :offered(to, _, _) => _ = @ever_offered.add(to)
     :accepted => @holder = side
     :recalled(_) => @holder = :office
-    :moved_in(at) => @stopped_at = at
-    :voided(_) => @stopped_at = @stopped_at else @charged.size
-    :reopened(_) => @stopped_at = none
+    :moved_in(at) => @moved_in = at
+    :reopened(_) => @moved_in = none
+    :voided(_) => @struck_out = @charged.size
+    :restored(_) => @struck_out = none
     :job_added(job) => @allowances[job.crew_id] = job.allowance
     :job_dropped(crew_id) => _ = @allowances.swap_remove(crew_id)
     :allowance_changed(job, hours, _) => @allowances[job.crew_id] = hours
@@ -140,7 +152,7 @@ fn ChessClock.note(edit self, side: Holder, event: Event) {
 
 fn ChessClock.expect_to_match(self, ledger: Ledger) {
   now = @charged.size
-  end = @stopped_at else now
+  end = (@moved_in else @struck_out) else now
   stretches = ledger.stretches(now)
   expect stretches.flat_map(it => List.filled(it.span.length(), it.held_by)) == @held[..end]
   expect stretches.flat_map(it => List.filled(it.span.length(), it.charged_to)) == @charged[..end]

@@ -71,6 +71,7 @@ pub fn takes_the_manager(ledger: Ledger, entry: Entry) -> Bool {
     | :recalled(_)
     | :voided(_)
     | :reopened(_)
+    | :restored(_)
 }
 
 pub fn overlaps_another(db: State, id: Str, now: SavedVacancy?) -> Bool {

@@ -49,7 +49,7 @@ pub VacancyIndexes is store.Indexes<Text, SavedVacancy> {
   fn add_keys(edit self, _id: Text, saved: SavedVacancy) {
     @unit.add(unicode.name_key(saved.unit))
     ledger = Ledger.of(saved.history)
-    if ledger.status is :void(_) { return }
+    if ledger.status is :void(..) { return }
     @ended.add(ledger.ended() else forever)
     if ledger.handoff is some(handoff) and saved.chased_move != ledger.key_moves {
       @overdue.add(moment_of(handoff.due))

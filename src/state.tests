@@ -118,6 +118,16 @@ test "only the manager overrules the clock" {
   expect not may_add(:office, :office, event)
 }
 
+test "only the manager undoes a strike-out" {
+  var before = starting_state(), saved = on_offer
+  saved.history.entries.push(entry_by(:office, :voided("Oops")))
+  before.vacancies.put("maple", saved)
+
+  role = each(Role.office, Role.manager)
+  saved.history.entries.push(entry_by(:office, :restored("No mistake"), at: 100))
+  expect is_allowed_from(before, role, db => db.vacancies.put("maple", saved)) == (role is :manager)
+}
+
 test "only the manager's move-in takes over an hour from a crew" {
   var before = starting_state(), saved = on_offer
   saved.history.entries.push(Entry { at: 30, by: "Pat", side: :crew("painters"), event: :accepted })

@@ -1,7 +1,7 @@
 // Empty apartments, from move-out to move-in.
 import calls { Edit, Seen }
 import server/backend { Staff, Tx, User }
-import ../share/history { History, Job, Reason, is_one_job_each }
+import ../share/history { Event, History, Job, Reason, is_one_job_each }
 import ../share/ledger { Keys, Ledger, Status }
 import ../share/minutes { Minute, forever, minute_of }
 import ../share/rent { Rent }
@@ -77,6 +77,9 @@ export mutation strike_out(edit db: State, edit tx: Tx, seen: Seen<Keys>, reason
   journal.move_keys(edit db, tx, seen, :voided(reason))
 }
 
+// Undoes a strike-out if there is one, and otherwise the move-in.
 export mutation reopen(edit db: State, edit tx: Tx, seen: Seen<Keys>, reason: Reason) {
-  journal.move_keys(edit db, tx, seen, :reopened(reason))
+  is_struck_out = journal.ledger_of(db, seen.value.vacancy_id).status is :void(..)
+  event = if is_struck_out { Event.restored(reason) } else { Event.reopened(reason) }
+  journal.move_keys(edit db, tx, seen, event)
 }

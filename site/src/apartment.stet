@@ -24,7 +24,7 @@ pub fn Apartment.of(sent: Vacancy) -> Apartment {
 pub fn Apartment.as_of(self, minute: Minute) -> Apartment? {
   earlier = @history.as_of(minute)
   ledger = Ledger.of(earlier)
-  if minute < ledger.moved_out or ledger.status is :void(_) { return none }
+  if minute < ledger.moved_out or ledger.status is :void(..) { return none }
   Apartment { id: @id, unit: @unit, rent: @rent, history: earlier, ledger }
 }
 

@@ -62,7 +62,7 @@ fn dates(ledger: Ledger) -> Text {
   match ledger.status {
     :empty => "Empty since {moved_out}"
     :occupied(since) => "Empty from {moved_out} to {now.describe(since)}"
-    :void(_) => "Struck out as a mistake, so none of this time counts"
+    :void(..) => "Struck out as a mistake, so none of this time counts"
   }
 }
 

@@ -18,7 +18,7 @@ fn ListRow.of(summary: Summary, at: Minute) -> ListRow {
   (status, end) = match summary.status {
     :empty => ("Empty", max(at, summary.moved_out))
     :occupied(since) => ("Moved in", since)
-    :void(_) => ("Struck out", summary.moved_out)
+    :void(..) => ("Struck out", summary.moved_out)
   }
 
   length = end - summary.moved_out

@@ -34,6 +34,7 @@ pub fn headline(entry: Entry, roster: Roster) -> Text {
     :moved_in(at) => "The new tenant moved in on {now.describe(at)}"
     :voided(_) => "The manager struck out this vacancy"
     :reopened(_) => "The manager restarted the clock"
+    :restored(_) => "The manager put this vacancy back"
     :job_added(job) => "{roster.name(:crew(job.crew_id))} got a job, with {job.allowance}h allowed"
     :contested(plea) => "{who} contested {in_hours(plea.span.length())}"
     :contest_dropped(_) => "{who} dropped a contest"
@@ -51,7 +52,7 @@ pub fn remark(event: Event) -> Text {
   match event {
     :offered(_, note, _) => note
     :sent_back(reason) | :recalled(reason) | :voided(reason) | :reopened(reason) => reason
-    :allowance_changed(_, _, reason) => reason
+    :restored(reason) | :allowance_changed(_, _, reason) => reason
     :contested(stated) | :ruled(_, stated) | :reassigned(stated) => stated.reason
     :job_added(job) => job.work
     :accepted | :withdrawn | :moved_in(_) | :job_dropped(_) | :contest_dropped(_) => ""

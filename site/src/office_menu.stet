@@ -10,7 +10,7 @@ import ./holders { Roster }
 import ./office_dialogs { DetailsDialog, MoveInDialog }
 import ./plan_dialogs { NewJobDialog }
 
-type Errand = move_in | correct | add_job | recall | strike_out | reopen
+type Errand = move_in | correct | add_job | recall | strike_out | restore | reopen
 
 pub view OfficeMenu(shown: Apartment, roster: Roster, is_manager: Bool) {
   live is_empty = shown.ledger.status is :empty
@@ -27,12 +27,14 @@ pub view OfficeMenu(shown: Apartment, roster: Roster, is_manager: Bool) {
         <menus.MenuItem on.click={@errand = :add_job}>"Add a job"</menus.MenuItem>
       }
       if is_manager {
-        if not @is_empty {
+        if shown.ledger.status is :void(_, true) {
+          <menus.MenuItem on.click={@errand = :restore}>"Put back in the scores"</menus.MenuItem>
+        } else if not @is_empty {
           <menus.MenuItem on.click={@errand = :reopen}>"Put back on the clock"</menus.MenuItem>
         } else if shown.ledger.holder() is not :office {
           <menus.MenuItem on.click={@errand = :recall}>"Recall the keys"</menus.MenuItem>
         }
-        if shown.ledger.status is not :void(_) {
+        if shown.ledger.status is not :void(..) {
           <menus.MenuItem on.click={@errand = :strike_out}>
             "Strike out as a mistake"
           </menus.MenuItem>
@@ -68,6 +70,13 @@ view ErrandDialog(errand: Errand, shown: Apartment, roster: Roster, on.close) {
       detail="It leaves the wall and the scores. Its history stays, and you can put it back."
       submit="Strike out"
       on.send={await Server.vacancies.strike_out(@decision.seen, value)}
+      on.close={on.close()}
+    />
+    :restore => <ReasonDialog
+      title="Put {shown.unit} back in the scores"
+      detail="It counts again as it did before, and its move-in stands."
+      submit="Put it back"
+      on.send={await Server.vacancies.reopen(@decision.seen, value)}
       on.close={on.close()}
     />
     :reopen => <ReasonDialog

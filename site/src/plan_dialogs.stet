@@ -52,7 +52,7 @@ pub view NewJobDialog(shown: Apartment, roster: Roster, on.close) {
 pub view JobMenu(shown: Apartment, job: Job, roster: Roster, is_manager: Bool) {
   live owner = Holder.crew(job.crew_id)
   live may_drop = shown.ledger.status is :empty and not shown.ledger.is_involved(@owner)
-  live may_change = is_manager and shown.ledger.status is not :void(_)
+  live may_change = is_manager and shown.ledger.status is not :void(..)
   live decision = calls.deciding_on(job)
   var is_changing = false
 
