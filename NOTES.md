@@ -44,6 +44,7 @@
 - A season lasts until the manager starts the next. A job counts in the season in which its crew last gave up the keys, so a late ruling or a second turn can still change a past season.
 - Before the first move-out, the manager can load sample apartments. They're the one exception to rule 6: they come with a past, and she can delete them.
 - A replay shows each handoff, ruling and move-in at the time that it was recorded.
-- The wall shows eight vacancies at a time, and turns its own pages if more than that are empty. Its alert names the three overdue handoffs that have waited longest, and counts the rest. The Contests screen has every open contest, and the settled ones from the last 30 vacancies that had any.
+- The wall shows eight vacancies at a time, and turns its own pages if more than that are empty. Its alert names the three overdue handoffs that have waited longest, and counts the rest. On a screen of 1280 by 720 or more, it all fits without scrolling: the ranking stays in one row, and long names are cut short.
+- The Contests screen has every open contest, and the settled ones from the last 30 vacancies that had any.
 - A retired crew gets no new jobs, and keeps the ones that it has.
 - A sign-in lasts 30 days, the wall's included.

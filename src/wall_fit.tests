@@ -37,7 +37,7 @@ const long_name = "Montgomery and Daughters of Northwood,"
 
 test "the whole wall is on the screen, whatever the names and the number of crews" {
   set_time_limit(5m)
-  (crew_count, name) = (each(2, 6, 16), each("Elm", long_name))
+  (crew_count, name) = (each(2, 6, 7, 16), each("Elm", long_name))
   play(() => {
     property = new_property()
     manager = copy property.manager

@@ -27,6 +27,12 @@ p { color: var(--muted-foreground); font-size: 0.95em }
 .gauge i { display: block; height: 100%; border-radius: inherit; background: var(--holder); box-shadow: 0 0 0.7em var(--holder) }
 .gauge::after { content: ""; position: absolute; inset-block: -0.25em; inset-inline-start: 66.67%; width: 2px; background: var(--foreground) }
 
+/* A second row would push the strips off the screen, so with over seven crews the cards shrink. */
+@media (width > 60rem) {
+  .ranking { grid-template-columns: none; grid-auto-columns: minmax(0, 1fr); grid-auto-flow: column; font-size: min(1em, 100vw / var(--cards) / 12.5) }
+  .name { display: -webkit-box; overflow: hidden; -webkit-box-orient: vertical; -webkit-line-clamp: 2 }
+}
+
 @media (max-width: 48rem) {
   .figure b { display: block; font-size: 2.4em }
 }

@@ -11,11 +11,15 @@ pub view Ranking(apartments: List<Apartment>, roster: Roster, season: Span, at: 
     it => not it.profile.is_retired and not @standings.any(ranked => ranked.crew_id == it.id)
   )
 
-  <ol class="ranking" aria-label="Crews, by time against allowance">
+  <ol
+    class="ranking"
+    aria-label="Crews, by time against allowance"
+    style.--cards={@standings.size + @unranked.size + 1}
+  >
     for standing in @standings { <CrewScore standing={standing} roster={roster}/> }
     for waiting in @unranked {
       <li class="unranked {roster.color(:crew(waiting.id))}">
-        <h2>{waiting.profile.name}</h2>
+        <h2 class="name">{waiting.profile.name}</h2>
         <p class="figure"><b>"–"</b></p>
         <p>"No job finished yet"</p>
       </li>
@@ -34,7 +38,7 @@ view CrewScore(standing: Standing, roster: Roster) {
     class.leader={standing.rank == 1}
     class.over={standing.percent > 100}
   >
-    <h2><span class="rank">{standing.rank}</span>" {roster.name(@holder)}"</h2>
+    <h2><span class="rank">{standing.rank}</span><span class="name">" {roster.name(@holder)}"</span></h2>
     <p class="figure"><b>"{standing.percent}%"</b>" of allowance"</p>
     <div class="gauge"><i style.width="{min(standing.percent, 150) * 2 / 3}%"></i></div>
     <p class="tally">

@@ -38,6 +38,12 @@ footer {
 
 footer select { width: auto }
 
+/* Nobody scrolls a wall, so on a TV it's just as tall as the screen, and the strips close up to fit. */
+@media (width > 60rem) and (min-height: 44rem) {
+  .wall { height: 100dvh }
+  h1 { overflow: hidden; text-overflow: ellipsis; white-space: nowrap }
+}
+
 @media (max-width: 48rem) {
   .wall { padding: 1.2em 1em 0; font-size: 14px }
 }
