@@ -88,3 +88,13 @@ test "a crew gets no credit for a job whose keys were recalled" {
   ledger.apply(Entry { at: 60, by: "Manager", side: :office, event: :recalled("Never came") })
   expect ranking([ledger], 900).is_empty()
 }
+
+test "a recall after the tenant moved in doesn't cost a crew its job" {
+  // A recall in the very minute of the move-in was recorded first, so it stands.
+  recalled_at = each(300, 301)
+  var ledger = turnover([(0, "painters")])
+  ledger.apply(Entry { at: recalled_at, by: "Manager", side: :office, event: :recalled("Kept") })
+  ledger.apply(Entry { at: 400, by: "Manager", side: :office, event: :moved_in(300) })
+  expect ranking([ledger], 900).join("")
+    == if recalled_at == 300 { "" } else { "1 painters 50% 1/1" }
+}
