@@ -1,6 +1,7 @@
 import random
 import ../share/history { Attribution, Event, History, Job }
 import ../share/minutes { Minute, Span }
+import ../share/scores
 
 const painters = Holder.crew("painters")
 const cleaners = Holder.crew("cleaners")
@@ -170,6 +171,23 @@ fn ChessClock.expect_to_match(self, ledger: Ledger) {
   }
 }
 
+// However late a move-in is recorded, each job ends as it would have if that had been done on time.
+fn expect_lateness_to_change_no_job(past: History, moved_in: Minute) {
+  var prompt = past.as_of(moved_in)
+  prompt.entries.push(Entry {
+    at: moved_in,
+    by: "Someone",
+    side: :office,
+    event: :moved_in(moved_in),
+  })
+
+  expected = scores.of_jobs(Ledger.of(prompt), moved_in)
+  for score in scores.of_jobs(Ledger.of(past), past.latest()) {
+    same_job = expected.first_where(it => it.job.crew_id == score.job.crew_id)
+    expect score.stage == (same_job?.stage else :waiting)
+  }
+}
+
 // Has anyone try anything, and checks each entry that the referee lets in. Returns their kinds.
 fn play_random_history(seed: u32) -> Set<Int> {
   var dice = random.new(seed), ledger = new_ledger(), model = ChessClock {}, kinds = Set<Int>()
@@ -192,6 +210,7 @@ fn play_random_history(seed: u32) -> Set<Int> {
     ledger = Ledger.of(past)
     model.note(entry.side, event)
     model.expect_to_match(ledger)
+    if event is :moved_in(at) { expect_lateness_to_change_no_job(past, at) }
     _ = kinds.add(kind)
   }
 
