@@ -36,7 +36,7 @@
 - The manager can take keys back to the office at any time, with a reason. That ends any offer of them.
 - The office can add a job while an apartment is empty, and drop one until its crew is first offered the keys or charged time, even if that offer is then sent back or withdrawn. The manager can change an allowance even after move-in, with a reason.
 - A crew's score is its charged time over its allowances, as a percentage that's rounded up. The lowest ranks first, and equal scores share a rank.
-- A job counts once its crew has passed the keys on or the tenant has moved in. One that hasn't begun, is under way or was recalled counts only if it's over its allowance. A turn that began at the move-in or later counts for nothing. The office isn't ranked.
+- A job counts once its crew has passed the keys on or the tenant has moved in. One that hasn't begun, is under way or was recalled counts only if it's over its allowance. A turn that began at the move-in or later counts for nothing, and nor does a recall that came after it. The office isn't ranked.
 - Contested time stays with the crew until the manager rules, and she can't move it any other way meanwhile. She can give all or part of it to the office or another crew, or leave it where it is.
 - A crew can drop its open contest. It can't contest the same time again once she has ruled.
 - Time can be contested and reassigned after move-in, with no deadline. The office can't contest time.

@@ -30,7 +30,11 @@ fn stage_of(ledger: Ledger, owner: Holder) -> Stage {
   turns = ledger.timeline.turns.filter(turn => ended is not some(end) or turn.since < end)
   last = turns.find_last_where(turn => turn.holder == owner) else return :waiting
   until = (turns.get(last + 1)?.since else ended) else return :under_way
-  if ledger.recalled_turns.has(last) { :recalled(until) } else { :done(until) }
+
+  // A recall that came after the move-in isn't what ended the turn.
+  was_recalled =
+    ledger.recalled_turns.has(last) and ledger.timeline.turns.get(last + 1)?.since == until
+  if was_recalled { :recalled(until) } else { :done(until) }
 }
 
 // One crew's totals for the jobs that count.
