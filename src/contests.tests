@@ -190,3 +190,22 @@ test "a contest that's turned down or dropped is listed as settled" with test_ta
     expect outcomes[1].starts_with("The manager left it with Painters.")
   })
 }
+
+test "a ruling on an earlier stretch leaves a half-written contest as it was" with test_tabs {
+  play(() => {
+    property = new_property()
+    id = painted_slowly(property)
+    property.pat.send(Server.contests.raise(id, hours(property, 12, 14, :office)))
+    property.pass(id, :cleaners, :painters)
+    wait(50m)
+
+    tab = property.pat.open_tab("/apartments/{id}")
+    tab.click("Contest time")
+    tab.type("From", "2027-03-01T23:10")
+    tab.type("Reason", "No power")
+    property.manager.send(Server.contests.rule(id, 0, hours(property, 12, 14, :office)))
+    wait(2s)
+    expect ["From", "Until", "Reason"].map(label => tab.value(label))
+      == ["2027-03-01T23:10", "2027-03-01T23:50", "No power"]
+  })
+}
