@@ -57,7 +57,7 @@ view ErrandDialog(errand: Errand, shown: Apartment, roster: Roster, on.close) {
       on.close={on.close()}
     />
     :correct => <DetailsDialog shown={shown} key={shown.id} on.close={on.close()}/>
-    :add_job => <NewJobDialog shown={shown} roster={roster} on.close={on.close()}/>
+    :add_job => <NewJobDialog shown={shown} key={shown.id} roster={roster} on.close={on.close()}/>
     :recall => <ReasonDialog
       title="Recall the keys to the office"
       detail="The office's clock starts now. The crew keeps the hours that it has run up, and its job isn't counted as done."

@@ -10,7 +10,8 @@ import ./forms { Field, FormButtons, FormDialog, ReasonField }
 import ./holders { Roster }
 
 pub view NewJobDialog(shown: Apartment, roster: Roster, on.close) {
-  live idle = roster.crews.filter(
+  // This stays as it was when the form opened, so that the suggestions can't become another crew's.
+  var idle = roster.crews.filter(
     it => not it.profile.is_retired and shown.ledger.job_of(:crew(it.id)) is none
   )
   var chosen_id = ""

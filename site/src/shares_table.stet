@@ -10,8 +10,9 @@ import ./holders { HolderName, Roster }
 import ./now
 import ./plan_dialogs { JobMenu }
 
-// `place` is the holder's position among the ledger's parties, and so among its jobs.
-data ShareRow { place: Int, name: Text, minutes: Int, rent_lost: Int }
+// `place` is the holder's position among the ledger's parties, and so among its jobs. Dropping a
+// job changes that, so a row and its open form go by `id`.
+data ShareRow { id: Text, place: Int, name: Text, minutes: Int, rent_lost: Int }
 
 ShareRow is fields.Fields
 
@@ -26,6 +27,7 @@ fn rows_of(shown: Apartment, roster: Roster, at: Minute) -> List<ShareRow> {
   lengths = shown.ledger.share_rows(at)
   losses = rent.split(shown.rent else 0, lengths)
   List.filled_by(lengths.size, place => ShareRow {
+    id: shown.ledger.jobs.get(place)?.crew_id else "office",
     place,
     name: roster.name(parties[place]),
     minutes: lengths[place],
@@ -45,7 +47,7 @@ pub view SharesTable(shown: Apartment, roster: Roster, me: Viewer) {
     data_table.column("verdict", "Result", has_data: false),
     data_table.actions_column("Change"),
   ]
-  live table = data_table.table(@rows, row => "{row.place}", @columns)
+  live table = data_table.table(@rows, row => row.id, @columns)
 
   <data_table.Table table={@table} label="Shares" class="shares">
     view cell(row, field) {

@@ -21,15 +21,17 @@ pub view StatementDialog(
   on.send: Statement,
   on.close,
 ) {
+  // These stay as they were when it opened, since a ruling meanwhile could renumber them.
+  var choices = stretches
   var picked = stretches.size - 1
 
   <FormDialog title={title} on.close={on.close()}>
     <p class="muted">{detail}</p>
-    if stretches.size > 1 {
+    if @choices.size > 1 {
       <label>
         "Stretch"
         <select value={edit @picked}>
-          for i, stretch in stretches key i {
+          for i, stretch in @choices key i {
             <option value={i}>
               "{roster.name(stretch.charged_to)}, {in_hours(stretch.span.length())} from {now.describe(stretch.span.from)}"
             </option>
@@ -37,7 +39,7 @@ pub view StatementDialog(
         </select>
       </label>
     }
-    if stretches.get(@picked) is some(stretch) {
+    if @choices.get(@picked) is some(stretch) {
       <StatementForm
         key={stretch.span.from}
         span={stretch.span}
