@@ -63,3 +63,16 @@ test "a wall whose clock jumps is put right within 15 minutes, and stays right t
     expect wall.texts(css(".length")) == ["1h 35m"]
   })
 }
+
+test "a move-in that's recorded just after the device's clock jumps has the right time"
+    with DeviceClock = WrongClock { error: -3h, from: five_past_ten } {
+  play(() => {
+    property = new_property()
+    id = property.move_out("Maple 1", ago: 9h)
+    tab = property.olive.open_tab("/apartments/{id}")
+    wait(6m)
+    tab.click("Record the move-in")
+    tab.click("Stop the clock")
+    expect property.shares(id) == [546, 0, 0]
+  })
+}
