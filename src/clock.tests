@@ -76,3 +76,34 @@ test "a move-in that's recorded just after the device's clock jumps has the righ
     expect property.shares(id) == [546, 0, 0]
   })
 }
+
+const errors: List<Duration> = [0s, -48h, 2m, 0s, -2m, 1h]
+
+// Every other minute, it's out by the next of `errors`.
+data JumpyClock {}
+
+JumpyClock is DeviceClock {
+  fn now(self) -> Moment {
+    Clock.now() + errors[Clock.now().seconds() / 120 % errors.size]
+  }
+}
+
+test "however a device's clock jumps, the page has the right time as soon as it can ask"
+    with DeviceClock = JumpyClock {} {
+  set_time_limit(3m)
+  play(() => {
+    tab = new_property().olive.open_tab("/apartments/new")
+    wait(5s)
+    for jump in 1..=errors.size {
+      wait(2m)
+      expect tab.value("Moved out") == "2027-03-01T10:{(jump * 2).zero_pad(2)}"
+    }
+
+    // This jump comes at 10:14, in an outage.
+    tab.set_network(:offline)
+    wait(3m)
+    tab.set_network(:ok)
+    wait(30s)
+    expect tab.value("Moved out") == "2027-03-01T10:15"
+  })
+}
