@@ -62,7 +62,7 @@ Every save is checked against the rules above, and against these, which aren't p
 - Which routes each role may call, and that no other route tells a crew member a rent or an email address.
 - Which jobs count toward a score, the ranking, seasons, replay and mail.
 - Every screen and its figures, and what happens with stale screens, races, lost replies and crashes.
-- The correction for a device whose clock is ahead, is behind or jumps. A jump can take 15 minutes to put right.
+- The correction for a device whose clock is ahead, is behind or jumps. A jump is put right as soon as the server can be reached.
 - Size. The wall is tried in Chromium with 300 vacancies, 40 of them empty and overdue, and the built server with 1,000. The wall's fit on the screen is tried with up to 16 crews, and with the longest names.
 
 ## Finding your way

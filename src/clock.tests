@@ -49,7 +49,7 @@ test "on a device that's behind, the forms suggest the server's time"
 
 const five_past_ten = time.parse("2027-03-01T10:05:00Z") else panic("it's a valid time")
 
-test "a wall whose clock jumps is put right within 15 minutes, and stays right through an outage"
+test "a wall whose clock jumps is put right, and stays right through an outage"
     with DeviceClock = WrongClock { error: 3h, from: five_past_ten } {
   set_time_limit(3m)
   play(() => {

@@ -24,22 +24,31 @@ pub live minute = minute_of(@moment)
 
 // The clocks run for as long as this is drawn.
 pub view Clockwork() {
+  // How often the device's clock has been set, or the device has slept.
+  var jumps = 0
+
   task tick {
+    var last_tick = DeviceClock.now()
     loop {
       @device_time = DeviceClock.now()
+      if not (0s <= @device_time - last_tick <= 10s) { @jumps += 1 }
+      last_tick = @device_time
       await sleep(@moment.round_down(1s) + 1s - @moment)
     }
   }
 
   task correct {
+    restart on @jumps
+
     loop {
-      // In an outage, the last correction will do.
+      // In an outage, the last correction has to do.
       if (some(await Server.clock.now()) catch _ { none }) is some(server_time) {
         @device_time = DeviceClock.now()
         @correction = server_time - @device_time
+        await sleep(15m)
+      } else {
+        await sleep(10s)
       }
-
-      await sleep(15m)
     }
   }
 }
