@@ -38,7 +38,9 @@ view CrewScore(standing: Standing, roster: Roster) {
     class.leader={standing.rank == 1}
     class.over={standing.percent > 100}
   >
-    <h2><span class="rank">{standing.rank}</span><span class="name">" {roster.name(@holder)}"</span></h2>
+    <h2>
+      <span class="rank">{standing.rank}</span><span class="name">" {roster.name(@holder)}"</span>
+    </h2>
     <p class="figure"><b>"{standing.percent}%"</b>" of allowance"</p>
     <div class="gauge"><i style.width="{min(standing.percent, 150) * 2 / 3}%"></i></div>
     <p class="tally">
