@@ -2,9 +2,16 @@
 
 ## Open questions
 - **What does withdrawing a handoff do to the clock?** The brief says that the sender's clock runs "until the handoff is accepted or withdrawn". A sender who withdraws still holds the keys, and every hour has to be someone's, so here the handoff ends and their clock goes on. The same goes for keys that are sent back.
-- **How much may the office's late move-in take from a crew?** The brief lets only the manager reassign time, and doesn't mention late move-ins. Here the office gets an hour, so that a clerk can show a tenant in before recording it.
+- **How much may the office's late move-in take from a crew?** The brief lets only the manager reassign time, and doesn't mention late move-ins. Here the office gets an hour, so that a clerk can show a tenant in before recording it. That hour can turn a late job into one that's on time.
+- **May the office change a plan that the manager has a say in?** Until a crew is offered the keys, the office can drop its job. So it can undo an allowance that she set, by adding the job again with another. It can also drop a crew that an open contest blames, and she then can't give that crew the time until the job is back, which after a move-in means reopening the vacancy. The history shows each step. The alternative is to keep any job that she has changed or a contest names.
+- **Is the office trusted with the crews' accounts?** It can invite a second address of its own to a crew, under any name, and accept keys for that crew. Anyone can also change their own name, and a history keeps only the name. The alternative is that only the manager puts people on crews and names them.
+- **Should a job with next to no time count?** A crew that accepts the keys and passes them straight on scores 0% and "on time", and ranks first if that's its only job. The alternative is a least number of jobs, or a way for the manager to leave one out.
+- **Should the manager be able to correct a date?** A move-out's can't be changed, so a wrong one means striking out the vacancy, and losing its turns from the scores. A move-in's is changed by reopening, which is refused once that apartment has a later vacancy.
+- **Should apartments come from a list?** They're typed, and names that differ by more than case or outer spaces are different apartments. So "Maple 1" and "Maple #1" can both be on the clock, as can "Maple 1" with two spaces.
+- **Should a history have a limit?** It has none, so a crew member with a script can slow everyone down. After 2,000 contests in one apartment, each change to it took 46 ms, and each screen that listed it loaded 1 MB. Disabling the account and striking out the vacancy ends that.
 - **Do nights and weekends count?** The brief says every hour, so they do. Allowances are in hours on the clock, and not in working hours.
-- **Can crews see the wall?** It shows rent, so it has a switch that hides the money. Where it hangs is up to the manager.
+- **Can crews see the wall?** It shows rent, so it has a switch that hides the money. Anyone who can touch that screen can switch it back, or follow a link to a rent. Where crews can reach it, sign it in as a crew member with no crew, who is never sent a rent.
+- **Should the wall stay signed in?** Its sign-in ends after 30 days like any other, and it then shows the sign-in form until someone comes. The alternative is a longer sign-in for everyone.
 
 ## Rules that always hold
 1. Every minute from move-out to move-in belongs to exactly one crew or the office, so the shares add up to the whole vacancy. So do the shares of the lost rent.
@@ -22,7 +29,7 @@
 | A visitor | The sign-in form | Nothing. People join by invitation |
 | A crew member | Every apartment, history and score, but no money | Passes, accepts and sends back their crew's keys, and contests its time |
 | A wall display | The same, with the money | Nothing, so it can be left signed in |
-| The office | The same, and people's email addresses | Records move-outs, move-ins and rents, adds jobs, handles the office's keys, and invites crew members |
+| The office | The same, and people's email addresses | Records move-outs, move-ins and rents, adds jobs, handles the office's keys, invites crew members, and can disable them or a wall display |
 | The manager | Everything | All that the office does. She also rules on time, and sets allowances, crews, seasons and roles |
 
 ## Other rules
@@ -44,7 +51,7 @@
 - A season lasts until the manager starts the next. A job counts in the season in which its crew last gave up the keys, so a late ruling or a second turn can still change a past season.
 - Before the first move-out, the manager can load sample apartments. They're the one exception to rule 6: they come with a past, and she can delete them.
 - A replay shows each handoff, ruling and move-in at the time that it was recorded.
-- The wall shows eight vacancies at a time, and turns its own pages if more than that are empty. Its alert names the three overdue handoffs that have waited longest, and counts the rest. On a screen of 1280 by 720 or more, it all fits without scrolling: the ranking stays in one row, and long names are cut short.
+- The wall shows eight vacancies at a time, and turns its own pages if more than that are empty. Its alert names the three overdue handoffs that have waited longest, and counts the rest. On a screen of 1280 by 720 or more, it all fits without scrolling: the ranking stays in one row, whose print shrinks with over seven crews, and long names are cut short.
 - The Contests screen has every open contest, and the settled ones from the last 30 vacancies that had any.
 - A retired crew gets no new jobs, and keeps the ones that it has.
-- A sign-in lasts 30 days, the wall's included.
+- A sign-in lasts 30 days.

@@ -26,11 +26,12 @@ About the figures, in share/ and site/src/shares_table.stet:
 - A score reads as over 100% exactly when its time is over its allowance.
 
 About every change that the server can make, apart from loading and clearing the sample, in src/state.stet and src/soundness.stet:
-- A history is only added to, and nobody writes in it for another side or with a false time. Its entries are played through in order, each of them once.
+- A history is only added to. Each entry has the time at which it was saved, and the side that its writer was on, which the office decides. The writer's name isn't covered.
+- A history's entries are played through in order, each of them once.
 - A real vacancy's history starts out sound and stays so. That means that its entries are in order, everyone who is charged time has exactly one row in the shares table, and an open contest's time is still charged to its crew.
 - Only the holder offers or withdraws the keys, and only the receiver accepts them or sends them back.
 - A crew contests only time that's charged to it, and only an open contest is ruled on.
-- Only the manager rules, reassigns time, recalls keys, strikes out, puts back or reopens a vacancy, edits a job's allowance or edits a crew.
+- Only the manager rules, reassigns time, recalls keys, strikes out, puts back or reopens a vacancy, edits a job's allowance or edits a crew. But until a crew is offered the keys, the office can drop its job and add it again with another allowance.
 
 About what each of those entries does, in src/promises.stet and share/ledger.stet:
 - The keys change hands only by an acceptance or a recall, and the clock runs for whoever has them. No entry changes who held them before it.
@@ -46,22 +47,22 @@ About rents, in src/access.stet and src/privacy.stet:
 
 ### Where the proofs stop
 - They take the store's word for its rows, and the sign-in's for who is calling. They say nothing of a call that panics.
-- They're mostly about what can't happen. The referee is proved to let in the receiver's answer and the sender's withdrawal, but that a fair request succeeds is otherwise only tested.
+- They're mostly about what can't happen. The referee is proved to let in the receiver's answer, the sender's withdrawal and the undoing of a strike-out, but that a fair request succeeds is otherwise only tested.
 - The promises are about one entry, and assume the rules in src/state.stet. If one of those were removed, a test would notice, but the promises' proofs wouldn't.
 - They start from the entry that's saved, and end at the figures. Making that entry from a form, and drawing the figures, are only tested.
 - The proof about replies leaves out other queries, mutations, mail and timing.
 
 ## What's checked at run time
 Every save is checked against the rules above, and against these, which aren't proved:
-- An apartment is never empty twice at once.
+- No two vacancies with the same apartment's name overlap. Case and outer spaces aside, another spelling is another apartment.
 - Only the office or the manager opens or renames a vacancy, sets a rent or someone else's name, or puts someone on a crew. Only the manager changes the seasons or the time to answer.
 - The sample's histories are sound. So are those that another release saved, or the server doesn't start.
 
 ## What's only tested
-- That a whole history comes out as on a plain chess clock. The random histories have every kind of entry.
+- That a whole history comes out as on a plain chess clock. The random histories have every kind of entry. In them, a move-in that's recorded late also has to end each job as a prompt one would.
 - Which routes each role may call, and that no other route tells a crew member a rent or an email address.
 - Which jobs count toward a score, the ranking, seasons, replay and mail.
-- Every screen and its figures, and what happens with stale screens, races, lost replies and crashes.
+- Every screen and its figures, and what happens with stale screens, forms that are open while others make changes, races, lost replies and crashes.
 - The correction for a device whose clock is ahead, is behind or jumps. A jump is put right as soon as the server can be reached.
 - Size. The wall is tried in Chromium with 300 vacancies, 40 of them empty and overdue, and the built server with 1,000. The wall's fit on the screen is tried with up to 16 crews, and with the longest names.
 
