@@ -1,8 +1,8 @@
 // What the crews and the manager can count on, each time that an entry is saved. Nothing calls
 // this file, and main.stet imports it so that it's proved.
 import ../share/crew { Holder }
-import ../share/history { Entry }
-import ../share/ledger { Ledger }
+import ../share/history { Entry, History }
+import ../share/ledger { Ledger, played }
 import ../share/minutes { Minute }
 import ./referee
 import ./rules
@@ -96,6 +96,24 @@ pub proof fn what_is_settled_stays_so(ledger: Ledger, latest: Minute, entry: Ent
   }
 }
 
+// This goes by the history itself, and not by what the ledger remembers of it.
+pub proof fn only_the_manager_undoes_her_allowance(
+  history: History,
+  ledger: Ledger,
+  entry: Entry,
+  next: Ledger,
+) {
+  require identical(played(history, history.entries.size), some(ledger))
+  require referee.refusal(ledger, entry) is none and leads_to(ledger, entry, next)
+  require not rules.takes_the_manager(ledger, entry)
+
+  claim every job in ledger.jobs {
+    if has_her_allowance(history, history.entries.size, job.crew_id) {
+      next.job_of(:crew(job.crew_id)) == ledger.job_of(:crew(job.crew_id))
+    }
+  }
+}
+
 // While a vacancy is struck out, the referee lets in nothing but what undoes that.
 pub proof fn a_strike_out_loses_nothing(
   ledger: Ledger,
@@ -120,4 +138,16 @@ spec fn is_on_the_clock(ledger: Ledger, minute: Int, now: Minute) -> Bool {
 spec fn was_ruled_on(ledger: Ledger, minute: Minute) -> Bool {
   ledger.timeline.reassignments.any(moved => moved.span.has(minute))
     or ledger.contests.any(it => it.outcome is :ruled(_) and it.plea.span.has(minute))
+}
+
+// Whether one of the first `count` entries changed that crew's allowance, and no later one of them
+// dropped its job.
+spec fn has_her_allowance(history: History, count: Int, crew_id: Text) -> Bool {
+  if count <= 0 { return false }
+  entry = history.entries.get(count - 1) else return false
+  match entry.event {
+    :allowance_changed(job, _, _) if job.crew_id == crew_id => true
+    :job_dropped(dropped) if dropped == crew_id => false
+    else => has_her_allowance(history, count - 1, crew_id)
+  }
 }
