@@ -31,13 +31,14 @@ About every change that the server can make, apart from loading and clearing the
 - A real vacancy's history starts out sound and stays so. That means that its entries are in order, everyone who is charged time has exactly one row in the shares table, and an open contest's time is still charged to its crew.
 - Only the holder offers or withdraws the keys, and only the receiver accepts them or sends them back.
 - A crew contests only time that's charged to it, and only an open contest is ruled on.
-- Only the manager rules, reassigns time, recalls keys, strikes out, puts back or reopens a vacancy, edits a job's allowance or edits a crew. But until a crew is offered the keys, the office can drop its job and add it again with another allowance.
+- Only the manager rules, reassigns time, recalls keys, strikes out, puts back or reopens a vacancy, edits a job's allowance or edits a crew.
 
 About what each of those entries does, in src/promises.stet and share/ledger.stet:
 - The keys change hands only by an acceptance or a recall, and the clock runs for whoever has them. No entry changes who held them before it.
 - The minutes that a ruling or a reassignment names go to whom the manager named, and no others move. Nothing else changes whose an earlier minute is.
 - A move-in takes away just the minutes from its date on. Nobody but the manager can take away a minute that she has ruled on, or one of a crew's that's over an hour old.
 - Once a crew has been offered the keys, its job can't be dropped, and only the manager can change it.
+- Once the manager has changed a job's allowance, nobody else can change it or drop that job.
 - A contest that's settled never changes.
 - A vacancy that's struck out and then put back has the move-in, turns, rulings and jobs that it had.
 

@@ -32,6 +32,7 @@ pub data Ledger {
   timeline: Timeline = Timeline {},
   handoff: Handoff? = none,
   offered_to: List<Holder> = [],  // the receiver of each offer so far, however it ended
+  adjusted_jobs: List<Text> = [],  // by crew: those whose allowance the manager has changed
   contests: List<Contest> = [],
   recalled_turns: List<Int> = [],  // by their places in the timeline
   key_moves: Int = 0,              // This tells one offer from a later one to the same crew.
@@ -121,10 +122,15 @@ pub fn Ledger.apply(edit self, entry: Entry) {
     }
     :reassigned(ruling) => @timeline.reassign(ruling.span, ruling.whose)
     :job_added(job) => @jobs.push(job)
-    :job_dropped(crew_id) => @jobs.retain(job => job.crew_id != crew_id)
-    :allowance_changed(was, hours, _) => if @jobs.find_where(job => job.crew_id == was.crew_id)
-        is some(place) {
-      @jobs[place].allowance = hours
+    :job_dropped(crew_id) => {
+      @jobs.retain(job => job.crew_id != crew_id)
+      @adjusted_jobs.retain(id => id != crew_id)
+    }
+    :allowance_changed(was, hours, _) => {
+      @adjusted_jobs.push(was.crew_id)
+      if @jobs.find_where(job => job.crew_id == was.crew_id) is some(place) {
+        @jobs[place].allowance = hours
+      }
     }
   }
 
@@ -165,6 +171,12 @@ pub fn Ledger.is_involved(self, holder: Holder) -> Bool {
     or @offered_to.has(holder)
     or @timeline.turns.any(turn => turn.holder == holder)
     or @timeline.reassignments.any(moved => moved.to == holder)
+}
+
+// Whether anyone may drop that crew's job. If it's in `adjusted_jobs`, only the manager may.
+pub fn Ledger.is_droppable(self, crew_id: Str) -> Bool {
+  owner = Holder.crew(crew_id)
+  @status is :empty and @job_of(owner) is not none and not @is_involved(owner)
 }
 
 pub fn Ledger.open_contests(self) -> List<Contest> { @contests.filter(it => it.outcome is :open) }

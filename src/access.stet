@@ -63,13 +63,24 @@ pub fn acting_side(db: State, tx: Tx, ledger: Ledger, event: Event, now: Minute)
     :offered(..) | :accepted | :sent_back(_) | :withdrawn => {}
     :contested(_) | :contest_dropped(_) => {}
     :moved_in(at) => check_may_move_in(tx.role, ledger, at, now)
-    :job_added(_) | :job_dropped(_) => check_office(tx.role)
+    :job_added(_) => check_office(tx.role)
+    :job_dropped(crew_id) => check_may_drop(tx.role, ledger, crew_id)
     :ruled(..) | :reassigned(_) | :allowance_changed(..) => check_manager(tx.role)
     :recalled(_) | :voided(_) | :reopened(_) | :restored(_) => check_manager(tx.role)
   }
 
   db.side_of(tx.user_id, tx.role)
     else fail calls.forbidden("This account isn't on a crew, so it can only watch.")
+}
+
+fn check_may_drop(rank: Int, ledger: Ledger, crew_id: Text) {
+  check_office(rank)
+
+  // The referee has better words for a job that not even the manager can drop.
+  if rank >= Role.manager.rank or not ledger.is_droppable(crew_id) { return }
+  if ledger.adjusted_jobs.has(crew_id) {
+    fail calls.forbidden("The manager has changed that job's allowance, so only she can drop it.")
+  }
 }
 
 fn check_may_move_in(rank: Int, ledger: Ledger, at: Minute, now: Minute) {

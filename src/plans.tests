@@ -107,6 +107,7 @@ test "the office can't undo the manager's cut, even from an earlier screen" with
     expect tab.is_visible("The manager has changed that job's allowance, so only she can drop it.")
     expect not tab.is_visible("Change the job for Painters")
     expect tab.is_visible("Change the job for Cleaners")
+    tab.close()
 
     property.pass(id, :office, :painters)
     wait(8h)

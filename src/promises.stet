@@ -112,6 +112,8 @@ pub proof fn only_the_manager_undoes_her_allowance(
       next.job_of(:crew(job.crew_id)) == ledger.job_of(:crew(job.crew_id))
     }
   }
+
+  remembers_her_allowances(history, history.entries.size)
 }
 
 // While a vacancy is struck out, the referee lets in nothing but what undoes that.
@@ -150,4 +152,14 @@ spec fn has_her_allowance(history: History, count: Int, crew_id: Text) -> Bool {
     :job_dropped(dropped) if dropped == crew_id => false
     else => has_her_allowance(history, count - 1, crew_id)
   }
+}
+
+proof fn remembers_her_allowances(history: History, count: Int) {
+  claim if played(history, count) is some(ledger) {
+    every crew_id: Text {
+      ledger.adjusted_jobs.has(crew_id) == has_her_allowance(history, count, crew_id)
+    }
+  }
+
+  if count > 0 { remembers_her_allowances(history, count - 1) }
 }

@@ -28,6 +28,9 @@ pub fn refusal(ledger: Ledger, entry: Entry) -> Text? {
     not ledger.offered_to.has(:crew(crew_id))
   }
 
+  // The page offers a drop by the same test.
+  claim if entry.event is :job_dropped(crew_id) { (result is none) == ledger.is_droppable(crew_id) }
+
   claim if entry.event is :restored(_) { (result is none) == (ledger.status is :void(..)) }
 
   match entry.event {

@@ -2,6 +2,7 @@ import random
 import ../share/history { Attribution, Event, History, Job }
 import ../share/minutes { Minute, Span }
 import ../share/scores
+import ./rules
 
 const painters = Holder.crew("painters")
 const cleaners = Holder.crew("cleaners")
@@ -124,6 +125,7 @@ type ChessClock {
   moved_in: Int? = none,
   struck_out: Int? = none,
   allowances: Map<Text, Int> = Map(),
+  changed_by_manager: Set<Text> = Set(),
   ever_offered: Set<Holder> = Set(),
 }
 
@@ -142,8 +144,14 @@ fn ChessClock.note(edit self, side: Holder, event: Event) {
     :voided(_) => @struck_out = @charged.size
     :restored(_) => @struck_out = none
     :job_added(job) => @allowances[job.crew_id] = job.allowance
-    :job_dropped(crew_id) => _ = @allowances.swap_remove(crew_id)
-    :allowance_changed(job, hours, _) => @allowances[job.crew_id] = hours
+    :job_dropped(crew_id) => {
+      _ = @allowances.swap_remove(crew_id)
+      _ = @changed_by_manager.swap_remove(crew_id)
+    }
+    :allowance_changed(job, hours, _) => {
+      @allowances[job.crew_id] = hours
+      _ = @changed_by_manager.add(job.crew_id)
+    }
     :ruled(_, ruling) | :reassigned(ruling) => for minute in ruling.span.from..ruling.span.to {
       @charged[minute] = ruling.whose
     }
@@ -205,6 +213,9 @@ fn play_random_history(seed: u32) -> Set<Int> {
     side = copy if dice.below(2) == 0 { likely } else { sides[dice.below(sides.size)] }
     entry = Entry { at: now, by: "Someone", side, event }
     if refusal(ledger, entry) is not none { continue }
+    if event is :job_dropped(crew_id) {
+      expect rules.takes_the_manager(ledger, entry) == model.changed_by_manager.has(crew_id)
+    }
 
     past.entries.push(entry)
     ledger = Ledger.of(past)

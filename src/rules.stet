@@ -65,6 +65,8 @@ pub fn takes_the_manager(ledger: Ledger, entry: Entry) -> Bool {
     return late_move_in.needs_manager(ledger, at, entry.at) is not none
   }
 
+  if entry.event is :job_dropped(crew_id) { return ledger.adjusted_jobs.has(crew_id) }
+
   entry.event is :ruled(..)
     | :reassigned(_)
     | :allowance_changed(..)

@@ -128,6 +128,21 @@ test "only the manager undoes a strike-out" {
   expect is_allowed_from(before, role, db => db.vacancies.put("maple", saved)) == (role is :manager)
 }
 
+test "only the manager drops a job whose allowance she has changed" {
+  var before = starting_state(), saved = on_offer
+  (role, is_changed) = (each(Role.office, Role.manager), each(false, true))
+  saved.history.entries.clear()
+  if is_changed {
+    cut = Event.allowance_changed(saved.history.jobs[0], 4, "One wall")
+    saved.history.entries.push(entry_by(:office, cut))
+  }
+
+  before.vacancies.put("maple", saved)
+  saved.history.entries.push(entry_by(:office, :job_dropped("painters"), at: 100))
+  expect is_allowed_from(before, role, db => db.vacancies.put("maple", saved))
+    == (role is :manager or not is_changed)
+}
+
 test "only the manager's move-in takes over an hour from a crew" {
   var before = starting_state(), saved = on_offer
   saved.history.entries.push(Entry { at: 30, by: "Pat", side: :crew("painters"), event: :accepted })
