@@ -3,6 +3,7 @@ import test_tabs { css }
 import server/scenarios { wait }
 import ./helpers { Property, Side, new_property }
 import ./main { play }
+import ./plans
 import ./vacancies
 
 with scenarios
@@ -121,6 +122,75 @@ test "of two rulings on one contest at once, just one is saved" {
     worked = tasks.map_index(2, i => property.manager.post_call(rulings[i]).status() == 200)
     expect worked[0] != worked[1]
     expect property.shares(id) == if worked[0] { [240, 600, 60] } else { [120, 600, 180] }
+  })
+}
+
+// ## The job of a crew that a contest names
+
+// The painters have had the keys since the move-out at 10:00, and nobody has offered them to the
+// cleaners. It's now 13:00.
+fn three_hours_in(property: Property) -> Text {
+  id = property.move_out("Maple 1")
+  property.pass(id, :office, :painters)
+  wait(3h)
+  id
+}
+
+const awaits_a_ruling =
+  "An open contest names that crew, so its job has to stay until that's settled."
+
+test "nobody drops the job of a crew that an open contest names" with test_tabs {
+  play(() => {
+    property = new_property()
+    id = three_hours_in(property)
+    property.pat.send(Server.contests.raise(id, hours(property, 10, 12, :cleaners)))
+    for person in [copy property.olive, copy property.manager] {
+      expect person.send(Server.plans.drop_job(id, property.cleaners)) fails e
+        and e.message == awaits_a_ruling
+    }
+
+    expect not property.olive.open_tab("/apartments/{id}").is_visible("Change the job for Cleaners")
+    tab = property.manager.open_tab("/apartments/{id}")
+    tab.click("Change the job for Cleaners")
+    expect tab.is_visible("Change the allowance") and not tab.is_visible("Drop this job")
+
+    property.manager.send(Server.contests.rule(id, 0, hours(property, 10, 12, :cleaners)))
+    expect property.shares(id) == [0, 60, 120]
+  })
+}
+
+test "a job can be dropped once no open contest names its crew" with test_tabs {
+  play(() => {
+    property = new_property()
+    id = three_hours_in(property)
+    property.pat.send(Server.contests.raise(id, hours(property, 10, 11, :cleaners)))
+    property.pat.send(Server.contests.raise(id, hours(property, 12, 13, :cleaners)))
+    property.pat.send(Server.contests.drop(id, 0))
+    expect property.olive.send(Server.plans.drop_job(id, property.cleaners)) fails e
+      and e.message == awaits_a_ruling
+
+    property.manager.send(Server.contests.rule(id, 1, hours(property, 12, 13, :office)))
+    tab = property.olive.open_tab("/apartments/{id}")
+    tab.click("Change the job for Cleaners")
+    tab.click("Drop this job")
+    expect property.ledger(id).parties() == [property.holder(:painters), :office]
+  })
+}
+
+test "of a contest that names a crew and a drop of its job at once, just one is saved" {
+  play(() => {
+    property = new_property()
+    id = three_hours_in(property)
+    raising = Server.contests.raise(id, hours(property, 10, 12, :cleaners))
+    dropping = Server.plans.drop_job(id, property.cleaners)
+    contest_place = each(0, 1)
+    worked = tasks.map_index(2, i => {
+      if i == contest_place { return property.pat.post_call(raising).status() == 200 }
+      property.olive.post_call(dropping).status() == 200
+    })
+
+    expect worked[0] != worked[1]
+    expect property.ledger(id).is_party(property.holder(:cleaners)) == worked[contest_place]
   })
 }
 
