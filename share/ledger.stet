@@ -31,7 +31,7 @@ pub data Ledger {
   status: Status = :empty,
   timeline: Timeline = Timeline {},
   handoff: Handoff? = none,
-  offered_to: List<Holder> = [],  // the receiver of each offer so far, however it ended
+  offered_to: List<Holder> = [],   // the receiver of each offer so far, however it ended
   adjusted_jobs: List<Text> = [],  // by crew: those whose allowance the manager has changed
   contests: List<Contest> = [],
   recalled_turns: List<Int> = [],  // by their places in the timeline

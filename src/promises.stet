@@ -116,6 +116,36 @@ pub proof fn only_the_manager_undoes_her_allowance(
   remembers_her_allowances(history, history.entries.size)
 }
 
+pub proof fn an_open_contest_can_be_granted(
+  ledger: Ledger,
+  latest: Minute,
+  entry: Entry,
+  next: Ledger,
+  later: Minute,
+) {
+  require is_sound_at(ledger, latest) and latest <= entry.at <= later
+  require referee.refusal(ledger, entry) is none and leads_to(ledger, entry, next)
+
+  // That's so when it's raised.
+  claim if entry.event is :contested(_) { can_be_granted(next, ledger.contests.size, later) }
+
+  // It stays so, whoever writes, until it's settled or the vacancy is struck out.
+  claim every number in 0..ledger.contests.size {
+    if can_be_granted(ledger, number, entry.at) {
+      can_be_granted(next, number, later)
+        or next.open_contest(number) is none
+        or next.status is :void(..)
+    }
+  }
+
+  // The office can do neither of those.
+  claim every number, contest in ledger.contests {
+    if entry.side != contest.by and not rules.takes_the_manager(ledger, entry) {
+      next.contests.get(number) == contest and next.status is not :void(..)
+    }
+  }
+}
+
 // While a vacancy is struck out, the referee lets in nothing but what undoes that.
 pub proof fn a_strike_out_loses_nothing(
   ledger: Ledger,
@@ -140,6 +170,13 @@ spec fn is_on_the_clock(ledger: Ledger, minute: Int, now: Minute) -> Bool {
 spec fn was_ruled_on(ledger: Ledger, minute: Minute) -> Bool {
   ledger.timeline.reassignments.any(moved => moved.span.has(minute))
     or ledger.contests.any(it => it.outcome is :ruled(_) and it.plea.span.has(minute))
+}
+
+// Whether the referee would let in a ruling that gives that contest just what it asks for.
+spec fn can_be_granted(ledger: Ledger, number: Int, now: Minute) -> Bool {
+  contest = ledger.contests.get(number) else return false
+  ruling = Entry { at: now, by: "Manager", side: :office, event: :ruled(number, contest.plea) }
+  referee.refusal(ledger, ruling) is none
 }
 
 // Whether one of the first `count` entries changed that crew's allowance, and no later one of them
