@@ -3,7 +3,6 @@
 ## Open questions
 - **What does withdrawing a handoff do to the clock?** The brief says that the sender's clock runs "until the handoff is accepted or withdrawn". A sender who withdraws still holds the keys, and every hour has to be someone's, so here the handoff ends and their clock goes on. The same goes for keys that are sent back.
 - **How much may the office's late move-in take from a crew?** The brief lets only the manager reassign time, and doesn't mention late move-ins. Here the office gets an hour, so that a clerk can show a tenant in before recording it. That hour can turn a late job into one that's on time.
-- **May the office drop a crew that an open contest blames?** It can until that crew is offered the keys, and the manager then can't give it the time until the job is back.
 - **Is the office trusted with the crews' accounts?** It can invite a second address of its own to a crew, under any name, and accept keys for that crew. Anyone can also change their own name, and a history keeps only the name. The alternative is that only the manager puts people on crews and names them.
 - **Should a job with next to no time count?** A crew that accepts the keys and passes them straight on scores 0% and "on time", and ranks first if that's its only job. The alternative is a least number of jobs, or a way for the manager to leave one out.
 - **Should the manager be able to correct a date?** A move-out's can't be changed, so a wrong one means striking out the vacancy, and losing its turns from the scores. A move-in's is changed by reopening, which is refused once that apartment has a later vacancy.
@@ -20,7 +19,7 @@
 4. Only those who hold the keys can offer or withdraw them, and only the receiver can accept them or send them back. Sending them back takes a reason.
 5. Only the manager reassigns time, and who really held the keys can still be seen afterward. A move-in that the office records late takes away nothing that she has ruled on, and at most the last hour of a crew's time.
 6. An apartment's history is only ever added to, in order. Nobody writes in it for another crew, or with a false time.
-7. A crew contests only time that's charged to it, and each contest is ruled on once.
+7. A crew contests only time that's charged to it, and each contest is ruled on once. Nothing that the office does can keep the manager from ruling on an open contest as it asks.
 8. A crew agrees to its allowance by accepting the keys. From then on, only the manager changes it. Nobody else can change or remove an allowance that she has changed.
 9. Crews never see a rent, or a figure that's worked out from one.
 
@@ -43,6 +42,7 @@
 - The manager can take keys back to the office at any time, with a reason. That ends any offer of them.
 - The office can add a job while an apartment is empty, and drop one until its crew is first offered the keys or charged time, even if that offer is then sent back or withdrawn. The manager can change an allowance even after move-in, with a reason.
 - Once the manager has changed a job's allowance, only she can drop that job, even if she changes it back. A job that's added after a drop starts afresh.
+- While an open contest names a crew as owning the time, nobody can drop that crew's job there, not even the manager. If an earlier release let it be dropped, the job has to be added back before she can give that crew the time, which after a move-in means reopening the vacancy.
 - A crew's score is its charged time over its allowances, as a percentage that's rounded up. The lowest ranks first, and equal scores share a rank.
 - A job counts once its crew has passed the keys on or the tenant has moved in. One that hasn't begun, is under way or was recalled counts only if it's over its allowance. A turn that began at the move-in or later counts for nothing, and nor does a recall that came after it. The office isn't ranked.
 - Contested time stays with the crew until the manager rules, and she can't move it any other way meanwhile. She can give all or part of it to the office or another crew, or leave it where it is.

@@ -39,6 +39,7 @@ About what each of those entries does, in src/promises.stet and share/ledger.ste
 - A move-in takes away just the minutes from its date on. Nobody but the manager can take away a minute that she has ruled on, or one of a crew's that's over an hour old.
 - Once a crew has been offered the keys, its job can't be dropped, and only the manager can change it.
 - Once the manager has changed a job's allowance, nobody else can change it or drop that job.
+- A contest can be granted as it asks from when it's raised, until its crew drops it or the manager settles it or strikes out the vacancy. That leaves out one whose named crew lost its job under an earlier release.
 - A contest that's settled never changes.
 - A vacancy that's struck out and then put back has the move-in, turns, rulings and jobs that it had.
 
@@ -48,7 +49,7 @@ About rents, in src/access.stet and src/privacy.stet:
 
 ### Where the proofs stop
 - They take the store's word for its rows, and the sign-in's for who is calling. They say nothing of a call that panics.
-- They're mostly about what can't happen. The referee is proved to let in the receiver's answer, the sender's withdrawal and the undoing of a strike-out, but that a fair request succeeds is otherwise only tested.
+- They're mostly about what can't happen. The referee is proved to let in the receiver's answer, the sender's withdrawal, the undoing of a strike-out, a ruling as asked and the drop of a job that nothing holds in place, but that a fair request succeeds is otherwise only tested.
 - The promises are about one entry, and assume the rules in src/state.stet. If one of those were removed, a test would notice, but the promises' proofs wouldn't.
 - They start from the entry that's saved, and end at the figures. Making that entry from a form, and drawing the figures, are only tested.
 - The proof about replies leaves out other queries, mutations, mail and timing.

@@ -173,10 +173,18 @@ pub fn Ledger.is_involved(self, holder: Holder) -> Bool {
     or @timeline.reassignments.any(moved => moved.to == holder)
 }
 
+// Whether an open contest says that its time is theirs.
+pub fn Ledger.is_blamed(self, holder: Holder) -> Bool {
+  @contests.any(contest => contest.outcome is :open and contest.plea.whose == holder)
+}
+
 // Whether anyone may drop that crew's job. If it's in `adjusted_jobs`, only the manager may.
 pub fn Ledger.is_droppable(self, crew_id: Str) -> Bool {
   owner = Holder.crew(crew_id)
-  @status is :empty and @job_of(owner) is not none and not @is_involved(owner)
+  @status is :empty
+    and @job_of(owner) is not none
+    and not @is_involved(owner)
+    and not @is_blamed(owner)
 }
 
 pub fn Ledger.open_contests(self) -> List<Contest> { @contests.filter(it => it.outcome is :open) }

@@ -108,6 +108,10 @@ fn dropped_job_refusal(ledger: Ledger, owner: Holder) -> Text? {
     return "That crew has been offered the keys or charged time, so its job has to stay."
   }
 
+  if ledger.is_blamed(owner) {
+    return "An open contest names that crew, so its job has to stay until that's settled."
+  }
+
   none
 }
 

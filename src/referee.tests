@@ -79,6 +79,17 @@ test "an older history, which reopened a struck-out vacancy, still has its clock
   expect ledger.status is :empty and ledger.shares(100).values() == [10, 90]
 }
 
+test "if an older history dropped a crew that a contest names, its job can be added back" {
+  var ledger = being_painted()
+  plea = Attribution { span: Span { from: 10, to: 20 }, whose: cleaners, reason: "Their mess" }
+  expect attempt(edit ledger, 30, painters, :contested(plea)) == "ok"
+  ledger.apply(Entry { at: 40, by: "Olive", side: :office, event: :job_dropped("cleaners") })
+  expect attempt(edit ledger, 50, :office, :ruled(0, plea)) == no_job
+  expect attempt(edit ledger, 50, :office, :job_added(new_ledger().jobs[1])) == "ok"
+  expect attempt(edit ledger, 50, :office, :ruled(0, plea)) == "ok"
+  expect ledger.share_rows(60) == [40, 10, 10]
+}
+
 // ## Random histories
 
 // Returns an event of each kind, about the last few minutes before `now`.
@@ -127,6 +138,8 @@ type ChessClock {
   allowances: Map<Text, Int> = Map(),
   changed_by_manager: Set<Text> = Set(),
   ever_offered: Set<Holder> = Set(),
+  ever_given_time: Set<Holder> = Set(),
+  named: List<Holder?> = [],  // whom each contest names, until it's settled
 }
 
 fn ChessClock.tick(edit self, count: Int) {
@@ -152,11 +165,27 @@ fn ChessClock.note(edit self, side: Holder, event: Event) {
       @allowances[job.crew_id] = hours
       _ = @changed_by_manager.add(job.crew_id)
     }
-    :ruled(_, ruling) | :reassigned(ruling) => for minute in ruling.span.from..ruling.span.to {
-      @charged[minute] = ruling.whose
+    :contested(plea) => @named.push(plea.whose)
+    :contest_dropped(number) => @named[number] = none
+    :ruled(number, ruling) => {
+      @named[number] = none
+      @give(ruling)
     }
-    :sent_back(_) | :withdrawn | :contested(_) | :contest_dropped(_) => {}
+    :reassigned(ruling) => @give(ruling)
+    :sent_back(_) | :withdrawn => {}
   }
+}
+
+fn ChessClock.give(edit self, ruling: Attribution) {
+  _ = @ever_given_time.add(ruling.whose)
+  for minute in ruling.span.from..ruling.span.to { @charged[minute] = ruling.whose }
+}
+
+fn ChessClock.allows_drop(self, crew_id: Text) -> Bool {
+  owner = Holder.crew(crew_id)
+  if @moved_in is not none or @struck_out is not none { return false }
+  if @ever_offered.has(owner) or @ever_given_time.has(owner) { return false }
+  @allowances.has(crew_id) and not @named.has(some(owner))
 }
 
 fn ChessClock.expect_to_match(self, ledger: Ledger) {
@@ -212,10 +241,12 @@ fn play_random_history(seed: u32) -> Set<Int> {
     likely = copy if event is :accepted { ledger.handoff?.to else :office } else { model.holder }
     side = copy if dice.below(2) == 0 { likely } else { sides[dice.below(sides.size)] }
     entry = Entry { at: now, by: "Someone", side, event }
-    if refusal(ledger, entry) is not none { continue }
     if event is :job_dropped(crew_id) {
+      expect (refusal(ledger, entry) is none) == model.allows_drop(crew_id)
       expect rules.takes_the_manager(ledger, entry) == model.changed_by_manager.has(crew_id)
     }
+
+    if refusal(ledger, entry) is not none { continue }
 
     past.entries.push(entry)
     ledger = Ledger.of(past)
