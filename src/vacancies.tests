@@ -123,6 +123,35 @@ test "an apartment's next vacancy can't overlap its last, unless that's struck o
   })
 }
 
+test "an apartment that's on the clock can't go on it again with other spaces in its name" {
+  play(() => {
+    property = new_property()
+    (_, other) = (property.move_out("Maple 1"), property.move_out("Maple 2"))
+    for unit in ["Maple  1", "maple\u{a0}1"] {
+      expect property.move_out(unit) fails e and e.message.contains("already on the clock")
+      renaming = Edit.of(Details { ..maple, unit: "Maple 2" }, Details { ..maple, unit })
+      expect property.olive.send(Server.vacancies.correct(other, renaming)) fails e
+        and e.message.contains("already on the clock")
+    }
+
+    for unit in ["Maple 11", "Maple #1", "Maple1"] { _ = property.move_out(unit) }
+    expect property.olive.send(Server.vacancies.still_empty()).size == 5
+  })
+}
+
+test "a vacancy can't be reopened over a later one whose name is spaced differently" {
+  play(() => {
+    property = new_property()
+    first = property.move_out("Maple 1")
+    wait(1h)
+    property.olive.send(Server.vacancies.move_in(property.keys(first), Clock.now()))
+    wait(1h)
+    _ = property.move_out("Maple  1")
+    expect property.manager.send(Server.vacancies.reopen(property.keys(first), "A mix-up")) fails e
+      and e.message.contains("already on the clock")
+  })
+}
+
 test "a finished vacancy that's struck out comes back as it was, even if there's a later one" {
   play(() => {
     property = new_property()

@@ -1,0 +1,2 @@
+
+3314265466 21372 21 3 10798
