@@ -34,7 +34,7 @@ fn is_allowed(role: Role, make_edit: fn(edit State)) -> Bool {
   is_allowed_from(starting_state(), role, make_edit)
 }
 
-fn is_allowed_from(before: State, role: Role, make_edit: fn(edit State)) -> Bool {
+pub fn is_allowed_from(before: State, role: Role, make_edit: fn(edit State)) -> Bool {
   var after = copy before, tx = saved_state.fake_tx("pat", Moment.epoch() + 100m, role.rank)
   make_edit(edit after)
   saved_state.run_rules(before, after, edit tx)

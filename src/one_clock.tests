@@ -1,0 +1,145 @@
+// Tries random changes on `State.rules`, under random spellings of a few apartments' names. The
+// model knows which apartment each spelling was made from, so it never compares names.
+import random
+import ../share/history { Entry, Event, History }
+import ../share/minutes { Minute }
+import ./state { SavedVacancy, State, is_allowed_from }
+
+// Each of these is another apartment, given as the words of its name.
+const apartments: List<List<Text>> = [["Maple", "1", "B"], ["Maple", "1B"], ["Maple", "#1", "B"]]
+
+// Every character that Unicode calls white space.
+const spaces = " \t\n\u{b}\u{c}\r\u{85}\u{a0}\u{1680}\u{2000}\u{2001}\u{2002}\u{2003}\u{2004}"
+  + "\u{2005}\u{2006}\u{2007}\u{2008}\u{2009}\u{200a}\u{2028}\u{2029}\u{202f}\u{205f}\u{3000}"
+
+fn gap(edit dice: random.Rng, least: Int) -> Text {
+  var choices = List<Text>(), drawn = ""
+  for space in spaces.chars { choices.push("{space}") }
+  for _ in 0..least + dice.below(3) { drawn.add(choices[dice.below(choices.size)]) }
+  drawn
+}
+
+fn spelling(edit dice: random.Rng, apartment: Int) -> Text {
+  var name = ""
+  for i, word in apartments[apartment] {
+    name.add(gap(edit dice, min(i, 1)))
+    name.add(if dice.below(2) == 0 { word.upper_ascii() } else { word.lower_ascii() })
+  }
+
+  name + gap(edit dice, 0)
+}
+
+// This is when `is_allowed_from` makes each change.
+const now = 100
+
+data Stay {
+  apartment: Int,
+  moved_out: Minute,
+  moved_in: Minute? = none,
+  is_struck_out: Bool = false,
+}
+
+fn Stay.runs_at(self, minute: Int) -> Bool {
+  not @is_struck_out and @moved_out <= minute < (@moved_in else now + 1)
+}
+
+fn Stay.doubles(self, other: Stay) -> Bool {
+  @apartment == other.apartment
+    and any minute in 0..=now { @runs_at(minute) and other.runs_at(minute) }
+}
+
+type Step = open | rename | move_in | reopen | strike_out | put_back | chase
+
+// One vacancy, as it's saved and as the model has it.
+data Twin { saved: SavedVacancy, stay: Stay }
+
+fn Twin.opened(edit dice: random.Rng, apartment: Int) -> Twin {
+  moved_out: Minute = now - dice.below(6)
+  Twin {
+    saved: SavedVacancy {
+      unit: spelling(edit dice, apartment),
+      history: History { moved_out, jobs: [] },
+    },
+    stay: Stay { apartment, moved_out },
+  }
+}
+
+fn Twin.write(edit self, event: Event) {
+  @saved.history.entries.push(Entry { at: now, by: "Manager", side: :office, event })
+}
+
+// Returns none if the vacancy is in no state for that step.
+fn Twin.after(take self, edit dice: random.Rng, step: Step) -> Twin? {
+  (is_let, is_struck_out) = (@stay.moved_in is not none, @stay.is_struck_out)
+  apartment = dice.below(apartments.size)
+  match step {
+    :open => return Twin.opened(edit dice, apartment)
+    :rename => {
+      @saved.unit = spelling(edit dice, apartment)
+      @stay.apartment = apartment
+    }
+    :chase => @saved.chased_move += 1
+    :move_in if not is_let and not is_struck_out => {
+      at: Minute = @stay.moved_out + dice.below(now - @stay.moved_out + 1)
+      @write(:moved_in(at))
+      @stay.moved_in = at
+    }
+    :reopen if is_let and not is_struck_out => {
+      @write(:reopened("Because"))
+      @stay.moved_in = none
+    }
+    :strike_out if not is_struck_out => {
+      @write(:voided("Because"))
+      @stay.is_struck_out = true
+    }
+    :put_back if is_struck_out => {
+      @write(:restored("Because"))
+      @stay.is_struck_out = false
+    }
+    else => return none
+  }
+
+  self
+}
+
+// Returns the kinds of step that were refused.
+fn play_random_changes(seed: u32) -> Set<Step> {
+  var dice = random.new(seed), db = State {}, twins = List<Twin>(), refused = Set<Step>()
+
+  // If there's more than one of these, they overlap, as an earlier release's could.
+  for place in 0..1 + dice.below(3) {
+    twins.push(Twin.opened(edit dice, 0))
+    db.vacancies.put("{place}", twins[place].saved)
+  }
+
+  for _ in 0..100 {
+    (step, picked) = (Step.all[dice.below(Step.all.size)], dice.below(twins.size))
+    changed = twins[picked].after(edit dice, step) else continue
+    place = if step is :open { twins.size } else { picked }
+    starts_a_clock =
+      step is :open | :reopen | :put_back or changed.stay.apartment != twins[picked].stay.apartment
+    is_doubled = any i, other in twins { i != place and changed.stay.doubles(other.stay) }
+    is_taken = is_allowed_from(db, :manager, next => next.vacancies.put("{place}", changed.saved))
+    expect is_taken == not (starts_a_clock and is_doubled)
+    if not is_taken {
+      _ = refused.add(step)
+      continue
+    }
+
+    db.vacancies.put("{place}", changed.saved)
+    if step is :open { twins.push(changed) } else { twins[place] = changed }
+  }
+
+  refused
+}
+
+test "a change is refused just if it puts an apartment on the clock twice" (seed: u32) {
+  _ = play_random_changes(seed)
+}
+
+test "each way of starting a clock is refused in most random runs" {
+  played = List.filled_by(20, seed => play_random_changes(u32(seed)))
+  for step in [Step.open, :rename, :reopen, :put_back] {
+    expect played.count(refused => refused.has(step)) > 10
+  }
+}
