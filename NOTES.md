@@ -6,7 +6,7 @@
 - **Is the office trusted with the crews' accounts?** It can invite a second address of its own to a crew, under any name, and accept keys for that crew. Anyone can also change their own name, and a history keeps only the name. The alternative is that only the manager puts people on crews and names them.
 - **Should a job with next to no time count?** A crew that accepts the keys and passes them straight on scores 0% and "on time", and ranks first if that's its only job. The alternative is a least number of jobs, or a way for the manager to leave one out.
 - **Should the manager be able to correct a date?** A move-out's can't be changed, so a wrong one means striking out the vacancy, and losing its turns from the scores. A move-in's is changed by reopening, which is refused once that apartment has a later vacancy.
-- **Should apartments come from a list?** They're typed, and names that differ by more than case or outer spaces are different apartments. So "Maple 1" and "Maple #1" can both be on the clock, as can "Maple 1" with two spaces.
+- **Should apartments come from a list?** They're typed, so "Maple 1" and "Maple #1" can both be on the clock.
 - **Should a history have a limit?** It has none, so a crew member with a script can slow everyone down. After 2,000 contests in one apartment, each change to it took 46 ms, and each screen that listed it loaded 1 MB. Disabling the account and striking out the vacancy ends that.
 - **Do nights and weekends count?** The brief says every hour, so they do. Allowances are in hours on the clock, and not in working hours.
 - **Can crews see the wall?** It shows rent, so it has a switch that hides the money. Anyone who can touch that screen can switch it back, or follow a link to a rent. Where crews can reach it, sign it in as a crew member with no crew, who is never sent a rent.
@@ -14,7 +14,7 @@
 
 ## Rules that always hold
 1. Every minute from move-out to move-in belongs to exactly one crew or the office, so the shares add up to the whole vacancy. So do the shares of the lost rent.
-2. An apartment is never empty twice at the same time.
+2. An apartment is never put on the clock twice for the same time, however its name is spaced.
 3. The sender's clock runs until the receiver accepts. Offering the keys, sending them back and withdrawing them move no time.
 4. Only those who hold the keys can offer or withdraw them, and only the receiver can accept them or send them back. Sending them back takes a reason.
 5. Only the manager reassigns time, and who really held the keys can still be seen afterward. A move-in that the office records late takes away nothing that she has ruled on, and at most the last hour of a crew's time.
@@ -34,6 +34,7 @@
 ## Other rules
 - The clock counts whole minutes, and starts with the keys in the office.
 - A move-out or a move-in can be recorded late, but not in advance. Only the manager can date a move-in before the keys last changed hands, before the end of any time that she has ruled on, or over an hour back while a crew has the keys.
+- Two vacancies of one apartment that an earlier release let overlap both keep counting, until one is renamed or struck out. Their keys pass, and each can be moved in, renamed or struck out. Neither can be reopened or put back if it would then overlap the other.
 - A move-in stops the clock whoever has the keys, and ends any offer of them.
 - The manager can strike out a vacancy that was recorded by mistake. It then counts for nothing, and its history stays. If she puts it back, it has the move-in that it had, or else its clock runs on as if it had never stopped.
 - She can also undo a move-in, which puts the vacancy back on the clock with the keys where they were.

@@ -56,7 +56,7 @@ About rents, in src/access.stet and src/privacy.stet:
 
 ## What's checked at run time
 Every save is checked against the rules above, and against these, which aren't proved:
-- No two vacancies with the same apartment's name overlap. Case and outer spaces aside, another spelling is another apartment.
+- Opening, renaming, reopening or putting back a vacancy never puts an apartment on the clock twice for the same time. When names are compared, case and outer spaces are ignored, and any run of white space counts as one space. An accented letter is the same however it was typed. Any other difference makes another apartment, so "Maple 1", "Maple1" and "Maple #1" are three.
 - Only the office or the manager opens or renames a vacancy, sets a rent or someone else's name, or puts someone on a crew. Only the manager changes the seasons or the time to answer.
 - The sample's histories are sound. So are those that another release saved, or the server doesn't start.
 

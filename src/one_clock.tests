@@ -112,7 +112,7 @@ fn play_random_changes(seed: u32) -> Set<Step> {
     db.vacancies.put("{place}", twins[place].saved)
   }
 
-  for _ in 0..100 {
+  for _ in 0..300 {
     (step, picked) = (Step.all[dice.below(Step.all.size)], dice.below(twins.size))
     changed = twins[picked].after(edit dice, step) else continue
     place = if step is :open { twins.size } else { picked }

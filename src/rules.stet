@@ -1,13 +1,12 @@
 // The tests behind `State.rules` that concern a vacancy. Each is given the row as it `was` before a
 // change and as it is `now`, which are none before it's added and after it's removed.
-import unicode
 import ../share/history { Entry }
 import ../share/ledger { Ledger }
 import ../share/minutes { Minute }
 import ./late_move_in
 import ./referee
 import ./soundness { is_sound }
-import ./state { SavedVacancy, State }
+import ./state { SavedVacancy, State, apartment_key }
 
 // A history starts with no entries, and a change may add one to its end.
 pub fn only_grows(was: SavedVacancy?, now: SavedVacancy?) -> Bool {
@@ -76,10 +75,18 @@ pub fn takes_the_manager(ledger: Ledger, entry: Entry) -> Bool {
     | :restored(_)
 }
 
-pub fn overlaps_another(db: State, id: Str, now: SavedVacancy?) -> Bool {
+pub fn doubles_a_clock(db: State, id: Str, was: SavedVacancy?, now: SavedVacancy?) -> Bool {
   vacancy = now else return false
   span = Ledger.of(vacancy.history).span() else return false
-  for row in db.vacancies.all_with_key(it => it.unit, unicode.name_key(vacancy.unit)) {
+  apartment = apartment_key(vacancy.unit)
+
+  // An earlier release may have saved a pair that overlaps. Both have to keep working, so a change
+  // passes if it gives that apartment no time that this vacancy didn't already give it.
+  if was is some(earlier) and apartment_key(earlier.unit) == apartment {
+    if Ledger.of(earlier.history).span() is some(had) and had.contains(span) { return false }
+  }
+
+  for row in db.vacancies.all_with_key(it => it.unit, apartment) {
     other = Ledger.of(row.value().history).span() else continue
     if row.key() != id and other.overlaps(span) { return true }
   }

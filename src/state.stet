@@ -36,6 +36,10 @@ pub data SavedVacancy {
   is_sample: Bool = false,
 }
 
+// Names with the same key are one apartment's. Case and outer spaces are ignored, and any run of
+// white space counts as one space.
+pub fn apartment_key(unit: Str) -> Text { unicode.words(unicode.name_key(unit)).join(" ") }
+
 // `ended` is `forever` for an apartment that's still empty. `contested` is when its latest contest
 // was raised, or `forever` while one is open.
 pub data VacancyIndexes {
@@ -47,7 +51,7 @@ pub data VacancyIndexes {
 
 pub VacancyIndexes is store.Indexes<Text, SavedVacancy> {
   fn add_keys(edit self, _id: Text, saved: SavedVacancy) {
-    @unit.add(unicode.name_key(saved.unit))
+    @unit.add(apartment_key(saved.unit))
     ledger = Ledger.of(saved.history)
     if ledger.status is :void(..) { return }
     @ended.add(ledger.ended() else forever)
@@ -183,10 +187,10 @@ pub State is saved_state.Stored {
     proved require kept_authority
 
     tx.guard_rule(
-      "an apartment is never empty twice at the same time",
+      "an apartment is never put on the clock twice for the same time",
       vacancies.all_changes(
         before.vacancies,
-        (id, _, now) => not rules.overlaps_another(after, id, now),
+        (id, was, now) => not rules.doubles_a_clock(after, id, was, now),
       ),
       message: "That apartment is already on the clock for some of that time.",
     )

@@ -65,7 +65,7 @@ test "only the office sets a rent or opens a vacancy" {
   expect is_allowed(role, db => db.vacancies.put("oak", just_opened("Oak 2"))) == (role is :office)
 }
 
-test "an apartment is never empty twice at the same time" {
+test "an apartment is never put on the clock twice for the same time" {
   expect not is_allowed(:manager, db => db.vacancies.put("again", just_opened("MAPLE 1")))
 }
 
