@@ -1,23 +1,14 @@
 # Notes
 
 ## Open questions
-- **What does withdrawing a handoff do to the clock?** The brief says that the sender's clock runs "until the handoff is accepted or withdrawn". A sender who withdraws still holds the keys, and every hour has to be someone's, so here the handoff ends and their clock goes on. The same goes for keys that are sent back.
-- **How much may the office's late move-in take from a crew?** The brief lets only the manager reassign time, and doesn't mention late move-ins. Here the office gets an hour, so that a clerk can show a tenant in before recording it. That hour can turn a late job into one that's on time.
-- **Is the office trusted with the crews' accounts?** It can invite a second address of its own to a crew, under any name, and accept keys for that crew. Anyone can also change their own name, and a history keeps only the name. The alternative is that only the manager puts people on crews and names them.
-- **Should a job with next to no time count?** A crew that accepts the keys and passes them straight on scores 0% and "on time", and ranks first if that's its only job. The alternative is a least number of jobs, or a way for the manager to leave one out.
-- **Should the manager be able to correct a date?** A move-out's can't be changed, so a wrong one means striking out the vacancy, and losing its turns from the scores. A move-in's is changed by reopening, which is refused once that apartment has a later vacancy.
-- **Should apartments come from a list?** They're typed, so "Maple 1" and "Maple #1" can both be on the clock.
-- **Should a history have a limit?** It has none, so a crew member with a script can slow everyone down. After 2,000 contests in one apartment, each change to it took 46 ms, and each screen that listed it loaded 1 MB. Disabling the account and striking out the vacancy ends that.
-- **Do nights and weekends count?** The brief says every hour, so they do. Allowances are in hours on the clock, and not in working hours.
-- **Can crews see the wall?** It shows rent, so it has a switch that hides the money. Anyone who can touch that screen can switch it back, or follow a link to a rent. Where crews can reach it, sign it in as a crew member with no crew, who is never sent a rent.
-- **Should the wall stay signed in?** Its sign-in ends after 30 days like any other, and it then shows the sign-in form until someone comes. The alternative is a longer sign-in for everyone.
+- **Should a move-in wait for a contest whose named crew lost its job under an earlier release?** The manager has to add that job back before she can give that crew the time. If the office records the move-in first, which it still may, she has to reopen the vacancy to do it, and first strike out or rename any other vacancy that it would overlap. No new contest can get into this state.
 
 ## Rules that always hold
 1. Every minute from move-out to move-in belongs to exactly one crew or the office, so the shares add up to the whole vacancy. So do the shares of the lost rent.
 2. An apartment is never put on the clock twice for the same time, however its name is spaced.
-3. The sender's clock runs until the receiver accepts. Offering the keys, sending them back and withdrawing them move no time.
+3. The sender's clock runs until the receiver accepts. Offering the keys, sending them back and withdrawing them move no time, so after a send-back or a withdrawal the sender's clock goes on.
 4. Only those who hold the keys can offer or withdraw them, and only the receiver can accept them or send them back. Sending them back takes a reason.
-5. Only the manager reassigns time, and who really held the keys can still be seen afterward. A move-in that the office records late takes away nothing that she has ruled on, and at most the last hour of a crew's time.
+5. Only the manager reassigns time, and who really held the keys can still be seen afterward. A move-in that the office records late takes away nothing that she has ruled on, and at most the last hour of a crew's time, even if that makes the job on time.
 6. An apartment's history is only ever added to, in order. Nobody writes in it for another crew, or with a false time.
 7. A crew contests only time that's charged to it, and each contest is ruled on once. Nothing that the office does can keep the manager from ruling on an open contest as it asks.
 8. A crew agrees to its allowance by accepting the keys. From then on, only the manager changes it. Nobody else can change or remove an allowance that she has changed.
@@ -32,20 +23,23 @@
 | The manager | Everything | All that the office does. She also rules on time, and sets allowances, crews, seasons and roles |
 
 ## Other rules
-- The clock counts whole minutes, and starts with the keys in the office.
+- The clock counts whole minutes, and starts with the keys in the office. Nights and weekends count, so allowances are in hours on the clock, and not in working hours.
+- Apartments are typed, and not picked from a list. A history has no limit on its length.
 - A move-out or a move-in can be recorded late, but not in advance. Only the manager can date a move-in before the keys last changed hands, before the end of any time that she has ruled on, or over an hour back while a crew has the keys.
 - Two vacancies of one apartment that an earlier release let overlap both keep counting, until one is renamed or struck out. Their keys pass, and each can be moved in, renamed or struck out. Neither can be reopened or put back if it would then overlap the other.
 - A move-in stops the clock whoever has the keys, and ends any offer of them.
 - The manager can strike out a vacancy that was recorded by mistake. It then counts for nothing, and its history stays. If she puts it back, it has the move-in that it had, or else its clock runs on as if it had never stopped.
 - She can also undo a move-in, which puts the vacancy back on the clock with the keys where they were.
+- A move-out's date can't be changed, so a wrong one means striking out the vacancy. A move-in's is changed by reopening, which is refused once that apartment has a later vacancy.
 - Rents are in whole dollars. Lost rent takes a month as 30 days, and is rounded to a dollar.
 - Keys go only to the office, or to a crew that has a job in that apartment. A crew has one job there, however often it gets the keys.
 - The manager can take keys back to the office at any time, with a reason. That ends any offer of them.
 - The office can add a job while an apartment is empty, and drop one until its crew is first offered the keys or charged time, even if that offer is then sent back or withdrawn. The manager can change an allowance even after move-in, with a reason.
 - Once the manager has changed a job's allowance, only she can drop that job, even if she changes it back. A job that's added after a drop starts afresh.
-- While an open contest names a crew as owning the time, nobody can drop that crew's job there, not even the manager. If an earlier release let it be dropped, the job has to be added back before she can give that crew the time, which after a move-in means reopening the vacancy.
+- While an open contest names a crew as owning the time, nobody can drop that crew's job there, not even the manager.
 - A crew's score is its charged time over its allowances, as a percentage that's rounded up. The lowest ranks first, and equal scores share a rank.
 - A job counts once its crew has passed the keys on or the tenant has moved in. One that hasn't begun, is under way or was recalled counts only if it's over its allowance. A turn that began at the move-in or later counts for nothing, and nor does a recall that came after it. The office isn't ranked.
+- A job counts however short it was. The manager can cut its allowance.
 - Contested time stays with the crew until the manager rules, and she can't move it any other way meanwhile. She can give all or part of it to the office or another crew, or leave it where it is.
 - A crew can drop its open contest. It can't contest the same time again once she has ruled.
 - Time can be contested and reassigned after move-in, with no deadline. The office can't contest time.
@@ -56,4 +50,6 @@
 - The wall shows eight vacancies at a time, and turns its own pages if more than that are empty. Its alert names the three overdue handoffs that have waited longest, and counts the rest. On a screen of 1280 by 720 or more, it all fits without scrolling: the ranking stays in one row, whose print shrinks with over seven crews, and long names are cut short.
 - The Contests screen has every open contest, and the settled ones from the last 30 vacancies that had any.
 - A retired crew gets no new jobs, and keeps the ones that it has.
-- A sign-in lasts 30 days.
+- The office is trusted with the crews' accounts, so it can invite any address to a crew, under any name. Anyone can change their own name, and a history keeps only the name.
+- The wall's "Hide rent" switch hides the money, and anyone who can touch that screen can switch it back. Where crews can reach it, it can be signed in as a crew member with no crew, who is never sent a rent.
+- A sign-in lasts 30 days, the wall's too.
