@@ -49,19 +49,21 @@ About rents, in src/access.stet and src/privacy.stet:
 
 ### Where the proofs stop
 - They take the store's word for its rows, and the sign-in's for who is calling. They say nothing of a call that panics.
-- They're mostly about what can't happen. The referee is proved to let in the receiver's answer, the sender's withdrawal, the undoing of a strike-out, a ruling as asked and the drop of a job that nothing holds in place, but that a fair request succeeds is otherwise only tested.
+- They're mostly about what can't happen. The referee is proved to let in the receiver's answer, the sender's withdrawal, the undoing of a strike-out and a ruling as asked, but that a fair request succeeds is otherwise only tested.
 - The promises are about one entry, and assume the rules in src/state.stet. If one of those were removed, a test would notice, but the promises' proofs wouldn't.
 - They start from the entry that's saved, and end at the figures. Making that entry from a form, and drawing the figures, are only tested.
 - The proof about replies leaves out other queries, mutations, mail and timing.
 
 ## What's checked at run time
 Every save is checked against the rules above, and against these, which aren't proved:
-- Opening, renaming, reopening or putting back a vacancy never puts an apartment on the clock twice for the same time. When names are compared, case and outer spaces are ignored, and any run of white space counts as one space. An accented letter is the same however it was typed. Any other difference makes another apartment, so "Maple 1", "Maple1" and "Maple #1" are three.
+- Opening, renaming, reopening or putting back a vacancy never puts an apartment on the clock twice for the same time. When names are compared, case and outer spaces are ignored, and any run of white space counts as one space. An accented letter is the same however it was typed. Any other difference makes another apartment, even a zero-width space, so "Maple 1", "Maple1" and "Maple #1" are three.
 - Only the office or the manager opens or renames a vacancy, sets a rent or someone else's name, or puts someone on a crew. Only the manager changes the seasons or the time to answer.
 - The sample's histories are sound. So are those that another release saved, or the server doesn't start.
 
 ## What's only tested
 - That a whole history comes out as on a plain chess clock. The random histories have every kind of entry. In them, a move-in that's recorded late also has to end each job as a prompt one would.
+- That names are compared as above, over random changes and every kind of white space.
+- That data from an earlier release keeps its figures and keeps working, with a drop and a pair of names that are now refused. src/earlier_data/ has the files that it saved.
 - Which routes each role may call, and that no other route tells a crew member a rent or an email address.
 - Which jobs count toward a score, the ranking, seasons, replay and mail.
 - Every screen and its figures, and what happens with stale screens, forms that are open while others make changes, races, lost replies and crashes.

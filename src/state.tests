@@ -69,6 +69,11 @@ test "an apartment is never put on the clock twice for the same time" {
   expect not is_allowed(:manager, db => db.vacancies.put("again", just_opened("MAPLE 1")))
 }
 
+test "how an accent was typed makes no other apartment, but any other difference does" {
+  expect apartment_key("Caf\u{e9}  1") == apartment_key("Cafe\u{301} 1")
+  expect apartment_key("Caf\u{e9} 1") != apartment_key(each("Cafe 1", "Caf\u{e9} \u{200b}1"))
+}
+
 test "not even the manager can rewrite a history" {
   var rewritten = on_offer
   match each(0..4) {
