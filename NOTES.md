@@ -1,7 +1,7 @@
 # Notes
 
 ## Open questions
-- **Should a move-in wait for a contest whose named crew lost its job under an earlier release?** The manager has to add that job back before she can give that crew the time. If the office records the move-in first, which it still may, she has to reopen the vacancy to do it, and first strike out or rename any other vacancy that it would overlap. No new contest can get into this state.
+None.
 
 ## Rules that always hold
 1. Every minute from move-out to move-in belongs to exactly one crew or the office, so the shares add up to the whole vacancy. So do the shares of the lost rent.
@@ -13,17 +13,26 @@
 7. A crew contests only time that's charged to it, and each contest is ruled on once. Nothing that the office does can keep the manager from ruling on an open contest as it asks.
 8. A crew agrees to its allowance by accepting the keys. From then on, only the manager changes it. Nobody else can change or remove an allowance that she has changed.
 9. Crews never see a rent, or a figure that's worked out from one.
+10. No change to the working hours alters whether an earlier minute was a working minute. Only the manager changes them.
+11. A job's counted time is exactly the working minutes that are charged to its crew.
+12. Working hours change nobody's charged time or lost rent.
 
 | Who | Sees | Does |
 |-|-|-|
 | A visitor | The sign-in form | Nothing. People join by invitation |
-| A crew member | Every apartment, history and score, but no money | Passes, accepts and sends back their crew's keys, and contests its time |
+| A crew member | Every apartment, history and score, and the working hours with their changes, but no money | Passes, accepts and sends back their crew's keys, and contests its time |
 | A wall display | The same, with the money | Nothing, so it can be left signed in |
 | The office | The same, and people's email addresses | Records move-outs, move-ins and rents, adds jobs, handles the office's keys, invites crew members, and can disable them or a wall display |
-| The manager | Everything | All that the office does. She also rules on time, and sets allowances, crews, seasons and roles |
+| The manager | Everything | All that the office does. She also rules on time, and sets allowances, working hours, crews, seasons and roles |
 
 ## Other rules
-- The clock counts whole minutes, and starts with the keys in the office. Nights and weekends count, so allowances are in hours on the clock, and not in working hours.
+- The clock counts whole minutes, and starts with the keys in the office. Nights and weekends are charged and lose rent, and keys can be passed at any hour.
+- A minute is a working minute if the property's clock then reads from that day's opening time to just before its closing time, on a date that isn't closed. So an hour that the clocks repeat can count twice, and one that they skip never counts. Until the manager first sets the hours, every minute is a working minute.
+- A change to the week, the zone or a date applies from the minute in which it's saved, also in past seasons, in a replay and for a move-out that's recorded late.
+- A date can be closed, or opened again, from today on in the property's zone, and only once the hours have been set. It stays closed if the week or the zone changes. Opening it again gives it its weekday's hours, if that has any.
+- Allowances are in working hours. Left, to spare, over, on time, the percentage and the ranking all go by counted time, so work outside those hours counts as no time.
+- Contests, rulings and reassignments cover every minute that they name. Their lengths, the office's share of empty time, its hour for a late move-in and the wait that's shown beside an offer are in hours on the clock.
+- Outside working hours, a crew's card for keys that it holds or has been offered says until when its allowance is paused. That time and the working hours are by the property's clock, and other times are by the device's.
 - Apartments are typed, and not picked from a list. A history has no limit on its length.
 - A move-out or a move-in can be recorded late, but not in advance. Only the manager can date a move-in before the keys last changed hands, before the end of any time that she has ruled on, or over an hour back while a crew has the keys.
 - Two vacancies of one apartment that an earlier release let overlap both keep counting, until one is renamed or struck out. Their keys pass, and each can be moved in, renamed or struck out. Neither can be reopened or put back if it would then overlap the other.
@@ -37,13 +46,14 @@
 - The office can add a job while an apartment is empty, and drop one until its crew is first offered the keys or charged time, even if that offer is then sent back or withdrawn. The manager can change an allowance even after move-in, with a reason.
 - Once the manager has changed a job's allowance, only she can drop that job, even if she changes it back. A job that's added after a drop starts afresh.
 - While an open contest names a crew as owning the time, nobody can drop that crew's job there, not even the manager.
-- A crew's score is its charged time over its allowances, as a percentage that's rounded up. The lowest ranks first, and equal scores share a rank.
+- A move-in doesn't wait for a contest whose named crew lost its job under an earlier release. The manager has to add that job back before she can give that crew the time, so after a move-in she has to reopen the vacancy first.
+- A crew's score is its counted time over its allowances, as a percentage that's rounded up. The lowest ranks first, and equal scores share a rank.
 - A job counts once its crew has passed the keys on or the tenant has moved in. One that hasn't begun, is under way or was recalled counts only if it's over its allowance. A turn that began at the move-in or later counts for nothing, and nor does a recall that came after it. The office isn't ranked.
 - A job counts however short it was. The manager can cut its allowance.
 - Contested time stays with the crew until the manager rules, and she can't move it any other way meanwhile. She can give all or part of it to the office or another crew, or leave it where it is.
 - A crew can drop its open contest. It can't contest the same time again once she has ruled.
 - Time can be contested and reassigned after move-in, with no deadline. The office can't contest time.
-- Everyone on the receiving side is mailed when keys are offered. A handoff is overdue after 2 hours, or whatever the manager had set when it was offered, and then they and the manager are mailed once. Being overdue moves no time.
+- Everyone on the receiving side is mailed when keys are offered. A handoff is overdue as soon as it has waited 2 working hours, or however many the manager had set when it was offered, and then they and the manager are mailed once. If the working hours change meanwhile, the rest of its wait follows the new ones, and one that's overdue stays so. Being overdue moves no time.
 - A season lasts until the manager starts the next. A job counts in the season in which its crew last gave up the keys, so a late ruling or a second turn can still change a past season.
 - Before the first move-out, the manager can load sample apartments. They're the one exception to rule 6: they come with a past, and she can delete them.
 - A replay shows each handoff, ruling and move-in at the time that it was recorded.
