@@ -8,7 +8,7 @@ import ./people { invited }
 with scenarios
 
 // How many mails the manager, the office, the painter and the cleaner have each had.
-fn mail_counts(since: Checkpoint) -> List<Int> {
+pub fn mail_counts(since: Checkpoint) -> List<Int> {
   ["manager", "olive", "pat", "cleo"].map(
     name => Int(since.outgoing_calls("MAIL {name}@example.com").size)
   )
