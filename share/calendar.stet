@@ -1,6 +1,6 @@
 // Which minutes are working minutes, once the changes to the hours have been played through.
 import tzdata
-import zone { Zone }
+import zone { LocalTime, Zone }
 import ./minutes { Minute, Span, forever, moment_of }
 import ./working_hours { Amendment, Week, minutes_a_day }
 
@@ -66,7 +66,13 @@ pub fn Calendar.is_working(self, minute: Minute) -> Bool {
 
 fn Calendar.era_at(self, minute: Minute) -> read Era? { @eras.last_where(it => it.since <= minute) }
 
-fn Calendar.is_closed(self, day: Int, minute: Minute) -> Bool {
+// Returns none if the hours hadn't been set by then, so that the property had no zone.
+pub fn Calendar.clock_at(self, minute: Minute) -> LocalTime? {
+  (try @era_at(minute)).zone.to_local(moment_of(minute))
+}
+
+// Whether the date with that day number stood closed at that minute.
+pub fn Calendar.is_closed(self, day: Int, minute: Minute) -> Bool {
   closures = @closures.get(day) else return false
   closures.last_where(it => it.since <= minute)?.is_closed else false
 }

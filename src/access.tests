@@ -1,12 +1,15 @@
 import calls { Edit, Seen }
 import server/access_test { Customer }
-import server/scenarios { anonymous }
+import server/scenarios { TestClient, anonymous }
 import server/two_worlds
+import ../share/calendar { usual_week }
 import ../share/history { Job }
 import ../share/ledger { Keys }
 import ./account { signed_in }
+import ./alerts
 import ./contests { Statement }
-import ./helpers { Property, new_property, staffed_property }
+import ./helpers { Property, march, new_property, staffed_property }
+import ./hours
 import ./keys
 import ./main { play }
 import ./people { invited }
@@ -38,6 +41,7 @@ test "only the office can tell what a member's email address is" with scenarios 
     seen = Seen.of(Keys { vacancy_id: "maple", moves: 0, offered_job: none })
     expect bo.send(Server.plans.add_job("maple", job)) fails e and e.kind is :forbidden
     expect bo.send(Server.vacancies.move_in(seen, Clock.now())) fails e and e.kind is :forbidden
+    try_to_change_the_hours(bo)
   })
 }
 
@@ -78,7 +82,15 @@ test "nothing that a crew reads or does tells it a rent" with scenarios {
     property.pat.send(Server.contests.drop(id, 0))
     expect property.pat.send(Server.vacancies.move_in(property.keys(id), Clock.now())) fails e
       and e.kind is :forbidden
+    try_to_change_the_hours(property.pat)
   })
+}
+
+fn try_to_change_the_hours(outsider: TestClient) {
+  to_tokyo = Edit.of(usual_week(), usual_week("Asia/Tokyo"))
+  expect outsider.send(Server.hours.set_week(to_tokyo)) fails e and e.kind is :forbidden
+  expect outsider.send(Server.hours.close_date(march(8))) fails e and e.kind is :forbidden
+  expect outsider.send(Server.hours.open_date(march(8))) fails e and e.kind is :forbidden
 }
 
 // Each role is refused everything but what's listed, so a route that's added later is tested too.
@@ -86,7 +98,7 @@ const for_everyone = """
   /_calls/account/* /_calls/reset/* /_calls/session /_calls/sign_out /_calls/crews/list
   /_calls/vacancies/one /_calls/vacancies/list /_calls/clock/now /_calls/vacancies/still_empty
   /_calls/contests/list /_calls/contests/count_open /_calls/alerts/answer_hours
-  /_calls/seasons/list /_calls/seasons/board /_calls/sample/status
+  /_calls/seasons/list /_calls/seasons/board /_calls/sample/status /_calls/hours/list
   """
 
 const for_key_holders = """
@@ -151,4 +163,8 @@ fn turn_over(property: Property, unit: Str) {
   manager.send(Server.vacancies.move_in(property.keys(id), Clock.now()))
   manager.send(Server.vacancies.strike_out(property.keys(id), "A mistake"))
   manager.send(Server.vacancies.reopen(property.keys(id), "No mistake"))
+  _ = manager.send(Server.alerts.set_answer_hours(Edit.of(2, 2)))
+  property.set_week(usual_week())
+  manager.send(Server.hours.close_date(march(8)))
+  manager.send(Server.hours.open_date(march(8)))
 }

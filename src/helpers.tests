@@ -1,14 +1,18 @@
 // A small property for scenes to start from.
-import calls { Seen }
+import calls { Edit, Seen }
 import test_tabs { BrowserTab, css }
+import time { Date }
 import server/scenarios { TestClient, wait }
+import ../share/calendar { usual_week }
 import ../share/crew { Holder, Profile }
 import ../share/history { Job }
 import ../share/ledger { Keys, Ledger }
 import ../share/minutes { minute_of }
 import ../share/rent { Rent }
+import ../share/working_hours { Week, latest_week, round_the_clock }
 import ./account { signed_in }
 import ./crews
+import ./hours
 import ./keys
 import ./people { invited }
 import ./vacancies { Details }
@@ -29,6 +33,27 @@ pub fn new_property() -> Property {
   wait(Clock.now().round_up(1h) - Clock.now())
   property
 }
+
+// This one works from 8:00 to 17:00 on weekdays.
+pub fn working_property(zone: Str = "UTC") -> Property {
+  property = new_property()
+  property.set_week(usual_week(zone))
+  property
+}
+
+pub fn Property.set_week(self, week: Week) {
+  was = latest_week(@manager.send(Server.hours.list())) else round_the_clock
+  _ = @manager.send(Server.hours.set_week(Edit.of(was, week)))
+}
+
+pub fn march(day: Int) -> Date { Date.of(2027, 3, day) else panic("March has that day") }
+
+// The time is in UTC, as in "16:00".
+pub fn in_march(day: Int, clock: Str) -> Moment {
+  march(day).at(time.TimeOfDay.parse(clock) else panic("it's a time of day"))
+}
+
+pub fn wait_until(day: Int, clock: Str) { wait(in_march(day, clock) - Clock.now()) }
 
 // `suffix` goes after each name, so that one server can have two of these.
 pub fn staffed_property(suffix: Str) -> Property {

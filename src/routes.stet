@@ -7,6 +7,7 @@ import ./alerts
 import ./clock
 import ./contests
 import ./crews
+import ./hours
 import ./keys
 import ./people
 import ./plans
@@ -30,6 +31,7 @@ pub fn add(edit router: backend.Router) {
   clock.add_routes(edit router)
   contests.add_routes(edit router)
   crews.add_routes(edit router)
+  hours.add_routes(edit router)
   keys.add_routes(edit router)
   people.add_routes(edit router)
   plans.add_routes(edit router)

@@ -5,12 +5,15 @@ import server/members
 import server/private_rows { Private }
 import server/saved_state
 import server/store
+import ../share/calendar { Calendar }
 import ../share/crew { Holder, Hours, Name, Profile }
 import ../share/history { History }
 import ../share/ledger { Ledger }
 import ../share/minutes { Minute, forever, minute_of, moment_of }
 import ../share/rent { Rent }
 import ../share/vacancy { Unit }
+import ../share/working_hours { Amendment }
+import ./hours_referee
 import ./roles { Role }
 import ./rules
 import ./soundness
@@ -72,7 +75,8 @@ pub type State {
   pub crews: store.Table<Text, SavedCrew, store.InMemory, CrewIndexes> = store.Table(),
   pub memberships: store.Table<Text, Text> = store.Table(),  // a crew's id, by user id
   pub vacancies: store.Table<Text, SavedVacancy, store.InMemory, VacancyIndexes> = store.Table(),
-  pub seasons: store.Table<Int, Name> = store.Table(),  // by the minute at which each started
+  pub seasons: store.Table<Int, Name> = store.Table(),     // by the minute at which each started
+  pub hours: store.Table<Int, Amendment> = store.Table(),  // numbered from 0, in order
 
   // By the vacancy's id. Only access.rent can look inside these.
   pub rents: store.Table<Text, Private<SavedRent>> = store.Table(),
@@ -92,6 +96,8 @@ pub fn State.side_of(self, user_id: Str, rank: Int) -> Holder? {
   if rank != Role.crew.rank { return none }
   :crew(try @memberships.get(user_id))
 }
+
+pub fn State.calendar(self) -> Calendar { Calendar.of(@hours.all().values()) }
 
 pub fn State.set_rent(edit self, vacancy_id: Str, monthly: Rent) {
   @rents.put(vacancy_id, Private("office", SavedRent { monthly }))
@@ -125,7 +131,7 @@ pub State is saved_state.Stored {
   // This runs after every change, whichever mutation or job made it. If a rule is broken, nothing
   // is saved. state.tests breaks each of them on purpose.
   fn rules(before: State, after: State, edit tx: saved_state.Tx) {
-    State { names, crews, memberships, vacancies, seasons, rents, answer_hours } = after
+    State { names, crews, memberships, vacancies, seasons, hours, rents, answer_hours } = after
     is_office = tx.role >= Role.office.rank
     is_manager = tx.role >= Role.manager.rank
 
@@ -144,6 +150,35 @@ pub State is saved_state.Stored {
     keeps_settings = answer_hours == before.answer_hours
       and seasons.all_changes(before.seasons, (_, _, _) => false)
     tx.guard_rule("only the manager changes the settings", is_manager or keeps_settings)
+
+    hours_only_grow = hours.all_changes(before.hours, (number, was, now) => {
+      is_manager
+        and was is none
+        and number == before.hours.size()
+        and now is some(added)
+        and added.at >= minute_of(tx.now)
+    })
+
+    kept_hours =
+      tx.keeps_rule("only the manager changes the hours, and only from now on", hours_only_grow)
+    proved require kept_hours
+
+    hours_are_fair = hours.all_changes(before.hours, (_, _, now) => {
+      now is not some(added) or hours_referee.refusal(before.calendar(), added) is none
+    })
+
+    tx.guard_rule("the referee allows every change to the hours", hours_are_fair)
+
+    keeps_hours = hours.all_changes(before.hours, (_, _, _) => false)
+    keeps_charges = vacancies.all_changes(
+      before.vacancies,
+      (_, was, now) => was?.history == now?.history,
+    ) and rents.all_changes(before.rents, (_, _, _) => false)
+    kept_charges = tx.keeps_rule(
+      "a change to the hours touches no history or rent",
+      keeps_hours or keeps_charges,
+    )
+    proved require kept_charges
 
     tx.guard_rule(
       "only the office sets a rent",

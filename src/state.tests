@@ -1,5 +1,6 @@
 // These tests break each rule in `State.rules` on purpose. The mutations never do, so nothing else
 // would notice if a rule were weakened or removed.
+import ../share/calendar { usual_week }
 import ../share/history { Attribution, Entry, Event, Job }
 import ../share/minutes { Span }
 
@@ -163,6 +164,36 @@ test "only the manager changes the settings" {
   role = each(Role.office, Role.manager)
   expect is_allowed(role, db => db.answer_hours = 9) == (role is :manager)
   expect is_allowed(role, db => db.seasons.put(90, "Spring")) == (role is :manager)
+}
+
+fn week_from(at: Minute, zone: Str = "UTC") -> Amendment {
+  Amendment { at, by: "Pat", change: :week_set(usual_week(zone)) }
+}
+
+test "only the manager changes the hours, and only from now on" {
+  var before = starting_state()
+  before.hours.insert(0, week_from(50))
+  role = each(Role.crew, Role.display, Role.office, Role.manager)
+  expect is_allowed_from(before, role, db => db.hours.put(1, week_from(100))) == (role is :manager)
+  expect not is_allowed_from(before, role, db => db.hours.put(1, week_from(99)))
+  expect not is_allowed_from(before, role, db => db.hours.put(each(-1, 0, 2), week_from(100)))
+  expect not is_allowed_from(before, role, db => db.hours.remove(0))
+}
+
+test "the referee allows every change to the hours" {
+  expect not is_allowed(:manager, db => db.hours.put(0, week_from(100, zone: "Mars/Olympus")))
+}
+
+test "a change to the hours touches no history or rent" {
+  var withdrawn = on_offer
+  withdrawn.history.entries.push(entry_by(:office, :withdrawn, at: 100))
+  (sets_hours, sets_rent) = (each(false, true), each(false, true))
+  is_taken = is_allowed(:manager, db => {
+    if sets_hours { db.hours.put(0, week_from(100)) }
+    if sets_rent { db.set_rent("maple", 900) } else { db.vacancies.put("maple", withdrawn) }
+  })
+
+  expect is_taken == not sets_hours
 }
 
 test "only the manager loads a sample, and a real vacancy can't become one" {
