@@ -1,4 +1,5 @@
 // Which minutes are working minutes, once the changes to the hours have been played through.
+import time { Date }
 import tzdata
 import zone { LocalTime, Zone }
 import ./minutes { Minute, Span, forever, moment_of }
@@ -75,6 +76,12 @@ pub fn Calendar.clock_at(self, minute: Minute) -> LocalTime? {
 pub fn Calendar.is_closed(self, day: Int, minute: Minute) -> Bool {
   closures = @closures.get(day) else return false
   closures.last_where(it => it.since <= minute)?.is_closed else false
+}
+
+// Those that are closed after the latest change, in order.
+pub fn Calendar.closed_dates(self) -> List<Date> {
+  days = @closures.keys().filter(day => @is_closed(day, forever)).sorted()
+  days.map(day => Date.from_day_number(day))
 }
 
 // What the property's clock reads, in minutes since it read the start of 1970.

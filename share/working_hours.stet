@@ -30,7 +30,7 @@ pub fn Opening.to(self) -> Int {
 // `zone` is a name such as "Europe/Berlin". `days` starts on Monday, and a closed one is none.
 pub data Week { zone: Text, days: List<Opening?> } where days.size == 7, "A week has seven days."
 
-const midnight = TimeOfDay { hour: 0, minute: 0, second: 0, ms: 0 }
+pub const midnight = TimeOfDay { hour: 0, minute: 0, second: 0, ms: 0 }
 
 // This is the week that the manager's first one replaces.
 pub const round_the_clock = Week {

@@ -7,6 +7,7 @@ import ./apartment_screen
 import ./apartments_screen
 import ./contests_screen
 import ./home_screen
+import ./hours_screen
 import ./layout { Layout }
 import ./move_out_screen
 import ./now { BrowserClock, DeviceClock }

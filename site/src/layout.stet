@@ -57,6 +57,7 @@ pub view Shell(children: view()) in Live {
           <Icon name={icons.scale}/>
           if @open_contests > 0 { "Contests ({@open_contests})" } else { "Contests" }
         </NavLink>
+        <NavLink section="hours" href="/hours"><Icon name={icons.clock}/>"Hours"</NavLink>
         if @me.is_office {
           <NavLink section="people" href="/people"><Icon name={icons.users}/>"People"</NavLink>
         }
