@@ -1,13 +1,15 @@
 // How each job and each crew is doing against its allowance.
+import ./calendar { Calendar }
 import ./crew { Holder }
 import ./history { Job }
 import ./ledger { Ledger }
 import ./minutes { Minute, Span }
+import ./timeline { Stretch, Timeline }
 
 // A job is done once its crew has passed the keys on, and is under way again if they come back.
 pub type Stage = waiting | under_way | done(at: Minute) | recalled(at: Minute)
 
-// `used` is the minutes that are charged to the job's crew.
+// `used` is its counted time: the working minutes among those that are charged to its crew.
 pub data JobScore { job: Job, used: Int, stage: Stage }
 
 pub fn JobScore.allowed(self) -> Int { @job.allowance * 60 }
@@ -16,11 +18,44 @@ pub fn JobScore.is_over(self) -> Bool { @used > @allowed() }
 // A job that has only just begun would flatter its crew, and one that drags on mustn't hide.
 pub fn JobScore.counts(self) -> Bool { @stage is :done(_) or @is_over() }
 
-pub fn of_jobs(ledger: Ledger, now: Minute) -> List<JobScore> {
-  shares = ledger.shares(now)
+pub fn of_jobs(ledger: Ledger, calendar: Calendar, now: Minute) -> List<JobScore> {
+  claim result.size == ledger.jobs.size
+  claim every place, job in ledger.jobs {
+    result[place].job == job
+      and result[place].used == minutes_counted(
+        ledger.timeline,
+        calendar,
+        :crew(job.crew_id),
+        ledger.moved_out,
+        ledger.end(now),
+      )
+  }
+
+  stretches = ledger.stretches(now)
   ledger.jobs.map(job => {
     owner = Holder.crew(job.crew_id)
-    JobScore { job, used: shares.get(owner) else 0, stage: stage_of(ledger, owner) }
+    JobScore { job, used: counted_time(stretches, calendar, owner), stage: stage_of(ledger, owner) }
+  })
+}
+
+// The working minutes that are charged to a holder, counted one at a time.
+pub spec fn minutes_counted(
+  timeline: Timeline,
+  calendar: Calendar,
+  owner: Holder,
+  start: Minute,
+  end: Minute,
+) -> Int {
+  if end <= start { return 0 }
+  counts = timeline.charged_at(end - 1) == owner and calendar.is_working(end - 1)
+  minutes_counted(timeline, calendar, owner, start, end - 1) + if counts { 1 } else { 0 }
+}
+
+fn counted_time(stretches: [Stretch], calendar: Calendar, owner: Holder) -> Int {
+  stretches.sum(it => if it.charged_to == owner {
+    calendar.working_minutes(it.span.from, it.span.to)
+  } else {
+    0
   })
 }
 
@@ -44,8 +79,13 @@ pub data Tally { jobs: Int = 0, on_time: Int = 0, used: Int = 0, allowed: Int = 
 pub data Standing { key crew_id: Text, rank: Int, percent: Int, tally: Tally }
 
 // Ranks the crews, best first. One with no job that counts in this season is left out.
-pub fn standings(ledgers: [Ledger], season: Span, now: Minute) -> List<Standing> {
-  tallies = tally(ledgers, season, now)
+pub fn standings(
+  ledgers: [Ledger],
+  calendar: Calendar,
+  season: Span,
+  now: Minute,
+) -> List<Standing> {
+  tallies = tally(ledgers, calendar, season, now)
   tallies
     .map((crew_id, own) => {
       percent = percent_of(own.used, own.allowed)
@@ -55,11 +95,11 @@ pub fn standings(ledgers: [Ledger], season: Span, now: Minute) -> List<Standing>
     .sorted_by(it => (it.rank, -it.tally.jobs))
 }
 
-fn tally(ledgers: [Ledger], season: Span, now: Minute) -> Map<Text, Tally> {
+fn tally(ledgers: [Ledger], calendar: Calendar, season: Span, now: Minute) -> Map<Text, Tally> {
   var tallies = Map<Text, Tally>()
   for ledger in ledgers {
     if ledger.status is :void(..) { continue }
-    for score in of_jobs(ledger, now) {
+    for score in of_jobs(ledger, calendar, now) {
       scored_at = match score.stage {
         :done(at) | :recalled(at) => at
         :waiting | :under_way => ledger.end(now)

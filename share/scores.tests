@@ -26,7 +26,7 @@ fn turnover(turns: List<(Int, Text)>) -> Ledger {
 }
 
 fn ranking(ledgers: [Ledger], now: Minute, season: Span = always) -> List<Text> {
-  standings(ledgers, season, now)
+  standings(ledgers, Calendar.of([]), season, now)
     .map(it => "{it.rank} {it.crew_id} {it.percent}% {it.tally.on_time}/{it.tally.jobs}")
 }
 

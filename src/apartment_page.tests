@@ -19,8 +19,8 @@ test "the shares, the rent and the strip add up to the whole vacancy" {
     tab = property.olive.open_tab("/apartments/{id}")
     expect tab.texts(css(".stats dd"))[..4] == ["20h", "$60", "at $2,160 a month", "Cleaners"]
     expect rows(tab, ".shares") == [
-      "Painters Paint | 10h | 12h | $36 | 2h over",
-      "Cleaners Clean | 4h | 3h | $9 | 1h left",
+      "Painters Paint | 10h | 12h | 12h | $36 | 2h over",
+      "Cleaners Clean | 4h | 3h | 3h | $9 | 1h left",
       "Office Between crews, and waiting for a tenant | 5h | $15",
     ]
     expect tab.texts(css(".stretch")) == ["Office", "Painters", "Cleaners"]
@@ -66,9 +66,9 @@ test "the office corrects a rent, changes the plan and records the move-in" {
     tab.click("Drop this job")
     tab.click("More")
     tab.click("Add a job")
-    tab.type("Allowance, in hours", "3")
+    tab.type("Allowance, in working hours", "3")
     tab.click("Add job")
-    expect rows(tab, ".shares")[1] == "Painters Paint | 3h | 0m | $0 | Not started"
+    expect rows(tab, ".shares")[1] == "Painters Paint | 3h | 0m | 0m | $0 | Not started"
 
     tab.click("Record the move-in")
     tab.type("Moved in", "2027-03-01T04:00")
@@ -86,11 +86,11 @@ test "the manager raises an allowance, recalls the keys, and strikes out a vacan
     tab = property.manager.open_tab("/apartments/{id}")
     tab.click("Change the job for Painters")
     tab.click("Change the allowance")
-    tab.type("Allowance, in hours", "16")
+    tab.type("Allowance, in working hours", "16")
     tab.type("Reason", "Smoke stains")
     wait(1m)  // The form stays open while the table under it ticks.
     tab.click("Save")
-    expect rows(tab, ".shares")[0] == "Painters Paint | 16h | 12h 1m | $36 | 3h 59m left"
+    expect rows(tab, ".shares")[0] == "Painters Paint | 16h | 12h 1m | 12h 1m | $36 | 3h 59m left"
 
     for (item, button) in [
       ("Recall the keys", "Recall"),

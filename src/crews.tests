@@ -12,15 +12,15 @@ test "the manager adds a crew, changes its allowance and retires it" with scenar
     tab.click("Add a crew")
     tab.type("Name", "Painters")
     tab.type("Usual job", "Two coats")
-    tab.type("Usual allowance, in hours", "0")
+    tab.type("Usual allowance, in working hours", "0")
     tab.click("Add crew")
     expect tab.is_visible("Enter a whole number of hours, from 1 to 9,999.")
-    tab.type("Usual allowance, in hours", "24")
+    tab.type("Usual allowance, in working hours", "24")
     tab.click("Add crew")
     expect tab.texts(css(".crews small")) == ["Two coats · 24h allowed"]
 
     tab.click("Edit Painters")
-    tab.type("Usual allowance, in hours", "30")
+    tab.type("Usual allowance, in working hours", "30")
     tab.click("Retired, and gets no new jobs")
     tab.click("Save crew")
     expect tab.texts(css(".crews small")) == ["Two coats · 30h allowed"]

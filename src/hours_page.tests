@@ -1,7 +1,6 @@
 // The screen for the working hours.
 import test_tabs { css }
 import server/scenarios { wait }
-import ../share/calendar { usual_week }
 import ./helpers { march, new_property, rows, wait_until, working_property }
 import ./hours
 import ./main { play }

@@ -36,7 +36,10 @@ fn week_refusal(week: Week) -> Text? {
 
 fn date_refusal(calendar: Calendar, date: Date, now: Minute, is_closing: Bool) -> Text? {
   today = calendar.clock_at(now)?.date else return "Set the working week and its time zone first."
-  if date < today { return "That date is past. Only today or a later one can be closed or opened." }
+  if date < today {
+    return "That date is past. Only today or a later one can be closed or opened."
+  }
+
   if calendar.is_closed(date.day_number(), now) != is_closing { return none }
   if is_closing { "That date is already closed." } else { "That date isn't closed." }
 }

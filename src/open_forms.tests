@@ -24,12 +24,12 @@ const forms: List<Form> = [
   Form {
     is_managers: true,
     clicks: ["More", "Add a job"],
-    fields: ["Job", "Crew", "Allowance, in hours"],
+    fields: ["Job", "Crew", "Allowance, in working hours"],
   },
   Form {
     is_managers: true,
     clicks: ["Change the job for Painters", "Change the allowance"],
-    fields: ["Reason", "Allowance, in hours"],
+    fields: ["Reason", "Allowance, in working hours"],
   },
 ]
 

@@ -1,8 +1,11 @@
 import random
+import time
 import ../share/history { Attribution, Event, History, Job }
 import ../share/minutes { Minute, Span }
 import ../share/scores
+import ../share/working_hours { Amendment, Change, Week }
 import ./rules
+import ../share/calendar { Calendar, open_between }
 
 const painters = Holder.crew("painters")
 const cleaners = Holder.crew("cleaners")
@@ -188,7 +191,22 @@ fn ChessClock.allows_drop(self, crew_id: Text) -> Bool {
   @allowances.has(crew_id) and not @named.has(some(owner))
 }
 
-fn ChessClock.expect_to_match(self, ledger: Ledger) {
+// A random history lasts for the first few hours of 1970, and the hours change four times in those.
+fn changing_hours() -> Calendar {
+  today = time.date(Moment.epoch())
+  changes: List<(Minute, Change)> = [
+    (15, :week_set(Week { zone: "UTC", days: List.filled(7, open_between(30, 70)) })),
+    (90, :week_set(Week { zone: "Asia/Tokyo", days: List.filled(7, open_between(640, 720)) })),
+    (130, :date_closed(today)),
+    (150, :date_opened(today)),
+  ]
+
+  Calendar.of(changes.map(((at, change)) => Amendment { at, by: "Someone", change }))
+}
+
+fn is_in_those_hours(minute: Int) -> Bool { minute is 0..=14 | 30..=69 | 100..=129 | 150..=179 }
+
+fn ChessClock.expect_to_match(self, ledger: Ledger, hours: Calendar) {
   now = @charged.size
   end = (@moved_in else @struck_out) else now
   stretches = ledger.stretches(now)
@@ -198,6 +216,15 @@ fn ChessClock.expect_to_match(self, ledger: Ledger) {
   rows = ledger.share_rows(now)
   expect rows == ledger.parties().map(party => Int(@charged[..end].count(it => it == party)))
   expect rows.sum() == end
+
+  for score in scores.of_jobs(ledger, hours, now) {
+    var counted = 0
+    for minute, holder in @charged[..end] {
+      if holder == :crew(score.job.crew_id) and is_in_those_hours(minute) { counted += 1 }
+    }
+
+    expect score.used == counted
+  }
 
   expect ledger.holder() == @holder
   expect Map.of(ledger.jobs, job => (job.crew_id, Int(job.allowance))) == @allowances
@@ -218,8 +245,8 @@ fn expect_lateness_to_change_no_job(past: History, moved_in: Minute) {
     event: :moved_in(moved_in),
   })
 
-  expected = scores.of_jobs(Ledger.of(prompt), moved_in)
-  for score in scores.of_jobs(Ledger.of(past), past.latest()) {
+  expected = scores.of_jobs(Ledger.of(prompt), changing_hours(), moved_in)
+  for score in scores.of_jobs(Ledger.of(past), changing_hours(), past.latest()) {
     same_job = expected.first_where(it => it.job.crew_id == score.job.crew_id)
     expect score.stage == (same_job?.stage else :waiting)
   }
@@ -231,6 +258,7 @@ fn play_random_history(seed: u32) -> Set<Int> {
   var past = History { moved_out: 0, jobs: ledger.jobs }
   for job in past.jobs { model.allowances[job.crew_id] = job.allowance }
   model.tick(12)
+  hours = changing_hours()
   for _ in 0..1_000 {
     if dice.below(5) == 0 { model.tick(1) }
     (now, kind) = (model.charged.size, dice.below(kinds_of_event))
@@ -251,7 +279,7 @@ fn play_random_history(seed: u32) -> Set<Int> {
     past.entries.push(entry)
     ledger = Ledger.of(past)
     model.note(entry.side, event)
-    model.expect_to_match(ledger)
+    model.expect_to_match(ledger, hours)
     if event is :moved_in(at) { expect_lateness_to_change_no_job(past, at) }
     _ = kinds.add(kind)
   }

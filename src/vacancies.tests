@@ -182,14 +182,14 @@ test "the office records Saturday's move-out in its own time zone, with one job"
     tab.type("Monthly rent, in dollars", "1500")
     tab.type("Moved out", "2027-03-02T05:00")
     tab.click("Painters")
-    tab.type("Hours for Cleaners", "6")
+    tab.type("Working hours for Cleaners", "6")
     tab.click("Start the clock")
     expect tab.is_visible("That's in the future. Record it once it has happened.")
 
     tab.type("Moved out", "2027-02-27T05:00")
     tab.click("Start the clock")
     expect rows(tab, ".shares") == [
-      "Cleaners Clean | 6h | 0m | $0 | Not started",
+      "Cleaners Clean | 6h | 0m | 0m | $0 | Not started",
       "Office Between crews, and waiting for a tenant | 48h | $100",
     ]
   })

@@ -1,5 +1,6 @@
 // A vacancy with its history played through, which is what the screens draw.
 import locale
+import ../../share/calendar { Calendar }
 import ../../share/crew { Holder }
 import ../../share/history { History }
 import ../../share/ledger { Keys, Ledger }
@@ -36,8 +37,8 @@ pub fn Apartment.concerns(self, side: Holder?) -> Bool {
   @ledger.status is :empty and (@ledger.holder() == holder or @ledger.handoff?.to == holder)
 }
 
-pub fn Apartment.score_of(self, holder: Holder, now: Minute) -> JobScore? {
-  scores.of_jobs(@ledger, now).first_where(score => holder == :crew(score.job.crew_id))
+pub fn Apartment.score_of(self, holder: Holder, calendar: Calendar, now: Minute) -> JobScore? {
+  scores.of_jobs(@ledger, calendar, now).first_where(score => holder == :crew(score.job.crew_id))
 }
 
 pub fn Apartment.rent_lost(self, now: Minute) -> Int? { rent.lost(try @rent, @ledger.length(now)) }

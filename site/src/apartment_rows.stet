@@ -1,4 +1,5 @@
 // A list of empty apartments, with their strips on one scale.
+import ../../share/calendar { Calendar }
 import ../../share/minutes { Minute }
 import ./apartment { Apartment, dollars, in_days }
 import ./holders { HolderName, Roster }
@@ -6,17 +7,17 @@ import ./now
 import ./shares_table { Verdict }
 import ./strip { Strip }
 
-pub view ApartmentRows(listed: List<Apartment>, roster: Roster) {
+pub view ApartmentRows(listed: List<Apartment>, roster: Roster, calendar: Calendar) {
   live longest = listed.map(it => it.ledger.length(now.minute)).max() else 0
 
   <ul class="list apartments">
     for shown in listed {
-      <ApartmentRow shown={shown} roster={roster} scale={@longest}/>
+      <ApartmentRow shown={shown} roster={roster} calendar={calendar} scale={@longest}/>
     }
   </ul>
 }
 
-view ApartmentRow(shown: Apartment, roster: Roster, scale: Int) {
+view ApartmentRow(shown: Apartment, roster: Roster, calendar: Calendar, scale: Int) {
   <li>
     <div>
       <a href="/apartments/{shown.id}">{shown.unit}</a>
@@ -28,12 +29,14 @@ view ApartmentRow(shown: Apartment, roster: Roster, scale: Int) {
     <div class="time">
       <Strip ledger={shown.ledger} roster={roster} at={now.minute} scale={scale}/>
     </div>
-    <div class="row whose"><Whereabouts shown={shown} roster={roster} at={now.minute}/></div>
+    <div class="row whose">
+      <Whereabouts shown={shown} roster={roster} calendar={calendar} at={now.minute}/>
+    </div>
   </li>
 }
 
 // Says who has the keys, and either whom they're waiting for or how their allowance stands.
-pub view Whereabouts(shown: Apartment, roster: Roster, at: Minute) {
+pub view Whereabouts(shown: Apartment, roster: Roster, calendar: Calendar, at: Minute) {
   live holder = shown.ledger.holder()
 
   <HolderName roster={roster} holder={@holder}/>
@@ -45,7 +48,7 @@ pub view Whereabouts(shown: Apartment, roster: Roster, at: Minute) {
         "→ {roster.name(handoff.to)}"
       }
     </span>
-  } else if shown.score_of(@holder, at) is some(score) {
+  } else if shown.score_of(@holder, calendar, at) is some(score) {
     <Verdict score={score}/>
   }
 }

@@ -1,8 +1,10 @@
 // One vacancy: who has had its time, and everything that has happened to it.
+import ../../share/calendar { Calendar }
 import ../../share/ledger { Ledger }
 import ../../share/minutes { in_hours }
 import ../../src/account
 import ../../src/crews
+import ../../src/hours
 import ../../src/vacancies
 import ./apartment { Apartment, dollars, in_days }
 import ./contest_card { ContestCard, DisputeButton }
@@ -19,8 +21,10 @@ view ApartmentScreen(id: Text) at "/apartments/{id}" in Shell {
   live me = await Server.account.me()
   live sent = await Server.vacancies.one(id)
   live all_crews = await Server.crews.list()
+  live amendments = await Server.hours.list()
   live shown = Apartment.of(@sent)
   live roster = Roster { crews: @all_crews }
+  live calendar = Calendar.of(@amendments)
 
   <title>{@shown.unit}</title>
   <header>
@@ -34,7 +38,7 @@ view ApartmentScreen(id: Text) at "/apartments/{id}" in Shell {
   <div class="details">
     <div class="keys">
       if @me.side is some(side) and @shown.concerns(side) {
-        <KeyCard shown={@shown} roster={@roster} side={side}/>
+        <KeyCard shown={@shown} roster={@roster} calendar={@calendar} side={side}/>
       } else {
         <HandoffNote shown={@shown} roster={@roster}/>
       }
@@ -44,7 +48,7 @@ view ApartmentScreen(id: Text) at "/apartments/{id}" in Shell {
         <header>
           <h2>"Whose time it was"</h2><DisputeButton shown={@shown} roster={@roster} me={@me}/>
         </header>
-        <SharesTable shown={@shown} roster={@roster} me={@me}/>
+        <SharesTable shown={@shown} roster={@roster} calendar={@calendar} me={@me}/>
       </section>
       for contest in @shown.ledger.contests.reversed() {
         <ContestCard shown={@shown} contest={contest} roster={@roster} me={@me}/>

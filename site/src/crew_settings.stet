@@ -85,7 +85,7 @@ view ProfileFields(edit profile: Draft<Profile>) {
   <Field label="Name" value={edit @profile.name} required/>
   <Field label="Usual job" value={edit @profile.work} required/>
   <Field
-    label="Usual allowance, in hours"
+    label="Usual allowance, in working hours"
     inputmode="numeric"
     value={edit @profile.allowance}
     required

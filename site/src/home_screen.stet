@@ -1,8 +1,10 @@
 // The first screen has the keys that are waiting for this person's side, and the ones that it
 // holds.
+import ../../share/calendar { Calendar }
 import ../../share/crew { Holder }
 import ../../src/account
 import ../../src/crews
+import ../../src/hours
 import ../../src/vacancies
 import ./apartment { Apartment }
 import ./apartment_rows { ApartmentRows }
@@ -14,8 +16,10 @@ import ./welcome { Welcome }
 view HomeScreen() at "/" in Shell {
   live me = await Server.account.me()
   live all_crews = await Server.crews.list()
+  live amendments = await Server.hours.list()
   live sent = await Server.vacancies.still_empty()
   live roster = Roster { crews: @all_crews }
+  live calendar = Calendar.of(@amendments)
   live empty = @sent.map(it => Apartment.of(it)).sorted_by(it => it.ledger.moved_out)
   live elsewhere = @empty.filter(it => not it.concerns(@me.side))
 
@@ -39,17 +43,17 @@ view HomeScreen() at "/" in Shell {
   if @empty.is_empty() {
     <p class="empty">"No apartment is empty, so nobody is on the clock."</p>
   } else if @me.side is some(side) {
-    <OwnKeys empty={@empty} roster={@roster} side={side}/>
+    <OwnKeys empty={@empty} roster={@roster} calendar={@calendar} side={side}/>
   }
   if not @elsewhere.is_empty() {
     <section>
       <h2>"On other clocks"</h2>
-      <ApartmentRows listed={@elsewhere} roster={@roster}/>
+      <ApartmentRows listed={@elsewhere} roster={@roster} calendar={@calendar}/>
     </section>
   }
 }
 
-view OwnKeys(empty: List<Apartment>, roster: Roster, side: Holder) {
+view OwnKeys(empty: List<Apartment>, roster: Roster, calendar: Calendar, side: Holder) {
   live offered = empty.filter(it => it.ledger.handoff?.to == side)
   live held = empty.filter(it => it.ledger.holder() == side)
 
@@ -59,7 +63,7 @@ view OwnKeys(empty: List<Apartment>, roster: Roster, side: Holder) {
       <h2>"Waiting for you"</h2>
       <div class="cards">
         for shown in @offered {
-          <KeyCard shown={shown} roster={roster} side={side} is_linked={true}/>
+          <KeyCard shown={shown} roster={roster} calendar={calendar} side={side} is_linked={true}/>
         }
       </div>
     </section>
@@ -71,7 +75,7 @@ view OwnKeys(empty: List<Apartment>, roster: Roster, side: Holder) {
     } else {
       <div class="cards">
         for shown in @held {
-          <KeyCard shown={shown} roster={roster} side={side} is_linked={true}/>
+          <KeyCard shown={shown} roster={roster} calendar={calendar} side={side} is_linked={true}/>
         }
       </div>
     }

@@ -1,7 +1,6 @@
 // The working hours, the closed dates, and every change that has been made to them.
 import fields
 import locale
-import time { Date }
 import extra/data_table
 import ../../share/calendar { Calendar }
 import ../../share/minutes { moment_of }
@@ -30,7 +29,9 @@ view HoursScreen() at "/hours" in Shell {
       <button class="primary" on.click={@is_editing = true}>"Set the hours"</button>
     }
   </header>
-  if @is_editing { <WeekDialog saved={@week} on.close={@is_editing = false}/> }
+  if @is_editing {
+    <WeekDialog saved={@week} on.close={@is_editing = false}/>
+  }
   if @week is some(week) {
     <div class="columns">
       <WorkingWeek week={week}/>
@@ -101,12 +102,14 @@ data ChangeRow { number: Int, at: Moment, by: Text, change: Text }
 ChangeRow is fields.Fields
 
 view Changes(amendments: List<Amendment>) {
-  live rows = List.filled_by(amendments.size, number => ChangeRow {
-    number,
-    at: moment_of(amendments[number].at),
-    by: amendments[number].by,
-    change: describe_change(amendments[number].change),
-  }).reversed()
+  live rows = List
+    .filled_by(amendments.size, number => ChangeRow {
+      number,
+      at: moment_of(amendments[number].at),
+      by: amendments[number].by,
+      change: describe_change(amendments[number].change),
+    })
+    .reversed()
   live columns = [
     data_table.column("at", "From", sortable: false),
     data_table.column("change", "Change", sortable: false, cell_class: "wrap"),
@@ -148,6 +151,11 @@ fn describe_week(week: Week) -> Text {
 
 fn describe_day(day: Opening?) -> Text {
   opening = day else return "Closed"
-  closes = if opening.to() == working_hours.minutes_a_day { "midnight" } else { locale.time(opening.closes) }
+  closes = if opening.to() == working_hours.minutes_a_day {
+    "midnight"
+  } else {
+    locale.time(opening.closes)
+  }
+
   "{locale.time(opening.opens)} to {closes}"
 }

@@ -1,4 +1,5 @@
 // One side's view of an apartment whose keys it holds or has been offered.
+import ../../share/calendar { Calendar }
 import ../../share/crew { Holder }
 import ../../share/ledger { Handoff }
 import ../../share/minutes { in_hours }
@@ -8,8 +9,14 @@ import ./holders { Roster }
 import ./key_actions { KeyActions }
 import ./now
 
-pub view KeyCard(shown: Apartment, roster: Roster, side: Holder, is_linked: Bool = false) {
-  live score = shown.score_of(side, now.minute)
+pub view KeyCard(
+  shown: Apartment,
+  roster: Roster,
+  calendar: Calendar,
+  side: Holder,
+  is_linked: Bool = false,
+) {
+  live score = shown.score_of(side, calendar, now.minute)
 
   <article class="card key-card {roster.color(side)}">
     <hgroup>

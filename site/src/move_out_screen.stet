@@ -75,13 +75,13 @@ view JobFields(row: Int, offered: Crew) {
       <div>
         <span class="input">
           <input
-            aria-label="Hours for {@profile.name}"
+            aria-label="Working hours for {@profile.name}"
             name="jobs[{row}].allowance"
             inputmode="numeric"
             value={@profile.allowance}
             required
           />
-          <span>"hours"</span>
+          <span>"working hours"</span>
         </span>
       </div>
     }

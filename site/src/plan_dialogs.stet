@@ -34,7 +34,7 @@ pub view NewJobDialog(shown: Apartment, roster: Roster, on.close) {
         </label>
         <Field label="Job" name="work" value={chosen.profile.work} required/>
         <Field
-          label="Allowance, in hours"
+          label="Allowance, in working hours"
           name="allowance"
           inputmode="numeric"
           value={chosen.profile.allowance}
@@ -81,7 +81,7 @@ pub view JobMenu(shown: Apartment, job: Job, roster: Roster, is_manager: Bool) {
       >
         <p class="muted">"The history will show that it was {job.allowance}h."</p>
         <Field
-          label="Allowance, in hours"
+          label="Allowance, in working hours"
           name="hours"
           inputmode="numeric"
           value={job.allowance}

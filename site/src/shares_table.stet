@@ -1,6 +1,7 @@
 // Each holder's share of one vacancy, beside their allowance.
 import fields
 import extra/data_table
+import ../../share/calendar { Calendar }
 import ../../share/minutes { Minute, in_hours }
 import ../../share/rent
 import ../../share/scores { JobScore }
@@ -35,14 +36,15 @@ fn rows_of(shown: Apartment, roster: Roster, at: Minute) -> List<ShareRow> {
   })
 }
 
-pub view SharesTable(shown: Apartment, roster: Roster, me: Viewer) {
+pub view SharesTable(shown: Apartment, roster: Roster, calendar: Calendar, me: Viewer) {
   live rows = rows_of(shown, roster, now.minute)
   live parties = shown.ledger.parties()
-  live job_scores = scores.of_jobs(shown.ledger, now.minute)
+  live job_scores = scores.of_jobs(shown.ledger, calendar, now.minute)
   live columns = [
     data_table.column("name", "Holder", sortable: false, cell_class: "wrap"),
     data_table.column("allowance", "Allowed", numeric: true, has_data: false),
     data_table.column("minutes", "Charged", sortable: false, cell_class: "card-top"),
+    data_table.column("counted", "Counted", numeric: true, has_data: false),
     data_table.column("rent_lost", "Rent lost", sortable: false, hidden: shown.rent is none),
     data_table.column("verdict", "Result", has_data: false),
     data_table.actions_column("Change"),
@@ -60,6 +62,7 @@ pub view SharesTable(shown: Apartment, roster: Roster, me: Viewer) {
           </small>
         }
         "minutes" => "{in_hours(row.minutes)}"
+        "counted" => if score is some(it) { "{in_hours(it.used)}" }
         "rent_lost" => "{dollars(row.rent_lost)}"
         "allowance" => if score is some(it) { "{it.job.allowance}h" }
         "actions" => if me.is_office and score is some(it) {

@@ -1,12 +1,19 @@
 // The crews in order of time against allowance.
+import ../../share/calendar { Calendar }
 import ../../share/crew { Holder }
 import ../../share/minutes { Minute, Span, in_hours }
 import ../../share/scores { Standing }
 import ./apartment { Apartment }
 import ./holders { Roster }
 
-pub view Ranking(apartments: List<Apartment>, roster: Roster, season: Span, at: Minute) {
-  live standings = scores.standings(apartments.map(it => it.ledger), season, at)
+pub view Ranking(
+  apartments: List<Apartment>,
+  roster: Roster,
+  calendar: Calendar,
+  season: Span,
+  at: Minute,
+) {
+  live standings = scores.standings(apartments.map(it => it.ledger), calendar, season, at)
   live unranked = roster.crews.filter(
     it => not it.profile.is_retired and not @standings.any(ranked => ranked.crew_id == it.id)
   )

@@ -1,9 +1,11 @@
 // The wall display. It's meant to be read across a room, and left on with nobody touching it.
 import icons { Icon }
 import router
+import ../../share/calendar { Calendar }
 import ../../share/minutes { Minute, Span, forever }
 import ../../src/account
 import ../../src/crews
+import ../../src/hours
 import ../../src/seasons { Season }
 import ./apartment { Apartment }
 import ./holders { Roster }
@@ -17,9 +19,11 @@ import ./wall_totals { Totals }
 view WallScreen(season: Int? = none, edit hide_rent: Bool = false) at "/wall" in Live {
   live me = await Server.account.me()
   live all_crews = await Server.crews.list()
+  live amendments = await Server.hours.list()
   live all_seasons = await Server.seasons.list()
   live board = await Server.seasons.board(season)
   live roster = Roster { crews: @all_crews }
+  live calendar = Calendar.of(@amendments)
   live span = @board.season.span
   live shows_rent = @me.sees_rents and not @hide_rent
   live present = @board.vacancies.map(it => Apartment {
@@ -59,11 +63,18 @@ view WallScreen(season: Int? = none, edit hide_rent: Bool = false) at "/wall" in
       </hgroup>
       <Totals apartments={@apartments} season={@span} at={@minute} shows_rent={@shows_rent}/>
     </header>
-    <Ranking apartments={@apartments} roster={@roster} season={@span} at={@minute}/>
+    <p class="basis">"Scores are in working hours"</p>
+    <Ranking
+      apartments={@apartments}
+      roster={@roster}
+      calendar={@calendar}
+      season={@span}
+      at={@minute}
+    />
     if @span.has(@minute) {
       <OverdueAlert apartments={@apartments} roster={@roster} at={@minute}/>
     }
-    <WallStrips apartments={@apartments} roster={@roster} at={@minute}/>
+    <WallStrips apartments={@apartments} roster={@roster} calendar={@calendar} at={@minute}/>
     <footer>
       <a class="button ghost" href="/"><Icon name={icons.arrow_left}/>"Keys"</a>
       <SeasonPicker all_seasons={@all_seasons} shown={@board.season} hide_rent={@hide_rent}/>

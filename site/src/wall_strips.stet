@@ -1,6 +1,7 @@
 // The wall's glowing strips, one for each vacancy.
 import icons { Icon }
 import extra/data_table/pagination
+import ../../share/calendar { Calendar }
 import ../../share/minutes { Minute, in_hours }
 import ./apartment { Apartment, dollars, in_days }
 import ./apartment_rows { Whereabouts }
@@ -15,7 +16,7 @@ fn wall_order(shown: Apartment) -> (Int, Int) {
   if shown.ledger.ended() is some(end) { (1, -end) } else { (0, shown.ledger.moved_out) }
 }
 
-pub view WallStrips(apartments: List<Apartment>, roster: Roster, at: Minute) {
+pub view WallStrips(apartments: List<Apartment>, roster: Roster, calendar: Calendar, at: Minute) {
   var wanted_page = 0
   live ordered = apartments.sorted_by(wall_order)
   live page_count = max(1, apartments.size.ceil_div(rows_a_page))
@@ -38,7 +39,7 @@ pub view WallStrips(apartments: List<Apartment>, roster: Roster, at: Minute) {
   }
   <ul class="strips">
     for i, shown in @ordered if i / rows_a_page == @page key shown.id {
-      <WallRow shown={shown} roster={roster} at={at} scale={@longest}/>
+      <WallRow shown={shown} roster={roster} calendar={calendar} at={at} scale={@longest}/>
     }
   </ul>
   if not apartments.is_empty() {
@@ -58,14 +59,14 @@ pub view WallStrips(apartments: List<Apartment>, roster: Roster, at: Minute) {
   }
 }
 
-view WallRow(shown: Apartment, roster: Roster, at: Minute, scale: Int) {
+view WallRow(shown: Apartment, roster: Roster, calendar: Calendar, at: Minute, scale: Int) {
   <li class.let={shown.ledger.status is not :empty}>
     <a href="/apartments/{shown.id}">{shown.unit}</a>
     <div class="whose">
       if shown.ledger.ended() is some(end) {
         "Moved in {now.describe(end)}"
       } else {
-        <Whereabouts shown={shown} roster={roster} at={at}/>
+        <Whereabouts shown={shown} roster={roster} calendar={calendar} at={at}/>
       }
     </div>
     <div class="time"><Strip ledger={shown.ledger} roster={roster} at={at} scale={scale}/></div>

@@ -17,7 +17,8 @@ view FirstSteps() {
     <h2>"Three steps to a running clock"</h2>
     <ol>
       <li>
-        <a href="/settings">"Add your crews"</a>", with the hours that each is usually allowed."
+        <a href="/settings">"Add your crews"</a>
+        ", with the working hours that each is usually allowed."
       </li>
       <li>
         <a href="/people">"Invite their people"</a>", who pass the keys on from their phones."
