@@ -1,13 +1,33 @@
 // Where a vacancy stands, once its history has been played through.
-import ./crew { Holder }
+import ./calendar { Calendar }
+import ./crew { Holder, Hours }
 import ./history { Attribution, Entry, History, Job }
 import ./minutes { Minute, Span, forever }
 import ./timeline { Reassignment, Stretch, Timeline, Turn }
 
 // Keys that are on offer.
-pub data Handoff { to: Holder, note: Text, at: Minute, due: Minute }
+pub data Handoff { to: Holder, note: Text, at: Minute, hours_to_answer: Hours }
 
-pub fn Handoff.is_overdue(self, now: Minute) -> Bool { now >= @due }
+pub fn Handoff.is_overdue(self, calendar: Calendar, now: Minute) -> Bool {
+  claim result == (calendar.minutes_worked(@at, now) >= @hours_to_answer * 60)
+
+  @minutes_left(calendar, now) <= 0
+}
+
+fn Handoff.minutes_left(self, calendar: Calendar, now: Minute) -> Int {
+  @hours_to_answer * 60 - calendar.working_minutes(@at, now)
+}
+
+// The soonest that it can be overdue, from `now` on. That's if work doesn't stop once it has
+// started, so the caller has to look again then. The exact time could be centuries away.
+pub fn Handoff.soonest_overdue(self, calendar: Calendar, now: Minute) -> Minute {
+  claim if @is_overdue(calendar, now) { result == now } else { result > now or now == forever }
+  claim every minute in now..result { not @is_overdue(calendar, minute) }
+
+  left = @minutes_left(calendar, now)
+  if left <= 0 { return now }
+  min(forever, calendar.first_minute(max(now, @at), forever, true) + left)
+}
 
 // All that a decision about the keys depends on. To accept them is to agree to the job's allowance.
 pub data Keys { key vacancy_id: Text, moves: Int, offered_job: Job? }
@@ -100,7 +120,7 @@ pub fn Ledger.apply(edit self, entry: Entry) {
 
   match entry.event {
     :offered(to, note, hours) => {
-      @handoff = Handoff { to, note, at: entry.at, due: entry.at + hours * 60 }
+      @handoff = Handoff { to, note, at: entry.at, hours_to_answer: hours }
       @offered_to.push(to)
     }
     :accepted => @pass_keys(@handoff?.to else panic("only an offer is accepted"), entry.at)

@@ -6,15 +6,17 @@ import server/backend { User }
 import server/jobs
 import server/mail
 import server/saved_state { Tx }
+import ../share/calendar { Calendar }
 import ../share/crew { Holder, Hours }
 import ../share/ledger { Ledger }
+import ../share/minutes { Minute, forever, minute_of }
 import ./access
 import ./journal
 import ./mail_settings
 import ./roles { Role }
 import ./state { State, database }
 
-// How long a handoff may wait before it's overdue.
+// How many working hours a handoff may wait before it's overdue.
 export query answer_hours(_: User, db: State) -> Hours { db.answer_hours }
 
 export mutation set_answer_hours(edit db: State, edit tx: Tx, change: Edit<Hours>) -> Hours {
@@ -62,9 +64,30 @@ pub fn announce(db: State, edit tx: Tx, vacancy_id: Str, is_overdue: Bool) {
   }
 }
 
+// Sets when to see whether that vacancy's offer is overdue, if it has one that hasn't been chased.
+pub fn watch(edit db: State, calendar: Calendar, id: Str, now: Minute) {
+  var saved = db.vacancies.get(id) else return
+  ledger = Ledger.of(saved.history)
+  handoff = ledger.handoff else return
+  if saved.chased_move == ledger.key_moves { return }
+  saved.check_at = handoff.soonest_overdue(calendar, now)
+  db.vacancies.put(id, saved)
+}
+
+// New hours may make any offer overdue sooner than it was going to be.
+pub fn watch_all(edit db: State, now: Minute) {
+  calendar = db.calendar()
+  for id in db.vacancies.all_with_key(it => it.ended, forever).keys() {
+    watch(edit db, calendar, id, now)
+  }
+}
+
 fn chase(edit db: State, edit tx: Tx, id: Str) {
   var saved = db.vacancies.get(id) else panic("a row that's due is there")
-  saved.chased_move = Ledger.of(saved.history).key_moves
+  (ledger, calendar, now) = (Ledger.of(saved.history), db.calendar(), minute_of(tx.now))
+  handoff = ledger.handoff else panic("a row that's due has an offer")
+  if not handoff.is_overdue(calendar, now) { return watch(edit db, calendar, id, now) }
+  saved.chased_move = ledger.key_moves
   db.vacancies.put(id, saved)
   announce(db, edit tx, id, is_overdue: true)
 }

@@ -66,7 +66,7 @@ test "the pages flag a handoff once it has waited as long as the manager allows"
     expect property.olive.send(Server.alerts.set_answer_hours(Edit.of(2, 9))) fails e
       and e.kind is :forbidden
     settings = property.manager.open_tab("/settings")
-    settings.type("Hours to answer", "3")
+    settings.type("Working hours to answer", "3")
     settings.click("Save")
     settings.close()
 

@@ -7,6 +7,7 @@ import ../share/minutes { minute_of }
 import ../share/working_hours { Amendment, Change, Week, latest_week, round_the_clock }
 import ./access
 import ./account
+import ./alerts
 import ./hours_referee
 import ./state { State }
 
@@ -39,4 +40,5 @@ fn amend(edit db: State, tx: saved_state.Tx, take change: Change) {
   amendment = Amendment { at, by: account.name_of(db, tx.user_id), change }
   if hours_referee.refusal(db.calendar(), amendment) is some(reason) { fail calls.invalid(reason) }
   db.hours.insert(number, amendment)
+  alerts.watch_all(edit db, minute_of(tx.now))
 }

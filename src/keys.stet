@@ -4,6 +4,7 @@ import server/backend { Tx }
 import ../share/crew { Holder }
 import ../share/history { Event, Note, Reason }
 import ../share/ledger { Keys }
+import ../share/minutes { minute_of }
 import ./alerts
 import ./journal
 import ./state { State }
@@ -12,6 +13,8 @@ export mutation offer(edit db: State, edit tx: Tx, seen: Seen<Keys>, to: Holder,
   hours = db.answer_hours
   journal.move_keys(edit db, tx, seen, :offered(to, note, hours))
   alerts.announce(db, edit tx, seen.value.vacancy_id, is_overdue: false)
+  calendar = db.calendar()
+  alerts.watch(edit db, calendar, seen.value.vacancy_id, minute_of(tx.now))
 }
 
 export mutation accept(edit db: State, edit tx: Tx, seen: Seen<Keys>) {

@@ -31,11 +31,13 @@ pub CrewIndexes is store.Indexes<Text, SavedCrew> {
   }
 }
 
-// `chased_move` is the ledger's `key_moves` at the last offer that was reported overdue.
+// `chased_move` is the ledger's `key_moves` at the last offer that was reported overdue. `check_at`
+// is when to see whether the latest offer is, and is none for one from before working hours.
 pub data SavedVacancy {
   unit: Unit,
   history: History,
   chased_move: Int = 0,
+  check_at: Minute? = none,
   is_sample: Bool = false,
 }
 
@@ -59,7 +61,7 @@ pub VacancyIndexes is store.Indexes<Text, SavedVacancy> {
     if ledger.status is :void(..) { return }
     @ended.add(ledger.ended() else forever)
     if ledger.handoff is some(handoff) and saved.chased_move != ledger.key_moves {
-      @overdue.add(moment_of(handoff.due))
+      @overdue.add(moment_of(saved.check_at else (handoff.at + handoff.hours_to_answer * 60)))
     }
 
     latest = ledger.contests.last() else return
@@ -81,7 +83,7 @@ pub type State {
   // By the vacancy's id. Only access.rent can look inside these.
   pub rents: store.Table<Text, Private<SavedRent>> = store.Table(),
 
-  // A handoff is overdue once it has waited this long.
+  // A handoff is overdue once it has waited this many working hours.
   pub answer_hours: Hours = 2,
 }
 

@@ -41,8 +41,9 @@ pub view Whereabouts(shown: Apartment, roster: Roster, calendar: Calendar, at: M
 
   <HolderName roster={roster} holder={@holder}/>
   if shown.ledger.handoff is some(handoff) {
-    <span class="badge" class.danger={handoff.is_overdue(at)}>
-      if handoff.is_overdue(at) {
+    is_overdue = handoff.is_overdue(calendar, at)
+    <span class="badge" class.danger={is_overdue}>
+      if is_overdue {
         "→ {roster.name(handoff.to)}, overdue"
       } else {
         "→ {roster.name(handoff.to)}"

@@ -40,7 +40,7 @@ view ApartmentScreen(id: Text) at "/apartments/{id}" in Shell {
       if @me.side is some(side) and @shown.concerns(side) {
         <KeyCard shown={@shown} roster={@roster} calendar={@calendar} side={side}/>
       } else {
-        <HandoffNote shown={@shown} roster={@roster}/>
+        <HandoffNote shown={@shown} roster={@roster} calendar={@calendar}/>
       }
     </div>
     <div class="stack">

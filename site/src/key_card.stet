@@ -31,7 +31,7 @@ pub view KeyCard(
         caption="in the office"
       />
     }
-    <HandoffNote shown={shown} roster={roster}/>
+    <HandoffNote shown={shown} roster={roster} calendar={calendar}/>
     <div class="actions"><KeyActions shown={shown} roster={roster} side={side}/></div>
     if is_linked {
       <a class="more" href="/apartments/{shown.id}">
@@ -63,11 +63,11 @@ view Face(seconds: Int, caption: Str, ...div) {
 }
 
 // Says that the keys are on offer, or why they've just been sent back.
-pub view HandoffNote(shown: Apartment, roster: Roster) {
+pub view HandoffNote(shown: Apartment, roster: Roster, calendar: Calendar) {
   live last_move = shown.history.entries.last_where(entry => entry.event.is_about_keys())
 
   if shown.ledger.handoff is some(handoff) {
-    <Waiting handoff={handoff} sender={shown.ledger.holder()} roster={roster}/>
+    <Waiting handoff={handoff} sender={shown.ledger.holder()} roster={roster} calendar={calendar}/>
   } else if @last_move is some(entry) and entry.event is :sent_back(reason) {
     <p class="handoff-note urgent">
       "{roster.name(entry.side)} sent the keys back: " <q>{reason}</q>
@@ -75,8 +75,8 @@ pub view HandoffNote(shown: Apartment, roster: Roster) {
   }
 }
 
-view Waiting(handoff: Handoff, sender: Holder, roster: Roster) {
-  live is_overdue = handoff.is_overdue(now.minute)
+view Waiting(handoff: Handoff, sender: Holder, roster: Roster, calendar: Calendar) {
+  live is_overdue = handoff.is_overdue(calendar, now.minute)
 
   <p class="handoff-note" class.urgent={@is_overdue}>
     if @is_overdue { <b>"Overdue. "</b> }

@@ -45,7 +45,7 @@ view AlertSettings(hours: Hours) {
         toasts.show("Saved. It applies to handoffs from now on.", kind: :success)
       }
     >
-      <Field label="Hours to answer" inputmode="numeric" value={edit @draft} required/>
+      <Field label="Working hours to answer" inputmode="numeric" value={edit @draft} required/>
       <div><button>"Save"</button></div>
     </form>
   </section>

@@ -72,7 +72,7 @@ view WallScreen(season: Int? = none, edit hide_rent: Bool = false) at "/wall" in
       at={@minute}
     />
     if @span.has(@minute) {
-      <OverdueAlert apartments={@apartments} roster={@roster} at={@minute}/>
+      <OverdueAlert apartments={@apartments} roster={@roster} calendar={@calendar} at={@minute}/>
     }
     <WallStrips apartments={@apartments} roster={@roster} calendar={@calendar} at={@minute}/>
     <footer>

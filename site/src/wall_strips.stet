@@ -78,11 +78,11 @@ view WallRow(shown: Apartment, roster: Roster, calendar: Calendar, at: Minute, s
 // A longer list would push strips off the screen, and each strip flags its own handoff anyway.
 const overdue_named = 3
 
-pub view OverdueAlert(apartments: List<Apartment>, roster: Roster, at: Minute) {
+pub view OverdueAlert(apartments: List<Apartment>, roster: Roster, calendar: Calendar, at: Minute) {
   live longest_first = apartments.sorted_by(it => it.ledger.handoff?.at else at)
   live overdue = @longest_first.filter_map(it => {
     handoff = try it.ledger.handoff
-    if not handoff.is_overdue(at) { return none }
+    if not handoff.is_overdue(calendar, at) { return none }
     some("{it.unit} has waited {in_hours(at - handoff.at)} for {roster.name(handoff.to)}")
   })
 
