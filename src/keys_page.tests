@@ -1,7 +1,9 @@
 // Crews passing keys on from their phones.
 import test_tabs { css }
 import server/scenarios { becomes_true, wait }
-import ./helpers { new_property }
+import ./counted_time { painted_on_friday, tab_in }
+import ./helpers { march, new_property, wait_until, working_property }
+import ./hours
 import ./main { play }
 
 with scenarios, test_tabs
@@ -50,6 +52,54 @@ test "a crew's clock counts down to its allowance, and then up" {
     wait(45s)
     expect cleo.texts(css(".face")) == ["0:00:25 over your 4h"]
     expect pat.texts(css(".face")) == ["10:00:00 left of 10h"]
+  })
+}
+
+test "outside working hours, a crew's clock stands still and says until when" {
+  play(() => {
+    property = working_property()
+    _ = painted_on_friday(property)
+    wait_until(6, "12:00")
+    (pat, cleo) = (property.pat.open_tab("/"), property.cleo.open_tab("/"))
+    wait(25s)
+    expect pat.texts(css(".face.stopped")) == ["1:00:00 left of 10h"]
+    for tab in [pat, cleo] {
+      expect tab.texts(css(".paused")) == ["Your allowance is paused until Monday at 8:00 AM."]
+    }
+
+    for day in 8..=12 { property.manager.send(Server.hours.close_date(march(day))) }
+    wait(2s)
+    expect pat.is_visible("Your allowance is paused until Monday, March 15, 2027 at 8:00 AM.")
+  })
+}
+
+test "a crew's clock starts and stops with the working day, and the office's never pauses" {
+  play(() => {
+    property = working_property()
+    property.pass(property.move_out("Maple 1"), :office, :painters)
+    _ = property.move_out("Oak 2")
+    wait_until(1, "16:59")
+    evening = property.pat.open_tab("/")
+    expect evening.count(css(".paused, .stopped")) == 0
+    wait(80s)
+    expect evening.texts(css(".face.stopped")) == ["3:00:00 left of 10h"]
+    expect evening.is_visible("Your allowance is paused until Tuesday at 8:00 AM.")
+    evening.close()
+
+    wait_until(2, "07:59")
+    (pat, olive) = (property.pat.open_tab("/"), property.olive.open_tab("/"))
+    expect olive.count(css(".face")) == 1 and olive.count(css(".paused, .stopped")) == 0
+    wait(Clock.now().round_up(1m) + 10s + 500ms - Clock.now())
+    expect pat.texts(css(".face")) == ["2:59:50 left of 10h"] and pat.count(css(".paused")) == 0
+  })
+}
+
+test "a phone in another zone gives the end of a pause by the property's clock" {
+  play(() => {
+    property = working_property("America/New_York")
+    property.pass(property.move_out("Maple 1"), :office, :painters)
+    expect tab_in("Asia/Tokyo", "/").texts(css(".paused"))
+      == ["Your allowance is paused until Monday at 8:00 AM, property time."]
   })
 }
 

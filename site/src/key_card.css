@@ -9,7 +9,8 @@
 
 .key-card > * { margin: 0 }
 h3 { font-size: 1.3rem; overflow-wrap: anywhere }
-.handoff-note, .actions, .more { grid-column: 1 / -1 }
+.paused, .handoff-note, .actions, .more { grid-column: 1 / -1 }
+.paused { font-weight: 600 }
 .more { color: var(--muted-foreground); text-align: center }
 
 /* These are pressed with a thumb, often in a glove. */

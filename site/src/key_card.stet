@@ -1,9 +1,12 @@
 // One side's view of an apartment whose keys it holds or has been offered.
+import locale
+import time
 import ../../share/calendar { Calendar }
 import ../../share/crew { Holder }
 import ../../share/ledger { Handoff }
-import ../../share/minutes { in_hours }
+import ../../share/minutes { Minute, forever, in_hours, moment_of }
 import ../../share/scores { JobScore }
+import ../../share/working_hours { day_names }
 import ./apartment { Apartment }
 import ./holders { Roster }
 import ./key_actions { KeyActions }
@@ -17,6 +20,7 @@ pub view KeyCard(
   is_linked: Bool = false,
 ) {
   live score = shown.score_of(side, calendar, now.minute)
+  live is_paused = not calendar.is_working(now.minute)
 
   <article class="card key-card {roster.color(side)}">
     <hgroup>
@@ -24,12 +28,15 @@ pub view KeyCard(
       if @score is some(score) { <p>{score.job.work}</p> }
     </hgroup>
     if @score is some(score) {
-      <Countdown score={score}/>
+      <Countdown score={score} is_paused={@is_paused}/>
     } else if shown.ledger.holder() == side {
       <Face
         seconds={max(0, now.moment.seconds() - shown.ledger.held_since() * 60)}
         caption="in the office"
       />
+    }
+    if @score is not none and @is_paused {
+      <p class="paused">"Your allowance is paused until {next_opening(calendar, now.minute)}."</p>
     }
     <HandoffNote shown={shown} roster={roster} calendar={calendar}/>
     <div class="actions"><KeyActions shown={shown} roster={roster} side={side}/></div>
@@ -41,8 +48,23 @@ pub view KeyCard(
   </article>
 }
 
-view Countdown(score: JobScore) {
-  live is_running = score.stage is :under_way
+// This goes by the property's clock, and says so if the device's reads otherwise.
+fn next_opening(calendar: Calendar, at: Minute) -> Text {
+  opening = calendar.first_minute(at, forever, true)
+  today = calendar.clock_at(at)?.date else panic("nothing is paused until the hours are set")
+  clock = calendar.clock_at(opening) else panic("the hours stay set")
+  day = if time.days_between(today, clock.date) < 7 {
+    day_names[clock.date.weekday() - 1]
+  } else {
+    locale.date(clock.date, :full)
+  }
+
+  is_devices_time = locale.moment_at(clock.date, clock.time) == moment_of(opening)
+  "{day} at {locale.time(clock.time)}{if is_devices_time { "" } else { ", property time" }}"
+}
+
+view Countdown(score: JobScore, is_paused: Bool) {
+  live is_running = score.stage is :under_way and not is_paused
   live left = (score.allowed() - score.used) * 60
     - if @is_running { now.moment.seconds() % 60 } else { 0 }
   live relation = if @left < 0 { "over your" } else { "left of" }
