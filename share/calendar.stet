@@ -126,6 +126,18 @@ pub fn Calendar.first_minute(self, start: Minute, end: Minute, is_working: Bool)
   from
 }
 
+// The parts of that span that are outside working hours, in order.
+pub fn Calendar.breaks(self, span: Span) -> List<Span> {
+  var found = List<Span>(), from = @first_minute(span.from, span.to, false)
+  while from < span.to {
+    to = @first_minute(from, span.to, true)
+    found.push(Span { from, to })
+    from = @first_minute(to, span.to, false)
+  }
+
+  found
+}
+
 // Returns a minute after `from`, up to which nothing opens or closes.
 fn Calendar.next_change(self, from: Minute, end: Minute) -> Minute {
   require from < end

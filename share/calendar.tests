@@ -126,6 +126,13 @@ test "the calendar agrees with reading the clock each minute" (seed: u32) {
   expected = List.filled_by(end - start, i => is_a_working_minute(amendments, zones, start + i))
   expect List.filled_by(end - start, i => calendar.is_working(start + i)) == expected
 
+  var drawn = List.filled(end - start, true)
+  for gap in calendar.breaks(Span { from: start, to: end }) {
+    for minute in gap.from..gap.to { drawn[minute - start] = false }
+  }
+
+  expect drawn == expected
+
   skipped = dice.below(end - start)
   rest = expected[skipped..]
   expect calendar.working_minutes(start + skipped, end) == rest.count(it => it)

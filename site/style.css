@@ -35,8 +35,12 @@ q { overflow-wrap: anywhere }
 .account { text-decoration: none }
 
 /* A tablet's bar has no room for both the name and the manager's links. */
-@media (min-width: 40rem) and (max-width: 62rem) {
+@media (min-width: 40rem) and (max-width: 68rem) {
   .brand span { display: none }
+}
+
+@media (48rem <= width <= 54rem) {
+  .shell > header nav svg { display: none }
 }
 
 /* Forms */

@@ -90,6 +90,30 @@ test "a ruling moves every minute that it names, and the working ones count for 
   })
 }
 
+test "every screen's strip dims just the time outside working hours" {
+  play(() => {
+    property = working_property()
+    id = painted_on_friday(property)
+    wait_until(8, "08:00")
+    plea = Statement {
+      from: in_march(6, "00:00"),
+      to: in_march(7, "00:00"),
+      whose: :office,
+      reason: "The water was off",
+    }
+
+    property.pat.send(Server.contests.raise(id, plea))
+
+    // Of the painters' 72 hours, the first 9 were working hours.
+    for address in ["/", "/wall", "/contests", "/apartments/{id}"] {
+      tab = property.olive.open_tab(address)
+      expect tab.attribute(css(".stretch.color-pink .off-hours"), "style")
+        == "inset-inline-start: 12.5%; width: 87.5%;"
+      expect tab.count(css(".contested")) == 1
+    }
+  })
+}
+
 test "an unfinished job counts once its counted time is over its allowance" {
   play(() => {
     property = working_property()

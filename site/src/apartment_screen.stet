@@ -34,7 +34,7 @@ view ApartmentScreen(id: Text) at "/apartments/{id}" in Shell {
     }
   </header>
   <Figures shown={@shown} roster={@roster}/>
-  <Strips ledger={@shown.ledger} roster={@roster}/>
+  <Strips ledger={@shown.ledger} roster={@roster} calendar={@calendar}/>
   <div class="details">
     <div class="keys">
       if @me.side is some(side) and @shown.concerns(side) {
@@ -95,18 +95,21 @@ view Figures(shown: Apartment, roster: Roster) {
 }
 
 // Once time has been reassigned, a second strip shows the vacancy as it was before.
-view Strips(ledger: Ledger, roster: Roster) {
+view Strips(ledger: Ledger, roster: Roster, calendar: Calendar) {
   <figure class="charged">
     <figcaption class="muted">
       "Who is charged"
+      if calendar.working_minutes(ledger.moved_out, ledger.end(now.minute)) < ledger.length(now.minute) {
+        ", dimmer outside working hours"
+      }
       if not ledger.open_contests().is_empty() { " (striped time is contested)" }
     </figcaption>
-    <Strip ledger={ledger} roster={roster} at={now.minute}/>
+    <Strip ledger={ledger} roster={roster} calendar={calendar} at={now.minute}/>
   </figure>
   if not ledger.timeline.reassignments.is_empty() {
     <figure class="as-held">
       <figcaption class="muted">"Who held the keys, before any ruling"</figcaption>
-      <Strip ledger={before_rulings(ledger)} roster={roster} at={now.minute}/>
+      <Strip ledger={before_rulings(ledger)} roster={roster} calendar={calendar} at={now.minute}/>
     </figure>
   }
 }

@@ -1,9 +1,11 @@
 // The contests that wait for a ruling, and the latest ones to have been settled.
+import ../../share/calendar { Calendar }
 import ../../share/ledger { Contest }
 import ../../src/access { Viewer }
 import ../../src/account
 import ../../src/contests
 import ../../src/crews
+import ../../src/hours
 import ./apartment { Apartment }
 import ./contest_card { ContestCard }
 import ./holders { Roster }
@@ -16,8 +18,10 @@ data Dispute { shown: Apartment, contest: Contest }
 view ContestsScreen() at "/contests" in Shell {
   live me = await Server.account.me()
   live all_crews = await Server.crews.list()
+  live amendments = await Server.hours.list()
   live sent = await Server.contests.list()
   live roster = Roster { crews: @all_crews }
+  live calendar = Calendar.of(@amendments)
   live disputes = @sent.flat_map(it => disputes_in(Apartment.of(it))).sorted_by(it => it.contest.at)
   live open = @disputes.filter(it => it.contest.outcome is :open)
   live settled = @disputes.filter(it => it.contest.outcome is not :open).reversed()
@@ -32,12 +36,12 @@ view ContestsScreen() at "/contests" in Shell {
   if @open.is_empty() {
     <p class="empty">"Nothing is waiting for a ruling."</p>
   } else {
-    <Disputes listed={@open} roster={@roster} me={@me}/>
+    <Disputes listed={@open} roster={@roster} calendar={@calendar} me={@me}/>
   }
   if not @settled.is_empty() {
     <section>
       <h2>"Settled lately"</h2>
-      <Disputes listed={@settled} roster={@roster} me={@me}/>
+      <Disputes listed={@settled} roster={@roster} calendar={@calendar} me={@me}/>
     </section>
   }
 }
@@ -46,11 +50,11 @@ fn disputes_in(shown: Apartment) -> List<Dispute> {
   shown.ledger.contests.map(contest => Dispute { shown, contest })
 }
 
-view Disputes(listed: List<Dispute>, roster: Roster, me: Viewer) {
+view Disputes(listed: List<Dispute>, roster: Roster, calendar: Calendar, me: Viewer) {
   <div class="cards roomy">
     for it in listed key "{it.shown.id} {it.contest.number}" {
       <ContestCard shown={it.shown} contest={it.contest} roster={roster} me={me}>
-        <Strip ledger={it.shown.ledger} roster={roster} at={now.minute}/>
+        <Strip ledger={it.shown.ledger} roster={roster} calendar={calendar} at={now.minute}/>
       </ContestCard>
     }
   </div>

@@ -43,7 +43,7 @@ pub view SharesTable(shown: Apartment, roster: Roster, calendar: Calendar, me: V
   live columns = [
     data_table.column("name", "Holder", sortable: false, cell_class: "wrap"),
     data_table.column("allowance", "Allowed", numeric: true, has_data: false),
-    data_table.column("minutes", "Charged", sortable: false, cell_class: "card-top"),
+    data_table.column("minutes", "Charged", sortable: false),
     data_table.column("counted", "Counted", numeric: true, has_data: false),
     data_table.column("rent_lost", "Rent lost", sortable: false, hidden: shown.rent is none),
     data_table.column("verdict", "Result", has_data: false),

@@ -18,8 +18,12 @@
   color: #0b0f19;
 }
 
+/* Time outside working hours fades toward the page, beneath the name and any stripes. */
+.off-hours { position: absolute; inset-block: 0; background: color-mix(in srgb, var(--background) 40%, transparent) }
+
 /* A name that doesn't fit wraps below the spacer, and so out of sight. */
 .stretch b {
+  position: relative;
   display: flex;
   flex-wrap: wrap;
   align-items: center;
@@ -27,6 +31,7 @@
   height: 100%;
   overflow: hidden;
   font-size: 0.82em;
+  text-shadow: 0 0 0.3em var(--holder), 0 0 0.3em var(--holder), 0 0 0.6em var(--holder);
   white-space: nowrap;
 }
 
@@ -38,7 +43,7 @@
 .contested {
   position: absolute;
   inset-block: 0;
-  background: repeating-linear-gradient(135deg, rgb(255 255 255 / 0.6) 0 0.25em, transparent 0 0.55em);
+  background: repeating-linear-gradient(135deg, rgb(255 255 255 / 0.6) 0 0.25em, rgb(0 0 0 / 0.35) 0 0.33em, transparent 0 0.55em);
 }
 
 /* The bright edge is the present. */

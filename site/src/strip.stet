@@ -1,4 +1,5 @@
 // The strip that divides a vacancy by holder.
+import ../../share/calendar { Calendar }
 import ../../share/ledger { Ledger }
 import ../../share/minutes { Minute, Span, in_hours }
 import ../../share/timeline { Stretch }
@@ -9,7 +10,7 @@ import ./now
 const widest_scale = 21 * 24 * 60
 
 // `scale` is how many minutes the full width stands for. Without it, the vacancy fills the width.
-pub view Strip(ledger: Ledger, roster: Roster, at: Minute, scale: Int = 0) {
+pub view Strip(ledger: Ledger, roster: Roster, calendar: Calendar, at: Minute, scale: Int = 0) {
   live stretches = ledger.stretches(at)
   live width = max(1, max(min(scale, widest_scale), ledger.length(at)))
   live summary = ledger.shares(at).map((holder, share) => "{roster.name(holder)} {in_hours(share)}")
@@ -28,6 +29,13 @@ pub view Strip(ledger: Ledger, roster: Roster, at: Minute, scale: Int = 0) {
         style.width="{percent(stretch.span.length(), @width)}%"
         data-tip={tip(stretch, roster)}
       >
+        for gap in calendar.breaks(stretch.span) key gap.from {
+          <i
+            class="off-hours"
+            style.inset-inline-start="{percent(gap.from - stretch.span.from, stretch.span.length())}%"
+            style.width="{percent(gap.length(), stretch.span.length())}%"
+          ></i>
+        }
         <b>{roster.name(stretch.charged_to)}</b>
         if stretch.held_by != stretch.charged_to {
           <i class="original {roster.color(stretch.held_by)}"></i>

@@ -45,7 +45,7 @@ pub view WallStrips(apartments: List<Apartment>, roster: Roster, calendar: Calen
   if not apartments.is_empty() {
     <div class="row key">
       <p>
-        "The marks are a day apart. Stripes are contested time, and an underline shows who held the keys before a ruling."
+        "The marks are a day apart. Dim time is outside working hours, stripes are contested time, and an underline shows who held the keys before a ruling."
       </p>
       if @page_count > 1 {
         <pagination.Pagination
@@ -69,7 +69,7 @@ view WallRow(shown: Apartment, roster: Roster, calendar: Calendar, at: Minute, s
         <Whereabouts shown={shown} roster={roster} calendar={calendar} at={at}/>
       }
     </div>
-    <div class="time"><Strip ledger={shown.ledger} roster={roster} at={at} scale={scale}/></div>
+    <div class="time"><Strip ledger={shown.ledger} roster={roster} calendar={calendar} at={at} scale={scale}/></div>
     <span class="length">{in_days(shown.ledger.length(at))}</span>
     if shown.rent_lost(at) is some(lost) { <span class="lost">{dollars(lost)}</span> }
   </li>
