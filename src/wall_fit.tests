@@ -2,6 +2,7 @@
 import calls { Edit }
 import test_tabs { BrowserTab, css }
 import server/scenarios { wait }
+import ../share/calendar { usual_week }
 import ../share/crew { Profile }
 import ./crews
 import ./helpers { Property, new_property }
@@ -52,6 +53,7 @@ test "the whole wall is on the screen, whatever the names and the number of crew
       _ = manager.send(Server.crews.add(profile))
     }
 
+    property.set_week(usual_week())
     wall = crowded_wall(property, name.first_bytes(37))
     for (width, height) in [(1_280, 720), (1_920, 1_080), (1_024, 768)] {
       wall.resize(width, height)

@@ -99,7 +99,7 @@ test "a replay shows the wall as it was, and ends at the present" {
     wall = two_turnovers().manager.open_tab("/wall")
     wall.type("Time", "900")
     expect wall.texts(css("hgroup p"))
-      == ["Replay Mar 1, 9:00 PM Oak 2: Painters accepted the keys"]
+      == ["Replay Mar 1, 9:00 PM · Scores are in working hours Oak 2: Painters accepted the keys"]
     expect wall.texts(css(".strips a, .length, .lost")) == ["Oak 2", "15h", "$45"]
     expect wall.texts(css(".ranking .figure b")) == ["110%", "–", "27%"]
 

@@ -23,9 +23,6 @@ hgroup p { max-width: 100%; min-width: 0; font-size: 1.05em; line-height: 1.4 }
 .lamp { margin-inline-end: 0.4em; color: var(--success); font-weight: 700; letter-spacing: 0.1em; text-shadow: 0 0 0.8em; text-transform: uppercase }
 .lamp.replaying { color: var(--warning) }
 
-/* This sits in the gap above the ranking, and takes no height from the strips. */
-.basis { margin-block: -1.2em -0.9em; color: var(--muted-foreground); font-size: 0.95em; line-height: 1 }
-
 footer {
   position: sticky;
   bottom: 0;

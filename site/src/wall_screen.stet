@@ -58,12 +58,12 @@ view WallScreen(season: Int? = none, edit hide_rent: Bool = false) at "/wall" in
           } else {
             "Final standings"
           }
+          " · "<span>"Scores are in working hours"</span>
           <LatestNews apartments={@apartments} roster={@roster}/>
         </p>
       </hgroup>
       <Totals apartments={@apartments} season={@span} at={@minute} shows_rent={@shows_rent}/>
     </header>
-    <p class="basis">"Scores are in working hours"</p>
     <Ranking
       apartments={@apartments}
       roster={@roster}
