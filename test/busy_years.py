@@ -1,5 +1,8 @@
 #!/usr/bin/env python3
-"""Plays a thousand turnovers through the built server, kills it, and reads them all back."""
+"""Plays a thousand turnovers through the built server, kills it, and reads them all back.
+
+It then changes the working hours a thousand times, while forty offers wait.
+"""
 import contextlib
 import datetime
 import json
@@ -9,6 +12,9 @@ import time
 import urllib.request
 
 TURNOVERS = 1000
+WAITING_OFFERS = 40
+WEEKS_SET = 200
+DATES_CLOSED = 800
 URL = os.environ["URL"]
 LOGIN = {"email": "manager@example.com", "password": "a-long-password"}
 browser = urllib.request.build_opener(
@@ -63,3 +69,40 @@ with running_server():
     assert len(call("vacancies/list")) == TURNOVERS
     assert call("vacancies/still_empty") == []
     print(f"Reading them back took {time.monotonic() - started:.2f} s.")
+
+
+def offer_keys(unit, job):
+    details = {"unit": unit, "rent": 1500}
+    vacancy = call("vacancies/open", details=details, moved_out=days_ago(1), jobs=[job])
+    seen = {"vacancy_id": vacancy, "moves": 0}
+    call("keys/offer", seen=seen, to={"crew": job["crew_id"]}, note="")
+
+
+def timed(what, step):
+    started = time.monotonic()
+    step()
+    print(f"{what} took {time.monotonic() - started:.3f} s.")
+
+
+# With one working minute a week and 9,999 hours to answer, no offer is overdue before the year 9999.
+with running_server():
+    profile = {"name": "Painters", "color": "pink", "work": "Paint", "allowance": 10}
+    job = {"crew_id": call("crews/add", profile=profile), "work": "Paint", "allowance": 10}
+    call("alerts/set_answer_hours", change={"was": 2, "now": 9999})
+    for number in range(WAITING_OFFERS):
+        offer_keys(f"Elm {number}", job)
+
+    week = {"zone": "UTC", "days": [{"opens": "00:00", "closes": "00:00"}] * 7}
+    for number in range(WEEKS_SET):
+        zone = ["America/New_York", "Europe/Berlin"][number % 2]
+        days = [{"opens": "08:00", "closes": "08:01"}] + [None] * 6
+        week = call("hours/set_week", change={"was": week, "now": {"zone": zone, "days": days}})
+
+    for number in range(1, DATES_CLOSED):
+        call("hours/close_date", date=days_ago(-number)[:10])
+    timed("Closing the last date", lambda: call("hours/close_date", date="9999-12-31"))
+    timed("One more offer", lambda: offer_keys("Oak 1", job))
+
+with running_server():
+    assert len(call("hours/list")) == WEEKS_SET + DATES_CLOSED
+    assert len(call("vacancies/still_empty")) == WAITING_OFFERS + 1
