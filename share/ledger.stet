@@ -276,5 +276,9 @@ pub fn Ledger.share_rows(self, now: Minute) -> List<Int> {
     stretch.charged_to == @timeline.charged_at(stretch.span.from)
   }
 
+  prove if @has_a_row_for_everyone() {
+    every stretch in stretches { @is_party(stretch.charged_to) }
+  }
+
   timeline.share_rows(stretches, parties)
 }

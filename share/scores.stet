@@ -4,7 +4,7 @@ import ./crew { Holder }
 import ./history { Job }
 import ./ledger { Ledger }
 import ./minutes { Minute, Span }
-import ./timeline { Stretch, Timeline }
+import ./timeline { Stretch, Timeline, lie_end_to_end }
 
 // A job is done once its crew has passed the keys on, and is under way again if they come back.
 pub type Stage = waiting | under_way | done(at: Minute) | recalled(at: Minute)
@@ -32,6 +32,20 @@ pub fn of_jobs(ledger: Ledger, calendar: Calendar, now: Minute) -> List<JobScore
   }
 
   stretches = ledger.stretches(now)
+  prove every owner: Holder {
+    counted_in(stretches, calendar, owner)
+      == minutes_counted(ledger.timeline, calendar, owner, ledger.moved_out, ledger.end(now))
+  } by {
+    counts_each_stretch(
+      stretches,
+      ledger.timeline,
+      calendar,
+      owner,
+      ledger.moved_out,
+      ledger.end(now),
+    )
+  }
+
   ledger.jobs.map(job => {
     owner = Holder.crew(job.crew_id)
     JobScore { job, used: counted_time(stretches, calendar, owner), stage: stage_of(ledger, owner) }
@@ -52,6 +66,8 @@ pub spec fn minutes_counted(
 }
 
 fn counted_time(stretches: [Stretch], calendar: Calendar, owner: Holder) -> Int {
+  claim result == counted_in(stretches, calendar, owner)
+
   stretches.sum(it => if it.charged_to == owner {
     calendar.working_minutes(it.span.from, it.span.to)
   } else {
@@ -128,4 +144,61 @@ pub fn percent_of(used: Int, allowed: Int) -> Int {
   claim (result > 100) == (used > allowed)
 
   (used * 100).ceil_div(allowed)
+}
+
+// ## Lemmas
+
+spec fn counted_in(stretches: [Stretch], calendar: Calendar, owner: Holder) -> Int {
+  stretches.sum(it => if it.charged_to == owner {
+    calendar.minutes_worked(it.span.from, it.span.to)
+  } else {
+    0
+  })
+}
+
+proof fn counts_each_stretch(
+  stretches: [Stretch],
+  timeline: Timeline,
+  calendar: Calendar,
+  owner: Holder,
+  start: Minute,
+  end: Minute,
+) {
+  require lie_end_to_end(stretches, start, end)
+  require every stretch in stretches {
+    start <= stretch.span.from and timeline.agrees_with(stretch)
+  }
+
+  claim counted_in(stretches, calendar, owner)
+    == minutes_counted(timeline, calendar, owner, start, end)
+
+  if stretches.last() is some(last) {
+    counts_each_stretch(
+      stretches[..stretches.size - 1],
+      timeline,
+      calendar,
+      owner,
+      start,
+      last.span.from,
+    )
+    counts_one_stretch(last, timeline, calendar, owner, start, end)
+  }
+}
+
+proof fn counts_one_stretch(
+  stretch: Stretch,
+  timeline: Timeline,
+  calendar: Calendar,
+  owner: Holder,
+  start: Minute,
+  to: Minute,
+) {
+  require start <= stretch.span.from <= to <= stretch.span.to and timeline.agrees_with(stretch)
+  claim minutes_counted(timeline, calendar, owner, start, to)
+    == minutes_counted(timeline, calendar, owner, start, stretch.span.from)
+      + if stretch.charged_to == owner { calendar.minutes_worked(stretch.span.from, to) } else { 0 }
+
+  if stretch.span.from < to {
+    counts_one_stretch(stretch, timeline, calendar, owner, start, to - 1)
+  }
 }

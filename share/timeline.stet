@@ -46,6 +46,7 @@ pub fn Timeline.stretches(self, start: Minute, end: Minute) -> List<Stretch> {
   }
 
   claim result.sum(it => it.span.length()) == end - start
+  claim lie_end_to_end(result, start, end)
   claim every stretch in result {
     start <= stretch.span.from and stretch.span.to <= end and @agrees_with(stretch)
   }
@@ -55,6 +56,7 @@ pub fn Timeline.stretches(self, start: Minute, end: Minute) -> List<Stretch> {
   var found = List<Stretch>(), from = start
   while from < end {
     invariant every holder: Holder { time_of(holder, found) == @minutes_of(holder, start, from) }
+    invariant lie_end_to_end(found, start, from)
 
     to = @next_change(from, end)
     prove every minute in from..to { @charged_at(minute) == @charged_at(from) }
@@ -86,7 +88,13 @@ pub fn Timeline.charges_all(self, span: Span, holder: Holder) -> Bool {
   found.all(stretch => stretch.charged_to == holder)
 }
 
-spec fn Timeline.agrees_with(self, stretch: Stretch) -> Bool {
+pub spec fn lie_end_to_end(stretches: [Stretch], start: Minute, end: Minute) -> Bool {
+  (stretches.last()?.span.to else start) == end and every i, stretch in stretches {
+    stretch.span.from == if i == 0 { start } else { stretches[i - 1].span.to }
+  }
+}
+
+pub spec fn Timeline.agrees_with(self, stretch: Stretch) -> Bool {
   every minute in stretch.span.from..stretch.span.to {
     @held_at(minute) == stretch.held_by and @charged_at(minute) == stretch.charged_to
   }

@@ -78,6 +78,10 @@ pub fn watch(edit db: State, calendar: Calendar, id: Str, now: Minute) {
 pub fn watch_all(edit db: State, now: Minute) {
   calendar = db.calendar()
   for id in db.vacancies.all_with_key(it => it.ended, forever).keys() {
+    invariant every key: Text {
+      identical(db.vacancies.row(key)?.history, (old db).vacancies.row(key)?.history)
+    }
+
     watch(edit db, calendar, id, now)
   }
 }

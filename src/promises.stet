@@ -1,9 +1,12 @@
-// What the crews and the manager can count on, each time that an entry is saved. Nothing calls
-// this file, and main.stet imports it so that it's proved.
+// What the crews and the manager can count on, each time that an entry is saved or the hours
+// change. Nothing calls this file, and main.stet imports it so that it's proved.
+import ../share/calendar { Calendar }
 import ../share/crew { Holder }
 import ../share/history { Entry, History }
-import ../share/ledger { Ledger, played }
+import ../share/ledger { Handoff, Ledger, played }
 import ../share/minutes { Minute }
+import ../share/scores { minutes_counted }
+import ../share/timeline { Timeline }
 import ./referee
 import ./rules
 import ./soundness { is_sound_at, leads_to }
@@ -161,6 +164,48 @@ pub proof fn a_strike_out_loses_nothing(
   claim next.status == ledger.status
   claim next.timeline == ledger.timeline and next.recalled_turns == ledger.recalled_turns
   claim next.jobs == ledger.jobs and next.contests == ledger.contests
+}
+
+// Working hours never count against a crew a minute that it wasn't charged. Until they're set, they
+// count all of those.
+pub proof fn counted_time_is_part_of_charged_time(
+  timeline: Timeline,
+  calendar: Calendar,
+  owner: Holder,
+  start: Minute,
+  end: Minute,
+) {
+  spec counted = minutes_counted(timeline, calendar, owner, start, end)
+  claim 0 <= counted <= timeline.minutes_of(owner, start, end)
+  claim if Calendar.of([]) returns unset and identical(calendar, unset) {
+    counted == timeline.minutes_of(owner, start, end)
+  }
+
+  if start < end {
+    counted_time_is_part_of_charged_time(timeline, calendar, owner, start, end - 1)
+  }
+}
+
+// The hours go from `earlier` to `later` at `now`. calendar.stet proves that the past stays.
+pub proof fn an_overdue_offer_stays_so(
+  handoff: Handoff,
+  earlier: Calendar,
+  later: Calendar,
+  now: Minute,
+  then: Minute,
+) {
+  require now <= then
+    and every minute in 0..now { later.is_working(minute) == earlier.is_working(minute) }
+  claim handoff.is_overdue(later, now) == handoff.is_overdue(earlier, now)
+  claim if handoff.is_overdue(earlier, now) { handoff.is_overdue(later, then) }
+
+  prove every end in 0..=now {
+    later.minutes_worked(handoff.at, end) == earlier.minutes_worked(handoff.at, end)
+  }
+
+  prove every end in now..=then {
+    later.minutes_worked(handoff.at, end) >= later.minutes_worked(handoff.at, now)
+  }
 }
 
 spec fn is_on_the_clock(ledger: Ledger, minute: Int, now: Minute) -> Bool {

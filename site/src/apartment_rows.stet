@@ -27,7 +27,13 @@ view ApartmentRow(shown: Apartment, roster: Roster, calendar: Calendar, scale: I
       </small>
     </div>
     <div class="time">
-      <Strip ledger={shown.ledger} roster={roster} calendar={calendar} at={now.minute} scale={scale}/>
+      <Strip
+        ledger={shown.ledger}
+        roster={roster}
+        calendar={calendar}
+        at={now.minute}
+        scale={scale}
+      />
     </div>
     <div class="row whose">
       <Whereabouts shown={shown} roster={roster} calendar={calendar} at={now.minute}/>

@@ -99,7 +99,8 @@ view Strips(ledger: Ledger, roster: Roster, calendar: Calendar) {
   <figure class="charged">
     <figcaption class="muted">
       "Who is charged"
-      if calendar.working_minutes(ledger.moved_out, ledger.end(now.minute)) < ledger.length(now.minute) {
+      if calendar.working_minutes(ledger.moved_out, ledger.end(now.minute))
+          < ledger.length(now.minute) {
         ", dimmer outside working hours"
       }
       if not ledger.open_contests().is_empty() { " (striped time is contested)" }

@@ -69,7 +69,9 @@ view WallRow(shown: Apartment, roster: Roster, calendar: Calendar, at: Minute, s
         <Whereabouts shown={shown} roster={roster} calendar={calendar} at={at}/>
       }
     </div>
-    <div class="time"><Strip ledger={shown.ledger} roster={roster} calendar={calendar} at={at} scale={scale}/></div>
+    <div class="time">
+      <Strip ledger={shown.ledger} roster={roster} calendar={calendar} at={at} scale={scale}/>
+    </div>
     <span class="length">{in_days(shown.ledger.length(at))}</span>
     if shown.rent_lost(at) is some(lost) { <span class="lost">{dollars(lost)}</span> }
   </li>
