@@ -33,12 +33,20 @@ export mutation open_date(edit db: State, edit tx: Tx, date: Date) {
 }
 
 fn amend(edit db: State, tx: saved_state.Tx, take change: Change) {
-  number = db.hours.size()
+  // Every minute before this one stays a working minute, or stays not one.
+  claim if succeeds and (old db).calendar() returns earlier and db.calendar() returns later {
+    every minute in 0..minute_of(tx.now) { later.is_working(minute) == earlier.is_working(minute) }
+  }
+
+  number = db.next_amendment_number()
 
   // Changes stay in order even if the server's clock is set back.
   at = max(minute_of(tx.now), db.hours.get(number - 1)?.at else 0)
   amendment = Amendment { at, by: account.name_of(db, tx.user_id), change }
   if hours_referee.refusal(db.calendar(), amendment) is some(reason) { fail calls.invalid(reason) }
+  spec (rows, added) = (db.hours.entries(), amendment)
+  prove every row in rows { row.0 < number }
   db.hours.insert(number, amendment)
+  prove db.hours.entries() == rows + [(number, added)]
   alerts.watch_all(edit db, minute_of(tx.now))
 }

@@ -101,6 +101,8 @@ pub fn State.side_of(self, user_id: Str, rank: Int) -> Holder? {
 
 pub fn State.calendar(self) -> Calendar { Calendar.of(@hours.all().values()) }
 
+pub fn State.next_amendment_number(self) -> Int { (@hours.all().keys().last() else -1) + 1 }
+
 pub fn State.set_rent(edit self, vacancy_id: Str, monthly: Rent) {
   @rents.put(vacancy_id, Private("office", SavedRent { monthly }))
 }
@@ -156,7 +158,7 @@ pub State is saved_state.Stored {
     hours_only_grow = hours.all_changes(before.hours, (number, was, now) => {
       is_manager
         and was is none
-        and number == before.hours.size()
+        and number == before.next_amendment_number()
         and now is some(added)
         and added.at >= minute_of(tx.now)
     })
