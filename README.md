@@ -4,10 +4,10 @@ A shared scoreboard that runs each empty apartment like a chess clock. Its time 
 
 - **Crews** pass the keys on from their phones, accept them or send them back, and contest time that wasn't their doing.
 - **The office** records move-outs and move-ins, and plans each apartment's jobs.
-- **The manager** rules on contests, and sets allowances and seasons. Any manager can demote or disable another.
-- **The wall** ranks the crews against their allowances, above a strip for each vacancy and the rent that it has lost. It flags overdue handoffs, and can replay a season.
+- **The manager** rules on contests, and sets allowances, working hours and seasons. Any manager can demote or disable another.
+- **The wall** ranks the crews by working hours against their allowances, above a strip for each vacancy and the rent that it has lost. It flags overdue handoffs, and can replay a season.
 
-NOTES.md has the rules, and the open questions about the brief.
+NOTES.md has the rules, and any open questions about the brief.
 
 ## Starting it
 It's written in Stet, and needs Node 22.15 or later to run this way.
@@ -19,11 +19,23 @@ Open http://127.0.0.1:8081, sign in as that manager, and choose "Load a sample m
     stet prove --thorough
     stet test --thorough --scripts    # this needs Chromium and Python 3
 
+## Working hours
+Every minute is charged to someone, but only working minutes count against an allowance or the time to answer a handoff. The manager sets them on the Hours screen, where everyone can see them. Until she does, every minute is a working minute. The limits are:
+- The property has one time zone and one week, for all of its crews. At least one day is open.
+- A day has one opening time and a later closing time, in whole minutes. A closing time of 0:00 is the midnight that ends the day, so 0:00 to 0:00 is all day. No day runs past midnight or has a break.
+- Whole dates can be closed or opened again, one at a time, from today to the end of 9999. The week has to be set first.
+- A change applies from the minute in which it's saved. It can't be backdated or removed, and a new week can't be scheduled ahead. There's no limit on the number of changes or of closed dates.
+- The zone is a name in IANA's database, such as America/New_York, spelled as it is there. The program has its own copy of that (2026f), which the server and every device go by. If a country changes its clocks, build it again with a newer copy before then. A copy that comes late also corrects the minutes since that change.
+
+A release from before working hours may refuse the data once this one has run, so take a backup first.
+
 ## What's proved
 About the figures, in share/ and site/src/shares_table.stet:
 - A vacancy's stretches cover each minute from move-out to move-in exactly once.
 - Each row of the shares table has just the minutes that are charged to its holder. If the history is *sound*, the rows add up to the whole vacancy, and their dollars to its lost rent.
-- A score reads as over 100% exactly when its time is over its allowance.
+- A job's counted time is exactly the working minutes that are charged to its crew. It's never more than its charged time, and is all of it until the hours are set.
+- A score reads as over 100% exactly when its counted time is over its allowance.
+- An offer is overdue exactly when it has waited its hours in working minutes, and new hours can't undo that. The time that's worked out for the server to look at it again is never after it becomes overdue, under the hours as they stand. Saving that time and sending the mail are only tested.
 
 About every change that the server can make, apart from loading and clearing the sample, in src/state.stet and src/soundness.stet:
 - A history is only added to. Each entry has the time at which it was saved, and the side that its writer was on, which the office decides. The writer's name isn't covered.
@@ -33,7 +45,12 @@ About every change that the server can make, apart from loading and clearing the
 - A crew contests only time that's charged to it, and only an open contest is ruled on.
 - Only the manager rules, reassigns time, recalls keys, strikes out, puts back or reopens a vacancy, edits a job's allowance or edits a crew.
 
-About what each of those entries does, in src/promises.stet and share/ledger.stet:
+About the working hours, in src/state.stet and src/hours.stet:
+- Only the manager changes them. A change is added to the end of their list, and is never dated before the minute in which it's saved.
+- No change to them alters whether an earlier minute was a working minute.
+- A change to them touches no history and no rent, which are all that charged time and lost rent are worked out from.
+
+About what each entry in a history does, in src/promises.stet and share/ledger.stet:
 - The keys change hands only by an acceptance or a recall, and the clock runs for whoever has them. No entry changes who held them before it.
 - The minutes that a ruling or a reassignment names go to whom the manager named, and no others move. Nothing else changes whose an earlier minute is.
 - A move-in takes away just the minutes from its date on. Nobody but the manager can take away a minute that she has ruled on, or one of a crew's that's over an hour old.
@@ -52,30 +69,33 @@ About rents, in src/access.stet and src/privacy.stet:
 - They're mostly about what can't happen. The referee is proved to let in the receiver's answer, the sender's withdrawal, the undoing of a strike-out and a ruling as asked, but that a fair request succeeds is otherwise only tested.
 - The promises are about one entry, and assume the rules in src/state.stet. If one of those were removed, a test would notice, but the promises' proofs wouldn't.
 - They start from the entry that's saved, and end at the figures. Making that entry from a form, and drawing the figures, are only tested.
+- They take the time zone library's word for when the clocks change. Which minutes the week, the zone and the closed dates make working minutes is only tested.
 - The proof about replies leaves out other queries, mutations, mail and timing.
 
 ## What's checked at run time
 Every save is checked against the rules above, and against these, which aren't proved:
 - Opening, renaming, reopening or putting back a vacancy never puts an apartment on the clock twice for the same time. When names are compared, case and outer spaces are ignored, and any run of white space counts as one space. An accented letter is the same however it was typed. Any other difference makes another apartment, even a zero-width space, so "Maple 1", "Maple1" and "Maple #1" are three.
 - Only the office or the manager opens or renames a vacancy, sets a rent or someone else's name, or puts someone on a crew. Only the manager changes the seasons or the time to answer.
+- A week has a known zone and an open day, and each open day closes after it opens. A date is closed or opened only from today on.
 - The sample's histories are sound. So are those that another release saved, or the server doesn't start.
 
 ## What's only tested
 - That a whole history comes out as on a plain chess clock. The random histories have every kind of entry. In them, a move-in that's recorded late also has to end each job as a prompt one would.
+- That the working minutes are those that reading the property's clock each minute gives, over random changes in seven zones, around the days when the clocks change. The overdue mail is checked against the same count, while the hours change at random.
 - That names are compared as above, over random changes and every kind of white space.
-- That data from an earlier release keeps its figures and keeps working, with a drop and a pair of names that are now refused. src/earlier_data/ has the files that it saved.
+- That data from an earlier release keeps its figures and keeps working, with a drop and a pair of names that are now refused. src/earlier_data/ has the files that it saved. src/waiting_offer_data/ has some from before working hours, with an offer that has to become overdue when it would have.
 - Which routes each role may call, and that no other route tells a crew member a rent or an email address.
 - Which jobs count toward a score, the ranking, seasons, replay and mail.
 - Every screen and its figures, and what happens with stale screens, forms that are open while others make changes, races, lost replies and crashes.
 - The correction for a device whose clock is ahead, is behind or jumps. A jump is put right as soon as the server can be reached.
-- Size. The wall is tried in Chromium with 300 vacancies, 40 of them empty and overdue, and the built server with 1,000. The wall's fit on the screen is tried with up to 16 crews, and with the longest names.
+- Size. The wall is tried in Chromium with 300 vacancies, 40 of them empty and overdue, and the built server with 1,000, and with 1,000 changes to the hours while 40 offers wait. The wall's fit on the screen is tried with up to 16 crews, and with the longest names.
 
 ## Finding your way
-- share/ is the clock, which both the server and the page run. Read history, timeline, ledger and scores, in that order.
-- src/ is the server. state.stet has the data and its rules, access.stet, late_move_in.stet and referee.stet say who may do what, and journal.stet adds to a history. promises.stet and privacy.stet hold only proofs.
+- share/ is the clock, which both the server and the page run. Read history, timeline, working_hours, calendar, ledger and scores, in that order.
+- src/ is the server. state.stet has the data and its rules, access.stet, late_move_in.stet, referee.stet and hours_referee.stet say who may do what, journal.stet adds to a history, and hours.stet changes the hours. promises.stet and privacy.stet hold only proofs.
 - site/ is the page, which starts in site/src/app.stet.
 
-The page uses Stet's look, data table, pagination, dialogs, menus, toasts, tooltips and icons. The wall's ranking and the lists of strips don't use extra/data_table, since they're drawings in a fixed order, with nothing to sort or select. Waits don't use widgets/relative_time, since they have to agree with the clock to the minute.
+The page uses Stet's look, data table, pagination, dialogs, menus, combobox, toasts, tooltips and icons. The wall's ranking and the lists of strips don't use extra/data_table, since they're drawings in a fixed order, with nothing to sort or select. Nor do the week and the closed dates, which are plain lists like those in Settings. Waits don't use widgets/relative_time, since they have to agree with the clock to the minute.
 
 ## Putting it online
 Stet's pages are experimental.
