@@ -1,14 +1,14 @@
 # Notes
 
 ## Open questions
-None.
+- Should the manager be able to correct a move-out to after a crew first accepted the keys? For now nobody can, since the clock has to start with the keys in the office, and that crew's turn has to stay visible (rule 5).
 
 ## Rules that always hold
 1. Every minute from move-out to move-in belongs to exactly one crew or the office, so the shares add up to the whole vacancy. So do the shares of the lost rent.
 2. An apartment is never put on the clock twice for the same time, however its name is spaced.
 3. The sender's clock runs until the receiver accepts. Offering the keys, sending them back and withdrawing them move no time, so after a send-back or a withdrawal the sender's clock goes on.
 4. Only those who hold the keys can offer or withdraw them, and only the receiver can accept them or send them back. Sending them back takes a reason.
-5. Only the manager reassigns time, and who really held the keys can still be seen afterward. A move-in that the office records late takes away nothing that she has ruled on, and at most the last hour of a crew's time, even if that makes the job on time.
+5. Only the manager reassigns time, and who really held the keys can still be seen afterward. A move-in that the office records late takes away nothing that she has ruled on, and at most the last hour of a crew's time, even if that makes the job on time. A move-out that the office corrects adds or takes away only the office's own time, and none that she has ruled on.
 6. An apartment's history is only ever added to, in order. Nobody writes in it for another crew, or with a false time.
 7. A crew contests only time that's charged to it, and each contest is ruled on once. Nothing that the office does can keep the manager from ruling on an open contest as it asks.
 8. A crew agrees to its allowance by accepting the keys. From then on, only the manager changes it. Nobody else can change or remove an allowance that she has changed.
@@ -16,13 +16,15 @@ None.
 10. No change to the working hours alters whether an earlier minute was a working minute. Only the manager changes them.
 11. A job's counted time is exactly the working minutes that are charged to its crew.
 12. Working hours change nobody's charged time or lost rent.
+13. Only the office or the manager corrects a move-out.
+14. After a correction, every figure for that vacancy is worked out from the new time.
 
 | Who | Sees | Does |
 |-|-|-|
 | A visitor | The sign-in form | Nothing. People join by invitation |
 | A crew member | Every apartment, history and score, and the working hours with their changes, but no money | Passes, accepts and sends back their crew's keys, and contests its time |
 | A wall display | The same, with the money | Nothing, so it can be left signed in |
-| The office | The same, and people's email addresses | Records move-outs, move-ins and rents, adds jobs, handles the office's keys, invites crew members, and can disable them or a wall display |
+| The office | The same, and people's email addresses | Records move-outs, move-ins and rents, corrects move-outs, adds jobs, handles the office's keys, invites crew members, and can disable them or a wall display |
 | The manager | Everything | All that the office does. She also rules on time, and sets allowances, working hours, crews, seasons and roles |
 
 ## Other rules
@@ -35,11 +37,14 @@ None.
 - Outside working hours, a crew's card for keys that it holds or has been offered says until when its allowance is paused. That time and the working hours are by the property's clock, and other times are by the device's.
 - Apartments are typed, and not picked from a list. A history has no limit on its length.
 - A move-out or a move-in can be recorded late, but not in advance. Only the manager can date a move-in before the keys last changed hands, before the end of any time that she has ruled on, or over an hour back while a crew has the keys.
-- Two vacancies of one apartment that an earlier release let overlap both keep counting, until one is renamed or struck out. Their keys pass, and each can be moved in, renamed or struck out. Neither can be reopened or put back if it would then overlap the other.
+- Two vacancies of one apartment that an earlier release let overlap both keep counting, until one is renamed or struck out. Their keys pass, and each can be moved in, renamed or struck out. Neither can be reopened or put back if it would then overlap the other. A move-out of theirs can be corrected, unless that makes them overlap more.
 - A move-in stops the clock whoever has the keys, and ends any offer of them.
 - The manager can strike out a vacancy that was recorded by mistake. It then counts for nothing, and its history stays. If she puts it back, it has the move-in that it had, or else its clock runs on as if it had never stopped.
 - She can also undo a move-in, which puts the vacancy back on the clock with the keys where they were.
-- A move-out's date can't be changed, so a wrong one means striking out the vacancy. A move-in's is changed by reopening, which is refused once that apartment has a later vacancy.
+- A move-out's time can be corrected, with a reason, before or after the move-in and as often as needed. README.md gives the limits. The keys stay where they are, a waiting offer becomes overdue when it would have, and nobody is mailed.
+- Everyone sees each correction in the history, with both times, the reason, who made it and when. The list of apartments gives each move-out's date and time.
+- Time that the manager has ruled on counts for nothing while it's before the move-out. If she brings it back with another correction, her ruling applies again.
+- A move-in's date is changed by reopening, which is refused once that apartment has a later vacancy.
 - Rents are in whole dollars. Lost rent takes a month as 30 days, and is rounded to a dollar.
 - Keys go only to the office, or to a crew that has a job in that apartment. A crew has one job there, however often it gets the keys.
 - The manager can take keys back to the office at any time, with a reason. That ends any offer of them.
@@ -56,7 +61,7 @@ None.
 - Everyone on the receiving side is mailed when keys are offered. A handoff is overdue as soon as it has waited 2 working hours, or however many the manager had set when it was offered, and then they and the manager are mailed once. If the working hours change meanwhile, the rest of its wait follows the new ones, and one that's overdue stays so. Being overdue moves no time.
 - A season lasts until the manager starts the next. A job counts in the season in which its crew last gave up the keys, so a late ruling or a second turn can still change a past season.
 - Before the first move-out, the manager can load sample apartments. They're the one exception to rule 6: they come with a past, and she can delete them.
-- A replay shows each handoff, ruling and move-in at the time that it was recorded.
+- A replay shows each handoff, ruling, move-in and corrected move-out at the time that it was recorded. Until its correction, a vacancy runs from the move-out that it had then, even in a season whose wall it has since left.
 - The wall shows eight vacancies at a time, and turns its own pages if more than that are empty. Its alert names the three overdue handoffs that have waited longest, and counts the rest. On a screen of 1280 by 720 or more, it all fits without scrolling: the ranking stays in one row, whose print shrinks with over seven crews, and long names are cut short.
 - The Contests screen has every open contest, and the settled ones from the last 30 vacancies that had any.
 - A retired crew gets no new jobs, and keeps the ones that it has.
