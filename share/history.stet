@@ -38,6 +38,7 @@ pub type Event =
   | ruled(number: Int, ruling: Attribution)
   | reassigned(ruling: Attribution)
   | restored(reason: Reason)  // This undoes `voided`, and keeps any move-in.
+  | move_out_corrected(was: Minute, to: Minute, reason: Reason)
 
 pub fn Event.is_about_keys(self) -> Bool {
   match self {
@@ -45,13 +46,14 @@ pub fn Event.is_about_keys(self) -> Bool {
     :moved_in(_) | :voided(_) | :reopened(_) | :restored(_) => true
     :job_added(_) | :job_dropped(_) | :allowance_changed(..) => false
     :contested(_) | :contest_dropped(_) | :ruled(..) | :reassigned(_) => false
+    :move_out_corrected(..) => false
   }
 }
 
 // `by` is the person's name, and `side` is whom they acted for.
 pub data Entry { at: Minute, by: Text, side: Holder, event: Event }
 
-// `jobs` is the plan as it was first made.
+// `moved_out` and `jobs` are as they were first recorded. A Ledger has them as they stand.
 pub data History { moved_out: Minute, jobs: List<Job>, entries: List<Entry> = [] }
 
 pub fn History.latest(self) -> Minute { @entries.last()?.at else @moved_out }

@@ -133,6 +133,7 @@ pub fn Ledger.apply(edit self, entry: Entry) {
     :voided(_) => @close(:void(@ended() else entry.at, @status is :occupied(_)))
     :restored(_) => @status = if @status is :void(since, true) { :occupied(since) } else { :empty }
     :reopened(_) => @status = :empty
+    :move_out_corrected(_, to, _) => @moved_out = to
     :contested(plea) =>
       @contests.push(Contest { number: @contests.size, by: entry.side, at: entry.at, plea })
     :contest_dropped(number) => @contests[number].outcome = :dropped

@@ -11,6 +11,7 @@ import ../share/rent { Rent }
 import ../share/vacancy { Vacancy }
 import ./account
 import ./late_move_in
+import ./move_out_referee { correction_refusal, crosses_a_ruling }
 import ./roles { Role }
 import ./state { SavedVacancy, State }
 
@@ -63,6 +64,7 @@ pub fn acting_side(db: State, tx: Tx, ledger: Ledger, event: Event, now: Minute)
     :offered(..) | :accepted | :sent_back(_) | :withdrawn => {}
     :contested(_) | :contest_dropped(_) => {}
     :moved_in(at) => check_may_move_in(tx.role, ledger, at, now)
+    :move_out_corrected(was, to, _) => check_may_correct(tx.role, ledger, was, to, now)
     :job_added(_) => check_office(tx.role)
     :job_dropped(crew_id) => check_may_drop(tx.role, ledger, crew_id)
     :ruled(..) | :reassigned(_) | :allowance_changed(..) => check_manager(tx.role)
@@ -89,4 +91,16 @@ fn check_may_move_in(rank: Int, ledger: Ledger, at: Minute, now: Minute) {
   // The referee has better words for a move-in that's dated before the move-out.
   if rank >= Role.manager.rank or at < ledger.moved_out { return }
   if late_move_in.needs_manager(ledger, at, now) is some(reason) { fail calls.forbidden(reason) }
+}
+
+fn check_may_correct(rank: Int, ledger: Ledger, was: Minute, to: Minute, now: Minute) {
+  check_office(rank)
+  if rank >= Role.manager.rank or not crosses_a_ruling(ledger, to) { return }
+
+  // The referee has better words for a correction that not even the manager can make.
+  if ledger.status is not :void(..) and correction_refusal(ledger, :office, was, to, now) is none {
+    fail calls.forbidden(
+      "Some of the time in between has been ruled on, so only the manager can correct it."
+    )
+  }
 }

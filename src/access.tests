@@ -110,6 +110,7 @@ const for_the_office = """
   /_calls/people/list /_calls/people/invite /_calls/people/withdraw /_calls/people/set_disabled
   /_calls/people/set_crew /_calls/vacancies/open /_calls/vacancies/correct
   /_calls/vacancies/move_in /_calls/plans/add_job /_calls/plans/drop_job
+  /_calls/vacancies/correct_move_out
   """
 
 // This is called twice on one server.
@@ -137,6 +138,7 @@ fn set_up_users(name: Str) -> Customer {
 // The test can't guess these requests, so this sends one of each that works.
 fn turn_over(property: Property, unit: Str) {
   (manager, id) = (copy property.manager, property.move_out(unit, ago: 3h))
+  property.correct_move_out(id, Clock.now() - 4h)
   property.offer(id, :office, :painters)
   manager.send(Server.keys.withdraw(property.keys(id)))
   property.offer(id, :office, :painters)

@@ -94,6 +94,14 @@ pub fn Property.ledger(self, id: Str) -> Ledger {
   Ledger.of(@manager.send(Server.vacancies.one(id)).history)
 }
 
+// The office does this, unless someone else is named.
+pub fn Property.correct_move_out(self, id: Str, to: Moment, by: TestClient? = none) {
+  seen = Seen.of(@ledger(id).moved_out)
+  (by else @olive).send(
+    Server.vacancies.correct_move_out(id, seen, to, "The keys were in the drop box")
+  )
+}
+
 pub type Side = office | painters | cleaners
 
 pub fn Property.holder(self, side: Side) -> Holder {

@@ -5,6 +5,7 @@ import ../share/history { Entry, Job }
 import ../share/ledger { Ledger }
 import ../share/minutes { Minute }
 import ./contest_referee { contest_refusal, drop_refusal, reassignment_refusal, ruling_refusal }
+import ./move_out_referee { correction_refusal }
 
 // Returns why the entry can't be added, or none if it can.
 pub fn refusal(ledger: Ledger, entry: Entry) -> Text? {
@@ -47,6 +48,7 @@ pub fn refusal(ledger: Ledger, entry: Entry) -> Text? {
     :contest_dropped(number) => drop_refusal(ledger, entry.side, number)
     :ruled(number, ruling) => ruling_refusal(ledger, number, ruling, entry.at)
     :reassigned(ruling) => reassignment_refusal(ledger, ruling, entry.at)
+    :move_out_corrected(was, to, _) => correction_refusal(ledger, entry.side, was, to, entry.at)
     _ if ledger.status is :occupied(_) => "The new tenant has already moved in."
     :moved_in(at) => move_in_refusal(ledger, at, entry.at)
     :job_added(job) => new_job_refusal(ledger, job)

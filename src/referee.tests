@@ -123,10 +123,11 @@ fn possible_events(edit dice: random.Rng, ledger: Ledger, now: Minute) -> List<E
     :ruled(number, Attribution { ..stated, span: ruled_on }),
     :reassigned(stated),
     :restored("Because"),
+    :move_out_corrected(ledger.moved_out, dice.below(16), "Because"),
   ]
 }
 
-const kinds_of_event = 16
+const kinds_of_event = 17
 const crew_ids: List<Text> = ["painters", "cleaners", "roofers"]
 const sides: List<Holder> = [:office, painters, cleaners, :crew("roofers")]
 
@@ -136,13 +137,17 @@ type ChessClock {
   holder: Holder = :office,
   held: List<Holder> = [],
   charged: List<Holder> = [],
+  moved_out: Int = 0,
   moved_in: Int? = none,
   struck_out: Int? = none,
   allowances: Map<Text, Int> = Map(),
   changed_by_manager: Set<Text> = Set(),
+  first_accepted: Int? = none,
   ever_offered: Set<Holder> = Set(),
   ever_given_time: Set<Holder> = Set(),
   named: List<Holder?> = [],  // whom each contest names, until it's settled
+  contested: List<Span> = [],
+  ruled_on: Set<Int> = Set(),
 }
 
 fn ChessClock.tick(edit self, count: Int) {
@@ -153,9 +158,13 @@ fn ChessClock.tick(edit self, count: Int) {
 fn ChessClock.note(edit self, side: Holder, event: Event) {
   match event {
     :offered(to, _, _) => _ = @ever_offered.add(to)
-    :accepted => @holder = side
+    :accepted => {
+      @holder = side
+      @first_accepted = @first_accepted else @held.size
+    }
     :recalled(_) => @holder = :office
     :moved_in(at) => @moved_in = at
+    :move_out_corrected(_, to, _) => @moved_out = to
     :reopened(_) => @moved_in = none
     :voided(_) => @struck_out = @charged.size
     :restored(_) => @struck_out = none
@@ -168,10 +177,14 @@ fn ChessClock.note(edit self, side: Holder, event: Event) {
       @allowances[job.crew_id] = hours
       _ = @changed_by_manager.add(job.crew_id)
     }
-    :contested(plea) => @named.push(plea.whose)
+    :contested(plea) => {
+      @named.push(plea.whose)
+      @contested.push(plea.span)
+    }
     :contest_dropped(number) => @named[number] = none
     :ruled(number, ruling) => {
       @named[number] = none
+      for minute in @contested[number].from..@contested[number].to { _ = @ruled_on.add(minute) }
       @give(ruling)
     }
     :reassigned(ruling) => @give(ruling)
@@ -181,7 +194,10 @@ fn ChessClock.note(edit self, side: Holder, event: Event) {
 
 fn ChessClock.give(edit self, ruling: Attribution) {
   _ = @ever_given_time.add(ruling.whose)
-  for minute in ruling.span.from..ruling.span.to { @charged[minute] = ruling.whose }
+  for minute in ruling.span.from..ruling.span.to {
+    @charged[minute] = ruling.whose
+    _ = @ruled_on.add(minute)
+  }
 }
 
 fn ChessClock.allows_drop(self, crew_id: Text) -> Bool {
@@ -189,6 +205,13 @@ fn ChessClock.allows_drop(self, crew_id: Text) -> Bool {
   if @moved_in is not none or @struck_out is not none { return false }
   if @ever_offered.has(owner) or @ever_given_time.has(owner) { return false }
   @allowances.has(crew_id) and not @named.has(some(owner))
+}
+
+fn ChessClock.allows_correction(self, side: Holder, to: Int) -> Bool {
+  if side is not :office or @struck_out is not none or to == @moved_out { return false }
+  to <= (@moved_in else @held.size)
+    and to <= (@first_accepted else to)
+    and every number, span in @contested { @named[number] is none or to <= span.from }
 }
 
 // A random history lasts for the first few hours of 1970, and the hours change four times in those.
@@ -208,19 +231,20 @@ fn is_in_those_hours(minute: Int) -> Bool { minute is 0..=14 | 30..=69 | 100..=1
 
 fn ChessClock.expect_to_match(self, ledger: Ledger, hours: Calendar) {
   now = @charged.size
-  end = (@moved_in else @struck_out) else now
+  (start, end) = (@moved_out, (@moved_in else @struck_out) else now)
   stretches = ledger.stretches(now)
-  expect stretches.flat_map(it => List.filled(it.span.length(), it.held_by)) == @held[..end]
-  expect stretches.flat_map(it => List.filled(it.span.length(), it.charged_to)) == @charged[..end]
+  expect stretches.flat_map(it => List.filled(it.span.length(), it.held_by)) == @held[start..end]
+  expect stretches.flat_map(it => List.filled(it.span.length(), it.charged_to))
+    == @charged[start..end]
 
   rows = ledger.share_rows(now)
-  expect rows == ledger.parties().map(party => Int(@charged[..end].count(it => it == party)))
-  expect rows.sum() == end
+  expect rows == ledger.parties().map(party => Int(@charged[start..end].count(it => it == party)))
+  expect rows.sum() == end - start
 
   for score in scores.of_jobs(ledger, hours, now) {
     var counted = 0
-    for minute, holder in @charged[..end] {
-      if holder == :crew(score.job.crew_id) and is_in_those_hours(minute) { counted += 1 }
+    for minute in start..end {
+      if @charged[minute] == :crew(score.job.crew_id) and is_in_those_hours(minute) { counted += 1 }
     }
 
     expect score.used == counted
@@ -231,7 +255,8 @@ fn ChessClock.expect_to_match(self, ledger: Ledger, hours: Calendar) {
   for receiver in @ever_offered { expect ledger.parties().has(receiver) }
   for contest in ledger.open_contests() {
     span = contest.plea.span
-    expect span.to <= end and @charged[span.from..span.to].all(it => it == contest.by)
+    expect start <= span.from and span.to <= end
+    expect @charged[span.from..span.to].all(it => it == contest.by)
   }
 }
 
@@ -272,6 +297,12 @@ fn play_random_history(seed: u32) -> Set<Int> {
     if event is :job_dropped(crew_id) {
       expect (refusal(ledger, entry) is none) == model.allows_drop(crew_id)
       expect rules.takes_the_manager(ledger, entry) == model.changed_by_manager.has(crew_id)
+    }
+
+    if event is :move_out_corrected(was, to, _) {
+      expect (refusal(ledger, entry) is none) == model.allows_correction(side, to)
+      expect rules.takes_the_manager(ledger, entry)
+        == any minute in min(was, to)..max(was, to) { model.ruled_on.has(minute) }
     }
 
     if refusal(ledger, entry) is not none { continue }

@@ -4,6 +4,7 @@ import ../share/history { Entry }
 import ../share/ledger { Ledger }
 import ../share/minutes { Minute }
 import ./late_move_in
+import ./move_out_referee { crosses_a_ruling }
 import ./referee
 import ./soundness { is_sound }
 import ./state { SavedVacancy, State, apartment_key }
@@ -65,6 +66,7 @@ pub fn takes_the_manager(ledger: Ledger, entry: Entry) -> Bool {
   }
 
   if entry.event is :job_dropped(crew_id) { return ledger.adjusted_jobs.has(crew_id) }
+  if entry.event is :move_out_corrected(_, to, _) { return crosses_a_ruling(ledger, to) }
 
   entry.event is :ruled(..)
     | :reassigned(_)

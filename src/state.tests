@@ -160,6 +160,27 @@ test "only the manager's move-in takes over an hour from a crew" {
     == (role is :manager or date == 40)
 }
 
+test "only the office corrects a move-out, from the time that it had to one that has passed" {
+  role = each(Role.crew, Role.display, Role.office, Role.manager)
+  side = each(Holder.office, Holder.crew("painters"))
+  expect may_add(role, side, :move_out_corrected(10, 100, "A typo"))
+    == (role is :office | :manager and side is :office)
+  expect not may_add(role, side, :move_out_corrected(9, 100, "A typo"))
+  expect not may_add(role, side, :move_out_corrected(10, 101, "A typo"))
+}
+
+test "only the manager corrects a move-out across time that she has ruled on" {
+  var before = starting_state(), saved = on_offer
+  late = Attribution { span: Span { from: 15, to: 20 }, whose: :crew("painters"), reason: "Late" }
+  saved.history.entries.push(entry_by(:office, :reassigned(late)))
+  before.vacancies.put("maple", saved)
+
+  (role, to) = (each(Role.office, Role.manager), each(15, 16))
+  saved.history.entries.push(entry_by(:office, :move_out_corrected(10, to, "A typo"), at: 100))
+  expect is_allowed_from(before, role, db => db.vacancies.put("maple", saved))
+    == (role is :manager or to == 15)
+}
+
 test "only the manager changes the settings" {
   role = each(Role.office, Role.manager)
   expect is_allowed(role, db => db.answer_hours = 9) == (role is :manager)

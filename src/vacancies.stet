@@ -68,6 +68,22 @@ export mutation correct(staff: Staff, edit db: State, id: Text, change: Edit<Det
   details
 }
 
+// `seen` is the move-out as the person saw it.
+export mutation correct_move_out(
+  _: Staff,
+  edit db: State,
+  edit tx: Tx,
+  id: Text,
+  seen: Seen<Minute>,
+  moved_out: Moment,
+  reason: Reason,
+) {
+  was = journal.ledger_of(db, id).moved_out
+  seen.check_unchanged(was, message: "This move-out has just been corrected. Look again first.")
+  to = past_minute(moved_out, tx.now, "moved_out")
+  journal.record(edit db, tx, id, :move_out_corrected(was, to, reason))
+}
+
 // Stops the clock, whoever has the keys.
 export mutation move_in(_: Staff, edit db: State, edit tx: Tx, seen: Seen<Keys>, at: Moment) {
   journal.move_keys(edit db, tx, seen, :moved_in(past_minute(at, tx.now, "at")))

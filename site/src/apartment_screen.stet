@@ -56,7 +56,7 @@ view ApartmentScreen(id: Text) at "/apartments/{id}" in Shell {
     </div>
     <section>
       <h2>"History"</h2>
-      <HistoryList past={@shown.history} roster={@roster}/>
+      <HistoryList past={@shown.history} moved_out={@shown.ledger.moved_out} roster={@roster}/>
     </section>
   </div>
 }

@@ -1,10 +1,11 @@
 // A vacancy's history in words, newest first.
 import ../../share/history { Entry, Event, History }
-import ../../share/minutes { in_hours }
+import ../../share/minutes { Minute, in_hours }
 import ./holders { Roster }
 import ./now
 
-pub view HistoryList(past: History, roster: Roster) {
+// `moved_out` is the time as it stands, after any corrections.
+pub view HistoryList(past: History, moved_out: Minute, roster: Roster) {
   <ol class="history">
     for i, entry in past.entries.reversed() key past.entries.size - i {
       <li class={roster.color(entry.side)}>
@@ -12,13 +13,19 @@ pub view HistoryList(past: History, roster: Roster) {
         if entry.event is :contested(stated) | :ruled(_, stated) | :reassigned(stated) {
           <small>{now.describe_span(stated.span)}</small>
         }
+        if entry.event is :move_out_corrected(was, to, _) {
+          <small>"From {now.describe_with_year(was)} to {now.describe_with_year(to)}"</small>
+        }
         if not remark(entry.event).is_blank() { <q>{remark(entry.event)}</q> }
         <small class="muted">"{now.describe(entry.at)} · {entry.by}"</small>
       </li>
     }
     <li class="color-office">
       <p>"The tenant moved out"</p>
-      <small class="muted">{now.describe(past.moved_out)}</small>
+      <small class="muted">
+        {now.describe(moved_out)}
+        if moved_out != past.moved_out { ", as corrected" }
+      </small>
     </li>
   </ol>
 }
@@ -32,6 +39,7 @@ pub fn headline(entry: Entry, roster: Roster) -> Text {
     :withdrawn => "{who} withdrew the handoff"
     :recalled(_) => "The manager recalled the keys"
     :moved_in(at) => "The new tenant moved in on {now.describe(at)}"
+    :move_out_corrected(..) => "The move-out was corrected"
     :voided(_) => "The manager struck out this vacancy"
     :reopened(_) => "The manager restarted the clock"
     :restored(_) => "The manager put this vacancy back"
@@ -53,6 +61,7 @@ pub fn remark(event: Event) -> Text {
     :offered(_, note, _) => note
     :sent_back(reason) | :recalled(reason) | :voided(reason) | :reopened(reason) => reason
     :restored(reason) | :allowance_changed(_, _, reason) => reason
+    :move_out_corrected(_, _, reason) => reason
     :contested(stated) | :ruled(_, stated) | :reassigned(stated) => stated.reason
     :job_added(job) => job.work
     :accepted | :withdrawn | :moved_in(_) | :job_dropped(_) | :contest_dropped(_) => ""

@@ -54,4 +54,5 @@ pub view Clockwork() {
 }
 
 pub fn describe(at: Minute) -> Text { locale.date_time(moment_of(at), :month_and_day) }
+pub fn describe_with_year(at: Minute) -> Text { locale.date_time(moment_of(at)) }
 pub fn describe_span(span: Span) -> Text { "{describe(span.from)} to {describe(span.to)}" }
