@@ -8,7 +8,7 @@ import calls { Edit }
 import server/scenarios { wait }
 import ./account { signed_in }
 import ./crews
-import ./helpers { Property }
+import ./helpers { Property, in_march }
 import ./main { play_on }
 import ./vacancies { Details }
 
@@ -85,5 +85,17 @@ test "either of an earlier pair can be moved in, renamed, given another rent or 
         expect property.olive.send(Server.vacancies.correct(id, Edit.of(was, wanted))) == wanted
       }
     }
+  })
+}
+
+test "an earlier pair's move-outs can be corrected, unless they'd overlap more" {
+  play_on_earlier_data((property, first, second) => {
+    eight = in_march(1, "08:00") - 48h
+    expect property.correct_move_out(second, eight + 59m) fails e
+      and e.message.contains("already on the clock")
+    property.correct_move_out(first, eight - 1h)
+    property.correct_move_out(second, eight + 2h)
+    expect property.shares(first) == [180, 2_880, 0]
+    expect property.shares(second) == [180, 120, 2_580]
   })
 }

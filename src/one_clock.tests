@@ -48,7 +48,14 @@ fn Stay.doubles(self, other: Stay) -> Bool {
     and any minute in 0..=now { @runs_at(minute) and other.runs_at(minute) }
 }
 
-type Step = open | rename | move_in | reopen | strike_out | put_back | chase
+// Whether they share a minute that this one didn't have as it `was`.
+fn Stay.doubles_more(self, was: Stay, other: Stay) -> Bool {
+  @apartment == other.apartment and any minute in 0..=now {
+    @runs_at(minute) and other.runs_at(minute) and not was.runs_at(minute)
+  }
+}
+
+type Step = open | rename | move_in | reopen | strike_out | put_back | chase | correct
 
 // One vacancy, as it's saved and as the model has it.
 data Twin { saved: SavedVacancy, stay: Stay }
@@ -83,6 +90,12 @@ fn Twin.after(take self, edit dice: random.Rng, step: Step) -> Twin? {
       at: Minute = @stay.moved_out + dice.below(now - @stay.moved_out + 1)
       @write(:moved_in(at))
       @stay.moved_in = at
+    }
+    :correct if not is_struck_out => {
+      to: Minute = max(0, (@stay.moved_in else now) - dice.below(12))
+      if to == @stay.moved_out { return none }
+      @write(:move_out_corrected(@stay.moved_out, to, "Because"))
+      @stay.moved_out = to
     }
     :reopen if is_let and not is_struck_out => {
       @write(:reopened("Because"))
@@ -119,8 +132,13 @@ fn play_random_changes(seed: u32) -> Set<Step> {
     starts_a_clock =
       step is :open | :reopen | :put_back or changed.stay.apartment != twins[picked].stay.apartment
     is_doubled = any i, other in twins { i != place and changed.stay.doubles(other.stay) }
+    doubles_more = any i, other in twins {
+      i != picked and changed.stay.doubles_more(twins[picked].stay, other.stay)
+    }
+
     is_taken = is_allowed_from(db, :manager, next => next.vacancies.put("{place}", changed.saved))
-    expect is_taken == not (starts_a_clock and is_doubled)
+    expect is_taken
+      == not if step is :correct { doubles_more } else { starts_a_clock and is_doubled }
     if not is_taken {
       _ = refused.add(step)
       continue
@@ -139,7 +157,7 @@ test "a change is refused just if it puts an apartment on the clock twice" (seed
 
 test "each way of starting a clock is refused in most random runs" {
   played = List.filled_by(20, seed => play_random_changes(u32(seed)))
-  for step in [Step.open, :rename, :reopen, :put_back] {
+  for step in [Step.open, :rename, :reopen, :put_back, :correct] {
     expect played.count(refused => refused.has(step)) > 10
   }
 }

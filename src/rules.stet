@@ -2,7 +2,7 @@
 // change and as it is `now`, which are none before it's added and after it's removed.
 import ../share/history { Entry }
 import ../share/ledger { Ledger }
-import ../share/minutes { Minute }
+import ../share/minutes { Minute, Span }
 import ./late_move_in
 import ./move_out_referee { crosses_a_ruling }
 import ./referee
@@ -79,13 +79,18 @@ pub fn takes_the_manager(ledger: Ledger, entry: Entry) -> Bool {
 
 pub fn doubles_a_clock(db: State, id: Str, was: SavedVacancy?, now: SavedVacancy?) -> Bool {
   vacancy = now else return false
-  span = Ledger.of(vacancy.history).span() else return false
+  var span = Ledger.of(vacancy.history).span() else return false
   apartment = apartment_key(vacancy.unit)
 
   // An earlier release may have saved a pair that overlaps. Both have to keep working, so a change
   // passes if it gives that apartment no time that this vacancy didn't already give it.
   if was is some(earlier) and apartment_key(earlier.unit) == apartment {
-    if Ledger.of(earlier.history).span() is some(had) and had.contains(span) { return false }
+    if Ledger.of(earlier.history).span() is some(had) {
+      if had.contains(span) { return false }
+
+      // For the same reason, an earlier move-out is judged by just the time that it adds.
+      if had.to == span.to { span = Span { from: span.from, to: had.from } }
+    }
   }
 
   for row in db.vacancies.all_with_key(it => it.unit, apartment) {
