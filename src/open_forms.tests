@@ -23,6 +23,11 @@ const forms: List<Form> = [
   Form { is_managers: true, clicks: ["More", "Correct the name or rent"], fields: ["Apartment"] },
   Form {
     is_managers: true,
+    clicks: ["More", "Correct the move-out time"],
+    fields: ["Reason", "Moved out"],
+  },
+  Form {
+    is_managers: true,
     clicks: ["More", "Add a job"],
     fields: ["Job", "Crew", "Allowance, in working hours"],
   },

@@ -7,6 +7,7 @@ import test_tabs { css }
 import server/scenarios { checkpoint, wait }
 import ./account { signed_in }
 import ./alerts { mail_counts }
+import ./corrections_page { correct_by_form, figures }
 import ./helpers { rows, wait_until }
 import ./main { play_on }
 
@@ -37,6 +38,27 @@ test "data from before corrections has the same figures, and its offer is overdu
       "Cleaners Clean | 4h | 1h 30m | 1h 30m | $5 | Not started",
       "Office Between crews, and waiting for a tenant | 3h 30m | $10",
     ]
+
+    wait_until(1, "10:59")
+    expect mail_counts(since) == [0, 0, 0, 0]
+    wait(90s)
+    expect mail_counts(since) == [1, 0, 0, 1]
+  })
+}
+
+test "its move-outs can be corrected, before the move-in or after" {
+  set_time_limit(2m)
+  play_on_uncorrected_data(() => {
+    (tab, since) = (signed_in("olive").open_tab("/wall"), checkpoint())
+    for (unit, time, length, lost) in [
+      ("Maple 1", "2027-03-01T07:00", "3h", "$9"),
+      ("Oak 2", "2027-02-26T07:00", "54h", "$162"),
+    ] {
+      tab.visit("/wall")
+      tab.click(unit)
+      correct_by_form(tab, time)
+      expect figures(tab) == [length, lost]
+    }
 
     wait_until(1, "10:59")
     expect mail_counts(since) == [0, 0, 0, 0]

@@ -202,12 +202,12 @@ test "the list has each vacancy's length, and its lost rent for all but a crew" 
     property.olive.send(Server.vacancies.move_in(property.keys(let_again), Clock.now() - 20h))
     _ = property.move_out("Maple 1", ago: 5h)
     expect rows(property.olive.open_tab("/apartments"), "table") == [
-      "Maple 1 | Empty | Mar 1, 2027 | 5h | $15",
-      "Oak 2 | Moved in | Feb 27, 2027 | 1d 6h | $90",
+      "Maple 1 | Empty | Mar 1, 2027, 5:00 AM | 5h | $15",
+      "Oak 2 | Moved in | Feb 27, 2027, 8:00 AM | 1d 6h | $90",
     ]
 
     phone = property.pat.open_tab("/apartments")
-    expect rows(phone, "table")[0] == "Maple 1 | Empty | Mar 1, 2027 | 5h"
+    expect rows(phone, "table")[0] == "Maple 1 | Empty | Mar 1, 2027, 5:00 AM | 5h"
     expect not phone.is_visible("Record a move-out")
   })
 }

@@ -57,7 +57,7 @@ view ApartmentsScreen() at "/apartments" in Shell {
       match field {
         "unit" => <a class="row-link" href="/apartments/{row.id}">{row.unit}</a>
         "status" => <span class="badge" class.primary={row.status == "Empty"}>{row.status}</span>
-        "moved_out" => "{locale.moment_date(row.moved_out)}"
+        "moved_out" => "{locale.date_time(row.moved_out)}"
         "length" => "{in_days(row.length)}"
         else => "{dollars(row.rent_lost)}"
       }

@@ -1,8 +1,9 @@
-// The forms that end a vacancy, and correct its name or rent.
+// The forms that end a vacancy, and correct its name, its rent or its move-out.
+import calls
 import editing { Draft }
 import ../../src/vacancies { Details }
 import ./apartment { Apartment }
-import ./forms { Field, FormButtons, FormDialog, TimeField }
+import ./forms { Field, FormButtons, FormDialog, ReasonField, TimeField }
 import ./now
 
 pub view MoveInDialog(unit: Str, on.send: Moment, on.close) {
@@ -40,6 +41,25 @@ pub view DetailsDialog(shown: Apartment, on.close) {
         value={edit @draft.rent}
         required
       />
+      <FormButtons submit="Save" on.cancel={on.close()}/>
+    </form>
+  </FormDialog>
+}
+
+pub view MoveOutDialog(shown: Apartment, on.close) {
+  live moved_out = shown.ledger.moved_out
+  live decision = calls.deciding_on(@moved_out)
+
+  <FormDialog title="Move-out at {shown.unit}" on.close={on.close()}>
+    <form
+      on.submit={
+        await Server.vacancies.correct_move_out(shown.id, @decision.seen, form)
+        await on.close()
+      }
+    >
+      <p class="muted">"The history will show that it was {now.describe(@moved_out)}."</p>
+      <TimeField label="Moved out" name="moved_out" start={@moved_out}/>
+      <ReasonField/>
       <FormButtons submit="Save" on.cancel={on.close()}/>
     </form>
   </FormDialog>

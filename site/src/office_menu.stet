@@ -7,10 +7,10 @@ import ../../src/vacancies
 import ./apartment { Apartment }
 import ./forms { ReasonDialog }
 import ./holders { Roster }
-import ./office_dialogs { DetailsDialog, MoveInDialog }
+import ./office_dialogs { DetailsDialog, MoveInDialog, MoveOutDialog }
 import ./plan_dialogs { NewJobDialog }
 
-type Errand = move_in | correct | add_job | recall | strike_out | restore | reopen
+type Errand = move_in | correct | correct_move_out | add_job | recall | strike_out | restore | reopen
 
 pub view OfficeMenu(shown: Apartment, roster: Roster, is_manager: Bool) {
   live is_empty = shown.ledger.status is :empty
@@ -23,6 +23,11 @@ pub view OfficeMenu(shown: Apartment, roster: Roster, is_manager: Bool) {
     <menus.Menu class="icon" aria-label="More">
       view label() { <Icon name={icons.ellipsis}/> }
       <menus.MenuItem on.click={@errand = :correct}>"Correct the name or rent"</menus.MenuItem>
+      if shown.ledger.status is not :void(..) {
+        <menus.MenuItem on.click={@errand = :correct_move_out}>
+          "Correct the move-out time"
+        </menus.MenuItem>
+      }
       if @is_empty {
         <menus.MenuItem on.click={@errand = :add_job}>"Add a job"</menus.MenuItem>
       }
@@ -57,6 +62,7 @@ view ErrandDialog(errand: Errand, shown: Apartment, roster: Roster, on.close) {
       on.close={on.close()}
     />
     :correct => <DetailsDialog shown={shown} key={shown.id} on.close={on.close()}/>
+    :correct_move_out => <MoveOutDialog shown={shown} key={shown.id} on.close={on.close()}/>
     :add_job => <NewJobDialog shown={shown} key={shown.id} roster={roster} on.close={on.close()}/>
     :recall => <ReasonDialog
       title="Recall the keys to the office"
