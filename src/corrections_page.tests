@@ -5,6 +5,7 @@ import ./corrections { being_painted }
 import ./helpers { in_march, new_property, rows, wait_until }
 import ./main { play }
 import ./people { invited }
+import ./seasons
 import ./vacancies
 
 with scenarios, test_tabs
@@ -169,5 +170,65 @@ test "a form that was open during someone else's correction stops once, and keep
       .contains("The history will show that it was Mar 2, 8:00 AM.")
     tab.click("Save")
     expect figures(tab) == ["21h", "$63"]
+  })
+}
+
+// ## Seasons and replay
+
+fn strips(wall: BrowserTab) -> List<Text> { wall.texts(css(".strips a, .length, .lost")) }
+fn lost_this_season(wall: BrowserTab) -> Text? { wall.texts(css(".totals dd")).last() }
+
+test "an earlier move-out puts a vacancy on the last season's wall" {
+  play(() => {
+    property = new_property()
+    wait_until(2, "08:00")
+    property.manager.send(Server.seasons.begin("Spring"))
+    id = being_painted(property)
+    wall = property.manager.open_tab("/wall?season=0")
+    expect wall.is_visible("No apartment has been empty this season.")
+
+    property.correct_move_out(id, in_march(1, "18:00"))
+    wait(2s)
+    expect wall.texts(css(".strips a")) == ["Maple 1"] and lost_this_season(wall) == "$42"
+    wall.type("Season", "Spring")
+    expect strips(wall) == ["Maple 1", "21h", "$63"] and lost_this_season(wall) == "$21"
+  })
+}
+
+test "a later move-out takes a vacancy off the last season's wall, but not out of its replay" {
+  play(() => {
+    property = new_property()
+    wait_until(2, "08:00")
+    property.manager.send(Server.seasons.begin("Spring"))
+    id = property.move_out("Maple 1", ago: 24h)
+    wait_until(2, "10:00")
+    wall = property.manager.open_tab("/wall?season=0")
+    expect lost_this_season(wall) == "$72"
+
+    property.correct_move_out(id, in_march(2, "08:00"))
+    wait(2s)
+    expect strips(wall).is_empty() and lost_this_season(wall) == "$0"
+    wall.type("Time", "240")
+    expect wall.texts(css("hgroup p"))[0].starts_with("Replay Mar 1, 12:00 PM")
+    expect strips(wall) == ["Maple 1", "4h", "$12"]
+  })
+}
+
+test "a replay shows a correction from the time that it was recorded" {
+  play(() => {
+    property = new_property()
+    property.correct_move_out(being_painted(property), in_march(1, "18:00"))
+    wait(1h)
+    wall = property.manager.open_tab("/wall")
+    for (position, time, news, length, lost) in [
+      ("300", "2:00 PM", "Painters accepted the keys", "5h", "$15"),
+      ("359", "2:59 PM", "Painters accepted the keys", "5h 59m", "$18"),
+      ("360", "3:00 PM", "The move-out was corrected", "21h", "$63"),
+    ] {
+      wall.type("Time", position)
+      expect wall.texts(css("hgroup p"))
+        == ["Replay Mar 2, {time} · Scores are in working hours Maple 1: {news}"]
+      expect strips(wall) == ["Maple 1", length, lost]
+    }
   })
 }

@@ -2,14 +2,17 @@
 import calls { Edit }
 import server/backend { Tx, User }
 import ../share/crew { Name }
-import ../share/minutes { Span, forever, minute_of }
+import ../share/history { History }
+import ../share/ledger { Ledger }
+import ../share/minutes { Minute, Span, forever, minute_of }
 import ../share/vacancy { Vacancy }
 import ./access
 import ./state { State }
 
 pub data Season { name: Name, span: Span }
 
-// `vacancies` has those that were empty at any time in the season.
+// `vacancies` has those that were empty at any time in the season. For the replay, it also has any
+// whose move-out has since been corrected to after it.
 pub data Board { season: Season, vacancies: List<Vacancy> }
 
 // The first season runs from the beginning, and has no row until it's renamed.
@@ -34,9 +37,15 @@ export query list(_: User, db: State) -> List<Season> { all_seasons(db).reversed
 export query board(user: User, db: State, start: Int?) -> Board {
   season = find(db, start)
   ids = db.vacancies.all_by(it => it.ended).from(season.span.from).keys()
-  vacancies =
-    ids.map(id => access.vacancy(db, user, id)).filter(it => it.history.moved_out < season.span.to)
+  vacancies = ids
+    .map(id => access.vacancy(db, user, id))
+    .filter(it => began_before(it.history, season.span.to))
   Board { season, vacancies }
+}
+
+// Whether it did so as first recorded, or as corrected.
+fn began_before(history: History, end: Minute) -> Bool {
+  history.moved_out < end or Ledger.of(history).moved_out < end
 }
 
 export mutation begin(edit db: State, edit tx: Tx, name: Name) {
