@@ -16,7 +16,7 @@ pub fn correction_refusal(
   if was != ledger.moved_out { return "That isn't the move-out as it stands." }
   if to == was { return "The move-out already has that time." }
   if to > now { return "The move-out can't be in the future." }
-  if to > ledger.end(now) { return "The move-out can't be after the move-in." }
+  if to > (ledger.ended() else now) { return "The move-out can't be after the move-in." }
   if ledger.timeline.turns.any(turn => turn.since < to) {
     return "A crew had accepted the keys before that, and the clock has to start with them in the office."
   }

@@ -54,21 +54,73 @@ pub proof fn only_the_manager_takes_time_away(ledger: Ledger, entry: Entry, next
   require referee.refusal(ledger, entry) is none and leads_to(ledger, entry, next)
   require not rules.takes_the_manager(ledger, entry)
 
-  // No minute changes hands, and none is added.
+  // No minute changes hands, and only a corrected move-out adds any. The next promise says which.
   claim every minute in 0..entry.at {
     next.timeline.charged_at(minute) == ledger.timeline.charged_at(minute)
-      and (is_on_the_clock(ledger, minute, entry.at) or not is_on_the_clock(next, minute, entry.at))
+      and (is_on_the_clock(ledger, minute, entry.at)
+        or not is_on_the_clock(next, minute, entry.at)
+        or entry.event is :move_out_corrected(..))
   }
 
   // One that goes was never ruled on, and was the office's own unless it's from the last hour.
   claim every minute in 0..entry.at {
     if is_on_the_clock(ledger, minute, entry.at) and not is_on_the_clock(next, minute, entry.at) {
-      entry.event is :moved_in(at)
-        and minute >= at
+      ((entry.event is :moved_in(at) and minute >= at)
+          or (entry.event is :move_out_corrected(_, to, _) and minute < to))
         and not was_ruled_on(ledger, minute)
         and (ledger.timeline.charged_at(minute) is :office or minute >= entry.at - 60)
     }
   }
+}
+
+pub proof fn a_correction_harms_no_crew(
+  ledger: Ledger,
+  latest: Minute,
+  entry: Entry,
+  next: Ledger,
+) {
+  require entry.event is :move_out_corrected(..)
+  require is_sound_at(ledger, latest) and latest <= entry.at
+  require referee.refusal(ledger, entry) is none and leads_to(ledger, entry, next)
+
+  // Whoever makes it, the office had the keys in each minute that comes or goes. Unless it takes
+  // the manager, that minute is charged to the office too, and was never ruled on.
+  claim every minute in 0..entry.at {
+    if is_on_the_clock(ledger, minute, entry.at) != is_on_the_clock(next, minute, entry.at) {
+      ledger.timeline.held_at(minute) is :office
+        and (rules.takes_the_manager(ledger, entry)
+          or (ledger.timeline.charged_at(minute) is :office and not was_ruled_on(ledger, minute)))
+    }
+  }
+}
+
+pub proof fn a_correction_changes_only_the_start(
+  ledger: Ledger,
+  entry: Entry,
+  next: Ledger,
+  now: Minute,
+) {
+  require referee.refusal(ledger, entry) is none and leads_to(ledger, entry, next)
+  require entry.at <= now
+
+  // The keys, any offer, the jobs and the contests all stay, and the entry has the true old time.
+  claim if entry.event is :move_out_corrected(was, to, _) {
+    identical(next, Ledger { ..ledger, moved_out: to }) and was == ledger.moved_out
+  }
+
+  // The vacancy runs from the new time to where it ended before.
+  claim if entry.event is :move_out_corrected(_, to, _) {
+    next.length(now) == (ledger.ended() else now) - to
+  }
+}
+
+// Each figure is worked out from a ledger, and so from the time in the latest correction.
+pub proof fn a_ledger_starts_at_the_latest_move_out(history: History, count: Int) {
+  claim if played(history, count) is some(ledger) {
+    ledger.moved_out == latest_move_out(history, count)
+  }
+
+  if count > 0 { a_ledger_starts_at_the_latest_move_out(history, count - 1) }
 }
 
 // This holds for the manager's move-in too.
@@ -234,6 +286,13 @@ spec fn has_her_allowance(history: History, count: Int, crew_id: Text) -> Bool {
     :job_dropped(dropped) if dropped == crew_id => false
     else => has_her_allowance(history, count - 1, crew_id)
   }
+}
+
+// The move-out's time, going by the first `count` entries.
+spec fn latest_move_out(history: History, count: Int) -> Minute {
+  if count <= 0 { return history.moved_out }
+  if history.entries.get(count - 1)?.event is some(:move_out_corrected(_, to, _)) { return to }
+  latest_move_out(history, count - 1)
 }
 
 proof fn remembers_her_allowances(history: History, count: Int) {

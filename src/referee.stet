@@ -34,6 +34,9 @@ pub fn refusal(ledger: Ledger, entry: Entry) -> Text? {
 
   claim if entry.event is :restored(_) { (result is none) == (ledger.status is :void(..)) }
 
+  // `State.side_of` gives that side only to the office and the manager.
+  claim if entry.event is :move_out_corrected(..) and result is none { entry.side is :office }
+
   match entry.event {
     :restored(_) => if ledger.status is :void(..) { none } else { "This vacancy isn't struck out." }
     _ if ledger.status is :void(..) => "This vacancy was struck out as a mistake."

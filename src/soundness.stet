@@ -15,7 +15,14 @@ fn is_in_order(history: History) -> Bool {
 
 // `latest` is the time of the history's last entry.
 pub fn is_sound_at(ledger: Ledger, latest: Minute) -> Bool {
-  ledger.has_a_row_for_everyone() and is_all_past(ledger, latest) and open_contests_stand(ledger)
+  ledger.has_a_row_for_everyone()
+    and starts_in_the_office(ledger)
+    and is_all_past(ledger, latest)
+    and open_contests_stand(ledger)
+}
+
+fn starts_in_the_office(ledger: Ledger) -> Bool {
+  ledger.timeline.turns.all(turn => turn.since >= ledger.moved_out)
 }
 
 fn is_all_past(ledger: Ledger, latest: Minute) -> Bool {
@@ -81,6 +88,7 @@ proof fn ledger_stays_sound(ledger: Ledger, latest: Minute, entry: Entry, next: 
   require is_sound_at(ledger, latest) and latest <= entry.at
   require referee.refusal(ledger, entry) is none and leads_to(ledger, entry, next)
   claim next.has_a_row_for_everyone()
+  claim starts_in_the_office(next)
   claim is_all_past(next, entry.at)
   claim open_contests_stand(next)
 

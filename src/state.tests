@@ -236,6 +236,7 @@ test "not even a sample's history can be unsound" {
     each(
       entry_by(:office, :withdrawn, at: 29),
       entry_by(:office, :moved_in(31)),
+      entry_by(:office, :move_out_corrected(10, 31, "A typo")),
       entry_by(:office, :offered(roofed, "", 2)),
       entry_by(:office, :job_dropped("painters")),
       entry_by(:office, :job_added(on_offer.history.jobs[0])),
@@ -245,6 +246,14 @@ test "not even a sample's history can be unsound" {
     )
   )
   expect not is_allowed(:manager, db => db.vacancies.put("oak", made_up))
+}
+
+test "nor can it start after a crew has accepted the keys" {
+  var made_up = SavedVacancy { ..on_offer, unit: "Oak 2", is_sample: true }
+  to = each(30, 31)
+  made_up.history.entries.push(entry_by(:crew("painters"), :accepted))
+  made_up.history.entries.push(entry_by(:office, :move_out_corrected(10, to, "A typo"), at: 40))
+  expect is_allowed(:manager, db => db.vacancies.put("oak", made_up)) == (to == 30)
 }
 
 fn entry_by(side: Holder, event: Event, at: Minute = 30) -> Entry {

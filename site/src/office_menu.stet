@@ -10,7 +10,15 @@ import ./holders { Roster }
 import ./office_dialogs { DetailsDialog, MoveInDialog, MoveOutDialog }
 import ./plan_dialogs { NewJobDialog }
 
-type Errand = move_in | correct | correct_move_out | add_job | recall | strike_out | restore | reopen
+type Errand =
+  | move_in
+  | correct
+  | correct_move_out
+  | add_job
+  | recall
+  | strike_out
+  | restore
+  | reopen
 
 pub view OfficeMenu(shown: Apartment, roster: Roster, is_manager: Bool) {
   live is_empty = shown.ledger.status is :empty
