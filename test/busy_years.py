@@ -1,7 +1,8 @@
 #!/usr/bin/env python3
 """Plays a thousand turnovers through the built server, kills it, and reads them all back.
 
-It then changes the working hours a thousand times, while forty offers wait.
+It then changes the working hours a thousand times, while forty offers wait, and corrects one
+move-out a thousand times.
 """
 import contextlib
 import datetime
@@ -15,6 +16,7 @@ TURNOVERS = 1000
 WAITING_OFFERS = 40
 WEEKS_SET = 200
 DATES_CLOSED = 800
+CORRECTIONS = 1000
 URL = os.environ["URL"]
 LOGIN = {"email": "manager@example.com", "password": "a-long-password"}
 browser = urllib.request.build_opener(
@@ -106,3 +108,24 @@ with running_server():
 with running_server():
     assert len(call("hours/list")) == WEEKS_SET + DATES_CLOSED
     assert len(call("vacancies/still_empty")) == WAITING_OFFERS + 1
+
+
+def correct_move_out(vacancy, was, to):
+    moved_out = datetime.datetime.fromtimestamp(to * 60, datetime.timezone.utc).isoformat()
+    call("vacancies/correct_move_out", id=vacancy, seen=was, moved_out=moved_out, reason="x" * 300)
+
+
+# Each has the longest reason, and the last goes to the earliest time that's taken.
+YEAR_2000 = 946_684_800 // 60
+with running_server():
+    latest = call("vacancies/list")[-1]
+    vacancy, minute = latest["id"], latest["moved_out"]
+    for _ in range(1, CORRECTIONS):
+        correct_move_out(vacancy, minute, minute - 1)
+        minute -= 1
+    timed("The last correction", lambda: correct_move_out(vacancy, minute, YEAR_2000))
+
+with running_server():
+    assert call("vacancies/list")[-1]["moved_out"] == YEAR_2000
+    assert len(call("vacancies/one", id=vacancy)["history"]["entries"]) == 1 + CORRECTIONS
+    timed("Reading the wall", lambda: call("seasons/board"))
