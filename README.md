@@ -3,7 +3,7 @@
 A shared scoreboard that runs each empty apartment like a chess clock. Its time is charged to whichever crew holds the keys, or else to the office.
 
 - **Crews** pass the keys on from their phones, accept them or send them back, and contest time that wasn't their doing.
-- **The office** records move-outs and move-ins, and plans each apartment's jobs.
+- **The office** records move-outs and move-ins, corrects a move-out's time, and plans each apartment's jobs.
 - **The manager** rules on contests, and sets allowances, working hours and seasons. Any manager can demote or disable another.
 - **The wall** ranks the crews by working hours against their allowances, above a strip for each vacancy and the rent that it has lost. It flags overdue handoffs, and can replay a season.
 
@@ -29,10 +29,23 @@ Every minute is charged to someone, but only working minutes count against an al
 
 A release from before working hours may refuse the data once this one has run, so take a backup first.
 
+## Correcting a move-out
+On an apartment's screen, the office or the manager chooses More and then "Correct the move-out time". That works before and after the move-in, any number of times. The limits are:
+- It takes a reason of up to 300 characters, and another minute than the one that it has.
+- The time is from the year 2000 to now. As for a new move-out, one that's up to 5 minutes ahead is taken as now.
+- It can't be after the move-in, or after a crew first accepted the keys, since the clock starts with them in the office. It can be in the same minute as either, and after an offer that's still waiting.
+- It can't go back into another vacancy of the same apartment.
+- It can't take off time that's under an open contest, until that's ruled on or dropped.
+- Only the manager can move it across time that she has ruled on or reassigned, in either direction.
+- A vacancy that's struck out has to be put back first.
+
+A release from before corrections refuses data that has one, so take a backup first.
+
 ## What's proved
 About the figures, in share/ and site/src/shares_table.stet:
 - A vacancy's stretches cover each minute from move-out to move-in exactly once.
 - Each row of the shares table has just the minutes that are charged to its holder. If the history is *sound*, the rows add up to the whole vacancy, and their dollars to its lost rent.
+- The move-out that those start from is the one in the latest correction, if there has been one. That the list, the strips and each season's wall go by it too is only tested.
 - A job's counted time is exactly the working minutes that are charged to its crew. It's never more than its charged time, and is all of it until the hours are set.
 - A score reads as over 100% exactly when its counted time is over its allowance.
 - An offer is overdue exactly when it has waited its hours in working minutes, and new hours can't undo that. The time that's worked out for the server to look at it again is never after it becomes overdue, under the hours as they stand. Saving that time and sending the mail are only tested.
@@ -40,9 +53,10 @@ About the figures, in share/ and site/src/shares_table.stet:
 About every change that the server can make, apart from loading and clearing the sample, in src/state.stet and src/soundness.stet:
 - A history is only added to. Each entry has the time at which it was saved, and the side that its writer was on, which the office decides. The writer's name isn't covered.
 - A history's entries are played through in order, each of them once.
-- A real vacancy's history starts out sound and stays so. That means that its entries are in order, everyone who is charged time has exactly one row in the shares table, and an open contest's time is still charged to its crew.
+- A real vacancy's history starts out sound and stays so. That means that its entries are in order, nobody got the keys before the move-out, everyone who is charged time has exactly one row in the shares table, and an open contest's time is still charged to its crew.
 - Only the holder offers or withdraws the keys, and only the receiver accepts them or sends them back.
 - A crew contests only time that's charged to it, and only an open contest is ruled on.
+- Only the office or the manager corrects a move-out.
 - Only the manager rules, reassigns time, recalls keys, strikes out, puts back or reopens a vacancy, edits a job's allowance or edits a crew.
 
 About the working hours, in src/state.stet and src/hours.stet:
@@ -54,6 +68,7 @@ About what each entry in a history does, in src/promises.stet and share/ledger.s
 - The keys change hands only by an acceptance or a recall, and the clock runs for whoever has them. No entry changes who held them before it.
 - The minutes that a ruling or a reassignment names go to whom the manager named, and no others move. Nothing else changes whose an earlier minute is.
 - A move-in takes away just the minutes from its date on. Nobody but the manager can take away a minute that she has ruled on, or one of a crew's that's over an hour old.
+- A correction changes the move-out and nothing else, so the keys and any offer stay as they were. The office had the keys in every minute that it adds or takes away. Unless the manager makes it, each of those is charged to the office too, and was never ruled on.
 - Once a crew has been offered the keys, its job can't be dropped, and only the manager can change it.
 - Once the manager has changed a job's allowance, nobody else can change it or drop that job.
 - A contest can be granted as it asks from when it's raised, until its crew drops it or the manager settles it or strikes out the vacancy. That leaves out one whose named crew lost its job under an earlier release.
@@ -74,7 +89,7 @@ About rents, in src/access.stet and src/privacy.stet:
 
 ## What's checked at run time
 Every save is checked against the rules above, and against these, which aren't proved:
-- Opening, renaming, reopening or putting back a vacancy never puts an apartment on the clock twice for the same time. When names are compared, case and outer spaces are ignored, and any run of white space counts as one space. An accented letter is the same however it was typed. Any other difference makes another apartment, even a zero-width space, so "Maple 1", "Maple1" and "Maple #1" are three.
+- Opening, renaming, reopening or putting back a vacancy, or correcting its move-out, never puts an apartment on the clock twice for the same time. When names are compared, case and outer spaces are ignored, and any run of white space counts as one space. An accented letter is the same however it was typed. Any other difference makes another apartment, even a zero-width space, so "Maple 1", "Maple1" and "Maple #1" are three.
 - Only the office or the manager opens or renames a vacancy, sets a rent or someone else's name, or puts someone on a crew. Only the manager changes the seasons or the time to answer.
 - A week has a known zone and an open day, and each open day closes after it opens. A date is closed or opened only from today on.
 - The sample's histories are sound. So are those that another release saved, or the server doesn't start.
@@ -83,16 +98,16 @@ Every save is checked against the rules above, and against these, which aren't p
 - That a whole history comes out as on a plain chess clock. The random histories have every kind of entry. In them, a move-in that's recorded late also has to end each job as a prompt one would.
 - That the working minutes are those that reading the property's clock each minute gives, over random changes in seven zones, around the days when the clocks change. The overdue mail is checked against the same count, while the hours change at random.
 - That names are compared as above, over random changes and every kind of white space.
-- That data from an earlier release keeps its figures and keeps working, with a drop and a pair of names that are now refused. src/earlier_data/ has the files that it saved. src/waiting_offer_data/ has some from before working hours, with an offer that has to become overdue when it would have.
+- That data from an earlier release keeps its figures and keeps working, with a drop and a pair of names that are now refused. src/earlier_data/ has the files that it saved. src/waiting_offer_data/ has some from before working hours, with an offer that has to become overdue when it would have. src/uncorrected_data/ has some from before corrections, whose move-outs are then corrected.
 - Which routes each role may call, and that no other route tells a crew member a rent or an email address.
 - Which jobs count toward a score, the ranking, seasons, replay and mail.
 - Every screen and its figures, and what happens with stale screens, forms that are open while others make changes, races, lost replies and crashes.
 - The correction for a device whose clock is ahead, is behind or jumps. A jump is put right as soon as the server can be reached.
-- Size. The wall is tried in Chromium with 300 vacancies, 40 of them empty and overdue, and the built server with 1,000, and with 1,000 changes to the hours while 40 offers wait. The wall's fit on the screen is tried with up to 16 crews, and with the longest names.
+- Size. The wall is tried in Chromium with 300 vacancies, 40 of them empty and overdue, and the built server with 1,000, with 1,000 changes to the hours while 40 offers wait, and with 1,000 corrections of one move-out. The wall's fit on the screen is tried with up to 16 crews, and with the longest names.
 
 ## Finding your way
 - share/ is the clock, which both the server and the page run. Read history, timeline, working_hours, calendar, ledger and scores, in that order.
-- src/ is the server. state.stet has the data and its rules, access.stet, late_move_in.stet, referee.stet and hours_referee.stet say who may do what, journal.stet adds to a history, and hours.stet changes the hours. promises.stet and privacy.stet hold only proofs.
+- src/ is the server. state.stet has the data and its rules, access.stet, late_move_in.stet, referee.stet, move_out_referee.stet and hours_referee.stet say who may do what, journal.stet adds to a history, and hours.stet changes the hours. promises.stet and privacy.stet hold only proofs.
 - site/ is the page, which starts in site/src/app.stet.
 
 The page uses Stet's look, data table, pagination, dialogs, menus, combobox, toasts, tooltips and icons. The wall's ranking and the lists of strips don't use extra/data_table, since they're drawings in a fixed order, with nothing to sort or select. Nor do the week and the closed dates, which are plain lists like those in Settings. Waits don't use widgets/relative_time, since they have to agree with the clock to the minute.
