@@ -44,20 +44,20 @@ A release from before corrections refuses data that has one, so take a backup fi
 ## What's proved
 About the figures, in share/ and site/src/shares_table.stet:
 - A vacancy's stretches cover each minute from move-out to move-in exactly once.
-- Each row of the shares table has just the minutes that are charged to its holder. If the history is *sound*, the rows add up to the whole vacancy, and their dollars to its lost rent.
-- The move-out that those start from is the one in the latest correction, if there has been one. That the list, the strips and each season's wall go by it too is only tested.
+- Each holder's share is just the minutes that are charged to them. The shares add up to the whole vacancy, and their dollars to its lost rent, if its history is *sound* (see below). How the dollars are divided among them is only tested.
+- The shares start from the move-out's latest correction, if there has been one. That the list, the strips and each season's wall go by it too is only tested.
 - A job's counted time is exactly the working minutes that are charged to its crew. It's never more than its charged time, and is all of it until the hours are set.
-- A score reads as over 100% exactly when its counted time is over its allowance.
-- An offer is overdue exactly when it has waited its hours in working minutes, and new hours can't undo that. The time that's worked out for the server to look at it again is never after it becomes overdue, under the hours as they stand. Saving that time and sending the mail are only tested.
+- Rounding never hides a crew that's over: its score is above 100% exactly when its total time is above its total allowance. Adding up those totals from its jobs is only tested.
+- An offer is overdue exactly when it has waited the working hours that it was given, and no change to the hours can undo that. The server works out when to check on it, and that time is never too late under the current hours. Making that check and sending the mail are only tested.
 
 About every change that the server can make, apart from loading and clearing the sample, in src/state.stet and src/soundness.stet:
-- A history is only added to. Each entry has the time at which it was saved, and the side that its writer was on, which the office decides. The writer's name isn't covered.
-- A history's entries are played through in order, each of them once.
+- A history is only added to. Each entry has the time at which it was saved, and its writer's crew or else the office. The office decides who is on which crew, and nothing is proved about the writer's name.
+- The figures come from going through a history's entries in order, each of them once.
 - A real vacancy's history starts out sound and stays so. That means that its entries are in order, nobody got the keys before the move-out, everyone who is charged time has exactly one row in the shares table, and an open contest's time is still charged to its crew.
 - Only the holder offers or withdraws the keys, and only the receiver accepts them or sends them back.
 - A crew contests only time that's charged to it, and only an open contest is ruled on.
 - Only the office or the manager corrects a move-out.
-- Only the manager rules, reassigns time, recalls keys, strikes out, puts back or reopens a vacancy, edits a job's allowance or edits a crew.
+- Only the manager rules, reassigns time, recalls keys, strikes out, puts back or reopens a vacancy, edits a job's allowance or edits a crew. The office can still drop a job and add it with another allowance, within the limits below.
 
 About the working hours, in src/state.stet and src/hours.stet:
 - Only the manager changes them. A change is added to the end of their list, and is never dated before the minute in which it's saved.
@@ -68,11 +68,12 @@ About what each entry in a history does, in src/promises.stet and share/ledger.s
 - The keys change hands only by an acceptance or a recall, and the clock runs for whoever has them. No entry changes who held them before it.
 - The minutes that a ruling or a reassignment names go to whom the manager named, and no others move. Nothing else changes whose an earlier minute is.
 - A move-in takes away just the minutes from its date on. Nobody but the manager can take away a minute that she has ruled on, or one of a crew's that's over an hour old.
-- A correction changes the move-out and nothing else, so the keys and any offer stay as they were. The office had the keys in every minute that it adds or takes away. Unless the manager makes it, each of those is charged to the office too, and was never ruled on.
+- Correcting a move-out changes only when the vacancy starts, so the keys and any offer stay as they were. It adds or takes away only minutes in which the office had the keys.
+- The office's correction changes no crew's time, and none that the manager has ruled on. The manager's can, and so can change a score.
 - Once a crew has been offered the keys, its job can't be dropped, and only the manager can change it.
 - Once the manager has changed a job's allowance, nobody else can change it or drop that job.
-- A contest can be granted as it asks from when it's raised, until its crew drops it or the manager settles it or strikes out the vacancy. That leaves out one whose named crew lost its job under an earlier release.
-- A contest that's settled never changes.
+- The manager can always grant an open contest as it asks, unless she has struck out the vacancy. That leaves out one which blames a crew whose job was dropped under an earlier release.
+- A settled contest's outcome never changes, though the manager can still reassign its time.
 - A vacancy that's struck out and then put back has the move-in, turns, rulings and jobs that it had.
 
 About rents, in src/access.stet and src/privacy.stet:
@@ -81,11 +82,11 @@ About rents, in src/access.stet and src/privacy.stet:
 
 ### Where the proofs stop
 - They take the store's word for its rows, and the sign-in's for who is calling. They say nothing of a call that panics.
-- They're mostly about what can't happen. The referee is proved to let in the receiver's answer, the sender's withdrawal, the undoing of a strike-out and a ruling as asked, but that a fair request succeeds is otherwise only tested.
-- The promises are about one entry, and assume the rules in src/state.stet. If one of those were removed, a test would notice, but the promises' proofs wouldn't.
-- They start from the entry that's saved, and end at the figures. Making that entry from a form, and drawing the figures, are only tested.
+- They're mostly about what can't happen. A history's rules are proved to allow the receiver's answer, the sender's withdrawal, the undoing of a strike-out and a ruling as asked. That a fair request succeeds is otherwise only tested.
+- Those about what each entry does assume the rules in src/state.stet. If one of those rules were removed, a test would notice, but these proofs wouldn't.
+- They start from the entry that's saved, and end at the figures. That a form saves the entry that it says it will, and that a screen shows every figure in its place, are only tested. REVIEWS.md has a bug in each: a form that can undo a move-in, and a shares table that stops at 25 rows.
 - They take the time zone library's word for when the clocks change. Which minutes the week, the zone and the closed dates make working minutes is only tested.
-- The proof about replies leaves out other queries, mutations, mail and timing.
+- The proof that a crew's replies don't depend on a rent covers just those five queries. It leaves out the other routes, mail and how long a reply takes.
 
 ## What's checked at run time
 Every save is checked against the rules above, and against these, which aren't proved:
