@@ -39,3 +39,27 @@ These were put to the owner before, and are now rules in NOTES.md. They still ho
 - A crew that accepts the keys and passes them straight on ranks first, at 0%.
 - "Maple 1" and "Maple #1" are both on the clock, and the wall counts the rent twice.
 - A wrong move-in can't be reopened to fix it once that apartment has a later vacancy.
+
+## 2027-01-08, second review, at a49f370
+The code is as it was for the review above, so its four bugs are still there. I read the server and the page again, and tried what that review didn't:
+- **Chromium, on the built server:** the main screens on a phone, a double tap on "Accept the keys" with a second offer below it, a time that's half typed when the minute changes, rents typed in other languages, Back after a painter signs in on the office's device, disabling a wall that's on, and a wall left on for a quarter of an hour.
+- **Size:** a wall of 2,000 vacancies on seven sizes of screen up to 4K, its replay (31 s), and one history of 5,000 entries (an offer and its withdrawal then took 0.06 s).
+- **Accounts and data:** two managers demoting each other at once 200 times, invitations that are repeated or canceled, odd addresses, old names of time zones, no mail settings, and data that's cut short, missing, behind a link or in use by another server.
+- **Scenes:** the move-out and week forms while others make changes, lost replies to a move-out, a contest and a new season, a send-back from a phone that was asleep, a crew's second turn, the sample beside real crews, and replays of late entries.
+
+I found one more bug, and saw it in Chromium too. Dates, times, rents and jobs are as in the review above.
+
+### Bug
+1. **A replay can show one apartment twice, and count its rent twice.**
+   - Input: Maple 1 is empty from Monday at 10:00. On Thursday at 10:00 the office catches up. It records that a tenant moved in on Monday at 17:00, and then a new move-out for Wednesday at 10:00. Replay Wednesday at 22:00. An office would get here by forgetting a move-in, and finding out when that apartment's next move-out is refused.
+   - Right answer: Maple 1 once, "Empty 1" and $72 a day. An apartment is never on the clock twice for the same time (rule 2 in NOTES.md). The wall had one strip of $180 at that time, and by what's known now $57 had been lost.
+   - What it did: it shows two running strips for Maple 1, of $180 and $36, with "Empty 2", "Losing each day $144" and $216 lost this season. The live wall is right.
+
+### For the owner to decide
+I tried each of these. They could be meant, but could hurt someone.
+- **Should an offer still be waiting when a vacancy is put back?** The painters offer the keys after 8h, and the manager strikes out the vacancy and puts it back a minute later. The offer is gone, so the cleaners can't accept it, and it's never overdue. Neither form warns her, nobody is mailed, and the history shows the offer with no answer. Five hours on, the painters are 3h over their allowance. A claim says that a strike-out ends an offer, but NOTES.md says so only of a move-in and a recall, and says that the clock "runs on as if it had never stopped".
+- **Should a wall go back to the present by itself?** Drag the replay's slider and return it to its right end, and the wall stays at that minute until someone presses "End replay". Three hours on, it had neither a new move-out nor its overdue handoff, under a small "Replay" label. Likewise, a wall that's opened by the current season's link in Settings stays on that season when the next one starts.
+- **Should a change to a name or a rent be in the history?** The office renamed a finished vacancy and set its rent to $0. A past season's lost rent went from $24 to $0, and no screen shows who did it or what the rent was.
+- **Should a recall cancel a job that was finished earlier?** The painters finish at 80% and pass the keys on. They get them back for 10 minutes, and the manager recalls them. Even after the move-in, the painters read "No job finished yet".
+- **Should everyone be told that the sample is made up?** Only the manager's Keys screen says so. If a real crew is named Painters, its phones show the sample's keys as their own, and the wall ranks it on the sample's jobs.
+- **Should the office be able to enable a crew member whom the manager disabled?** It can, and they sign in with their old password. NOTES.md says only that the office can disable them.
