@@ -3,7 +3,8 @@ import test_server
 import test_tabs { BrowserTab, css }
 import server/scenarios { wait }
 import ./corrections_page { figures }
-import ./helpers { new_property, rows, wait_until }
+import ./helpers { Property, new_property, rows, wait_until }
+import ./keys
 import ./main { play }
 import ./people { invited }
 import ./vacancies
@@ -49,5 +50,106 @@ test "pressing Put it back again never undoes the move-in, whoever has put the v
     expect rows(tab, ".shares")[0] == "Painters Paint | 10h | 5h | 5h | $15 | 5h to spare"
     expect tab.texts(css(".history p"))[..2]
       == ["The manager put this vacancy back", "The manager struck out this vacancy"]
+  })
+}
+
+// ## Forms that are open while the vacancy changes
+
+type Standing = with_office | with_painters | moved_in | struck_out | struck_out_when_let
+
+fn standing_of(property: Property, id: Str) -> Standing {
+  ledger = property.ledger(id)
+  match ledger.status {
+    :empty => if ledger.holder() is :office { :with_office } else { :with_painters }
+    :occupied(_) => :moved_in
+    :void(_, was_let) => if was_let { :struck_out_when_let } else { :struck_out }
+  }
+}
+
+// Puts the vacancy on the clock with the painters, and then takes it to `wanted`.
+fn bring_to(property: Property, id: Str, wanted: Standing) {
+  manager = copy property.manager
+  while property.ledger(id).status is not :empty {
+    manager.send(Server.vacancies.reopen(property.keys(id), "Because"))
+  }
+
+  if standing_of(property, id) is :with_office { property.pass(id, :office, :painters) }
+  if wanted is :with_office {
+    manager.send(Server.keys.recall(property.keys(id), "Because"))
+  }
+
+  if wanted is :moved_in | :struck_out_when_let {
+    manager.send(Server.vacancies.move_in(property.keys(id), Clock.now()))
+  }
+
+  if wanted is :struck_out | :struck_out_when_let {
+    manager.send(Server.vacancies.strike_out(property.keys(id), "Because"))
+  }
+}
+
+// Each form, by how the vacancy stood when it was opened.
+table Form   | opened_on: Standing  | item: Str                 | button: Str {
+  restore    | :struck_out_when_let | "Put back in the scores"  | "Put it back"
+  resume     | :struck_out          | "Put back on the clock"   | "Restart the clock"
+  reopen     | :moved_in            | "Put back on the clock"   | "Restart the clock"
+  recall     | :with_painters       | "Recall the keys"         | "Recall"
+  strike_out | :with_painters       | "Strike out as a mistake" | "Strike out"
+  record     | :with_painters       | "Record the move-in"      | "Stop the clock"
+}
+
+// Where a form says that it takes a vacancy, or none if it can't from there.
+table promised(form: Form, from: Standing) -> Standing? {
+  :restore    | :struck_out_when_let           => :moved_in
+  :resume     | :struck_out                    => :with_painters
+  :reopen     | :moved_in                      => :with_painters
+  :recall     | :with_painters                 => :with_office
+  :strike_out | :with_office or :with_painters => :struck_out
+  :strike_out | :moved_in                      => :struck_out_when_let
+  :record     | :with_office or :with_painters => :moved_in
+  _           | _                              => none
+}
+
+// What's true of a vacancy that stands so, in the words that a refusal may use.
+table reasons(standing: Standing) -> List<Text> {
+  :with_office                        => ["on the clock", "The office already has"]
+  :with_painters                      => ["on the clock"]
+  :moved_in                           => ["moved in"]
+  :struck_out or :struck_out_when_let => ["struck out"]
+}
+
+test "a form does what it said, or says why not and changes nothing, however the vacancy changes" {
+  set_time_limit(3m)
+  (form, has_heard) = (Form.all[each(0..Form.all.size)], each(true, false))
+  play(() => {
+    property = new_property()
+    tab = property.manager.open_tab("/")
+    for meanwhile in Standing.all {
+      id = property.move_out(meanwhile.name)
+      bring_to(property, id, form.opened_on)
+      tab.visit("/apartments/{id}")
+      if form is :record { tab.click(form.item) } else { open_the_form(tab, form.item) }
+
+      if not has_heard { tab.set_network(:hold_streams) }
+      bring_to(property, id, meanwhile)
+      wait(2s)
+      before = property.ledger(id)
+      if promised(form, meanwhile) is some(outcome) {
+        for _ in 0..3 {
+          if tab.count(css("dialog form")) > 0 { tab.click(form.button) }
+        }
+
+        expect standing_of(property, id) == outcome
+        expect property.ledger(id).key_moves == before.key_moves + 1
+      } else {
+        for _ in 0..3 {
+          tab.click(form.button)
+          expect property.ledger(id) == before
+          why = tab.texts(css("dialog [role=alert]")).join(" ")
+          expect reasons(meanwhile).any(reason => why.contains(reason))
+        }
+      }
+
+      tab.set_network(:ok)
+    }
   })
 }
