@@ -75,6 +75,7 @@ About what each entry in a history does, in src/promises.stet and share/ledger.s
 - The manager can always grant an open contest as it asks, unless she has struck out the vacancy. That leaves out one which blames a crew whose job was dropped under an earlier release.
 - A settled contest's outcome never changes, though the manager can still reassign its time.
 - A vacancy that's struck out and then put back has the move-in, turns, rulings and jobs that it had.
+- Only the entry that restarts the clock undoes a move-in, and a request to undo a strike-out never saves that one (src/vacancies.stet).
 
 About rents, in src/access.stet and src/privacy.stet:
 - Only one function can read a saved rent. It takes the signed-in user, whom a route can't make up, and gives none for a crew member.
@@ -84,7 +85,7 @@ About rents, in src/access.stet and src/privacy.stet:
 - They take the store's word for its rows, and the sign-in's for who is calling. They say nothing of a call that panics.
 - They're mostly about what can't happen. A history's rules are proved to allow the receiver's answer, the sender's withdrawal, the undoing of a strike-out and a ruling as asked. That a fair request succeeds is otherwise only tested.
 - Those about what each entry does assume the rules in src/state.stet. If one of those rules were removed, a test would notice, but these proofs wouldn't.
-- They start from the entry that's saved, and end at the figures. That a form saves the entry that it says it will, and that a screen shows every figure in its place, are only tested. REVIEWS.md has a bug in each: a form that can undo a move-in, and a shares table that stops at 25 rows.
+- They start from the entry that's saved, and end at the figures. That a form saves the entry that it says it will, and that a screen shows every figure in its place, are only tested. REVIEWS.md has a bug in the second: a shares table that stops at 25 rows.
 - They take the time zone library's word for when the clocks change. Which minutes the week, the zone and the closed dates make working minutes is only tested.
 - The proof that a crew's replies don't depend on a rent covers just those five queries. It leaves out the other routes, mail and how long a reply takes.
 

@@ -164,7 +164,7 @@ fn turn_over(property: Property, unit: Str) {
   manager.send(Server.keys.recall(property.keys(id), "A leak"))
   manager.send(Server.vacancies.move_in(property.keys(id), Clock.now()))
   manager.send(Server.vacancies.strike_out(property.keys(id), "A mistake"))
-  manager.send(Server.vacancies.reopen(property.keys(id), "No mistake"))
+  manager.send(Server.vacancies.put_back(property.keys(id), :strike_out_when_let, "No mistake"))
   _ = manager.send(Server.alerts.set_answer_hours(Edit.of(2, 2)))
   property.set_week(usual_week())
   manager.send(Server.hours.close_date(march(8)))

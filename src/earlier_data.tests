@@ -63,8 +63,9 @@ test "an earlier pair gets no third, and one that's struck out can't be put back
   play_on_earlier_data((property, _, second) => {
     expect property.move_out("Maple 1") fails e and e.message.contains("already on the clock")
     property.manager.send(Server.vacancies.strike_out(property.keys(second), "Entered twice"))
-    expect property.manager.send(Server.vacancies.reopen(property.keys(second), "Oops")) fails e
-      and e.message.contains("already on the clock")
+    expect property.manager.send(
+      Server.vacancies.put_back(property.keys(second), :strike_out, "Oops")
+    ) fails e and e.message.contains("already on the clock")
   })
 }
 

@@ -89,7 +89,7 @@ test "the manager may take away what she likes, and reopening brings it all back
     property.manager.send(Server.contests.reassign(id, hours_ago(property, 10, 0, :cleaners)))
     move_in(property, property.manager, id, 30h)
     expect property.shares(id) == [60, 0, 0]
-    property.manager.send(Server.vacancies.reopen(property.keys(id), "Wrong apartment"))
+    property.manager.send(Server.vacancies.put_back(property.keys(id), :move_in, "Wrong apartment"))
     expect property.shares(id) == [60, 1_200, 600]
   })
 }

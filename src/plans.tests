@@ -44,7 +44,7 @@ test "a job stays once its crew was offered the keys, however that offer ended" 
       2 => manager.send(Server.keys.recall(property.keys(id), "A leak"))
       else => {
         manager.send(Server.vacancies.move_in(property.keys(id), Clock.now()))
-        manager.send(Server.vacancies.reopen(property.keys(id), "Wrong apartment"))
+        manager.send(Server.vacancies.put_back(property.keys(id), :move_in, "Wrong apartment"))
       }
     }
 

@@ -218,6 +218,13 @@ pub proof fn a_strike_out_loses_nothing(
   claim next.jobs == ledger.jobs and next.contests == ledger.contests
 }
 
+pub proof fn only_reopening_undoes_a_move_in(ledger: Ledger, entry: Entry, next: Ledger) {
+  require referee.refusal(ledger, entry) is none and leads_to(ledger, entry, next)
+  claim if move_in_of(ledger) is some(date) and entry.event is not :reopened(_) {
+    move_in_of(next) == date
+  }
+}
+
 // Working hours never count against a crew a minute that it wasn't charged. Until they're set, they
 // count all of those.
 pub proof fn counted_time_is_part_of_charged_time(
@@ -262,6 +269,10 @@ pub proof fn an_overdue_offer_stays_so(
 
 spec fn is_on_the_clock(ledger: Ledger, minute: Int, now: Minute) -> Bool {
   ledger.status is not :void(..) and ledger.moved_out <= minute < ledger.end(now)
+}
+
+spec fn move_in_of(ledger: Ledger) -> Minute? {
+  if ledger.status is :occupied(since) | :void(since, true) { since } else { none }
 }
 
 spec fn was_ruled_on(ledger: Ledger, minute: Minute) -> Bool {

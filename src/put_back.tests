@@ -1,7 +1,9 @@
 // Putting a vacancy back in the scores or on the clock, and what the forms for that say.
+import tasks
 import test_server
 import test_tabs { BrowserTab, css }
 import server/scenarios { wait }
+import ../share/stop { Stop }
 import ./corrections_page { figures }
 import ./helpers { Property, new_property, rows, wait_until }
 import ./keys
@@ -69,8 +71,8 @@ fn standing_of(property: Property, id: Str) -> Standing {
 // Puts the vacancy on the clock with the painters, and then takes it to `wanted`.
 fn bring_to(property: Property, id: Str, wanted: Standing) {
   manager = copy property.manager
-  while property.ledger(id).status is not :empty {
-    manager.send(Server.vacancies.reopen(property.keys(id), "Because"))
+  while Stop.of(property.ledger(id).status) is some(stop) {
+    manager.send(Server.vacancies.put_back(property.keys(id), stop, "Because"))
   }
 
   if standing_of(property, id) is :with_office { property.pass(id, :office, :painters) }
@@ -129,9 +131,10 @@ test "a form does what it said, or says why not and changes nothing, however the
       tab.visit("/apartments/{id}")
       if form is :record { tab.click(form.item) } else { open_the_form(tab, form.item) }
 
-      if not has_heard { tab.set_network(:hold_streams) }
+      if not has_heard { tab.set_network(:offline) }
       bring_to(property, id, meanwhile)
       wait(2s)
+      tab.set_network(:ok)
       before = property.ledger(id)
       if promised(form, meanwhile) is some(outcome) {
         for _ in 0..3 {
@@ -148,8 +151,41 @@ test "a form does what it said, or says why not and changes nothing, however the
           expect reasons(meanwhile).any(reason => why.contains(reason))
         }
       }
-
-      tab.set_network(:ok)
     }
+  })
+}
+
+test "the server undoes only the stop that's named, and only for the manager" {
+  play(() => {
+    property = new_property()
+    id = property.move_out("Maple 1")
+    for (stop, form) in [
+      (Stop.strike_out_when_let, Form.restore),
+      (Stop.strike_out, Form.resume),
+      (Stop.move_in, Form.reopen),
+    ] {
+      for standing in Standing.all {
+        bring_to(property, id, standing)
+        call = Server.vacancies.put_back(property.keys(id), stop, "Because")
+        expect property.olive.send(call) fails e and e.kind is :forbidden
+        outcome = promised(form, standing)
+        expect (property.manager.post_call(call).status() == 200) == (outcome is not none)
+        expect standing_of(property, id) == (outcome else standing)
+      }
+    }
+  })
+}
+
+test "when two managers put a vacancy back at once, that's done once" {
+  play(() => {
+    property = new_property()
+    (id, managers) =
+      (property.move_out("Maple 1"), [copy property.manager, invited("mona", :manager).0])
+    bring_to(property, id, :struck_out_when_let)
+    call = Server.vacancies.put_back(property.keys(id), :strike_out_when_let, "No mistake")
+    replies = tasks.map_index(2, i => managers[i].post_call(call))
+    expect replies.count(reply => reply.status() == 200) == 1
+    expect replies.count(reply => reply.contains("has already been put back")) == 1
+    expect standing_of(property, id) is :moved_in
   })
 }

@@ -5,6 +5,7 @@ import ../share/history { Event, History, Job, Reason, is_one_job_each }
 import ../share/ledger { Keys, Ledger, Status }
 import ../share/minutes { Minute, forever, minute_of }
 import ../share/rent { Rent }
+import ../share/stop { Stop }
 import ../share/vacancy { Unit, Vacancy }
 import ./access
 import ./clock { past_minute }
@@ -93,9 +94,20 @@ export mutation strike_out(edit db: State, edit tx: Tx, seen: Seen<Keys>, reason
   journal.move_keys(edit db, tx, seen, :voided(reason))
 }
 
-// Undoes a strike-out if there is one, and otherwise the move-in.
-export mutation reopen(edit db: State, edit tx: Tx, seen: Seen<Keys>, reason: Reason) {
-  is_struck_out = journal.ledger_of(db, seen.value.vacancy_id).status is :void(..)
-  event = if is_struck_out { Event.restored(reason) } else { Event.reopened(reason) }
+// `stop` is what the form said that it would undo.
+export mutation put_back(
+  edit db: State,
+  edit tx: Tx,
+  seen: Seen<Keys>,
+  stop: Stop,
+  reason: Reason,
+) {
+  // Only `:reopened` undoes a move-in, as promises.stet proves.
+  claim before journal.record(event: added) { stop is :move_in or added is :restored(_) }
+
+  access.check_manager(tx.role)
+  status = journal.ledger_of(db, seen.value.vacancy_id).status
+  if stop.obstacle(status) is some(why) { fail calls.invalid(why) }
+  event = if stop is :move_in { Event.reopened(reason) } else { Event.restored(reason) }
   journal.move_keys(edit db, tx, seen, event)
 }

@@ -82,7 +82,7 @@ test "a move-in stops every clock and ends an offer, until the manager reopens i
     expect property.cleo.send(Server.keys.accept(offered)) fails e
       and e.message == "The new tenant has already moved in."
 
-    reopening = Server.vacancies.reopen(property.keys(id), "Wrong apartment")
+    reopening = Server.vacancies.put_back(property.keys(id), :move_in, "Wrong apartment")
     expect property.olive.send(reopening) fails e and e.kind is :forbidden
     property.manager.send(reopening)
     expect property.shares(id) == [60, 180, 0]
@@ -114,7 +114,7 @@ test "an apartment's next vacancy can't overlap its last, unless that's struck o
       and e.message.contains("already on the clock")
     second = property.move_out("Maple 1", ago: 2h)
 
-    reopening = Server.vacancies.reopen(property.keys(first), "They never came")
+    reopening = Server.vacancies.put_back(property.keys(first), :move_in, "They never came")
     expect property.manager.send(reopening) fails e and e.message.contains("already on the clock")
     striking = Server.vacancies.strike_out(property.keys(second), "Entered twice")
     expect property.olive.send(striking) fails e and e.kind is :forbidden
@@ -147,8 +147,9 @@ test "a vacancy can't be reopened over a later one whose name is spaced differen
     property.olive.send(Server.vacancies.move_in(property.keys(first), Clock.now()))
     wait(1h)
     _ = property.move_out("Maple  1")
-    expect property.manager.send(Server.vacancies.reopen(property.keys(first), "A mix-up")) fails e
-      and e.message.contains("already on the clock")
+    expect property.manager.send(
+      Server.vacancies.put_back(property.keys(first), :move_in, "A mix-up")
+    ) fails e and e.message.contains("already on the clock")
   })
 }
 
@@ -163,7 +164,9 @@ test "a finished vacancy that's struck out comes back as it was, even if there's
     if each(false, true) { _ = property.move_out("Maple 1") }
 
     property.manager.send(Server.vacancies.strike_out(property.keys(id), "Entered twice"))
-    property.manager.send(Server.vacancies.reopen(property.keys(id), "It was the other one"))
+    property.manager.send(
+      Server.vacancies.put_back(property.keys(id), :strike_out_when_let, "It was the other one")
+    )
     expect property.shares(id) == [60, 300, 0]
   })
 }

@@ -2,6 +2,9 @@
 import calls { Seen }
 import icons { Icon }
 import widgets/menus
+import ../../share/history { Reason }
+import ../../share/ledger { Ledger }
+import ../../share/stop { Stop }
 import ../../src/keys
 import ../../src/vacancies
 import ./apartment { Apartment }
@@ -10,48 +13,48 @@ import ./holders { Roster }
 import ./office_dialogs { DetailsDialog, MoveInDialog, MoveOutDialog }
 import ./plan_dialogs { NewJobDialog }
 
-type Errand =
-  | move_in
-  | correct
-  | correct_move_out
-  | add_job
-  | recall
-  | strike_out
-  | restore
-  | reopen
+type Errand = move_in | correct | correct_move_out | add_job | recall | strike_out | put_back(Stop)
+
+fn Errand.is_possible(self, ledger: Ledger) -> Bool {
+  match self {
+    :correct => true
+    :move_in | :add_job => ledger.status is :empty
+    :correct_move_out | :strike_out => ledger.status is not :void(..)
+    :recall => ledger.status is :empty and ledger.holder() is not :office
+    :put_back(stop) => Stop.of(ledger.status) == stop
+  }
+}
+
+data Item { errand: Errand, label: Text }
+
+const office_items: List<Item> = [
+  Item { errand: :correct, label: "Correct the name or rent" },
+  Item { errand: :correct_move_out, label: "Correct the move-out time" },
+  Item { errand: :add_job, label: "Add a job" },
+]
+
+const manager_items: List<Item> = [
+  Item { errand: :put_back(:strike_out_when_let), label: "Put back in the scores" },
+  Item { errand: :put_back(:strike_out), label: "Put back on the clock" },
+  Item { errand: :put_back(:move_in), label: "Put back on the clock" },
+  Item { errand: :recall, label: "Recall the keys" },
+  Item { errand: :strike_out, label: "Strike out as a mistake" },
+]
 
 pub view OfficeMenu(shown: Apartment, roster: Roster, is_manager: Bool) {
-  live is_empty = shown.ledger.status is :empty
+  live items = (office_items + if is_manager { manager_items } else { [] }).filter(
+    item => item.errand.is_possible(shown.ledger)
+  )
   var errand: Errand? = none
 
   <div class="row">
-    if @is_empty {
+    if Errand.move_in.is_possible(shown.ledger) {
       <button on.click={@errand = :move_in}>"Record the move-in"</button>
     }
     <menus.Menu class="icon" aria-label="More">
       view label() { <Icon name={icons.ellipsis}/> }
-      <menus.MenuItem on.click={@errand = :correct}>"Correct the name or rent"</menus.MenuItem>
-      if shown.ledger.status is not :void(..) {
-        <menus.MenuItem on.click={@errand = :correct_move_out}>
-          "Correct the move-out time"
-        </menus.MenuItem>
-      }
-      if @is_empty {
-        <menus.MenuItem on.click={@errand = :add_job}>"Add a job"</menus.MenuItem>
-      }
-      if is_manager {
-        if shown.ledger.status is :void(_, true) {
-          <menus.MenuItem on.click={@errand = :restore}>"Put back in the scores"</menus.MenuItem>
-        } else if not @is_empty {
-          <menus.MenuItem on.click={@errand = :reopen}>"Put back on the clock"</menus.MenuItem>
-        } else if shown.ledger.holder() is not :office {
-          <menus.MenuItem on.click={@errand = :recall}>"Recall the keys"</menus.MenuItem>
-        }
-        if shown.ledger.status is not :void(..) {
-          <menus.MenuItem on.click={@errand = :strike_out}>
-            "Strike out as a mistake"
-          </menus.MenuItem>
-        }
+      for item in @items key item.label {
+        <menus.MenuItem on.click={@errand = item.errand}>{item.label}</menus.MenuItem>
       }
     </menus.Menu>
     if @errand is some(errand) {
@@ -63,10 +66,14 @@ pub view OfficeMenu(shown: Apartment, roster: Roster, is_manager: Bool) {
 view ErrandDialog(errand: Errand, shown: Apartment, roster: Roster, on.close) {
   live decision = calls.deciding_on(shown.keys())
 
+  // A decision answers any change with "try again", which is no help once the errand is impossible.
+  // allow(unchecked-edit): The server refuses it with the keys as they are, and says why.
+  live seen = if errand.is_possible(shown.ledger) { @decision.seen } else { Seen.of(shown.keys()) }
+
   match errand {
     :move_in => <MoveInDialog
       unit={shown.unit}
-      on.send={await Server.vacancies.move_in(@decision.seen, value)}
+      on.send={await Server.vacancies.move_in(@seen, value)}
       on.close={on.close()}
     />
     :correct => <DetailsDialog shown={shown} key={shown.id} on.close={on.close()}/>
@@ -76,29 +83,42 @@ view ErrandDialog(errand: Errand, shown: Apartment, roster: Roster, on.close) {
       title="Recall the keys to the office"
       detail="The office's clock starts now. The crew keeps the hours that it has run up, and its job isn't counted as done."
       submit="Recall"
-      on.send={await Server.keys.recall(@decision.seen, value)}
+      on.send={await Server.keys.recall(@seen, value)}
       on.close={on.close()}
     />
     :strike_out => <ReasonDialog
       title="Strike out this vacancy"
       detail="It leaves the wall and the scores. Its history stays, and you can put it back."
       submit="Strike out"
-      on.send={await Server.vacancies.strike_out(@decision.seen, value)}
+      on.send={await Server.vacancies.strike_out(@seen, value)}
       on.close={on.close()}
     />
-    :restore => <ReasonDialog
-      title="Put {shown.unit} back in the scores"
-      detail="It counts again as it did before, and its move-in stands."
-      submit="Put it back"
-      on.send={await Server.vacancies.reopen(@decision.seen, value)}
-      on.close={on.close()}
-    />
-    :reopen => <ReasonDialog
-      title="Put {shown.unit} back on the clock"
-      detail="All the time since the clock stopped will be charged to {roster.name(shown.ledger.holder())}, who had the keys last."
-      submit="Restart the clock"
-      on.send={await Server.vacancies.reopen(@decision.seen, value)}
+    :put_back(stop) => <PutBackDialog
+      stop={stop}
+      shown={shown}
+      roster={roster}
+      on.send={await Server.vacancies.put_back(@seen, stop, value)}
       on.close={on.close()}
     />
   }
+}
+
+view PutBackDialog(stop: Stop, shown: Apartment, roster: Roster, on.send: Reason, on.close) {
+  live (place, submit, outcome) = if stop is :strike_out_when_let {
+    ("in the scores", "Put it back", "It counts again as it did before, and its move-in stands.")
+  } else {
+    (
+      "on the clock",
+      "Restart the clock",
+      "All the time since the clock stopped will be charged to {roster.name(shown.ledger.holder())}, who had the keys last.",
+    )
+  }
+
+  <ReasonDialog
+    title="Put {shown.unit} back {@place}"
+    detail={stop.obstacle(shown.ledger.status) else @outcome}
+    submit={@submit}
+    on.send={await on.send(value)}
+    on.close={on.close()}
+  />
 }
