@@ -1,0 +1,120 @@
+// The wall's replay, when move-outs and move-ins were recorded late, corrected or undone.
+import test_tabs { BrowserTab, css }
+import server/scenarios { wait }
+import ./corrections { being_painted }
+import ./helpers { Property, in_march, new_property, wait_until }
+import ./main { play }
+import ./seasons
+import ./vacancies
+
+with scenarios, test_tabs
+
+// The slider counts minutes from the replay's start.
+fn wind_to(wall: BrowserTab, after: Duration, reads: Str) {
+  wall.type("Time", "{after.ms() / 60_000}")
+  expect wall.texts(css("hgroup p"))[0].starts_with("Replay {reads} ")
+}
+
+fn strips(wall: BrowserTab) -> List<Text> { wall.texts(css(".strips a, .length, .lost")) }
+fn totals(wall: BrowserTab) -> Text { wall.texts(css(".totals dt, .totals dd")).join(" ") }
+
+fn move_in(property: Property, id: Str, at: Moment) {
+  property.manager.send(Server.vacancies.move_in(property.keys(id), at))
+}
+
+test "a forgotten move-in and the next move-out never show an apartment as empty twice" {
+  play(() => {
+    property = new_property()
+    id = property.move_out("Maple 1")
+    wait_until(4, "10:00")
+    property.olive.send(Server.vacancies.move_in(property.keys(id), in_march(1, "17:00")))
+    _ = property.move_out("Maple 1", ago: 24h)
+
+    wall = property.manager.open_tab("/wall")
+    wind_to(wall, 60h, "Mar 3, 10:00 PM")
+    expect strips(wall) == ["Maple 1", "12h", "$36", "Maple 1", "7h", "$21"]
+    expect wall.count(css(".running")) == 1
+    expect totals(wall)
+      == "Empty 1 Moved in 1 Average vacancy 7h Losing each day $72 Rent lost this season $57"
+    wind_to(wall, 26h, "Mar 2, 12:00 PM")
+    expect totals(wall)
+      == "Empty 0 Moved in 1 Average vacancy 7h Losing each day $0 Rent lost this season $21"
+  })
+}
+
+test "a move-out that was typed a year early leaves no year in the replay" {
+  play(() => {
+    property = new_property()
+    id = property.move_out("Maple 1", ago: 24h * 365)
+    wait(5m)
+    property.correct_move_out(id, in_march(1, "09:00"))
+    wait_until(1, "13:15")
+
+    wall = property.manager.open_tab("/wall")
+    expect strips(wall) == ["Maple 1", "4h 15m", "$13"]
+    expect wall.attribute("Time", "max") == "255"
+    wind_to(wall, 0s, "Mar 1, 9:00 AM")
+    wind_to(wall, 1h, "Mar 1, 10:00 AM")
+    expect strips(wall) == ["Maple 1", "1h", "$3"]
+  })
+}
+
+test "a replay has a corrected move-out from its start, and each handoff when it was recorded" {
+  play(() => {
+    property = new_property()
+    property.correct_move_out(being_painted(property), in_march(1, "18:00"))
+    wait(1h)
+
+    wall = property.manager.open_tab("/wall")
+    wind_to(wall, 17h, "Mar 2, 11:00 AM")
+    expect strips(wall) == ["Maple 1", "17h", "$51"]
+    expect wall.texts(css(".whose .holder")) == ["Office"]
+    wind_to(wall, 20h, "Mar 2, 2:00 PM")
+    expect strips(wall) == ["Maple 1", "20h", "$60"]
+    expect wall.texts(css(".whose .holder")) == ["Painters"]
+  })
+}
+
+test "a move-in that's recorded in the next season is in the replay of its own" {
+  play(() => {
+    property = new_property()
+    (maple, _) = (property.move_out("Maple 1"), property.move_out("Oak 2"))
+    wait_until(2, "08:00")
+    property.manager.send(Server.seasons.begin("Spring"))
+    wait_until(2, "15:00")
+    property.olive.send(Server.vacancies.move_in(property.keys(maple), in_march(1, "17:00")))
+
+    wall = property.manager.open_tab("/wall")
+    wind_to(wall, 4h, "Mar 2, 12:00 PM")
+    expect wall.texts(css(".strips a")) == ["Oak 2"]
+    expect totals(wall) == "Empty 1 Moved in 0 Losing each day $72 Rent lost this season $12"
+
+    wall.type("Season", "Opening season")
+    wind_to(wall, 10h, "Mar 1, 8:00 PM")
+    expect wall.texts(css(".let a, .let .whose")) == ["Maple 1", "Moved in Mar 1, 5:00 PM"]
+    expect totals(wall)
+      == "Empty 1 Moved in 1 Average vacancy 7h Losing each day $72 Rent lost this season $51"
+  })
+}
+
+test "a move-in that was undone doesn't stop a replay" {
+  play(() => {
+    property = new_property()
+    id = property.move_out("Maple 1")
+    property.pass(id, :office, :painters)
+    wait_until(1, "15:00")
+    property.pass(id, :painters, :cleaners)
+    wait_until(1, "20:00")
+    move_in(property, id, in_march(1, "12:00"))
+    wait(each(0s, 30m))
+    property.manager.send(Server.vacancies.put_back(property.keys(id), :move_in, "A mix-up"))
+    wait_until(1, "21:00")
+
+    wall = property.manager.open_tab("/wall")
+    wind_to(wall, 8h, "Mar 1, 6:00 PM")
+    expect strips(wall) == ["Maple 1", "8h", "$24"] and totals(wall).starts_with("Empty 1 ")
+    wind_to(wall, 10h + 20m, "Mar 1, 8:20 PM")
+    expect strips(wall) == ["Maple 1", "10h 20m", "$31"] and totals(wall).starts_with("Empty 1 ")
+    expect wall.texts(css(".news")) == ["Maple 1: Cleaners accepted the keys"]
+  })
+}
