@@ -1,11 +1,14 @@
 // The wall's replay, when move-outs and move-ins were recorded late, corrected or undone.
+import calls { Seen }
+import random
 import test_tabs { BrowserTab, css }
 import server/scenarios { wait }
+import ../share/stop { Stop }
 import ./corrections { being_painted }
 import ./helpers { Property, in_march, new_property, wait_until }
 import ./main { play }
 import ./seasons
-import ./vacancies
+import ./vacancies { Details }
 
 with scenarios, test_tabs
 
@@ -116,5 +119,91 @@ test "a move-in that was undone doesn't stop a replay" {
     wind_to(wall, 10h + 20m, "Mar 1, 8:20 PM")
     expect strips(wall) == ["Maple 1", "10h 20m", "$31"] and totals(wall).starts_with("Empty 1 ")
     expect wall.texts(css(".news")) == ["Maple 1: Cleaners accepted the keys"]
+  })
+}
+
+// ## Random bookkeeping
+
+// A vacancy as it stands, in hours from midnight on March 1.
+type Stay { id: Text, moved_out: Int, moved_in: Int? = none, is_struck_out: Bool = false }
+
+fn Stay.is_empty_at(self, hour: Int) -> Bool {
+  not @is_struck_out and @moved_out <= hour and hour < (@moved_in else (hour + 1))
+}
+
+fn at_hour(hour: Int) -> Moment { in_march(1, "00:00") + 1h * hour }
+
+// The manager tries to change a vacancy, with a time that may be long past. Returns how it would
+// stand, if the server takes that.
+fn try_a_change(edit dice: random.Rng, property: Property, stay: Stay, hour: Int) -> Stay? {
+  (manager, id, keys) = (copy property.manager, copy stay.id, property.keys(stay.id))
+  (reply, changed) = match dice.below(6) {
+    0 | 1 => (
+      manager.post_call(Server.vacancies.move_in(keys, at_hour(hour))),
+      Stay { ..stay, moved_in: hour },
+    )
+    2 => {
+      was = Seen.of(property.ledger(id).moved_out)
+      reply = manager.post_call(Server.vacancies.correct_move_out(id, was, at_hour(hour), "A typo"))
+      (reply, Stay { ..stay, moved_out: hour })
+    }
+    3 => (
+      manager.post_call(Server.vacancies.strike_out(keys, "A mistake")),
+      Stay { ..stay, is_struck_out: true },
+    )
+    else => {
+      stop = try Stop.of(property.ledger(id).status)
+      reply = manager.post_call(Server.vacancies.put_back(keys, stop, "A mix-up"))
+      moved_in = if stay.is_struck_out { stay.moved_in } else { none }
+      (reply, Stay { ..stay, moved_in, is_struck_out: false })
+    }
+  }
+
+  if reply.status() == 200 { changed } else { none }
+}
+
+// Something is tried each hour, until just before `last_hour`. Oak 2 is let at 9:00 on the first
+// day, so there's always something to replay.
+fn keep_books_badly(property: Property, seed: u32, last_hour: Int) -> List<Stay> {
+  var dice = random.new(seed), stays = List<Stay>()
+  for now in 10..last_hour {
+    (hour, place) = (now - dice.below(min(now, 15)), dice.below(stays.size + 1))
+    if place < stays.size {
+      if try_a_change(edit dice, property, stays[place], hour) is some(it) { stays[place] = it }
+    } else {
+      details = Details { unit: "Maple {dice.below(2)}", rent: 2_160 }
+      id = some(property.olive.send(Server.vacancies.open(details, at_hour(hour), []))) catch _ {
+        none
+      }
+
+      if id is some(opened) { stays.push(Stay { id: opened, moved_out: hour }) }
+    }
+
+    wait(1h)
+  }
+
+  oak = property.move_out("Oak 2", ago: 1h * (last_hour - 8))
+  move_in(property, oak, at_hour(9))
+  stays + [Stay { id: oak, moved_out: 8, moved_in: 9 }]
+}
+
+test "however late or wrong the records were, a replay has just the hours that were really empty" {
+  set_time_limit(3m)
+  (seed, last_hour) = (each(0..10), 50)
+  play(() => {
+    property = new_property()
+    stays = keep_books_badly(property, u32(seed), last_hour)
+    wall = property.manager.open_tab("/wall")
+    start = stays.filter(it => not it.is_struck_out).map(it => it.moved_out).min()
+      else panic("Oak 2 counts")
+    expect wall.attribute("Time", "max") == "{(last_hour - start) * 60}"
+
+    var lost = 0
+    for hour in start..last_hour {
+      wall.type("Time", "{(hour - start) * 60}")
+      (empty, figures) = (stays.count(it => it.is_empty_at(hour)), wall.texts(css(".totals dd")))
+      expect figures[0] == "{empty}" and figures[figures.size - 2..] == ["${empty * 72}", "${lost}"]
+      lost += empty * 3
+    }
   })
 }

@@ -23,6 +23,26 @@ pub fn Apartment.of(sent: Vacancy) -> Apartment {
 
 // Returns none if it wasn't on the wall at that time.
 pub fn Apartment.as_of(self, minute: Minute) -> Apartment? {
+  // It's empty just from its move-out to its move-in as they stand today, and has lost rent for
+  // just those minutes.
+  spec let_at = @ledger.ended() else (minute + 1)
+  claim (result is none) == (minute < @ledger.moved_out or @ledger.status is :void(..))
+  claim if result is some(then) {
+    (then.ledger.status is :empty) == (minute < let_at)
+      and then.ledger.moved_out == @ledger.moved_out
+      and then.ledger.end(minute) == max(@ledger.moved_out, min(minute, let_at))
+      and then.rent == @rent
+  }
+
+  // Once it's let, no offer is waiting. All else is as it had been recorded by then.
+  claim if result is some(then) and Ledger.of(@history.as_of(minute)) returns recorded {
+    then.ledger.handoff == (if minute < let_at { recorded.handoff } else { none })
+      and then.ledger.timeline == recorded.timeline
+      and then.ledger.recalled_turns == recorded.recalled_turns
+      and then.ledger.contests == recorded.contests
+      and then.ledger.jobs == recorded.jobs
+  }
+
   earlier = @history.as_of(minute)
   ledger = Ledger.of(earlier)
   if minute < ledger.moved_out or ledger.status is :void(..) { return none }
