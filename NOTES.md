@@ -19,6 +19,7 @@
 13. Only the office or the manager corrects a move-out.
 14. After a correction, every figure for that vacancy is worked out from the new time.
 15. Putting a vacancy back in the scores never undoes its move-in.
+16. A replay shows an apartment as empty, and losing rent, only between a move-out and its move-in as they stand today.
 
 | Who | Sees | Does |
 |-|-|-|
@@ -63,7 +64,7 @@
 - Everyone on the receiving side is mailed when keys are offered. A handoff is overdue as soon as it has waited 2 working hours, or however many the manager had set when it was offered, and then they and the manager are mailed once. If the working hours change meanwhile, the rest of its wait follows the new ones, and one that's overdue stays so. Being overdue moves no time.
 - A season lasts until the manager starts the next. A job counts in the season in which its crew last gave up the keys, so a late ruling or a second turn can still change a past season.
 - Before the first move-out, the manager can load sample apartments. They're the one exception to rule 6: they come with a past, and she can delete them.
-- A replay shows each handoff, ruling, move-in and corrected move-out at the time that it was recorded. Until its correction, a vacancy runs from the move-out that it had then, even in a season whose wall it has since left.
+- A replay runs on through a strike-out that was undone, as through a move-in that was. An offer that either of them ended still ends when that was recorded. The replay's line of news tells of neither, and tells of the move-in that stands at its date.
 - The wall shows eight vacancies at a time, and turns its own pages if more than that are empty. Its alert names the three overdue handoffs that have waited longest, and counts the rest. On a screen of 1280 by 720 or more, it all fits without scrolling: the ranking stays in one row, whose print shrinks with over seven crews, and long names are cut short.
 - The Contests screen has every open contest, and the settled ones from the last 30 vacancies that had any.
 - A retired crew gets no new jobs, and keeps the ones that it has.

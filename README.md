@@ -41,12 +41,20 @@ On an apartment's screen, the office or the manager chooses More and then "Corre
 
 A release from before corrections refuses data that has one, so take a backup first.
 
+## Replaying a season
+The wall's Replay button plays its season through in about half a minute, and the slider goes to any minute of it.
+- A replay runs each vacancy from its move-out to its move-in as they stand today, whenever those were recorded or corrected. So it can differ from what the wall showed at the time.
+- A move-in that was undone doesn't stop it. From the date of its move-in, a vacancy has no waiting offer.
+- It starts at the season's start or its earliest such move-out, whichever is later.
+- Handoffs, contests, rulings and changes to jobs appear when they were recorded.
+
 ## What's proved
-About the figures, in share/ and site/src/shares_table.stet:
+About the figures, in share/, site/src/apartment.stet and site/src/shares_table.stet:
 - A vacancy's stretches cover each minute from move-out to move-in exactly once.
 - Each holder's share is just the minutes that are charged to them. The shares add up to the whole vacancy, and their dollars to its lost rent, if its history is *sound* (see below). How the dollars are divided among them is only tested.
 - The shares start from the move-out's latest correction, if there has been one. That the list, the strips and each season's wall go by it too is only tested.
 - A job's counted time is exactly the working minutes that are charged to its crew. It's never more than its charged time, and is all of it until the hours are set.
+- At each minute of a replay, a vacancy is empty just if that's between its move-out and its move-in as they stand today, and its length is the part of that time that has passed. From its move-in it has no waiting offer. Which vacancies a season's replay has, where it starts and the wall's totals are only tested.
 - Rounding never hides a crew that's over: its score is above 100% exactly when its total time is above its total allowance. Adding up those totals from its jobs is only tested.
 - An offer is overdue exactly when it has waited the working hours that it was given, and no change to the hours can undo that. The server works out when to check on it, and that time is never too late under the current hours. Making that check and sending the mail are only tested.
 
@@ -102,7 +110,8 @@ Every save is checked against the rules above, and against these, which aren't p
 - That names are compared as above, over random changes and every kind of white space.
 - That data from an earlier release keeps its figures and keeps working, with a drop and a pair of names that are now refused. src/earlier_data/ has the files that it saved. src/waiting_offer_data/ has some from before working hours, with an offer that has to become overdue when it would have. src/uncorrected_data/ has some from before corrections, whose move-outs are then corrected.
 - Which routes each role may call, and that no other route tells a crew member a rent or an email address.
-- Which jobs count toward a score, the ranking, seasons, replay and mail.
+- Which jobs count toward a score, the ranking, seasons and mail.
+- That a replay's totals are right at every hour, after random records that are late, corrected, undone and struck out.
 - Every screen and its figures, and what happens with stale screens, forms that are open while others make changes, races, lost replies and crashes.
 - The correction for a device whose clock is ahead, is behind or jumps. A jump is put right as soon as the server can be reached.
 - Size. The wall is tried in Chromium with 300 vacancies, 40 of them empty and overdue, and the built server with 1,000, with 1,000 changes to the hours while 40 offers wait, and with 1,000 corrections of one move-out. The wall's fit on the screen is tried with up to 16 crews, and with the longest names.

@@ -195,7 +195,7 @@ test "an earlier move-out puts a vacancy on the last season's wall" {
   })
 }
 
-test "a later move-out takes a vacancy off the last season's wall, but not out of its replay" {
+test "a later move-out takes a vacancy off the last season's wall, and out of its replay" {
   play(() => {
     property = new_property()
     wait_until(2, "08:00")
@@ -208,22 +208,20 @@ test "a later move-out takes a vacancy off the last season's wall, but not out o
     property.correct_move_out(id, in_march(2, "08:00"))
     wait(2s)
     expect strips(wall).is_empty() and lost_this_season(wall) == "$0"
-    wall.type("Time", "240")
-    expect wall.texts(css("hgroup p"))[0].starts_with("Replay Mar 1, 12:00 PM")
-    expect strips(wall) == ["Maple 1", "4h", "$12"]
+    expect not wall.is_visible("Replay")
   })
 }
 
-test "a replay shows a correction from the time that it was recorded" {
+test "a replay tells of a correction when it was recorded, and its figures don't jump then" {
   play(() => {
     property = new_property()
     property.correct_move_out(being_painted(property), in_march(1, "18:00"))
     wait(1h)
     wall = property.manager.open_tab("/wall")
     for (position, time, news, length, lost) in [
-      ("300", "2:00 PM", "Painters accepted the keys", "5h", "$15"),
-      ("359", "2:59 PM", "Painters accepted the keys", "5h 59m", "$18"),
-      ("360", "3:00 PM", "The move-out was corrected", "21h", "$63"),
+      ("1200", "2:00 PM", "Painters accepted the keys", "20h", "$60"),
+      ("1259", "2:59 PM", "Painters accepted the keys", "20h 59m", "$63"),
+      ("1260", "3:00 PM", "The move-out was corrected", "21h", "$63"),
     ] {
       wall.type("Time", position)
       expect wall.texts(css("hgroup p"))

@@ -4,6 +4,7 @@ import random
 import test_tabs { BrowserTab, css }
 import server/scenarios { wait }
 import ../share/stop { Stop }
+import ./contests { Statement }
 import ./corrections { being_painted }
 import ./helpers { Property, in_march, new_property, wait_until }
 import ./main { play }
@@ -122,6 +123,89 @@ test "a move-in that was undone doesn't stop a replay" {
   })
 }
 
+test "a replay has no waiting offer from the date of the move-in, and tells of the move-in then" {
+  play(() => {
+    property = new_property()
+    id = property.move_out("Maple 1")
+    property.offer(id, :office, :painters)
+    wait_until(1, "20:00")
+    move_in(property, id, in_march(1, "13:00"))
+
+    wall = property.manager.open_tab("/wall")
+    wind_to(wall, 179m, "Mar 1, 12:59 PM")
+    expect wall.texts(css(".overdue span")) == ["Maple 1 has waited 2h 59m for Painters"]
+    wind_to(wall, 3h, "Mar 1, 1:00 PM")
+    expect wall.count(css(".overdue")) == 0
+    expect wall.texts(css(".news")) == ["Maple 1: The new tenant moved in on Mar 1, 1:00 PM"]
+  })
+}
+
+test "a replay runs on through a stop that was undone, but not the offer that it ended" {
+  stop = each(Stop.move_in, Stop.strike_out)
+  play(() => {
+    property = new_property()
+    id = property.move_out("Maple 1")
+    property.offer(id, :office, :painters)
+    wait_until(1, "15:00")
+    if stop is :move_in {
+      move_in(property, id, in_march(1, "11:00"))
+    } else {
+      property.manager.send(Server.vacancies.strike_out(property.keys(id), "A mistake"))
+    }
+
+    wait_until(1, "17:00")
+    property.manager.send(Server.vacancies.put_back(property.keys(id), stop, "A mix-up"))
+    wait(1h)
+
+    wall = property.manager.open_tab("/wall")
+    for (hours, reads, overdue) in [(4, "2:00 PM", 1), (6, "4:00 PM", 0), (7, "5:00 PM", 0)] {
+      wind_to(wall, 1h * hours, "Mar 1, {reads}")
+      expect strips(wall) == ["Maple 1", "{hours}h", "${hours * 3}"]
+      expect wall.count(css(".overdue")) == overdue
+    }
+  })
+}
+
+test "a replay stripes only the contested time that's still in the vacancy" {
+  play(() => {
+    property = new_property()
+    id = property.move_out("Maple 1", ago: 4h)
+    property.pass(id, :office, :painters)
+    wait_until(1, "14:00")
+    plea = Statement {
+      from: in_march(1, "06:00"),
+      to: Clock.now(),
+      whose: :office,
+      reason: "No paint",
+    }
+
+    to_painters = Statement { ..plea, to: in_march(1, "10:00"), whose: property.holder(:painters) }
+    property.manager.send(Server.contests.reassign(id, to_painters))
+    property.pat.send(Server.contests.raise(id, plea))
+    wait_until(1, "16:00")
+    property.pat.send(Server.contests.drop(id, 0))
+    property.correct_move_out(id, in_march(1, "08:00"), by: property.manager)
+    move_in(property, id, in_march(1, "12:00"))
+
+    wall = property.manager.open_tab("/wall")
+    wind_to(wall, 7h, "Mar 1, 3:00 PM")
+    expect wall.attribute(css(".contested"), "style") == "inset-inline-start: 0%; width: 100%;"
+  })
+}
+
+test "a replay that's playing through a mistyped year leaves it once that's corrected" {
+  play(() => {
+    property = new_property()
+    id = property.move_out("Maple 1", ago: 24h * 365)
+    wall = property.manager.open_tab("/wall")
+    wall.click("Replay")
+    wait(1s)
+    property.correct_move_out(id, in_march(1, "09:00"))
+    wait(10s)
+    expect wall.texts(css(".lamp")) == ["Live"]
+  })
+}
+
 // ## Random bookkeeping
 
 // A vacancy as it stands, in hours from midnight on March 1.
@@ -162,8 +246,8 @@ fn try_a_change(edit dice: random.Rng, property: Property, stay: Stay, hour: Int
   if reply.status() == 200 { changed } else { none }
 }
 
-// Something is tried each hour, until just before `last_hour`. Oak 2 is let at 9:00 on the first
-// day, so there's always something to replay.
+// Something is tried each hour, until just before `last_hour`. Oak 2's hour on the first day is
+// recorded last, so there's always something to replay.
 fn keep_books_badly(property: Property, seed: u32, last_hour: Int) -> List<Stay> {
   var dice = random.new(seed), stays = List<Stay>()
   for now in 10..last_hour {

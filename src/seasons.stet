@@ -2,17 +2,15 @@
 import calls { Edit }
 import server/backend { Tx, User }
 import ../share/crew { Name }
-import ../share/history { History }
 import ../share/ledger { Ledger }
-import ../share/minutes { Minute, Span, forever, minute_of }
+import ../share/minutes { Span, forever, minute_of }
 import ../share/vacancy { Vacancy }
 import ./access
 import ./state { State }
 
 pub data Season { name: Name, span: Span }
 
-// `vacancies` has those that were empty at any time in the season. For the replay, it also has any
-// whose move-out has since been corrected to after it.
+// `vacancies` has those that were empty at any time in the season.
 pub data Board { season: Season, vacancies: List<Vacancy> }
 
 // The first season runs from the beginning, and has no row until it's renamed.
@@ -39,13 +37,8 @@ export query board(user: User, db: State, start: Int?) -> Board {
   ids = db.vacancies.all_by(it => it.ended).from(season.span.from).keys()
   vacancies = ids
     .map(id => access.vacancy(db, user, id))
-    .filter(it => began_before(it.history, season.span.to))
+    .filter(it => Ledger.of(it.history).moved_out < season.span.to)
   Board { season, vacancies }
-}
-
-// Whether it did so as first recorded, or as corrected.
-fn began_before(history: History, end: Minute) -> Bool {
-  history.moved_out < end or Ledger.of(history).moved_out < end
 }
 
 export mutation begin(edit db: State, edit tx: Tx, name: Name) {

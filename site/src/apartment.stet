@@ -2,7 +2,7 @@
 import locale
 import ../../share/calendar { Calendar }
 import ../../share/crew { Holder }
-import ../../share/history { History }
+import ../../share/history { Entry, History }
 import ../../share/ledger { Keys, Ledger }
 import ../../share/minutes { Minute, in_hours }
 import ../../share/rent { Rent }
@@ -21,7 +21,7 @@ pub fn Apartment.of(sent: Vacancy) -> Apartment {
   }
 }
 
-// Returns none if it wasn't on the wall at that time.
+// How a replay shows it at that minute, or none if it's not on the wall yet.
 pub fn Apartment.as_of(self, minute: Minute) -> Apartment? {
   // It's empty just from its move-out to its move-in as they stand today, and has lost rent for
   // just those minutes.
@@ -43,10 +43,32 @@ pub fn Apartment.as_of(self, minute: Minute) -> Apartment? {
       and then.ledger.jobs == recorded.jobs
   }
 
-  earlier = @history.as_of(minute)
-  ledger = Ledger.of(earlier)
-  if minute < ledger.moved_out or ledger.status is :void(..) { return none }
-  Apartment { id: @id, unit: @unit, rent: @rent, history: earlier, ledger }
+  if minute < @ledger.moved_out or @ledger.status is :void(..) { return none }
+
+  // A move-in or a strike-out that was undone is still played, since it ended any offer.
+  var ledger = Ledger.of(@history.as_of(minute))
+  (ledger.moved_out, ledger.status) = (@ledger.moved_out, :empty)
+  if @ledger.ended() is some(moved_in) and moved_in <= minute {
+    (ledger.status, ledger.handoff) = (:occupied(moved_in), none)
+  }
+
+  Apartment { id: @id, unit: @unit, rent: @rent, history: @news_by(minute), ledger }
+}
+
+// What a replay has told of by that minute. The move-in comes at its date, and a stop that was
+// undone doesn't come at all.
+fn Apartment.news_by(self, minute: Minute) -> History {
+  var entries = List<Entry>()
+  for entry in @history.entries {
+    match entry.event {
+      :moved_in(at) if at == @ledger.ended() and at <= minute => entries.push(Entry { ..entry, at })
+      :moved_in(_) | :reopened(_) | :voided(_) | :restored(_) => {}
+      else => if entry.at <= minute { entries.push(entry) }
+    }
+  }
+
+  entries.sort_by(entry => entry.at)
+  History { moved_out: @ledger.moved_out, jobs: @history.jobs, entries }
 }
 
 pub fn Apartment.keys(self) -> Keys { @ledger.keys(@id) }

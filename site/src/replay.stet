@@ -17,7 +17,9 @@ pub view ReplayBar(range: Span, edit position: Minute?) {
 
     loop {
       await sleep(100ms)
-      next = (@position else range.from) + range.length().ceil_div(frames)
+
+      // A correction may have moved the replay's start past its position.
+      next = max(@position else range.from, range.from) + range.length().ceil_div(frames)
       if next < range.to { @position = next } else { stop() }
     }
   }

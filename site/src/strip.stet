@@ -43,10 +43,14 @@ pub view Strip(ledger: Ledger, roster: Roster, calendar: Calendar, at: Minute, s
       </span>
     }
     for contest in ledger.open_contests() {
+      // In a replay, some of its time may since have been taken off the clock.
+      Span { from, to } = contest.plea.span
+      span =
+        Span.between(max(from, ledger.moved_out), min(to, ledger.ended() else to)) else continue
       <span
         class="contested"
-        style.inset-inline-start="{percent(contest.plea.span.from - ledger.moved_out, @width)}%"
-        style.width="{percent(contest.plea.span.length(), @width)}%"
+        style.inset-inline-start="{percent(span.from - ledger.moved_out, @width)}%"
+        style.width="{percent(span.length(), @width)}%"
         data-tip="Contested: {contest.plea.reason}"
       ></span>
     }

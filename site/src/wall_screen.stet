@@ -36,7 +36,7 @@ view WallScreen(season: Int? = none, edit hide_rent: Bool = false) at "/wall" in
   live apartments = if @position is some(past) {
     @present.filter_map(it => it.as_of(past))
   } else {
-    @present.filter(it => it.ledger.moved_out < @span.to)
+    @present
   }
 
   task end_replay {
@@ -88,9 +88,8 @@ view WallScreen(season: Int? = none, edit hide_rent: Bool = false) at "/wall" in
   </main>
 }
 
-// A replay shows a vacancy from its move-out as first recorded, since any correction came later.
 fn replay_range(apartments: [Apartment], season: Span, at: Minute) -> Span? {
-  first_move_out = try apartments.map(it => it.history.moved_out).min()
+  first_move_out = try apartments.map(it => it.ledger.moved_out).min()
   Span.between(max(season.from, first_move_out), min(season.to, at))
 }
 
