@@ -47,6 +47,7 @@ The wall's Replay button plays its season through in about half a minute, and th
 - A move-in that was undone doesn't stop it. From the date of its move-in, a vacancy has no waiting offer.
 - It starts at the season's start or its earliest such move-out, whichever is later.
 - Handoffs, contests, rulings and changes to jobs appear when they were recorded.
+- It ends with "End replay", when the slider reaches its right end, or after five minutes in which it has neither played nor been moved.
 
 ## What's proved
 About the figures, in share/, site/src/apartment.stet and site/src/shares_table.stet:
@@ -111,7 +112,7 @@ Every save is checked against the rules above, and against these, which aren't p
 - That data from an earlier release keeps its figures and keeps working, with a drop and a pair of names that are now refused. src/earlier_data/ has the files that it saved. src/waiting_offer_data/ has some from before working hours, with an offer that has to become overdue when it would have. src/uncorrected_data/ has some from before corrections, whose move-outs are then corrected.
 - Which routes each role may call, and that no other route tells a crew member a rent or an email address.
 - Which jobs count toward a score, the ranking, seasons and mail.
-- That a replay's totals are right at every hour, after random records that are late, corrected, undone and struck out.
+- That a replay's totals are right at every hour, after random records that are late, corrected, undone and struck out, and that it ends by itself.
 - Every screen and its figures, and what happens with stale screens, forms that are open while others make changes, races, lost replies and crashes.
 - The correction for a device whose clock is ahead, is behind or jumps. A jump is put right as soon as the server can be reached.
 - Size. The wall is tried in Chromium with 300 vacancies, 40 of them empty and overdue, and the built server with 1,000, with 1,000 changes to the hours while 40 offers wait, and with 1,000 corrections of one move-out. The wall's fit on the screen is tried with up to 16 crews, and with the longest names.

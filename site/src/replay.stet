@@ -19,9 +19,12 @@ pub view ReplayBar(range: Span, edit position: Minute?) {
       await sleep(100ms)
 
       // A correction may have moved the replay's start past its position.
-      next = max(@position else range.from, range.from) + range.length().ceil_div(frames)
-      if next < range.to { @position = next } else { stop() }
+      go_to(max(@position else range.from, range.from) + range.length().ceil_div(frames))
     }
+  }
+
+  fn go_to(minute: Int) {
+    if minute < range.to { @position = minute } else { stop() }
   }
 
   fn stop() { (@position, @is_playing) = (none, false) }
@@ -41,7 +44,7 @@ pub view ReplayBar(range: Span, edit position: Minute?) {
       min="0"
       max={range.length()}
       value={(@position else range.to) - range.from}
-      on.input={@position = range.from + value}
+      on.input={go_to(range.from + value)}
     />
     <button disabled={@position is none} on.click={stop()}>"End replay"</button>
   </div>

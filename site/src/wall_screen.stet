@@ -45,6 +45,15 @@ view WallScreen(season: Int? = none, edit hide_rent: Bool = false) at "/wall" in
     @position = none
   }
 
+  // A replay that plays keeps moving. This isn't in ReplayBar, which may go while one is paused.
+  task end_idle_replay {
+    run while @position is not none
+    restart on @position
+
+    await sleep(5m)
+    @position = none
+  }
+
   <title>"The wall"</title>
   <main class="wall dark">
     <header>
