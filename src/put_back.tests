@@ -5,7 +5,7 @@ import test_tabs { BrowserTab, css }
 import server/scenarios { wait }
 import ../share/stop { Stop }
 import ./corrections_page { figures }
-import ./helpers { Property, new_property, rows, wait_until }
+import ./helpers { Property, in_march, new_property, rows, wait_until }
 import ./keys
 import ./main { play }
 import ./people { invited }
@@ -187,5 +187,30 @@ test "when two managers put a vacancy back at once, that's done once" {
     expect replies.count(reply => reply.status() == 200) == 1
     expect replies.count(reply => reply.contains("has already been put back")) == 1
     expect standing_of(property, id) is :moved_in
+  })
+}
+
+// ## Who will be charged
+
+fn forecast(tab: BrowserTab) -> Text { tab.texts(css("dialog .muted")).join(" ") }
+
+test "putting a vacancy back on the clock names each crew that will be charged, as of now" {
+  play(() => {
+    property = new_property()
+    id = property.move_out("Maple 1")
+    property.pass(id, :office, :painters)
+    wait_until(1, "15:00")
+    property.pass(id, :painters, :cleaners)
+    wait_until(1, "19:58")
+    property.manager.send(Server.vacancies.move_in(property.keys(id), in_march(1, "12:00")))
+    tab = property.manager.open_tab("/apartments/{id}")
+    open_the_form(tab, "Put back on the clock")
+    expect forecast(tab).contains("Painters 3h, Cleaners 4h 58m.")
+
+    wait(2m + 1s)
+    expect forecast(tab)
+      == "The time since the clock stopped will be charged: Painters 3h, Cleaners 5h. The clock will then run for Cleaners, who had the keys last."
+    tab.click("Restart the clock")
+    expect property.shares(id) == [0, 300, 300]
   })
 }
