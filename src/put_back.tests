@@ -4,6 +4,7 @@ import test_server
 import test_tabs { BrowserTab, css }
 import server/scenarios { wait }
 import ../share/stop { Stop }
+import ./contests { Statement }
 import ./corrections_page { figures }
 import ./helpers { Property, in_march, new_property, rows, wait_until }
 import ./keys
@@ -212,5 +213,63 @@ test "putting a vacancy back on the clock names each crew that will be charged, 
       == "The time since the clock stopped will be charged: Painters 3h, Cleaners 5h. The clock will then run for Cleaners, who had the keys last."
     tab.click("Restart the clock")
     expect property.shares(id) == [0, 300, 300]
+  })
+}
+
+// Adds up the hours that follow each mention of that name, as in "Painters 3h".
+fn hours_named(text: Str, name: Str) -> Int {
+  words = text.words().list()
+  var hours = 0
+  for i in 1..words.size {
+    if words[i - 1] == name { hours += words[i].cut('h').0.to_int() else 0 }
+  }
+
+  hours
+}
+
+// The office has the keys from 10:00, the painters from 11:00, the cleaners from 13:00 and the
+// painters again from 16:00. The clock is stopped at 18:00, by a move-in for any of those hours or
+// by a strike-out.
+test "the form's hours are just those that each side gains, wherever the clock was stopped" {
+  set_time_limit(3m)
+  (moved_in, is_reassigned) = (each(none, 10, 11, 12, 13, 15, 17, 18), each(false, true))
+  play(() => {
+    property = new_property()
+    (manager, id) = (copy property.manager, property.move_out("Maple 1"))
+    wait_until(1, "11:00")
+    property.pass(id, :office, :painters)
+    wait_until(1, "13:00")
+    property.pass(id, :painters, :cleaners)
+    wait_until(1, "16:00")
+    property.pass(id, :cleaners, :painters)
+    wait_until(1, "18:00")
+    if is_reassigned {
+      (from, to) = (in_march(1, "14:00"), in_march(1, "18:00"))
+      manager.send(Server.contests.reassign(id, Statement {
+        from,
+        to,
+        whose: :office,
+        reason: "A leak",
+      }))
+    }
+
+    if moved_in is some(hour) {
+      manager.send(Server.vacancies.move_in(property.keys(id), in_march(1, "{hour}:00")))
+    } else {
+      manager.send(Server.vacancies.strike_out(property.keys(id), "A mistake"))
+    }
+
+    // A vacancy that's struck out counts for nothing.
+    before = if moved_in is none { List.filled(3, 0) } else { property.shares(id) }
+    wait_until(1, "20:00")
+    tab = manager.open_tab("/apartments/{id}")
+    open_the_form(tab, "Put back on the clock")
+    said = forecast(tab)
+    tab.click("Restart the clock")
+    after = property.shares(id)
+    for i, name in ["Office", "Painters", "Cleaners"] {
+      expect hours_named(said, name) * 60 == after[i] - before[i]
+      expect said.contains(name) == (after[i] > before[i])
+    }
   })
 }
