@@ -43,6 +43,7 @@
 - A move-in stops the clock whoever has the keys, and ends any offer of them.
 - The manager can strike out a vacancy that was recorded by mistake. It then counts for nothing, and its history stays. If she puts it back, it has the move-in that it had, or else its clock runs on as if it had never stopped.
 - She can also undo a move-in, which puts the vacancy back on the clock with the keys where they were.
+- The form that puts a vacancy back on the clock names everyone who will be charged, and how long each, as of now. For one that's struck out, it gives the time before the strike-out as well as the time since.
 - A form that can no longer do what it says gives the reason and changes nothing, however often it's pressed. One that was opened to undo a strike-out never undoes a move-in, nor the other way round.
 - A move-out's time can be corrected, with a reason, before or after the move-in and as often as needed. README.md gives the limits. The keys stay where they are, a waiting offer becomes overdue when it would have, and nobody is mailed.
 - Everyone sees each correction in the history, with both times, the reason, who made it and when. The list of apartments gives each move-out's date and time.

@@ -54,6 +54,7 @@ About the figures, in share/, site/src/apartment.stet and site/src/shares_table.
 - A vacancy's stretches cover each minute from move-out to move-in exactly once.
 - Each holder's share is just the minutes that are charged to them. The shares add up to the whole vacancy, and their dollars to its lost rent, if its history is *sound* (see below). How the dollars are divided among them is only tested.
 - The shares start from the move-out's latest correction, if there has been one. That the list, the strips and each season's wall go by it too is only tested.
+- The hours that are worked out for "Put back on the clock" are just what each holder's share gains from the stop until now.
 - A job's counted time is exactly the working minutes that are charged to its crew. It's never more than its charged time, and is all of it until the hours are set.
 - At each minute of a replay, a vacancy is empty just if that's between its move-out and its move-in as they stand today, and its length is the part of that time that has passed. From its move-in it has no waiting offer. Which vacancies a season's replay has, where it starts and the wall's totals are only tested.
 - Rounding never hides a crew that's over: its score is above 100% exactly when its total time is above its total allowance. Adding up those totals from its jobs is only tested.

@@ -1,6 +1,9 @@
 // What has stopped a vacancy's clock. A form that puts a vacancy back names the one that it undoes,
 // so it can't undo another that has come since it was opened.
-import ./ledger { Status }
+import ./crew { Holder }
+import ./ledger { Ledger, Status }
+import ./minutes { Minute }
+import ./timeline { Timeline }
 
 pub type Stop = move_in | strike_out | strike_out_when_let
 
@@ -20,4 +23,35 @@ pub fn Stop.obstacle(self, status: Status) -> Text? {
     :strike_out => "This vacancy's move-in has since been undone, and it has been struck out."
     :strike_out_when_let => "This vacancy has since been struck out with its move-in, so it can only be put back in the scores."
   }
+}
+
+// The minutes that each holder gains if a clock that has stopped is restarted now.
+pub fn shares_since(ledger: Ledger, now: Minute) -> Map<Holder, Int> {
+  claim every holder: Holder {
+    ledger.timeline.minutes_of(holder, ledger.moved_out, ledger.end(now))
+        + (result.get(holder) else 0)
+      == ledger.timeline.minutes_of(holder, ledger.moved_out, max(ledger.end(now), now))
+  }
+
+  stopped = ledger.end(now)
+  end = max(stopped, now)
+  prove every holder: Holder {
+    ledger.timeline.minutes_of(holder, ledger.moved_out, stopped)
+        + ledger.timeline.minutes_of(holder, stopped, end)
+      == ledger.timeline.minutes_of(holder, ledger.moved_out, end)
+  } by {
+    adds_up(ledger.timeline, holder, ledger.moved_out, stopped, end)
+  }
+
+  timeline.shares(ledger.timeline.stretches(stopped, end))
+}
+
+// ## Lemmas
+
+proof fn adds_up(turns: Timeline, holder: Holder, start: Minute, middle: Minute, end: Minute) {
+  require start <= middle <= end
+  claim turns.minutes_of(holder, start, middle) + turns.minutes_of(holder, middle, end)
+    == turns.minutes_of(holder, start, end)
+
+  if middle < end { adds_up(turns, holder, start, middle, end - 1) }
 }

@@ -1,5 +1,6 @@
 // How a crew or the office is named and colored.
 import ../../share/crew { Color, Crew, Holder, Profile }
+import ../../share/minutes { in_hours }
 
 pub data Roster { crews: List<Crew> }
 
@@ -9,6 +10,11 @@ fn Roster.profile(self, holder: Holder) -> Profile? {
 
 pub fn Roster.name(self, holder: Holder) -> Text {
   if holder is :office { "Office" } else { @profile(holder)?.name else "A new crew" }
+}
+
+// Lists each holder's minutes, as in "Office 2h, Painters 3h".
+pub fn Roster.describe(self, shares: Map<Holder, Int>) -> Text {
+  shares.map((holder, share) => "{@name(holder)} {in_hours(share)}").join(", ")
 }
 
 // Returns the class that sets `--holder`, in style.css.

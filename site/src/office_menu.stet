@@ -4,12 +4,14 @@ import icons { Icon }
 import widgets/menus
 import ../../share/history { Reason }
 import ../../share/ledger { Ledger }
-import ../../share/stop { Stop }
+import ../../share/minutes { Minute }
+import ../../share/stop { Stop, shares_since }
 import ../../src/keys
 import ../../src/vacancies
 import ./apartment { Apartment }
 import ./forms { ReasonDialog }
 import ./holders { Roster }
+import ./now
 import ./office_dialogs { DetailsDialog, MoveInDialog, MoveOutDialog }
 import ./plan_dialogs { NewJobDialog }
 
@@ -107,11 +109,7 @@ view PutBackDialog(stop: Stop, shown: Apartment, roster: Roster, on.send: Reason
   live (place, submit, outcome) = if stop is :strike_out_when_let {
     ("in the scores", "Put it back", "It counts again as it did before, and its move-in stands.")
   } else {
-    (
-      "on the clock",
-      "Restart the clock",
-      "All the time since the clock stopped will be charged to {roster.name(shown.ledger.holder())}, who had the keys last.",
-    )
+    ("on the clock", "Restart the clock", forecast(shown.ledger, roster, now.minute))
   }
 
   <ReasonDialog
@@ -121,4 +119,19 @@ view PutBackDialog(stop: Stop, shown: Apartment, roster: Roster, on.send: Reason
     on.send={await on.send(value)}
     on.close={on.close()}
   />
+}
+
+// Says who will be charged if the clock is restarted `at` that minute, and for how long.
+fn forecast(ledger: Ledger, roster: Roster, at: Minute) -> Text {
+  (before, since) = (ledger.shares(at), shares_since(ledger, at))
+  var said = ""
+  if ledger.status is :void(..) and not before.is_empty() {
+    said.add("The time before the strike-out will be charged again: {roster.describe(before)}. ")
+  }
+
+  if not since.is_empty() {
+    said.add("The time since the clock stopped will be charged: {roster.describe(since)}. ")
+  }
+
+  said + "The clock will then run for {roster.name(ledger.holder())}, who had the keys last."
 }

@@ -13,12 +13,11 @@ const widest_scale = 21 * 24 * 60
 pub view Strip(ledger: Ledger, roster: Roster, calendar: Calendar, at: Minute, scale: Int = 0) {
   live stretches = ledger.stretches(at)
   live width = max(1, max(min(scale, widest_scale), ledger.length(at)))
-  live summary = ledger.shares(at).map((holder, share) => "{roster.name(holder)} {in_hours(share)}")
 
   <div
     class="strip"
     role="img"
-    aria-label={@summary.join(", ")}
+    aria-label={roster.describe(ledger.shares(at))}
     style.--day="{percent(1_440, @width)}%"
   >
     for stretch in @stretches key stretch.span.from {
