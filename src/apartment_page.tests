@@ -1,9 +1,12 @@
 // The screen for one vacancy.
 import test_tabs { css }
 import server/scenarios { wait }
-import ./helpers { new_property, rows }
+import ../share/crew { Profile }
+import ../share/history { Job }
+import ./crews
+import ./helpers { Property, new_property, rows }
 import ./main { play }
-import ./vacancies
+import ./vacancies { Details }
 
 with scenarios, test_tabs
 
@@ -36,6 +39,28 @@ test "the shares, the rent and the strip add up to the whole vacancy" {
 
     wait(1m)
     expect tab.texts(css(".stats dd"))[0] == "20h 1m" and tab.is_visible("59m left")
+  })
+}
+
+fn jobs_for_new_crews(property: Property, count: Int) -> List<Job> {
+  List.filled_by(count, i => {
+    profile = Profile { name: "Crew {i + 1}", color: :lime, work: "Mend", allowance: 4 }
+    Job { crew_id: property.manager.send(Server.crews.add(profile)), work: "Mend", allowance: 4 }
+  })
+}
+
+fn open_five_hours_ago(property: Property, jobs: List<Job>) -> Text {
+  details = Details { unit: "Maple 1", rent: 2_160 }
+  property.olive.send(Server.vacancies.open(details, Clock.now() - 5h, jobs))
+}
+
+test "with 40 jobs, the shares table still has the office's row" {
+  play(() => {
+    property = new_property()
+    id = open_five_hours_ago(property, jobs_for_new_crews(property, 40))
+    shown = rows(property.olive.open_tab("/apartments/{id}"), ".shares")
+    expect shown.size == 41
+    expect shown[40] == "Office Between crews, and waiting for a tenant | 5h | $15"
   })
 }
 
