@@ -6,6 +6,7 @@ import ../share/history { Job }
 import ./crews
 import ./helpers { Property, new_property, rows }
 import ./main { play }
+import ./plans
 import ./vacancies { Details }
 
 with scenarios, test_tabs
@@ -61,6 +62,27 @@ test "with 40 jobs, the shares table still has the office's row" {
     shown = rows(property.olive.open_tab("/apartments/{id}"), ".shares")
     expect shown.size == 41
     expect shown[40] == "Office Between crews, and waiting for a tenant | 5h | $15"
+  })
+}
+
+// The counts are at and beyond the usual sizes of a page.
+test "the shares on the screen add up however many jobs there are, even as one is added" {
+  set_time_limit(3m)
+  count = each(0, 9, 24, 49, 99, 260)
+  play(() => {
+    property = new_property()
+    jobs = jobs_for_new_crews(property, count + 1)
+    id = open_five_hours_ago(property, jobs[..count])
+    tab = property.olive.open_tab("/apartments/{id}")
+    for added in 0..2 {
+      if added > 0 { property.olive.send(Server.plans.add_job(id, jobs[count])) }
+      wait(2s)
+      crews_first = List.filled_by(count + added, i => "Crew {i + 1}")
+      expect tab.texts(css(".shares .holder")) == crews_first + ["Office"]
+      expect tab.texts(css(".shares tbody tr > :nth-child(3)")).filter(it => it != "0m") == ["5h"]
+      expect tab.texts(css(".shares tbody tr > :nth-child(5)")).filter(it => it != "$0") == ["$15"]
+      expect tab.texts(css(".stats dt + dd"))[..2] == ["5h", "$15"]
+    }
   })
 }
 
