@@ -20,6 +20,7 @@
 14. After a correction, every figure for that vacancy is worked out from the new time.
 15. Putting a vacancy back in the scores never undoes its move-in.
 16. A replay shows an apartment as empty, and losing rent, only between a move-out and its move-in as they stand today.
+17. The shares on an apartment's screen add up to its whole vacancy, however many jobs it has.
 
 | Who | Sees | Does |
 |-|-|-|

@@ -95,7 +95,7 @@ About rents, in src/access.stet and src/privacy.stet:
 - They take the store's word for its rows, and the sign-in's for who is calling. They say nothing of a call that panics.
 - They're mostly about what can't happen. A history's rules are proved to allow the receiver's answer, the sender's withdrawal, the undoing of a strike-out and a ruling as asked. That a fair request succeeds is otherwise only tested.
 - Those about what each entry does assume the rules in src/state.stet. If one of those rules were removed, a test would notice, but these proofs wouldn't.
-- They start from the entry that's saved, and end at the figures. That a form saves the entry that it says it will, and that a screen shows every figure in its place, are only tested. REVIEWS.md has a bug in the second: a shares table that stops at 25 rows.
+- They start from the entry that's saved, and end at the figures. That a form saves the entry that it says it will, and that a screen shows every figure in its place, are only tested.
 - They take the time zone library's word for when the clocks change. Which minutes the week, the zone and the closed dates make working minutes is only tested.
 - The proof that a crew's replies don't depend on a rent covers just those five queries. It leaves out the other routes, mail and how long a reply takes.
 

@@ -49,7 +49,10 @@ pub view SharesTable(shown: Apartment, roster: Roster, calendar: Calendar, me: V
     data_table.column("verdict", "Result", has_data: false),
     data_table.actions_column("Change"),
   ]
-  live table = data_table.table(@rows, row => row.id, @columns)
+
+  // The rows have to add up, so they're all on one page. `is_paged: false` draws only those in view.
+  live one_page = data_table.Query { page_size: @rows.size }
+  live table = data_table.table(@rows, row => row.id, @columns, @one_page)
 
   <data_table.Table table={@table} label="Shares" class="shares">
     view cell(row, field) {
