@@ -1,7 +1,7 @@
 # Notes
 
 ## Open questions
-- Should the manager be able to correct a move-out to after a crew first accepted the keys? For now nobody can, since the clock has to start with the keys in the office, and that crew's turn has to stay visible (rule 5).
+There are none.
 
 ## Rules that always hold
 1. Every minute from move-out to move-in belongs to exactly one crew or the office, so the shares add up to the whole vacancy. So do the shares of the lost rent.
@@ -43,14 +43,17 @@
 - Two vacancies of one apartment that an earlier release let overlap both keep counting, until one is renamed or struck out. Their keys pass, and each can be moved in, renamed or struck out. Neither can be reopened or put back if it would then overlap the other. A move-out of theirs can be corrected, unless that makes them overlap more.
 - A move-in stops the clock whoever has the keys, and ends any offer of them.
 - The manager can strike out a vacancy that was recorded by mistake. It then counts for nothing, and its history stays. If she puts it back, it has the move-in that it had, or else its clock runs on as if it had never stopped.
-- She can also undo a move-in, which puts the vacancy back on the clock with the keys where they were.
+- A strike-out ends a waiting offer, so the keys have to be offered again once the vacancy is put back.
+- The manager can also undo a move-in, which puts the vacancy back on the clock with the keys where they were.
 - The form that puts a vacancy back on the clock names everyone who will be charged, and how long each, as of now. For one that's struck out, it gives the time before the strike-out as well as the time since.
 - A form that can no longer do what it says gives the reason and changes nothing, however often it's pressed. One that was opened to undo a strike-out never undoes a move-in, nor the other way round.
 - A move-out's time can be corrected, with a reason, before or after the move-in and as often as needed. README.md gives the limits. The keys stay where they are, a waiting offer becomes overdue when it would have, and nobody is mailed.
+- Nobody may correct a move-out to after a crew first accepted the keys, since that crew's turn has to stay visible and the manager can reassign its time.
 - Everyone sees each correction in the history, with both times, the reason, who made it and when. The list of apartments gives each move-out's date and time.
 - Time that the manager has ruled on counts for nothing while it's before the move-out. If she brings it back with another correction, her ruling applies again.
 - A move-in's date is changed by reopening, which is refused once that apartment has a later vacancy.
 - Rents are in whole dollars. Lost rent takes a month as 30 days, and is rounded to a dollar.
+- The office can change any vacancy's name or rent, even in a past season, and the history doesn't show that.
 - Keys go only to the office, or to a crew that has a job in that apartment. A crew has one job there, however often it gets the keys.
 - The manager can take keys back to the office at any time, with a reason. That ends any offer of them.
 - The office can add a job while an apartment is empty, and drop one until its crew is first offered the keys or charged time, even if that offer is then sent back or withdrawn. The manager can change an allowance even after move-in, with a reason.
@@ -59,17 +62,19 @@
 - A move-in doesn't wait for a contest whose named crew lost its job under an earlier release. The manager has to add that job back before she can give that crew the time, so after a move-in she has to reopen the vacancy first.
 - A crew's score is its counted time over its allowances, as a percentage that's rounded up. The lowest ranks first, and equal scores share a rank.
 - A job counts once its crew has passed the keys on or the tenant has moved in. One that hasn't begun, is under way or was recalled counts only if it's over its allowance. A turn that began at the move-in or later counts for nothing, and nor does a recall that came after it. The office isn't ranked.
+- A job goes by its crew's last turn, so a recall undoes its having been finished in an earlier one.
 - A job counts however short it was. The manager can cut its allowance.
 - Contested time stays with the crew until the manager rules, and she can't move it any other way meanwhile. She can give all or part of it to the office or another crew, or leave it where it is.
 - A crew can drop its open contest. It can't contest the same time again once she has ruled.
 - Time can be contested and reassigned after move-in, with no deadline. The office can't contest time.
 - Everyone on the receiving side is mailed when keys are offered. A handoff is overdue as soon as it has waited 2 working hours, or however many the manager had set when it was offered, and then they and the manager are mailed once. If the working hours change meanwhile, the rest of its wait follows the new ones, and one that's overdue stays so. Being overdue moves no time.
 - A season lasts until the manager starts the next. A job counts in the season in which its crew last gave up the keys, so a late ruling or a second turn can still change a past season.
+- A past season's wall has each of its vacancies as it stands today, so one that's still empty keeps growing. A wall that's opened by a season's link in Settings stays on that season.
 - Before the first move-out, the manager can load sample apartments. They're the one exception to rule 6: they come with a past, and she can delete them.
 - A replay runs on through a strike-out that was undone, as through a move-in that was. An offer that either of them ended still ends when that was recorded. The replay's line of news tells of neither, and tells of the move-in that stands at its date.
 - The wall shows eight vacancies at a time, and turns its own pages if more than that are empty. Its alert names the three overdue handoffs that have waited longest, and counts the rest. On a screen of 1280 by 720 or more, it all fits without scrolling: the ranking stays in one row, whose print shrinks with over seven crews, and long names are cut short.
 - The Contests screen has every open contest, and the settled ones from the last 30 vacancies that had any.
 - A retired crew gets no new jobs, and keeps the ones that it has.
-- The office is trusted with the crews' accounts, so it can invite any address to a crew, under any name. Anyone can change their own name, and a history keeps only the name.
+- The office is trusted with the crews' accounts, so it can invite any address to a crew, under any name, even one with an open invitation as a wall display. It can enable a crew member whom the manager disabled. Anyone can change their own name, and a history keeps only the name.
 - The wall's "Hide rent" switch hides the money, and anyone who can touch that screen can switch it back. Where crews can reach it, it can be signed in as a crew member with no crew, who is never sent a rent.
 - A sign-in lasts 30 days, the wall's too.

@@ -116,7 +116,7 @@ Every save is checked against the rules above, and against these, which aren't p
 - That a replay's totals are right at every hour, after random records that are late, corrected, undone and struck out, and that it ends by itself.
 - Every screen and its figures, and what happens with stale screens, forms that are open while others make changes, races, lost replies and crashes.
 - The correction for a device whose clock is ahead, is behind or jumps. A jump is put right as soon as the server can be reached.
-- Size. The wall is tried in Chromium with 300 vacancies, 40 of them empty and overdue, and the built server with 1,000, with 1,000 changes to the hours while 40 offers wait, and with 1,000 corrections of one move-out. The wall's fit on the screen is tried with up to 16 crews, and with the longest names.
+- Size. The shares table is tried with 261 jobs. The wall is tried in Chromium with 300 vacancies, 40 of them empty and overdue, and the built server with 1,000, with 1,000 changes to the hours while 40 offers wait, and with 1,000 corrections of one move-out. The wall's fit on the screen is tried with up to 16 crews, and with the longest names.
 
 ## Finding your way
 - share/ is the clock, which both the server and the page run. Read history, timeline, working_hours, calendar, ledger and scores, in that order.

@@ -1,4 +1,5 @@
 # Reviews
+The five bugs below have been fixed, and the owner has answered the questions. A replay now goes by today's move-outs and move-ins, and ends by itself. All else stays as it was, and NOTES.md has the rules.
 
 ## 2027-01-08, at 8b3968e
 I read the server and the page, and then tried these:
