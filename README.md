@@ -56,7 +56,7 @@ About the figures, in share/, site/src/apartment.stet and site/src/shares_table.
 - The shares start from the move-out's latest correction, if there has been one. That the list, the strips and each season's wall go by it too is only tested.
 - The hours that are worked out for "Put back on the clock" are just what each holder's share gains from the stop until now.
 - A job's counted time is exactly the working minutes that are charged to its crew. It's never more than its charged time, and is all of it until the hours are set.
-- At each minute of a replay, a vacancy is empty just if that's between its move-out and its move-in as they stand today, and its length is the part of that time that has passed. From its move-in it has no waiting offer. Which vacancies a season's replay has, where it starts and the wall's totals are only tested.
+- At each minute of a replay, a vacancy that isn't struck out is empty just if that's between its move-out and its move-in as they stand today, and its length is the part of that time that has passed. From its move-in it has no waiting offer. Which vacancies a season's replay has, where it starts and the wall's totals are only tested.
 - Rounding never hides a crew that's over: its score is above 100% exactly when its total time is above its total allowance. Adding up those totals from its jobs is only tested.
 - An offer is overdue exactly when it has waited the working hours that it was given, and no change to the hours can undo that. The server works out when to check on it, and that time is never too late under the current hours. Making that check and sending the mail are only tested.
 

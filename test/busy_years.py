@@ -2,7 +2,7 @@
 """Plays a thousand turnovers through the built server, kills it, and reads them all back.
 
 It then changes the working hours a thousand times, while forty offers wait, and corrects one
-move-out a thousand times.
+move-out a thousand times. Last, it strikes that vacancy out and puts it back.
 """
 import contextlib
 import datetime
@@ -129,3 +129,13 @@ with running_server():
     assert call("vacancies/list")[-1]["moved_out"] == YEAR_2000
     assert len(call("vacancies/one", id=vacancy)["history"]["entries"]) == 1 + CORRECTIONS
     timed("Reading the wall", lambda: call("seasons/board"))
+
+    # Its offer was the first move of its keys, and waits until the strike-out.
+    seen = {"vacancy_id": vacancy, "moves": 1, "offered_job": job}
+    call("vacancies/strike_out", seen=seen, reason="x")
+    seen = {"vacancy_id": vacancy, "moves": 2}
+    timed(
+        "Putting it back",
+        lambda: call("vacancies/put_back", seen=seen, stop="strike_out", reason="x" * 300),
+    )
+    assert len(call("vacancies/still_empty")) == WAITING_OFFERS + 1
