@@ -50,7 +50,7 @@ pub view SharesTable(shown: Apartment, roster: Roster, calendar: Calendar, me: V
     data_table.actions_column("Change"),
   ]
 
-  // The rows have to add up, so they're all on one page. `is_paged: false` draws only those in view.
+  // The rows have to add up, so they're all on one page. An unpaged table draws only those in view.
   live one_page = data_table.Query { page_size: @rows.size }
   live table = data_table.table(@rows, row => row.id, @columns, @one_page)
 
