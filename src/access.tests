@@ -7,7 +7,7 @@ import ../share/history { Job }
 import ../share/ledger { Keys }
 import ./account { signed_in }
 import ./alerts
-import ./contests { Statement }
+import ./contests
 import ./helpers { Property, march, new_property, staffed_property }
 import ./hours
 import ./keys
@@ -64,21 +64,11 @@ test "nothing that a crew reads or does tells it a rent" with scenarios {
     )
 
     // The test makes up every other call by itself.
-    plea = Statement {
-      from: Clock.now() - 2h,
-      to: Clock.now() - 1h,
-      whose: :office,
-      reason: "Late",
-    }
-
-    property.manager.send(Server.contests.reassign(id, Statement {
-      ..plea,
-      whose: property.holder(:painters),
-    }))
-
+    (from, to) = (Clock.now() - 2h, Clock.now() - 1h)
+    property.reassign(id, from, to, :painters)
     property.pass(id, :office, :painters)
     property.offer(id, :painters, :cleaners)
-    property.pat.send(Server.contests.raise(id, plea))
+    property.contest(id, from, to, :office)
     property.pat.send(Server.contests.drop(id, 0))
     expect property.pat.send(Server.vacancies.move_in(property.keys(id), Clock.now())) fails e
       and e.kind is :forbidden
@@ -145,22 +135,12 @@ fn turn_over(property: Property, unit: Str) {
   property.pat.send(Server.keys.send_back(property.keys(id), "Not empty"))
   property.pass(id, :office, :painters)
   manager.send(Server.plans.set_allowance(id, Seen.of(property.usual_jobs()[0]), 12, "Smoke"))
-  an_hour = Statement {
-    from: Clock.now() - 2h,
-    to: Clock.now() - 1h,
-    whose: :office,
-    reason: "A delay",
-  }
-
-  manager.send(Server.contests.reassign(id, Statement {
-    ..an_hour,
-    whose: property.holder(:painters),
-  }))
-
-  property.pat.send(Server.contests.raise(id, an_hour))
+  (from, to) = (Clock.now() - 2h, Clock.now() - 1h)
+  property.reassign(id, from, to, :painters)
+  property.contest(id, from, to, :office)
   property.pat.send(Server.contests.drop(id, 0))
-  property.pat.send(Server.contests.raise(id, an_hour))
-  manager.send(Server.contests.rule(id, 1, an_hour))
+  property.contest(id, from, to, :office)
+  property.rule(id, 1, from, to, :office)
   manager.send(Server.keys.recall(property.keys(id), "A leak"))
   manager.send(Server.vacancies.move_in(property.keys(id), Clock.now()))
   manager.send(Server.vacancies.strike_out(property.keys(id), "A mistake"))

@@ -1,7 +1,7 @@
 import tasks
 import test_tabs { css }
 import server/scenarios { wait }
-import ./helpers { Property, Side, new_property }
+import ./helpers { Property, Side, at_hour, new_property }
 import ./main { play }
 import ./plans
 import ./vacancies
@@ -19,30 +19,19 @@ fn painted_slowly(property: Property) -> Text {
   id
 }
 
-// Says that the time between those hours of today was that side's.
-fn hours(property: Property, from: Int, to: Int, side: Side) -> Statement {
-  midnight = Clock.now().round_down(24h)
-  Statement {
-    from: midnight + 1h * from,
-    to: midnight + 1h * to,
-    whose: property.holder(side),
-    reason: "The stove was late",
-  }
-}
-
 test "a contest moves nothing until the manager rules, and she may grant part of it" {
   play(() => {
     property = new_property()
     id = painted_slowly(property)
-    property.pat.send(Server.contests.raise(id, hours(property, 12, 17, :office)))
+    property.contest(id, at_hour(12), at_hour(17), :office)
     expect property.shares(id) == [120, 720, 60]
     expect property.manager.send(Server.contests.count_open()) == 1
 
-    ruling = Server.contests.rule(id, 0, hours(property, 13, 16, :office))
+    ruling = Server.contests.rule(id, 0, property.statement(at_hour(13), at_hour(16), :office))
+    moving = Server.contests.reassign(id, property.statement(at_hour(18), at_hour(19), :cleaners))
     for other in [copy property.pat, copy property.olive] {
       expect other.send(ruling) fails e and e.kind is :forbidden
-      expect other.send(Server.contests.reassign(id, hours(property, 18, 19, :cleaners))) fails e
-        and e.kind is :forbidden
+      expect other.send(moving) fails e and e.kind is :forbidden
     }
 
     property.manager.send(ruling)
@@ -57,8 +46,8 @@ test "a crew can contest only its own past time, and only once" {
   play(() => {
     property = new_property()
     id = painted_slowly(property)
-    property.pat.send(Server.contests.raise(id, hours(property, 12, 14, :office)))
-    property.manager.send(Server.contests.rule(id, 0, hours(property, 12, 14, :painters)))
+    property.contest(id, at_hour(12), at_hour(14), :office)
+    property.rule(id, 0, at_hour(12), at_hour(14), :painters)
     expect property.shares(id) == [120, 720, 60]
 
     refused: List<(Int, Int, Side, Text)> = [
@@ -71,11 +60,12 @@ test "a crew can contest only its own past time, and only once" {
       (13, 15, :office, "already contested"),
     ]
     for (from, to, side, words) in refused {
-      expect property.pat.send(Server.contests.raise(id, hours(property, from, to, side))) fails e
+      expect property.contest(id, at_hour(from), at_hour(to), side) fails e
         and e.message.contains(words)
     }
 
-    expect property.olive.send(Server.contests.raise(id, hours(property, 8, 9, :painters))) fails e
+    offices_plea = property.statement(at_hour(8), at_hour(9), :painters)
+    expect property.olive.send(Server.contests.raise(id, offices_plea)) fails e
       and e.message == "Only a crew can contest time."
   })
 }
@@ -84,10 +74,10 @@ test "contested time stays put until its contest is settled" {
   play(() => {
     property = new_property()
     (manager, id) = (copy property.manager, painted_slowly(property))
-    property.pat.send(Server.contests.raise(id, hours(property, 12, 17, :office)))
-    moving = Server.contests.reassign(id, hours(property, 16, 18, :cleaners))
+    property.contest(id, at_hour(12), at_hour(17), :office)
+    moving = Server.contests.reassign(id, property.statement(at_hour(16), at_hour(18), :cleaners))
     expect manager.send(moving) fails e and e.message.contains("Rule on the contest first")
-    expect manager.send(Server.contests.rule(id, 0, hours(property, 16, 18, :office))) fails e
+    expect property.rule(id, 0, at_hour(16), at_hour(18), :office) fails e
       and e.message.contains("stay within")
     expect manager.send(Server.vacancies.move_in(property.keys(id), Clock.now() - 8h)) fails e
       and e.message.contains("contested")
@@ -105,8 +95,8 @@ test "time can still be contested and ruled on after the move-in" {
     property = new_property()
     id = painted_slowly(property)
     property.olive.send(Server.vacancies.move_in(property.keys(id), Clock.now()))
-    property.pat.send(Server.contests.raise(id, hours(property, 20, 22, :cleaners)))
-    property.manager.send(Server.contests.rule(id, 0, hours(property, 20, 22, :cleaners)))
+    property.contest(id, at_hour(20), at_hour(22), :cleaners)
+    property.rule(id, 0, at_hour(20), at_hour(22), :cleaners)
     expect property.shares(id) == [120, 600, 180]
   })
 }
@@ -115,9 +105,9 @@ test "of two rulings on one contest at once, just one is saved" {
   play(() => {
     property = new_property()
     id = painted_slowly(property)
-    property.pat.send(Server.contests.raise(id, hours(property, 12, 14, :office)))
+    property.contest(id, at_hour(12), at_hour(14), :office)
     rulings = [Side.office, Side.cleaners].map(
-      side => Server.contests.rule(id, 0, hours(property, 12, 14, side))
+      side => Server.contests.rule(id, 0, property.statement(at_hour(12), at_hour(14), side))
     )
     worked = tasks.map_index(2, i => property.manager.post_call(rulings[i]).status() == 200)
     expect worked[0] != worked[1]
@@ -143,7 +133,7 @@ test "nobody drops the job of a crew that an open contest names" with test_tabs 
   play(() => {
     property = new_property()
     id = three_hours_in(property)
-    property.pat.send(Server.contests.raise(id, hours(property, 10, 12, :cleaners)))
+    property.contest(id, at_hour(10), at_hour(12), :cleaners)
     for person in [copy property.olive, copy property.manager] {
       expect person.send(Server.plans.drop_job(id, property.cleaners)) fails e
         and e.message == awaits_a_ruling
@@ -154,7 +144,7 @@ test "nobody drops the job of a crew that an open contest names" with test_tabs 
     tab.click("Change the job for Cleaners")
     expect tab.is_visible("Change the allowance") and not tab.is_visible("Drop this job")
 
-    property.manager.send(Server.contests.rule(id, 0, hours(property, 10, 12, :cleaners)))
+    property.rule(id, 0, at_hour(10), at_hour(12), :cleaners)
     expect property.shares(id) == [0, 60, 120]
   })
 }
@@ -163,13 +153,13 @@ test "a job can be dropped once no open contest names its crew" with test_tabs {
   play(() => {
     property = new_property()
     id = three_hours_in(property)
-    property.pat.send(Server.contests.raise(id, hours(property, 10, 11, :cleaners)))
-    property.pat.send(Server.contests.raise(id, hours(property, 12, 13, :cleaners)))
+    property.contest(id, at_hour(10), at_hour(11), :cleaners)
+    property.contest(id, at_hour(12), at_hour(13), :cleaners)
     property.pat.send(Server.contests.drop(id, 0))
     expect property.olive.send(Server.plans.drop_job(id, property.cleaners)) fails e
       and e.message == awaits_a_ruling
 
-    property.manager.send(Server.contests.rule(id, 1, hours(property, 12, 13, :office)))
+    property.rule(id, 1, at_hour(12), at_hour(13), :office)
     tab = property.olive.open_tab("/apartments/{id}")
     tab.click("Change the job for Cleaners")
     tab.click("Drop this job")
@@ -181,7 +171,7 @@ test "of a contest that names a crew and a drop of its job at once, just one is 
   play(() => {
     property = new_property()
     id = three_hours_in(property)
-    raising = Server.contests.raise(id, hours(property, 10, 12, :cleaners))
+    raising = Server.contests.raise(id, property.statement(at_hour(10), at_hour(12), :cleaners))
     dropping = Server.plans.drop_job(id, property.cleaners)
     contest_place = each(0, 1)
     worked = tasks.map_index(2, i => {
@@ -249,9 +239,9 @@ test "a contest that's turned down or dropped is listed as settled" with test_ta
   play(() => {
     property = new_property()
     id = painted_slowly(property)
-    property.pat.send(Server.contests.raise(id, hours(property, 12, 14, :office)))
-    property.manager.send(Server.contests.rule(id, 0, hours(property, 12, 14, :painters)))
-    property.pat.send(Server.contests.raise(id, hours(property, 15, 16, :office)))
+    property.contest(id, at_hour(12), at_hour(14), :office)
+    property.rule(id, 0, at_hour(12), at_hour(14), :painters)
+    property.contest(id, at_hour(15), at_hour(16), :office)
 
     tab = property.pat.open_tab("/contests")
     tab.click("Drop this contest")
@@ -265,7 +255,7 @@ test "a ruling on an earlier stretch leaves a half-written contest as it was" wi
   play(() => {
     property = new_property()
     id = painted_slowly(property)
-    property.pat.send(Server.contests.raise(id, hours(property, 12, 14, :office)))
+    property.contest(id, at_hour(12), at_hour(14), :office)
     property.pass(id, :cleaners, :painters)
     wait(50m)
 
@@ -273,7 +263,7 @@ test "a ruling on an earlier stretch leaves a half-written contest as it was" wi
     tab.click("Contest time")
     tab.type("From", "2027-03-01T23:10")
     tab.type("Reason", "No power")
-    property.manager.send(Server.contests.rule(id, 0, hours(property, 12, 14, :office)))
+    property.rule(id, 0, at_hour(12), at_hour(14), :office)
     wait(2s)
     expect ["From", "Until", "Reason"].map(label => tab.value(label))
       == ["2027-03-01T23:10", "2027-03-01T23:50", "No power"]

@@ -4,8 +4,8 @@ import tasks
 import server/scenarios { checkpoint, kill, start, wait }
 import ../share/minutes { minute_of }
 import ./alerts { mail_counts }
-import ./contests { Statement }
-import ./helpers { Property, Side, in_march, new_property, wait_until }
+import ./contests
+import ./helpers { Property, in_march, new_property, wait_until }
 import ./keys
 import ./main { play }
 import ./people { invited }
@@ -21,15 +21,6 @@ pub fn being_painted(property: Property) -> Text {
   property.pass(id, :office, :painters)
   wait_until(2, "15:00")
   id
-}
-
-fn ten_to_eleven_is(property: Property, side: Side) -> Statement {
-  Statement {
-    from: in_march(2, "10:00"),
-    to: in_march(2, "11:00"),
-    whose: property.holder(side),
-    reason: "They had the spare key",
-  }
 }
 
 test "a correction mails nobody, and an offer goes on waiting and is overdue once, on time" {
@@ -107,7 +98,7 @@ test "only the manager takes off or brings back time that she has ruled on" {
   play(() => {
     property = new_property()
     (id, manager) = (being_painted(property), copy property.manager)
-    manager.send(Server.contests.reassign(id, ten_to_eleven_is(property, :cleaners)))
+    property.reassign(id, in_march(2, "10:00"), in_march(2, "11:00"), :cleaners)
     expect property.correct_move_out(id, in_march(2, "10:01")) fails e
       and e.kind is :forbidden
       and e.message.contains("has been ruled on")
@@ -129,15 +120,16 @@ test "nobody takes off time that's contested, until the manager has ruled" {
   play(() => {
     property = new_property()
     (id, manager) = (being_painted(property), copy property.manager)
-    manager.send(Server.contests.reassign(id, ten_to_eleven_is(property, :cleaners)))
-    property.cleo.send(Server.contests.raise(id, ten_to_eleven_is(property, :office)))
+    property.reassign(id, in_march(2, "10:00"), in_march(2, "11:00"), :cleaners)
+    plea = property.statement(in_march(2, "10:00"), in_march(2, "11:00"), :office)
+    property.cleo.send(Server.contests.raise(id, plea))
     for person in [copy property.olive, copy manager] {
       expect property.correct_move_out(id, in_march(2, "10:01"), by: person) fails e
         and e.message.contains("is contested")
     }
 
     property.correct_move_out(id, in_march(2, "10:00"))
-    manager.send(Server.contests.rule(id, 0, ten_to_eleven_is(property, :office)))
+    property.rule(id, 0, in_march(2, "10:00"), in_march(2, "11:00"), :office)
     property.correct_move_out(id, in_march(2, "10:01"), by: manager)
     expect property.shares(id) == [119, 180, 0]
   })
@@ -148,7 +140,7 @@ test "a reassignment and a move-in go by the corrected move-out" {
     property = new_property()
     (id, manager) = (being_painted(property), copy property.manager)
     property.correct_move_out(id, in_march(2, "10:30"))
-    expect manager.send(Server.contests.reassign(id, ten_to_eleven_is(property, :cleaners))) fails e
+    expect property.reassign(id, in_march(2, "10:00"), in_march(2, "11:00"), :cleaners) fails e
       and e.message == "The apartment wasn't empty for all of that time."
     expect manager.send(Server.vacancies.move_in(property.keys(id), in_march(2, "10:00"))) fails e
       and e.message == "The move-in has to be between the move-out and now."

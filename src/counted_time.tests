@@ -4,7 +4,6 @@ import server/scenarios { wait }
 import ../share/calendar { open_between, usual_week }
 import ../share/working_hours { Week }
 import ./account
-import ./contests { Statement }
 import ./helpers { Property, in_march, march, new_property, rows, wait_until, working_property }
 import ./keys
 import ./main { play }
@@ -69,15 +68,8 @@ test "a ruling moves every minute that it names, and the working ones count for 
   play(() => {
     property = working_property()
     id = let_on_monday(property)
-    plea = Statement {
-      from: in_march(5, "16:00"),
-      to: in_march(8, "08:00"),
-      whose: property.holder(:cleaners),
-      reason: "They left the keys lying",
-    }
-
-    property.pat.send(Server.contests.raise(id, plea))
-    property.manager.send(Server.contests.rule(id, 0, plea))
+    property.contest(id, in_march(5, "16:00"), in_march(8, "08:00"), :cleaners)
+    property.rule(id, 0, in_march(5, "16:00"), in_march(8, "08:00"), :cleaners)
     expect shares_shown(property, id)[..2] == [
       "Painters Paint | 10h | 8h | 8h | $24 | 2h to spare",
       "Cleaners Clean | 4h | 67h | 4h | $201 | 0m to spare",
@@ -95,14 +87,7 @@ test "every screen's strip dims just the time outside working hours" {
     property = working_property()
     id = painted_on_friday(property)
     wait_until(8, "08:00")
-    plea = Statement {
-      from: in_march(6, "00:00"),
-      to: in_march(7, "00:00"),
-      whose: :office,
-      reason: "The water was off",
-    }
-
-    property.pat.send(Server.contests.raise(id, plea))
+    property.contest(id, in_march(6, "00:00"), in_march(7, "00:00"), :office)
 
     // Of the painters' 72 hours, the first 9 were working hours.
     for address in ["/", "/wall", "/contests", "/apartments/{id}"] {
@@ -149,13 +134,7 @@ test "new hours leave earlier minutes alone, in a past season, a replay and a la
     expect wall.texts(css(".ranking li"))[0] == ninety
 
     late = property.move_out("Oak 2", ago: 45h)
-    property.manager.send(Server.contests.reassign(late, Statement {
-      from: in_march(1, "12:00"),
-      to: in_march(2, "09:00"),
-      whose: property.holder(:painters),
-      reason: "They had the keys",
-    }))
-
+    property.reassign(late, in_march(1, "12:00"), in_march(2, "09:00"), :painters)
     expect shares_shown(property, late)[0].starts_with("Painters Paint | 10h | 21h | 9h")
   })
 }

@@ -11,6 +11,7 @@ import ../share/minutes { minute_of }
 import ../share/rent { Rent }
 import ../share/working_hours { Week, latest_week, round_the_clock }
 import ./account { signed_in }
+import ./contests { Statement }
 import ./crews
 import ./hours
 import ./keys
@@ -52,6 +53,9 @@ pub fn march(day: Int) -> Date { Date.of(2027, 3, day) else panic("March has tha
 pub fn in_march(day: Int, clock: Str) -> Moment {
   march(day).at(time.TimeOfDay.parse(clock) else panic("it's a time of day"))
 }
+
+// The hours are counted from the midnight that begins March 1.
+pub fn at_hour(hour: Int) -> Moment { in_march(1, "00:00") + 1h * hour }
 
 pub fn wait_until(day: Int, clock: Str) { wait(in_march(day, clock) - Clock.now()) }
 
@@ -135,6 +139,24 @@ pub fn Property.offer(self, id: Str, from: Side, to: Side) {
 pub fn Property.pass(self, id: Str, from: Side, to: Side) {
   @offer(id, from, to)
   @person(to).send(Server.keys.accept(@keys(id)))
+}
+
+// Says that the time from `from` to `to` was that side's.
+pub fn Property.statement(self, from: Moment, to: Moment, whose: Side) -> Statement {
+  Statement { from, to, whose: @holder(whose), reason: "The stove was late" }
+}
+
+// The painters do this.
+pub fn Property.contest(self, id: Str, from: Moment, to: Moment, whose: Side) {
+  @pat.send(Server.contests.raise(id, @statement(from, to, whose)))
+}
+
+pub fn Property.rule(self, id: Str, number: Int, from: Moment, to: Moment, whose: Side) {
+  @manager.send(Server.contests.rule(id, number, @statement(from, to, whose)))
+}
+
+pub fn Property.reassign(self, id: Str, from: Moment, to: Moment, whose: Side) {
+  @manager.send(Server.contests.reassign(id, @statement(from, to, whose)))
 }
 
 // Reads a table's rows, leaving out the empty cells.

@@ -1,6 +1,5 @@
 import server/scenarios { TestClient, wait }
-import ./contests { Statement }
-import ./helpers { Property, Side, new_property }
+import ./helpers { Property, new_property }
 import ./main { play }
 import ./vacancies
 
@@ -14,15 +13,6 @@ fn being_painted(property: Property) -> Text {
   id
 }
 
-fn hours_ago(property: Property, from: Int, to: Int, side: Side) -> Statement {
-  Statement {
-    from: Clock.now() - 1h * from,
-    to: Clock.now() - 1h * to,
-    whose: property.holder(side),
-    reason: "They were in the way",
-  }
-}
-
 fn move_in(property: Property, person: TestClient, id: Str, ago: Duration) {
   person.send(Server.vacancies.move_in(property.keys(id), Clock.now() - ago))
 }
@@ -31,7 +21,7 @@ test "the office's move-in can't take away time that the manager has reassigned"
   play(() => {
     property = new_property()
     id = being_painted(property)
-    property.manager.send(Server.contests.reassign(id, hours_ago(property, 10, 0, :cleaners)))
+    property.reassign(id, Clock.now() - 10h, Clock.now(), :cleaners)
     for ago in [30h, 10h, 1m] {
       expect move_in(property, property.olive, id, ago) fails e
         and e.kind is :forbidden
@@ -47,8 +37,8 @@ test "nor time that she ruled should stay where it was" {
   play(() => {
     property = new_property()
     id = being_painted(property)
-    property.pat.send(Server.contests.raise(id, hours_ago(property, 2, 0, :office)))
-    property.manager.send(Server.contests.rule(id, 0, hours_ago(property, 2, 0, :painters)))
+    property.contest(id, Clock.now() - 2h, Clock.now(), :office)
+    property.rule(id, 0, Clock.now() - 2h, Clock.now(), :painters)
     expect move_in(property, property.olive, id, 1m) fails e
       and e.message.contains("has been ruled on")
     move_in(property, property.olive, id, 0s)
@@ -86,7 +76,7 @@ test "the manager may take away what she likes, and reopening brings it all back
   play(() => {
     property = new_property()
     id = being_painted(property)
-    property.manager.send(Server.contests.reassign(id, hours_ago(property, 10, 0, :cleaners)))
+    property.reassign(id, Clock.now() - 10h, Clock.now(), :cleaners)
     move_in(property, property.manager, id, 30h)
     expect property.shares(id) == [60, 0, 0]
     property.manager.send(Server.vacancies.put_back(property.keys(id), :move_in, "Wrong apartment"))

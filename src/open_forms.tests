@@ -3,7 +3,6 @@ import test_tabs { BrowserTab }
 import server/scenarios { wait }
 import ../share/crew { Profile }
 import ../share/history { Job }
-import ./contests { Statement }
 import ./crews
 import ./helpers { Property, new_property }
 import ./main { play }
@@ -43,15 +42,6 @@ fn job_for_new_crew(property: Property, name: Str, hours: Int) -> Job {
   Job { crew_id: property.manager.send(Server.crews.add(profile)), work: "Mend", allowance: hours }
 }
 
-fn hours_ago(from: Int, to: Int) -> Statement {
-  Statement {
-    from: Clock.now() - 1h * from,
-    to: Clock.now() - 1h * to,
-    whose: :office,
-    reason: "The stove was late",
-  }
-}
-
 test "a form keeps what's in it while others add to each list on the screen, or take from it" {
   set_time_limit(3m)
   form = copy forms[each(0..forms.size)]
@@ -76,8 +66,8 @@ test "a form keeps what's in it while others add to each list on the screen, or 
     tab.type(form.fields[0], "Half a thought")
     before = form.fields.map(label => tab.value(label))
 
-    property.pat.send(Server.contests.raise(id, hours_ago(9, 8)))
-    property.manager.send(Server.contests.rule(id, 0, hours_ago(9, 8)))
+    property.contest(id, Clock.now() - 9h, Clock.now() - 8h, :office)
+    property.rule(id, 0, Clock.now() - 9h, Clock.now() - 8h, :office)
     property.olive.send(Server.plans.drop_job(id, roofing.crew_id))
     property.olive.send(Server.plans.add_job(id, tiling))
     _ = job_for_new_crew(property, "Glaziers", 6)

@@ -4,9 +4,8 @@ import test_server
 import test_tabs { BrowserTab, css }
 import server/scenarios { wait }
 import ../share/stop { Stop }
-import ./contests { Statement }
 import ./corrections_page { figures }
-import ./helpers { Property, in_march, new_property, rows, wait_until }
+import ./helpers { Property, at_hour, in_march, new_property, rows, wait_until }
 import ./keys
 import ./main { play }
 import ./people { invited }
@@ -243,15 +242,7 @@ test "the form's hours are just those that each side gains, wherever the clock w
     wait_until(1, "16:00")
     property.pass(id, :cleaners, :painters)
     wait_until(1, "18:00")
-    if is_reassigned {
-      (from, to) = (in_march(1, "14:00"), in_march(1, "18:00"))
-      manager.send(Server.contests.reassign(id, Statement {
-        from,
-        to,
-        whose: :office,
-        reason: "A leak",
-      }))
-    }
+    if is_reassigned { property.reassign(id, at_hour(14), at_hour(18), :office) }
 
     if moved_in is some(hour) {
       manager.send(Server.vacancies.move_in(property.keys(id), in_march(1, "{hour}:00")))

@@ -4,9 +4,9 @@ import random
 import test_tabs { BrowserTab, css }
 import server/scenarios { wait }
 import ../share/stop { Stop }
-import ./contests { Statement }
+import ./contests
 import ./corrections { being_painted }
-import ./helpers { Property, in_march, new_property, wait_until }
+import ./helpers { Property, at_hour, in_march, new_property, wait_until }
 import ./main { play }
 import ./seasons
 import ./vacancies { Details }
@@ -172,16 +172,8 @@ test "a replay stripes only the contested time that's still in the vacancy" {
     id = property.move_out("Maple 1", ago: 4h)
     property.pass(id, :office, :painters)
     wait_until(1, "14:00")
-    plea = Statement {
-      from: in_march(1, "06:00"),
-      to: Clock.now(),
-      whose: :office,
-      reason: "No paint",
-    }
-
-    to_painters = Statement { ..plea, to: in_march(1, "10:00"), whose: property.holder(:painters) }
-    property.manager.send(Server.contests.reassign(id, to_painters))
-    property.pat.send(Server.contests.raise(id, plea))
+    property.reassign(id, at_hour(6), at_hour(10), :painters)
+    property.contest(id, at_hour(6), at_hour(14), :office)
     wait_until(1, "16:00")
     property.pat.send(Server.contests.drop(id, 0))
     property.correct_move_out(id, in_march(1, "08:00"), by: property.manager)
@@ -214,8 +206,6 @@ type Stay { id: Text, moved_out: Int, moved_in: Int? = none, is_struck_out: Bool
 fn Stay.is_empty_at(self, hour: Int) -> Bool {
   not @is_struck_out and @moved_out <= hour and hour < (@moved_in else (hour + 1))
 }
-
-fn at_hour(hour: Int) -> Moment { in_march(1, "00:00") + 1h * hour }
 
 // The manager tries to change a vacancy, with a time that may be long past. Returns how it would
 // stand, if the server takes that.
