@@ -70,8 +70,7 @@ test "nothing that a crew reads or does tells it a rent" with scenarios {
     property.offer(id, :painters, :cleaners)
     property.contest(id, from, to, :office)
     property.pat.send(Server.contests.drop(id, 0))
-    expect property.pat.send(Server.vacancies.move_in(property.keys(id), Clock.now())) fails e
-      and e.kind is :forbidden
+    expect property.move_in(id, Clock.now(), by: property.pat) fails e and e.kind is :forbidden
     try_to_change_the_hours(property.pat)
   })
 }
@@ -142,9 +141,9 @@ fn turn_over(property: Property, unit: Str) {
   property.contest(id, from, to, :office)
   property.rule(id, 1, from, to, :office)
   manager.send(Server.keys.recall(property.keys(id), "A leak"))
-  manager.send(Server.vacancies.move_in(property.keys(id), Clock.now()))
-  manager.send(Server.vacancies.strike_out(property.keys(id), "A mistake"))
-  manager.send(Server.vacancies.put_back(property.keys(id), :strike_out_when_let, "No mistake"))
+  property.move_in(id, Clock.now(), by: manager)
+  property.strike_out(id)
+  property.put_back(id, :strike_out_when_let)
   _ = manager.send(Server.alerts.set_answer_hours(Edit.of(2, 2)))
   property.set_week(usual_week())
   manager.send(Server.hours.close_date(march(8)))

@@ -163,8 +163,8 @@ test "the manager puts a finished vacancy back in the scores, and then back on t
   play(() => {
     property = new_property()
     id = property.move_out("Maple 1", ago: 9h)
-    property.olive.send(Server.vacancies.move_in(property.keys(id), Clock.now() - 2h))
-    property.manager.send(Server.vacancies.strike_out(property.keys(id), "Entered twice"))
+    property.move_in(id, Clock.now() - 2h)
+    property.strike_out(id)
     tab = property.manager.open_tab("/apartments/{id}")
     for (item, button, news, length) in [
       ("Put back in the scores", "Put it back", "The manager put this vacancy back", "7h"),

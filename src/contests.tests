@@ -4,7 +4,6 @@ import server/scenarios { wait }
 import ./helpers { Property, Side, at_hour, new_property }
 import ./main { play }
 import ./plans
-import ./vacancies
 
 with scenarios
 
@@ -79,7 +78,7 @@ test "contested time stays put until its contest is settled" {
     expect manager.send(moving) fails e and e.message.contains("Rule on the contest first")
     expect property.rule(id, 0, at_hour(16), at_hour(18), :office) fails e
       and e.message.contains("stay within")
-    expect manager.send(Server.vacancies.move_in(property.keys(id), Clock.now() - 8h)) fails e
+    expect property.move_in(id, Clock.now() - 8h, by: manager) fails e
       and e.message.contains("contested")
     expect property.cleo.send(Server.contests.drop(id, 0)) fails e
       and e.message.contains("Only the crew that raised")
@@ -94,7 +93,7 @@ test "time can still be contested and ruled on after the move-in" {
   play(() => {
     property = new_property()
     id = painted_slowly(property)
-    property.olive.send(Server.vacancies.move_in(property.keys(id), Clock.now()))
+    property.move_in(id, Clock.now())
     property.contest(id, at_hour(20), at_hour(22), :cleaners)
     property.rule(id, 0, at_hour(20), at_hour(22), :cleaners)
     expect property.shares(id) == [120, 600, 180]

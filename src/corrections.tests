@@ -82,7 +82,7 @@ test "a move-out can go as late as the move-in, and as early as the apartment's 
   play(() => {
     property = new_property()
     first = property.move_out("Maple 1", ago: 9h)
-    property.olive.send(Server.vacancies.move_in(property.keys(first), in_march(1, "05:00")))
+    property.move_in(first, in_march(1, "05:00"))
     second = property.move_out("maple  1")
     expect property.correct_move_out(first, in_march(1, "05:01")) fails e
       and e.message == "The move-out can't be after the move-in."
@@ -142,11 +142,11 @@ test "a reassignment and a move-in go by the corrected move-out" {
     property.correct_move_out(id, in_march(2, "10:30"))
     expect property.reassign(id, in_march(2, "10:00"), in_march(2, "11:00"), :cleaners) fails e
       and e.message == "The apartment wasn't empty for all of that time."
-    expect manager.send(Server.vacancies.move_in(property.keys(id), in_march(2, "10:00"))) fails e
+    expect property.move_in(id, in_march(2, "10:00"), by: manager) fails e
       and e.message == "The move-in has to be between the move-out and now."
 
     property.correct_move_out(id, in_march(2, "06:00"))
-    manager.send(Server.vacancies.move_in(property.keys(id), in_march(2, "08:00")))
+    property.move_in(id, in_march(2, "08:00"), by: manager)
     expect property.shares(id) == [120, 0, 0]
   })
 }

@@ -6,7 +6,6 @@ import ./helpers { in_march, new_property, rows, wait_until }
 import ./main { play }
 import ./people { invited }
 import ./seasons
-import ./vacancies
 
 with scenarios, test_tabs
 
@@ -87,7 +86,7 @@ test "the manager corrects a move-out again after the move-in" {
     wait_until(2, "20:00")
     property.pass(id, :painters, :office)
     wait_until(3, "12:00")
-    property.olive.send(Server.vacancies.move_in(property.keys(id), Clock.now()))
+    property.move_in(id, Clock.now())
     wait_until(4, "09:00")
 
     tab = property.manager.open_tab("/apartments/{id}")
@@ -127,7 +126,7 @@ test "the form says why a correction is refused, and nothing changes" {
   play(() => {
     property = new_property()
     last = property.move_out("Maple 1", ago: 5h)
-    property.olive.send(Server.vacancies.move_in(property.keys(last), Clock.now()))
+    property.move_in(last, Clock.now())
     id = being_painted(property)
     (tab, before) = (property.olive.open_tab("/apartments/{id}"), property.ledger(id))
     open_the_form(tab)
@@ -143,7 +142,7 @@ test "the form says why a correction is refused, and nothing changes" {
       expect tab.texts(css("dialog form"))[0].contains(why) and property.ledger(id) == before
     }
 
-    property.manager.send(Server.vacancies.strike_out(property.keys(id), "Entered twice"))
+    property.strike_out(id)
     wait(2s)
     send_the_form(tab, "2027-03-01T18:00")
     expect tab.texts(css("dialog form"))[0].contains("This vacancy was struck out as a mistake.")

@@ -8,7 +8,6 @@ import ./helpers { Property, in_march, march, new_property, rows, wait_until, wo
 import ./keys
 import ./main { play }
 import ./seasons
-import ./vacancies
 
 with scenarios, test_tabs
 
@@ -28,7 +27,7 @@ fn let_on_monday(property: Property) -> Text {
   wait_until(8, "08:00")
   property.cleo.send(Server.keys.accept(property.keys(id)))
   wait_until(8, "11:00")
-  property.olive.send(Server.vacancies.move_in(property.keys(id), Clock.now()))
+  property.move_in(id, Clock.now())
   id
 }
 
@@ -193,10 +192,8 @@ test "the office's hour for a late move-in is on the clock, even when none of it
     id = property.move_out("Maple 1")
     property.pass(id, :office, :cleaners)
     wait(3h)
-    expect property.olive.send(
-      Server.vacancies.move_in(property.keys(id), Clock.now() - 61m)
-    ) fails e and e.message.contains("over an hour")
-    property.olive.send(Server.vacancies.move_in(property.keys(id), Clock.now() - 1h))
+    expect property.move_in(id, Clock.now() - 61m) fails e and e.message.contains("over an hour")
+    property.move_in(id, Clock.now() - 1h)
     expect property.shares(id) == [0, 0, 120]
   })
 }

@@ -62,10 +62,9 @@ test "an earlier pair of names and an earlier drop keep their shares, and their 
 test "an earlier pair gets no third, and one that's struck out can't be put back" {
   play_on_earlier_data((property, _, second) => {
     expect property.move_out("Maple 1") fails e and e.message.contains("already on the clock")
-    property.manager.send(Server.vacancies.strike_out(property.keys(second), "Entered twice"))
-    expect property.manager.send(
-      Server.vacancies.put_back(property.keys(second), :strike_out, "Oops")
-    ) fails e and e.message.contains("already on the clock")
+    property.strike_out(second)
+    expect property.put_back(second, :strike_out) fails e
+      and e.message.contains("already on the clock")
   })
 }
 
@@ -74,8 +73,8 @@ test "either of an earlier pair can be moved in, renamed, given another rent or 
     id = copy each(first, second)
     was = Details { unit: property.olive.send(Server.vacancies.one(id)).unit, rent: 2_160 }
     match each(0..4) {
-      0 => property.olive.send(Server.vacancies.move_in(property.keys(id), Clock.now()))
-      1 => property.manager.send(Server.vacancies.strike_out(property.keys(id), "Entered twice"))
+      0 => property.move_in(id, Clock.now())
+      1 => property.strike_out(id)
       step => {
         wanted = if step == 2 {
           Details { ..was, unit: "Maple 7" }

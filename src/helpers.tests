@@ -9,6 +9,7 @@ import ../share/history { Job }
 import ../share/ledger { Keys, Ledger }
 import ../share/minutes { minute_of }
 import ../share/rent { Rent }
+import ../share/stop { Stop }
 import ../share/working_hours { Week, latest_week, round_the_clock }
 import ./account { signed_in }
 import ./contests { Statement }
@@ -139,6 +140,19 @@ pub fn Property.offer(self, id: Str, from: Side, to: Side) {
 pub fn Property.pass(self, id: Str, from: Side, to: Side) {
   @offer(id, from, to)
   @person(to).send(Server.keys.accept(@keys(id)))
+}
+
+// The office does this, unless someone else is named.
+pub fn Property.move_in(self, id: Str, at: Moment, by: TestClient? = none) {
+  (by else @olive).send(Server.vacancies.move_in(@keys(id), at))
+}
+
+pub fn Property.strike_out(self, id: Str) {
+  @manager.send(Server.vacancies.strike_out(@keys(id), "Entered twice"))
+}
+
+pub fn Property.put_back(self, id: Str, stop: Stop) {
+  @manager.send(Server.vacancies.put_back(@keys(id), stop, "A mix-up"))
 }
 
 // Says that the time from `from` to `to` was that side's.

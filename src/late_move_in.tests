@@ -1,7 +1,6 @@
-import server/scenarios { TestClient, wait }
+import server/scenarios { wait }
 import ./helpers { Property, new_property }
 import ./main { play }
-import ./vacancies
 
 with scenarios
 
@@ -13,22 +12,18 @@ fn being_painted(property: Property) -> Text {
   id
 }
 
-fn move_in(property: Property, person: TestClient, id: Str, ago: Duration) {
-  person.send(Server.vacancies.move_in(property.keys(id), Clock.now() - ago))
-}
-
 test "the office's move-in can't take away time that the manager has reassigned" {
   play(() => {
     property = new_property()
     id = being_painted(property)
     property.reassign(id, Clock.now() - 10h, Clock.now(), :cleaners)
     for ago in [30h, 10h, 1m] {
-      expect move_in(property, property.olive, id, ago) fails e
+      expect property.move_in(id, Clock.now() - ago) fails e
         and e.kind is :forbidden
         and e.message.contains("has been ruled on")
     }
 
-    move_in(property, property.olive, id, 0s)
+    property.move_in(id, Clock.now())
     expect property.shares(id) == [60, 1_200, 600]
   })
 }
@@ -39,9 +34,9 @@ test "nor time that she ruled should stay where it was" {
     id = being_painted(property)
     property.contest(id, Clock.now() - 2h, Clock.now(), :office)
     property.rule(id, 0, Clock.now() - 2h, Clock.now(), :painters)
-    expect move_in(property, property.olive, id, 1m) fails e
+    expect property.move_in(id, Clock.now() - 1m) fails e
       and e.message.contains("has been ruled on")
-    move_in(property, property.olive, id, 0s)
+    property.move_in(id, Clock.now())
     expect property.shares(id) == [60, 1_800, 0]
   })
 }
@@ -51,12 +46,12 @@ test "the office's move-in takes at most an hour from the crew that has the keys
     property = new_property()
     id = being_painted(property)
     for ago in [30h, 29h + 59m, 61m] {
-      expect move_in(property, property.olive, id, ago) fails e
+      expect property.move_in(id, Clock.now() - ago) fails e
         and e.kind is :forbidden
         and e.message.contains("over an hour")
     }
 
-    move_in(property, property.olive, id, 60m)
+    property.move_in(id, Clock.now() - 60m)
     expect property.shares(id) == [60, 1_740, 0]
   })
 }
@@ -67,7 +62,7 @@ test "the office can take off any amount of its own time" {
     id = being_painted(property)
     property.pass(id, :painters, :office)
     wait(48h)
-    move_in(property, property.olive, id, 48h)
+    property.move_in(id, Clock.now() - 48h)
     expect property.shares(id) == [60, 1_800, 0]
   })
 }
@@ -77,9 +72,9 @@ test "the manager may take away what she likes, and reopening brings it all back
     property = new_property()
     id = being_painted(property)
     property.reassign(id, Clock.now() - 10h, Clock.now(), :cleaners)
-    move_in(property, property.manager, id, 30h)
+    property.move_in(id, Clock.now() - 30h, by: property.manager)
     expect property.shares(id) == [60, 0, 0]
-    property.manager.send(Server.vacancies.put_back(property.keys(id), :move_in, "Wrong apartment"))
+    property.put_back(id, :move_in)
     expect property.shares(id) == [60, 1_200, 600]
   })
 }

@@ -3,7 +3,6 @@ import server/scenarios { wait }
 import ./helpers { Property, new_property }
 import ./keys
 import ./main { play }
-import ./vacancies
 
 with scenarios
 
@@ -43,8 +42,8 @@ test "a job stays once its crew was offered the keys, however that offer ended" 
       1 => property.pat.send(Server.keys.withdraw(property.keys(id)))
       2 => manager.send(Server.keys.recall(property.keys(id), "A leak"))
       else => {
-        manager.send(Server.vacancies.move_in(property.keys(id), Clock.now()))
-        manager.send(Server.vacancies.put_back(property.keys(id), :move_in, "Wrong apartment"))
+        property.move_in(id, Clock.now(), by: manager)
+        property.put_back(id, :move_in)
       }
     }
 

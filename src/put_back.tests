@@ -26,8 +26,8 @@ test "pressing Put it back again never undoes the move-in, whoever has put the v
     id = property.move_out("Maple 1")
     property.pass(id, :office, :painters)
     wait_until(1, "15:00")
-    property.olive.send(Server.vacancies.move_in(property.keys(id), Clock.now()))
-    property.manager.send(Server.vacancies.strike_out(property.keys(id), "Entered twice"))
+    property.move_in(id, Clock.now())
+    property.strike_out(id)
     wait_until(3, "15:00")
     tab = property.manager.open_tab("/apartments/{id}")
     open_the_form(tab, "Put back in the scores")
@@ -71,22 +71,16 @@ fn standing_of(property: Property, id: Str) -> Standing {
 // Puts the vacancy on the clock with the painters, and then takes it to `wanted`.
 fn bring_to(property: Property, id: Str, wanted: Standing) {
   manager = copy property.manager
-  while Stop.of(property.ledger(id).status) is some(stop) {
-    manager.send(Server.vacancies.put_back(property.keys(id), stop, "Because"))
-  }
+  while Stop.of(property.ledger(id).status) is some(stop) { property.put_back(id, stop) }
 
   if standing_of(property, id) is :with_office { property.pass(id, :office, :painters) }
   if wanted is :with_office {
     manager.send(Server.keys.recall(property.keys(id), "Because"))
   }
 
-  if wanted is :moved_in | :struck_out_when_let {
-    manager.send(Server.vacancies.move_in(property.keys(id), Clock.now()))
-  }
+  if wanted is :moved_in | :struck_out_when_let { property.move_in(id, Clock.now(), by: manager) }
 
-  if wanted is :struck_out | :struck_out_when_let {
-    manager.send(Server.vacancies.strike_out(property.keys(id), "Because"))
-  }
+  if wanted is :struck_out | :struck_out_when_let { property.strike_out(id) }
 }
 
 // Each form, by how the vacancy stood when it was opened.
@@ -202,7 +196,7 @@ test "putting a vacancy back on the clock names each crew that will be charged, 
     wait_until(1, "15:00")
     property.pass(id, :painters, :cleaners)
     wait_until(1, "19:58")
-    property.manager.send(Server.vacancies.move_in(property.keys(id), in_march(1, "12:00")))
+    property.move_in(id, in_march(1, "12:00"), by: property.manager)
     tab = property.manager.open_tab("/apartments/{id}")
     open_the_form(tab, "Put back on the clock")
     expect forecast(tab).contains("Painters 3h, Cleaners 4h 58m.")
@@ -245,9 +239,9 @@ test "the form's hours are just those that each side gains, wherever the clock w
     if is_reassigned { property.reassign(id, at_hour(14), at_hour(18), :office) }
 
     if moved_in is some(hour) {
-      manager.send(Server.vacancies.move_in(property.keys(id), in_march(1, "{hour}:00")))
+      property.move_in(id, in_march(1, "{hour}:00"), by: manager)
     } else {
-      manager.send(Server.vacancies.strike_out(property.keys(id), "A mistake"))
+      property.strike_out(id)
     }
 
     // A vacancy that's struck out counts for nothing.

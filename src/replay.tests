@@ -22,16 +22,12 @@ fn wind_to(wall: BrowserTab, after: Duration, reads: Str) {
 fn strips(wall: BrowserTab) -> List<Text> { wall.texts(css(".strips a, .length, .lost")) }
 fn totals(wall: BrowserTab) -> Text { wall.texts(css(".totals dt, .totals dd")).join(" ") }
 
-fn move_in(property: Property, id: Str, at: Moment) {
-  property.manager.send(Server.vacancies.move_in(property.keys(id), at))
-}
-
 test "a forgotten move-in and the next move-out never show an apartment as empty twice" {
   play(() => {
     property = new_property()
     id = property.move_out("Maple 1")
     wait_until(4, "10:00")
-    property.olive.send(Server.vacancies.move_in(property.keys(id), in_march(1, "17:00")))
+    property.move_in(id, in_march(1, "17:00"))
     _ = property.move_out("Maple 1", ago: 24h)
 
     wall = property.manager.open_tab("/wall")
@@ -86,7 +82,7 @@ test "a move-in that's recorded in the next season is in the replay of its own" 
     wait_until(2, "08:00")
     property.manager.send(Server.seasons.begin("Spring"))
     wait_until(2, "15:00")
-    property.olive.send(Server.vacancies.move_in(property.keys(maple), in_march(1, "17:00")))
+    property.move_in(maple, in_march(1, "17:00"))
 
     wall = property.manager.open_tab("/wall")
     wind_to(wall, 4h, "Mar 2, 12:00 PM")
@@ -109,9 +105,9 @@ test "a move-in that was undone doesn't stop a replay" {
     wait_until(1, "15:00")
     property.pass(id, :painters, :cleaners)
     wait_until(1, "20:00")
-    move_in(property, id, in_march(1, "12:00"))
+    property.move_in(id, in_march(1, "12:00"), by: property.manager)
     wait(each(0s, 30m))
-    property.manager.send(Server.vacancies.put_back(property.keys(id), :move_in, "A mix-up"))
+    property.put_back(id, :move_in)
     wait_until(1, "21:00")
 
     wall = property.manager.open_tab("/wall")
@@ -129,7 +125,7 @@ test "a replay has no waiting offer from the date of the move-in, and tells of t
     id = property.move_out("Maple 1")
     property.offer(id, :office, :painters)
     wait_until(1, "20:00")
-    move_in(property, id, in_march(1, "13:00"))
+    property.move_in(id, in_march(1, "13:00"), by: property.manager)
 
     wall = property.manager.open_tab("/wall")
     wind_to(wall, 179m, "Mar 1, 12:59 PM")
@@ -148,13 +144,13 @@ test "a replay runs on through a stop that was undone, but not the offer that it
     property.offer(id, :office, :painters)
     wait_until(1, "15:00")
     if stop is :move_in {
-      move_in(property, id, in_march(1, "11:00"))
+      property.move_in(id, in_march(1, "11:00"), by: property.manager)
     } else {
-      property.manager.send(Server.vacancies.strike_out(property.keys(id), "A mistake"))
+      property.strike_out(id)
     }
 
     wait_until(1, "17:00")
-    property.manager.send(Server.vacancies.put_back(property.keys(id), stop, "A mix-up"))
+    property.put_back(id, stop)
     wait(1h)
 
     wall = property.manager.open_tab("/wall")
@@ -177,7 +173,7 @@ test "a replay stripes only the contested time that's still in the vacancy" {
     wait_until(1, "16:00")
     property.pat.send(Server.contests.drop(id, 0))
     property.correct_move_out(id, in_march(1, "08:00"), by: property.manager)
-    move_in(property, id, in_march(1, "12:00"))
+    property.move_in(id, in_march(1, "12:00"), by: property.manager)
 
     wall = property.manager.open_tab("/wall")
     wind_to(wall, 7h, "Mar 1, 3:00 PM")
@@ -257,7 +253,7 @@ fn keep_books_badly(property: Property, seed: u32, last_hour: Int) -> List<Stay>
   }
 
   oak = property.move_out("Oak 2", ago: 1h * (last_hour - 8))
-  move_in(property, oak, at_hour(9))
+  property.move_in(oak, at_hour(9), by: property.manager)
   stays + [Stay { id: oak, moved_out: 8, moved_in: 9 }]
 }
 

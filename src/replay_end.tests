@@ -4,7 +4,6 @@ import server/scenarios { wait }
 import ./helpers { new_property, wait_until }
 import ./main { play }
 import ./seasons
-import ./vacancies
 
 with scenarios, test_tabs
 
@@ -57,7 +56,7 @@ test "whatever was last done to a replay, the wall stays there for five minutes 
       :end => wall.click("End replay")
 
       // That leaves nothing to replay, and so no slider or buttons.
-      :strike_out => property.manager.send(Server.vacancies.strike_out(property.keys(id), "Oops"))
+      :strike_out => property.strike_out(id)
     }
 
     left = match step {

@@ -2,7 +2,6 @@ import test_tabs { css }
 import server/scenarios { wait }
 import ./helpers { new_property }
 import ./main { play }
-import ./vacancies
 
 with scenarios
 
@@ -10,10 +9,10 @@ test "a season's board has the apartments that were empty during it" {
   play(() => {
     property = new_property()
     (manager, let_early) = (copy property.manager, property.move_out("Oak 2"))
-    manager.send(Server.vacancies.strike_out(property.keys(property.move_out("Typo")), "Oops"))
+    property.strike_out(property.move_out("Typo"))
     _ = property.move_out("Maple 1")
     wait(1h)
-    manager.send(Server.vacancies.move_in(property.keys(let_early), Clock.now()))
+    property.move_in(let_early, Clock.now(), by: manager)
     wait(1h)
     expect property.olive.send(Server.seasons.begin("Spring")) fails e and e.kind is :forbidden
     manager.send(Server.seasons.begin("Spring"))

@@ -94,9 +94,8 @@ test "only the manager dates a move-in before a handoff, and nobody before the m
     property = new_property()
     id = property.move_out("Maple 1", ago: 5h)
     property.pass(id, :office, :painters)
-    expect property.manager.send(
-      Server.vacancies.move_in(property.keys(id), Clock.now() - 6h)
-    ) fails e and e.message == "The move-in has to be between the move-out and now."
+    expect property.move_in(id, Clock.now() - 6h, by: property.manager) fails e
+      and e.message == "The move-in has to be between the move-out and now."
 
     backdated = Server.vacancies.move_in(property.keys(id), Clock.now() - 2h)
     expect property.olive.send(backdated) fails e and e.message.contains("only the manager")
@@ -109,7 +108,7 @@ test "an apartment's next vacancy can't overlap its last, unless that's struck o
   play(() => {
     property = new_property()
     first = property.move_out("Maple 1", ago: 5h)
-    property.olive.send(Server.vacancies.move_in(property.keys(first), Clock.now() - 2h))
+    property.move_in(first, Clock.now() - 2h)
     expect property.move_out("Maple 1", ago: 3h) fails e
       and e.message.contains("already on the clock")
     second = property.move_out("Maple 1", ago: 2h)
@@ -144,12 +143,10 @@ test "a vacancy can't be reopened over a later one whose name is spaced differen
     property = new_property()
     first = property.move_out("Maple 1")
     wait(1h)
-    property.olive.send(Server.vacancies.move_in(property.keys(first), Clock.now()))
+    property.move_in(first, Clock.now())
     wait(1h)
     _ = property.move_out("Maple  1")
-    expect property.manager.send(
-      Server.vacancies.put_back(property.keys(first), :move_in, "A mix-up")
-    ) fails e and e.message.contains("already on the clock")
+    expect property.put_back(first, :move_in) fails e and e.message.contains("already on the clock")
   })
 }
 
@@ -159,14 +156,12 @@ test "a finished vacancy that's struck out comes back as it was, even if there's
     id = property.move_out("Maple 1", ago: 1h)
     property.pass(id, :office, :painters)
     wait(5h)
-    property.olive.send(Server.vacancies.move_in(property.keys(id), Clock.now()))
+    property.move_in(id, Clock.now())
     wait(100h)
     if each(false, true) { _ = property.move_out("Maple 1") }
 
-    property.manager.send(Server.vacancies.strike_out(property.keys(id), "Entered twice"))
-    property.manager.send(
-      Server.vacancies.put_back(property.keys(id), :strike_out_when_let, "It was the other one")
-    )
+    property.strike_out(id)
+    property.put_back(id, :strike_out_when_let)
     expect property.shares(id) == [60, 300, 0]
   })
 }
@@ -202,7 +197,7 @@ test "the list has each vacancy's length, and its lost rent for all but a crew" 
   play(() => {
     property = new_property()
     let_again = property.move_out("Oak 2", ago: 50h)
-    property.olive.send(Server.vacancies.move_in(property.keys(let_again), Clock.now() - 20h))
+    property.move_in(let_again, Clock.now() - 20h)
     _ = property.move_out("Maple 1", ago: 5h)
     expect rows(property.olive.open_tab("/apartments"), "table") == [
       "Maple 1 | Empty | Mar 1, 2027, 5:00 AM | 5h | $15",

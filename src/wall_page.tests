@@ -4,7 +4,6 @@ import server/scenarios { wait }
 import ./helpers { Property, new_property }
 import ./main { play }
 import ./seasons
-import ./vacancies
 
 with scenarios, test_tabs
 
@@ -18,7 +17,7 @@ fn two_turnovers() -> Property {
   wait(12h)
   property.pass(oak, :painters, :cleaners)
   wait(3h)
-  property.olive.send(Server.vacancies.move_in(property.keys(oak), Clock.now()))
+  property.move_in(oak, Clock.now())
 
   wait(3h)
   maple = property.move_out("Maple 1", ago: 5h, rent: 1_440)
@@ -123,9 +122,7 @@ fn busy_season() -> Property {
   for id in let_again { property.pass(id, :painters, :cleaners) }
   for id in stuck[..39] { property.offer(id, :painters, :cleaners) }
   wait(3h)
-  for id in let_again {
-    property.olive.send(Server.vacancies.move_in(property.keys(id), Clock.now()))
-  }
+  for id in let_again { property.move_in(id, Clock.now()) }
 
   property
 }
