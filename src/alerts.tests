@@ -1,18 +1,11 @@
 import test_tabs { css }
-import server/scenarios { Checkpoint, checkpoint, kill, last_as_reply, start, wait }
-import ./helpers { new_property }
+import server/scenarios { checkpoint, kill, last_as_reply, start, wait }
+import ./helpers { mail_counts, new_property }
 import ./keys
 import ./main { play }
 import ./people { invited }
 
 with scenarios
-
-// How many mails the manager, the office, the painter and the cleaner have each had.
-pub fn mail_counts(since: Checkpoint) -> List<Int> {
-  ["manager", "olive", "pat", "cleo"].map(
-    name => Int(since.outgoing_calls("MAIL {name}@example.com").size)
-  )
-}
 
 test "the receiver hears of an offer, and with the manager hears once that it's overdue" {
   play(() => {

@@ -4,9 +4,10 @@ import server/scenarios { wait }
 import ../share/crew { Profile }
 import ../share/history { Job }
 import ./crews
-import ./helpers { Property, new_property, rows }
+import ./helpers { Property, new_property }
 import ./main { play }
 import ./plans
+import ./screen_helpers { figures, open_form, open_with_reason, rows }
 import ./vacancies { Details }
 
 with scenarios, test_tabs
@@ -81,7 +82,7 @@ test "the shares on the screen add up however many jobs there are, even as one i
       expect tab.texts(css(".shares .holder")) == crews_first + ["Office"]
       expect tab.texts(css(".shares tbody tr > :nth-child(3)")).filter(it => it != "0m") == ["5h"]
       expect tab.texts(css(".shares tbody tr > :nth-child(5)")).filter(it => it != "$0") == ["$15"]
-      expect tab.texts(css(".stats dt + dd"))[..2] == ["5h", "$15"]
+      expect figures(tab) == ["5h", "$15"]
     }
   })
 }
@@ -111,8 +112,7 @@ test "the office corrects a rent, changes the plan and records the move-in" {
     tab.click("Change the job for Painters")
     expect not tab.is_visible("Change the allowance")
     tab.click("Drop this job")
-    tab.click("More")
-    tab.click("Add a job")
+    open_form(tab, "Add a job")
     tab.type("Allowance, in working hours", "3")
     tab.click("Add job")
     expect rows(tab, ".shares")[1] == "Painters Paint | 3h | 0m | 0m | $0 | Not started"
@@ -144,9 +144,7 @@ test "the manager raises an allowance, recalls the keys, and strikes out a vacan
       ("Strike out as a mistake", "Strike out"),
       ("Put back on the clock", "Restart the clock"),
     ] {
-      tab.click("More")
-      tab.click(item)
-      tab.type("Reason", "A mix-up")
+      open_with_reason(tab, item)
       tab.click(button)
     }
 
@@ -170,9 +168,7 @@ test "the manager puts a finished vacancy back in the scores, and then back on t
       ("Put back in the scores", "Put it back", "The manager put this vacancy back", "7h"),
       ("Put back on the clock", "Restart the clock", "The manager restarted the clock", "9h"),
     ] {
-      tab.click("More")
-      tab.click(item)
-      tab.type("Reason", "A mix-up")
+      open_with_reason(tab, item)
       tab.click(button)
       expect tab.texts(css(".history p"))[0] == news and tab.texts(css(".stats dd"))[0] == length
     }

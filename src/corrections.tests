@@ -3,25 +3,14 @@ import calls { Seen }
 import tasks
 import server/scenarios { checkpoint, kill, start, wait }
 import ../share/minutes { minute_of }
-import ./alerts { mail_counts }
 import ./contests
-import ./helpers { Property, in_march, new_property, wait_until }
+import ./helpers { in_march, mail_counts, new_property, painted_on_tuesday, wait_until }
 import ./keys
 import ./main { play }
 import ./people { invited }
 import ./vacancies
 
 with scenarios
-
-// The tenant moved out on Tuesday at 9:00, and the painters got the keys at 12:00. It's now 15:00.
-pub fn being_painted(property: Property) -> Text {
-  wait_until(2, "09:00")
-  id = property.move_out("Maple 1")
-  wait_until(2, "12:00")
-  property.pass(id, :office, :painters)
-  wait_until(2, "15:00")
-  id
-}
 
 test "a correction mails nobody, and an offer goes on waiting and is overdue once, on time" {
   to = each("07:00", "09:30")
@@ -50,7 +39,7 @@ test "a correction mails nobody, and an offer goes on waiting and is overdue onc
 test "a crew member and a wall display are refused a correction" {
   play(() => {
     property = new_property()
-    id = being_painted(property)
+    id = painted_on_tuesday(property)
     for outsider in [copy property.pat, invited("wall", :display).0] {
       expect property.correct_move_out(id, in_march(2, "08:00"), by: outsider) fails e
         and e.kind is :forbidden
@@ -63,7 +52,7 @@ test "a crew member and a wall display are refused a correction" {
 test "a move-out can go as late as the first acceptance, and no later even for the manager" {
   play(() => {
     property = new_property()
-    id = being_painted(property)
+    id = painted_on_tuesday(property)
     property.pass(id, :painters, :office)
     wait(1h)
     for person in [copy property.olive, copy property.manager] {
@@ -97,7 +86,7 @@ test "a move-out can go as late as the move-in, and as early as the apartment's 
 test "only the manager takes off or brings back time that she has ruled on" {
   play(() => {
     property = new_property()
-    (id, manager) = (being_painted(property), copy property.manager)
+    (id, manager) = (painted_on_tuesday(property), copy property.manager)
     property.reassign(id, in_march(2, "10:00"), in_march(2, "11:00"), :cleaners)
     expect property.correct_move_out(id, in_march(2, "10:01")) fails e
       and e.kind is :forbidden
@@ -119,7 +108,7 @@ test "only the manager takes off or brings back time that she has ruled on" {
 test "nobody takes off time that's contested, until the manager has ruled" {
   play(() => {
     property = new_property()
-    (id, manager) = (being_painted(property), copy property.manager)
+    (id, manager) = (painted_on_tuesday(property), copy property.manager)
     property.reassign(id, in_march(2, "10:00"), in_march(2, "11:00"), :cleaners)
     plea = property.statement(in_march(2, "10:00"), in_march(2, "11:00"), :office)
     property.cleo.send(Server.contests.raise(id, plea))
@@ -138,7 +127,7 @@ test "nobody takes off time that's contested, until the manager has ruled" {
 test "a reassignment and a move-in go by the corrected move-out" {
   play(() => {
     property = new_property()
-    (id, manager) = (being_painted(property), copy property.manager)
+    (id, manager) = (painted_on_tuesday(property), copy property.manager)
     property.correct_move_out(id, in_march(2, "10:30"))
     expect property.reassign(id, in_march(2, "10:00"), in_march(2, "11:00"), :cleaners) fails e
       and e.message == "The apartment wasn't empty for all of that time."
@@ -154,7 +143,7 @@ test "a reassignment and a move-in go by the corrected move-out" {
 test "when two people correct a move-out at once, one is refused, and the other's lasts" {
   play(() => {
     property = new_property()
-    (id, seen) = (being_painted(property), Seen.of(minute_of(in_march(2, "09:00"))))
+    (id, seen) = (painted_on_tuesday(property), Seen.of(minute_of(in_march(2, "09:00"))))
     clerks = [copy property.olive, copy property.manager]
     times = [in_march(2, "07:00"), in_march(2, "08:00")]
     replies = tasks.map_index(2, i => {

@@ -1,42 +1,23 @@
 // Correcting a move-out's time on the apartment's screen, and the figures that follow it.
-import test_tabs { BrowserTab, css }
+import test_tabs { css }
 import server/scenarios { wait }
-import ./corrections { being_painted }
-import ./helpers { in_march, new_property, rows, wait_until }
+import ./helpers { in_march, new_property, painted_on_tuesday, wait_until }
 import ./main { play }
 import ./people { invited }
+import ./screen_helpers { figures, lost_this_season, open_form, rows, send_correction, strips }
 import ./seasons
 
 with scenarios, test_tabs
 
-fn open_the_form(tab: BrowserTab) {
-  tab.click("More")
-  tab.click("Correct the move-out time")
-}
-
-fn send_the_form(tab: BrowserTab, time: Str, reason: Str = "The keys were in the drop box") {
-  tab.type("Moved out", time)
-  tab.type("Reason", reason)
-  tab.click("Save")
-}
-
-pub fn correct_by_form(tab: BrowserTab, time: Str, reason: Str = "The keys were in the drop box") {
-  open_the_form(tab)
-  send_the_form(tab, time, reason: reason)
-}
-
-// The time empty and the rent lost.
-pub fn figures(tab: BrowserTab) -> List<Text> { tab.texts(css(".stats dt + dd"))[..2] }
-
 test "an earlier move-out adds to the office's share, and a painter sees why" {
   play(() => {
     property = new_property()
-    id = being_painted(property)
+    id = painted_on_tuesday(property)
     tab = property.olive.open_tab("/apartments/{id}")
     expect figures(tab) == ["6h", "$18"]
-    open_the_form(tab)
+    open_form(tab, "Correct the move-out time")
     expect tab.value("Moved out") == "2027-03-02T09:00"
-    send_the_form(tab, "2027-03-01T18:00")
+    send_correction(tab, "2027-03-01T18:00")
     expect figures(tab) == ["21h", "$63"] and tab.is_visible("Empty since Mar 1, 6:00 PM")
     expect rows(tab, ".shares") == [
       "Painters Paint | 10h | 3h | 3h | $9 | 7h left",
@@ -46,7 +27,7 @@ test "an earlier move-out adds to the office's share, and a painter sees why" {
 
     expect tab.attribute(css(".stretch.color-pink"), "style")
       == "inset-inline-start: 85.71%; width: 14.28%;"
-    open_the_form(tab)
+    open_form(tab, "Correct the move-out time")
     expect tab.value("Moved out") == "2027-03-01T18:00" and tab.value("Reason") == ""
 
     phone = property.pat.open_tab("/apartments/{id}")
@@ -70,10 +51,11 @@ test "a later move-out shortens the vacancy, on a wall that's already open too" 
     wait_until(2, "10:00")
     (tab, wall) = (property.olive.open_tab("/apartments/{id}"), property.manager.open_tab("/wall"))
     expect figures(tab) == ["26h", "$78"]
-    correct_by_form(tab, "2027-03-02T08:00")
+    open_form(tab, "Correct the move-out time")
+    send_correction(tab, "2027-03-02T08:00")
     expect figures(tab) == ["2h", "$6"] and tab.is_visible("since Mar 2, 8:00 AM")
     wait(2s)
-    expect wall.texts(css(".strips a, .length, .lost")) == ["Maple 1", "2h", "$6"]
+    expect strips(wall) == ["Maple 1", "2h", "$6"]
     expect wall.attribute(css(".strip"), "aria-label") == "Office 2h"
   })
 }
@@ -81,7 +63,7 @@ test "a later move-out shortens the vacancy, on a wall that's already open too" 
 test "the manager corrects a move-out again after the move-in" {
   play(() => {
     property = new_property()
-    id = being_painted(property)
+    id = painted_on_tuesday(property)
     property.correct_move_out(id, in_march(1, "18:00"))
     wait_until(2, "20:00")
     property.pass(id, :painters, :office)
@@ -90,7 +72,8 @@ test "the manager corrects a move-out again after the move-in" {
     wait_until(4, "09:00")
 
     tab = property.manager.open_tab("/apartments/{id}")
-    correct_by_form(tab, "2027-03-01T12:00", reason: "A neighbor saw the van")
+    open_form(tab, "Correct the move-out time")
+    send_correction(tab, "2027-03-01T12:00", reason: "A neighbor saw the van")
     expect figures(tab) == ["48h", "$144"]
     expect rows(tab, ".shares") == [
       "Painters Paint | 10h | 8h | 8h | $24 | 2h to spare",
@@ -113,7 +96,7 @@ test "the manager corrects a move-out again after the move-in" {
 test "a crew member and a wall display aren't offered a correction" {
   play(() => {
     property = new_property()
-    id = being_painted(property)
+    id = painted_on_tuesday(property)
     for outsider in [copy property.pat, invited("wall", :display).0] {
       tab = outsider.open_tab("/apartments/{id}")
       expect tab.is_visible("Empty since Mar 2, 9:00 AM") and not tab.is_visible("More")
@@ -127,9 +110,9 @@ test "the form says why a correction is refused, and nothing changes" {
     property = new_property()
     last = property.move_out("Maple 1", ago: 5h)
     property.move_in(last, Clock.now())
-    id = being_painted(property)
+    id = painted_on_tuesday(property)
     (tab, before) = (property.olive.open_tab("/apartments/{id}"), property.ledger(id))
-    open_the_form(tab)
+    open_form(tab, "Correct the move-out time")
     for (time, reason, why) in [
       ("2027-03-01T18:00", "  ", "Give a reason, in up to 300 characters."),
       ("2027-03-03T09:00", "A typo", "That's in the future."),
@@ -138,13 +121,13 @@ test "the form says why a correction is refused, and nothing changes" {
       ("2027-03-02T12:01", "A typo", "A crew had accepted the keys before that"),
       ("2027-03-01T09:59", "A typo", "That apartment is already on the clock"),
     ] {
-      send_the_form(tab, time, reason: reason)
+      send_correction(tab, time, reason: reason)
       expect tab.texts(css("dialog form"))[0].contains(why) and property.ledger(id) == before
     }
 
     property.strike_out(id)
     wait(2s)
-    send_the_form(tab, "2027-03-01T18:00")
+    send_correction(tab, "2027-03-01T18:00")
     expect tab.texts(css("dialog form"))[0].contains("This vacancy was struck out as a mistake.")
     expect property.ledger(id).moved_out == before.moved_out
     tab.click("Cancel")
@@ -156,9 +139,9 @@ test "the form says why a correction is refused, and nothing changes" {
 test "a form that was open during someone else's correction stops once, and keeps what was typed" {
   play(() => {
     property = new_property()
-    id = being_painted(property)
+    id = painted_on_tuesday(property)
     tab = property.olive.open_tab("/apartments/{id}")
-    open_the_form(tab)
+    open_form(tab, "Correct the move-out time")
     tab.type("Moved out", "2027-03-01T18:00")
     tab.type("Reason", "A typo")
     property.correct_move_out(id, in_march(2, "08:00"), by: property.manager)
@@ -174,15 +157,12 @@ test "a form that was open during someone else's correction stops once, and keep
 
 // ## Seasons and replay
 
-fn strips(wall: BrowserTab) -> List<Text> { wall.texts(css(".strips a, .length, .lost")) }
-fn lost_this_season(wall: BrowserTab) -> Text? { wall.texts(css(".totals dd")).last() }
-
 test "an earlier move-out puts a vacancy on the last season's wall" {
   play(() => {
     property = new_property()
     wait_until(2, "08:00")
     property.manager.send(Server.seasons.begin("Spring"))
-    id = being_painted(property)
+    id = painted_on_tuesday(property)
     wall = property.manager.open_tab("/wall?season=0")
     expect wall.is_visible("No apartment has been empty this season.")
 
@@ -214,7 +194,7 @@ test "a later move-out takes a vacancy off the last season's wall, and out of it
 test "a replay tells of a correction when it was recorded, and its figures don't jump then" {
   play(() => {
     property = new_property()
-    property.correct_move_out(being_painted(property), in_march(1, "18:00"))
+    property.correct_move_out(painted_on_tuesday(property), in_march(1, "18:00"))
     wait(1h)
     wall = property.manager.open_tab("/wall")
     for (position, time, news, length, lost) in [

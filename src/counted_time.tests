@@ -1,25 +1,17 @@
 // Scores on working hours, as the screens show them. The figures were worked out by hand.
-import test_tabs { BrowserTab, css }
+import test_tabs { css }
 import server/scenarios { wait }
 import ../share/calendar { open_between, usual_week }
 import ../share/working_hours { Week }
-import ./account
-import ./helpers { Property, in_march, march, new_property, rows, wait_until, working_property }
+import ./helpers {
+  Property, in_march, new_property, painted_on_friday, wait_until, working_property,
+}
 import ./keys
 import ./main { play }
+import ./screen_helpers { ranking_shown, rows, shares_shown, tab_in }
 import ./seasons
 
 with scenarios, test_tabs
-
-// The painters take Maple 1 on Friday the 5th at 8:00, and offer it to the cleaners at `offered`.
-pub fn painted_on_friday(property: Property, offered: Str = "16:00") -> Text {
-  wait_until(5, "08:00")
-  id = property.move_out("Maple 1")
-  property.pass(id, :office, :painters)
-  wait_until(5, offered)
-  property.offer(id, :painters, :cleaners)
-  id
-}
 
 // The cleaners then take it on Monday at 8:00, and a tenant moves in at 11:00.
 fn let_on_monday(property: Property) -> Text {
@@ -29,21 +21,6 @@ fn let_on_monday(property: Property) -> Text {
   wait_until(8, "11:00")
   property.move_in(id, Clock.now())
   id
-}
-
-// These two close their tabs, since an open one makes a long wait slow.
-pub fn shares_shown(property: Property, id: Str) -> List<Text> {
-  tab = property.manager.open_tab("/apartments/{id}")
-  found = rows(tab, ".shares")
-  tab.close()
-  found
-}
-
-pub fn ranking_shown(property: Property) -> List<Text> {
-  wall = property.manager.open_tab("/wall")
-  found = wall.texts(css(".ranking li"))
-  wall.close()
-  found
 }
 
 test "a weekend is charged and loses rent, but doesn't count against an allowance" {
@@ -157,15 +134,6 @@ test "a weekend on which the clocks go forward is an hour shorter, on any device
       expect rows(tab, ".shares")[0] == "Painters Paint | 10h | {expected}"
     }
   })
-}
-
-// Signs Pat in on a device that's set to that zone.
-pub fn tab_in(zone: Str, address: Str) -> BrowserTab {
-  tab = test_tabs.open_blank_tab(browser: zone)
-  tab.set_time_zone(zone)
-  tab.visit(address)
-  account.sign_in_by_form(tab, "pat", "a-password")
-  tab
 }
 
 test "work that's done on a Saturday counts as no time, and the office's share is by the clock" {

@@ -1,8 +1,8 @@
-// A small property for scenes to start from.
+// A small property for scenes to start from, and what its people do. screen_helpers.tests has the
+// helpers for its page.
 import calls { Edit, Seen }
-import test_tabs { BrowserTab, css }
 import time { Date }
-import server/scenarios { TestClient, wait }
+import server/scenarios { Checkpoint, TestClient, wait }
 import ../share/calendar { usual_week }
 import ../share/crew { Holder, Profile }
 import ../share/history { Job }
@@ -173,11 +173,31 @@ pub fn Property.reassign(self, id: Str, from: Moment, to: Moment, whose: Side) {
   @manager.send(Server.contests.reassign(id, @statement(from, to, whose)))
 }
 
-// Reads a table's rows, leaving out the empty cells.
-pub fn rows(tab: BrowserTab, table: Str) -> List<Text> {
-  List.filled_by(tab.count(css("{table} tbody tr")), i => {
-    tab.texts(css("{table} tbody tr:nth-child({i + 1}) > *"))
-      .filter(it => not it.is_blank())
-      .join(" | ")
-  })
+// How many mails the manager, the office, the painter and the cleaner have each had.
+pub fn mail_counts(since: Checkpoint) -> List<Int> {
+  ["manager", "olive", "pat", "cleo"].map(
+    name => Int(since.outgoing_calls("MAIL {name}@example.com").size)
+  )
+}
+
+// ## Vacancies that several files start from
+
+// The tenant moved out on Tuesday at 9:00, and the painters got the keys at 12:00. It's now 15:00.
+pub fn painted_on_tuesday(property: Property) -> Text {
+  wait_until(2, "09:00")
+  id = property.move_out("Maple 1")
+  wait_until(2, "12:00")
+  property.pass(id, :office, :painters)
+  wait_until(2, "15:00")
+  id
+}
+
+// The painters take Maple 1 on Friday the 5th at 8:00, and offer it to the cleaners at `offered`.
+pub fn painted_on_friday(property: Property, offered: Str = "16:00") -> Text {
+  wait_until(5, "08:00")
+  id = property.move_out("Maple 1")
+  property.pass(id, :office, :painters)
+  wait_until(5, offered)
+  property.offer(id, :painters, :cleaners)
+  id
 }

@@ -1,10 +1,11 @@
 // The screen for the working hours.
 import test_tabs { css }
 import server/scenarios { wait }
-import ./helpers { march, new_property, rows, wait_until, working_property }
+import ./helpers { march, new_property, wait_until, working_property }
 import ./hours
 import ./main { play }
 import ./people { invited }
+import ./screen_helpers { rows }
 
 with scenarios, test_tabs
 

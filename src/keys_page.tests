@@ -1,10 +1,10 @@
 // Crews passing keys on from their phones.
 import test_tabs { css }
 import server/scenarios { becomes_true, wait }
-import ./counted_time { painted_on_friday, tab_in }
-import ./helpers { march, new_property, wait_until, working_property }
+import ./helpers { march, new_property, painted_on_friday, wait_until, working_property }
 import ./hours
 import ./main { play }
+import ./screen_helpers { tab_in }
 
 with scenarios, test_tabs
 

@@ -1,5 +1,5 @@
 // An apartment's screen follows other people's changes, which mustn't disturb a form that's open.
-import test_tabs { BrowserTab }
+import test_tabs
 import server/scenarios { wait }
 import ../share/crew { Profile }
 import ../share/history { Job }

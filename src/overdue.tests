@@ -3,17 +3,17 @@ import calls { Edit }
 import random
 import test_tabs { css }
 import server/scenarios { Checkpoint, checkpoint, kill, start, wait }
-import ../share/calendar {
-  is_a_working_minute, loaded_zones, open_between, random_change, usual_week,
-}
+import ../share/calendar { is_a_working_minute, loaded_zones, open_between, random_change }
 import ../share/minutes { minute_of, moment_of }
 import ../share/working_hours { Change, Week }
-import ./alerts { mail_counts }
-import ./counted_time { painted_on_friday, shares_shown }
-import ./helpers { Property, in_march, march, new_property, wait_until, working_property }
+import ./alerts
+import ./helpers {
+  Property, in_march, mail_counts, march, painted_on_friday, wait_until, working_property,
+}
 import ./hours
 import ./keys
 import ./main { play }
+import ./screen_helpers { shares_shown }
 
 with scenarios, test_tabs
 

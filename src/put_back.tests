@@ -4,20 +4,14 @@ import test_server
 import test_tabs { BrowserTab, css }
 import server/scenarios { wait }
 import ../share/stop { Stop }
-import ./corrections_page { figures }
-import ./helpers { Property, at_hour, in_march, new_property, rows, wait_until }
+import ./helpers { Property, at_hour, in_march, new_property, wait_until }
 import ./keys
 import ./main { play }
 import ./people { invited }
+import ./screen_helpers { figures, open_with_reason, rows }
 import ./vacancies
 
 with scenarios, test_tabs
-
-fn open_the_form(tab: BrowserTab, item: Str) {
-  tab.click("More")
-  tab.click(item)
-  tab.type("Reason", "A mix-up")
-}
 
 test "pressing Put it back again never undoes the move-in, whoever has put the vacancy back" {
   is_alone = each(false, true)
@@ -30,7 +24,7 @@ test "pressing Put it back again never undoes the move-in, whoever has put the v
     property.strike_out(id)
     wait_until(3, "15:00")
     tab = property.manager.open_tab("/apartments/{id}")
-    open_the_form(tab, "Put back in the scores")
+    open_with_reason(tab, "Put back in the scores")
     if is_alone {
       tab.set_network(:lost_reply(test_server.every_time))
       tab.click("Put it back")
@@ -38,7 +32,7 @@ test "pressing Put it back again never undoes the move-in, whoever has put the v
       tab.set_network(:ok)
     } else {
       second_tab = invited("mona", :manager).0.open_tab("/apartments/{id}")
-      open_the_form(second_tab, "Put back in the scores")
+      open_with_reason(second_tab, "Put back in the scores")
       second_tab.click("Put it back")
     }
 
@@ -123,7 +117,7 @@ test "a form does what it said, or says why not and changes nothing, however the
       id = property.move_out(meanwhile.name)
       bring_to(property, id, form.opened_on)
       tab.visit("/apartments/{id}")
-      if form is :record { tab.click(form.item) } else { open_the_form(tab, form.item) }
+      if form is :record { tab.click(form.item) } else { open_with_reason(tab, form.item) }
 
       if not has_heard { tab.set_network(:offline) }
       bring_to(property, id, meanwhile)
@@ -198,7 +192,7 @@ test "putting a vacancy back on the clock names each crew that will be charged, 
     wait_until(1, "19:58")
     property.move_in(id, in_march(1, "12:00"), by: property.manager)
     tab = property.manager.open_tab("/apartments/{id}")
-    open_the_form(tab, "Put back on the clock")
+    open_with_reason(tab, "Put back on the clock")
     expect forecast(tab).contains("Painters 3h, Cleaners 4h 58m.")
 
     wait(2m + 1s)
@@ -248,7 +242,7 @@ test "the form's hours are just those that each side gains, wherever the clock w
     before = if moved_in is none { List.filled(3, 0) } else { property.shares(id) }
     wait_until(1, "20:00")
     tab = manager.open_tab("/apartments/{id}")
-    open_the_form(tab, "Put back on the clock")
+    open_with_reason(tab, "Put back on the clock")
     said = forecast(tab)
     tab.click("Restart the clock")
     after = property.shares(id)

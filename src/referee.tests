@@ -31,7 +31,7 @@ fn attempt(edit ledger: Ledger, at: Minute, side: Holder, event: Event) -> Text 
 fn offer(to: Holder) -> Event { :offered(to, "", 2) }
 
 // The painters have had the keys since minute 10.
-fn being_painted() -> Ledger {
+fn ledger_with_painters() -> Ledger {
   var ledger = new_ledger()
   expect attempt(edit ledger, 5, :office, offer(painters)) == "ok"
   expect attempt(edit ledger, 10, painters, :accepted) == "ok"
@@ -39,7 +39,7 @@ fn being_painted() -> Ledger {
 }
 
 test "the sender is charged until the receiver accepts" {
-  var ledger = being_painted()
+  var ledger = ledger_with_painters()
   expect attempt(edit ledger, 40, painters, offer(cleaners)) == "ok"
   expect ledger.shares(60).values() == [10, 50]
   expect attempt(edit ledger, 70, cleaners, :accepted) == "ok"
@@ -47,7 +47,7 @@ test "the sender is charged until the receiver accepts" {
 }
 
 test "keys that are sent back or withdrawn never left the sender" {
-  var ledger = being_painted()
+  var ledger = ledger_with_painters()
   (side, event) = each((cleaners, Event.sent_back("Wet paint")), (painters, Event.withdrawn))
   expect attempt(edit ledger, 40, painters, offer(cleaners)) == "ok"
   expect attempt(edit ledger, 50, side, event) == "ok"
@@ -56,7 +56,7 @@ test "keys that are sent back or withdrawn never left the sender" {
 }
 
 test "keys are offered once, by their holder, to someone else who has a job there" {
-  var ledger = being_painted()
+  var ledger = ledger_with_painters()
   expect attempt(edit ledger, 20, :office, offer(cleaners)) == "You don't have these keys."
   expect attempt(edit ledger, 20, painters, offer(painters)) == "You already have these keys."
   expect attempt(edit ledger, 20, painters, offer(:crew("roofers"))) == no_job
@@ -65,7 +65,7 @@ test "keys are offered once, by their holder, to someone else who has a job ther
 }
 
 test "a recall ends an offer, and starts the office's clock" {
-  var ledger = being_painted()
+  var ledger = ledger_with_painters()
   expect attempt(edit ledger, 20, painters, offer(cleaners)) == "ok"
   expect attempt(edit ledger, 30, :office, :recalled("Leak")) == "ok"
   expect ledger.handoff is none and ledger.shares(100).values() == [80, 20]
@@ -74,7 +74,7 @@ test "a recall ends an offer, and starts the office's clock" {
 }
 
 test "an older history, which reopened a struck-out vacancy, still has its clock running" {
-  var ledger = being_painted()
+  var ledger = ledger_with_painters()
   for event in [Event.moved_in(20), Event.voided("Oops"), Event.reopened("No mistake")] {
     ledger.apply(Entry { at: 30, by: "Manager", side: :office, event })
   }
@@ -83,7 +83,7 @@ test "an older history, which reopened a struck-out vacancy, still has its clock
 }
 
 test "if an older history dropped a crew that a contest names, its job can be added back" {
-  var ledger = being_painted()
+  var ledger = ledger_with_painters()
   plea = Attribution { span: Span { from: 10, to: 20 }, whose: cleaners, reason: "Their mess" }
   expect attempt(edit ledger, 30, painters, :contested(plea)) == "ok"
   ledger.apply(Entry { at: 40, by: "Olive", side: :office, event: :job_dropped("cleaners") })

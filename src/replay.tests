@@ -5,9 +5,9 @@ import test_tabs { BrowserTab, css }
 import server/scenarios { wait }
 import ../share/stop { Stop }
 import ./contests
-import ./corrections { being_painted }
-import ./helpers { Property, at_hour, in_march, new_property, wait_until }
+import ./helpers { Property, at_hour, in_march, new_property, painted_on_tuesday, wait_until }
 import ./main { play }
+import ./screen_helpers { strips, totals }
 import ./seasons
 import ./vacancies { Details }
 
@@ -18,9 +18,6 @@ fn wind_to(wall: BrowserTab, after: Duration, reads: Str) {
   wall.type("Time", "{after.ms() / 60_000}")
   expect wall.texts(css("hgroup p"))[0].starts_with("Replay {reads} ")
 }
-
-fn strips(wall: BrowserTab) -> List<Text> { wall.texts(css(".strips a, .length, .lost")) }
-fn totals(wall: BrowserTab) -> Text { wall.texts(css(".totals dt, .totals dd")).join(" ") }
 
 test "a forgotten move-in and the next move-out never show an apartment as empty twice" {
   play(() => {
@@ -62,7 +59,7 @@ test "a move-out that was typed a year early leaves no year in the replay" {
 test "a replay has a corrected move-out from its start, and each handoff when it was recorded" {
   play(() => {
     property = new_property()
-    property.correct_move_out(being_painted(property), in_march(1, "18:00"))
+    property.correct_move_out(painted_on_tuesday(property), in_march(1, "18:00"))
     wait(1h)
 
     wall = property.manager.open_tab("/wall")

@@ -3,13 +3,12 @@
 // - Oak 2 was empty from February 27 at 7:00 to February 28 at 13:00.
 // - Maple 1 has been empty since 4:00, and the manager gave the cleaners 7:00 to 8:30. The painters
 //   got the keys at 9:00, and offered them to the cleaners at once.
-import test_tabs { css }
+import test_tabs
 import server/scenarios { checkpoint, wait }
 import ./account { signed_in }
-import ./alerts { mail_counts }
-import ./corrections_page { correct_by_form, figures }
-import ./helpers { rows, wait_until }
+import ./helpers { mail_counts, wait_until }
 import ./main { play_on }
+import ./screen_helpers { figures, open_form, rows, send_correction, strips }
 
 with scenarios, test_tabs
 
@@ -29,8 +28,7 @@ test "data from before corrections has the same figures, and its offer is overdu
   set_time_limit(2m)
   play_on_uncorrected_data(() => {
     (tab, since) = (signed_in("olive").open_tab("/wall"), checkpoint())
-    expect tab.texts(css(".strips a, .length, .lost"))
-      == ["Maple 1", "6h", "$18", "Oak 2", "1d 6h", "$90"]
+    expect strips(tab) == ["Maple 1", "6h", "$18", "Oak 2", "1d 6h", "$90"]
 
     tab.click("Maple 1")
     expect rows(tab, ".shares") == [
@@ -56,7 +54,8 @@ test "its move-outs can be corrected, before the move-in or after" {
     ] {
       tab.visit("/wall")
       tab.click(unit)
-      correct_by_form(tab, time)
+      open_form(tab, "Correct the move-out time")
+      send_correction(tab, time)
       expect figures(tab) == [length, lost]
     }
 

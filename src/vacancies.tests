@@ -1,11 +1,12 @@
 import tasks
-import test_tabs { css, open_blank_tab }
+import test_tabs { open_blank_tab }
 import server/scenarios { kill, start, wait }
 import ./account { sign_in_by_form }
-import ./helpers { new_property, rows }
+import ./helpers { new_property }
 import ./keys
 import ./main { play }
 import ./people { invited }
+import ./screen_helpers { rows }
 
 with scenarios
 

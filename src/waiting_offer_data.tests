@@ -9,7 +9,7 @@ import server/scenarios { checkpoint, wait }
 import ../share/calendar { open_between }
 import ../share/working_hours { Week, round_the_clock }
 import ./account { signed_in }
-import ./alerts { mail_counts }
+import ./helpers { mail_counts }
 import ./hours
 import ./main { play_on }
 

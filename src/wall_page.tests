@@ -3,6 +3,7 @@ import test_tabs { css }
 import server/scenarios { wait }
 import ./helpers { Property, new_property }
 import ./main { play }
+import ./screen_helpers { strips }
 import ./seasons
 
 with scenarios, test_tabs
@@ -38,8 +39,7 @@ test "the wall ranks the crews, and shows each vacancy and what it has cost" {
       "Office 33% of empty time 9h, and not ranked",
     ]
     expect wall.attribute(css(".leader .gauge i"), "style") == "width: 50%;"
-    expect wall.texts(css(".strips a, .length, .lost"))
-      == ["Maple 1", "8h", "$16", "Oak 2", "19h", "$57"]
+    expect strips(wall) == ["Maple 1", "8h", "$16", "Oak 2", "19h", "$57"]
     expect wall.attribute(css(".running"), "style") == "inset-inline-start: 26.31%; width: 15.78%;"
     expect wall.texts(css(".overdue span")) == ["Maple 1 has waited 2h for Cleaners"]
 
@@ -99,7 +99,7 @@ test "a replay shows the wall as it was, and ends at the present" {
     wall.type("Time", "900")
     expect wall.texts(css("hgroup p"))
       == ["Replay Mar 1, 9:00 PM · Scores are in working hours Oak 2: Painters accepted the keys"]
-    expect wall.texts(css(".strips a, .length, .lost")) == ["Oak 2", "15h", "$45"]
+    expect strips(wall) == ["Oak 2", "15h", "$45"]
     expect wall.texts(css(".ranking .figure b")) == ["110%", "–", "27%"]
 
     wall.click("Replay")
