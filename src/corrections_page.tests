@@ -4,8 +4,7 @@ import server/scenarios { wait }
 import ./helpers { in_march, new_property, painted_on_tuesday, wait_until }
 import ./main { play }
 import ./people { invited }
-import ./screen_helpers { figures, lost_this_season, open_form, rows, send_correction, strips }
-import ./seasons
+import ./screen_helpers { figures, open_form, rows, send_correction, strips }
 
 with scenarios, test_tabs
 
@@ -152,60 +151,5 @@ test "a form that was open during someone else's correction stops once, and keep
       .contains("The history will show that it was Mar 2, 8:00 AM.")
     tab.click("Save")
     expect figures(tab) == ["21h", "$63"]
-  })
-}
-
-// ## Seasons and replay
-
-test "an earlier move-out puts a vacancy on the last season's wall" {
-  play(() => {
-    property = new_property()
-    wait_until(2, "08:00")
-    property.manager.send(Server.seasons.begin("Spring"))
-    id = painted_on_tuesday(property)
-    wall = property.manager.open_tab("/wall?season=0")
-    expect wall.is_visible("No apartment has been empty this season.")
-
-    property.correct_move_out(id, in_march(1, "18:00"))
-    wait(2s)
-    expect wall.texts(css(".strips a")) == ["Maple 1"] and lost_this_season(wall) == "$42"
-    wall.type("Season", "Spring")
-    expect strips(wall) == ["Maple 1", "21h", "$63"] and lost_this_season(wall) == "$21"
-  })
-}
-
-test "a later move-out takes a vacancy off the last season's wall, and out of its replay" {
-  play(() => {
-    property = new_property()
-    wait_until(2, "08:00")
-    property.manager.send(Server.seasons.begin("Spring"))
-    id = property.move_out("Maple 1", ago: 24h)
-    wait_until(2, "10:00")
-    wall = property.manager.open_tab("/wall?season=0")
-    expect lost_this_season(wall) == "$72"
-
-    property.correct_move_out(id, in_march(2, "08:00"))
-    wait(2s)
-    expect strips(wall).is_empty() and lost_this_season(wall) == "$0"
-    expect not wall.is_visible("Replay")
-  })
-}
-
-test "a replay tells of a correction when it was recorded, and its figures don't jump then" {
-  play(() => {
-    property = new_property()
-    property.correct_move_out(painted_on_tuesday(property), in_march(1, "18:00"))
-    wait(1h)
-    wall = property.manager.open_tab("/wall")
-    for (position, time, news, length, lost) in [
-      ("1200", "2:00 PM", "Painters accepted the keys", "20h", "$60"),
-      ("1259", "2:59 PM", "Painters accepted the keys", "20h 59m", "$63"),
-      ("1260", "3:00 PM", "The move-out was corrected", "21h", "$63"),
-    ] {
-      wall.type("Time", position)
-      expect wall.texts(css("hgroup p"))
-        == ["Replay Mar 2, {time} · Scores are in working hours Maple 1: {news}"]
-      expect strips(wall) == ["Maple 1", length, lost]
-    }
   })
 }

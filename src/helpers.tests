@@ -201,3 +201,24 @@ pub fn painted_on_friday(property: Property, offered: Str = "16:00") -> Text {
   property.offer(id, :painters, :cleaners)
   id
 }
+
+// Oak 2, at $3 an hour: office 4h, painters 12h, cleaners 3h, and then a move-in.
+// Maple 1, at $2 an hour: office 5h, painters 3h and counting. Its keys have been on offer for 2h.
+// This returns at 7:00 on March 2.
+pub fn two_turnovers() -> Property {
+  property = new_property()
+  oak = property.move_out("Oak 2", ago: 4h)
+  property.pass(oak, :office, :painters)
+  wait(12h)
+  property.pass(oak, :painters, :cleaners)
+  wait(3h)
+  property.move_in(oak, Clock.now())
+
+  wait(3h)
+  maple = property.move_out("Maple 1", ago: 5h, rent: 1_440)
+  property.pass(maple, :office, :painters)
+  wait(1h)
+  property.offer(maple, :painters, :cleaners)
+  wait(2h)
+  property
+}

@@ -1,11 +1,13 @@
-// The wall's replay, when move-outs and move-ins were recorded late, corrected or undone.
+// The wall's replay.
 import calls { Seen }
 import random
 import test_tabs { BrowserTab, css }
 import server/scenarios { wait }
 import ../share/stop { Stop }
 import ./contests
-import ./helpers { Property, at_hour, in_march, new_property, painted_on_tuesday, wait_until }
+import ./helpers {
+  Property, at_hour, in_march, new_property, painted_on_tuesday, two_turnovers, wait_until,
+}
 import ./main { play }
 import ./screen_helpers { strips, totals }
 import ./seasons
@@ -18,6 +20,24 @@ fn wind_to(wall: BrowserTab, after: Duration, reads: Str) {
   wall.type("Time", "{after.ms() / 60_000}")
   expect wall.texts(css("hgroup p"))[0].starts_with("Replay {reads} ")
 }
+
+test "a replay has the figures of the slider's minute, and plays on to the present" {
+  play(() => {
+    wall = two_turnovers().manager.open_tab("/wall")
+    wall.type("Time", "900")
+    expect wall.texts(css("hgroup p"))
+      == ["Replay Mar 1, 9:00 PM · Scores are in working hours Oak 2: Painters accepted the keys"]
+    expect strips(wall) == ["Oak 2", "15h", "$45"]
+    expect wall.texts(css(".ranking .figure b")) == ["110%", "–", "27%"]
+
+    wall.click("Replay")
+    wait(15s)
+    expect wall.texts(css(".lamp")) == ["Live"] and wall.is_disabled("End replay")
+    expect wall.texts(css(".strips a")) == ["Maple 1", "Oak 2"]
+  })
+}
+
+// ## Records that were late, corrected or undone
 
 test "a forgotten move-in and the next move-out never show an apartment as empty twice" {
   play(() => {
@@ -69,6 +89,25 @@ test "a replay has a corrected move-out from its start, and each handoff when it
     wind_to(wall, 20h, "Mar 2, 2:00 PM")
     expect strips(wall) == ["Maple 1", "20h", "$60"]
     expect wall.texts(css(".whose .holder")) == ["Painters"]
+  })
+}
+
+test "a replay tells of a correction when it was recorded, and its figures don't jump then" {
+  play(() => {
+    property = new_property()
+    property.correct_move_out(painted_on_tuesday(property), in_march(1, "18:00"))
+    wait(1h)
+    wall = property.manager.open_tab("/wall")
+    for (position, time, news, length, lost) in [
+      ("1200", "2:00 PM", "Painters accepted the keys", "20h", "$60"),
+      ("1259", "2:59 PM", "Painters accepted the keys", "20h 59m", "$63"),
+      ("1260", "3:00 PM", "The move-out was corrected", "21h", "$63"),
+    ] {
+      wall.type("Time", position)
+      expect wall.texts(css("hgroup p"))
+        == ["Replay Mar 2, {time} · Scores are in working hours Maple 1: {news}"]
+      expect strips(wall) == ["Maple 1", length, lost]
+    }
   })
 }
 
@@ -271,6 +310,81 @@ test "however late or wrong the records were, a replay has just the hours that w
       (empty, figures) = (stays.count(it => it.is_empty_at(hour)), wall.texts(css(".totals dd")))
       expect figures[0] == "{empty}" and figures[figures.size - 2..] == ["${empty * 72}", "${lost}"]
       lost += empty * 3
+    }
+  })
+}
+
+// ## How a replay ends
+
+// Nobody watches over a wall, so a replay has to end by itself.
+
+fn reading(wall: BrowserTab) -> List<Text> { wall.texts(css(".lamp, .length, .lost")) }
+
+test "a replay ends at the slider's right end, and five minutes after it was left" {
+  play(() => {
+    property = new_property()
+    _ = property.move_out("Maple 1")
+    wait_until(1, "15:00")
+    wall = property.manager.open_tab("/wall")
+    wall.type("Time", "120")
+    wall.type("Time", "300")
+    expect reading(wall) == ["Live", "5h", "$15"] and wall.is_disabled("End replay")
+
+    wall.type("Time", "120")
+    wait_until(1, "15:04")
+    expect reading(wall) == ["Replay", "2h", "$6"]
+    wait_until(1, "15:06")
+    wait(1s)
+    expect reading(wall) == ["Live", "5h 6m", "$15"] and wall.is_disabled("End replay")
+  })
+}
+
+// What may be done at a wall that's showing the past, or behind its back.
+type Step = slide | slide_to_end | play_and_pause | play_and_slide_to_end | end | strike_out
+
+test "whatever was last done to a replay, the wall stays there for five minutes and no longer" {
+  set_time_limit(3m)
+  (step, is_past_season) = (Step.all[each(0..Step.all.size)], each(false, true))
+  play(() => {
+    property = new_property()
+    id = property.move_out("Maple 1", ago: 5h)
+    if is_past_season { property.manager.send(Server.seasons.begin("Spring")) }
+    wall = property.manager.open_tab(if is_past_season { "/wall?season=0" } else { "/wall" })
+    at_rest = if is_past_season { "Final standings" } else { "Live" }
+    wall.type("Time", "60")
+    wait(3m)
+
+    right_end = wall.attribute("Time", "max") else panic("a slider has one")
+    if step is :play_and_pause | :play_and_slide_to_end {
+      wall.click("Replay")
+      wait(1s)
+    }
+
+    match step {
+      :slide => wall.type("Time", "0")
+      :slide_to_end | :play_and_slide_to_end => wall.type("Time", right_end)
+      :play_and_pause => wall.click("Pause")
+      :end => wall.click("End replay")
+
+      // That leaves nothing to replay, and so no slider or buttons.
+      :strike_out => property.strike_out(id)
+    }
+
+    left = match step {
+      :slide | :play_and_pause => 5m
+      :strike_out => 2m
+      :slide_to_end | :play_and_slide_to_end | :end => 0s
+    }
+
+    if left > 0s {
+      wait(left - 2s)
+      expect wall.texts(css(".lamp")) == ["Replay"]
+      wait(4s)
+    }
+
+    for _ in 0..2 {
+      expect wall.texts(css("hgroup p"))[0].starts_with(at_rest) and not wall.is_visible("Pause")
+      wait(1s)
     }
   })
 }

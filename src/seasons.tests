@@ -1,7 +1,8 @@
 import test_tabs { css }
 import server/scenarios { wait }
-import ./helpers { new_property }
+import ./helpers { in_march, new_property, painted_on_tuesday, wait_until }
 import ./main { play }
+import ./screen_helpers { lost_this_season, strips }
 
 with scenarios
 
@@ -38,5 +39,42 @@ test "the manager starts a season, and renames the last" with test_tabs {
     tab.type("Name", "Winter")
     tab.click("Save the name")
     expect tab.texts(css(".seasons a")) == ["Spring", "Winter"]
+  })
+}
+
+// ## A move-out that's corrected across a season's start
+
+test "an earlier move-out puts a vacancy on the last season's wall" with test_tabs {
+  play(() => {
+    property = new_property()
+    wait_until(2, "08:00")
+    property.manager.send(Server.seasons.begin("Spring"))
+    id = painted_on_tuesday(property)
+    wall = property.manager.open_tab("/wall?season=0")
+    expect wall.is_visible("No apartment has been empty this season.")
+
+    property.correct_move_out(id, in_march(1, "18:00"))
+    wait(2s)
+    expect wall.texts(css(".strips a")) == ["Maple 1"] and lost_this_season(wall) == "$42"
+    wall.type("Season", "Spring")
+    expect strips(wall) == ["Maple 1", "21h", "$63"] and lost_this_season(wall) == "$21"
+  })
+}
+
+test "a later move-out takes a vacancy off the last season's wall, and out of its replay"
+    with test_tabs {
+  play(() => {
+    property = new_property()
+    wait_until(2, "08:00")
+    property.manager.send(Server.seasons.begin("Spring"))
+    id = property.move_out("Maple 1", ago: 24h)
+    wait_until(2, "10:00")
+    wall = property.manager.open_tab("/wall?season=0")
+    expect lost_this_season(wall) == "$72"
+
+    property.correct_move_out(id, in_march(2, "08:00"))
+    wait(2s)
+    expect strips(wall).is_empty() and lost_this_season(wall) == "$0"
+    expect not wall.is_visible("Replay")
   })
 }

@@ -1,33 +1,12 @@
 // The wall display, checked against figures that were worked out by hand.
 import test_tabs { css }
 import server/scenarios { wait }
-import ./helpers { Property, new_property }
+import ./helpers { Property, new_property, two_turnovers }
 import ./main { play }
 import ./screen_helpers { strips }
 import ./seasons
 
 with scenarios, test_tabs
-
-// Oak 2, at $3 an hour: office 4h, painters 12h, cleaners 3h, and then a move-in.
-// Maple 1, at $2 an hour: office 5h, painters 3h and counting. Its keys have been on offer for 2h.
-// This returns at 7:00 on March 2.
-fn two_turnovers() -> Property {
-  property = new_property()
-  oak = property.move_out("Oak 2", ago: 4h)
-  property.pass(oak, :office, :painters)
-  wait(12h)
-  property.pass(oak, :painters, :cleaners)
-  wait(3h)
-  property.move_in(oak, Clock.now())
-
-  wait(3h)
-  maple = property.move_out("Maple 1", ago: 5h, rent: 1_440)
-  property.pass(maple, :office, :painters)
-  wait(1h)
-  property.offer(maple, :painters, :cleaners)
-  wait(2h)
-  property
-}
 
 test "the wall ranks the crews, and shows each vacancy and what it has cost" {
   play(() => {
@@ -90,22 +69,6 @@ test "the wall follows new move-outs, and turns its own pages" {
     expect wall.texts(css(".strips a")) == ["Elm 9"]
     wait(15s)
     expect wall.count(css(".strips li")) == 8
-  })
-}
-
-test "a replay shows the wall as it was, and ends at the present" {
-  play(() => {
-    wall = two_turnovers().manager.open_tab("/wall")
-    wall.type("Time", "900")
-    expect wall.texts(css("hgroup p"))
-      == ["Replay Mar 1, 9:00 PM · Scores are in working hours Oak 2: Painters accepted the keys"]
-    expect strips(wall) == ["Oak 2", "15h", "$45"]
-    expect wall.texts(css(".ranking .figure b")) == ["110%", "–", "27%"]
-
-    wall.click("Replay")
-    wait(15s)
-    expect wall.texts(css(".lamp")) == ["Live"] and wall.is_disabled("End replay")
-    expect wall.texts(css(".strips a")) == ["Maple 1", "Oak 2"]
   })
 }
 
