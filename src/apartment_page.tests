@@ -156,21 +156,3 @@ test "the manager raises an allowance, recalls the keys, and strikes out a vacan
     ]
   })
 }
-
-test "the manager puts a finished vacancy back in the scores, and then back on the clock" {
-  play(() => {
-    property = new_property()
-    id = property.move_out("Maple 1", ago: 9h)
-    property.move_in(id, Clock.now() - 2h)
-    property.strike_out(id)
-    tab = property.manager.open_tab("/apartments/{id}")
-    for (item, button, news, length) in [
-      ("Put back in the scores", "Put it back", "The manager put this vacancy back", "7h"),
-      ("Put back on the clock", "Restart the clock", "The manager restarted the clock", "9h"),
-    ] {
-      open_with_reason(tab, item)
-      tab.click(button)
-      expect tab.texts(css(".history p"))[0] == news and tab.texts(css(".stats dd"))[0] == length
-    }
-  })
-}

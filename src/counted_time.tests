@@ -152,16 +152,3 @@ test "work that's done on a Saturday counts as no time, and the office's share i
     ]
   })
 }
-
-test "the office's hour for a late move-in is on the clock, even when none of it counts" {
-  play(() => {
-    property = working_property()
-    wait_until(6, "10:00")
-    id = property.move_out("Maple 1")
-    property.pass(id, :office, :cleaners)
-    wait(3h)
-    expect property.move_in(id, Clock.now() - 61m) fails e and e.message.contains("over an hour")
-    property.move_in(id, Clock.now() - 1h)
-    expect property.shares(id) == [0, 0, 120]
-  })
-}

@@ -1,9 +1,85 @@
-// Tries random changes on `State.rules`, under random spellings of a few apartments' names. The
-// model knows which apartment each spelling was made from, so it never compares names.
+// An apartment is never put on the clock twice for the same time.
+import calls { Edit }
 import random
+import tasks
+import server/scenarios { wait }
 import ../share/history { Entry, Event, History }
 import ../share/minutes { Minute }
+import ./helpers { new_property }
+import ./main { play }
 import ./state { SavedVacancy, State, is_allowed_from }
+import ./vacancies { Details }
+
+const maple = Details { unit: "Maple 1", rent: 2_160 }
+
+test "when two people record the same move-out at once, one is refused" with scenarios {
+  play(() => {
+    property = new_property()
+    clerks = [copy property.olive, copy property.manager]
+    units = ["Maple 1", "maple 1 "]
+    replies = tasks.map_index(2, i => {
+      clerks[i].post_call(
+        Server.vacancies.open(Details { ..maple, unit: units[i] }, Clock.now(), [])
+      )
+    })
+
+    expect replies.count(reply => reply.status() == 200) == 1
+    expect replies.count(reply => reply.contains("already on the clock")) == 1
+  })
+}
+
+test "an apartment's next vacancy can't overlap its last, unless that's struck out" with scenarios {
+  play(() => {
+    property = new_property()
+    first = property.move_out("Maple 1", ago: 5h)
+    property.move_in(first, Clock.now() - 2h)
+    expect property.move_out("Maple 1", ago: 3h) fails e
+      and e.message.contains("already on the clock")
+    second = property.move_out("Maple 1", ago: 2h)
+
+    reopening = Server.vacancies.put_back(property.keys(first), :move_in, "They never came")
+    expect property.manager.send(reopening) fails e and e.message.contains("already on the clock")
+    striking = Server.vacancies.strike_out(property.keys(second), "Entered twice")
+    expect property.olive.send(striking) fails e and e.kind is :forbidden
+    property.manager.send(striking)
+    property.manager.send(reopening)
+  })
+}
+
+test "an apartment that's on the clock can't go on it again with other spaces in its name"
+    with scenarios {
+  play(() => {
+    property = new_property()
+    (_, other) = (property.move_out("Maple 1"), property.move_out("Maple 2"))
+    for unit in ["Maple  1", "maple\u{a0}1"] {
+      expect property.move_out(unit) fails e and e.message.contains("already on the clock")
+      renaming = Edit.of(Details { ..maple, unit: "Maple 2" }, Details { ..maple, unit })
+      expect property.olive.send(Server.vacancies.correct(other, renaming)) fails e
+        and e.message.contains("already on the clock")
+    }
+
+    for unit in ["Maple 11", "Maple #1", "Maple1"] { _ = property.move_out(unit) }
+    expect property.olive.send(Server.vacancies.still_empty()).size == 5
+  })
+}
+
+test "a vacancy can't be reopened over a later one whose name is spaced differently"
+    with scenarios {
+  play(() => {
+    property = new_property()
+    first = property.move_out("Maple 1")
+    wait(1h)
+    property.move_in(first, Clock.now())
+    wait(1h)
+    _ = property.move_out("Maple  1")
+    expect property.put_back(first, :move_in) fails e and e.message.contains("already on the clock")
+  })
+}
+
+// ## Random changes
+
+// These are tried on `State.rules`, under random spellings of a few apartments' names. The model
+// knows which apartment each spelling was made from, so it never compares names.
 
 // Each of these is another apartment, given as the words of its name.
 const apartments: List<List<Text>> = [["Maple", "1", "B"], ["Maple", "1B"], ["Maple", "#1", "B"]]

@@ -13,6 +13,40 @@ import ./vacancies
 
 with scenarios, test_tabs
 
+test "a finished vacancy that's struck out comes back as it was, even if there's a later one" {
+  play(() => {
+    property = new_property()
+    id = property.move_out("Maple 1", ago: 1h)
+    property.pass(id, :office, :painters)
+    wait(5h)
+    property.move_in(id, Clock.now())
+    wait(100h)
+    if each(false, true) { _ = property.move_out("Maple 1") }
+
+    property.strike_out(id)
+    property.put_back(id, :strike_out_when_let)
+    expect property.shares(id) == [60, 300, 0]
+  })
+}
+
+test "the manager puts a finished vacancy back in the scores, and then back on the clock" {
+  play(() => {
+    property = new_property()
+    id = property.move_out("Maple 1", ago: 9h)
+    property.move_in(id, Clock.now() - 2h)
+    property.strike_out(id)
+    tab = property.manager.open_tab("/apartments/{id}")
+    for (item, button, news, length) in [
+      ("Put back in the scores", "Put it back", "The manager put this vacancy back", "7h"),
+      ("Put back on the clock", "Restart the clock", "The manager restarted the clock", "9h"),
+    ] {
+      open_with_reason(tab, item)
+      tab.click(button)
+      expect tab.texts(css(".history p"))[0] == news and tab.texts(css(".stats dd"))[0] == length
+    }
+  })
+}
+
 test "pressing Put it back again never undoes the move-in, whoever has put the vacancy back" {
   is_alone = each(false, true)
   play(() => {

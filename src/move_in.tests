@@ -1,8 +1,48 @@
+// Recording a move-in, and how far back the office may date one.
 import server/scenarios { wait }
-import ./helpers { Property, new_property }
+import ./helpers { Property, new_property, wait_until, working_property }
+import ./keys
 import ./main { play }
+import ./vacancies
 
 with scenarios
+
+test "a move-in stops every clock and ends an offer, until the manager reopens it" {
+  play(() => {
+    property = new_property()
+    id = property.move_out("Maple 1", ago: 1h)
+    property.pass(id, :office, :painters)
+    property.offer(id, :painters, :cleaners)
+    offered = property.keys(id)
+    wait(3h)
+    property.olive.send(Server.vacancies.move_in(offered, Clock.now() - 1h))
+    expect property.shares(id) == [60, 120, 0]
+    expect property.cleo.send(Server.keys.accept(offered)) fails e
+      and e.message == "The new tenant has already moved in."
+
+    reopening = Server.vacancies.put_back(property.keys(id), :move_in, "Wrong apartment")
+    expect property.olive.send(reopening) fails e and e.kind is :forbidden
+    property.manager.send(reopening)
+    expect property.shares(id) == [60, 180, 0]
+  })
+}
+
+// ## A move-in that's recorded late
+
+test "only the manager dates a move-in before a handoff, and nobody before the move-out" {
+  play(() => {
+    property = new_property()
+    id = property.move_out("Maple 1", ago: 5h)
+    property.pass(id, :office, :painters)
+    expect property.move_in(id, Clock.now() - 6h, by: property.manager) fails e
+      and e.message == "The move-in has to be between the move-out and now."
+
+    backdated = Server.vacancies.move_in(property.keys(id), Clock.now() - 2h)
+    expect property.olive.send(backdated) fails e and e.message.contains("only the manager")
+    property.manager.send(backdated)
+    expect property.shares(id) == [180, 0, 0]
+  })
+}
 
 // The office had the keys for an hour, and the painters have had them for the 30 since.
 fn painted_for_30_hours(property: Property) -> Text {
@@ -53,6 +93,19 @@ test "the office's move-in takes at most an hour from the crew that has the keys
 
     property.move_in(id, Clock.now() - 60m)
     expect property.shares(id) == [60, 1_740, 0]
+  })
+}
+
+test "the office's hour for a late move-in is on the clock, even when none of it counts" {
+  play(() => {
+    property = working_property()
+    wait_until(6, "10:00")
+    id = property.move_out("Maple 1")
+    property.pass(id, :office, :cleaners)
+    wait(3h)
+    expect property.move_in(id, Clock.now() - 61m) fails e and e.message.contains("over an hour")
+    property.move_in(id, Clock.now() - 1h)
+    expect property.shares(id) == [0, 0, 120]
   })
 }
 
