@@ -110,7 +110,7 @@ Every save is checked against the rules above, and against these, which aren't p
 - That a whole history comes out as on a plain chess clock. The random histories have every kind of entry. In them, a move-in that's recorded late also has to end each job as a prompt one would.
 - That the working minutes are those that reading the property's clock each minute gives, over random changes in seven zones, around the days when the clocks change. The overdue mail is checked against the same count, while the hours change at random.
 - That names are compared as above, over random changes and every kind of white space.
-- That data from an earlier release keeps its figures and keeps working, with a drop and a pair of names that are now refused. src/earlier_data/ has the files that it saved. src/waiting_offer_data/ has some from before working hours, with an offer that has to become overdue when it would have. src/uncorrected_data/ has some from before corrections, whose move-outs are then corrected.
+- That data from an earlier release keeps its figures and keeps working, with a drop and a pair of names that are now refused. src/old_data/ has the files that three of them saved.
 - Which routes each role may call, and that no other route tells a crew member a rent or an email address.
 - Which jobs count toward a score, the ranking, seasons and mail.
 - That a replay's totals are right at every hour, after random records that are late, corrected, undone and struck out, and that it ends by itself.
