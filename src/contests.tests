@@ -250,6 +250,25 @@ test "a contest that's turned down or dropped is listed as settled" with test_ta
   })
 }
 
+test "the Contests screen has every open contest, and the last 30 settled ones" with test_tabs {
+  set_time_limit(2m)
+  play(() => {
+    property = new_property()
+    for number in 1..=33 {
+      id = property.move_out("Elm {number}")
+      property.pass(id, :office, :painters)
+      wait(10m)
+      property.contest(id, Clock.now() - 10m, Clock.now(), :office)
+      if number > 1 { property.pat.send(Server.contests.drop(id, 0)) }
+    }
+
+    tab = property.manager.open_tab("/contests")
+    expect tab.texts(css(".contest a")) == ["Elm 1"] + List.filled_by(30, i => "Elm {33 - i}")
+    expect tab.texts(css(".contest:first-child .badge")) == ["Awaiting a ruling"]
+    expect tab.count(css(".outcome")) == 30 and tab.is_visible("Contests (1)")
+  })
+}
+
 test "a ruling on an earlier stretch leaves a half-written contest as it was" with test_tabs {
   play(() => {
     property = new_property()

@@ -177,6 +177,27 @@ test "a form does what it said, or says why not and changes nothing, however the
   })
 }
 
+test "a form that would undo a move-in says so once that has been struck out" {
+  play(() => {
+    property = new_property()
+    id = property.move_out("Maple 1")
+    wait_until(1, "15:00")
+    property.move_in(id, Clock.now())
+    tab = property.manager.open_tab("/apartments/{id}")
+    open_with_reason(tab, "Put back on the clock")
+    invited("mona", :manager).0
+      .send(Server.vacancies.strike_out(property.keys(id), "Entered twice"))
+    wait(2s)
+
+    why = "This vacancy has since been struck out with its move-in, so it can only be put back in the scores."
+    expect forecast(tab) == why
+    before = property.manager.send(Server.vacancies.one(id))
+    tab.click("Restart the clock")
+    expect tab.texts(css("dialog [role=alert]")) == [why]
+    expect property.manager.send(Server.vacancies.one(id)) == before
+  })
+}
+
 test "the server undoes only the stop that's named, and only for the manager" {
   play(() => {
     property = new_property()
@@ -234,6 +255,28 @@ test "putting a vacancy back on the clock names each crew that will be charged, 
       == "The time since the clock stopped will be charged: Painters 3h, Cleaners 5h. The clock will then run for Cleaners, who had the keys last."
     tab.click("Restart the clock")
     expect property.shares(id) == [0, 300, 300]
+  })
+}
+
+test "a struck-out vacancy counts for nothing, and its form gives all the time that comes back" {
+  play(() => {
+    property = new_property()
+    id = property.move_out("Maple 1")
+    wait_until(1, "11:00")
+    property.pass(id, :office, :painters)
+    wait_until(1, "15:00")
+    property.strike_out(id)
+    wait_until(1, "17:00")
+    tab = property.manager.open_tab("/apartments")
+    expect rows(tab, "table") == ["Maple 1 | Struck out | Mar 1, 2027, 10:00 AM | 0m | $0"]
+
+    tab.click("Maple 1")
+    open_with_reason(tab, "Put back on the clock")
+    expect forecast(tab)
+      == "The time before the strike-out will be charged again: Office 1h, Painters 4h. The time since the clock stopped will be charged: Painters 2h. The clock will then run for Painters, who had the keys last."
+    tab.click("Restart the clock")
+    tab.visit("/apartments")
+    expect rows(tab, "table") == ["Maple 1 | Empty | Mar 1, 2027, 10:00 AM | 7h | $21"]
   })
 }
 

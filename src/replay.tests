@@ -9,6 +9,7 @@ import ./helpers {
   Property, at_hour, in_march, new_property, painted_on_tuesday, two_turnovers, wait_until,
 }
 import ./main { play }
+import ./plans
 import ./screen_helpers { strips, totals }
 import ./seasons
 import ./vacancies { Details }
@@ -34,6 +35,37 @@ test "a replay has the figures of the slider's minute, and plays on to the prese
     wait(15s)
     expect wall.texts(css(".lamp")) == ["Live"] and wall.is_disabled("End replay")
     expect wall.texts(css(".strips a")) == ["Maple 1", "Oak 2"]
+  })
+}
+
+test "a replay has a ruling and a new allowance from the minute in which each was recorded" {
+  play(() => {
+    property = new_property()
+    id = property.move_out("Maple 1")
+    property.pass(id, :office, :painters)
+    wait_until(1, "22:00")
+    property.pass(id, :painters, :cleaners)
+    wait_until(2, "00:00")
+    property.pass(id, :cleaners, :office)
+    property.contest(id, at_hour(12), at_hour(15), :office)
+    wait_until(2, "09:00")
+    property.rule(id, 0, at_hour(12), at_hour(15), :office)
+    wait_until(2, "10:00")
+    painting = Seen.of(property.usual_jobs()[0])
+    property.manager.send(Server.plans.set_allowance(id, painting, 12, "Smoke"))
+    wait_until(2, "12:00")
+
+    wall = property.manager.open_tab("/wall")
+    for (after, reads, score, stripes, news) in [
+      (22h + 59m, "8:59 AM", "120%", 1, "Painters contested 3h"),
+      (23h, "9:00 AM", "90%", 0, "The manager ruled that 3h belongs to Office"),
+      (24h, "10:00 AM", "75%", 0, "The allowance for Painters went from 10h to 12h"),
+    ] {
+      wind_to(wall, after, "Mar 2, {reads}")
+      expect wall.texts(css(".ranking .color-pink .figure b")) == [score]
+      expect wall.count(css(".contested")) == stripes
+      expect wall.texts(css(".news")) == ["Maple 1: {news}"]
+    }
   })
 }
 

@@ -42,6 +42,24 @@ test "the manager starts a season, and renames the last" with test_tabs {
   })
 }
 
+test "an empty apartment is on both seasons' walls, and its job counts in the new one"
+    with test_tabs {
+  play(() => {
+    property = new_property()
+    property.pass(property.move_out("Maple 1"), :office, :painters)
+    wait_until(1, "15:00")
+    property.manager.send(Server.seasons.begin("Spring"))
+    wait_until(1, "22:00")
+
+    wall = property.manager.open_tab("/wall?season=0")
+    expect strips(wall) == ["Maple 1", "12h", "$36"] and lost_this_season(wall) == "$15"
+    expect wall.count(css(".rank")) == 0
+    wall.type("Season", "Spring")
+    expect strips(wall) == ["Maple 1", "12h", "$36"] and lost_this_season(wall) == "$21"
+    expect wall.texts(css(".ranking .color-pink .figure b")) == ["120%"]
+  })
+}
+
 // ## A move-out that's corrected across a season's start
 
 test "an earlier move-out puts a vacancy on the last season's wall" with test_tabs {

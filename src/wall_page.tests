@@ -1,9 +1,10 @@
 // The wall display, checked against figures that were worked out by hand.
 import test_tabs { css }
 import server/scenarios { wait }
-import ./helpers { Property, new_property, two_turnovers }
+import ./helpers { Property, new_property, two_turnovers, wait_until }
+import ./keys
 import ./main { play }
-import ./screen_helpers { strips }
+import ./screen_helpers { ranking_shown, shares_shown, strips }
 import ./seasons
 
 with scenarios, test_tabs
@@ -33,6 +34,24 @@ test "a crew sees the same ranking, with no money" {
     wall = two_turnovers().pat.open_tab("/wall")
     expect wall.texts(css(".ranking .figure b")) == ["75%", "120%", "33%"]
     expect not wall.screen().contains("$") and not wall.is_visible("Hide rent")
+  })
+}
+
+test "a recall undoes a job's having been finished in an earlier turn" {
+  play(() => {
+    property = new_property()
+    id = property.move_out("Maple 1")
+    property.pass(id, :office, :painters)
+    wait_until(1, "15:00")
+    property.pass(id, :painters, :cleaners)
+    wait_until(1, "16:00")
+    property.pass(id, :cleaners, :painters)
+    wait_until(1, "17:00")
+    property.manager.send(Server.keys.recall(property.keys(id), "A leak"))
+
+    expect shares_shown(property, id)[0] == "Painters Paint | 10h | 6h | 6h | $18 | Keys recalled"
+    expect ranking_shown(property)[..2]
+      == ["1 Cleaners 25% of allowance 1h of 4h 1 of 1 on time", "Painters – No job finished yet"]
   })
 }
 
