@@ -120,7 +120,7 @@ Every save is checked against the rules above, and against these, which aren't p
 
 ## Finding your way
 - share/ is the clock, which both the server and the page run. Read history, timeline, working_hours, calendar, ledger and scores, in that order.
-- src/ is the server. state.stet has the data and its rules, access.stet, late_move_in.stet, referee.stet, move_out_referee.stet and hours_referee.stet say who may do what, journal.stet adds to a history, and hours.stet changes the hours. promises.stet and privacy.stet hold only proofs.
+- src/ is the server. state.stet has the data and its rules, access.stet, referee.stet and hours_referee.stet say who may do what, journal.stet adds to a history, and hours.stet changes the hours. promises.stet and privacy.stet hold only proofs.
 - site/ is the page, which starts in site/src/app.stet.
 
 The page uses Stet's look, data table, pagination, dialogs, menus, combobox, toasts, tooltips and icons. The wall's ranking and the lists of strips don't use extra/data_table, since they're drawings in a fixed order, with nothing to sort or select. Nor do the week and the closed dates, which are plain lists like those in Settings. Waits don't use widgets/relative_time, since they have to agree with the clock to the minute.

@@ -4,14 +4,12 @@ import server/backend { User }
 import server/private_rows
 import server/saved_state { Tx }
 import ../share/crew { Holder }
-import ../share/history { Event }
+import ../share/history { Entry, Event }
 import ../share/ledger { Ledger }
-import ../share/minutes { Minute }
 import ../share/rent { Rent }
 import ../share/vacancy { Vacancy }
 import ./account
-import ./late_move_in
-import ./move_out_referee { correction_refusal, crosses_a_ruling }
+import ./referee
 import ./roles { Role }
 import ./state { SavedVacancy, State }
 
@@ -58,15 +56,15 @@ pub fn vacancy(db: State, user: User, id: Str) -> Vacancy {
   Vacancy { id, unit: saved.unit, history: saved.history, rent: rent(db, user, id) }
 }
 
+// ## Adding to a history
+
 // Returns whom the caller acts for, if their role lets them add this kind of event.
-pub fn acting_side(db: State, tx: Tx, ledger: Ledger, event: Event, now: Minute) -> Holder {
+pub fn acting_side(db: State, tx: Tx, event: Event) -> Holder {
   match event {
     :offered(..) | :accepted | :sent_back(_) | :withdrawn => {}
     :contested(_) | :contest_dropped(_) => {}
-    :moved_in(at) => check_may_move_in(tx.role, ledger, at, now)
-    :move_out_corrected(was, to, _) => check_may_correct(tx.role, ledger, was, to, now)
-    :job_added(_) => check_office(tx.role)
-    :job_dropped(crew_id) => check_may_drop(tx.role, ledger, crew_id)
+    :moved_in(_) | :move_out_corrected(..) => check_office(tx.role)
+    :job_added(_) | :job_dropped(_) => check_office(tx.role)
     :ruled(..) | :reassigned(_) | :allowance_changed(..) => check_manager(tx.role)
     :recalled(_) | :voided(_) | :reopened(_) | :restored(_) => check_manager(tx.role)
   }
@@ -75,32 +73,16 @@ pub fn acting_side(db: State, tx: Tx, ledger: Ledger, event: Event, now: Minute)
     else fail calls.forbidden("This account isn't on a crew, so it can only watch.")
 }
 
-fn check_may_drop(rank: Int, ledger: Ledger, crew_id: Text) {
-  check_office(rank)
+// Fails with the referee's reason, if it has one that holds for someone of that rank.
+pub fn check_entry(rank: Int, ledger: Ledger, entry: Entry) {
+  refusal = referee.refusal(ledger, entry)
 
-  // The referee has better words for a job that not even the manager can drop.
-  if rank >= Role.manager.rank or not ledger.is_droppable(crew_id) { return }
-  if ledger.adjusted_jobs.has(crew_id) {
-    fail calls.forbidden("The manager has changed that job's allowance, so only she can drop it.")
+  // The office is sent to the manager only for an entry that she could add. The one exception is a
+  // move-in, for which that comes before any other reason unless it's dated before the move-out.
+  may_refer = refusal is none or (entry.event is :moved_in(at) and at >= ledger.moved_out)
+  if rank < Role.manager.rank and may_refer {
+    if referee.needs_manager(ledger, entry) is some(reason) { fail calls.forbidden(reason) }
   }
-}
 
-fn check_may_move_in(rank: Int, ledger: Ledger, at: Minute, now: Minute) {
-  check_office(rank)
-
-  // The referee has better words for a move-in that's dated before the move-out.
-  if rank >= Role.manager.rank or at < ledger.moved_out { return }
-  if late_move_in.needs_manager(ledger, at, now) is some(reason) { fail calls.forbidden(reason) }
-}
-
-fn check_may_correct(rank: Int, ledger: Ledger, was: Minute, to: Minute, now: Minute) {
-  check_office(rank)
-  if rank >= Role.manager.rank or not crosses_a_ruling(ledger, to) { return }
-
-  // The referee has better words for a correction that not even the manager can make.
-  if ledger.status is not :void(..) and correction_refusal(ledger, :office, was, to, now) is none {
-    fail calls.forbidden(
-      "Some of the time in between has been ruled on, so only the manager can correct it."
-    )
-  }
+  if refusal is some(reason) { fail calls.invalid(reason) }
 }

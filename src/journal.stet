@@ -6,7 +6,6 @@ import ../share/ledger { Keys, Ledger }
 import ../share/minutes { minute_of }
 import ./access
 import ./account
-import ./referee
 import ./soundness
 import ./state { State }
 
@@ -16,9 +15,9 @@ pub fn record(edit db: State, tx: Tx, id: Str, take event: Event) {
 
   // Entries stay in order even if the server's clock is set back.
   at = max(minute_of(tx.now), saved.history.latest())
-  side = access.acting_side(db, tx, ledger, event, at)
+  side = access.acting_side(db, tx, event)
   entry = Entry { at, by: account.name_of(db, tx.user_id), side, event }
-  if referee.refusal(ledger, entry) is some(reason) { fail calls.invalid(reason) }
+  access.check_entry(tx.role, ledger, entry)
   spec (earlier, added) = (saved.history, entry)
   saved.history.entries.push(entry)
   proof soundness.stays_sound(earlier, added, saved.history)

@@ -3,8 +3,6 @@
 import ../share/history { Entry }
 import ../share/ledger { Ledger }
 import ../share/minutes { Minute, Span }
-import ./late_move_in
-import ./move_out_referee { crosses_a_ruling }
 import ./referee
 import ./soundness { is_sound }
 import ./state { SavedVacancy, State, apartment_key }
@@ -60,13 +58,17 @@ pub fn overrules(was: SavedVacancy?, now: SavedVacancy?) -> Bool {
   takes_the_manager(Ledger.of(earlier.history), entry)
 }
 
+// This is a separate check on `access.acting_side` and `access.check_entry`. It lists the manager's
+// entries again on purpose, so that a proof fails if they leave one out. Keep it apart from them.
 pub fn takes_the_manager(ledger: Ledger, entry: Entry) -> Bool {
   if entry.event is :moved_in(at) {
-    return late_move_in.needs_manager(ledger, at, entry.at) is not none
+    return referee.move_in_needs_manager(ledger, at, entry.at) is not none
   }
 
   if entry.event is :job_dropped(crew_id) { return ledger.adjusted_jobs.has(crew_id) }
-  if entry.event is :move_out_corrected(_, to, _) { return crosses_a_ruling(ledger, to) }
+  if entry.event is :move_out_corrected(_, to, _) {
+    return referee.correction_needs_manager(ledger, to) is not none
+  }
 
   entry.event is :ruled(..)
     | :reassigned(_)
