@@ -68,6 +68,7 @@ About every change that the server can make, apart from loading and clearing the
 - A crew contests only time that's charged to it, and only an open contest is ruled on.
 - Only the office or the manager corrects a move-out.
 - Only the manager rules, reassigns time, recalls keys, strikes out, puts back or reopens a vacancy, edits a job's allowance or edits a crew. The office can still drop a job and add it with another allowance, within the limits below.
+- Only the office or the manager opens or renames a vacancy, sets a rent or someone else's name, or puts someone on a crew. Only the manager changes the seasons or the time to answer.
 
 About the working hours, in src/state.stet and src/hours.stet:
 - Only the manager changes them. A change is added to the end of their list, and is never dated before the minute in which it's saved.
@@ -102,8 +103,6 @@ About rents, in src/access.stet and src/privacy.stet:
 ## What's checked at run time
 Every save is checked against the rules above, and against these, which aren't proved:
 - Opening, renaming, reopening or putting back a vacancy, or correcting its move-out, never puts an apartment on the clock twice for the same time. When names are compared, case and outer spaces are ignored, and any run of white space counts as one space. An accented letter is the same however it was typed. Any other difference makes another apartment, even a zero-width space, so "Maple 1", "Maple1" and "Maple #1" are three.
-- Only the office or the manager opens or renames a vacancy, sets a rent or someone else's name, or puts someone on a crew. Only the manager changes the seasons or the time to answer.
-- A week has a known zone and an open day, and each open day closes after it opens. A date is closed or opened only from today on.
 - The sample's histories are sound. So are those that another release saved, or the server doesn't start.
 
 ## What's only tested

@@ -9,11 +9,10 @@ import ../share/calendar { Calendar }
 import ../share/crew { Holder, Hours, Name, Profile }
 import ../share/history { History }
 import ../share/ledger { Ledger }
-import ../share/minutes { Minute, forever, minute_of, moment_of }
+import ../share/minutes { Minute, forever, moment_of }
 import ../share/rent { Rent }
 import ../share/vacancy { Unit }
 import ../share/working_hours { Amendment }
-import ./hours_referee
 import ./roles { Role }
 import ./rules
 import ./soundness
@@ -134,16 +133,31 @@ pub State is saved_state.Stored {
 
   // This runs after every change, whichever mutation or job made it. If a rule is broken, nothing
   // is saved. state.tests breaks each of them on purpose.
+  //
+  // `keeps_rule`, with the `proved require` after it, also proves that no route or job ever breaks
+  // its rule, since each refuses first in its own words. `guard_rule` is for the one rule that an
+  // honest request can break, which gives the refusal itself.
   fn rules(before: State, after: State, edit tx: saved_state.Tx) {
-    State { names, crews, memberships, vacancies, seasons, hours, rents, answer_hours } = after
+    State { names, crews, memberships, vacancies, seasons, hours: _, rents, answer_hours } = after
     is_office = tx.role >= Role.office.rank
     is_manager = tx.role >= Role.manager.rank
 
+    // Who may change what
     only_own_name = names.all_changes(before.names, (id, _, _) => is_office or id == tx.user_id)
-    tx.guard_rule("only the office sets someone else's name", only_own_name)
+    kept_names = tx.keeps_rule("only the office sets someone else's name", only_own_name)
+    proved require kept_names
 
     office_places_people = memberships.all_changes(before.memberships, (_, _, _) => is_office)
-    tx.guard_rule("only the office puts someone on a crew", office_places_people)
+    kept_places = tx.keeps_rule("only the office puts someone on a crew", office_places_people)
+    proved require kept_places
+
+    office_sets_rents = rents.all_changes(before.rents, (_, _, _) => is_office)
+    kept_rents = tx.keeps_rule("only the office sets a rent", office_sets_rents)
+    proved require kept_rents
+
+    office_opens = vacancies.all_new_values(before.vacancies, saved => saved.unit, _ => is_office)
+    kept_units = tx.keeps_rule("only the office opens or renames a vacancy", office_opens)
+    proved require kept_units
 
     manager_sets_crews =
       crews.all_changes(before.crews, (_, _, saved) => is_manager and saved is not none)
@@ -153,85 +167,13 @@ pub State is saved_state.Stored {
 
     keeps_settings = answer_hours == before.answer_hours
       and seasons.all_changes(before.seasons, (_, _, _) => false)
-    tx.guard_rule("only the manager changes the settings", is_manager or keeps_settings)
+    kept_settings =
+      tx.keeps_rule("only the manager changes the settings", is_manager or keeps_settings)
+    proved require kept_settings
 
-    hours_only_grow = hours.all_changes(before.hours, (number, was, now) => {
-      is_manager
-        and was is none
-        and number == before.next_amendment_number()
-        and now is some(added)
-        and added.at >= minute_of(tx.now)
-    })
-
-    kept_hours =
-      tx.keeps_rule("only the manager changes the hours, and only from now on", hours_only_grow)
-    proved require kept_hours
-
-    hours_are_fair = hours.all_changes(before.hours, (_, _, now) => {
-      now is not some(added) or hours_referee.refusal(before.calendar(), added) is none
-    })
-
-    tx.guard_rule("the referee allows every change to the hours", hours_are_fair)
-
-    keeps_hours = hours.all_changes(before.hours, (_, _, _) => false)
-    keeps_charges = vacancies.all_changes(
-      before.vacancies,
-      (_, was, now) => was?.history == now?.history,
-    ) and rents.all_changes(before.rents, (_, _, _) => false)
-    kept_charges = tx.keeps_rule(
-      "a change to the hours touches no history or rent",
-      keeps_hours or keeps_charges,
-    )
-    proved require kept_charges
-
-    tx.guard_rule(
-      "only the office sets a rent",
-      rents.all_changes(before.rents, (_, _, _) => is_office),
-    )
-
-    office_opens = vacancies.all_new_values(before.vacancies, saved => saved.unit, _ => is_office)
-    tx.guard_rule("only the office opens or renames a vacancy", office_opens)
-
-    only_grows = vacancies.all_changes(before.vacancies, (_, was, now) => {
-      rules.only_grows(was, now) or (is_manager and rules.adds_or_clears_sample(was, now))
-    })
-
-    kept_history = tx.keeps_rule("a history is only added to", only_grows)
-    proved require kept_history
-
-    is_honest = vacancies.all_changes(before.vacancies, (_, was, now) => {
-      entry = rules.new_entry(was, now) else return true
-      entry.side == before.side_of(tx.user_id, tx.role)
-        and rules.is_dated(was, now, minute_of(tx.now))
-    })
-
-    kept_honest = tx.keeps_rule("nobody writes for another side, or with a false time", is_honest)
-    proved require kept_honest
-
-    is_fair =
-      vacancies.all_changes(before.vacancies, (_, was, now) => rules.passes_referee(was, now))
-    kept_fair = tx.keeps_rule("the referee allows every entry", is_fair)
-    proved require kept_fair
-
-    stays_sound =
-      vacancies.all_changes(before.vacancies, (_, was, now) => rules.stays_sound(was, now))
-    kept_sound = tx.keeps_rule("a history starts out sound, and stays so", stays_sound)
-    proved require kept_sound
-
-    manager_decides = vacancies.all_changes(
-      before.vacancies,
-      (_, was, now) => is_manager or not rules.overrules(was, now),
-    )
-    kept_authority = tx.keeps_rule("only the manager overrules the clock", manager_decides)
-    proved require kept_authority
-
-    tx.guard_rule(
-      "an apartment is never put on the clock twice for the same time",
-      vacancies.all_changes(
-        before.vacancies,
-        (id, was, now) => not rules.doubles_a_clock(after, id, was, now),
-      ),
-      message: "That apartment is already on the clock for some of that time.",
-    )
+    // How the hours and the vacancies may change
+    rules.about_hours(before, after, edit tx)
+    rules.about_histories(before, after, edit tx)
+    rules.about_overlaps(before, after, edit tx)
   }
 }
