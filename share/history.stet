@@ -20,7 +20,8 @@ pub fn is_one_job_each(jobs: [Job]) -> Bool {
 // Someone's word on whose a span of time was.
 pub data Attribution { span: Span, whose: Holder, reason: Reason }
 
-// A vacancy's contests are numbered from 0, in the order that they were raised.
+// A vacancy's contests are numbered from 0, in the order that they were raised. stop.stet explains
+// `voided`, `reopened` and `restored`.
 pub type Event =
   | offered(to: Holder, note: Note, hours_to_answer: Hours)
   | accepted
@@ -28,8 +29,8 @@ pub type Event =
   | withdrawn
   | recalled(reason: Reason)  // The manager took the keys back to the office.
   | moved_in(at: Minute)
-  | voided(reason: Reason)    // It was recorded by mistake, and counts for nothing.
-  | reopened(reason: Reason)  // The clock runs again. Older histories have this after `voided` too.
+  | voided(reason: Reason)
+  | reopened(reason: Reason)  // Older histories have this after `voided` too.
   | job_added(job: Job)
   | job_dropped(crew_id: Text)
   | allowance_changed(was: Job, hours: Hours, reason: Reason)
@@ -37,7 +38,7 @@ pub type Event =
   | contest_dropped(number: Int)
   | ruled(number: Int, ruling: Attribution)
   | reassigned(ruling: Attribution)
-  | restored(reason: Reason)  // This undoes `voided`, and keeps any move-in.
+  | restored(reason: Reason)
   | move_out_corrected(was: Minute, to: Minute, reason: Reason)
 
 pub fn Event.is_about_keys(self) -> Bool {

@@ -42,7 +42,8 @@ pub data Contest {
   outcome: Outcome = :open,
 }
 
-// If a vacancy `was_let` before it was struck out, `since` is still the time of its move-in.
+// stop.stet explains `void`. If a vacancy `was_let` before it was struck out, `since` is still the
+// time of its move-in.
 pub type Status = empty | occupied(since: Minute) | void(since: Minute, was_let: Bool)
 
 pub data Ledger {
@@ -175,6 +176,7 @@ pub fn Ledger.ended(self) -> Minute? {
   }
 }
 
+pub fn Ledger.is_struck_out(self) -> Bool { @status is :void(..) }
 pub fn Ledger.holder(self) -> Holder { @timeline.turns.last()?.holder else :office }
 pub fn Ledger.held_since(self) -> Minute { @timeline.turns.last()?.since else @moved_out }
 
@@ -245,7 +247,7 @@ pub fn Ledger.is_party(self, holder: Holder) -> Bool {
 
 // All the time that the apartment has been empty, or may yet be.
 pub fn Ledger.span(self) -> Span? {
-  if @status is :void(..) { none } else { Span.between(@moved_out, @ended() else forever) }
+  if @is_struck_out() { none } else { Span.between(@moved_out, @ended() else forever) }
 }
 
 // A device's clock may be behind the server's, so `now` can be before the move-out.

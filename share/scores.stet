@@ -114,7 +114,7 @@ pub fn standings(
 fn tally(ledgers: [Ledger], calendar: Calendar, season: Span, now: Minute) -> Map<Text, Tally> {
   var tallies = Map<Text, Tally>()
   for ledger in ledgers {
-    if ledger.status is :void(..) { continue }
+    if ledger.is_struck_out() { continue }
     for score in of_jobs(ledger, calendar, now) {
       scored_at = match score.stage {
         :done(at) | :recalled(at) => at

@@ -1,5 +1,13 @@
-// What has stopped a vacancy's clock. A form that puts a vacancy back names the one that it undoes,
-// so it can't undo another that has come since it was opened.
+// What has stopped a vacancy's clock. To undo any stop is to *put back* the vacancy. A form for
+// that names the one that it undoes, so it can't undo another that has come since it was opened.
+//
+// `Event` and `Status` have older words for the same things, which have to stay because they're in
+// the saved data and in the routes' replies.
+//
+//   The Stop             is saved as   leaves the Status    and is put back by
+//   move_in              :moved_in     :occupied(_)         :reopened
+//   strike_out           :voided       :void(_, false)      :restored
+//   strike_out_when_let  :voided       :void(_, true)       :restored
 import ./crew { Holder }
 import ./ledger { Ledger, Status }
 import ./minutes { Minute }

@@ -7,7 +7,7 @@ import ./vacancies
 
 with scenarios
 
-test "a move-in stops every clock and ends an offer, until the manager reopens it" {
+test "a move-in stops every clock and ends an offer, until the manager puts it back" {
   play(() => {
     property = new_property()
     id = property.move_out("Maple 1", ago: 1h)
@@ -20,9 +20,9 @@ test "a move-in stops every clock and ends an offer, until the manager reopens i
     expect property.cleo.send(Server.keys.accept(offered)) fails e
       and e.message == "The new tenant has already moved in."
 
-    reopening = Server.vacancies.put_back(property.keys(id), :move_in, "Wrong apartment")
-    expect property.olive.send(reopening) fails e and e.kind is :forbidden
-    property.manager.send(reopening)
+    putting_back = Server.vacancies.put_back(property.keys(id), :move_in, "Wrong apartment")
+    expect property.olive.send(putting_back) fails e and e.kind is :forbidden
+    property.manager.send(putting_back)
     expect property.shares(id) == [60, 180, 0]
   })
 }
@@ -120,7 +120,7 @@ test "the office can take off any amount of its own time" {
   })
 }
 
-test "the manager may take away what she likes, and reopening brings it all back" {
+test "the manager may take away what she likes, and undoing the move-in brings it all back" {
   play(() => {
     property = new_property()
     id = painted_for_30_hours(property)

@@ -37,12 +37,13 @@ test "an apartment's next vacancy can't overlap its last, unless that's struck o
       and e.message.contains("already on the clock")
     second = property.move_out("Maple 1", ago: 2h)
 
-    reopening = Server.vacancies.put_back(property.keys(first), :move_in, "They never came")
-    expect property.manager.send(reopening) fails e and e.message.contains("already on the clock")
+    putting_back = Server.vacancies.put_back(property.keys(first), :move_in, "They never came")
+    expect property.manager.send(putting_back) fails e
+      and e.message.contains("already on the clock")
     striking = Server.vacancies.strike_out(property.keys(second), "Entered twice")
     expect property.olive.send(striking) fails e and e.kind is :forbidden
     property.manager.send(striking)
-    property.manager.send(reopening)
+    property.manager.send(putting_back)
   })
 }
 
@@ -63,7 +64,7 @@ test "an apartment that's on the clock can't go on it again with other spaces in
   })
 }
 
-test "a vacancy can't be reopened over a later one whose name is spaced differently"
+test "a vacancy can't be put back over a later one whose name is spaced differently"
     with scenarios {
   play(() => {
     property = new_property()
@@ -131,7 +132,15 @@ fn Stay.doubles_more(self, was: Stay, other: Stay) -> Bool {
   }
 }
 
-type Step = open | rename | move_in | reopen | strike_out | put_back | chase | correct
+type Step =
+  | open
+  | rename
+  | move_in
+  | undo_move_in
+  | strike_out
+  | undo_strike_out
+  | chase
+  | correct_move_out
 
 // One vacancy, as it's saved and as the model has it.
 data Twin { saved: SavedVacancy, stay: Stay }
@@ -167,13 +176,13 @@ fn Twin.after(take self, edit dice: random.Rng, step: Step) -> Twin? {
       @write(:moved_in(at))
       @stay.moved_in = at
     }
-    :correct if not is_struck_out => {
+    :correct_move_out if not is_struck_out => {
       to: Minute = max(0, (@stay.moved_in else now) - dice.below(12))
       if to == @stay.moved_out { return none }
       @write(:move_out_corrected(@stay.moved_out, to, "Because"))
       @stay.moved_out = to
     }
-    :reopen if is_let and not is_struck_out => {
+    :undo_move_in if is_let and not is_struck_out => {
       @write(:reopened("Because"))
       @stay.moved_in = none
     }
@@ -181,7 +190,7 @@ fn Twin.after(take self, edit dice: random.Rng, step: Step) -> Twin? {
       @write(:voided("Because"))
       @stay.is_struck_out = true
     }
-    :put_back if is_struck_out => {
+    :undo_strike_out if is_struck_out => {
       @write(:restored("Because"))
       @stay.is_struck_out = false
     }
@@ -205,8 +214,8 @@ fn play_random_changes(seed: u32) -> Set<Step> {
     (step, picked) = (Step.all[dice.below(Step.all.size)], dice.below(twins.size))
     changed = twins[picked].after(edit dice, step) else continue
     place = if step is :open { twins.size } else { picked }
-    starts_a_clock =
-      step is :open | :reopen | :put_back or changed.stay.apartment != twins[picked].stay.apartment
+    starts_a_clock = step is :open | :undo_move_in | :undo_strike_out
+      or changed.stay.apartment != twins[picked].stay.apartment
     is_doubled = any i, other in twins { i != place and changed.stay.doubles(other.stay) }
     doubles_more = any i, other in twins {
       i != picked and changed.stay.doubles_more(twins[picked].stay, other.stay)
@@ -214,7 +223,7 @@ fn play_random_changes(seed: u32) -> Set<Step> {
 
     is_taken = is_allowed_from(db, :manager, next => next.vacancies.put("{place}", changed.saved))
     expect is_taken
-      == not if step is :correct { doubles_more } else { starts_a_clock and is_doubled }
+      == not if step is :correct_move_out { doubles_more } else { starts_a_clock and is_doubled }
     if not is_taken {
       _ = refused.add(step)
       continue
@@ -233,7 +242,7 @@ test "a change is refused just if it puts an apartment on the clock twice" (seed
 
 test "each way of starting a clock is refused in most random runs" {
   played = List.filled_by(20, seed => play_random_changes(u32(seed)))
-  for step in [Step.open, :rename, :reopen, :put_back, :correct] {
+  for step in [Step.open, :rename, :undo_move_in, :undo_strike_out, :correct_move_out] {
     expect played.count(refused => refused.has(step)) > 10
   }
 }

@@ -112,25 +112,25 @@ fn bring_to(property: Property, id: Str, wanted: Standing) {
 }
 
 // Each form, by how the vacancy stood when it was opened.
-table Form   | opened_on: Standing  | item: Str                 | button: Str {
-  restore    | :struck_out_when_let | "Put back in the scores"  | "Put it back"
-  resume     | :struck_out          | "Put back on the clock"   | "Restart the clock"
-  reopen     | :moved_in            | "Put back on the clock"   | "Restart the clock"
-  recall     | :with_painters       | "Recall the keys"         | "Recall"
-  strike_out | :with_painters       | "Strike out as a mistake" | "Strike out"
-  record     | :with_painters       | "Record the move-in"      | "Stop the clock"
+table Form                 | opened_on: Standing  | item: Str                 | button: Str {
+  undo_strike_out_when_let | :struck_out_when_let | "Put back in the scores"  | "Put it back"
+  undo_strike_out          | :struck_out          | "Put back on the clock"   | "Restart the clock"
+  undo_move_in             | :moved_in            | "Put back on the clock"   | "Restart the clock"
+  recall                   | :with_painters       | "Recall the keys"         | "Recall"
+  strike_out               | :with_painters       | "Strike out as a mistake" | "Strike out"
+  move_in                  | :with_painters       | "Record the move-in"      | "Stop the clock"
 }
 
 // Where a form says that it takes a vacancy, or none if it can't from there.
 table promised(form: Form, from: Standing) -> Standing? {
-  :restore    | :struck_out_when_let           => :moved_in
-  :resume     | :struck_out                    => :with_painters
-  :reopen     | :moved_in                      => :with_painters
-  :recall     | :with_painters                 => :with_office
-  :strike_out | :with_office or :with_painters => :struck_out
-  :strike_out | :moved_in                      => :struck_out_when_let
-  :record     | :with_office or :with_painters => :moved_in
-  _           | _                              => none
+  :undo_strike_out_when_let | :struck_out_when_let           => :moved_in
+  :undo_strike_out          | :struck_out                    => :with_painters
+  :undo_move_in             | :moved_in                      => :with_painters
+  :recall                   | :with_painters                 => :with_office
+  :strike_out               | :with_office or :with_painters => :struck_out
+  :strike_out               | :moved_in                      => :struck_out_when_let
+  :move_in                  | :with_office or :with_painters => :moved_in
+  _                         | _                              => none
 }
 
 // What's true of a vacancy that stands so, in the words that a refusal may use.
@@ -151,7 +151,7 @@ test "a form does what it said, or says why not and changes nothing, however the
       id = property.move_out(meanwhile.name)
       bring_to(property, id, form.opened_on)
       tab.visit("/apartments/{id}")
-      if form is :record { tab.click(form.item) } else { open_with_reason(tab, form.item) }
+      if form is :move_in { tab.click(form.item) } else { open_with_reason(tab, form.item) }
 
       if not has_heard { tab.set_network(:offline) }
       bring_to(property, id, meanwhile)
@@ -203,9 +203,9 @@ test "the server undoes only the stop that's named, and only for the manager" {
     property = new_property()
     id = property.move_out("Maple 1")
     for (stop, form) in [
-      (Stop.strike_out_when_let, Form.restore),
-      (Stop.strike_out, Form.resume),
-      (Stop.move_in, Form.reopen),
+      (Stop.strike_out_when_let, Form.undo_strike_out_when_let),
+      (Stop.strike_out, Form.undo_strike_out),
+      (Stop.move_in, Form.undo_move_in),
     ] {
       for standing in Standing.all {
         bring_to(property, id, standing)

@@ -37,8 +37,8 @@ pub fn refusal(ledger: Ledger, entry: Entry) -> Text? {
   claim if entry.event is :move_out_corrected(..) and result is none { entry.side is :office }
 
   match entry.event {
-    :restored(_) => if ledger.status is :void(..) { none } else { "This vacancy isn't struck out." }
-    _ if ledger.status is :void(..) => "This vacancy was struck out as a mistake."
+    :restored(_) => if ledger.is_struck_out() { none } else { "This vacancy isn't struck out." }
+    _ if ledger.is_struck_out() => "This vacancy was struck out as a mistake."
     :reopened(_) => if ledger.status is :empty {
       "This apartment is already on the clock."
     } else {

@@ -73,7 +73,7 @@ test "a recall ends an offer, and starts the office's clock" {
     == "The office already has these keys."
 }
 
-test "an older history, which reopened a struck-out vacancy, still has its clock running" {
+test "an older history, which has `:reopened` after a strike-out, still has its clock running" {
   var ledger = ledger_with_painters()
   for event in [Event.moved_in(20), Event.voided("Oops"), Event.reopened("No mistake")] {
     ledger.apply(Entry { at: 30, by: "Manager", side: :office, event })
@@ -132,7 +132,7 @@ const crew_ids: List<Text> = ["painters", "cleaners", "roofers"]
 const sides: List<Holder> = [:office, painters, cleaners, :crew("roofers")]
 
 // The model writes down whose each minute is as it passes, as someone with a chess clock would. It
-// keeps writing after it's stopped, in case the vacancy is reopened.
+// keeps writing after it's stopped, in case the vacancy is put back.
 type ChessClock {
   holder: Holder = :office,
   held: List<Holder> = [],

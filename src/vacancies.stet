@@ -59,6 +59,7 @@ export mutation open(
   id
 }
 
+// It would be `correct_details`, but a route has to keep its name.
 export mutation correct(staff: Staff, edit db: State, id: Text, change: Edit<Details>) -> Details {
   saved = access.saved_vacancy(db, id)
   rent =

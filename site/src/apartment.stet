@@ -43,7 +43,7 @@ pub fn Apartment.as_of(self, minute: Minute) -> Apartment? {
       and then.ledger.jobs == recorded.jobs
   }
 
-  if minute < @ledger.moved_out or @ledger.status is :void(..) { return none }
+  if minute < @ledger.moved_out or @ledger.is_struck_out() { return none }
 
   // A move-in or a strike-out that was undone is still played, since it ended any offer.
   var ledger = Ledger.of(@history.as_of(minute))

@@ -82,7 +82,7 @@ pub view DisputeButton(shown: Apartment, roster: Roster, me: Viewer) {
   live title = if me.is_manager { "Reassign time" } else { "Contest time" }
   var is_open = false
 
-  if not @stretches.is_empty() and shown.ledger.status is not :void(..) {
+  if not @stretches.is_empty() and not shown.ledger.is_struck_out() {
     <button on.click={@is_open = true}>{@title}</button>
   }
   if @is_open {

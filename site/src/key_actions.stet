@@ -8,7 +8,7 @@ import ../../src/vacancies
 import ./apartment { Apartment }
 import ./forms { FormButtons, FormDialog, ReasonDialog }
 import ./holders { HolderPicker, Roster }
-import ./office_dialogs { MoveInDialog }
+import ./office_dialogs { RecordMoveInDialog }
 
 pub view KeyActions(shown: Apartment, roster: Roster, side: Holder) {
   live has_keys = shown.ledger.status is :empty and shown.ledger.holder() == side
@@ -82,7 +82,7 @@ view MoveInButton(shown: Apartment) {
     "Move in"
   </button>
   if @is_open {
-    <MoveInDialog
+    <RecordMoveInDialog
       unit={shown.unit}
       on.send={await Server.vacancies.move_in(@decision.seen, value)}
       on.close={@is_open = false}

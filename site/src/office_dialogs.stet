@@ -1,12 +1,17 @@
-// The forms that end a vacancy, and correct its name, its rent or its move-out.
+// The forms that record a move-in, correct a vacancy's details or its move-out, and put it back.
 import calls
 import editing { Draft }
+import ../../share/history { Reason }
+import ../../share/ledger { Ledger }
+import ../../share/minutes { Minute }
+import ../../share/stop { Stop, shares_since }
 import ../../src/vacancies { Details }
 import ./apartment { Apartment }
-import ./forms { Field, FormButtons, FormDialog, ReasonField, TimeField }
+import ./forms { Field, FormButtons, FormDialog, ReasonDialog, ReasonField, TimeField }
+import ./holders { Roster }
 import ./now
 
-pub view MoveInDialog(unit: Str, on.send: Moment, on.close) {
+pub view RecordMoveInDialog(unit: Str, on.send: Moment, on.close) {
   fn finish(at: Moment) {
     await on.send(at)
     await on.close()
@@ -21,7 +26,7 @@ pub view MoveInDialog(unit: Str, on.send: Moment, on.close) {
   </FormDialog>
 }
 
-pub view DetailsDialog(shown: Apartment, on.close) {
+pub view CorrectDetailsDialog(shown: Apartment, on.close) {
   var draft = Draft.of(Details { unit: shown.unit, rent: shown.rent else 0 })
 
   <FormDialog title="Correct {shown.unit}" on.close={on.close()}>
@@ -46,7 +51,7 @@ pub view DetailsDialog(shown: Apartment, on.close) {
   </FormDialog>
 }
 
-pub view MoveOutDialog(shown: Apartment, on.close) {
+pub view CorrectMoveOutDialog(shown: Apartment, on.close) {
   live moved_out = shown.ledger.moved_out
   live decision = calls.deciding_on(@moved_out)
 
@@ -63,4 +68,35 @@ pub view MoveOutDialog(shown: Apartment, on.close) {
       <FormButtons submit="Save" on.cancel={on.close()}/>
     </form>
   </FormDialog>
+}
+
+pub view PutBackDialog(stop: Stop, shown: Apartment, roster: Roster, on.send: Reason, on.close) {
+  live (place, submit, outcome) = if stop is :strike_out_when_let {
+    ("in the scores", "Put it back", "It counts again as it did before, and its move-in stands.")
+  } else {
+    ("on the clock", "Restart the clock", forecast(shown.ledger, roster, now.minute))
+  }
+
+  <ReasonDialog
+    title="Put {shown.unit} back {@place}"
+    detail={stop.obstacle(shown.ledger.status) else @outcome}
+    submit={@submit}
+    on.send={await on.send(value)}
+    on.close={on.close()}
+  />
+}
+
+// Says who will be charged if the clock is restarted `at` that minute, and for how long.
+fn forecast(ledger: Ledger, roster: Roster, at: Minute) -> Text {
+  (before, since) = (ledger.shares(at), shares_since(ledger, at))
+  var said = ""
+  if ledger.is_struck_out() and not before.is_empty() {
+    said.add("The time before the strike-out will be charged again: {roster.describe(before)}. ")
+  }
+
+  if not since.is_empty() {
+    said.add("The time since the clock stopped will be charged: {roster.describe(since)}. ")
+  }
+
+  said + "The clock will then run for {roster.name(ledger.holder())}, who had the keys last."
 }

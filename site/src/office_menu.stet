@@ -2,26 +2,32 @@
 import calls { Seen }
 import icons { Icon }
 import widgets/menus
-import ../../share/history { Reason }
 import ../../share/ledger { Ledger }
-import ../../share/minutes { Minute }
-import ../../share/stop { Stop, shares_since }
+import ../../share/stop { Stop }
 import ../../src/keys
 import ../../src/vacancies
 import ./apartment { Apartment }
 import ./forms { ReasonDialog }
 import ./holders { Roster }
-import ./now
-import ./office_dialogs { DetailsDialog, MoveInDialog, MoveOutDialog }
+import ./office_dialogs {
+  CorrectDetailsDialog, CorrectMoveOutDialog, PutBackDialog, RecordMoveInDialog,
+}
 import ./plan_dialogs { NewJobDialog }
 
-type Errand = move_in | correct | correct_move_out | add_job | recall | strike_out | put_back(Stop)
+type Errand =
+  | move_in
+  | correct_details
+  | correct_move_out
+  | add_job
+  | recall
+  | strike_out
+  | put_back(Stop)
 
 fn Errand.is_possible(self, ledger: Ledger) -> Bool {
   match self {
-    :correct => true
+    :correct_details => true
     :move_in | :add_job => ledger.status is :empty
-    :correct_move_out | :strike_out => ledger.status is not :void(..)
+    :correct_move_out | :strike_out => not ledger.is_struck_out()
     :recall => ledger.status is :empty and ledger.holder() is not :office
     :put_back(stop) => Stop.of(ledger.status) == stop
   }
@@ -30,7 +36,7 @@ fn Errand.is_possible(self, ledger: Ledger) -> Bool {
 data Item { errand: Errand, label: Text }
 
 const office_items: List<Item> = [
-  Item { errand: :correct, label: "Correct the name or rent" },
+  Item { errand: :correct_details, label: "Correct the name or rent" },
   Item { errand: :correct_move_out, label: "Correct the move-out time" },
   Item { errand: :add_job, label: "Add a job" },
 ]
@@ -73,13 +79,13 @@ view ErrandDialog(errand: Errand, shown: Apartment, roster: Roster, on.close) {
   live seen = if errand.is_possible(shown.ledger) { @decision.seen } else { Seen.of(shown.keys()) }
 
   match errand {
-    :move_in => <MoveInDialog
+    :move_in => <RecordMoveInDialog
       unit={shown.unit}
       on.send={await Server.vacancies.move_in(@seen, value)}
       on.close={on.close()}
     />
-    :correct => <DetailsDialog shown={shown} key={shown.id} on.close={on.close()}/>
-    :correct_move_out => <MoveOutDialog shown={shown} key={shown.id} on.close={on.close()}/>
+    :correct_details => <CorrectDetailsDialog shown={shown} key={shown.id} on.close={on.close()}/>
+    :correct_move_out => <CorrectMoveOutDialog shown={shown} key={shown.id} on.close={on.close()}/>
     :add_job => <NewJobDialog shown={shown} key={shown.id} roster={roster} on.close={on.close()}/>
     :recall => <ReasonDialog
       title="Recall the keys to the office"
@@ -103,35 +109,4 @@ view ErrandDialog(errand: Errand, shown: Apartment, roster: Roster, on.close) {
       on.close={on.close()}
     />
   }
-}
-
-view PutBackDialog(stop: Stop, shown: Apartment, roster: Roster, on.send: Reason, on.close) {
-  live (place, submit, outcome) = if stop is :strike_out_when_let {
-    ("in the scores", "Put it back", "It counts again as it did before, and its move-in stands.")
-  } else {
-    ("on the clock", "Restart the clock", forecast(shown.ledger, roster, now.minute))
-  }
-
-  <ReasonDialog
-    title="Put {shown.unit} back {@place}"
-    detail={stop.obstacle(shown.ledger.status) else @outcome}
-    submit={@submit}
-    on.send={await on.send(value)}
-    on.close={on.close()}
-  />
-}
-
-// Says who will be charged if the clock is restarted `at` that minute, and for how long.
-fn forecast(ledger: Ledger, roster: Roster, at: Minute) -> Text {
-  (before, since) = (ledger.shares(at), shares_since(ledger, at))
-  var said = ""
-  if ledger.status is :void(..) and not before.is_empty() {
-    said.add("The time before the strike-out will be charged again: {roster.describe(before)}. ")
-  }
-
-  if not since.is_empty() {
-    said.add("The time since the clock stopped will be charged: {roster.describe(since)}. ")
-  }
-
-  said + "The clock will then run for {roster.name(ledger.holder())}, who had the keys last."
 }

@@ -54,7 +54,7 @@ pub view JobMenu(shown: Apartment, job: Job, roster: Roster, is_manager: Bool) {
   live owner = Holder.crew(job.crew_id)
   live may_drop = shown.ledger.is_droppable(job.crew_id)
     and (is_manager or not shown.ledger.adjusted_jobs.has(job.crew_id))
-  live may_change = is_manager and shown.ledger.status is not :void(..)
+  live may_change = is_manager and not shown.ledger.is_struck_out()
   live decision = calls.deciding_on(job)
   var is_changing = false
 
