@@ -50,7 +50,7 @@ The wall's Replay button plays its season through in about half a minute, and th
 - It ends with "End replay", when the slider reaches its right end, or after five minutes in which it has neither played nor been moved.
 
 ## What's proved
-About the figures, in share/, site/src/apartment.stet and site/src/shares_table.stet:
+About the figures, in share/, site/src/replay.stet and site/src/shares_table.stet:
 - A vacancy's stretches cover each minute from move-out to move-in exactly once.
 - Each holder's share is just the minutes that are charged to them. The shares add up to the whole vacancy, and their dollars to its lost rent, if its history is *sound* (see below). How the dollars are divided among them is only tested.
 - The shares start from the move-out's latest correction, if there has been one. That the list, the strips and each season's wall go by it too is only tested.

@@ -60,7 +60,7 @@ pub data History { moved_out: Minute, jobs: List<Job>, entries: List<Entry> = []
 pub fn History.latest(self) -> Minute { @entries.last()?.at else @moved_out }
 
 // What had been recorded by the end of that minute.
-pub fn History.as_of(self, minute: Minute) -> History {
+pub fn History.recorded_by(self, minute: Minute) -> History {
   History {
     moved_out: @moved_out,
     jobs: @jobs,

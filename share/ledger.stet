@@ -211,6 +211,7 @@ pub fn Ledger.is_droppable(self, crew_id: Str) -> Bool {
 }
 
 pub fn Ledger.open_contests(self) -> List<Contest> { @contests.filter(it => it.outcome is :open) }
+pub fn Ledger.open_pleas(self) -> List<Attribution> { @open_contests().map(it => it.plea) }
 
 pub fn Ledger.open_contest(self, number: Int) -> Contest? {
   contest = try @contests.get(number)

@@ -52,6 +52,11 @@ pub fn of_jobs(ledger: Ledger, calendar: Calendar, now: Minute) -> List<JobScore
   })
 }
 
+// Returns none if they have no job there, as the office never does.
+pub fn of_holder(ledger: Ledger, holder: Holder, calendar: Calendar, now: Minute) -> JobScore? {
+  of_jobs(ledger, calendar, now).first_where(score => holder == :crew(score.job.crew_id))
+}
+
 // The working minutes that are charged to a holder, counted one at a time.
 pub spec fn minutes_counted(
   timeline: Timeline,

@@ -262,7 +262,7 @@ fn ChessClock.expect_to_match(self, ledger: Ledger, hours: Calendar) {
 
 // However late a move-in is recorded, each job ends as it would have if that had been done on time.
 fn expect_lateness_to_change_no_job(past: History, moved_in: Minute) {
-  var prompt = past.as_of(moved_in)
+  var prompt = past.recorded_by(moved_in)
   prompt.entries.push(Entry {
     at: moved_in,
     by: "Someone",

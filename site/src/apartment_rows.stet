@@ -1,6 +1,8 @@
 // A list of empty apartments, with their strips on one scale.
 import ../../share/calendar { Calendar }
+import ../../share/ledger { Ledger }
 import ../../share/minutes { Minute }
+import ../../share/scores
 import ./apartment { Apartment, dollars, in_days }
 import ./holders { HolderName, Roster }
 import ./now
@@ -29,6 +31,7 @@ view ApartmentRow(shown: Apartment, roster: Roster, calendar: Calendar, scale: I
     <div class="time">
       <Strip
         ledger={shown.ledger}
+        stripes={shown.ledger.open_pleas()}
         roster={roster}
         calendar={calendar}
         at={now.minute}
@@ -36,17 +39,17 @@ view ApartmentRow(shown: Apartment, roster: Roster, calendar: Calendar, scale: I
       />
     </div>
     <div class="row whose">
-      <Whereabouts shown={shown} roster={roster} calendar={calendar} at={now.minute}/>
+      <Whereabouts ledger={shown.ledger} roster={roster} calendar={calendar} at={now.minute}/>
     </div>
   </li>
 }
 
 // Says who has the keys, and either whom they're waiting for or how their allowance stands.
-pub view Whereabouts(shown: Apartment, roster: Roster, calendar: Calendar, at: Minute) {
-  live holder = shown.ledger.holder()
+pub view Whereabouts(ledger: Ledger, roster: Roster, calendar: Calendar, at: Minute) {
+  live holder = ledger.holder()
 
   <HolderName roster={roster} holder={@holder}/>
-  if shown.ledger.handoff is some(handoff) {
+  if ledger.handoff is some(handoff) {
     is_overdue = handoff.is_overdue(calendar, at)
     <span class="badge" class.danger={is_overdue}>
       if is_overdue {
@@ -55,7 +58,7 @@ pub view Whereabouts(shown: Apartment, roster: Roster, calendar: Calendar, at: M
         "→ {roster.name(handoff.to)}"
       }
     </span>
-  } else if shown.score_of(@holder, calendar, at) is some(score) {
+  } else if scores.of_holder(ledger, @holder, calendar, at) is some(score) {
     <Verdict score={score}/>
   }
 }

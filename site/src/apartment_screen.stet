@@ -105,18 +105,29 @@ view Strips(ledger: Ledger, roster: Roster, calendar: Calendar) {
       }
       if not ledger.open_contests().is_empty() { " (striped time is contested)" }
     </figcaption>
-    <Strip ledger={ledger} roster={roster} calendar={calendar} at={now.minute}/>
+    <Strip
+      ledger={ledger}
+      stripes={ledger.open_pleas()}
+      roster={roster}
+      calendar={calendar}
+      at={now.minute}
+    />
   </figure>
   if not ledger.timeline.reassignments.is_empty() {
     <figure class="as-held">
       <figcaption class="muted">"Who held the keys, before any ruling"</figcaption>
-      <Strip ledger={before_rulings(ledger)} roster={roster} calendar={calendar} at={now.minute}/>
+      <Strip
+        ledger={before_rulings(ledger)}
+        stripes={[]}
+        roster={roster}
+        calendar={calendar}
+        at={now.minute}
+      />
     </figure>
   }
 }
 
 fn before_rulings(take ledger: Ledger) -> Ledger {
   ledger.timeline.reassignments.clear()
-  ledger.contests.clear()
   ledger
 }

@@ -54,7 +54,13 @@ view Disputes(listed: List<Dispute>, roster: Roster, calendar: Calendar, me: Vie
   <div class="cards roomy">
     for it in listed key "{it.shown.id} {it.contest.number}" {
       <ContestCard shown={it.shown} contest={it.contest} roster={roster} me={me}>
-        <Strip ledger={it.shown.ledger} roster={roster} calendar={calendar} at={now.minute}/>
+        <Strip
+          ledger={it.shown.ledger}
+          stripes={it.shown.ledger.open_pleas()}
+          roster={roster}
+          calendar={calendar}
+          at={now.minute}
+        />
       </ContestCard>
     }
   </div>

@@ -19,7 +19,7 @@ pub view KeyCard(
   side: Holder,
   is_linked: Bool = false,
 ) {
-  live score = shown.score_of(side, calendar, now.minute)
+  live score = scores.of_holder(shown.ledger, side, calendar, now.minute)
   live is_paused = not calendar.is_working(now.minute)
 
   <article class="card key-card {roster.color(side)}">

@@ -1,7 +1,8 @@
 // The strip that divides a vacancy by holder.
 import ../../share/calendar { Calendar }
+import ../../share/history { Attribution }
 import ../../share/ledger { Ledger }
-import ../../share/minutes { Minute, Span, in_hours }
+import ../../share/minutes { Minute, in_hours }
 import ../../share/timeline { Stretch }
 import ./holders { Roster }
 import ./now
@@ -9,8 +10,16 @@ import ./now
 // A vacancy that's longer than this is squeezed to fit, so that it doesn't shrink all the others.
 const widest_scale = 21 * 24 * 60
 
-// `scale` is how many minutes the full width stands for. Without it, the vacancy fills the width.
-pub view Strip(ledger: Ledger, roster: Roster, calendar: Calendar, at: Minute, scale: Int = 0) {
+// `stripes` is the contested time. `scale` is how many minutes the full width stands for. Without
+// it, the vacancy fills the width.
+pub view Strip(
+  ledger: Ledger,
+  stripes: List<Attribution>,
+  roster: Roster,
+  calendar: Calendar,
+  at: Minute,
+  scale: Int = 0,
+) {
   live stretches = ledger.stretches(at)
   live width = max(1, max(min(scale, widest_scale), ledger.length(at)))
 
@@ -41,16 +50,12 @@ pub view Strip(ledger: Ledger, roster: Roster, calendar: Calendar, at: Minute, s
         }
       </span>
     }
-    for contest in ledger.open_contests() {
-      // In a replay, some of its time may since have been taken off the clock.
-      Span { from, to } = contest.plea.span
-      span =
-        Span.between(max(from, ledger.moved_out), min(to, ledger.ended() else to)) else continue
+    for plea in stripes key plea.span.from {
       <span
         class="contested"
-        style.inset-inline-start="{percent(span.from - ledger.moved_out, @width)}%"
-        style.width="{percent(span.length(), @width)}%"
-        data-tip="Contested: {contest.plea.reason}"
+        style.inset-inline-start="{percent(plea.span.from - ledger.moved_out, @width)}%"
+        style.width="{percent(plea.span.length(), @width)}%"
+        data-tip="Contested: {plea.reason}"
       ></span>
     }
   </div>

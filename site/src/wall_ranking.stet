@@ -3,11 +3,11 @@ import ../../share/calendar { Calendar }
 import ../../share/crew { Holder }
 import ../../share/minutes { Minute, Span, in_hours }
 import ../../share/scores { Standing }
-import ./apartment { Apartment }
 import ./holders { Roster }
+import ./snapshot { Snapshot }
 
 pub view Ranking(
-  apartments: List<Apartment>,
+  apartments: List<Snapshot>,
   roster: Roster,
   calendar: Calendar,
   season: Span,
@@ -58,7 +58,7 @@ view CrewScore(standing: Standing, roster: Roster) {
 }
 
 // The office has no allowance, but its time is on the wall like everyone else's.
-view OfficeShare(apartments: List<Apartment>, season: Span, at: Minute) {
+view OfficeShare(apartments: List<Snapshot>, season: Span, at: Minute) {
   live stretches = apartments.flat_map(it => it.ledger.stretches(at))
   live total = @stretches.sum(it => it.span.minutes_within(season))
   live own =

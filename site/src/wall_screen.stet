@@ -2,7 +2,7 @@
 import icons { Icon }
 import router
 import ../../share/calendar { Calendar }
-import ../../share/minutes { Minute, Span, forever }
+import ../../share/minutes { forever }
 import ../../src/account
 import ../../src/crews
 import ../../src/hours
@@ -11,7 +11,9 @@ import ./apartment { Apartment }
 import ./holders { Roster }
 import ./layout { Live }
 import ./now
-import ./replay { LatestNews, ReplayBar }
+import ./replay { ReplayBar, season_replay, snapshot_at }
+import ./snapshot { Snapshot }
+import ./wall_news { LatestNews }
 import ./wall_ranking { Ranking }
 import ./wall_strips { OverdueAlert, WallStrips }
 import ./wall_totals { Totals }
@@ -31,27 +33,12 @@ view WallScreen(season: Int? = none, edit hide_rent: Bool = false) at "/wall" in
     rent: if @shows_rent { it.rent } else { none },
   })
 
-  var position: Minute? = none
-  live minute = @position else now.minute
-  live apartments = if @position is some(past) {
-    @present.filter_map(it => it.as_of(past))
+  live replay = season_replay(@present, @span)
+  live minute = @replay.position else now.minute
+  live apartments = if @replay.position is some(past) {
+    @present.filter_map(it => snapshot_at(it, past))
   } else {
-    @present
-  }
-
-  task end_replay {
-    restart on @span.from
-
-    @position = none
-  }
-
-  // A replay that plays keeps moving. This isn't in ReplayBar, which may go while one is paused.
-  task end_idle_replay {
-    run while @position is not none
-    restart on @position
-
-    await sleep(5m)
-    @position = none
+    @present.map(it => Snapshot.of(it))
   }
 
   <title>"The wall"</title>
@@ -60,7 +47,7 @@ view WallScreen(season: Int? = none, edit hide_rent: Bool = false) at "/wall" in
       <hgroup>
         <h1>{@board.season.name}</h1>
         <p>
-          if @position is some(past) {
+          if @replay.position is some(past) {
             <span class="lamp replaying">"Replay"</span>" {now.describe(past)}"
           } else if @span.to == forever {
             <span class="lamp">"Live"</span>" {now.describe(now.minute)}"
@@ -87,19 +74,14 @@ view WallScreen(season: Int? = none, edit hide_rent: Bool = false) at "/wall" in
     <footer>
       <a class="button ghost" href="/"><Icon name={icons.arrow_left}/>"Keys"</a>
       <SeasonPicker all_seasons={@all_seasons} shown={@board.season} hide_rent={@hide_rent}/>
-      if replay_range(@present, @span, now.minute) is some(range) {
-        <ReplayBar key={@span.from} range={range} position={edit @position}/>
+      if @replay.range is some(range) {
+        <ReplayBar key={@span.from} replay={@replay} range={range}/>
       }
       if @me.sees_rents {
         <label><input type="checkbox" role="switch" checked={edit @hide_rent}/>"Hide rent"</label>
       }
     </footer>
   </main>
-}
-
-fn replay_range(apartments: [Apartment], season: Span, at: Minute) -> Span? {
-  first_move_out = try apartments.map(it => it.ledger.moved_out).min()
-  Span.between(max(season.from, first_move_out), min(season.to, at))
 }
 
 view SeasonPicker(all_seasons: List<Season>, shown: Season, hide_rent: Bool) {

@@ -3,20 +3,21 @@ import icons { Icon }
 import extra/data_table/pagination
 import ../../share/calendar { Calendar }
 import ../../share/minutes { Minute, in_hours }
-import ./apartment { Apartment, dollars, in_days }
+import ./apartment { dollars, in_days }
 import ./apartment_rows { Whereabouts }
 import ./holders { Roster }
 import ./now
+import ./snapshot { Snapshot }
 import ./strip { Strip }
 
 const rows_a_page = 8
 
 // The empty apartments come first, from the longest, and then the latest to be let.
-fn wall_order(shown: Apartment) -> (Int, Int) {
+fn wall_order(shown: Snapshot) -> (Int, Int) {
   if shown.ledger.ended() is some(end) { (1, -end) } else { (0, shown.ledger.moved_out) }
 }
 
-pub view WallStrips(apartments: List<Apartment>, roster: Roster, calendar: Calendar, at: Minute) {
+pub view WallStrips(apartments: List<Snapshot>, roster: Roster, calendar: Calendar, at: Minute) {
   var wanted_page = 0
   live ordered = apartments.sorted_by(wall_order)
   live page_count = max(1, apartments.size.ceil_div(rows_a_page))
@@ -59,18 +60,25 @@ pub view WallStrips(apartments: List<Apartment>, roster: Roster, calendar: Calen
   }
 }
 
-view WallRow(shown: Apartment, roster: Roster, calendar: Calendar, at: Minute, scale: Int) {
+view WallRow(shown: Snapshot, roster: Roster, calendar: Calendar, at: Minute, scale: Int) {
   <li class.let={shown.ledger.status is not :empty}>
     <a href="/apartments/{shown.id}">{shown.unit}</a>
     <div class="whose">
       if shown.ledger.ended() is some(end) {
         "Moved in {now.describe(end)}"
       } else {
-        <Whereabouts shown={shown} roster={roster} calendar={calendar} at={at}/>
+        <Whereabouts ledger={shown.ledger} roster={roster} calendar={calendar} at={at}/>
       }
     </div>
     <div class="time">
-      <Strip ledger={shown.ledger} roster={roster} calendar={calendar} at={at} scale={scale}/>
+      <Strip
+        ledger={shown.ledger}
+        stripes={shown.stripes}
+        roster={roster}
+        calendar={calendar}
+        at={at}
+        scale={scale}
+      />
     </div>
     <span class="length">{in_days(shown.ledger.length(at))}</span>
     if shown.rent_lost(at) is some(lost) { <span class="lost">{dollars(lost)}</span> }
@@ -80,7 +88,7 @@ view WallRow(shown: Apartment, roster: Roster, calendar: Calendar, at: Minute, s
 // A longer list would push strips off the screen, and each strip flags its own handoff anyway.
 const overdue_named = 3
 
-pub view OverdueAlert(apartments: List<Apartment>, roster: Roster, calendar: Calendar, at: Minute) {
+pub view OverdueAlert(apartments: List<Snapshot>, roster: Roster, calendar: Calendar, at: Minute) {
   live longest_first = apartments.sorted_by(it => it.ledger.handoff?.at else at)
   live overdue = @longest_first.filter_map(it => {
     handoff = try it.ledger.handoff

@@ -1,9 +1,10 @@
 // The figures along the top of the wall.
 import ../../share/minutes { Minute, Span }
 import ../../share/rent
-import ./apartment { Apartment, dollars, in_days }
+import ./apartment { dollars, in_days }
+import ./snapshot { Snapshot }
 
-pub view Totals(apartments: List<Apartment>, season: Span, at: Minute, shows_rent: Bool) {
+pub view Totals(apartments: List<Snapshot>, season: Span, at: Minute, shows_rent: Bool) {
   live empty = apartments.filter(it => it.ledger.status is :empty)
   live turned = apartments.filter(it => it.ledger.status is :occupied(since) and season.has(since))
 
@@ -32,7 +33,7 @@ pub view Totals(apartments: List<Apartment>, season: Span, at: Minute, shows_ren
 }
 
 // A vacancy may run through several seasons, and each bears only its own part.
-fn lost_within(shown: Apartment, season: Span, at: Minute) -> Int {
+fn lost_within(shown: Snapshot, season: Span, at: Minute) -> Int {
   whole = Span.between(shown.ledger.moved_out, shown.ledger.end(at)) else return 0
   rent.lost(shown.rent else 0, whole.minutes_within(season))
 }

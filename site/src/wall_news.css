@@ -1,0 +1,1 @@
+.news { display: block; overflow: hidden; text-overflow: ellipsis; white-space: nowrap }
