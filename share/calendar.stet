@@ -2,8 +2,8 @@
 import time { Date }
 import tzdata
 import zone { LocalTime, Zone }
-import ./minutes { Minute, Span, forever, moment_of }
-import ./working_hours { Amendment, Week, minutes_a_day }
+import ./minutes { Minute, Span, forever, minutes_a_day, moment_of }
+import ./working_hours { Amendment, Week }
 
 data Era { since: Minute, week: Week, zone: Zone }
 data Closure { since: Minute, is_closed: Bool }

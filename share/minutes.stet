@@ -3,6 +3,8 @@
 // The end of a span that's still going on. It's in the year 9575.
 pub const forever = 4_000_000_000
 
+pub const minutes_a_day = 24 * 60
+
 // A point in time, counted from the start of 1970.
 pub type Minute = Int where 0 <= it <= forever
 

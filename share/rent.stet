@@ -1,9 +1,10 @@
 // What an empty apartment costs. The rents themselves are private, and src/access.stet guards them.
+import ./minutes { minutes_a_day }
 
 // Whole dollars a month.
 pub type Rent = Int where 0 <= it <= 1_000_000, "Enter the monthly rent in whole dollars."
 
-const minutes_a_month = 30 * 24 * 60
+const minutes_a_month = 30 * minutes_a_day
 
 // Rounds to the nearest dollar.
 pub fn lost(rent: Rent, minutes: Int) -> Int {

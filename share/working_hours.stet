@@ -2,9 +2,7 @@
 // out from that which minutes are working minutes.
 import json { Json }
 import time { Date, TimeOfDay }
-import ./minutes { Minute }
-
-pub const minutes_a_day = 24 * 60
+import ./minutes { Minute, minutes_a_day }
 
 pub const day_names: List<Text> = [
   "Monday",

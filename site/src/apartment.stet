@@ -3,7 +3,7 @@ import locale
 import ../../share/crew { Holder }
 import ../../share/history { History }
 import ../../share/ledger { Keys, Ledger }
-import ../../share/minutes { Minute, in_hours }
+import ../../share/minutes { Minute, in_hours, minutes_a_day }
 import ../../share/rent { Rent }
 import ../../share/vacancy { Vacancy }
 
@@ -33,6 +33,6 @@ pub fn dollars(amount: Int) -> Text { locale.money(amount, "USD", decimals: 0) }
 
 // For the length of a whole vacancy, which people think of in days.
 pub fn in_days(length: Int) -> Text {
-  (days, hours) = (length / 1_440, length % 1_440 / 60)
+  (days, hours) = (length / minutes_a_day, length % minutes_a_day / 60)
   if days == 0 { in_hours(length) } else { "{days}d {hours}h" }
 }

@@ -1,7 +1,7 @@
 // One vacancy: who has had its time, and everything that has happened to it.
 import ../../share/calendar { Calendar }
 import ../../share/ledger { Ledger }
-import ../../share/minutes { in_hours }
+import ../../share/minutes { in_hours, minutes_a_day }
 import ../../src/account
 import ../../src/crews
 import ../../src/hours
@@ -77,7 +77,7 @@ view Figures(shown: Apartment, roster: Roster) {
     <div>
       <dt>"Time empty"</dt>
       <dd>{in_hours(@length)}</dd>
-      if @length >= 1_440 { <dd>{in_days(@length)}</dd> }
+      if @length >= minutes_a_day { <dd>{in_days(@length)}</dd> }
     </div>
     if shown.rent is some(monthly) and shown.rent_lost(now.minute) is some(lost) {
       <div>

@@ -3,7 +3,7 @@ import fields
 import locale
 import extra/data_table
 import ../../share/calendar { Calendar }
-import ../../share/minutes { moment_of }
+import ../../share/minutes { minutes_a_day, moment_of }
 import ../../share/working_hours { Amendment, Change, Opening, Week, day_names, latest_week }
 import ../../src/account
 import ../../src/hours
@@ -151,11 +151,7 @@ fn describe_week(week: Week) -> Text {
 
 fn describe_day(day: Opening?) -> Text {
   opening = day else return "Closed"
-  closes = if opening.to() == working_hours.minutes_a_day {
-    "midnight"
-  } else {
-    locale.time(opening.closes)
-  }
+  closes = if opening.to() == minutes_a_day { "midnight" } else { locale.time(opening.closes) }
 
   "{locale.time(opening.opens)} to {closes}"
 }

@@ -2,13 +2,13 @@
 import ../../share/calendar { Calendar }
 import ../../share/history { Attribution }
 import ../../share/ledger { Ledger }
-import ../../share/minutes { Minute, in_hours }
+import ../../share/minutes { Minute, in_hours, minutes_a_day }
 import ../../share/timeline { Stretch }
 import ./holders { Roster }
 import ./now
 
 // A vacancy that's longer than this is squeezed to fit, so that it doesn't shrink all the others.
-const widest_scale = 21 * 24 * 60
+const widest_scale = 21 * minutes_a_day
 
 // `stripes` is the contested time. `scale` is how many minutes the full width stands for. Without
 // it, the vacancy fills the width.
@@ -27,7 +27,7 @@ pub view Strip(
     class="strip"
     role="img"
     aria-label={roster.describe(ledger.shares(at))}
-    style.--day="{percent(1_440, @width)}%"
+    style.--day="{percent(minutes_a_day, @width)}%"
   >
     for stretch in @stretches key stretch.span.from {
       <span

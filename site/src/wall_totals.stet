@@ -1,5 +1,5 @@
 // The figures along the top of the wall.
-import ../../share/minutes { Minute, Span }
+import ../../share/minutes { Minute, Span, minutes_a_day }
 import ../../share/rent
 import ./apartment { dollars, in_days }
 import ./snapshot { Snapshot }
@@ -21,7 +21,7 @@ pub view Totals(apartments: List<Snapshot>, season: Span, at: Minute, shows_rent
       if at < season.to {
         <div class="money">
           <dt>"Losing each day"</dt>
-          <dd>{dollars(@empty.sum(it => rent.lost(it.rent else 0, 1_440)))}</dd>
+          <dd>{dollars(@empty.sum(it => rent.lost(it.rent else 0, minutes_a_day)))}</dd>
         </div>
       }
       <div class="money">
