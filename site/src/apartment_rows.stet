@@ -1,25 +1,25 @@
 // A list of empty apartments, with their strips on one scale.
-import ../../share/calendar { Calendar }
 import ../../share/ledger { Ledger }
 import ../../share/minutes { Minute }
 import ../../share/scores
 import ./apartment { Apartment, dollars, in_days }
-import ./holders { HolderName, Roster }
+import ./backdrop { property_backdrop }
+import ./holders { HolderName }
 import ./now
 import ./shares_table { Verdict }
 import ./strip { Strip }
 
-pub view ApartmentRows(listed: List<Apartment>, roster: Roster, calendar: Calendar) {
+pub view ApartmentRows(listed: List<Apartment>, backdrop: property_backdrop) {
   live longest = listed.map(it => it.ledger.length(now.minute)).max() else 0
 
   <ul class="list apartments">
     for shown in listed {
-      <ApartmentRow shown={shown} roster={roster} calendar={calendar} scale={@longest}/>
+      <ApartmentRow shown={shown} backdrop={backdrop} scale={@longest}/>
     }
   </ul>
 }
 
-view ApartmentRow(shown: Apartment, roster: Roster, calendar: Calendar, scale: Int) {
+view ApartmentRow(shown: Apartment, backdrop: property_backdrop, scale: Int) {
   <li>
     <div>
       <a href="/apartments/{shown.id}">{shown.unit}</a>
@@ -32,33 +32,32 @@ view ApartmentRow(shown: Apartment, roster: Roster, calendar: Calendar, scale: I
       <Strip
         ledger={shown.ledger}
         stripes={shown.ledger.open_pleas()}
-        roster={roster}
-        calendar={calendar}
+        backdrop={backdrop}
         at={now.minute}
         scale={scale}
       />
     </div>
     <div class="row whose">
-      <Whereabouts ledger={shown.ledger} roster={roster} calendar={calendar} at={now.minute}/>
+      <Whereabouts ledger={shown.ledger} backdrop={backdrop} at={now.minute}/>
     </div>
   </li>
 }
 
 // Says who has the keys, and either whom they're waiting for or how their allowance stands.
-pub view Whereabouts(ledger: Ledger, roster: Roster, calendar: Calendar, at: Minute) {
+pub view Whereabouts(ledger: Ledger, backdrop: property_backdrop, at: Minute) {
   live holder = ledger.holder()
 
-  <HolderName roster={roster} holder={@holder}/>
+  <HolderName roster={backdrop.roster} holder={@holder}/>
   if ledger.handoff is some(handoff) {
-    is_overdue = handoff.is_overdue(calendar, at)
+    is_overdue = handoff.is_overdue(backdrop.calendar, at)
     <span class="badge" class.danger={is_overdue}>
       if is_overdue {
-        "→ {roster.name(handoff.to)}, overdue"
+        "→ {backdrop.roster.name(handoff.to)}, overdue"
       } else {
-        "→ {roster.name(handoff.to)}"
+        "→ {backdrop.roster.name(handoff.to)}"
       }
     </span>
-  } else if scores.of_holder(ledger, @holder, calendar, at) is some(score) {
+  } else if scores.of_holder(ledger, @holder, backdrop.calendar, at) is some(score) {
     <Verdict score={score}/>
   }
 }

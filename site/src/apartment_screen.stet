@@ -1,5 +1,4 @@
 // One vacancy: who has had its time, and everything that has happened to it.
-import ../../share/calendar { Calendar }
 import ../../share/ledger { Ledger }
 import ../../share/minutes { in_hours, minutes_a_day }
 import ../../src/account
@@ -7,6 +6,7 @@ import ../../src/crews
 import ../../src/hours
 import ../../src/vacancies
 import ./apartment { Apartment, dollars, in_days }
+import ./backdrop { property_backdrop }
 import ./contest_card { ContestCard, DisputeButton }
 import ./history_list { HistoryList }
 import ./holders { HolderName, Roster }
@@ -23,40 +23,44 @@ view ApartmentScreen(id: Text) at "/apartments/{id}" in Shell {
   live all_crews = await Server.crews.list()
   live amendments = await Server.hours.list()
   live shown = Apartment.of(@sent)
-  live roster = Roster { crews: @all_crews }
-  live calendar = Calendar.of(@amendments)
+  live backdrop = property_backdrop(@all_crews, @amendments)
 
   <title>{@shown.unit}</title>
   <header>
     <hgroup><h1>{@shown.unit}</h1><p>{dates(@shown.ledger)}</p></hgroup>
     if @me.is_office {
-      <OfficeMenu shown={@shown} roster={@roster} is_manager={@me.is_manager}/>
+      <OfficeMenu shown={@shown} roster={@backdrop.roster} is_manager={@me.is_manager}/>
     }
   </header>
-  <Figures shown={@shown} roster={@roster}/>
-  <Strips ledger={@shown.ledger} roster={@roster} calendar={@calendar}/>
+  <Figures shown={@shown} roster={@backdrop.roster}/>
+  <Strips ledger={@shown.ledger} backdrop={@backdrop}/>
   <div class="details">
     <div class="keys">
       if @me.side is some(side) and @shown.concerns(side) {
-        <KeyCard shown={@shown} roster={@roster} calendar={@calendar} side={side}/>
+        <KeyCard shown={@shown} backdrop={@backdrop} side={side}/>
       } else {
-        <HandoffNote shown={@shown} roster={@roster} calendar={@calendar}/>
+        <HandoffNote shown={@shown} backdrop={@backdrop}/>
       }
     </div>
     <div class="stack">
       <section>
         <header>
-          <h2>"Whose time it was"</h2><DisputeButton shown={@shown} roster={@roster} me={@me}/>
+          <h2>"Whose time it was"</h2>
+          <DisputeButton shown={@shown} roster={@backdrop.roster} me={@me}/>
         </header>
-        <SharesTable shown={@shown} roster={@roster} calendar={@calendar} me={@me}/>
+        <SharesTable shown={@shown} backdrop={@backdrop} me={@me}/>
       </section>
       for contest in @shown.ledger.contests.reversed() {
-        <ContestCard shown={@shown} contest={contest} roster={@roster} me={@me}/>
+        <ContestCard shown={@shown} contest={contest} roster={@backdrop.roster} me={@me}/>
       }
     </div>
     <section>
       <h2>"History"</h2>
-      <HistoryList past={@shown.history} moved_out={@shown.ledger.moved_out} roster={@roster}/>
+      <HistoryList
+        past={@shown.history}
+        moved_out={@shown.ledger.moved_out}
+        roster={@backdrop.roster}
+      />
     </section>
   </div>
 }
@@ -95,34 +99,22 @@ view Figures(shown: Apartment, roster: Roster) {
 }
 
 // Once time has been reassigned, a second strip shows the vacancy as it was before.
-view Strips(ledger: Ledger, roster: Roster, calendar: Calendar) {
+view Strips(ledger: Ledger, backdrop: property_backdrop) {
   <figure class="charged">
     <figcaption class="muted">
       "Who is charged"
-      if calendar.working_minutes(ledger.moved_out, ledger.end(now.minute))
+      if backdrop.calendar.working_minutes(ledger.moved_out, ledger.end(now.minute))
           < ledger.length(now.minute) {
         ", dimmer outside working hours"
       }
       if not ledger.open_contests().is_empty() { " (striped time is contested)" }
     </figcaption>
-    <Strip
-      ledger={ledger}
-      stripes={ledger.open_pleas()}
-      roster={roster}
-      calendar={calendar}
-      at={now.minute}
-    />
+    <Strip ledger={ledger} stripes={ledger.open_pleas()} backdrop={backdrop} at={now.minute}/>
   </figure>
   if not ledger.timeline.reassignments.is_empty() {
     <figure class="as-held">
       <figcaption class="muted">"Who held the keys, before any ruling"</figcaption>
-      <Strip
-        ledger={before_rulings(ledger)}
-        stripes={[]}
-        roster={roster}
-        calendar={calendar}
-        at={now.minute}
-      />
+      <Strip ledger={before_rulings(ledger)} stripes={[]} backdrop={backdrop} at={now.minute}/>
     </figure>
   }
 }

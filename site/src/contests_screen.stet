@@ -1,5 +1,4 @@
 // The contests that wait for a ruling, and the latest ones to have been settled.
-import ../../share/calendar { Calendar }
 import ../../share/ledger { Contest }
 import ../../src/access { Viewer }
 import ../../src/account
@@ -7,8 +6,8 @@ import ../../src/contests
 import ../../src/crews
 import ../../src/hours
 import ./apartment { Apartment }
+import ./backdrop { property_backdrop }
 import ./contest_card { ContestCard }
-import ./holders { Roster }
 import ./layout { Shell }
 import ./now
 import ./strip { Strip }
@@ -20,8 +19,7 @@ view ContestsScreen() at "/contests" in Shell {
   live all_crews = await Server.crews.list()
   live amendments = await Server.hours.list()
   live sent = await Server.contests.list()
-  live roster = Roster { crews: @all_crews }
-  live calendar = Calendar.of(@amendments)
+  live backdrop = property_backdrop(@all_crews, @amendments)
   live disputes = @sent.flat_map(it => disputes_in(Apartment.of(it))).sorted_by(it => it.contest.at)
   live open = @disputes.filter(it => it.contest.outcome is :open)
   live settled = @disputes.filter(it => it.contest.outcome is not :open).reversed()
@@ -36,12 +34,12 @@ view ContestsScreen() at "/contests" in Shell {
   if @open.is_empty() {
     <p class="empty">"Nothing is waiting for a ruling."</p>
   } else {
-    <Disputes listed={@open} roster={@roster} calendar={@calendar} me={@me}/>
+    <Disputes listed={@open} backdrop={@backdrop} me={@me}/>
   }
   if not @settled.is_empty() {
     <section>
       <h2>"Settled lately"</h2>
-      <Disputes listed={@settled} roster={@roster} calendar={@calendar} me={@me}/>
+      <Disputes listed={@settled} backdrop={@backdrop} me={@me}/>
     </section>
   }
 }
@@ -50,15 +48,14 @@ fn disputes_in(shown: Apartment) -> List<Dispute> {
   shown.ledger.contests.map(contest => Dispute { shown, contest })
 }
 
-view Disputes(listed: List<Dispute>, roster: Roster, calendar: Calendar, me: Viewer) {
+view Disputes(listed: List<Dispute>, backdrop: property_backdrop, me: Viewer) {
   <div class="cards roomy">
     for it in listed key "{it.shown.id} {it.contest.number}" {
-      <ContestCard shown={it.shown} contest={it.contest} roster={roster} me={me}>
+      <ContestCard shown={it.shown} contest={it.contest} roster={backdrop.roster} me={me}>
         <Strip
           ledger={it.shown.ledger}
           stripes={it.shown.ledger.open_pleas()}
-          roster={roster}
-          calendar={calendar}
+          backdrop={backdrop}
           at={now.minute}
         />
       </ContestCard>

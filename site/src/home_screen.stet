@@ -1,6 +1,5 @@
 // The first screen has the keys that are waiting for this person's side, and the ones that it
 // holds.
-import ../../share/calendar { Calendar }
 import ../../share/crew { Holder }
 import ../../src/account
 import ../../src/crews
@@ -8,7 +7,7 @@ import ../../src/hours
 import ../../src/vacancies
 import ./apartment { Apartment }
 import ./apartment_rows { ApartmentRows }
-import ./holders { Roster }
+import ./backdrop { property_backdrop }
 import ./key_card { KeyCard }
 import ./layout { Shell }
 import ./welcome { Welcome }
@@ -18,8 +17,7 @@ view HomeScreen() at "/" in Shell {
   live all_crews = await Server.crews.list()
   live amendments = await Server.hours.list()
   live sent = await Server.vacancies.still_empty()
-  live roster = Roster { crews: @all_crews }
-  live calendar = Calendar.of(@amendments)
+  live backdrop = property_backdrop(@all_crews, @amendments)
   live empty = @sent.map(it => Apartment.of(it)).sorted_by(it => it.ledger.moved_out)
   live elsewhere = @empty.filter(it => not it.concerns(@me.side))
 
@@ -29,7 +27,7 @@ view HomeScreen() at "/" in Shell {
       <h1>"Keys"</h1>
       <p>
         if @me.side is some(side) {
-          "{@me.name} · {@roster.name(side)}"
+          "{@me.name} · {@backdrop.roster.name(side)}"
         } else {
           "This account isn't on a crew, so it can only watch."
         }
@@ -43,17 +41,17 @@ view HomeScreen() at "/" in Shell {
   if @empty.is_empty() {
     <p class="empty">"No apartment is empty, so nobody is on the clock."</p>
   } else if @me.side is some(side) {
-    <OwnKeys empty={@empty} roster={@roster} calendar={@calendar} side={side}/>
+    <OwnKeys empty={@empty} backdrop={@backdrop} side={side}/>
   }
   if not @elsewhere.is_empty() {
     <section>
       <h2>"On other clocks"</h2>
-      <ApartmentRows listed={@elsewhere} roster={@roster} calendar={@calendar}/>
+      <ApartmentRows listed={@elsewhere} backdrop={@backdrop}/>
     </section>
   }
 }
 
-view OwnKeys(empty: List<Apartment>, roster: Roster, calendar: Calendar, side: Holder) {
+view OwnKeys(empty: List<Apartment>, backdrop: property_backdrop, side: Holder) {
   live offered = empty.filter(it => it.ledger.handoff?.to == side)
   live held = empty.filter(it => it.ledger.holder() == side)
 
@@ -63,7 +61,7 @@ view OwnKeys(empty: List<Apartment>, roster: Roster, calendar: Calendar, side: H
       <h2>"Waiting for you"</h2>
       <div class="cards">
         for shown in @offered {
-          <KeyCard shown={shown} roster={roster} calendar={calendar} side={side} is_linked={true}/>
+          <KeyCard shown={shown} backdrop={backdrop} side={side} is_linked={true}/>
         }
       </div>
     </section>
@@ -75,7 +73,7 @@ view OwnKeys(empty: List<Apartment>, roster: Roster, calendar: Calendar, side: H
     } else {
       <div class="cards">
         for shown in @held {
-          <KeyCard shown={shown} roster={roster} calendar={calendar} side={side} is_linked={true}/>
+          <KeyCard shown={shown} backdrop={backdrop} side={side} is_linked={true}/>
         }
       </div>
     }

@@ -8,21 +8,20 @@ import ../../share/minutes { Minute, forever, in_hours, moment_of }
 import ../../share/scores { JobScore }
 import ../../share/working_hours { day_names }
 import ./apartment { Apartment }
-import ./holders { Roster }
+import ./backdrop { property_backdrop }
 import ./key_actions { KeyActions }
 import ./now
 
 pub view KeyCard(
   shown: Apartment,
-  roster: Roster,
-  calendar: Calendar,
+  backdrop: property_backdrop,
   side: Holder,
   is_linked: Bool = false,
 ) {
-  live score = scores.of_holder(shown.ledger, side, calendar, now.minute)
-  live is_paused = not calendar.is_working(now.minute)
+  live score = scores.of_holder(shown.ledger, side, backdrop.calendar, now.minute)
+  live is_paused = not backdrop.calendar.is_working(now.minute)
 
-  <article class="card key-card {roster.color(side)}">
+  <article class="card key-card {backdrop.roster.color(side)}">
     <hgroup>
       <h3>{shown.unit}</h3>
       if @score is some(score) { <p>{score.job.work}</p> }
@@ -36,10 +35,12 @@ pub view KeyCard(
       />
     }
     if @score is not none and @is_paused {
-      <p class="paused">"Your allowance is paused until {next_opening(calendar, now.minute)}."</p>
+      <p class="paused">
+        "Your allowance is paused until {next_opening(backdrop.calendar, now.minute)}."
+      </p>
     }
-    <HandoffNote shown={shown} roster={roster} calendar={calendar}/>
-    <div class="actions"><KeyActions shown={shown} roster={roster} side={side}/></div>
+    <HandoffNote shown={shown} backdrop={backdrop}/>
+    <div class="actions"><KeyActions shown={shown} roster={backdrop.roster} side={side}/></div>
     if is_linked {
       <a class="more" href="/apartments/{shown.id}">
         if side is :office { "See {shown.unit}" } else { "See {shown.unit}, or contest its time" }
@@ -85,24 +86,24 @@ view Face(seconds: Int, caption: Str, ...div) {
 }
 
 // Says that the keys are on offer, or why they've just been sent back.
-pub view HandoffNote(shown: Apartment, roster: Roster, calendar: Calendar) {
+pub view HandoffNote(shown: Apartment, backdrop: property_backdrop) {
   live last_move = shown.history.entries.last_where(entry => entry.event.is_about_keys())
 
   if shown.ledger.handoff is some(handoff) {
-    <Waiting handoff={handoff} sender={shown.ledger.holder()} roster={roster} calendar={calendar}/>
+    <Waiting handoff={handoff} sender={shown.ledger.holder()} backdrop={backdrop}/>
   } else if @last_move is some(entry) and entry.event is :sent_back(reason) {
     <p class="handoff-note urgent">
-      "{roster.name(entry.side)} sent the keys back: " <q>{reason}</q>
+      "{backdrop.roster.name(entry.side)} sent the keys back: " <q>{reason}</q>
     </p>
   }
 }
 
-view Waiting(handoff: Handoff, sender: Holder, roster: Roster, calendar: Calendar) {
-  live is_overdue = handoff.is_overdue(calendar, now.minute)
+view Waiting(handoff: Handoff, sender: Holder, backdrop: property_backdrop) {
+  live is_overdue = handoff.is_overdue(backdrop.calendar, now.minute)
 
   <p class="handoff-note" class.urgent={@is_overdue}>
     if @is_overdue { <b>"Overdue. "</b> }
-    "{roster.name(sender)} → {roster.name(handoff.to)}, waiting {in_hours(max(0, now.minute - handoff.at))}. "
+    "{backdrop.roster.name(sender)} → {backdrop.roster.name(handoff.to)}, waiting {in_hours(max(0, now.minute - handoff.at))}. "
     if not handoff.note.is_blank() { <q>{handoff.note}</q> }
   </p>
 }

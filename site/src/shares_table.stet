@@ -1,12 +1,12 @@
 // Each holder's share of one vacancy, beside their allowance.
 import fields
 import extra/data_table
-import ../../share/calendar { Calendar }
 import ../../share/minutes { Minute, in_hours }
 import ../../share/rent
 import ../../share/scores { JobScore }
 import ../../src/access { Viewer }
 import ./apartment { Apartment, dollars }
+import ./backdrop { property_backdrop }
 import ./holders { HolderName, Roster }
 import ./now
 import ./plan_dialogs { JobMenu }
@@ -36,10 +36,10 @@ fn rows_of(shown: Apartment, roster: Roster, at: Minute) -> List<ShareRow> {
   })
 }
 
-pub view SharesTable(shown: Apartment, roster: Roster, calendar: Calendar, me: Viewer) {
-  live rows = rows_of(shown, roster, now.minute)
+pub view SharesTable(shown: Apartment, backdrop: property_backdrop, me: Viewer) {
+  live rows = rows_of(shown, backdrop.roster, now.minute)
   live parties = shown.ledger.parties()
-  live job_scores = scores.of_jobs(shown.ledger, calendar, now.minute)
+  live job_scores = scores.of_jobs(shown.ledger, backdrop.calendar, now.minute)
   live columns = [
     data_table.column("name", "Holder", sortable: false, cell_class: "wrap"),
     data_table.column("allowance", "Allowed", numeric: true, has_data: false),
@@ -59,7 +59,7 @@ pub view SharesTable(shown: Apartment, roster: Roster, calendar: Calendar, me: V
       score = @job_scores.get(row.place)
       match field {
         "name" => {
-          <HolderName roster={roster} holder={@parties.get(row.place) else :office}/>
+          <HolderName roster={backdrop.roster} holder={@parties.get(row.place) else :office}/>
           <small class="muted detail">
             {score?.job.work else "Between crews, and waiting for a tenant"}
           </small>
@@ -73,7 +73,7 @@ pub view SharesTable(shown: Apartment, roster: Roster, calendar: Calendar, me: V
             shown={shown}
             job={it.job}
             key={it.job.crew_id}
-            roster={roster}
+            roster={backdrop.roster}
             is_manager={me.is_manager}
           />
         }

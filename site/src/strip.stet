@@ -1,9 +1,9 @@
 // The strip that divides a vacancy by holder.
-import ../../share/calendar { Calendar }
 import ../../share/history { Attribution }
 import ../../share/ledger { Ledger }
 import ../../share/minutes { Minute, in_hours, minutes_a_day }
 import ../../share/timeline { Stretch }
+import ./backdrop { property_backdrop }
 import ./holders { Roster }
 import ./now
 
@@ -15,8 +15,7 @@ const widest_scale = 21 * minutes_a_day
 pub view Strip(
   ledger: Ledger,
   stripes: List<Attribution>,
-  roster: Roster,
-  calendar: Calendar,
+  backdrop: property_backdrop,
   at: Minute,
   scale: Int = 0,
 ) {
@@ -26,27 +25,27 @@ pub view Strip(
   <div
     class="strip"
     role="img"
-    aria-label={roster.describe(ledger.shares(at))}
+    aria-label={backdrop.roster.describe(ledger.shares(at))}
     style.--day="{percent(minutes_a_day, @width)}%"
   >
     for stretch in @stretches key stretch.span.from {
       <span
-        class="stretch {roster.color(stretch.charged_to)}"
+        class="stretch {backdrop.roster.color(stretch.charged_to)}"
         class.running={ledger.status is :empty and stretch.span.to == at}
         style.inset-inline-start="{percent(stretch.span.from - ledger.moved_out, @width)}%"
         style.width="{percent(stretch.span.length(), @width)}%"
-        data-tip={tip(stretch, roster)}
+        data-tip={tip(stretch, backdrop.roster)}
       >
-        for gap in calendar.breaks(stretch.span) key gap.from {
+        for gap in backdrop.calendar.breaks(stretch.span) key gap.from {
           <i
             class="off-hours"
             style.inset-inline-start="{percent(gap.from - stretch.span.from, stretch.span.length())}%"
             style.width="{percent(gap.length(), stretch.span.length())}%"
           ></i>
         }
-        <b>{roster.name(stretch.charged_to)}</b>
+        <b>{backdrop.roster.name(stretch.charged_to)}</b>
         if stretch.held_by != stretch.charged_to {
-          <i class="original {roster.color(stretch.held_by)}"></i>
+          <i class="original {backdrop.roster.color(stretch.held_by)}"></i>
         }
       </span>
     }

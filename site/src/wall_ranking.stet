@@ -1,20 +1,19 @@
 // The crews in order of time against allowance.
-import ../../share/calendar { Calendar }
 import ../../share/crew { Holder }
 import ../../share/minutes { Minute, Span, in_hours }
 import ../../share/scores { Standing }
+import ./backdrop { property_backdrop }
 import ./holders { Roster }
 import ./snapshot { Snapshot }
 
 pub view Ranking(
   apartments: List<Snapshot>,
-  roster: Roster,
-  calendar: Calendar,
+  backdrop: property_backdrop,
   season: Span,
   at: Minute,
 ) {
-  live standings = scores.standings(apartments.map(it => it.ledger), calendar, season, at)
-  live unranked = roster.crews.filter(
+  live standings = scores.standings(apartments.map(it => it.ledger), backdrop.calendar, season, at)
+  live unranked = backdrop.roster.crews.filter(
     it => not it.profile.is_retired and not @standings.any(ranked => ranked.crew_id == it.id)
   )
 
@@ -23,9 +22,11 @@ pub view Ranking(
     aria-label="Crews, by time against allowance"
     style.--cards={@standings.size + @unranked.size + 1}
   >
-    for standing in @standings { <CrewScore standing={standing} roster={roster}/> }
+    for standing in @standings {
+      <CrewScore standing={standing} roster={backdrop.roster}/>
+    }
     for waiting in @unranked {
-      <li class="unranked {roster.color(:crew(waiting.id))}">
+      <li class="unranked {backdrop.roster.color(:crew(waiting.id))}">
         <h2 class="name">{waiting.profile.name}</h2>
         <p class="figure"><b>"–"</b></p>
         <p>"No job finished yet"</p>

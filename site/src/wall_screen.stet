@@ -1,14 +1,13 @@
 // The wall display. It's meant to be read across a room, and left on with nobody touching it.
 import icons { Icon }
 import router
-import ../../share/calendar { Calendar }
 import ../../share/minutes { forever }
 import ../../src/account
 import ../../src/crews
 import ../../src/hours
 import ../../src/seasons { Season }
 import ./apartment { Apartment }
-import ./holders { Roster }
+import ./backdrop { property_backdrop }
 import ./layout { Live }
 import ./now
 import ./replay { ReplayBar, season_replay, snapshot_at }
@@ -24,8 +23,7 @@ view WallScreen(season: Int? = none, edit hide_rent: Bool = false) at "/wall" in
   live amendments = await Server.hours.list()
   live all_seasons = await Server.seasons.list()
   live board = await Server.seasons.board(season)
-  live roster = Roster { crews: @all_crews }
-  live calendar = Calendar.of(@amendments)
+  live backdrop = property_backdrop(@all_crews, @amendments)
   live span = @board.season.span
   live shows_rent = @me.sees_rents and not @hide_rent
   live present = @board.vacancies.map(it => Apartment {
@@ -55,22 +53,16 @@ view WallScreen(season: Int? = none, edit hide_rent: Bool = false) at "/wall" in
             "Final standings"
           }
           " · "<span>"Scores are in working hours"</span>
-          <LatestNews apartments={@apartments} roster={@roster}/>
+          <LatestNews apartments={@apartments} roster={@backdrop.roster}/>
         </p>
       </hgroup>
       <Totals apartments={@apartments} season={@span} at={@minute} shows_rent={@shows_rent}/>
     </header>
-    <Ranking
-      apartments={@apartments}
-      roster={@roster}
-      calendar={@calendar}
-      season={@span}
-      at={@minute}
-    />
+    <Ranking apartments={@apartments} backdrop={@backdrop} season={@span} at={@minute}/>
     if @span.has(@minute) {
-      <OverdueAlert apartments={@apartments} roster={@roster} calendar={@calendar} at={@minute}/>
+      <OverdueAlert apartments={@apartments} backdrop={@backdrop} at={@minute}/>
     }
-    <WallStrips apartments={@apartments} roster={@roster} calendar={@calendar} at={@minute}/>
+    <WallStrips apartments={@apartments} backdrop={@backdrop} at={@minute}/>
     <footer>
       <a class="button ghost" href="/"><Icon name={icons.arrow_left}/>"Keys"</a>
       <SeasonPicker all_seasons={@all_seasons} shown={@board.season} hide_rent={@hide_rent}/>

@@ -1,11 +1,10 @@
 // The wall's glowing strips, one for each vacancy.
 import icons { Icon }
 import extra/data_table/pagination
-import ../../share/calendar { Calendar }
 import ../../share/minutes { Minute, in_hours }
 import ./apartment { dollars, in_days }
 import ./apartment_rows { Whereabouts }
-import ./holders { Roster }
+import ./backdrop { property_backdrop }
 import ./now
 import ./snapshot { Snapshot }
 import ./strip { Strip }
@@ -17,7 +16,7 @@ fn wall_order(shown: Snapshot) -> (Int, Int) {
   if shown.ledger.ended() is some(end) { (1, -end) } else { (0, shown.ledger.moved_out) }
 }
 
-pub view WallStrips(apartments: List<Snapshot>, roster: Roster, calendar: Calendar, at: Minute) {
+pub view WallStrips(apartments: List<Snapshot>, backdrop: property_backdrop, at: Minute) {
   var wanted_page = 0
   live ordered = apartments.sorted_by(wall_order)
   live page_count = max(1, apartments.size.ceil_div(rows_a_page))
@@ -40,7 +39,7 @@ pub view WallStrips(apartments: List<Snapshot>, roster: Roster, calendar: Calend
   }
   <ul class="strips">
     for i, shown in @ordered if i / rows_a_page == @page key shown.id {
-      <WallRow shown={shown} roster={roster} calendar={calendar} at={at} scale={@longest}/>
+      <WallRow shown={shown} backdrop={backdrop} at={at} scale={@longest}/>
     }
   </ul>
   if not apartments.is_empty() {
@@ -60,22 +59,21 @@ pub view WallStrips(apartments: List<Snapshot>, roster: Roster, calendar: Calend
   }
 }
 
-view WallRow(shown: Snapshot, roster: Roster, calendar: Calendar, at: Minute, scale: Int) {
+view WallRow(shown: Snapshot, backdrop: property_backdrop, at: Minute, scale: Int) {
   <li class.let={shown.ledger.status is not :empty}>
     <a href="/apartments/{shown.id}">{shown.unit}</a>
     <div class="whose">
       if shown.ledger.ended() is some(end) {
         "Moved in {now.describe(end)}"
       } else {
-        <Whereabouts ledger={shown.ledger} roster={roster} calendar={calendar} at={at}/>
+        <Whereabouts ledger={shown.ledger} backdrop={backdrop} at={at}/>
       }
     </div>
     <div class="time">
       <Strip
         ledger={shown.ledger}
         stripes={shown.stripes}
-        roster={roster}
-        calendar={calendar}
+        backdrop={backdrop}
         at={at}
         scale={scale}
       />
@@ -88,12 +86,12 @@ view WallRow(shown: Snapshot, roster: Roster, calendar: Calendar, at: Minute, sc
 // A longer list would push strips off the screen, and each strip flags its own handoff anyway.
 const overdue_named = 3
 
-pub view OverdueAlert(apartments: List<Snapshot>, roster: Roster, calendar: Calendar, at: Minute) {
+pub view OverdueAlert(apartments: List<Snapshot>, backdrop: property_backdrop, at: Minute) {
   live longest_first = apartments.sorted_by(it => it.ledger.handoff?.at else at)
   live overdue = @longest_first.filter_map(it => {
     handoff = try it.ledger.handoff
-    if not handoff.is_overdue(calendar, at) { return none }
-    some("{it.unit} has waited {in_hours(at - handoff.at)} for {roster.name(handoff.to)}")
+    if not handoff.is_overdue(backdrop.calendar, at) { return none }
+    some("{it.unit} has waited {in_hours(at - handoff.at)} for {backdrop.roster.name(handoff.to)}")
   })
 
   if not @overdue.is_empty() {
