@@ -1,128 +1,89 @@
 # Empty Apartment Clock
 
-A shared scoreboard that runs each empty apartment like a chess clock. Its time is charged to whichever crew holds the keys, or else to the office.
+This web app shows a property manager who is holding up each empty apartment, and how much rent that costs. It runs each vacancy like a chess clock, which charges every minute to the crew that holds the keys, or else to the office.
 
-- **Crews** pass the keys on from their phones, accept them or send them back, and contest time that wasn't their doing.
-- **The office** records move-outs and move-ins, corrects a move-out's time, and plans each apartment's jobs.
-- **The manager** rules on contests, and sets allowances, working hours and seasons. Any manager can demote or disable another.
-- **The wall** ranks the crews by working hours against their allowances, above a strip for each vacancy and the rent that it has lost. It flags overdue handoffs, and can replay a season.
+The office records move-outs and move-ins, and gives each crew a job with an allowance of hours. Crews pass the keys on from their phones, and contest time that wasn't their doing. The manager rules on those contests. A wall display ranks the crews against their allowances, above a strip for each vacancy.
 
-NOTES.md has the rules, and any open questions about the brief.
+## Your first turnover
+The app is written in Stet, and needs Node 22.15 or later to run this way. Start it from this folder, where it will keep its data in data/.
 
-## Starting it
-It's written in Stet, and needs Node 22.15 or later to run this way.
+    ADMIN_EMAIL=you@example.com ADMIN_PASSWORD=a-long-password stet run
 
-    ADMIN_EMAIL=you@example.com ADMIN_PASSWORD=a-long-password stet run --watch
+1. **Sign in.** Once it prints `ready 8080`, open http://127.0.0.1:8080 and sign in with that address and password. You're the manager, who can also do all that the office does.
+2. **Add a crew.** Choose Settings and then "Add a crew". Enter Painters as the name, Paint as the job and 10 as the allowance, and press "Add crew".
+3. **Invite a painter.** Choose People and then "Invite someone". Enter Pat and pat@example.com, pick Painters as the crew, and press "Send invitation". The server prints the mail instead of sending it. Open its link in a private window, set a password, and sign in there as pat@example.com.
+4. **Record a move-out.** In your own window, choose Keys and then "Record a move-out". Enter Maple 1 and a rent of 2160, set the date back by one day, and press "Start the clock". The apartment has been empty for 24h and has lost $72, all on the office's clock.
+5. **Hand over the keys.** Press "Pass the keys on" and then "Offer the keys". In Pat's window, press "Accept the keys". The painters' 10 hours start to count down.
+6. **Record the move-in.** Wait a minute, so that the painters have some time to score. Then press "Record the move-in" and "Stop the clock" in your own window.
+7. **Look at the wall.** Choose Wall. The painters rank first, at 1% of their allowance, and Maple 1's strip reads 1d 0h and $72. Those figures are a little higher if you took longer.
 
-Open http://127.0.0.1:8081, sign in as that manager, and choose "Load a sample month" to look around. Everyone else joins by invitation, and `stet run` prints the mail that it would send. For the screen on the wall, invite an account with the role "Wall display", and leave it on /wall.
+To see a busier wall, choose "Load a sample month" before you record any move-out. For a real screen on the wall, invite an account with the role "Wall display", and leave it on /wall. NOTES.md has the rest of the rules.
 
-    stet prove --thorough
-    stet test --thorough --scripts    # this needs Chromium and Python 3
-
-## Working hours
-Every minute is charged to someone, but only working minutes count against an allowance or the time to answer a handoff. The manager sets them on the Hours screen, where everyone can see them. Until she does, every minute is a working minute. The limits are:
-- The property has one time zone and one week, for all of its crews. At least one day is open.
+## Limits
+### Working hours
+Only working minutes count against an allowance or the time to answer a handoff. The manager sets them on the Hours screen, and until she does, every minute is one.
+- The property has one time zone and one week for all of its crews, and at least one day is open.
 - A day has one opening time and a later closing time, in whole minutes. A closing time of 0:00 is the midnight that ends the day, so 0:00 to 0:00 is all day. No day runs past midnight or has a break.
-- Whole dates can be closed or opened again, one at a time, from today to the end of 9999. The week has to be set first.
+- Once the week is set, whole dates can be closed or opened again, one at a time, from the property's today to the end of 9999.
 - A change applies from the minute in which it's saved. It can't be backdated or removed, and a new week can't be scheduled ahead. There's no limit on the number of changes or of closed dates.
-- The zone is a name in IANA's database, such as America/New_York, spelled as it is there. The program has its own copy of that (2026f), which the server and every device go by. If a country changes its clocks, build it again with a newer copy before then. A copy that comes late also corrects the minutes since that change.
+- The zone is a name in IANA's database, spelled as it is there, such as America/New_York. The server and every device go by the program's own copy of that (2026f). If a country changes its clocks, build the program again with a newer copy before then. A copy that comes late also corrects the minutes since that change.
 
-A release from before working hours may refuse the data once this one has run, so take a backup first.
-
-## Correcting a move-out
-On an apartment's screen, the office or the manager chooses More and then "Correct the move-out time". That works before and after the move-in, any number of times. The limits are:
-- It takes a reason of up to 300 characters, and another minute than the one that it has.
+### Correcting a move-out
+On an apartment's screen, the office or the manager chooses More and then "Correct the move-out time". That works before and after the move-in, any number of times.
+- It takes a different minute, and a reason of up to 300 characters.
 - The time is from the year 2000 to now. As for a new move-out, one that's up to 5 minutes ahead is taken as now.
-- It can't be after the move-in, or after a crew first accepted the keys, since the clock starts with them in the office. It can be in the same minute as either, and after an offer that's still waiting.
-- It can't go back into another vacancy of the same apartment.
-- It can't take off time that's under an open contest, until that's ruled on or dropped.
+- It can't be after the move-in. Nor can it be after a crew first accepted the keys, since that crew's turn has to stay visible and the manager can reassign its time. It can be in the same minute as either, and after an offer that's still waiting.
+- It can't go back into another vacancy of the same apartment, or take off time that's under an open contest.
 - Only the manager can move it across time that she has ruled on or reassigned, in either direction.
 - A vacancy that's struck out has to be put back first.
 
-A release from before corrections refuses data that has one, so take a backup first.
-
-## Replaying a season
+### Replaying a season
 The wall's Replay button plays its season through in about half a minute, and the slider goes to any minute of it.
-- A replay runs each vacancy from its move-out to its move-in as they stand today, whenever those were recorded or corrected. So it can differ from what the wall showed at the time.
+- A replay runs each vacancy from its move-out to its move-in as they stand today, so it can differ from what the wall showed at the time. Handoffs, contests, rulings and changes to jobs appear when they were recorded.
 - A move-in that was undone doesn't stop it. From the date of its move-in, a vacancy has no waiting offer.
-- It starts at the season's start or its earliest such move-out, whichever is later.
-- Handoffs, contests, rulings and changes to jobs appear when they were recorded.
-- It ends with "End replay", when the slider reaches its right end, or after five minutes in which it has neither played nor been moved.
+- It starts at the season's start or its earliest move-out, whichever is later.
+- It ends with "End replay", at the slider's right end, or after five minutes in which it has neither played nor been moved.
 
-## What's proved
-About the figures, in share/, site/src/replay.stet and site/src/shares_table.stet:
-- A vacancy's stretches cover each minute from move-out to move-in exactly once.
-- Each holder's share is just the minutes that are charged to them. The shares add up to the whole vacancy, and their dollars to its lost rent, if its history is *sound* (see below). How the dollars are divided among them is only tested.
-- The shares start from the move-out's latest correction, if there has been one. That the list, the strips and each season's wall go by it too is only tested.
-- The hours that are worked out for "Put back on the clock" are just what each holder's share gains from the stop until now.
-- A job's counted time is exactly the working minutes that are charged to its crew. It's never more than its charged time, and is all of it until the hours are set.
-- At each minute of a replay, a vacancy that isn't struck out is empty just if that's between its move-out and its move-in as they stand today, and its length is the part of that time that has passed. From its move-in it has no waiting offer. Which vacancies a season's replay has, where it starts and the wall's totals are only tested.
-- Rounding never hides a crew that's over: its score is above 100% exactly when its total time is above its total allowance. Adding up those totals from its jobs is only tested.
-- An offer is overdue exactly when it has waited the working hours that it was given, and no change to the hours can undo that. The server works out when to check on it, and that time is never too late under the current hours. Making that check and sending the mail are only tested.
+### Apartments' names
+Case and outer spaces are ignored, any run of white space counts as one space, and an accented letter is the same however it was typed. Any other difference makes another apartment, even a zero-width space, so "Maple 1", "Maple1" and "Maple #1" are three.
 
-About every change that the server can make, apart from loading and clearing the sample, in src/state.stet and src/soundness.stet:
-- A history is only added to. Each entry has the time at which it was saved, and its writer's crew or else the office. The office decides who is on which crew, and nothing is proved about the writer's name.
-- The figures come from going through a history's entries in order, each of them once.
-- A real vacancy's history starts out sound and stays so. That means that its entries are in order, nobody got the keys before the move-out, everyone who is charged time has exactly one row in the shares table, and an open contest's time is still charged to its crew.
-- Only the holder offers or withdraws the keys, and only the receiver accepts them or sends them back.
-- A crew contests only time that's charged to it, and only an open contest is ruled on.
-- Only the office or the manager corrects a move-out.
-- Only the manager rules, reassigns time, recalls keys, strikes out, puts back or reopens a vacancy, edits a job's allowance or edits a crew. The office can still drop a job and add it with another allowance, within the limits below.
-- Only the office or the manager opens or renames a vacancy, sets a rent or someone else's name, or puts someone on a crew. Only the manager changes the seasons or the time to answer.
+### Older releases
+A release from before working hours may refuse the data once this one has run, and one from before corrections refuses data that has one. So take a backup before you upgrade.
 
-About the working hours, in src/state.stet and src/hours.stet:
-- Only the manager changes them. A change is added to the end of their list, and is never dated before the minute in which it's saved.
-- No change to them alters whether an earlier minute was a working minute.
-- A change to them touches no history and no rent, which are all that charged time and lost rent are worked out from.
+## What's proved, and what's only tested
+The first of these commands checks the proofs. The second runs the tests, and needs Chromium and Python 3.
 
-About what each entry in a history does, in src/promises.stet and share/ledger.stet:
-- The keys change hands only by an acceptance or a recall, and the clock runs for whoever has them. No entry changes who held them before it.
-- The minutes that a ruling or a reassignment names go to whom the manager named, and no others move. Nothing else changes whose an earlier minute is.
-- A move-in takes away just the minutes from its date on. Nobody but the manager can take away a minute that she has ruled on, or one of a crew's that's over an hour old.
-- Correcting a move-out changes only when the vacancy starts, so the keys and any offer stay as they were. It adds or takes away only minutes in which the office had the keys.
-- The office's correction changes no crew's time, and none that the manager has ruled on. The manager's can, and so can change a score.
-- Once a crew has been offered the keys, its job can't be dropped, and only the manager can change it.
-- Once the manager has changed a job's allowance, nobody else can change it or drop that job.
-- The manager can always grant an open contest as it asks, unless she has struck out the vacancy. That leaves out one which blames a crew whose job was dropped under an earlier release.
-- A settled contest's outcome never changes, though the manager can still reassign its time.
-- A vacancy that's struck out and then put back has the move-in, turns, rulings and jobs that it had.
-- Only the entry that restarts the clock undoes a move-in, and a request to undo a strike-out never saves that one (src/vacancies.stet).
+    stet prove --thorough
+    stet test --thorough --scripts
 
-About rents, in src/access.stet and src/privacy.stet:
-- Only one function can read a saved rent. It takes the signed-in user, whom a route can't make up, and gives none for a crew member.
-- Changing a rent makes no difference to what a crew member gets from any of the five queries that send rents, even in a refusal.
+These things are proved:
+- **The shares add up.** Each minute of a vacancy is charged to exactly one holder, and the shares add up to its length and its lost rent. A job's counted time is exactly the working minutes that are charged to its crew. Rounding never hides a crew that's over.
+- **The keys move only by consent or recall.** Only the holder offers or withdraws them, and only the receiver answers. The sender's clock runs until they're accepted, or the manager recalls them.
+- **A history is only added to.** Each entry has the time at which it was saved and its writer's side, and none changes who held the keys before it.
+- **Only the manager moves time,** and just the minutes that she names. The office's move-in or correction touches no minute that she has ruled on, and none of a crew's but the last hour before a move-in is recorded.
+- **A contest is settled once.** A crew contests only time that's charged to it, and the office can't keep the manager from granting that.
+- **Each role keeps to its part.** Only the manager rules, recalls keys, strikes out or puts back a vacancy, or changes an allowance, a crew or a setting. Only she or the office opens or renames a vacancy, corrects a move-out, sets a rent, or puts someone on a crew. The office can't drop a job, and so replace it, once its crew has been offered the keys or she has changed its allowance.
+- **Undoing a strike-out loses nothing** of the move-in, turns, rulings or jobs. The hours that are worked out for "Put back on the clock" are just what each holder gains since the stop.
+- **New working hours leave the past alone,** along with charged time and lost rent. An offer is overdue exactly when it has waited its working hours, and then stays so.
+- **A replay has a vacancy empty** just between its move-out and its move-in as they stand today.
+- **Crews aren't sent rents.** No rent makes any difference to what a crew member gets from the five queries that send them. That leaves out the other routes, mail and how long a reply takes.
 
-### Where the proofs stop
-- They take the store's word for its rows, and the sign-in's for who is calling. They say nothing of a call that panics.
-- They're mostly about what can't happen. A history's rules are proved to allow the receiver's answer, the sender's withdrawal, the undoing of a strike-out and a ruling as asked. That a fair request succeeds is otherwise only tested.
-- Those about what each entry does assume the rules in src/state.stet. If one of those rules were removed, a test would notice, but these proofs wouldn't.
-- They start from the entry that's saved, and end at the figures. That a form saves the entry that it says it will, and that a screen shows every figure in its place, are only tested.
-- They take the time zone library's word for when the clocks change. Which minutes the week, the zone and the closed dates make working minutes is only tested.
-- The proof that a crew's replies don't depend on a rent covers just those five queries. It leaves out the other routes, mail and how long a reply takes.
+The proofs trust the store, the sign-in and the time zone library. They leave out the sample, and say nothing of a call that panics. They mostly say what can't happen, and those about each entry assume the rules in `State.rules`, whose removal only a test would notice.
 
-## What's checked at run time
-Every save is checked against the rules above, and against these, which aren't proved:
-- Opening, renaming, reopening or putting back a vacancy, or correcting its move-out, never puts an apartment on the clock twice for the same time. When names are compared, case and outer spaces are ignored, and any run of white space counts as one space. An accented letter is the same however it was typed. Any other difference makes another apartment, even a zero-width space, so "Maple 1", "Maple1" and "Maple #1" are three.
-- The sample's histories are sound. So are those that another release saved, or the server doesn't start.
+Two rules are checked at every save instead. One is that an apartment is never on the clock twice. The other is that the sample's histories are sound, as src/soundness.stet defines that. The server won't start on another release's data unless those histories are sound too.
 
-## What's only tested
-- That a whole history comes out as on a plain chess clock. The random histories have every kind of entry. In them, a move-in that's recorded late also has to end each job as a prompt one would.
-- That the working minutes are those that reading the property's clock each minute gives, over random changes in seven zones, around the days when the clocks change. The overdue mail is checked against the same count, while the hours change at random.
-- That names are compared as above, over random changes and every kind of white space.
-- That data from an earlier release keeps its figures and keeps working, with a drop and a pair of names that are now refused. src/old_data/ has the files that three of them saved.
-- Which routes each role may call, and that no other route tells a crew member a rent or an email address.
-- Which jobs count toward a score, the ranking, seasons and mail.
-- That a replay's totals are right at every hour, after random records that are late, corrected, undone and struck out, and that it ends by itself.
-- Every screen and its figures, and what happens with stale screens, forms that are open while others make changes, races, lost replies and crashes.
-- The correction for a device whose clock is ahead, is behind or jumps. A jump is put right as soon as the server can be reached.
-- Size. The shares table is tried with 261 jobs. The wall is tried in Chromium with 300 vacancies, 40 of them empty and overdue, and the built server with 1,000, with 1,000 changes to the hours while 40 offers wait, and with 1,000 corrections of one move-out. The wall's fit on the screen is tried with up to 16 crews, and with the longest names.
+Everything else is only tested, including these things:
+- A fair request succeeds, each form saves what it says, and each screen shows its figures in the right places.
+- The week, the zone and the closed dates give the right working minutes, and overdue mail goes on time.
+- The right jobs add up to each crew's score. The ranking, each holder's dollars, a season's vacancies and the wall's totals are right, in a replay too.
+- Each role can call only its own routes, and no other route tells a crew member a rent or an email address.
+- The app copes with stale screens, races, lost replies, crashes, devices whose clocks are wrong, and data from three earlier releases.
+- It works at size. The shares table is tried with 261 jobs, and the wall with 300 vacancies, 40 of them overdue, and with 16 crews and the longest names. The built server is tried with 1,000 vacancies, 1,000 changes to the hours while 40 offers wait, and 1,000 corrections of one move-out.
 
 ## Finding your way
-- share/ is the clock, which both the server and the page run. Read history, timeline, working_hours, calendar, ledger and scores, in that order.
-- src/ is the server. state.stet has the data and its rules, access.stet, referee.stet and hours_referee.stet say who may do what, journal.stet adds to a history, and hours.stet changes the hours. promises.stet and privacy.stet hold only proofs.
-- site/ is the page, which starts in site/src/app.stet.
+The folder share/ has the clock, which both the server and the page run. Read history, timeline, working_hours, calendar, ledger and scores there, in that order. The server is in src/, with the tests, and the page starts in site/src/app.stet. AGENTS.md says where to make each kind of change.
 
-The page uses Stet's look, data table, pagination, dialogs, menus, combobox, toasts, tooltips and icons. The wall's ranking and the lists of strips don't use extra/data_table, since they're drawings in a fixed order, with nothing to sort or select. Nor do the week and the closed dates, which are plain lists like those in Settings. Waits don't use widgets/relative_time, since they have to agree with the clock to the minute.
+The page uses Stet's look, data table, pagination, dialogs, menus, combobox, toasts, tooltips and icons. The wall's ranking, the strips, the week and the closed dates don't use extra/data_table, since they're in a fixed order, with nothing to sort or select. Waits don't use widgets/relative_time, since they have to agree with the clock to the minute.
 
 ## Putting it online
 Stet's pages are experimental.
